@@ -1,0 +1,34 @@
+// The documents that have been delivered so far.
+import bytes { Bytes }
+
+// `name` is the file's path as it was given, and deliveries are numbered from 1.
+pub data Document { name: Text, delivery: Size, text: Text }
+
+// A document is known by its position, which never changes. People see that position plus one.
+pub type Dump { pub readonly documents: List<Document> = [] }
+
+pub Dump is Bytes { is_saved = true }
+
+pub data DeliveredFile { name: Text, text: Text }
+
+pub fn Dump.new() -> Dump { Dump {} }
+
+pub fn Dump.delivery_count(self) -> Size { @documents.last()?.delivery else 0 }
+
+// Adds the files as one delivery, except those that the dump has with the same name and text.
+pub fn Dump.add_delivery(edit self, take files: List<DeliveredFile>) {
+  // Marks and citations refer to the earlier documents, so those stay as they are.
+  claim @documents.size >= (old @documents).size
+  claim @documents[..(old @documents).size] == old @documents
+
+  delivery = @delivery_count() + 1
+  var by_name = Map<Text, List<Size>>()
+  for at, document in @documents { by_name.get_or_insert(document.name, []).push(at) }
+
+  for file in take files {
+    edit namesakes = by_name.get_or_insert(file.name, [])
+    if namesakes.any(at => @documents[at].text == file.text) { continue }
+    namesakes.push(@documents.size)
+    @documents.push(Document { name: take file.name, delivery, text: take file.text })
+  }
+}

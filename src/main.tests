@@ -1,0 +1,89 @@
+// These tests run the real main on a simulated machine.
+import server/scenarios {
+  CommandResult, check_all_or_nothing, check_concurrent, read_file, run_command, write_file,
+}
+
+const memo = """
+  The harbor contract goes to Acme Dredging.
+  The city will pay $40,000 for the first
+  phase of the work.
+
+  The council has not been told about it.
+
+  """
+
+const reply = """
+  Please keep this between the two of us.
+
+  > The harbor contract goes to Acme
+  > Dredging. The city will pay $40,000 for
+  > the first phase of the work.
+  >
+  > The council has not been told about it.
+
+  """
+
+const lunch = "Lunch is in the east room today.\n"
+
+fn with_tool(scene: fn()) {
+  files: [(Str, [u8])] = [("one/lunch", lunch), ("one/memo", memo), ("two/reply", reply)]
+  scenarios.run(main, autostart: false, files: files, scene)
+}
+
+// Runs a command that has to succeed, and returns what it printed.
+fn output(arguments: Str) -> Text {
+  result = run_command(arguments)
+  expect (result.exit_code, result.stderr) == (0, "")
+  result.stdout
+}
+
+test "a file is added once, unless it has changed" with scenarios {
+  with_tool(() => {
+    expect output("add one") == "Added 2 of 2 files.\n"
+    expect output("add ./one/ two two/reply") == "Added 1 of 4 files.\n"
+    write_file("one/lunch", "Lunch is canceled.\n")
+    expect output("add .") == "Added 1 of 3 files.\n"
+  })
+}
+
+test "a file that isn't text is named, and the rest are added" with scenarios {
+  with_tool(() => {
+    write_file("two/scan.pdf", "%PDF-1.4")
+    result = run_command("add two")
+    expect result.exit_code == 3
+    expect result.stderr == "unread: skipped two/scan.pdf: it isn't plain text\n"
+    expect result.stdout == "Added 1 of 1 files.\n"
+  })
+}
+
+test "a delivery with a missing file isn't added" with scenarios {
+  with_tool(() => {
+    expect run_command("add one gone")
+      == CommandResult { exit_code: 1, stderr: "unread: \"gone\": no such file or folder\n" }
+    expect read_file(".unread/documents") is none
+  })
+}
+
+test "a damaged dump is reported and left alone" with scenarios {
+  with_tool(() => {
+    _ = output("add one")
+    write_file(".unread/documents", "?")
+    expect run_command("add two") == CommandResult {
+      exit_code: 1,
+      stderr: "unread: \".unread/documents\" is damaged, or was written by a later version\n",
+    }
+
+    expect read_file(".unread/documents") == "?"
+  })
+}
+
+test "whatever fails, a delivery is added whole or not at all" with scenarios {
+  with_tool(() => {
+    _ = output("add two")
+    check_all_or_nothing("add one")
+  })
+}
+
+test "two first deliveries at once are both kept" with scenarios {
+  with_tool(() => check_concurrent("add one", "add two"))
+}
