@@ -1,0 +1,60 @@
+// Finds a text's paragraphs, and the `>` marks that mail programs put before quoted lines.
+
+// A range of a text's bytes.
+pub data Span { start: Size, end: Size }
+
+// `text` is the original with spaces in place of its quote marks, so offsets are the same in both.
+pub data Unquoted { text: Text, paragraphs: List<Span> }
+
+// A line this long may have been broken by a mail program's wrapping.
+const full_line_bytes = 50
+
+const sentence_ends = ascii_set(".?!:")
+
+type Line { depth: Size, content: Str }
+
+pub fn unquote(text: Str) -> Unquoted {
+  var unquoted = Unquoted { text: "", paragraphs: [] }
+  var previous = Line { depth: 0, content: "" }
+  for index, whole in text.split('\n').list() {
+    if index > 0 { unquoted.text.push('\n') }
+    start = unquoted.text.size
+    var line = parse_line(whole)
+    for _ in 0..whole.size - line.content.size { unquoted.text.push(' ') }
+    unquoted.text.add(line.content)
+
+    if not line.content.is_blank() {
+      if line.is_overflow_of(previous) { line.depth = previous.depth }
+      if previous.content.is_blank() or line.depth != previous.depth {
+        unquoted.paragraphs.push(Span { start, end: unquoted.text.size })
+      } else {
+        unquoted.paragraphs[unquoted.paragraphs.size - 1].end = unquoted.text.size
+      }
+    }
+
+    previous = line
+  }
+
+  unquoted
+}
+
+fn parse_line(whole: Str) -> Line {
+  var depth = 0, content = whole.trim_start()
+  while content.strip_prefix(">") is some(rest) and not follows_comparison(rest) {
+    depth += 1
+    content = rest.trim_start()
+  }
+
+  Line { depth, content }
+}
+
+// The `>` of ">50 ppm" or ">= 3" belongs to the number.
+fn follows_comparison(rest: Str) -> Bool { rest.get(0) is some('0'..='9' | '=' | '$') }
+
+// Some mail programs wrap a quoted line, and leave the quote marks off the part that overflows.
+fn Line.is_overflow_of(self, previous: Line) -> Bool {
+  before = previous.content.trim_end()
+  @depth < previous.depth
+    and before.size >= full_line_bytes
+    and not sentence_ends.has(before[before.size - 1])
+}

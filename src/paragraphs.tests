@@ -1,0 +1,31 @@
+fn paragraphs_of(text: Str) -> List<Text> {
+  unquoted = unquote(text)
+  unquoted.paragraphs.map(span => unquoted.text[span.start..span.end].words().list().join(" "))
+}
+
+test "blank lines separate paragraphs, even in a quote" {
+  expect paragraphs_of("a\nb\n\n\nc\r\n\r\nd") == ["a b", "c", "d"]
+  expect paragraphs_of("> a\n> b\n>\n>> c\n > > d\n") == ["a b", "c d"]
+  expect paragraphs_of(" \n>\n").is_empty()
+}
+
+test "a change of speaker starts a paragraph" {
+  expect paragraphs_of("Ann wrote:\n> Did we pay?\nWe did\n> When")
+    == ["Ann wrote:", "Did we pay?", "We did", "When"]
+}
+
+test "the overflow of a quoted line stays in its paragraph" {
+  long = "The council will be told about the harbor contract on"
+  expect paragraphs_of("> {long}\nMonday\n> morning.") == ["{long} Monday morning."]
+  expect paragraphs_of("> {long}.\nGood") == ["{long}.", "Good"]
+}
+
+test "a number keeps its greater-than sign" { expect paragraphs_of("> >50 ppm") == [">50 ppm"] }
+
+test "offsets and lines are those of the original" (text: Text) {
+  unquoted = unquote(text)
+  expect unquoted.text.size == text.size
+  for at, byte in text.bytes {
+    expect unquoted.text[at] == byte or (unquoted.text[at] == ' ' and byte != '\n')
+  }
+}
