@@ -1,0 +1,110 @@
+// Decides when two spellings are the same word. A spelling is reduced to a shape that it shares
+// with its usual misreadings, so that comparing shapes is all that's left to do.
+import unicode
+
+// A `distinct_word` is one that would turn into another word if it were misread or run together
+// with the next. A `symbol` is a mark that carries meaning, such as a minus or a currency sign.
+pub type Kind = word | distinct_word | number | negation | symbol
+
+pub data Term { kind: Kind, shape: Text }
+
+const negations =
+  by_shape("no not never none nor neither nobody nothing nowhere cannot without less non")
+
+const number_words = by_shape("""
+  zero one two three four five six seven eight nine ten eleven twelve thirteen fourteen fifteen
+  sixteen seventeen eighteen nineteen twenty thirty forty fifty sixty seventy eighty ninety
+  hundred thousand million billion trillion dozen half twice
+  first second third fourth fifth sixth seventh eighth ninth tenth
+  """)
+
+// Joined to the next word these negate it, as in "a typical" and "atypical".
+const negating_prefixes = by_shape("a an in")
+
+// Each of these has the shape of another real word, as "modem" has that of "modern".
+const look_alikes = word_set("""
+  al ail ball baud bum comer dam doc arc fall fed flied hall mall ml modem mouth nell pall red
+  scam scar sec slit stem tall toll tom wall yam
+  """)
+
+pub fn word_set(words: Str) -> Set<Text> { Set.of(words.words().map(word => copy word)) }
+
+fn by_shape(words: Str) -> Map<Text, Text> {
+  Map.of(words.words().list(), word => (shape_of(word), copy word))
+}
+
+// `spelling` is a run of letters and digits, which may have apostrophes and hyphens inside it.
+pub fn word_term(spelling: Str) -> Term {
+  joined = without_hyphens(spelling)
+  if is_numeral(joined) { return Term { kind: :number, shape: joined } }
+
+  lower = unicode.nfc(unicode.fold_full(joined))
+  if look_alikes.has(lower) { return Term { kind: :distinct_word, shape: lower } }
+
+  shape = shape_of(lower)
+  if negations.get(shape) is some(word) { return Term { kind: :negation, shape: word } }
+  if number_words.get(shape) is some(word) { return Term { kind: :number, shape: word } }
+  if shape.ends_with("n't") { return Term { kind: :negation, shape } }
+  Term { kind: if negating_prefixes.has(shape) { :distinct_word } else { :word }, shape }
+}
+
+// Also drops the line break after a hyphen, and gives apostrophes one form.
+fn without_hyphens(spelling: Str) -> Text {
+  var joined = ""
+  for char in spelling.chars {
+    if is_apostrophe(char) {
+      joined.push('\'')
+    } else if not (is_hyphen(char) or char.is_space()) {
+      joined.push_char(char)
+    }
+  }
+
+  joined
+}
+
+pub fn is_apostrophe(char: Char) -> Bool { char is '\'' | '’' | '‘' | '`' | '´' }
+
+pub fn is_hyphen(char: Char) -> Bool { char is '-' | '‐' | '‑' | '\u{ad}' }
+
+// True of "1O5", "B1" and "XL", but not of a word with a misread letter, such as "appr0ved".
+fn is_numeral(spelling: Str) -> Bool {
+  chars = spelling.char_list()
+  digits = chars.filter(char => is_digit(char))
+  if digits.is_empty() {
+    return spelling != "I" and chars.all(char => char is 'I' | 'V' | 'X' | 'L')
+  }
+
+  if not digits.all(digit => digit is '0' | '1' | '5') { return true }
+
+  letter_count = chars.size - digits.size
+  if is_digit(chars[0]) { return letter_count < 4 or is_digit(chars[1]) }
+  digits.size > letter_count or (letter_count < 4 and not chars.any(c => unicode.is_lower(c)))
+}
+
+// Includes fractions and raised digits.
+pub fn is_digit(char: Char) -> Bool {
+  if Int(char) < 0x80 { char.is_digit() } else { unicode.category(char).label.starts_with("N") }
+}
+
+// Gives the letters that scanners confuse one form. Some are told apart at the start of a word,
+// where they would join too many real words: he and be, case and ease, dose and close.
+fn shape_of(lower: Str) -> Text {
+  var shape = ""
+  for char in lower.chars {
+    is_inside = not shape.is_empty()
+    match char {
+      'l' | '1' | '|' => shape.push('i')
+      '0' => shape.push('o')
+      '5' => shape.push('s')
+      'm' => shape.add("rn")
+      'w' => shape.add("vv")
+      'b' if is_inside => shape.push('h')
+      'c' if is_inside => shape.push('e')
+      'd' if is_inside => shape.add("ei")  // This is the shape of "cl".
+      'u' if is_inside => shape.push('n')
+      else => shape.push_char(char)
+    }
+  }
+
+  shape.replace("tii", "th")  // "the" is often read as "tlie".
+}
