@@ -1,0 +1,56 @@
+// The text's tokens as they're spelled, with / between sentences and // between paragraphs.
+fn spelled(text: Str) -> Text {
+  var vocabulary = Vocabulary.new()
+  parts = tokenize(text, edit vocabulary).map(token => {
+    mark = match token.opens {
+      :nothing => ""
+      :sentence => "/ "
+      :paragraph => "// "
+    }
+
+    mark + text[token.start..token.end]
+  })
+
+  copy parts.join(" ").trim_prefix("// ")
+}
+
+test "quotation marks and punctuation leave no token" {
+  expect spelled("> “Well,” he said -- it's\n> *done* > (mostly)")
+    == "Well he said it's done mostly"
+  expect spelled(`He said "pay 500" twice`) == "He said pay 500 twice"
+  expect spelled(`"$500" for a 9" gap`) == `$ 500 for a 9 " gap`
+  expect spelled("-----\n\n...") == ""
+}
+
+test "a word that's broken at the end of a line is one token" {
+  expect spelled("> a con-\r\n> tract - signed") == "a con-\r\n> tract signed"
+  expect spelled("pre- and post-2019") == "pre and post - 2019"
+}
+
+test "a number keeps its signs" {
+  expect spelled("-$1,500.25, (40) .5% 3:30") == "- $ 1 , 500 . 25 ( 40 . 5 % 3 : 30"
+  expect spelled(`a 5' by 9" gap > 50 != 7-`) == `a 5 ' by 9 " gap > 50 ! = 7 -`
+}
+
+test "a pause after a negation is kept" {
+  expect spelled("No, charges were filed") == "No , charges were filed"
+  expect spelled("No. Charges were filed in No. 5") == "No / Charges were filed in No 5"
+}
+
+test "sentences end at a stop, but not at an abbreviation" {
+  expect spelled("He left. \"Why?\" she\nasked!\n\nIt was 2019. So")
+    == "He left / Why ? / she asked // It was 2019 / So"
+  expect spelled("Mr. J. Doe of a.gov at 5 p.m. on Jan. 3") == "Mr J Doe of a gov at 5 p m on Jan 3"
+  expect spelled("1. Pay him.\n2. Go.") == "1 Pay him / 2 Go"
+}
+
+test "tokens are in order, and no letter or digit is left out" (text: Text) {
+  var vocabulary = Vocabulary.new(), at = 0
+  for token in tokenize(text, edit vocabulary) {
+    expect at <= token.start < token.end
+    expect not text[at..token.start].chars.any(char => is_word_char(char))
+    at = token.end
+  }
+
+  expect not text[at..].chars.any(char => is_word_char(char))
+}
