@@ -1,16 +1,24 @@
 // The command line, and what each command loads, saves and prints.
 import cli
+import error
 import system
 import ./delivery
+import ./dump { Dump }
+import ./reading
+import ./report
+import ./selection
 import ./storage
 
 // Serves the documents of a growing dump that have the most text you haven't read.
 type Command =
-  | add(paths: Paths)  // add files and folders as a new delivery
+  | add(paths: Paths)              // add files and folders as a new delivery
+  | mark(documents: Selections)    // mark documents or their lines as read, as in 3 or 7:1-4,9
+  | unmark(documents: Selections)  // take such marks back
 
 Command is cli.Cli
 
 type Paths = List<cli.File> where it.size > 0
+type Selections = List<Text> where it.size > 0
 
 const exit_skipped = 3
 
@@ -32,10 +40,38 @@ fn add(paths: [cli.File]) -> u8 {
   if delivered.skipped.is_empty() { 0 } else { exit_skipped }
 }
 
+fn change_marks(selections: [Text], is_read: Bool) {
+  dump = existing_dump()
+  places = selections.flat_map(argument => selection.find_places(dump, argument))
+
+  lock = storage.lock()
+  var marks = storage.load_marks()
+  for place in places { marks.set(place, is_read) }
+  storage.save_marks(marks)
+  _ = take lock
+
+  catalog = reading.catalog_of(dump)
+  Console.print(report.progress(catalog.totals(catalog.sightings(marks))))
+}
+
+// In the wrong folder, "nothing is unread" would be a harmful answer.
+fn existing_dump() -> Dump {
+  dump = storage.load_dump()
+  if dump.documents.is_empty() {
+    fail error.other("{storage.folder().display()} has no documents, so begin with `unread add`")
+  }
+
+  dump
+}
+
 fn run(command: Command) -> u8 {
   match command {
-    :add(paths) => add(paths)
+    :add(paths) => return add(paths)
+    :mark(selections) => change_marks(selections, is_read: true)
+    :unmark(selections) => change_marks(selections, is_read: false)
   }
+
+  0
 }
 
 fn warn(message: Str) { Log.line("unread: {system.unquoted_line(message)}") }

@@ -87,3 +87,35 @@ test "whatever fails, a delivery is added whole or not at all" with scenarios {
 test "two first deliveries at once are both kept" with scenarios {
   with_tool(() => check_concurrent("add one", "add two"))
 }
+
+test "a passage is read once all its lines are marked, in any copy" with scenarios {
+  with_tool(() => {
+    _ = output("add one two")
+    expect output("mark 2:1-2") == "Unread: 4 of 5 different passages (35 of 42 words).\n"
+    expect output("mark one/memo:3") == "Unread: 3 of 5 different passages (23 of 42 words).\n"
+    expect output("mark 3") == "Unread: 1 of 5 different passages (7 of 42 words).\n"
+    expect output("unmark 3") == "Unread: 3 of 5 different passages (23 of 42 words).\n"
+  })
+}
+
+test "one wrong argument leaves everything unmarked" with scenarios {
+  with_tool(() => {
+    expect run_command("mark 1").stderr
+      == "unread: \".unread\" has no documents, so begin with `unread add`\n"
+    _ = output("add one")
+    expect run_command("mark 1 2:4-6") == CommandResult {
+      exit_code: 1,
+      stderr: "unread: \"2:4-6\": expected lines from 1 to 5, as in 1-4,9\n",
+    }
+
+    expect read_file(".unread/marks") is none
+  })
+}
+
+test "whatever fails, the marks are the old ones or the new ones" with scenarios {
+  with_tool(() => {
+    _ = output("add one")
+    _ = output("mark 2:1")
+    check_all_or_nothing("mark 1 2")
+  })
+}

@@ -90,8 +90,12 @@ pub fn letters_of(own: [Token], vocabulary: Vocabulary) -> Text {
   letters
 }
 
-// A passage of nothing but symbols counts as one word, so that it's still served.
-fn word_count(own: [Token]) -> Size { max(own.count(token => token.kind is not :symbol), 1) }
+// Tokens that touch, such as those of $40,000, are one word.
+fn word_count(own: [Token]) -> Size {
+  var count = 0
+  for at, token in own { count += Int(at == 0 or own[at - 1].end < token.start) }
+  count
+}
 
 // The offsets of a text's line feeds.
 pub fn line_breaks(text: Str) -> List<Size> {

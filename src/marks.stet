@@ -1,0 +1,32 @@
+// The lines that the reporter has marked as read. Nothing else about reading is saved.
+import bytes { Bytes }
+import ./passages { Lines }
+
+// Some lines of the document at a position in the dump.
+pub data Place { document: Size, lines: Lines }
+
+pub type Marks { marked: Set<(Size, Size)> = Set() }
+
+pub Marks is Bytes { is_saved = true }
+
+pub fn Marks.new() -> Marks { Marks {} }
+
+pub fn Marks.has(self, document: Size, line: Size) -> Bool { @marked.has((document, line)) }
+
+pub fn Marks.covers(self, place: Place) -> Bool {
+  for line in place.lines.first..=place.lines.last {
+    if not @has(place.document, line) { return false }
+  }
+
+  true
+}
+
+pub fn Marks.set(edit self, place: Place, is_read: Bool) {
+  for line in place.lines.first..=place.lines.last {
+    if is_read {
+      _ = @marked.add((place.document, line))
+    } else {
+      _ = @marked.swap_remove((place.document, line))
+    }
+  }
+}

@@ -1,0 +1,70 @@
+// Works out which of a dump's passages are unread.
+import ./dump { Dump }
+import ./marks { Marks, Place }
+import ./passages { Passage, Wordings }
+import ./tokens { Vocabulary }
+
+// Each document's passages, and the number of words in each wording. It's worked out again in each
+// run, so that it can't be stale.
+pub data Catalog { documents: List<List<Passage>>, word_counts: List<Size> }
+
+pub fn catalog_of(dump: Dump) -> Catalog {
+  var vocabulary = Vocabulary.new(), wordings = Wordings.new()
+  documents = dump.documents.map(
+    document => passages.passages_of(document.text, edit vocabulary, edit wordings)
+  )
+
+  // Copies can differ by a split word, and the first one decides.
+  var word_counts = List.filled(wordings.count(), Size(0))
+  for document in reverse documents {
+    for passage in reverse document { word_counts[passage.wording] = passage.word_count }
+  }
+
+  Catalog { documents, word_counts }
+}
+
+// Why a wording needn't be read again, and where the reporter has met it.
+pub data Sighting { reason: Reason, place: Place }
+pub type Reason = marked_read | shown_above
+
+// For each wording, the first passage with it whose lines have all been marked.
+pub fn Catalog.sightings(self, marks: Marks) -> List<Sighting?> {
+  var sightings = List<Sighting?>.filled(@word_counts.size, none)
+  for document, own in @documents {
+    for passage in own {
+      place = Place { document, lines: passage.lines }
+      if sightings[passage.wording] is none and marks.covers(place) {
+        sightings[passage.wording] = Sighting { reason: :marked_read, place }
+      }
+    }
+  }
+
+  sightings
+}
+
+// The words of a document that have no sighting. A passage that it repeats counts once.
+pub fn Catalog.unread_words(self, document: Size, sightings: [Sighting?]) -> Int {
+  var unread = Set<Size>()
+  for passage in @documents[document] {
+    if sightings[passage.wording] is none { _ = unread.add(passage.wording) }
+  }
+
+  unread.keys().sum(wording => @word_counts[wording])
+}
+
+// These count each wording once, however many copies it has.
+pub data Totals { passages: Int, unread_passages: Int, words: Int, unread_words: Int }
+
+pub fn Catalog.totals(self, sightings: [Sighting?]) -> Totals {
+  var totals = Totals { passages: 0, unread_passages: 0, words: 0, unread_words: 0 }
+  for wording, word_count in @word_counts {
+    totals.passages += 1
+    totals.words += word_count
+    if sightings[wording] is none {
+      totals.unread_passages += 1
+      totals.unread_words += word_count
+    }
+  }
+
+  totals
+}

@@ -1,0 +1,51 @@
+// Reads the arguments that name a document or some of its lines, such as 3 or memo.txt:1-4,9.
+import error
+import ./dump { Dump }
+import ./marks { Place }
+import ./passages { Lines }
+
+pub fn find_document(dump: Dump, name: Str) -> Size {
+  if name.parse_digits(10) is some(number) {
+    if 1 <= number <= dump.documents.size { return Size(number - 1) }
+    fail error.other("there's no document {number}")
+  }
+
+  var found = List<Size>()
+  for at, document in dump.documents {
+    if document.name == name.trim_prefix("./") { found.push(at) }
+  }
+
+  match found {
+    [] => fail error.other("no document is named {name}")
+    [only] => only
+    else => {
+      numbers = found.map(at => "{at + 1}").join(", ")
+      fail error.other("several documents are named {name}, so give one's number: {numbers}")
+    }
+  }
+}
+
+pub fn find_places(dump: Dump, argument: Str) -> List<Place> {
+  is_a_name = dump.documents.any(document => document.name == argument.trim_prefix("./"))
+  (name, ranges) = if is_a_name { (argument, none) } else { argument.cut_last(':') }
+  document = find_document(dump, name)
+  line_count = dump.documents[document].text.lines().size
+  given = ranges else return [Place { document, lines: Lines { first: 1, last: line_count } }]
+
+  given.split(',').map(range => {
+    lines = parse_lines(range, line_count)
+      else fail error.other("{argument}: expected lines from 1 to {line_count}, as in 1-4,9")
+    Place { document, lines }
+  })
+}
+
+fn parse_lines(range: Str, line_count: Size) -> Lines? {
+  (from, to) = range.cut('-')
+  first = try from.parse_digits(10)
+  last = try (to else from).parse_digits(10)
+  if 1 <= first <= last <= line_count {
+    Lines { first: Size(first), last: Size(last) }
+  } else {
+    none
+  }
+}
