@@ -4,6 +4,8 @@ import error
 import system
 import ./delivery
 import ./dump { Dump }
+import ./layout { Part }
+import ./passages { Lines }
 import ./reading
 import ./report
 import ./selection
@@ -12,8 +14,14 @@ import ./storage
 // Serves the documents of a growing dump that have the most text you haven't read.
 type Command =
   | add(paths: Paths)              // add files and folders as a new delivery
+  | list                           // list the documents, and how much is unread
+  | show(document: Text, Show)     // print a document, given its number or its file
   | mark(documents: Selections)    // mark documents or their lines as read, as in 3 or 7:1-4,9
   | unmark(documents: Selections)  // take such marks back
+
+data Show {
+  full: Bool,  // fold nothing
+}
 
 Command is cli.Cli
 
@@ -38,6 +46,33 @@ fn add(paths: [cli.File]) -> u8 {
   Console.print("Added {added} of {file_count} files.")
   for file in delivered.skipped { warn("skipped {file.name}: {file.reason}") }
   if delivered.skipped.is_empty() { 0 } else { exit_skipped }
+}
+
+fn list() {
+  dump = existing_dump()
+  catalog = reading.catalog_of(dump)
+  sightings = catalog.sightings(storage.load_marks())
+  for document in 0..dump.documents.size {
+    Console.print(report.heading(dump, document, catalog.unread_words(document, sightings)))
+  }
+
+  Console.print(report.progress(catalog.totals(sightings)))
+}
+
+fn show(name: Str, is_full: Bool) {
+  dump = existing_dump()
+  document = selection.find_document(dump, name)
+  catalog = reading.catalog_of(dump)
+  var sightings = catalog.sightings(storage.load_marks())
+  heading = report.heading(dump, document, catalog.unread_words(document, sightings))
+  line_count = dump.documents[document].text.lines().size
+  parts: List<Part> = if is_full and line_count > 0 {
+    [:excerpt(Lines { first: 1, last: line_count })]
+  } else {
+    layout.lay_out(document, catalog.documents[document], edit sightings)
+  }
+
+  Console.print("== {heading}\n{report.body(dump, document, parts)}".trim_suffix("\n"))
 }
 
 fn change_marks(selections: [Text], is_read: Bool) {
@@ -67,6 +102,8 @@ fn existing_dump() -> Dump {
 fn run(command: Command) -> u8 {
   match command {
     :add(paths) => return add(paths)
+    :list => list()
+    :show(name, options) => show(name, is_full: options.full)
     :mark(selections) => change_marks(selections, is_read: true)
     :unmark(selections) => change_marks(selections, is_read: false)
   }

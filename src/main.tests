@@ -85,7 +85,7 @@ test "whatever fails, a delivery is added whole or not at all" with scenarios {
 }
 
 test "two first deliveries at once are both kept" with scenarios {
-  with_tool(() => check_concurrent("add one", "add two"))
+  with_tool(() => check_concurrent("add one", "add two", reads: ["list"]))
 }
 
 test "a passage is read once all its lines are marked, in any copy" with scenarios {
@@ -117,5 +117,56 @@ test "whatever fails, the marks are the old ones or the new ones" with scenarios
     _ = output("add one")
     _ = output("mark 2:1")
     check_all_or_nothing("mark 1 2")
+  })
+}
+
+test "list counts each document's unread words" with scenarios {
+  with_tool(() => {
+    write_file("two/twice", "{lunch}\nPlease sign it right now.\nPlease sign it right now.")
+    _ = output("add one")
+    _ = output("add two")
+    _ = output("mark 1 2:5")
+    expect output("list") == """
+      1. one/lunch (delivery 1, 0 unread words)
+      2. one/memo (delivery 1, 19 unread words)
+      3. two/reply (delivery 2, 27 unread words)
+      4. two/twice (delivery 2, 5 unread words)
+      Unread: 4 of 6 different passages (32 of 47 words).
+
+      """
+  })
+}
+
+test "show folds what was read, and keeps whole the lines of what wasn't" with scenarios {
+  with_tool(() => {
+    _ = output("add one two")
+    _ = output("mark 2:2-5")
+    expect output("show two/reply") == """
+      == 3. two/reply (delivery 1, 15 unread words)
+      two/reply:1-4
+          1 | Please keep this between the two of us.
+          2 |
+          3 | > The harbor contract goes to Acme
+          4 | > Dredging. The city will pay $40,000 for
+      [folded lines 5-7: read in one/memo:2-5]
+
+      """
+    expect output("show 3 --full").ends_with("    7 | > The council has not been told about it.\n")
+  })
+}
+
+test "a document is shown as it was delivered, and can't control the terminal" with scenarios {
+  with_tool(() => {
+    write_file("odd\nname", "\tTbe  m\u{1b}[2Jayor’s \u{202e}plan \r\n")
+    write_file("empty", "")
+    _ = output("add 'odd\nname' empty")
+    write_file("odd\nname", "changed")
+    expect output("show 1") == """
+      == 1. odd<U+000A>name (delivery 1, 4 unread words)
+      odd<U+000A>name:1
+          1 | \tTbe  m<U+001B>[2Jayor’s <U+202E>plan\u{20}
+
+      """
+    expect output(each("show 2", "show 2 --full")) == "== 2. empty (delivery 1, 0 unread words)\n"
   })
 }

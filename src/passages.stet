@@ -4,6 +4,17 @@ import ./tokens { Token, Vocabulary }
 // Lines are numbered from 1, and both ends are included.
 pub data Lines { first: Size, last: Size }
 
+pub fn Lines.only(line: Size) -> Lines { Lines { first: line, last: line } }
+
+// Includes the lines between the two.
+pub fn Lines.joined(self, other: Lines) -> Lines {
+  Lines { first: min(@first, other.first), last: max(@last, other.last) }
+}
+
+pub fn Lines.text(self) -> Text {
+  if @first == @last { "{@first}" } else { "{@first}-{@last}" }
+}
+
 // `wording` is a position in Wordings. Two passages are folded together only if theirs are equal.
 pub data Passage { wording: Size, lines: Lines, word_count: Size }
 

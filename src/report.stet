@@ -1,5 +1,76 @@
 // Words what the commands print.
+import ./dump { Dump }
+import ./layout { Fold, Part }
+import ./marks { Place }
+import ./passages { Lines }
 import ./reading { Totals }
+
+// A fold names this many of the documents that it repeats, and counts the rest.
+const named_sources = 2
+
+pub fn heading(dump: Dump, position: Size, unread_words: Int) -> Text {
+  document = dump.documents[position]
+  facts = "delivery {document.delivery}, {count(unread_words, "unread word")}"
+  "{position + 1}. {visible(document.name)} ({facts})"
+}
+
+pub fn body(dump: Dump, document: Size, parts: [Part]) -> Text {
+  all_lines = dump.documents[document].text.lines()
+  var text = ""
+  for part in parts {
+    match part {
+      :excerpt(lines) => {
+        text.add("{citation(dump, Place { document, lines })}\n")
+        text.add(numbered(all_lines, lines))
+      }
+      :fold(fold) => text.add("{fold_note(dump, fold)}\n")
+    }
+  }
+
+  text
+}
+
+fn citation(dump: Dump, place: Place) -> Text {
+  "{visible(dump.documents[place.document].name)}:{place.lines.text()}"
+}
+
+// The margin keeps a document's text from passing for a heading or a note.
+fn numbered(all_lines: [Str], lines: Lines) -> Text {
+  var text = ""
+  for number in lines.first..=lines.last {
+    line = all_lines[number - 1]
+    text.add("{"{number}".pad_start(5)} |{if line.is_empty() { "" } else { " " }}{visible(line)}\n")
+  }
+
+  text
+}
+
+fn fold_note(dump: Dump, fold: Fold) -> Text {
+  noun = if fold.lines.first == fold.lines.last { "line" } else { "lines" }
+  reason = match fold.reason {
+    :marked_read => "read"
+    :shown_above => "shown above"
+  }
+
+  named = fold.sources.first_items(named_sources).map(place => citation(dump, place))
+  others = fold.sources.size - named.size
+  rest = if others > 0 { " and {count(others, "other document")}" } else { "" }
+  "[folded {noun} {fold.lines.text()}: {reason} in {named.join(", ")}{rest}]"
+}
+
+// Spells out the characters with which a document could take over the terminal or hide its text.
+fn visible(text: Str) -> Text {
+  var shown = ""
+  for char in text.chars {
+    if char.is_unsafe_to_print() and char != '\t' {
+      shown.add("<U+{Int(char).hex(4).upper_ascii()}>")
+    } else {
+      shown.push_char(char)
+    }
+  }
+
+  shown
+}
 
 pub fn progress(totals: Totals) -> Text {
   passages =
