@@ -2,6 +2,7 @@
 import cli
 import error
 import system
+import ./batch { Pick }
 import ./delivery
 import ./dump { Dump }
 import ./layout { Part }
@@ -14,17 +15,24 @@ import ./storage
 // Serves the documents of a growing dump that have the most text you haven't read.
 type Command =
   | add(paths: Paths)              // add files and folders as a new delivery
+  | next(Next)                     // print the documents that have the most unread text
   | list                           // list the documents, and how much is unread
   | show(document: Text, Show)     // print a document, given its number or its file
   | mark(documents: Selections)    // mark documents or their lines as read, as in 3 or 7:1-4,9
   | unmark(documents: Selections)  // take such marks back
+
+data Next {
+  documents: BatchSize = 5,  // the most documents to print
+}
 
 data Show {
   full: Bool,  // fold nothing
 }
 
 Command is cli.Cli
+Next is cli.Cli { documents as "-n --documents N" }
 
+type BatchSize = Int where it >= 1
 type Paths = List<cli.File> where it.size > 0
 type Selections = List<Text> where it.size > 0
 
@@ -48,6 +56,17 @@ fn add(paths: [cli.File]) -> u8 {
   if delivered.skipped.is_empty() { 0 } else { exit_skipped }
 }
 
+fn next(limit: BatchSize) {
+  dump = existing_dump()
+  catalog = reading.catalog_of(dump)
+  sightings = catalog.sightings(storage.load_marks())
+  picks = batch.choose(catalog, sightings, limit)
+  if picks.is_empty() { return Console.print("Nothing is unread.") }
+
+  for pick in picks { Console.print(report.page(dump, pick)) }
+  Console.print(report.batch_footer(picks, catalog.totals(sightings).unread_words))
+}
+
 fn list() {
   dump = existing_dump()
   catalog = reading.catalog_of(dump)
@@ -64,7 +83,7 @@ fn show(name: Str, is_full: Bool) {
   document = selection.find_document(dump, name)
   catalog = reading.catalog_of(dump)
   var sightings = catalog.sightings(storage.load_marks())
-  heading = report.heading(dump, document, catalog.unread_words(document, sightings))
+  unread_words = catalog.unread_words(document, sightings)
   line_count = dump.documents[document].text.lines().size
   parts: List<Part> = if is_full and line_count > 0 {
     [:excerpt(Lines { first: 1, last: line_count })]
@@ -72,7 +91,7 @@ fn show(name: Str, is_full: Bool) {
     layout.lay_out(document, catalog.documents[document], edit sightings)
   }
 
-  Console.print("== {heading}\n{report.body(dump, document, parts)}".trim_suffix("\n"))
+  Console.print(report.page(dump, Pick { document, unread_words, parts }).trim_suffix("\n"))
 }
 
 fn change_marks(selections: [Text], is_read: Bool) {
@@ -102,6 +121,7 @@ fn existing_dump() -> Dump {
 fn run(command: Command) -> u8 {
   match command {
     :add(paths) => return add(paths)
+    :next(options) => next(options.documents)
     :list => list()
     :show(name, options) => show(name, is_full: options.full)
     :mark(selections) => change_marks(selections, is_read: true)

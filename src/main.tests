@@ -170,3 +170,75 @@ test "a document is shown as it was delivered, and can't control the terminal" w
     expect output(each("show 2", "show 2 --full")) == "== 2. empty (delivery 1, 0 unread words)\n"
   })
 }
+
+test "a batch is chosen by what each document adds, and marks nothing" with scenarios {
+  with_tool(() => {
+    write_file("two/minutes", "{lunch}\nThe council has not been told about it.\n")
+    _ = output("add one two")
+    for _ in 0..2 {
+      expect output("next") == """
+        == 4. two/reply (delivery 1, 35 unread words)
+        two/reply:1-7
+            1 | Please keep this between the two of us.
+            2 |
+            3 | > The harbor contract goes to Acme
+            4 | > Dredging. The city will pay $40,000 for
+            5 | > the first phase of the work.
+            6 | >
+            7 | > The council has not been told about it.
+
+        == 1. one/lunch (delivery 1, 7 unread words)
+        one/lunch:1
+            1 | Lunch is in the east room today.
+
+        This batch has 42 of 42 unread words. When you've read it, run:
+          unread mark 4:1-7 1:1
+
+        """
+    }
+
+    expect output("next -n 1")
+      .ends_with("35 of 42 unread words. When you've read it, run:\n  unread mark 4:1-7\n")
+    expect run_command("next -n 0").exit_code == 2
+    _ = output("mark 4:1-7 1:1")
+    expect output("next") == "Nothing is unread.\n"
+  })
+}
+
+test "a draft shows only the sentence whose number changed" with scenarios {
+  with_tool(() => {
+    write_file("draft", memo.replace("40,000", "90,000"))
+    _ = output("add one draft")
+    expect output("next -n 3").contains("""
+      [folded line 1: shown above in one/memo:1]
+      draft:2-3
+          2 | The city will pay $90,000 for the first
+          3 | phase of the work.
+      [folded line 5: shown above in one/memo:5]
+      """)
+
+    // The reporter skipped the memo, so what the draft folded is still unread.
+    expect output("mark 3:2-3 1:1") == "Unread: 3 of 5 different passages (27 of 46 words).\n"
+  })
+}
+
+// Every command that writes, and one that reads both files.
+table Concurrent | arguments: Str {
+  add            | "add two"
+  add_again      | "add two/reply one"
+  mark           | "mark 1"
+  mark_more      | "mark 2:2-5"
+  unmark         | "unmark 1 2"
+  next           | "next"
+}
+
+test "two commands at once act as if one ran after the other" (
+  first: Concurrent,
+  second: Concurrent,
+) with scenarios {
+  with_tool(() => {
+    _ = output("add one")
+    _ = output("mark 2:1")
+    check_concurrent(first.arguments, second.arguments, reads: ["list"])
+  })
+}

@@ -4,9 +4,12 @@ import ./marks { Marks, Place }
 import ./passages { Passage, Wordings }
 import ./tokens { Vocabulary }
 
-// Each document's passages, and the number of words in each wording. It's worked out again in each
-// run, so that it can't be stale.
-pub data Catalog { documents: List<List<Passage>>, word_counts: List<Size> }
+// This is worked out again in each run, so that it can't be stale.
+pub data Catalog {
+  documents: List<List<Passage>>,
+  wordings: List<List<Size>>,  // for each document, with no repeats
+  word_counts: List<Size>,     // for each wording
+}
 
 pub fn catalog_of(dump: Dump) -> Catalog {
   var vocabulary = Vocabulary.new(), wordings = Wordings.new()
@@ -20,7 +23,8 @@ pub fn catalog_of(dump: Dump) -> Catalog {
     for passage in reverse document { word_counts[passage.wording] = passage.word_count }
   }
 
-  Catalog { documents, word_counts }
+  distinct = documents.map(own => Set.of(own.map(passage => passage.wording)).keys())
+  Catalog { documents, wordings: distinct, word_counts }
 }
 
 // Why a wording needn't be read again, and where the reporter has met it.
@@ -44,12 +48,11 @@ pub fn Catalog.sightings(self, marks: Marks) -> List<Sighting?> {
 
 // The words of a document that have no sighting. A passage that it repeats counts once.
 pub fn Catalog.unread_words(self, document: Size, sightings: [Sighting?]) -> Int {
-  var unread = Set<Size>()
-  for passage in @documents[document] {
-    if sightings[passage.wording] is none { _ = unread.add(passage.wording) }
-  }
-
-  unread.keys().sum(wording => @word_counts[wording])
+  @wordings[document].sum(wording => if sightings[wording] is none {
+    @word_counts[wording]
+  } else {
+    0
+  })
 }
 
 // These count each wording once, however many copies it has.

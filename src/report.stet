@@ -1,6 +1,7 @@
 // Words what the commands print.
+import ./batch { Pick }
 import ./dump { Dump }
-import ./layout { Fold, Part }
+import ./layout { Fold }
 import ./marks { Place }
 import ./passages { Lines }
 import ./reading { Totals }
@@ -14,13 +15,13 @@ pub fn heading(dump: Dump, position: Size, unread_words: Int) -> Text {
   "{position + 1}. {visible(document.name)} ({facts})"
 }
 
-pub fn body(dump: Dump, document: Size, parts: [Part]) -> Text {
-  all_lines = dump.documents[document].text.lines()
-  var text = ""
-  for part in parts {
+pub fn page(dump: Dump, pick: Pick) -> Text {
+  all_lines = dump.documents[pick.document].text.lines()
+  var text = "== {heading(dump, pick.document, pick.unread_words)}\n"
+  for part in pick.parts {
     match part {
       :excerpt(lines) => {
-        text.add("{citation(dump, Place { document, lines })}\n")
+        text.add("{citation(dump, Place { document: pick.document, lines })}\n")
         text.add(numbered(all_lines, lines))
       }
       :fold(fold) => text.add("{fold_note(dump, fold)}\n")
@@ -28,6 +29,22 @@ pub fn body(dump: Dump, document: Size, parts: [Part]) -> Text {
   }
 
   text
+}
+
+// The command names only the lines that were shown. So if the reporter drops a document from it,
+// text that was folded as "shown above" stays unread.
+pub fn batch_footer(picks: [Pick], unread_words: Int) -> Text {
+  covered = picks.sum(pick => pick.unread_words)
+  selections = picks.map(pick => {
+    ranges =
+      pick.parts.filter_map(part => if part is :excerpt(lines) { lines.text() } else { none })
+    "{pick.document + 1}:{ranges.join(",")}"
+  })
+
+  """
+    This batch has {covered.with_commas()} of {count(unread_words, "unread word")}. When you've read it, run:
+      unread mark {selections.join(" ")}
+    """
 }
 
 fn citation(dump: Dump, place: Place) -> Text {

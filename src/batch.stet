@@ -1,0 +1,30 @@
+// Chooses what to read next.
+import ./layout { Part }
+import ./reading { Catalog, Sighting }
+
+// `unread_words` leaves out what the batch's earlier documents have shown.
+pub data Pick { document: Size, unread_words: Int, parts: List<Part> }
+
+// Picks up to `limit` documents, each for the unread text that it adds to those before it.
+pub fn choose(catalog: Catalog, take sightings: List<Sighting?>, limit: Int) -> List<Pick> {
+  var picks = List<Pick>()
+  while picks.size < limit {
+    document = freshest(catalog, sightings) else break
+    unread_words = catalog.unread_words(document, sightings)
+    parts = layout.lay_out(document, catalog.documents[document], edit sightings)
+    picks.push(Pick { document, unread_words, parts })
+  }
+
+  picks
+}
+
+// The earliest of the documents with the most unread words, or none if nothing is unread.
+fn freshest(catalog: Catalog, sightings: [Sighting?]) -> Size? {
+  var best: Size? = none, most = 0
+  for document in 0..catalog.documents.size {
+    words = catalog.unread_words(document, sightings)
+    if words > most { (best, most) = (some(document), words) }
+  }
+
+  best
+}
