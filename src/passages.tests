@@ -72,6 +72,13 @@ test "passages that differ in a number or a negation aren't repeats" {
     == [false]
 }
 
+test "blackouts repeat each other, but not the words that they hide" {
+  hidden = "The money went to ████ on Friday."
+  expect repeats(hidden, hidden.replace("████", each("██\n██", "[Redacted]", "XXXXX"))) == [true]
+  expect repeats(hidden, hidden.replace("████", each("Acme", "", "[not redacted]"))) == [false]
+  expect repeats(hidden.replace("████", "(b)(5)"), hidden.replace("████", "(b)(6)")) == [false]
+}
+
 test "a short answer is a repeat only between the same sentences" {
   asked = "May we sign the contract?\n\nYes.\n\nIs the mayor coming too?"
   expect repeats(asked, "> {asked.replace("\n", "\n> ")}") == [true, true, true]

@@ -4,7 +4,7 @@ import unicode
 
 // A `distinct_word` is one that would turn into another word if it were misread or run together
 // with the next. A `symbol` is a mark that carries meaning, such as a minus or a currency sign.
-pub type Kind = word | distinct_word | number | negation | symbol
+pub type Kind = word | distinct_word | number | negation | symbol | blackout
 
 pub data Term { kind: Kind, shape: Text }
 
@@ -84,6 +84,11 @@ fn is_numeral(spelling: Str) -> Bool {
 // Includes fractions and raised digits.
 pub fn is_digit(char: Char) -> Bool {
   if Int(char) < 0x80 { char.is_digit() } else { unicode.category(char).label.starts_with("N") }
+}
+
+// Whether two words that are run together make a third. All three are shapes.
+pub fn is_joined(whole: Str, first: Str, second: Str) -> Bool {
+  whole.starts_with(first) and whole == shape_of(first + second)
 }
 
 // Gives the letters that scanners confuse one form. Some are told apart at the start of a word,

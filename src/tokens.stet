@@ -1,6 +1,7 @@
 // Splits a text into the words and symbols that carry its meaning, and finds where its sentences
 // begin. Quotation marks, line breaks and most punctuation leave no token.
 import unicode
+import ./blackouts
 import ./paragraphs
 import ./terms { Kind, Term, is_apostrophe, is_digit, is_hyphen }
 
@@ -52,9 +53,11 @@ fn Scanner.step(edit self, edit tokens: List<Token>, edit vocabulary: Vocabulary
   if is_word_char(char) {
     @at = @word_end(start)
     spelling = @text[start..@at]
-    id = vocabulary.id_of(spelling, () => terms.word_term(spelling))
-    tokens.push(@token_from(start, id, vocabulary))
-    return
+    id = vocabulary.id_of(spelling, () => {
+      if blackouts.is_mark(spelling) { blackouts.term(spelling) } else { terms.word_term(spelling) }
+    })
+
+    return @add_token(edit tokens, start, id, vocabulary)
   }
 
   @at += char.utf8_size()
@@ -62,9 +65,14 @@ fn Scanner.step(edit self, edit tokens: List<Token>, edit vocabulary: Vocabulary
 
   // The token that this character is attached to, if any.
   attached = if tokens.last() is some(last) and last.end == start { some(last) } else { none }
-  if @symbol(char, attached) is some(shape) {
+  is_citation = char == '(' and attached?.kind == :number  // As in 552(b)(6).
+  if not is_citation and blackouts.mark_size(@text[start..]) is some(size) {
+    @at = start + size
+    mark = @text[start..@at]
+    @add_token(edit tokens, start, vocabulary.id_of(mark, () => blackouts.term(mark)), vocabulary)
+  } else if @symbol(char, attached) is some(shape) {
     id = vocabulary.id_of(shape, () => Term { kind: :symbol, shape })
-    tokens.push(@token_from(start, id, vocabulary))
+    @add_token(edit tokens, start, id, vocabulary)
   } else if is_quote(char) {
     next = @char_at(@at)
     @has_open_quote = attached is none and (is_word_char(next) or is_currency(next))
@@ -73,9 +81,20 @@ fn Scanner.step(edit self, edit tokens: List<Token>, edit vocabulary: Vocabulary
   if @opens is :nothing and @ends_sentence(char, attached) { @opens = :sentence }
 }
 
-fn Scanner.token_from(edit self, start: Size, term: Size, vocabulary: Vocabulary) -> Token {
+fn Scanner.add_token(
+  edit self,
+  edit tokens: List<Token>,
+  start: Size,
+  term: Size,
+  vocabulary: Vocabulary,
+) {
   opens = replace(edit @opens, :nothing)
-  Token { term, kind: vocabulary.term(term).kind, start, end: @at, opens }
+  kind = vocabulary.term(term).kind
+  if kind is :blackout and opens is :nothing and tokens.last()?.term == term {
+    tokens[tokens.size - 1].end = @at  // Wrapping may have broken one bar in two.
+  } else {
+    tokens.push(Token { term, kind, start, end: @at, opens })
+  }
 }
 
 // The end of the paragraph reads as a space.

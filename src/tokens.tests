@@ -44,6 +44,36 @@ test "sentences end at a stop, but not at an abbreviation" {
   expect spelled("1. Pay him.\n2. Go.") == "1 Pay him / 2 Go"
 }
 
+fn blackouts_in(text: Str) -> List<Text> {
+  var vocabulary = Vocabulary.new()
+  tokenize(text, edit vocabulary)
+    .filter(token => token.kind is :blackout)
+    .map(token => copy text[token.start..token.end])
+}
+
+test "each kind of blackout is one token" {
+  mark = each(
+    "█",
+    "■■■",
+    "███ ██\n██",
+    "███-██-████",
+    "XXX-XX-XXXX",
+    "REDACTED",
+    "[REDACTED]",
+    "<redacted>",
+    "[name\nwithheld]",
+    "[Redacted: (b)(6)]",
+    "(b)(6)",
+    "(b) (7)(C)",
+  )
+  expect blackouts_in("to {mark}, who") == [mark]
+}
+
+test "other marks aren't blackouts" {
+  expect blackouts_in("■ Under 552(b)(6) and (b) we redacted XXX [sic] <a@b.gov>") == []
+  expect blackouts_in("[I think that this should be redacted] [redacted") == []
+}
+
 test "tokens are in order, and no letter or digit is left out" (text: Text) {
   var vocabulary = Vocabulary.new(), at = 0
   for token in tokenize(text, edit vocabulary) {

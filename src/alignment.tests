@@ -1,0 +1,54 @@
+// What `other` has in place of each blackout, joined by |, or none if it isn't a copy.
+fn filled(clue: Str, other: Str) -> Text? {
+  var vocabulary = Vocabulary.new()
+  clue_tokens = tokens.tokenize(clue, edit vocabulary)
+  others = tokens.tokenize(other, edit vocabulary)
+  fills = try align(clue_tokens, others, vocabulary)
+  fills.map(fill => other[others[fill.start].start..others[fill.end - 1].end]).join("|")
+}
+
+const clear = "Ann Lee paid $40,000 to the harbor contractor on May 5."
+
+test "finds the words at the start, in the middle and at the end" {
+  expect filled("███ paid $███ to the harbor contractor on (b)(6).", clear)
+    == "Ann Lee|40,000|May 5"
+  expect filled("Ann Lee paid ███ to the harbor contractor on May 5.", "{clear} Bye.") == "$40,000"
+}
+
+test "the copy may be quoted, misread and blacked out elsewhere" {
+  clue = "███ paid $40,000 to the harbor contractor on May 5."
+  expect filled(
+    clue,
+    each(
+      "> Ann Lee paid $40,000 to tbe har bor\n> con-\n> tractor on May 5.",
+      "Ann Lee paid ███ to the harbor contractor on ███. So it goes.",
+    ),
+  ) == "Ann Lee"
+  expect filled(clue, clear.replace("Lee", "██")) == "Ann ██"
+}
+
+test "text that differs elsewhere isn't a copy" {
+  clue = "███ paid $40,000 to the harbor contractor on May 5."
+  (word, other) =
+    each(("40", "50"), ("5.", "6."), ("to", "not to"), ("5.", "5 or so."), ("Ann Lee ", ""))
+  expect filled(clue, clear.replace(word, other)) is none
+  expect filled("I spoke to ███ today.", "I spoke to Ann today.") is none
+}
+
+test "only a paragraph's blackout can hide more than one paragraph" {
+  other = "We met at noon.\n\nHe lied. I know.\n\nAsk Ann.\n\nThen we left."
+  expect filled("We met at noon.\n\n███\n███\n\nThen we left.", other)
+    == "He lied. I know.\n\nAsk Ann"
+  expect filled("We met at noon. ███ Then we left.", other) is none
+  expect filled("We met at noon. ███ Then we left.", other.replace("\n\n", " "))
+    == "He lied. I know. Ask Ann"
+}
+
+test "finds any run of words that's blacked out" (from: u8, count: u8) {
+  words = "The mayor gave Acme Dredging two harbor contracts without any public bidding last spring".words()
+    .list()
+  start = Int(from) % words.size
+  end = min(start + 1 + Int(count) % 9, words.size)
+  clue = "{words[..start].join(" ")} ███ {words[end..].join(" ")}."
+  expect filled(clue, "{words.join(" ")}.") == words[start..end].join(" ")
+}

@@ -1,0 +1,73 @@
+// Recognizes the marks that stand where words have been blacked out.
+import ./terms { Term }
+
+// A longer text in brackets is someone's remark.
+const max_label_bytes = 60
+const max_label_words = 5
+
+// Returns the size of the mark that `text` starts with, if any.
+pub fn mark_size(text: Str) -> Size? {
+  bar_size(text) else exemption_size(text) else label_size(text)
+}
+
+// These two are spelled like words.
+pub fn is_mark(word: Str) -> Bool {
+  word == "REDACTED"
+    or (word.starts_with("XXX")
+      and word.count("X") >= 4
+      and word.trim_chars(x_or_hyphen).is_empty())
+}
+
+const x_or_hyphen = ascii_set("X-")
+
+// Plain marks are all one term. One that says more, as "[2 pages withheld]" does, keeps that.
+pub fn term(mark: Str) -> Term {
+  var said = ""
+  if not is_mark(mark) and bar_size(mark) is none {
+    for char in mark.chars {
+      if not char.is_space() and char is not '[' | ']' | '<' | '>' | '(' | ')' {
+        said.push_char(char.lower_ascii())
+      }
+    }
+  }
+
+  Term { kind: :blackout, shape: "█{said.replace("redacted", "")}" }
+}
+
+pub fn is_bar(char: Char) -> Bool {
+  char is '█' | '▉' | '▊' | '▇' | '▆' | '▓' | '▒' | '▮' | '■' | '⬛'
+}
+
+fn bar_size(text: Str) -> Size? {
+  var size = 0
+  for char in text.chars {
+    if not is_bar(char) { break }
+    size += char.utf8_size()
+  }
+
+  if size == 0 or text[..size] == "■" { none } else { size }  // One square is a bullet.
+}
+
+// An exemption of the Freedom of Information Act, such as (b)(6) or (b) (7)(C).
+fn exemption_size(text: Str) -> Size? {
+  var rest = (try text.strip_prefix("(b)")).trim_start()
+  if rest.bytes is not ['(', '1'..='9', ')', ..] { return none }
+  rest = rest[3..]
+  if rest.bytes is ['(', 'A'..='F' | 'a'..='f', ')', ..] { rest = rest[3..] }
+  text.size - rest.size
+}
+
+// Such as [REDACTED], <redacted> or [name withheld].
+fn label_size(text: Str) -> Size? {
+  closer: u8 = match try text.get(0) {
+    '[' => ']'
+    '<' => '>'
+    '(' => ')'
+    else => return none
+  }
+
+  size = (try text.first_bytes(max_label_bytes).find(closer)) + 1
+  words = text[1..size - 1].words().map(word => word.trim_chars(":").lower_ascii())
+  is_label = words.size <= max_label_words and (words.has("redacted") or words.has("withheld"))
+  if is_label { size } else { none }
+}
