@@ -38,6 +38,17 @@ pub fn unquote(text: Str) -> Unquoted {
   unquoted
 }
 
+// Joins the lines of a stretch of text that begins inside a line, without their quote marks.
+pub fn on_one_line(text: Str) -> Text {
+  var parts = List<Str>()
+  for index, line in text.lines() {
+    content = if index == 0 { line } else { parse_line(line).content }
+    if not content.is_blank() { parts.push(content.trim()) }
+  }
+
+  parts.join(" ")
+}
+
 fn parse_line(whole: Str) -> Line {
   var depth = 0, content = whole.trim_start()
   while content.strip_prefix(">") is some(rest) and not follows_comparison(rest) {

@@ -18,6 +18,8 @@ pub fn Vocabulary.new() -> Vocabulary { Vocabulary {} }
 
 pub fn Vocabulary.term(self, id: Size) -> read Term { @ids.key_at(id) }
 
+pub fn Vocabulary.term_count(self) -> Size { @ids.size }
+
 fn Vocabulary.id_of(edit self, spelling: Str, make_term: fn() -> Term) -> Size {
   if @by_spelling.get(spelling) is some(known) { return known }
   id = @ids.get_or_insert(make_term(), @ids.size)

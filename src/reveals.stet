@@ -1,0 +1,137 @@
+// Finds the blackouts whose words another copy shows.
+import ./alignment { is_visible_word }
+import ./corpus { Corpus }
+import ./dump { Dump }
+import ./marks { Place }
+import ./paragraphs
+import ./passages
+import ./tokens { Token }
+
+// How much of the two copies agrees. One sentence could be a stock phrase.
+pub type Evidence = with_neighbors | one_sentence
+
+// `hidden` is a sentence with blackouts, and `shown` is where another copy has `words` for them.
+// Reveals have the same `gist` if they fill in the same text with the same words.
+pub data Reveal { hidden: Place, shown: Place, words: List<Text>, evidence: Evidence, gist: Text }
+
+// The sentences from `first` to `last` are looked for, to fill the blackouts of `sentence`.
+data Clue { sentence: Size, first: Size, last: Size, evidence: Evidence }
+
+// A clue has up to this many sentences on each side, if it needs them for their words.
+const max_neighbors = 5
+
+// A copy is looked for up to this many sentences before a rare word that it shares with a clue.
+const max_lookback = 30
+
+// A document's tokens for each blackout of a clue's sentence.
+data Match { document: Size, fills: List<[Token]> }
+
+// Returns one reveal for each gist, however often its text has been quoted.
+pub fn find(dump: Dump) -> List<Reveal> {
+  corpus = Corpus.new(dump)
+  var edges_by_subject = Map<Text, Set<(Size, Size)>>(), found = Map<Text, Reveal>()
+  for clue in clues_of(corpus) {
+    subject = clue.subject(corpus)
+    copies = clue.copies(corpus, edit edges_by_subject.get_or_insert(subject, Set()))
+    for other in reverse copies {
+      revealed = reveal_of(clue, other, subject, corpus, dump) else continue
+      if not found.has(revealed.gist) { found[revealed.gist] = revealed }
+    }
+  }
+
+  found.values().sorted_by(one => (one.hidden.document, one.hidden.lines.first))
+}
+
+// The reveals that a delivery has brought, whichever of the two copies it had.
+pub fn find_new(before: Dump, after: Dump) -> List<Reveal> {
+  known = Set.of(find(before).map(one => copy one.gist))
+  find(after).filter(one => not known.has(one.gist))
+}
+
+// The clues with more evidence come first, and one that has been met before is left out.
+fn clues_of(corpus: Corpus) -> List<Clue> {
+  var wide = List<Clue>(), narrow = List<Clue>()
+  for sentence in 0..corpus.sentences.size {
+    if not corpus.tokens_of(sentence, sentence).any(token => token.kind is :blackout) { continue }
+    narrow.push(Clue { sentence, first: sentence, last: sentence, evidence: :one_sentence })
+    clue = with_neighbors(sentence, corpus)
+    if clue.first < clue.last { wide.push(clue) }
+  }
+
+  var seen = Set<(Int, List<Size>)>()
+  (wide + narrow).filter(clue => {
+    text = corpus.tokens_of(clue.first, clue.last)
+    has_enough_words(text) and seen.add((clue.sentence - clue.first, text.map(token => token.term)))
+  })
+}
+
+fn with_neighbors(sentence: Size, corpus: Corpus) -> Clue {
+  var clue = Clue { sentence, first: sentence, last: sentence, evidence: :with_neighbors }
+  for _ in 0..max_neighbors {
+    clue.first = corpus.neighbor(clue.first, -1) else clue.first
+    clue.last = corpus.neighbor(clue.last, 1) else clue.last
+    if has_enough_words(corpus.tokens_of(clue.first, clue.last)) { break }
+  }
+
+  clue
+}
+
+fn has_enough_words(text: [Token]) -> Bool {
+  text.count(token => is_visible_word(token)) >= alignment.min_shared_words
+}
+
+// Where the clue's sentence is among its tokens.
+fn Clue.offset(self, corpus: Corpus) -> Int {
+  corpus.sentences[@sentence].start - corpus.sentences[@first].start
+}
+
+// What the clue's sentence says. A short one, such as "Thanks, ███", is known by its neighbors.
+fn Clue.subject(self, corpus: Corpus) -> Text {
+  own = corpus.tokens_of(@sentence, @sentence)
+  if has_enough_words(own) { return passages.letters_of(own, corpus.vocabulary) }
+  "{@offset(corpus)}\n{passages.letters_of(corpus.tokens_of(@first, @last), corpus.vocabulary)}"
+}
+
+// Returns the copies from the last to the first, so that a blackout is filled with as little as
+// fits. `edges` has the documents and offsets at which fills have begun or ended. A copy that
+// shares one is a worse reading of a place that's been found already.
+fn Clue.copies(self, corpus: Corpus, edit edges: Set<(Size, Size)>) -> List<Match> {
+  text = corpus.tokens_of(@first, @last)
+  own_start = @offset(corpus)
+  own_end = own_start + corpus.tokens_of(@sentence, @sentence).size
+  var copies = List<Match>()
+  for start in corpus.candidates(text, lookback: if @first < @last { max_lookback } else { 0 }) {
+    other = corpus.tokens_from(start)
+    aligned = alignment.align(text, other, corpus.vocabulary) else continue
+    fills = aligned
+      .filter(fill => own_start <= fill.blackout < own_end)
+      .map(fill => other[fill.start..fill.end])
+    document = corpus.sentences[start].document
+    own_edges =
+      fills.flat_map(fill => [(document, fill[0].start), (document, fill[fill.size - 1].end)])
+    if own_edges.any(edge => edges.has(edge)) { continue }
+    edges.extend(own_edges)
+    copies.push(Match { document, fills })
+  }
+
+  copies
+}
+
+// Returns none if the copy has the same words blacked out.
+fn reveal_of(clue: Clue, other: Match, subject: Str, corpus: Corpus, dump: Dump) -> Reveal? {
+  telling = other.fills.filter(fill => fill.any(token => is_visible_word(token)))
+  first = try telling.first()
+  last = try telling.last()
+  text = dump.documents[other.document].text
+  letters = other.fills.map(fill => passages.letters_of(fill, corpus.vocabulary))
+  own_document = corpus.sentences[clue.sentence].document
+  Reveal {
+    hidden: corpus.place(own_document, corpus.tokens_of(clue.sentence, clue.sentence)),
+    shown: corpus.place(other.document, [first[0], last[last.size - 1]]),
+    words: telling.map(
+      fill => paragraphs.on_one_line(text[fill[0].start..fill[fill.size - 1].end])
+    ),
+    evidence: clue.evidence,
+    gist: "{subject}\n{letters.join("\n")}",
+  }
+}

@@ -1,0 +1,101 @@
+import ./dump { DeliveredFile }
+
+fn dump_of(texts: [Str]) -> Dump {
+  var dump = Dump.new()
+  for text in texts {
+    dump.add_delivery([DeliveredFile { name: "{dump.documents.size}", text }])
+  }
+
+  dump
+}
+
+// Each reveal as "DOCUMENT:LINES DOCUMENT:LINES WORDS", with a ? if only one sentence agrees.
+fn found(texts: [Str]) -> List<Text> {
+  find(dump_of(texts)).map(one => {
+    places = [one.hidden, one.shown].map(place => "{place.document}:{place.lines.text()}")
+    "{places.join(" ")} {one.words.join("|")}{if one.evidence is :one_sentence { "?" } else { "" }}"
+  })
+}
+
+const hidden = "We met at the dock.\nThe money went to ████ on Friday.\n"
+const clear = "We met at the dock.\nThe money went to Acme Dredging on Friday.\n"
+
+test "a copy reveals words, whichever came first" {
+  expect found([hidden, clear]) == ["0:2 1:2 Acme Dredging"]
+  expect found([clear, hidden]) == ["1:2 0:2 Acme Dredging"]
+  expect found([hidden, "You said:\n> The money went to Acme\n> Dredging on Friday."])
+    == ["0:2 1:2-3 Acme Dredging?"]
+}
+
+test "copies that show nothing more don't alert" {
+  expect found([hidden, hidden, hidden.replace("████", "[REDACTED]")]) == []
+  expect found([hidden, clear.replace("Friday", "Monday")]) == []
+  expect found(["███ sent the money on Friday.", "We met on Friday. ███ sent the money on Friday."])
+    == []
+  expect found(["███", "Anything at all could be here."]) == []
+}
+
+test "each reading is reported once, however often it's quoted" {
+  expect found([
+    hidden,
+    clear,
+    hidden,
+    clear.replace("Acme", "Acrne"),
+    clear.replace("Dredging", "██"),
+  ]) == ["0:2 1:2 Acme Dredging", "0:2 4:2 Acme ██", "4:2 1:2 Dredging"]
+}
+
+test "a delivery alerts only to what it adds" {
+  expect find_new(dump_of([hidden]), dump_of([hidden, clear])).size == 1
+  expect find_new(dump_of([hidden, clear]), dump_of([hidden, clear, clear, hidden])).is_empty()
+}
+
+test "whole sentences and paragraphs are revealed" {
+  story = "We met at the dock.\n\nHe took a bribe. I saw it.\n\nThen we all went home."
+  expect found([
+    story.replace("He took a bribe. I saw it.", each("██\n██", "██.\n\n██.", "(b)(5), (b)(6)")),
+    story,
+  ]).map(one => copy one.cut(' ').1 else "") == ["1:3 He took a bribe. I saw it"]
+  expect found([story.replace("We met at the dock.", "███"), story])
+    == ["0:1 1:1 We met at the dock"]
+  expect found([story.replace("Then we all went home.", "███"), story])
+    == ["0:5 1:5 Then we all went home"]
+}
+
+test "a signature is matched by its own message, and not by a stock footer" {
+  footer = "This message is confidential and may be privileged."
+  expect found([
+    "The dock permit has been denied.\n\nThanks,\n███\n\n{footer}",
+    "Lunch is in the east room.\n\nThanks,\nBob\n\n{footer}",
+    "The dock permit has been denied.\n\nThanks,\nAnn\n\n{footer}",
+  ]) == ["0:3-4 2:4 Ann"]
+}
+
+test "two copies that hide different words each reveal the other's" {
+  expect found(["███ paid $40,000 to the harbor firm.", "Ann Lee paid ███ to the harbor firm."])
+    == ["0:1 1:1 Ann Lee?", "1:1 0:1 $40,000?"]
+}
+
+test "a copy is found among many sentences that resemble it" {
+  others = List.filled_by(500, n => "The money went to dock {n} on Monday.").join("\n")
+  expect found([hidden, others, clear, others]) == ["0:2 2:2 Acme Dredging"]
+}
+
+table Piece | text: Str {
+  words     | "the city paid for it "
+  name      | "Ann "
+  bar       | "██ "
+  exemption | "(b)(6) "
+  stop      | ". "
+  sign      | "$ "
+  blank     | "\n\n"
+}
+
+test "revealed words are really in the cited lines" (left: List<Piece>, right: List<Piece>) {
+  texts = [left, right].map(pieces => pieces.map(piece => piece.text).join(""))
+  for one in find(dump_of([texts[0], texts[1]])) {
+    lines = texts[one.shown.document].lines()[one.shown.lines.first - 1..one.shown.lines.last]
+    cited = lines.join(" ").words().list().join(" ")
+    expect one.words.size > 0 and one.words.all(words => cited.contains(words))
+  }
+}
