@@ -6,9 +6,11 @@ import ./batch { Pick }
 import ./delivery
 import ./dump { Dump }
 import ./layout { Part }
+import ./marks { Marks }
 import ./passages { Lines }
 import ./reading
 import ./report
+import ./reveals
 import ./selection
 import ./storage
 
@@ -20,6 +22,7 @@ type Command =
   | show(document: Text, Show)     // print a document, given its number or its file
   | mark(documents: Selections)    // mark documents or their lines as read, as in 3 or 7:1-4,9
   | unmark(documents: Selections)  // take such marks back
+  | reveals                        // print every blackout whose words another copy shows
 
 data Next {
   documents: BatchSize = 5,  // the most documents to print
@@ -44,14 +47,16 @@ fn add(paths: [cli.File]) -> u8 {
 
   storage.create()
   lock = storage.lock()
-  var dump = storage.load_dump()
-  earlier = dump.documents.size
+  before = storage.load_dump()
+  marks = storage.load_marks()
+  var dump = copy before
   dump.add_delivery(take delivered.files)
   storage.save_dump(dump)
   _ = take lock
 
-  added = dump.documents.size - earlier
-  Console.print("Added {added} of {file_count} files.")
+  for alert in report.alerts(dump, reveals.find_new(before, dump)) { Console.print(alert) }
+  Console.print(report.added(dump, before.documents.size, file_count))
+  print_progress(dump, marks)
   for file in delivered.skipped { warn("skipped {file.name}: {file.reason}") }
   if delivered.skipped.is_empty() { 0 } else { exit_skipped }
 }
@@ -104,6 +109,20 @@ fn change_marks(selections: [Text], is_read: Bool) {
   storage.save_marks(marks)
   _ = take lock
 
+  print_progress(dump, marks)
+}
+
+fn print_reveals() {
+  dump = existing_dump()
+  alerts = report.alerts(dump, reveals.find(dump))
+  if alerts.is_empty() {
+    Console.print("No blacked-out words have been found in another copy.")
+  }
+
+  for alert in alerts { Console.print(alert) }
+}
+
+fn print_progress(dump: Dump, marks: Marks) {
   catalog = reading.catalog_of(dump)
   Console.print(report.progress(catalog.totals(catalog.sightings(marks))))
 }
@@ -126,6 +145,7 @@ fn run(command: Command) -> u8 {
     :show(name, options) => show(name, is_full: options.full)
     :mark(selections) => change_marks(selections, is_read: true)
     :unmark(selections) => change_marks(selections, is_read: false)
+    :reveals => print_reveals()
   }
 
   0

@@ -39,10 +39,25 @@ fn output(arguments: Str) -> Text {
 
 test "a file is added once, unless it has changed" with scenarios {
   with_tool(() => {
-    expect output("add one") == "Added 2 of 2 files.\n"
-    expect output("add ./one/ two two/reply") == "Added 1 of 4 files.\n"
+    expect output("add one") == """
+      Delivery 1 adds 2 documents to the dump.
+      Unread: 4 of 4 different passages (34 of 34 words).
+
+      """
+
+    expect output("add ./one/ two two/reply") == """
+      Delivery 2 adds 1 document to the dump. It already had 3 files.
+      Unread: 5 of 5 different passages (42 of 42 words).
+
+      """
+
     write_file("one/lunch", "Lunch is canceled.\n")
-    expect output("add .") == "Added 1 of 3 files.\n"
+    expect output("add .") == """
+      Delivery 3 adds 1 document to the dump. It already had 2 files.
+      Unread: 6 of 6 different passages (45 of 45 words).
+
+      """
+    expect output("add one").starts_with("The dump has nothing new. It already had 2 files.\n")
   })
 }
 
@@ -52,7 +67,11 @@ test "a file that isn't text is named, and the rest are added" with scenarios {
     result = run_command("add two")
     expect result.exit_code == 3
     expect result.stderr == "unread: skipped two/scan.pdf: it isn't plain text\n"
-    expect result.stdout == "Added 1 of 1 files.\n"
+    expect result.stdout == """
+      Delivery 1 adds 1 document to the dump.
+      Unread: 4 of 4 different passages (35 of 35 words).
+
+      """
   })
 }
 
@@ -219,6 +238,31 @@ test "a draft shows only the sentence whose number changed" with scenarios {
 
     // The reporter skipped the memo, so what the draft folded is still unread.
     expect output("mark 3:2-3 1:1") == "Unread: 3 of 5 different passages (27 of 46 words).\n"
+  })
+}
+
+test "a later copy that reveals words raises an alert once, and is unread" with scenarios {
+  with_tool(() => {
+    write_file("early", memo.replace("Acme Dredging", "████████"))
+    _ = output("add early")
+    _ = output("mark 1")
+    expect output("reveals") == "No blacked-out words have been found in another copy.\n"
+
+    alert = """
+      !! REVEALED: “Acme Dredging”
+      Blacked out in document 1, early:1
+          1 | The harbor contract goes to ████████.
+      Shown in document 2, two/reply:3-4
+          3 | > The harbor contract goes to Acme
+          4 | > Dredging. The city will pay $40,000 for
+      The sentences around it match too.
+
+
+      """
+    expect output("add two").starts_with("{alert}Delivery 2 adds")
+    expect output("reveals") == alert
+    expect output("next").contains("two/reply:1-4\n")
+    expect output("add one").starts_with("Delivery 3 adds")
   })
 }
 

@@ -5,6 +5,7 @@ import ./layout { Fold }
 import ./marks { Place }
 import ./passages { Lines }
 import ./reading { Totals }
+import ./reveals { Reveal }
 
 // A fold names this many of the documents that it repeats, and counts the rest.
 const named_sources = 2
@@ -45,6 +46,33 @@ pub fn batch_footer(picks: [Pick], unread_words: Int) -> Text {
     This batch has {covered.with_commas()} of {count(unread_words, "unread word")}. When you've read it, run:
       unread mark {selections.join(" ")}
     """
+}
+
+pub fn alerts(dump: Dump, found: [Reveal]) -> List<Text> {
+  all_lines = dump.documents.map(document => document.text.lines())
+  found.map(one => {
+    words = one.words.map(part => "“{visible(part)}”").join(", ")
+    evidence = match one.evidence {
+      :with_neighbors => "The sentences around it match too."
+      :one_sentence => "Only this sentence matches, so check that it's a copy."
+    }
+
+    var text = "!! REVEALED: {words}\n"
+    for (label, place) in [("Blacked out", one.hidden), ("Shown", one.shown)] {
+      text.add("{label} in document {place.document + 1}, {citation(dump, place)}\n")
+      text.add(numbered(all_lines[place.document], place.lines))
+    }
+
+    "{text}{evidence}\n"
+  })
+}
+
+// `before` is the number of documents that the dump had, and `files` of text files in the delivery.
+pub fn added(dump: Dump, before: Size, files: Size) -> Text {
+  new = dump.documents.size - before
+  repeats = if files > new { " It already had {count(files - new, "file")}." } else { "" }
+  if new == 0 { return "The dump has nothing new.{repeats}" }
+  "Delivery {dump.delivery_count()} adds {count(new, "document")} to the dump.{repeats}"
 }
 
 fn citation(dump: Dump, place: Place) -> Text {
@@ -95,6 +123,6 @@ pub fn progress(totals: Totals) -> Text {
   "Unread: {passages} ({totals.unread_words.with_commas()} of {count(totals.words, "word")})."
 }
 
-pub fn count(number: Int, noun: Str) -> Text {
+fn count(number: Int, noun: Str) -> Text {
   "{number.with_commas()} {noun}{if number == 1 { "" } else { "s" }}"
 }
