@@ -62,7 +62,7 @@ fn add_folded(edit parts: List<Part>, line: Size, sighting: Sighting) {
 }
 
 fn Fold.add_source(edit self, place: Place) {
-  if edit @sources.first_where(source => source.document == place.document) is some(source) {
+  if edit @sources.last_where(source => source.document == place.document) is some(source) {
     source.lines = source.lines.joined(place.lines)
   } else {
     @sources.push(place)

@@ -20,8 +20,9 @@ data Clue { sentence: Size, first: Size, last: Size, evidence: Evidence }
 // A clue has up to this many sentences on each side, if it needs them for their words.
 const max_neighbors = 5
 
-// A copy is looked for up to this many sentences before a rare word that it shares with a clue.
-const max_lookback = 30
+// A blackout at the edge of a sentence may stand for whole sentences. The search allows for this
+// many before the rare word that leads it to a copy.
+const max_hidden_sentences = 30
 
 // A document's tokens for each blackout of a clue's sentence.
 data Match { document: Size, fills: List<[Token]> }
@@ -92,6 +93,14 @@ fn Clue.subject(self, corpus: Corpus) -> Text {
   "{@offset(corpus)}\n{passages.letters_of(corpus.tokens_of(@first, @last), corpus.vocabulary)}"
 }
 
+// How many sentences before one of the clue's words a copy may begin.
+fn Clue.lookback(self, corpus: Corpus) -> Size {
+  if @first == @last { return 0 }
+  own = corpus.tokens_of(@sentence, @sentence)
+  is_at_edge = own[0].kind is :blackout or own[own.size - 1].kind is :blackout
+  @last - @first + if is_at_edge { max_hidden_sentences } else { 0 }
+}
+
 // Returns the copies from the last to the first, so that a blackout is filled with as little as
 // fits. `edges` has the documents and offsets at which fills have begun or ended. A copy that
 // shares one is a worse reading of a place that's been found already.
@@ -100,7 +109,7 @@ fn Clue.copies(self, corpus: Corpus, edit edges: Set<(Size, Size)>) -> List<Matc
   own_start = @offset(corpus)
   own_end = own_start + corpus.tokens_of(@sentence, @sentence).size
   var copies = List<Match>()
-  for start in corpus.candidates(text, lookback: if @first < @last { max_lookback } else { 0 }) {
+  for start in corpus.candidates(text, @lookback(corpus)) {
     other = corpus.tokens_from(start)
     aligned = alignment.align(text, other, corpus.vocabulary) else continue
     fills = aligned
