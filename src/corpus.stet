@@ -1,11 +1,15 @@
 // A dump's tokens, with an index that finds the sentences that may be copies of some text.
 import ./dump { Dump }
 import ./marks { Place }
+import ./paragraphs { Span }
 import ./passages
 import ./tokens { Token, Vocabulary }
 
 // Its tokens are those of its document from `start` up to `end`.
 pub data Sentence { document: Size, start: Size, end: Size }
+
+// Some of a document's text, and the lines that it's on.
+pub data Quote { place: Place, span: Span }
 
 // A sentence is known by its position in `sentences`, which are in the dump's order.
 pub type Corpus {
@@ -72,8 +76,12 @@ pub fn Corpus.tokens_from(self, first: Size) -> [Token] {
   @documents[@sentences[first].document][@sentences[first].start..]
 }
 
-pub fn Corpus.place(self, document: Size, text: [Token]) -> Place {
-  Place { document, lines: passages.lines_of(text, @line_breaks[document]) }
+// From the first of some tokens to the last.
+pub fn Corpus.quote(self, document: Size, text: [Token]) -> Quote {
+  Quote {
+    place: Place { document, lines: passages.lines_of(text, @line_breaks[document]) },
+    span: Span { start: text[0].start, end: text[text.size - 1].end },
+  }
 }
 
 // The sentence that's `offset` after this one, if its document has one.

@@ -266,6 +266,18 @@ test "a later copy that reveals words raises an alert once, and is unread" with 
   })
 }
 
+test "an alert shows only the nearby part of a very long line" with scenarios {
+  with_tool(() => {
+    filler = "So it is. "
+    write_file("early", "The harbor contract goes to ███.\r\n")
+    write_file("late", "{filler.repeat(99)}The harbor contract goes to Acme. {filler.repeat(99)}")
+    lines = output("add early late").lines().map(line => copy line)
+    expect lines[2] == "    1 | The harbor contract goes to ███."
+    expect lines[4]
+      == "    1 | …. {filler.repeat(17)}The harbor contract goes to Acme. {filler.repeat(19)}So it is…"
+  })
+}
+
 // Every command that writes, and one that reads both files.
 table Concurrent | arguments: Str {
   add            | "add two"

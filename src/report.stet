@@ -3,12 +3,15 @@ import ./batch { Pick }
 import ./dump { Dump }
 import ./layout { Fold }
 import ./marks { Place }
-import ./passages { Lines }
+import ./paragraphs { Span }
 import ./reading { Totals }
 import ./reveals { Reveal }
 
 // A fold names this many of the documents that it repeats, and counts the rest.
 const named_sources = 2
+
+// An alert shows up to this much of a line on each side of the text that it's about.
+const context_bytes = 200
 
 pub fn heading(dump: Dump, position: Size, unread_words: Int) -> Text {
   document = dump.documents[position]
@@ -23,7 +26,7 @@ pub fn page(dump: Dump, pick: Pick) -> Text {
     match part {
       :excerpt(lines) => {
         text.add("{citation(dump, Place { document: pick.document, lines })}\n")
-        text.add(numbered(all_lines, lines))
+        text.add(numbered(all_lines[lines.first - 1..lines.last], lines.first))
       }
       :fold(fold) => text.add("{fold_note(dump, fold)}\n")
     }
@@ -49,7 +52,6 @@ pub fn batch_footer(picks: [Pick], unread_words: Int) -> Text {
 }
 
 pub fn alerts(dump: Dump, found: [Reveal]) -> List<Text> {
-  all_lines = dump.documents.map(document => document.text.lines())
   found.map(one => {
     words = one.words.map(part => "“{visible(part)}”").join(", ")
     evidence = match one.evidence {
@@ -58,9 +60,15 @@ pub fn alerts(dump: Dump, found: [Reveal]) -> List<Text> {
     }
 
     var text = "!! REVEALED: {words}\n"
-    for (label, place) in [("Blacked out", one.hidden), ("Shown", one.shown)] {
+    for (label, quote) in [("Blacked out", one.hidden), ("Shown", one.shown)] {
+      place = quote.place
       text.add("{label} in document {place.document + 1}, {citation(dump, place)}\n")
-      text.add(numbered(all_lines[place.document], place.lines))
+      text.add(
+        numbered(
+          with_context(dump.documents[place.document].text, quote.span).lines(),
+          place.lines.first,
+        )
+      )
     }
 
     "{text}{evidence}\n"
@@ -80,14 +88,31 @@ fn citation(dump: Dump, place: Place) -> Text {
 }
 
 // The margin keeps a document's text from passing for a heading or a note.
-fn numbered(all_lines: [Str], lines: Lines) -> Text {
+fn numbered(lines: [Str], first_number: Size) -> Text {
   var text = ""
-  for number in lines.first..=lines.last {
-    line = all_lines[number - 1]
-    text.add("{"{number}".pad_start(5)} |{if line.is_empty() { "" } else { " " }}{visible(line)}\n")
+  for index, line in lines {
+    margin = "{first_number + index}".pad_start(5)
+    text.add(if line.is_empty() { "{margin} |\n" } else { "{margin} | {visible(line)}\n" })
   }
 
   text
+}
+
+// Widens a span to whole lines, unless they're very long. A whole dump can be one line.
+fn with_context(text: Str, span: Span) -> Text {
+  before = text[..span.start].last_bytes(context_bytes)
+  lead = match before.cut_last('\n') {
+    (_, some(line)) => copy line
+    else => if before.size < span.start { "…{before}" } else { copy before }
+  }
+
+  after = text[span.end..].first_bytes(context_bytes)
+  tail = match after.cut('\n') {
+    (line, some(_)) => "{line}\n"
+    else => if span.end + after.size < text.size { "{after}…" } else { copy after }
+  }
+
+  "{lead}{text[span.start..span.end]}{tail}"
 }
 
 fn fold_note(dump: Dump, fold: Fold) -> Text {

@@ -1,8 +1,7 @@
 // Finds the blackouts whose words another copy shows.
 import ./alignment { is_visible_word }
-import ./corpus { Corpus }
+import ./corpus { Corpus, Quote }
 import ./dump { Dump }
-import ./marks { Place }
 import ./paragraphs
 import ./passages
 import ./tokens { Token }
@@ -12,7 +11,7 @@ pub type Evidence = with_neighbors | one_sentence
 
 // `hidden` is a sentence with blackouts, and `shown` is where another copy has `words` for them.
 // Reveals have the same `gist` if they fill in the same text with the same words.
-pub data Reveal { hidden: Place, shown: Place, words: List<Text>, evidence: Evidence, gist: Text }
+pub data Reveal { hidden: Quote, shown: Quote, words: List<Text>, evidence: Evidence, gist: Text }
 
 // The sentences from `first` to `last` are looked for, to fill the blackouts of `sentence`.
 data Clue { sentence: Size, first: Size, last: Size, evidence: Evidence }
@@ -40,7 +39,7 @@ pub fn find(dump: Dump) -> List<Reveal> {
     }
   }
 
-  found.values().sorted_by(one => (one.hidden.document, one.hidden.lines.first))
+  found.values().sorted_by(one => (one.hidden.place.document, one.hidden.span.start))
 }
 
 // The reveals that a delivery has brought, whichever of the two copies it had.
@@ -135,8 +134,8 @@ fn reveal_of(clue: Clue, other: Match, subject: Str, corpus: Corpus, dump: Dump)
   letters = other.fills.map(fill => passages.letters_of(fill, corpus.vocabulary))
   own_document = corpus.sentences[clue.sentence].document
   Reveal {
-    hidden: corpus.place(own_document, corpus.tokens_of(clue.sentence, clue.sentence)),
-    shown: corpus.place(other.document, [first[0], last[last.size - 1]]),
+    hidden: corpus.quote(own_document, corpus.tokens_of(clue.sentence, clue.sentence)),
+    shown: corpus.quote(other.document, [first[0], last[last.size - 1]]),
     words: telling.map(
       fill => paragraphs.on_one_line(text[fill[0].start..fill[fill.size - 1].end])
     ),

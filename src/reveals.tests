@@ -12,7 +12,8 @@ fn dump_of(texts: [Str]) -> Dump {
 // Each reveal as "DOCUMENT:LINES DOCUMENT:LINES WORDS", with a ? if only one sentence agrees.
 fn found(texts: [Str]) -> List<Text> {
   find(dump_of(texts)).map(one => {
-    places = [one.hidden, one.shown].map(place => "{place.document}:{place.lines.text()}")
+    places =
+      [one.hidden.place, one.shown.place].map(place => "{place.document}:{place.lines.text()}")
     "{places.join(" ")} {one.words.join("|")}{if one.evidence is :one_sentence { "?" } else { "" }}"
   })
 }
@@ -94,7 +95,8 @@ table Piece | text: Str {
 test "revealed words are really in the cited lines" (left: List<Piece>, right: List<Piece>) {
   texts = [left, right].map(pieces => pieces.map(piece => piece.text).join(""))
   for one in find(dump_of([texts[0], texts[1]])) {
-    lines = texts[one.shown.document].lines()[one.shown.lines.first - 1..one.shown.lines.last]
+    place = one.shown.place
+    lines = texts[place.document].lines()[place.lines.first - 1..place.lines.last]
     cited = lines.join(" ").words().list().join(" ")
     expect one.words.size > 0 and one.words.all(words => cited.contains(words))
   }
