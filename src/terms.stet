@@ -67,7 +67,7 @@ pub fn is_apostrophe(char: Char) -> Bool { char is '\'' | '’' | '‘' | '`' | 
 pub fn is_hyphen(char: Char) -> Bool { char is '-' | '‐' | '‑' | '\u{ad}' }
 
 // True of "1O5", "B1" and "XL", but not of a word with a misread letter, such as "appr0ved".
-fn is_numeral(spelling: Str) -> Bool {
+pub fn is_numeral(spelling: Str) -> Bool {
   chars = spelling.char_list()
   digits = chars.filter(char => is_digit(char))
   if digits.is_empty() {

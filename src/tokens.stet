@@ -114,9 +114,11 @@ fn Scanner.skip_while(self, from: Size, is_skipped: fn(Char) -> Bool) -> Size {
 fn Scanner.word_end(self, start: Size) -> Size {
   var end = start
   loop {
+    part_start = end
     end = @skip_while(@text.bytes.skip(end, ascii_word_chars), char => is_word_char(char))
     joiner = @char_at(end)
-    if not (is_apostrophe(joiner) or is_hyphen(joiner)) or @text[end - 1].is_digit() { return end }
+    if not (is_apostrophe(joiner) or is_hyphen(joiner)) { return end }
+    if @text[end - 1].is_digit() and terms.is_numeral(@text[part_start..end]) { return end }
 
     var next: Size = end + joiner.utf8_size()
     if is_hyphen(joiner) {

@@ -24,6 +24,7 @@ test "quotation marks and punctuation leave no token" {
 
 test "a word that's broken at the end of a line is one token" {
   expect spelled("> a con-\r\n> tract - signed") == "a con-\r\n> tract signed"
+  expect spelled("a wel1-known 5-year A1-rated plan") == "a wel1-known 5 - year A1 - rated plan"
   expect spelled("pre- and post-2019") == "pre and post - 2019"
 }
 
