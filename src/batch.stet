@@ -20,8 +20,20 @@ pub fn choose(catalog: Catalog, take sightings: List<Sighting?>, limit: Int) -> 
 
 // The earliest of the documents with the most unread words, or none if nothing is unread.
 fn freshest(catalog: Catalog, sightings: [Sighting?]) -> Size? {
+  claim if result is some(chosen) {
+    chosen < catalog.documents.size and catalog.unread_words(chosen, sightings) > 0
+  }
+
+  claim every other in 0..catalog.documents.size {
+    catalog.unread_words(other, sightings)
+      <= if result is some(chosen) { catalog.unread_words(chosen, sightings) } else { 0 }
+  }
+
   var best: Size? = none, most = 0
   for document in 0..catalog.documents.size {
+    invariant most == if best is some(chosen) { catalog.unread_words(chosen, sightings) } else { 0 }
+    invariant every other in 0..document { catalog.unread_words(other, sightings) <= most }
+
     words = catalog.unread_words(document, sightings)
     if words > most { (best, most) = (some(document), words) }
   }

@@ -14,6 +14,17 @@ import ./reveals
 import ./selection
 import ./storage
 
+// Marks are saved only by `mark` and `unmark`, and no file is written in any other way.
+claim never uses storage.save_marks except [change_marks]
+
+claim never uses files except [
+  files.read,
+  storage.create,
+  storage.lock,
+  storage.save_dump,
+  storage.save_marks,
+]
+
 // Serves the documents of a growing dump that have the most text you haven't read.
 type Command =
   | add(paths: Paths)              // add files and folders as a new delivery
@@ -138,6 +149,8 @@ fn existing_dump() -> Dump {
 }
 
 fn run(command: Command) -> u8 {
+  claim if command is not :mark(_) | :unmark(_) { storage.save_marks never called }
+
   match command {
     :add(paths) => return add(paths)
     :next(options) => next(options.documents)

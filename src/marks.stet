@@ -14,6 +14,8 @@ pub fn Marks.new() -> Marks { Marks {} }
 pub fn Marks.has(self, document: Size, line: Size) -> Bool { @marked.has((document, line)) }
 
 pub fn Marks.covers(self, place: Place) -> Bool {
+  claim result == every line in place.lines.first..=place.lines.last { @has(place.document, line) }
+
   for line in place.lines.first..=place.lines.last {
     if not @has(place.document, line) { return false }
   }
@@ -22,7 +24,22 @@ pub fn Marks.covers(self, place: Place) -> Bool {
 }
 
 pub fn Marks.set(edit self, place: Place, is_read: Bool) {
-  for line in place.lines.first..=place.lines.last {
+  // The place's lines are changed, and no others.
+  claim every document: Size, line: Size {
+    @has(document, line)
+      == if document == place.document and place.lines.has(line) {
+        is_read
+      } else {
+        (old self).has(document, line)
+      }
+  }
+
+  for line in place.lines.first..place.lines.last + 1 {
+    invariant every document: Size, other: Size {
+      is_done = document == place.document and place.lines.first <= other < line
+      @has(document, other) == if is_done { is_read } else { (old self).has(document, other) }
+    }
+
     if is_read {
       _ = @marked.add((place.document, line))
     } else {

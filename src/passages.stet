@@ -6,6 +6,8 @@ pub data Lines { first: Size, last: Size }
 
 pub fn Lines.only(line: Size) -> Lines { Lines { first: line, last: line } }
 
+pub fn Lines.has(self, line: Int) -> Bool { @first <= line <= @last }
+
 // Includes the lines between the two.
 pub fn Lines.joined(self, other: Lines) -> Lines {
   Lines { first: min(@first, other.first), last: max(@last, other.last) }
@@ -59,10 +61,21 @@ pub fn passages_of(
 }
 
 fn Wordings.id_of(edit self, own: [Token], take neighbors: Text, vocabulary: Vocabulary) -> Size {
+  // An id stands for one list of numbers, signs and negations, and always will.
+  claim result < @known.size and @known.key_at(result).figures == figures_in(own)
+  claim @known.size >= (old @known).size
+  claim every id in 0..(old @known).size { @known.key_at(id) == (old @known).key_at(id) }
+
   figures =
     own.filter(token => token.kind is :number | :symbol | :negation).map(token => token.term)
   wording = Wording { letters: letters_of(own, vocabulary), figures, neighbors }
   @known.position_or_insert(wording, true)
+}
+
+spec fn figures_in(own: [Token]) -> [Size] {
+  own
+    .filter(token => token.kind is :number or token.kind is :symbol or token.kind is :negation)
+    .map(token => token.term)
 }
 
 fn pieces_of(all: [Token]) -> List<Piece> {

@@ -33,6 +33,22 @@ pub type Reason = marked_read | shown_above
 
 // For each wording, the first passage with it whose lines have all been marked.
 pub fn Catalog.sightings(self, marks: Marks) -> List<Sighting?> {
+  claim result.size == @word_counts.size
+
+  // A wording counts as read only if a passage with it is wholly marked, and that one is cited.
+  claim every wording, found in result {
+    if found is some(sighting) { @is_marked_copy(sighting, wording, marks) }
+  }
+
+  // Every passage that's wholly marked counts as read.
+  claim every document, own in @documents {
+    every passage in own {
+      if marks.covers(Place { document, lines: passage.lines }) {
+        result.get(passage.wording) is some(some(_))
+      }
+    }
+  }
+
   var sightings = List<Sighting?>.filled(@word_counts.size, none)
   for document, own in @documents {
     for passage in own {
@@ -44,6 +60,16 @@ pub fn Catalog.sightings(self, marks: Marks) -> List<Sighting?> {
   }
 
   sightings
+}
+
+spec fn Catalog.is_marked_copy(self, sighting: Sighting, wording: Int, marks: Marks) -> Bool {
+  place = sighting.place
+  sighting.reason is :marked_read
+    and (every line in place.lines.first..=place.lines.last { marks.has(place.document, line) })
+    and place.document < @documents.size
+    and @documents[place.document].any(
+      passage => passage.wording == wording and passage.lines == place.lines
+    )
 }
 
 // The words of a document that have no sighting. A passage that it repeats counts once.
