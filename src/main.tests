@@ -298,3 +298,93 @@ test "two commands at once act as if one ran after the other" (
     check_concurrent(first.arguments, second.arguments, reads: ["list"])
   })
 }
+
+// The rest compares whole batches with a slow model, which knows each sentence by what was
+// generated and not by its text.
+table Sentence | text: Str                           | words: Int {
+  pays         | "The city will pay 40 dollars."     | 6
+  pays_more    | "The city will pay 90 dollars."     | 6
+  refuses      | "The city will not pay 40 dollars." | 7
+  meets        | "The committee meets today."        | 4
+  resigns      | "The mayor resigned over the harbor contract last night." | 9
+}
+
+type Style = plain | quoted | wrapped | misread
+
+data Paragraph { sentence: Sentence, style: Style, is_marked: Bool }
+type Paragraphs = List<Paragraph> where 1 <= it.size <= 5
+type Documents = List<Paragraphs> where 1 <= it.size <= 5
+
+fn Paragraph.lines(self) -> List<Text> {
+  text = @sentence.text
+  match @style {
+    :plain => [copy text]
+    :quoted => ["> “{text}”"]
+    :wrapped => text.words().map(word => ">> {word}")
+    :misread => [text.replace("The", "Tbe").replace("m", "rn").replace("ll", "l1")]
+  }
+}
+
+// Each paragraph is followed by a blank line.
+fn first_line(paragraphs: [Paragraph], at: Int) -> Int {
+  paragraphs[..at].sum(paragraph => paragraph.lines().size + 1) + 1
+}
+
+fn unread_words(paragraphs: [Paragraph], known: [Sentence]) -> Int {
+  Sentence.all
+    .filter(sentence => not known.has(sentence) and paragraphs.any(one => one.sentence == sentence))
+    .sum(sentence => sentence.words)
+}
+
+// The batch's headings and its lines of text.
+fn expected_batch(documents: Documents) -> List<Text> {
+  var known = documents.flat_map(all => all.filter(one => one.is_marked).map(one => one.sentence))
+  var lines = List<Text>()
+  loop {
+    gains = documents.map(paragraphs => unread_words(paragraphs, known))
+    most = gains.max() else panic("there's a document")
+    if most == 0 { return lines }
+
+    chosen = gains.find(most) else panic("the most is one of them")
+    lines.push("== {chosen + 1}. d/{chosen + 1} (delivery 1, {most} unread words)")
+    for at, paragraph in documents[chosen] {
+      if known.has(paragraph.sentence) { continue }
+      known.push(paragraph.sentence)
+      for offset, line in paragraph.lines() {
+        number = "{first_line(documents[chosen], at) + offset}"
+        lines.push("{number.pad_start(5)} | {line}")
+      }
+    }
+  }
+}
+
+test "a batch shows each unread sentence once, verbatim, in the model's order" (
+  documents: Documents,
+) with scenarios {
+  scenarios.run(main, autostart: false, () => {
+    var marked = List<Text>()
+    for position, paragraphs in documents {
+      write_file("d/{position + 1}", paragraphs.map(one => one.lines().join("\n")).join("\n\n"))
+      for at, paragraph in paragraphs {
+        first = first_line(paragraphs, at)
+        if paragraph.is_marked {
+          marked.push("{position + 1}:{first}-{first + paragraph.lines().size - 1}")
+        }
+      }
+    }
+
+    expect run_command("add d").exit_code == 0
+    if not marked.is_empty() { expect run_command("mark {marked.join(" ")}").exit_code == 0 }
+
+    batch = run_command("next").stdout
+    printed = batch.lines().filter(line => line.starts_with("==") or line.contains(" | "))
+    expect printed.map(line => copy line) == expected_batch(documents)
+
+    // The command at the end of the batch marks all of it.
+    if batch.cut_text("  unread ").1 is some(command) {
+      expect run_command(command.trim()).exit_code == 0
+    }
+
+    expect run_command("next").stdout == "Nothing is unread.\n"
+  })
+}
