@@ -40,6 +40,9 @@ test "passages that differ in a number or a negation aren't repeats" {
     ("−5", "5"),
     ("- 5", "5"),
     ("(5)", "5"),
+    ("-$ 5", "$ 5"),
+    ("( $ 5 )", "$ 5"),
+    ("-(5)", "(5)"),
     ("$5", "€5"),
     ("5%", "5"),
     ("5'", "5\""),

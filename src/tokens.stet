@@ -154,8 +154,12 @@ fn Scanner.symbol(self, char: Char, attached: Token?) -> Text? {
 // True of the punctuation in .5, 1,500, 3:30, ($40), -$5, 5 - 10 and > 50.
 fn Scanner.starts_number(self, char: Char) -> Bool {
   var next = @at
-  if is_dash(char) or char is '>' | '~' { next = @skip_while(next, c => c.is_space()) }
-  if is_currency(@char_at(next)) { next += @char_at(next).utf8_size() }
+  if is_dash(char) or char is '>' | '~' | '(' { next = @skip_while(next, c => c.is_space()) }
+  if is_dash(char) and @char_at(next) == '(' { next += 1 }
+  if is_currency(@char_at(next)) {
+    next = @skip_while(next, c => is_currency(c) or c.is_space())
+  }
+
   if @char_at(next) == '.' { next += 1 }
   is_digit(@char_at(next))
 }
