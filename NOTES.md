@@ -15,3 +15,33 @@ SPEC.md is a brief. Where it leaves a choice, the program shows text again rathe
 5. Each document of a batch is the one that adds the most unread text to those before it.
 6. I'm told when another copy shows words that were blacked out.
 7. A crash or a second command never loses my documents or my marks, or leaves half a delivery.
+
+## Other rules
+
+### Repeats
+- Case, quotation marks, `>` marks, line breaks, hyphens inside words and ordinary punctuation are ignored. Question marks, other symbols, and punctuation that belongs to a number are not.
+- A `>` that starts a line is a quote mark, unless a digit, `$` or `=` follows it directly. So a line `> 50 ppm` reads as `50 ppm`.
+- The look-alikes are `l i 1 |`, `o 0`, `s 5`, `m rn` and `w vv`. After a word's first letter, so are `h b`, `e c`, `n u`, `d cl` and `th tli`. So a space that's lost or added before b, c, d or u can make a passage new.
+- Some common words that look like others, such as "modem" and "fall", only match themselves. The list is in src/terms.stet, and a pair of real words that it lacks is folded.
+- A number's digits are never corrected, so `1OO` isn't `100`. A word with a stray 0, 1 or 5, such as `appr0ved`, is a word.
+- The lists of negations, number words and abbreviations are English.
+- A run of sentences that have under four words each, such as "Approved. Thanks, Ann", is one passage. It's a repeat only between the same two sentences.
+
+### Reading
+- Lines are shown whole, so a line is folded only if all its passages are familiar.
+- A passage is shown once in a batch, and its later copies are folded as "shown above". Of documents that tie, the earliest comes first.
+- The command at the end of a batch marks just the lines that were shown. `mark 3` marks all of document 3, including what was folded.
+- After `unmark`, a passage stays read if another copy of it is marked.
+- Control characters other than tab, and marks that change the direction of text, are shown as in `<U+001B>`.
+
+### Blackouts
+- A blackout is a bar such as `████`, four or more Xs, `REDACTED`, a short label in brackets with "redacted" or "withheld", or an exemption such as `(b)(6)`. Blank space isn't one.
+- A copy has to share at least five words with the blacked-out text, and agree with all of its sentence that both show. A shorter sentence is matched with its neighbors. An alert says whether the neighbors matched.
+- A blackout is filled with up to 200 words and symbols from one paragraph. One that's a paragraph by itself may be filled with several, and up to 2,000.
+- Each different reading alerts once, however often it's quoted. An alert cuts a line 200 bytes from the text that it's about, and marks the cut with `…`.
+
+### Deliveries
+- A file with the path and text of an earlier one isn't added again. If its text has changed, it's a new document, and the two are told apart by number.
+- A file that can't be read fails the whole delivery. One that isn't plain text, or a link or special file inside a folder, is named and skipped.
+- Text is read as UTF-8, as UTF-16 if it has a byte-order mark, or else as Windows-1252.
+- Citations refer to a file as it was delivered, even if it's later changed or moved.
