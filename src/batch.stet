@@ -32,6 +32,8 @@ fn freshest(catalog: Catalog, sightings: [Sighting?]) -> Size? {
   var best: Size? = none, most = 0
   for document in 0..catalog.documents.size {
     invariant most == if best is some(chosen) { catalog.unread_words(chosen, sightings) } else { 0 }
+
+    // No earlier document has more.
     invariant every other in 0..document { catalog.unread_words(other, sightings) <= most }
 
     words = catalog.unread_words(document, sightings)
