@@ -1,11 +1,7 @@
 # Notes
 
 ## Open questions
-SPEC.md is a brief. Where it leaves a choice, the program shows text again rather than risk hiding it.
-
-- **How large is a passage?** It's a sentence, so that a quote of half a paragraph is recognized. The price is that a document made only of sentences that were read in different places counts as read.
-- **What is a small scanning error?** Only what a scanner does: look-alike letters, stray punctuation, and words that are split or run together. Any other changed letter makes a new passage, since "hired" and "fired" are one letter apart too.
-- **What if the clear copy came first?** The spec asks for an alert when a later copy reveals words. The reporter is also told when a later copy blacks out words that an earlier one shows.
+None.
 
 ## Rules that must always hold
 1. Two passages that differ in a number or a negation are never folded together.
@@ -17,8 +13,11 @@ SPEC.md is a brief. Where it leaves a choice, the program shows text again rathe
 7. A crash or a second command never loses my documents or my marks, or leaves half a delivery.
 
 ## Other rules
+SPEC.md is a brief. Where it leaves a choice, the program shows text again rather than risk hiding it.
 
 ### Repeats
+- A passage is a sentence, so that a quote of half a paragraph is recognized. A document made only of sentences that were read in different places counts as read.
+- A small scanning error is only what a scanner does: look-alike letters, stray punctuation, and words that are split or run together. Any other changed letter makes a new passage, since "hired" and "fired" are one letter apart too.
 - Case, quotation marks, `>` marks, line breaks, hyphens inside words and ordinary punctuation are ignored. Question marks, other symbols, and punctuation that belongs to a number are not.
 - A `>` that starts a line is a quote mark, unless a digit, `$` or `=` follows it directly. So a line `> 50 ppm` reads as `50 ppm`.
 - The look-alikes are `l i 1 |`, `o 0`, `s 5`, `m rn` and `w vv`. After a word's first letter, so are `h b`, `e c`, `n u`, `d cl` and `th tli`. So a space that's lost or added before b, c, d or u can make a passage new.
@@ -36,6 +35,7 @@ SPEC.md is a brief. Where it leaves a choice, the program shows text again rathe
 
 ### Blackouts
 - A blackout is a bar such as `████`, four or more Xs, `REDACTED`, a short label in brackets with "redacted" or "withheld", or an exemption such as `(b)(6)`. Blank space isn't one.
+- An alert is raised whichever copy came first, the clear one or the one with the blackout.
 - A copy has to share at least five words with the blacked-out text, and agree with all of its sentence that both show. A shorter sentence is matched with its neighbors. An alert says whether the neighbors matched.
 - A blackout is filled with up to 200 words and symbols from one paragraph. One that's a paragraph by itself may be filled with several, and up to 2,000.
 - Each different reading alerts once, however often it's quoted. An alert cuts a line 200 bytes from the text that it's about, and marks the cut with `…`.
