@@ -241,6 +241,44 @@ test "a draft shows only the sentence whose number changed" with scenarios {
   })
 }
 
+const met = "The council met on Monday night.\n"
+const bids = "The bids were opened at nine.\n"
+const bribe = "The mayor took a large bribe.\n"
+const vote = "The vote was put off until May.\n"
+
+test "a fold doesn't cite an unread line between two that were read" with scenarios {
+  with_tool(() => {
+    write_file("a.txt", "{met}{bribe}{vote}")
+    write_file("b.txt", "{met}{vote}")
+    _ = output("add a.txt b.txt")
+    _ = output("mark a.txt:1,3")
+    expect output("show b.txt").ends_with("\n[folded lines 1-2: read in a.txt:1,3]\n")
+  })
+}
+
+test "a fold cites its lines in order, and joins them over blank ones" with scenarios {
+  with_tool(() => {
+    write_file("a.txt", "{met}\n{bids}{bribe}{vote}")
+    write_file("b.txt", "{vote}{met}{bids}")
+    expect output("add a.txt b.txt").ends_with("4 of 4 different passages (25 of 25 words).\n")
+    expect output("mark a.txt:1,3,5") == "Unread: 1 of 4 different passages (6 of 25 words).\n"
+    expect output("show b.txt") == """
+      == 2. b.txt (delivery 1, 0 unread words)
+      [folded lines 1-3: read in a.txt:1-3,5]
+
+      """
+  })
+}
+
+test "a fold cites only the lines above that it repeats" with scenarios {
+  with_tool(() => {
+    write_file("a.txt", "{met}{bribe}{bids}{vote}")
+    write_file("b.txt", "{vote}{met}{lunch}")
+    _ = output("add a.txt b.txt")
+    expect output("next").contains("\n[folded lines 1-2: shown above in a.txt:1,4]\n")
+  })
+}
+
 test "a later copy that reveals words raises an alert once, and is unread" with scenarios {
   with_tool(() => {
     write_file("early", memo.replace("Acme Dredging", "████████"))
