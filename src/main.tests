@@ -426,3 +426,127 @@ test "a batch shows each unread sentence once, verbatim, in the model's order" (
     expect run_command("next").stdout == "Nothing is unread.\n"
   })
 }
+
+// The rest checks the notes of folds, in documents whose sentences may share or skip lines.
+table Gap | text: Str {
+  space   | " "
+  line    | "\n"
+  blank   | "\n\n"
+  divider | "\n\n-----\n>\n"
+}
+
+data Entry { sentence: Sentence, is_wrapped: Bool, is_marked: Bool, gap: Gap }
+type Entries = List<Entry> where 2 <= it.size <= 8
+type Drafts = List<Entries> where 1 <= it.size <= 4
+
+// Where an entry was written. A document is named by its number.
+data Written { document: Int, lines: List<Int>, entry: Entry }
+
+fn write_drafts(drafts: Drafts) -> List<Written> {
+  var all = List<Written>()
+  for position, entries in drafts {
+    var text = ""
+    for entry in entries {
+      first = text.count("\n") + 1
+      text.add(entry.sentence.text.replace_first(" ", if entry.is_wrapped { "\n" } else { " " }))
+      lines = lines_in("{first}-{text.count("\n") + 1}")
+      all.push(Written { document: position + 1, lines, entry })
+      text.add(entry.gap.text)
+    }
+
+    write_file("d/{position + 1}", text)
+  }
+
+  all
+}
+
+fn number_in(text: Str) -> Int { text.trim().to_int() else panic("{text} isn't a number") }
+
+// Every line of a list such as 1-3,5.
+fn lines_in(ranges: Str) -> List<Int> {
+  ranges.split(',').list().flat_map(range => {
+    (from, to) = range.cut('-')
+    List.filled_by(number_in(to else from) - number_in(from) + 1, at => number_in(from) + at)
+  })
+}
+
+fn has_text(all: [Written], document: Int, line: Int) -> Bool {
+  all.any(one => one.document == document and one.lines.has(line))
+}
+
+// What a note says after "in", if it stands for these copies.
+fn expected_sources(copies: [Written], all: [Written]) -> Text {
+  documents = Set.of(copies.map(one => one.document)).keys()
+  named = documents.first_items(2).map(document => {
+    lines = copies.filter(one => one.document == document).flat_map(one => copy one.lines)
+    var runs = List<(Int, Int)>()
+    for line in lines.sorted() {
+      if edit runs.last() is some(run)
+          and lines_in("{run.1}-{line}").all(n => lines.has(n) or not has_text(all, document, n)) {
+        run.1 = line
+      } else {
+        runs.push((line, line))
+      }
+    }
+
+    ranges = runs.map(((first, last)) => if first == last { "{first}" } else { "{first}-{last}" })
+    "d/{document}:{ranges.join(",")}"
+  })
+
+  named.join(", ") + ["", "", "", " and 1 other document", " and 2 other documents"][documents.size]
+}
+
+fn check_notes(printed: Str, all: [Written], marked: [(Int, Int)]) {
+  read = all.filter(one => one.lines.all(line => marked.has((one.document, line))))
+  var document = 0, above = List<Written>(), shown = List<(Int, Int)>()
+  for row in printed.lines() {
+    if row.strip_prefix("== ") is some(heading) {
+      document = number_in(heading.cut('.').0)
+      above.append(all.filter(one => one.document == document))
+    } else if row.cut('|') is (margin, some(_)) {
+      shown.push((document, number_in(margin)))
+    } else if row.trim_suffix("]").cut_text(" in ") is (head, some(sources)) {
+      is_read = head.ends_with("read")
+
+      // No line of text is cited that the reporter hasn't met in that way.
+      for source in sources.cut_text(" and ").0.split_text(", ") {
+        (name, some(ranges)) = source.cut(':') else panic("a source has lines")
+        cited = number_in(name.trim_prefix("d/"))
+        for line in lines_in(ranges).filter(line => has_text(all, cited, line)) {
+          expect if is_read { marked.has((cited, line)) } else { shown.has((cited, line)) }
+        }
+      }
+
+      // The note names just the first copy of each folded sentence. A line that has sentences of
+      // both kinds is shared between notes, so there the line doesn't say which they stand for.
+      folded = lines_in(head.words().list()[2].trim_suffix(":"))
+      sentences = all
+        .filter(one => one.document == document and one.lines.any(line => folded.has(line)))
+        .map(one => one.entry.sentence)
+      if sentences.all(sentence => read.any(one => one.entry.sentence == sentence) == is_read) {
+        met_already = read + above
+        copies = sentences.filter_map(
+          sentence => copy met_already.first_where(one => one.entry.sentence == sentence)
+        )
+        expect sources == expected_sources(copies, all)
+      }
+    }
+  }
+}
+
+test "a note cites the copies that its fold stands for, and no other text" (drafts: Drafts)
+    with scenarios {
+  scenarios.run(main, autostart: false, () => {
+    all = write_drafts(drafts)
+    marked = all
+      .filter(one => one.entry.is_marked)
+      .flat_map(one => one.lines.map(line => (one.document, line)))
+    _ = output("add d")
+    if not marked.is_empty() {
+      _ = output("mark {marked.map(((document, line)) => "{document}:{line}").join(" ")}")
+    }
+
+    check_notes(output("next"), all, marked)
+    for document in 1..=drafts.size { check_notes(output("show {document}"), all, marked) }
+  })
+}
