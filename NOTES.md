@@ -10,7 +10,8 @@ None.
 4. Every passage that I'm shown is verbatim, and cites the file and lines that it came from.
 5. Each document of a batch is the one that adds the most unread text to those before it.
 6. I'm told when another copy shows words that were blacked out.
-7. A crash or a second command never loses my documents or my marks, or leaves half a delivery.
+7. A note that says "read" cites no line of text that I haven't marked, and one that says "shown above" cites none that wasn't shown above.
+8. A crash or a second command never loses my documents or my marks, or leaves half a delivery.
 
 ## Other rules
 SPEC.md is a brief. Where it leaves a choice, the program shows text again rather than risk hiding it.
@@ -29,6 +30,7 @@ SPEC.md is a brief. Where it leaves a choice, the program shows text again rathe
 ### Reading
 - Lines are shown whole, so a line is folded only if all its passages are familiar.
 - A passage is shown once in a batch, and its later copies are folded as "shown above". Of documents that tie, the earliest comes first.
+- For each file that it names, a fold's note cites just the lines of the copies that it stands for, in ascending order, as in `a.txt:1-3,5`. Ranges are joined where they overlap or touch, or where the lines between them hold no passage, as blank lines and `-----` don't.
 - The command at the end of a batch marks just the lines that were shown. `mark 3` marks all of document 3, including what was folded.
 - After `unmark`, a passage stays read if another copy of it is marked.
 - Control characters other than tab, and marks that change the direction of text, are shown as in `<U+001B>`.

@@ -55,13 +55,14 @@ NOTES.md says exactly what counts as a repeat and as a blackout.
 - Two passages are taken for repeats only if the numbers, signs and negations that were found in them are the same, in the same order. Finding them is only tested.
 - A passage counts as read exactly when you've marked every line of one of its copies. Only `mark` and `unmark` save marks, and marking some lines changes no others. Reading the arguments that name those lines is only tested.
 - When a document is laid out, each of its passages was familiar already, or has a copy whose lines are all chosen for display. Printing those lines is only tested.
+- When a fold's copies in one file are joined into ranges, those have every line of the copies, and no other line of text. Collecting the copies, finding which lines have text, and printing the note are only tested.
 - The choice of the next document gives one with the most unread words, and gives none only if every document has none. Counting the words, and putting a batch together from these choices, are only tested.
 - A delivery leaves the earlier documents as they were.
 
 ## What's only tested
 
 - Splitting text into passages, and recognizing repeats.
-- That what's printed is verbatim and cites the right lines. Whole batches are compared with a slow model.
+- That what's printed is verbatim and cites the right lines. Whole batches, and the notes of folds, are compared with slow models.
 - Finding revealed words. It's a search that can miss a copy, but the clear passage is then still served as unread.
 - That a kill, a power cut, a failing disk or a second command at the same time leaves the old state or the new one.
 - Size. With 5,000 messages (17 MB) that each have blackouts, `add` takes 2 to 3 seconds, `reveals` about one, and the other commands half a second.

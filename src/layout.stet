@@ -5,8 +5,8 @@ import ./reading { Reason, Sighting }
 
 pub type Part = excerpt(Lines) | fold(Fold)
 
-// `sources` says where the reporter has met these lines, with one place for each document.
-pub data Fold { lines: Lines, reason: Reason, sources: List<Place> }
+// `copies` says where the reporter has met each passage of these lines.
+pub data Fold { lines: Lines, reason: Reason, copies: List<Place> }
 
 // Shows each passage that has no sighting, and gives it one, so that its later copies are folded.
 pub fn lay_out(document: Size, own: [Passage], edit sightings: [Sighting?]) -> List<Part> {
@@ -115,20 +115,12 @@ fn add_folded(edit parts: List<Part>, line: Size, sighting: Sighting) {
 
   if edit parts.last() is some(:fold(fold)) and fold.reason == sighting.reason {
     fold.lines = fold.lines.joined(Lines.only(line))
-    fold.add_source(sighting.place)
+    fold.copies.push(sighting.place)
   } else {
     parts.push(:fold(Fold {
       lines: Lines.only(line),
       reason: sighting.reason,
-      sources: [sighting.place],
+      copies: [sighting.place],
     }))
-  }
-}
-
-fn Fold.add_source(edit self, place: Place) {
-  if edit @sources.last_where(source => source.document == place.document) is some(source) {
-    source.lines = source.lines.joined(place.lines)
-  } else {
-    @sources.push(place)
   }
 }

@@ -79,7 +79,7 @@ fn next(limit: BatchSize) {
   picks = batch.choose(catalog, sightings, limit)
   if picks.is_empty() { return Console.print("Nothing is unread.") }
 
-  for pick in picks { Console.print(report.page(dump, pick)) }
+  for pick in picks { Console.print(report.page(dump, catalog, pick)) }
   Console.print(report.batch_footer(picks, catalog.totals(sightings).unread_words))
 }
 
@@ -107,7 +107,9 @@ fn show(name: Str, is_full: Bool) {
     layout.lay_out(document, catalog.documents[document], edit sightings)
   }
 
-  Console.print(report.page(dump, Pick { document, unread_words, parts }).trim_suffix("\n"))
+  Console.print(
+    report.page(dump, catalog, Pick { document, unread_words, parts }).trim_suffix("\n")
+  )
 }
 
 fn change_marks(selections: [Text], is_read: Bool) {

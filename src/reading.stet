@@ -7,8 +7,9 @@ import ./tokens { Vocabulary }
 // This is worked out again in each run, so that it can't be stale.
 pub data Catalog {
   documents: List<List<Passage>>,
-  wordings: List<List<Size>>,  // for each document, with no repeats
-  word_counts: List<Size>,     // for each wording
+  wordings: List<List<Size>>,     // for each document, with no repeats
+  word_counts: List<Size>,        // for each wording
+  has_passage: List<List<Bool>>,  // for each document, by line number
 }
 
 pub fn catalog_of(dump: Dump) -> Catalog {
@@ -24,7 +25,18 @@ pub fn catalog_of(dump: Dump) -> Catalog {
   }
 
   distinct = documents.map(own => Set.of(own.map(passage => passage.wording)).keys())
-  Catalog { documents, wordings: distinct, word_counts }
+  has_passage = documents.map(own => lines_with_passages(own))
+  Catalog { documents, wordings: distinct, word_counts, has_passage }
+}
+
+fn lines_with_passages(own: [Passage]) -> List<Bool> {
+  var has_passage = List<Bool>()
+  for passage in own {
+    has_passage.grow_to(passage.lines.last + 1, false)
+    for line in passage.lines.first..=passage.lines.last { has_passage[line] = true }
+  }
+
+  has_passage
 }
 
 // Why a wording needn't be read again, and where the reporter has met it.

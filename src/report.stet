@@ -2,10 +2,11 @@
 import ./batch { Pick }
 import ./dump { Dump }
 import ./layout { Fold }
-import ./marks { Place }
 import ./paragraphs { Span }
-import ./reading { Totals }
+import ./passages { Lines }
+import ./reading { Catalog, Totals }
 import ./reveals { Reveal }
+import ./sources
 
 // A fold names this many of the documents that it repeats, and counts the rest.
 const named_sources = 2
@@ -19,16 +20,16 @@ pub fn heading(dump: Dump, position: Size, unread_words: Int) -> Text {
   "{position + 1}. {visible(document.name)} ({facts})"
 }
 
-pub fn page(dump: Dump, pick: Pick) -> Text {
+pub fn page(dump: Dump, catalog: Catalog, pick: Pick) -> Text {
   all_lines = dump.documents[pick.document].text.lines()
   var text = "== {heading(dump, pick.document, pick.unread_words)}\n"
   for part in pick.parts {
     match part {
       :excerpt(lines) => {
-        text.add("{citation(dump, Place { document: pick.document, lines })}\n")
+        text.add("{citation(dump, pick.document, [lines])}\n")
         text.add(numbered(all_lines[lines.first - 1..lines.last], lines.first))
       }
-      :fold(fold) => text.add("{fold_note(dump, fold)}\n")
+      :fold(fold) => text.add("{fold_note(dump, catalog, fold)}\n")
     }
   }
 
@@ -62,7 +63,9 @@ pub fn alerts(dump: Dump, found: [Reveal]) -> List<Text> {
     var text = "!! REVEALED: {words}\n"
     for (label, quote) in [("Blacked out", one.hidden), ("Shown", one.shown)] {
       place = quote.place
-      text.add("{label} in document {place.document + 1}, {citation(dump, place)}\n")
+      text.add(
+        "{label} in document {place.document + 1}, {citation(dump, place.document, [place.lines])}\n"
+      )
       text.add(
         numbered(
           with_context(dump.documents[place.document].text, quote.span).lines(),
@@ -83,8 +86,8 @@ pub fn added(dump: Dump, before: Size, files: Size) -> Text {
   "Delivery {dump.delivery_count()} adds {count(new, "document")} to the dump.{repeats}"
 }
 
-fn citation(dump: Dump, place: Place) -> Text {
-  "{visible(dump.documents[place.document].name)}:{place.lines.text()}"
+fn citation(dump: Dump, document: Size, ranges: [Lines]) -> Text {
+  "{visible(dump.documents[document].name)}:{ranges.map(lines => lines.text()).join(",")}"
 }
 
 // The margin keeps a document's text from passing for a heading or a note.
@@ -115,15 +118,17 @@ fn with_context(text: Str, span: Span) -> Text {
   "{lead}{text[span.start..span.end]}{tail}"
 }
 
-fn fold_note(dump: Dump, fold: Fold) -> Text {
+fn fold_note(dump: Dump, catalog: Catalog, fold: Fold) -> Text {
   noun = if fold.lines.first == fold.lines.last { "line" } else { "lines" }
   reason = match fold.reason {
     :marked_read => "read"
     :shown_above => "shown above"
   }
 
-  named = fold.sources.first_items(named_sources).map(place => citation(dump, place))
-  others = fold.sources.size - named.size
+  all = sources.of_copies(fold.copies, catalog)
+  named =
+    all.first_items(named_sources).map(source => citation(dump, source.document, source.ranges))
+  others = all.size - named.size
   rest = if others > 0 { " and {count(others, "other document")}" } else { "" }
   "[folded {noun} {fold.lines.text()}: {reason} in {named.join(", ")}{rest}]"
 }
