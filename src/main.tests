@@ -304,6 +304,32 @@ test "a later copy that reveals words raises an alert once, and is unread" with 
   })
 }
 
+test "a blacked-out name with 's raises an alert, and its words count as any others"
+    with scenarios {
+  with_tool(() => {
+    write_file("memo.txt", "We think that (b)(6)'s bid is the best one.\n")
+    write_file("reply.txt", "> We think that Ann Roe's bid\n> is the best one.\n")
+    expect output("add memo.txt").ends_with("1 of 1 different passage (10 of 10 words).\n")
+
+    alert = """
+      !! REVEALED: “Ann Roe's”
+      Blacked out in document 1, memo.txt:1
+          1 | We think that (b)(6)'s bid is the best one.
+      Shown in document 2, reply.txt:1
+          1 | > We think that Ann Roe's bid
+      Only this sentence matches, so check that it's a copy.
+
+
+      """
+    expect output("add reply.txt") == alert + """
+      Delivery 2 adds 1 document to the dump.
+      Unread: 2 of 2 different passages (20 of 20 words).
+
+      """
+    expect output("reveals") == alert
+  })
+}
+
 test "an alert shows only the nearby part of a very long line" with scenarios {
   with_tool(() => {
     filler = "So it is. "

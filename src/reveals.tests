@@ -82,6 +82,24 @@ test "a copy is found among many sentences that resemble it" {
   expect found([hidden, others, clear, others]) == ["0:2 2:2 Acme Dredging"]
 }
 
+test "a blackout may hide part of a word or a number" {
+  story = "The council met on Monday night.\nThe Acme-owned lot was sold to an ex-Acme manager.\n"
+    + "The price was kept secret.\n"
+  expect found([story, story.replace("Acme", "████")]) == ["1:2 0:2 Acme-owned|ex-Acme"]
+  expect found([
+    "Officer R████ left the force in 20██ after the audit.",
+    "Officer Roe left the force in 2019 after the audit.",
+  ]) == ["0:1 1:1 Roe|2019?"]
+}
+
+test "the part of a word that's left showing has to agree" {
+  expect found([
+    "The ████-owned lot was sold to the city.\n\nHe left the force in 20██ after the audit.\n",
+    "The Acme-leased lot was sold to the city.\n\nHe left the force in 1999 after the audit.\n",
+    "> The ████-owned lot was sold to the city.\n",
+  ]) == []
+}
+
 table Piece | text: Str {
   words     | "the city paid for it "
   name      | "Ann "
