@@ -119,3 +119,61 @@ test "revealed words are really in the cited lines" (left: List<Piece>, right: L
     expect one.words.size > 0 and one.words.all(words => cited.contains(words))
   }
 }
+
+// `other` has none of this word's beginnings or endings.
+table Secret | text: Str    | other: Str {
+  name       | "Roe"        | "Mack"
+  possessive | "Tillman's"  | "Oxford"
+  curly      | "O’Neil’s"   | "Parker"
+  compound   | "Acme-owned" | "city-built"
+  former     | "ex-Acme"    | "former"
+  negated    | "non-Acme"   | "rival"
+  accented   | "Ibáñez"     | "Lucas"
+  year       | "2019"       | "1987"
+  badge      | "A4736"      | "B2958"
+}
+
+table Mark  | text: Str {
+  bar       | "████"
+  xs        | "XXXX"
+  word      | "REDACTED"
+  label     | "[name withheld]"
+  remark    | "(redacted)"
+  exemption | "(b)(6)"
+}
+
+// The word stands for the *.
+table Frame | text: Str {
+  start     | "* got the harbor contract then."
+  middle    | "We think that * is the best one."
+  end       | "The harbor contract went to *."
+}
+
+// Hides one or more of a word's characters, but no hyphen or apostrophe at either end of them.
+fn partly_hidden(word: Str, from: Int, to: Int, mark: Mark) -> Text? {
+  chars = word.char_list().map(char => "{char}")
+  if not (from < to <= chars.size) or to - from == chars.size { return none }
+  if [from, to - 1].any(at => "-'’".contains(chars[at])) { return none }
+  chars[..from].join("") + mark.text + chars[to..].join("")
+}
+
+test "whatever part of a word is hidden, just a copy that fills it alerts" (
+  secret: Secret,
+  mark: Mark,
+  other_mark: Mark,
+  frame: Frame,
+) {
+  story = "We met at the dock. {frame.text} Then we all went home."
+  whole = story.replace("*", secret.text)
+  for from in 0..secret.text.size {
+    for to in 0..=secret.text.size {
+      dark = story.replace("*", partly_hidden(secret.text, from, to, mark) else continue)
+      expect found([dark, whole]) == ["0:1 1:1 {secret.text}"]
+      expect found([frame.text.replace("*", secret.text), dark]) == ["1:1 0:1 {secret.text}?"]
+      expect found([dark, story.replace("*", secret.other)]) == []
+
+      same_part = partly_hidden(secret.text, from, to, other_mark) else continue
+      expect found([dark, story.replace("*", same_part)]) == []
+    }
+  }
+}
