@@ -1,4 +1,5 @@
 // Recognizes the marks that stand where words have been blacked out.
+import ./paragraphs { Span }
 import ./terms { Term }
 
 // A longer text in brackets is someone's remark.
@@ -16,6 +17,24 @@ pub fn is_mark(word: Str) -> Bool {
     or (word.starts_with("XXX")
       and word.count("X") >= 4
       and word.trim_chars(x_or_hyphen).is_empty())
+}
+
+// The first such mark in a word that may have more to it, as REDACTED's and XXXX-owned do.
+pub fn mark_in(word: Str) -> Span? {
+  if word is "UNREDACTED" | "UN-REDACTED" | "NONREDACTED" | "NON-REDACTED" { return none }
+  for start, byte in word.bytes {
+    if byte is not 'R' | 'X' { continue }
+    rest = word[start..]
+    mark = if rest.starts_with("REDACTED") {
+      "REDACTED"
+    } else {
+      rest[..rest.bytes.skip(0, x_or_hyphen)].trim_end_chars("-")
+    }
+
+    if is_mark(mark) { return Span { start, end: start + mark.size } }
+  }
+
+  none
 }
 
 const x_or_hyphen = ascii_set("X-")
@@ -49,7 +68,7 @@ fn bar_size(text: Str) -> Size? {
 }
 
 // An exemption of the Freedom of Information Act, such as (b)(6) or (b) (7)(C).
-fn exemption_size(text: Str) -> Size? {
+pub fn exemption_size(text: Str) -> Size? {
   var rest = (try text.strip_prefix("(b)")).trim_start()
   if rest.bytes is not ['(', '1'..='9', ')', ..] { return none }
   rest = rest[3..]

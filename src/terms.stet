@@ -4,7 +4,9 @@ import unicode
 
 // A `distinct_word` is one that would turn into another word if it were misread or run together
 // with the next. A `symbol` is a mark that carries meaning, such as a minus or a currency sign.
-pub type Kind = word | distinct_word | number | negation | symbol | blackout
+// A `citation` is an exemption right after a number. It's part of a reference in 12(b)(6), and a
+// blackout in 20(b)(6) if that was a year.
+pub type Kind = word | distinct_word | number | negation | symbol | blackout | citation
 
 pub data Term { kind: Kind, shape: Text }
 

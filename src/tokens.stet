@@ -8,8 +8,31 @@ import ./terms { Kind, Term, is_apostrophe, is_digit, is_hyphen }
 // What a token is the first of.
 pub type Opening = nothing | sentence | paragraph
 
-// `term` is a position in the Vocabulary. `start` and `end` are offsets in the document's text.
-pub data Token { term: Size, kind: Kind, start: Size, end: Size, opens: Opening }
+// Whether a token goes on with the word of the one before it, and what's written between them.
+pub table Link | text: Str {
+  apart        | ""
+  joined       | ""
+  apostrophe   | "'"
+  comma        | ","
+  point        | "."
+  colon        | ":"
+}
+
+// `term` and `spelling` are positions in the Vocabulary. `start` and `end` are offsets in the
+// document's text.
+pub data Token {
+  term: Size,
+  spelling: u32,
+  kind: Kind,
+  start: Size,
+  end: Size,
+  opens: Opening,
+  link: Link,
+}
+
+// To compare passages, REDACTED's is a word like any other. To find what blackouts hide, it has to
+// be a blackout that's linked to an s. Only `:word_parts` splits such words, and sets links.
+pub type Detail = words | word_parts
 
 // Numbers the terms of all documents, and works out each spelling's term only once.
 pub type Vocabulary { ids: Map<Term, Size> = Map(), by_spelling: Map<Text, Size> = Map() }
@@ -20,11 +43,13 @@ pub fn Vocabulary.term(self, id: Size) -> read Term { @ids.key_at(id) }
 
 pub fn Vocabulary.term_count(self) -> Size { @ids.size }
 
+pub fn Vocabulary.spelling(self, token: Token) -> Str { @by_spelling.key_at(token.spelling) }
+
+// Returns the spelling's position.
 fn Vocabulary.id_of(edit self, spelling: Str, make_term: fn() -> Term) -> Size {
-  if @by_spelling.get(spelling) is some(known) { return known }
-  id = @ids.get_or_insert(make_term(), @ids.size)
-  @by_spelling[spelling] = id
-  id
+  if @by_spelling.position(spelling) is some(known) { return known }
+  term = @ids.get_or_insert(make_term(), @ids.size)
+  @by_spelling.position_or_insert(spelling, term)
 }
 
 const abbreviations = terms.word_set("""
@@ -36,13 +61,19 @@ const abbreviations = terms.word_set("""
 const ascii_word_chars = ascii_set_where(c => c is 'a'..='z' | 'A'..='Z' | '0'..='9')
 
 // Scans one paragraph. `text` ends where that does, and is blank where quote marks were.
-type Scanner { text: Str, at: Size, opens: Opening = :paragraph, has_open_quote: Bool = false }
+type Scanner {
+  text: Str,
+  at: Size,
+  detail: Detail,
+  opens: Opening = :paragraph,
+  has_open_quote: Bool = false,
+}
 
-pub fn tokenize(text: Str, edit vocabulary: Vocabulary) -> List<Token> {
+pub fn tokenize(text: Str, edit vocabulary: Vocabulary, detail: Detail = :words) -> List<Token> {
   unquoted = paragraphs.unquote(text)
   var tokens = List<Token>()
   for paragraph in unquoted.paragraphs {
-    var scanner = Scanner { text: unquoted.text[..paragraph.end], at: paragraph.start }
+    var scanner = Scanner { text: unquoted.text[..paragraph.end], at: paragraph.start, detail }
     while scanner.at < paragraph.end { scanner.step(edit tokens, edit vocabulary) }
   }
 
@@ -54,6 +85,7 @@ fn Scanner.step(edit self, edit tokens: List<Token>, edit vocabulary: Vocabulary
   char = @char_at(start)
   if is_word_char(char) {
     @at = @word_end(start)
+    if @detail is :word_parts { @at = @part_end(start, @at) }
     spelling = @text[start..@at]
     id = vocabulary.id_of(spelling, () => {
       if blackouts.is_mark(spelling) { blackouts.term(spelling) } else { terms.word_term(spelling) }
@@ -67,11 +99,9 @@ fn Scanner.step(edit self, edit tokens: List<Token>, edit vocabulary: Vocabulary
 
   // The token that this character is attached to, if any.
   attached = if tokens.last() is some(last) and last.end == start { some(last) } else { none }
-  is_citation = char == '(' and attached?.kind == :number  // As in 552(b)(6).
-  if not is_citation and blackouts.mark_size(@text[start..]) is some(size) {
+  if blackouts.mark_size(@text[start..]) is some(size) and not @is_reference(char, attached) {
     @at = start + size
-    mark = @text[start..@at]
-    @add_token(edit tokens, start, vocabulary.id_of(mark, () => blackouts.term(mark)), vocabulary)
+    @add_mark(edit tokens, start, attached, edit vocabulary)
   } else if @symbol(char, attached) is some(shape) {
     id = vocabulary.id_of(shape, () => Term { kind: :symbol, shape })
     @add_token(edit tokens, start, id, vocabulary)
@@ -80,22 +110,82 @@ fn Scanner.step(edit self, edit tokens: List<Token>, edit vocabulary: Vocabulary
     @has_open_quote = attached is none and (is_word_char(next) or is_currency(next))
   }
 
-  if @opens is :nothing and @ends_sentence(char, attached) { @opens = :sentence }
+  if @opens is :nothing and @ends_sentence(char, attached, tokens) { @opens = :sentence }
+}
+
+// Whether a mark is only the rest of a reference, as in 552(b)(6). That's the law that has the
+// exemptions, but after another number the mark could also hide its last digits.
+fn Scanner.is_reference(self, char: Char, attached: Token?) -> Bool {
+  number = attached else return false
+  char == '('
+    and number.kind is :number
+    and (@detail is :words or @text[number.start..number.end] is "552" | "552a")
+}
+
+fn Scanner.add_mark(
+  edit self,
+  edit tokens: List<Token>,
+  start: Size,
+  attached: Token?,
+  edit vocabulary: Vocabulary,
+) {
+  mark = @text[start..@at]
+  id = if attached is some(number)
+      and number.kind is :number
+      and blackouts.exemption_size(mark) is not none {
+    vocabulary.id_of(@text[number.start..@at], () => Term {
+      ..blackouts.term(mark),
+      kind: :citation,
+    })
+  } else {
+    vocabulary.id_of(mark, () => blackouts.term(mark))
+  }
+
+  @add_token(edit tokens, start, id, vocabulary)
 }
 
 fn Scanner.add_token(
   edit self,
   edit tokens: List<Token>,
   start: Size,
-  term: Size,
+  spelling: Size,
   vocabulary: Vocabulary,
 ) {
   opens = replace(edit @opens, :nothing)
+  term = vocabulary.by_spelling.value_at(spelling)
   kind = vocabulary.term(term).kind
   if kind is :blackout and opens is :nothing and tokens.last()?.term == term {
     tokens[tokens.size - 1].end = @at  // Wrapping may have broken one bar in two.
   } else {
-    tokens.push(Token { term, kind, start, end: @at, opens })
+    link: Link = if @detail is :word_parts and opens is :nothing {
+      @link(tokens[tokens.size - 1], start, kind)
+    } else {
+      :apart
+    }
+
+    tokens.push(Token { term, spelling: u32(spelling), kind, start, end: @at, opens, link })
+  }
+}
+
+// A word runs on over hyphens and apostrophes, and over the signs of a number such as $40,000.
+fn Scanner.link(self, previous: Token, start: Size, kind: Kind) -> Link {
+  if kind is :symbol and not is_number_sign(@char_at(start)) { return :apart }
+  if previous.kind is :symbol and not is_number_sign(@char_at(previous.start)) { return :apart }
+  if previous.end == start { return :joined }
+
+  joiner_at = if previous.kind is :symbol { previous.start } else { previous.end }
+  joiner = @char_at(joiner_at)
+  if kind is :symbol or @after_joiner(joiner_at) != start { return :apart }
+  if is_hyphen(joiner) { return :joined }
+  if is_apostrophe(joiner) { return :apostrophe }
+
+  // Before a blackout, a number's punctuation has no token.
+  if previous.kind is not :number or kind is not :blackout { return :apart }
+  match joiner {
+    ',' => :comma
+    '.' => :point
+    ':' => :colon
+    else => :apart
   }
 }
 
@@ -120,15 +210,33 @@ fn Scanner.word_end(self, start: Size) -> Size {
     if not (is_apostrophe(joiner) or is_hyphen(joiner)) { return end }
     if @text[end - 1].is_digit() and terms.is_numeral(@text[part_start..end]) { return end }
 
-    var next: Size = end + joiner.utf8_size()
-    if is_hyphen(joiner) {
-      after_spaces = @skip_while(next, char => char.is_space())
-      if @text[next..after_spaces].has('\n') { next = after_spaces }
-    }
-
+    next = @after_joiner(end)
     if not is_word_char(@char_at(next)) or is_digit(@char_at(next)) { return end }
     end = next
   }
+}
+
+// Where a word would go on after the character at `at`. A hyphen may end a line.
+fn Scanner.after_joiner(self, at: Size) -> Size {
+  joiner = @char_at(at)
+  next: Size = at + joiner.utf8_size()
+  if not is_hyphen(joiner) { return next }
+  after_spaces = @skip_while(next, char => char.is_space())
+  if @text[next..after_spaces].has('\n') { after_spaces } else { next }
+}
+
+// The end of the mark that a word begins with, or else of its letters before any mark.
+fn Scanner.part_end(self, start: Size, word_end: Size) -> Size {
+  mark = blackouts.mark_in(@text[start..word_end]) else return word_end
+  if mark.start == 0 { return start + mark.end }
+
+  var end = start, at = start
+  for char in @text[start..start + mark.start].chars {
+    at += char.utf8_size()
+    if is_word_char(char) { end = at }
+  }
+
+  end
 }
 
 // Returns the shape of the character that was just read, or none if it's mere punctuation.
@@ -165,12 +273,16 @@ fn Scanner.starts_number(self, char: Char) -> Bool {
 }
 
 // Capitals aren't consulted, since scanners misread them.
-fn Scanner.ends_sentence(self, char: Char, attached: Token?) -> Bool {
+fn Scanner.ends_sentence(self, char: Char, attached: Token?, tokens: [Token]) -> Bool {
   if char is not '.' | '?' | '!' { return false }
   if not @char_at(@skip_while(@at, c => is_quote(c) or c is ')' | ']')).is_space() { return false }
   if char != '.' { return true }
 
   token = attached else return true
+  if token.link is not :apart and tokens[tokens.size - 2].kind is :blackout {
+    return true  // The s of ███'s isn't an initial.
+  }
+
   spelling = @text[token.start..token.end]
   if token.kind is :number { return token.opens is :nothing }  // Else it numbers a list's item.
   if token.kind is :negation {  // "No. 5" goes on, and "No. We didn't" ends.
@@ -192,6 +304,10 @@ fn is_quote(char: Char) -> Bool {
 }
 
 fn is_currency(char: Char) -> Bool { unicode.category(char) is :currency_symbol }
+
+fn is_number_sign(char: Char) -> Bool {
+  is_hyphen(char) or is_apostrophe(char) or is_currency(char) or char is ',' | '.' | ':' | '%'
+}
 
 fn is_dash(char: Char) -> Bool { is_hyphen(char) or char is '‒' | '–' | '—' | '―' }
 

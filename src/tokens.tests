@@ -75,9 +75,33 @@ test "other marks aren't blackouts" {
   expect blackouts_in("[I think that this should be redacted] [redacted") == []
 }
 
-test "tokens are in order, and no letter or digit is left out" (text: Text) {
+// The parts of each word, joined by +. A blackout is a # and a citation is a §.
+fn word_parts(text: Str) -> Text {
+  var vocabulary = Vocabulary.new(), parts = ""
+  for token in tokenize(text, edit vocabulary, :word_parts) {
+    if token.opens is :sentence { parts.add(" /") }
+    parts.add(if token.link is :apart { " " } else { "+{token.link.text}" })
+    parts.add(match token.kind {
+      :blackout => "#"
+      :citation => "§"
+      else => vocabulary.spelling(token)
+    })
+  }
+
+  copy parts.trim()
+}
+
+test word_parts {
+  "REDACTED's ex-XXXX-owned RXXXXe 20REDACTED"      => "#+'s ex+#+owned R+#+e 20+#"
+  "> ex-\n> XXXX, non-\n> ██ or ██-\n> owned"       => "ex+# non+-+# or #+owned"
+  "$4█,000 or 1,██0 in (20██—or R██?"               => "$+4+#+,+000 or 1+,#+0 in ( 20+# or R+# ?"
+  "It was ██'s. Ask J. Roe"                         => "It was #+'s / Ask J Roe"
+  "UNREDACTED XXXL 552(b)(6) 20(b)(6) 20(redacted)" => "UNREDACTED XXXL 552 b ( 6 20+§ 20+#"
+}
+
+test "tokens are in order, and no letter or digit is left out" (text: Text, detail: Detail) {
   var vocabulary = Vocabulary.new(), at = 0
-  for token in tokenize(text, edit vocabulary) {
+  for token in tokenize(text, edit vocabulary, detail) {
     expect at <= token.start < token.end
     expect not text[at..token.start].chars.any(char => is_word_char(char))
     at = token.end
