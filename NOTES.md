@@ -1,7 +1,8 @@
 # Notes
 
 ## Open questions
-None.
+- **Should `██-year` quote “5-year”?** It quotes “5-”, as `$██,000` quotes “40” and `██'s` quotes “Acme Inc” for `Acme Inc.'s`. Where a blackout stands for just what lies between punctuation, as around a number, those alerts were raised before, and they had to keep their wording. Quoting the whole word there too would read better.
+- **Is `20(b)(6)` a year or a reference?** It alerts if another copy has a longer number there, such as `2019`, and not for `20(c)`. So a reference that's renumbered from `1(b)(2)` to `12(b)(2)` raises a false alert. `552(b)(6)` is always a reference.
 
 ## Rules that must always hold
 1. Two passages that differ in a number or a negation are never folded together.
@@ -9,7 +10,7 @@ None.
 3. A passage that I haven't read is never folded away, unless the same output has already shown it.
 4. Every passage that I'm shown is verbatim, and cites the file and lines that it came from.
 5. Each document of a batch is the one that adds the most unread text to those before it.
-6. I'm told when another copy shows words that were blacked out.
+6. I'm told when another copy shows what was blacked out, even if that was only part of a word.
 7. A note that says "read" cites no line of text that I haven't marked, and one that says "shown above" cites none that wasn't shown above.
 8. A crash or a second command never loses my documents or my marks, or leaves half a delivery.
 
@@ -38,7 +39,10 @@ SPEC.md is a brief. Where it leaves a choice, the program shows text again rathe
 ### Blackouts
 - A blackout is a bar such as `████`, four or more Xs, `REDACTED`, a short label in brackets with "redacted" or "withheld", or an exemption such as `(b)(6)`. Blank space isn't one.
 - An alert is raised whichever copy came first, the clear one or the one with the blackout.
-- A copy has to share at least five words with the blacked-out text, and agree with all of its sentence that both show. A shorter sentence is matched with its neighbors. An alert says whether the neighbors matched.
+- Any blackout may hide the start, the end or the middle of a word or a number. The alert quotes the whole word as the clear copy spells it, with a number's signs, as in “$40,000” for `$4█,000`. `UNREDACTED` and `NON-REDACTED` are ordinary words.
+- The part that's left showing has to agree, by the rules for repeats, so `ex-████` is filled by "extra" too. A copy that hides the same part reveals nothing, and one that hides less reveals the rest.
+- A partly hidden word that begins or ends the matched text is filled from one sentence.
+- A copy has to share at least five words with the blacked-out text, not counting pieces such as `'s`, and agree with all of its sentence that both show. A shorter sentence is matched with its neighbors. An alert says whether the neighbors matched.
 - A blackout is filled with up to 200 words and symbols from one paragraph. One that's a paragraph by itself may be filled with several, and up to 2,000.
 - Each different reading alerts once, however often it's quoted. An alert cuts a line 200 bytes from the text that it's about, and marks the cut with `…`.
 

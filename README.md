@@ -1,6 +1,6 @@
 # Unread Passages First
 
-`unread` remembers which passages you've read in a growing document dump, and serves the documents that have the most fresh text. It recognizes repeats despite quotation marks, rewrapped lines and scanning errors, and tells you when another copy shows words that were blacked out.
+`unread` remembers which passages you've read in a growing document dump, and serves the documents that have the most fresh text. It recognizes repeats despite quotation marks, rewrapped lines and scanning errors, and tells you when another copy shows words, or parts of words, that were blacked out.
 
 Build it with `stet release -o out/unread`, and put that folder on your PATH.
 
@@ -63,6 +63,6 @@ NOTES.md says exactly what counts as a repeat and as a blackout.
 
 - Splitting text into passages, and recognizing repeats.
 - That what's printed is verbatim and cites the right lines. Whole batches, and the notes of folds, are compared with slow models.
-- Finding revealed words. It's a search that can miss a copy, but the clear passage is then still served as unread.
+- Finding revealed words and parts of words. It's a search that can miss a copy, but the clear passage is then still served as unread.
 - That a kill, a power cut, a failing disk or a second command at the same time leaves the old state or the new one.
 - Size. With 5,000 messages (17 MB) that each have blackouts, `add` takes 2 to 3 seconds, `reveals` about one, and the other commands half a second.

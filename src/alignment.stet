@@ -1,10 +1,12 @@
 // Lines up text that has blackouts with another copy of it, to find what they hide. The other copy
 // may have blackouts of its own.
+import ./partial
 import ./terms
 import ./tokens { Token, Vocabulary }
 
 // The clue's blackout at `blackout` stands where the copy has the tokens from `start` up to `end`.
-pub data Fill { blackout: Size, start: Size, end: Size }
+// It's telling if those show something that the clue doesn't.
+pub data Fill { blackout: Size, start: Size, end: Size, is_telling: Bool }
 
 // With fewer words in common, two texts could match by chance.
 pub const min_shared_words = 5
@@ -21,30 +23,112 @@ const max_hidden_paragraphs = 2000
 pub fn align(clue: [Token], other: [Token], vocabulary: Vocabulary) -> List<Fill>? {
   if is_hidden_paragraph(clue) and other.first()?.opens != :paragraph { return none }
 
-  var fills = List<Fill>(), at = 0, other_at = 0, shared_words = 0
-  while at < clue.size {
-    if other_at == other.size { return none }
-    if clue[at].kind is :blackout
-        and hidden_size(clue[at..], other[other_at..], vocabulary) is some(size) {
-      fills.push(Fill { blackout: at, start: other_at, end: other_at + size })
-      at += 1
-      other_at += size
-    } else if other[other_at].kind is :blackout {
-      at += try hidden_size(first_sentence(other[other_at..]), clue[at..], vocabulary)
-      other_at += 1
-    } else {
-      (size, other_size) = try same_word(clue[at..], other[other_at..], vocabulary)
-      shared_words += Int(is_visible_word(clue[at]))
-      at += size
-      other_at += other_size
-    }
+  var walk = Walk { clue, other }
+  while walk.at < clue.size {
+    if not (walk.pass_partial_word(vocabulary) or walk.pass_token(vocabulary)) { return none }
   }
 
-  is_whole = other.get(other_at)?.opens != :nothing
-  if is_whole and shared_words >= min_shared_words { fills } else { none }
+  is_whole = other.get(walk.other_at)?.opens != :nothing
+  if is_whole and walk.shared_words >= min_shared_words { take walk.fills } else { none }
 }
 
-pub fn is_visible_word(token: Token) -> Bool { token.kind is not :blackout | :symbol }
+// The two texts agree before `at` and `other_at`.
+type Walk {
+  clue: [Token],
+  other: [Token],
+  at: Size = 0,
+  other_at: Size = 0,
+  shared_words: Int = 0,
+  fills: List<Fill> = [],
+}
+
+// Passes a blackout in either text, or a word that's in both. Returns false if they differ here.
+fn Walk.pass_token(edit self, vocabulary: Vocabulary) -> Bool {
+  (clue, other) = (@clue[@at..], @other[@other_at..])
+  if other.is_empty() { return false }
+  if clue[0].kind is :blackout and hidden_size(clue, other, vocabulary) is some(size) {
+    is_telling = other[..size].any(token => tells(token, clue[0]))
+    @fills.push(Fill { blackout: @at, start: @other_at, end: @other_at + size, is_telling })
+    @advance(1, size)
+  } else if other[0].kind is :blackout {
+    @advance(hidden_size(first_sentence(other), clue, vocabulary) else return false, 1)
+  } else {
+    (size, other_size) = same_word(clue, other, vocabulary) else return false
+    @shared_words += Int(clue[0].is_visible_word())
+    @advance(size, other_size)
+  }
+
+  true
+}
+
+// Passes a word that's partly blacked out in either text, if the two agree only inside a token.
+fn Walk.pass_partial_word(edit self, vocabulary: Vocabulary) -> Bool {
+  (clue, other) = (@clue[@at..], @other[@other_at..])
+  (size, other_size) = partial_word_sizes(clue, other, vocabulary) else return false
+  if @can_pass_by_tokens(size, other_size, vocabulary) { return false }
+  (word, shown) = (clue[..size], other[..other_size])
+
+  // Nothing holds the clue's edge in place, so there any sentence nearby could supply the part.
+  is_at_edge = @at == 0 or size == clue.size
+  if is_at_edge and not (is_one_sentence(word) and is_one_sentence(shown)) { return false }
+
+  if partial.word_size(clue) == size {
+    is_telling = partial.shows_more(word, shown, vocabulary)
+    (start, end) = without_outer_signs(shown)
+    @fills.push(Fill { blackout: @at, start: @other_at + start, end: @other_at + end, is_telling })
+  }
+
+  @advance(size, other_size)
+  true
+}
+
+// If either text begins with a partly hidden word, returns the tokens that it takes in each.
+fn partial_word_sizes(clue: [Token], other: [Token], vocabulary: Vocabulary) -> (Size, Size)? {
+  if partial.word_size(clue) is some(size) {
+    if hidden_word_size(clue, size, other, vocabulary) is some(other_size) {
+      return (size, other_size)
+    }
+  } else if clue[0].kind is :blackout {
+    return none  // It's filled with all of the other's word.
+  }
+
+  other_size = try partial.word_size(other)
+  (try hidden_word_size(first_sentence(other), other_size, clue, vocabulary), other_size)
+}
+
+// 20(b)(6) hides what 20██ does.
+fn tells(token: Token, blackout: Token) -> Bool {
+  token.is_visible_word() and (blackout.link is :apart or not token.may_hide())
+}
+
+// The blackout of $██,000 stands for whole tokens, and is filled with just those.
+fn Walk.can_pass_by_tokens(self, size: Size, other_size: Size, vocabulary: Vocabulary) -> Bool {
+  var trial = Walk { clue: @clue[@at..], other: @other[@other_at..] }
+  while trial.at < size {
+    if not trial.pass_token(vocabulary) { return false }
+  }
+
+  (trial.at, trial.other_at) == (size, other_size)
+}
+
+fn Walk.advance(edit self, size: Size, other_size: Size) {
+  @at += size
+  @other_at += other_size
+}
+
+// The bracket of (2019) has a token only because a digit follows it, so (██19) has none.
+fn without_outer_signs(text: [Token]) -> (Size, Size) {
+  var start = 0, end = text.size
+  while end - start > 1 and text[start].kind is :symbol and text[start + 1].link is :apart {
+    start += 1
+  }
+
+  while end - start > 1 and text[end - 1].kind is :symbol and text[end - 1].link is :apart {
+    end -= 1
+  }
+
+  (start, end)
+}
 
 pub fn first_sentence(text: [Token]) -> [Token] {
   require text.size > 0
@@ -55,6 +139,8 @@ pub fn first_sentence(text: [Token]) -> [Token] {
     text
   }
 }
+
+fn is_one_sentence(text: [Token]) -> Bool { first_sentence(text).size == text.size }
 
 fn is_hidden_paragraph(text: [Token]) -> Bool {
   text[0].kind is :blackout
@@ -67,20 +153,60 @@ fn is_hidden_paragraph(text: [Token]) -> Bool {
 fn hidden_size(hidden: [Token], shown: [Token], vocabulary: Vocabulary) -> Size? {
   is_paragraph = is_hidden_paragraph(hidden)
   limit = if is_paragraph { max_hidden_paragraphs } else { max_hidden_in_paragraph }
-  is_followed = hidden.size > 1 and hidden[1].kind is not :blackout
   for size in 1..=min(shown.size, limit) {
-    opens = shown.get(size)?.opens else :paragraph
-    resumes = if is_followed {
-      begin_alike(hidden[1..], shown[size..], vocabulary)
-    } else {
-      opens is :paragraph or (opens is :sentence and not is_paragraph)
-    }
-
-    if resumes { return size }
-    if opens is :paragraph and not is_paragraph { break }
+    if resumes(hidden[1..], shown[size..], is_paragraph, vocabulary) { return size }
+    if shown.get(size)?.opens == :paragraph and not is_paragraph { break }
   }
 
   none
+}
+
+// The same, where the first `own_size` tokens of `hidden` are a word that's partly blacked out.
+fn hidden_word_size(
+  hidden: [Token],
+  own_size: Size,
+  shown: [Token],
+  vocabulary: Vocabulary,
+) -> Size? {
+  word = partial.Word.new(hidden[..own_size], vocabulary)
+  if not word.may_begin_with(try shown.first(), vocabulary) { return none }
+
+  rest = hidden[own_size..]
+  has_ending = not hidden[own_size - 1].may_hide()
+  for size in 1..=min(shown.size, max_hidden_in_paragraph) {
+    // Where a blackout comes next, only the word's ending shows where it stops.
+    may_stop = resumes(rest, shown[size..], is_paragraph: false, vocabulary: vocabulary)
+      or (has_ending and meets_blackout(rest, shown[size..]))
+    if may_stop and not splits_partial_word(shown, size) and word.fits(shown[..size], vocabulary) {
+      return size
+    }
+
+    if shown.get(size)?.opens == :paragraph { break }
+  }
+
+  none
+}
+
+// Whether `rest`, which follows a blackout, goes on at the start of `shown`.
+fn resumes(rest: [Token], shown: [Token], is_paragraph: Bool, vocabulary: Vocabulary) -> Bool {
+  if rest.size > 0 and rest[0].kind is not :blackout { return begin_alike(rest, shown, vocabulary) }
+  opens = shown.first()?.opens else :paragraph
+  opens is :paragraph or (opens is :sentence and not is_paragraph)
+}
+
+// Whether both go on with their sentence, and either does so with a word that has a blackout.
+fn meets_blackout(text: [Token], other: [Token]) -> Bool {
+  text.first()?.opens == :nothing
+    and other.first()?.opens == :nothing
+    and (text[0].kind is :blackout
+      or other[0].kind is :blackout
+      or partial.word_size(other) is not none)
+}
+
+fn splits_partial_word(text: [Token], at: Size) -> Bool {
+  at < text.size
+    and text[at].link is not :apart
+    and (text[at - 1].may_hide() or text[at].may_hide())
 }
 
 // Compares the first few tokens of `text`, or those before a blackout in either.
@@ -89,6 +215,14 @@ fn begin_alike(text: [Token], other: [Token], vocabulary: Vocabulary) -> Bool {
   while at < min(text.size, resume_tokens) and text[at].kind is not :blackout {
     if other_at == other.size { return false }
     if other[other_at].kind is :blackout { return at > 0 }
+    is_partial = partial.word_size(text[at..]) is not none
+      or (at > 0 and partial.word_size(other[other_at..]) is not none)
+    if is_partial
+        and not other[other_at].may_hide()
+        and partial.begin_alike(text[at..], other[other_at..], vocabulary) {
+      return true
+    }
+
     (size, other_size) = same_word(text[at..], other[other_at..], vocabulary) else return false
     at += size
     other_at += other_size

@@ -2,6 +2,7 @@
 import ./dump { Dump }
 import ./marks { Place }
 import ./paragraphs { Span }
+import ./partial
 import ./passages
 import ./tokens { Token, Vocabulary }
 
@@ -27,7 +28,7 @@ const enough_candidates = 200
 pub fn Corpus.new(dump: Dump) -> Corpus {
   var vocabulary = Vocabulary.new()
   documents = dump.documents.map(
-    document => with_blackouts_joined(tokens.tokenize(document.text, edit vocabulary))
+    document => with_blackouts_joined(tokens.tokenize(document.text, edit vocabulary, :word_parts))
   )
 
   var sentences = List<Sentence>()
@@ -93,7 +94,7 @@ pub fn Corpus.neighbor(self, sentence: Size, offset: Int) -> Size? {
 // The sentences that share one of the text's rarest terms, and up to `lookback` before each, from
 // the last to the first.
 pub fn Corpus.candidates(self, text: [Token], lookback: Size) -> List<Size> {
-  seeds = Set.of(text.filter(token => token.kind is not :blackout).map(token => token.term))
+  seeds = Set.of(partial.whole_tokens(text).map(token => token.term))
   var found = List<Size>()
   for term in seeds.keys().sorted_by(term => @sentences_by_term[term].size) {
     if not found.is_empty() and found.size + @sentences_by_term[term].size > enough_candidates {

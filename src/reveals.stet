@@ -1,10 +1,11 @@
 // Finds the blackouts whose words another copy shows.
-import ./alignment { is_visible_word }
+import ./alignment { Fill }
 import ./corpus { Corpus, Quote }
 import ./dump { Dump }
 import ./paragraphs
+import ./partial
 import ./passages
-import ./tokens { Token }
+import ./tokens { Link, Token }
 
 // How much of the two copies agrees. One sentence could be a stock phrase.
 pub type Evidence = with_neighbors | one_sentence
@@ -23,8 +24,8 @@ const max_neighbors = 5
 // many before the rare word that leads it to a copy.
 const max_hidden_sentences = 30
 
-// A document's tokens for each blackout of a clue's sentence.
-data Match { document: Size, fills: List<[Token]> }
+// A document's tokens for each blackout of a clue's sentence, and those of them that show more.
+data Match { document: Size, fills: List<[Token]>, telling: List<[Token]> }
 
 // Returns one reveal for each gist, however often its text has been quoted.
 pub fn find(dump: Dump) -> List<Reveal> {
@@ -52,16 +53,17 @@ pub fn find_new(before: Dump, after: Dump) -> List<Reveal> {
 fn clues_of(corpus: Corpus) -> List<Clue> {
   var wide = List<Clue>(), narrow = List<Clue>()
   for sentence in 0..corpus.sentences.size {
-    if not corpus.tokens_of(sentence, sentence).any(token => token.kind is :blackout) { continue }
+    if not corpus.tokens_of(sentence, sentence).any(token => token.may_hide()) { continue }
     narrow.push(Clue { sentence, first: sentence, last: sentence, evidence: :one_sentence })
     clue = with_neighbors(sentence, corpus)
     if clue.first < clue.last { wide.push(clue) }
   }
 
-  var seen = Set<(Int, List<Size>)>()
+  var seen = Set<(Int, List<(Size, Link)>)>()
   (wide + narrow).filter(clue => {
     text = corpus.tokens_of(clue.first, clue.last)
-    has_enough_words(text) and seen.add((clue.sentence - clue.first, text.map(token => token.term)))
+    has_enough_words(text)
+      and seen.add((clue.sentence - clue.first, text.map(token => (token.term, token.link))))
   })
 }
 
@@ -70,14 +72,14 @@ fn with_neighbors(sentence: Size, corpus: Corpus) -> Clue {
   for _ in 0..max_neighbors {
     clue.first = corpus.neighbor(clue.first, -1) else clue.first
     clue.last = corpus.neighbor(clue.last, 1) else clue.last
-    if has_enough_words(corpus.tokens_of(clue.first, clue.last)) { break }
+    if has_enough_words(partial.whole_tokens(corpus.tokens_of(clue.first, clue.last))) { break }
   }
 
   clue
 }
 
 fn has_enough_words(text: [Token]) -> Bool {
-  text.count(token => is_visible_word(token)) >= alignment.min_shared_words
+  text.count(token => token.is_visible_word()) >= alignment.min_shared_words
 }
 
 // Where the clue's sentence is among its tokens.
@@ -96,13 +98,14 @@ fn Clue.subject(self, corpus: Corpus) -> Text {
 fn Clue.lookback(self, corpus: Corpus) -> Size {
   if @first == @last { return 0 }
   own = corpus.tokens_of(@sentence, @sentence)
-  is_at_edge = own[0].kind is :blackout or own[own.size - 1].kind is :blackout
+  whole = partial.whole_tokens(own)
+  is_at_edge = whole.first() != own.first() or whole.last() != own.last()
   @last - @first + if is_at_edge { max_hidden_sentences } else { 0 }
 }
 
 // Returns the copies from the last to the first, so that a blackout is filled with as little as
-// fits. `edges` has the documents and offsets at which fills have begun or ended. A copy that
-// shares one is a worse reading of a place that's been found already.
+// fits. `edges` has the documents and offsets at which filled words have begun or ended. A copy
+// that shares one is a worse reading of a place that's been found already.
 fn Clue.copies(self, corpus: Corpus, edit edges: Set<(Size, Size)>) -> List<Match> {
   text = corpus.tokens_of(@first, @last)
   own_start = @offset(corpus)
@@ -111,32 +114,38 @@ fn Clue.copies(self, corpus: Corpus, edit edges: Set<(Size, Size)>) -> List<Matc
   for start in corpus.candidates(text, @lookback(corpus)) {
     other = corpus.tokens_from(start)
     aligned = alignment.align(text, other, corpus.vocabulary) else continue
-    fills = aligned
-      .filter(fill => own_start <= fill.blackout < own_end)
-      .map(fill => other[fill.start..fill.end])
+    own = aligned.filter(fill => own_start <= fill.blackout < own_end)
     document = corpus.sentences[start].document
-    own_edges =
-      fills.flat_map(fill => [(document, fill[0].start), (document, fill[fill.size - 1].end)])
+    own_edges = own.flat_map(fill => word_edges(fill, other).map(offset => (document, offset)))
     if own_edges.any(edge => edges.has(edge)) { continue }
     edges.extend(own_edges)
-    copies.push(Match { document, fills })
+    fills = own.map(fill => other[fill.start..fill.end])
+    telling = own.filter(fill => fill.is_telling).map(fill => other[fill.start..fill.end])
+    copies.push(Match { document, fills, telling })
   }
 
   copies
 }
 
+// Where the first word that a fill touches begins, and where its last one ends.
+fn word_edges(fill: Fill, other: [Token]) -> [Size; 2] {
+  var first = fill.start, last = fill.end - 1
+  while other[first].link is not :apart { first -= 1 }
+  while other.get(last + 1) is some(next) and next.link is not :apart { last += 1 }
+  [other[first].start, other[last].end]
+}
+
 // Returns none if the copy has the same words blacked out.
 fn reveal_of(clue: Clue, other: Match, subject: Str, corpus: Corpus, dump: Dump) -> Reveal? {
-  telling = other.fills.filter(fill => fill.any(token => is_visible_word(token)))
-  first = try telling.first()
-  last = try telling.last()
+  first = try other.telling.first()
+  last = try other.telling.last()
   text = dump.documents[other.document].text
   letters = other.fills.map(fill => passages.letters_of(fill, corpus.vocabulary))
   own_document = corpus.sentences[clue.sentence].document
   Reveal {
     hidden: corpus.quote(own_document, corpus.tokens_of(clue.sentence, clue.sentence)),
     shown: corpus.quote(other.document, [first[0], last[last.size - 1]]),
-    words: telling.map(
+    words: other.telling.map(
       fill => paragraphs.on_one_line(text[fill[0].start..fill[fill.size - 1].end])
     ),
     evidence: clue.evidence,

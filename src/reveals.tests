@@ -100,11 +100,133 @@ test "the part of a word that's left showing has to agree" {
   ]) == []
 }
 
+// The words that a copy reveals, if the two differ only in these.
+fn revealed(dark: Str, shown: Str) -> List<Text> {
+  texts = [dark, shown].map(words => "The report says {words} and nothing more.")
+  find(dump_of([texts[0], texts[1]]))
+    .filter(one => one.hidden.place.document == 0)
+    .flat_map(one => copy one.words)
+}
+
+test "an alert quotes the whole of each word that a blackout touches" {
+  (dark, shown, words) = each(
+    ("A██ ██e", "Ann Roe", "Ann Roe"),
+    ("A██ R██", "Ann Lee Roe", "Ann Lee|Roe"),
+    ("██ R██", "Ann Roe", "Ann|Roe"),
+    ("██'s ██", "Roe's car", "Roe's|car"),
+    ("R█b█rt█", "Roberta", "Roberta"),
+    ("$4█,000", "$40,000", "$40,000"),
+    ("1,██0", "1,500", "1,500"),
+    ("mid-20██", "mid-2019", "mid-2019"),
+    ("20(b)(6)'s", "2019's", "2019's"),
+    ("3:3(b)(6)", "3:30", "3:30"),
+    ("20██-era", "2019-era", "2019-era"),
+    ("(██19)", "(2019)", "2019"),
+    ("20██—then", "2019—then", "2019"),
+    ("██-\nowned", "Acme-owned", "Acme-owned"),
+    ("██'s", "ROE’S", "ROE’S"),
+    ("██-owned", "Acme-ovvncd", "Acme-ovvncd"),
+    ("Robin██", "Rob inson", "Rob inson"),
+  )
+  expect revealed(dark, shown).join("|") == words
+}
+
+test "a blackout that stands for whole tokens is filled with just those" {
+  (dark, shown, words) = each(
+    ("$██,000", "$40,000", "40"),
+    ("██-year", "5-year", "5-"),
+    ("XXX-XX-6789", "123-45-6789", "123-45"),
+    ("12(██)(6)", "12(b)(6)", "b"),
+    ("██-owned", "Acme owned", "Acme"),
+    ("██'s", "Acme Inc.'s", "Acme Inc"),
+    ("██'s", "Ann ██'s", "Ann ██"),
+  )
+  expect revealed(dark, shown) == [words]
+}
+
+test "a word that only resembles what's left showing reveals nothing" {
+  (dark, shown) = each(
+    ("R██", "Miller"),
+    ("██n", "Tom"),
+    ("██'s", "Davis"),
+    ("5██", "Smith"),
+    ("20██", "2O19"),
+    ("20██", "2,019"),
+    ("15█", "1 55"),
+    ("1█", "-15"),
+    ("1,██0", "1500"),
+    ("Roe██", "Roe"),
+    ("Ro█oe", "Roe"),
+    ("R█b█rt", "Rupert"),
+    ("12(b)(6)", "12(c)"),
+    ("552(b)(6)", "5521"),
+    ("UNREDACTED", "unredacted"),
+  )
+  expect revealed(dark, shown) == []
+}
+
+test "what's left showing isn't looked for in the next sentence, or the one before" {
+  expect found([
+    "The lot by the dock is ██-owned.",
+    "The lot by the dock is leased. Ours is city-owned.",
+  ]) == []
+  expect found([
+    "20██ was the year of the audit.",
+    "2018 was calm. 1999 was the year of the audit.",
+  ]) == []
+}
+
+test "a partly hidden word isn't filled from an earlier sentence that begins like its own" {
+  expect found(["If the Program does say so, then stop. If the Prog██m does not say, then go."])
+    == []
+}
+
+test "a copy that hides less of a word reveals the rest" {
+  expect revealed("R██", "Ro█") == ["Ro█"]
+  expect revealed("20██", "██20") == ["██20"]
+  expect revealed("Ro█", "R█b█") == ["R█b█"]
+  expect revealed("Ro█", each("R██", "██", "Mo█", "RoXXXX")) == []
+}
+
+test "a copy may hide part of another word" {
+  expect revealed("██ met Roe's aide", each("Ann met ██'s aide", "Ann met R██ aide")) == ["Ann"]
+  expect revealed("██ met Roe's aide", "Ann met ██-owned aide") == []
+  expect revealed("██'s aide", "Roe's ██") == ["Roe's"]
+  expect revealed("██ O’██", "12(b)(6) O’██") == ["12(b)(6"]
+  expect found([
+    "We met. ██ staff were told of the ██ deal.",
+    "We met. ██x-Acme staff were told of the dock deal.",
+  ]) == ["0:1 1:1 ██x-Acme|dock"]
+}
+
+test "what's left of a word isn't one of the five that a copy shares" {
+  expect found(["I spoke to ██'s aide.", "I spoke to Roe's aide."]) == []
+  expect found(["I spoke to ██'s aide today.", "I spoke to Roe's aide today."])
+    == ["0:1 1:1 Roe's?"]
+  expect found(["The price was $██,000 total.", "The price was $40,000 total."]) == ["0:1 1:1 40?"]
+  note = "The permit was denied.\n\nSo sorry.\n\nFrom Roe's office"
+  expect found([note.replace("Roe", "██"), note]) == ["0:5 1:5 Roe's"]
+}
+
+test "a partly hidden word is found among many sentences that resemble it" {
+  others = List.filled_by(500, n => "Officer {n} left the force today.").join("\n")
+  expect found(["Officer R██ left the force today.", others, "Officer Roe left the force today."])
+    == ["0:1 2:1 Roe?"]
+}
+
+test "a partly hidden word alerts once, whatever marks its copies have" {
+  texts =
+    ["██", "XXXXX", "REDACTED", "Roe", "Roe"].map(name => "We think that {name}'s bid is best.")
+  expect found([texts[0], texts[1], texts[2], texts[3], texts[4]]) == ["0:1 3:1 Roe's?"]
+}
+
 table Piece | text: Str {
   words     | "the city paid for it "
   name      | "Ann "
   bar       | "██ "
   exemption | "(b)(6) "
+  prefix    | "A██ "
+  suffix    | "██n "
   stop      | ". "
   sign      | "$ "
   blank     | "\n\n"
@@ -128,7 +250,7 @@ table Secret | text: Str    | other: Str {
   compound   | "Acme-owned" | "city-built"
   former     | "ex-Acme"    | "former"
   negated    | "non-Acme"   | "rival"
-  accented   | "Ibáñez"     | "Lucas"
+  accented   | "Ibáñez"     | "Gomes"
   year       | "2019"       | "1987"
   badge      | "A4736"      | "B2958"
 }

@@ -4,9 +4,7 @@ import unicode
 
 // A `distinct_word` is one that would turn into another word if it were misread or run together
 // with the next. A `symbol` is a mark that carries meaning, such as a minus or a currency sign.
-// A `citation` is an exemption right after a number. It's part of a reference in 12(b)(6), and a
-// blackout in 20(b)(6) if that was a year.
-pub type Kind = word | distinct_word | number | negation | symbol | blackout | citation
+pub type Kind = word | distinct_word | number | negation | symbol | blackout
 
 pub data Term { kind: Kind, shape: Text }
 
@@ -40,7 +38,7 @@ pub fn word_term(spelling: Str) -> Term {
   joined = without_hyphens(spelling)
   if is_numeral(joined) { return Term { kind: :number, shape: joined } }
 
-  lower = unicode.nfc(unicode.fold_full(joined))
+  lower = lower_case(joined)
   if look_alikes.has(lower) { return Term { kind: :distinct_word, shape: lower } }
 
   shape = shape_of(lower)
@@ -50,8 +48,12 @@ pub fn word_term(spelling: Str) -> Term {
   Term { kind: if negating_prefixes.has(shape) { :distinct_word } else { :word }, shape }
 }
 
+pub fn lower_case(text: Str) -> Text {
+  if text.bytes.is_ascii() { text.lower_ascii() } else { unicode.nfc(unicode.fold_full(text)) }
+}
+
 // Also drops the line break after a hyphen, and gives apostrophes one form.
-fn without_hyphens(spelling: Str) -> Text {
+pub fn without_hyphens(spelling: Str) -> Text {
   var joined = ""
   for char in spelling.chars {
     if is_apostrophe(char) {
@@ -93,25 +95,68 @@ pub fn is_joined(whole: Str, first: Str, second: Str) -> Bool {
   whole.starts_with(first) and whole == shape_of(first + second)
 }
 
-// Gives the letters that scanners confuse one form. Some are told apart at the start of a word,
-// where they would join too many real words: he and be, case and ease, dose and close.
-fn shape_of(lower: Str) -> Text {
-  var shape = ""
-  for char in lower.chars {
-    is_inside = not shape.is_empty()
-    match char {
-      'l' | '1' | '|' => shape.push('i')
-      '0' => shape.push('o')
-      '5' => shape.push('s')
-      'm' => shape.add("rn")
-      'w' => shape.add("vv")
-      'b' if is_inside => shape.push('h')
-      'c' if is_inside => shape.push('e')
-      'd' if is_inside => shape.add("ei")  // This is the shape of "cl".
-      'u' if is_inside => shape.push('n')
-      else => shape.push_char(char)
+// If `text` has a part of a word at `start`, returns where that ends. Both are in lower case. Their
+// shapes alone wouldn't do, since that of "miller" begins with an r.
+pub fn end_of_part(part: Str, text: Str, start: Size, is_inside: Bool) -> Size? {
+  rest = try text.slice(start, text.size)
+  if rest.starts_with(part) { return start + part.size }
+
+  wanted = shape_of(part, is_inside)
+  var shape = "", size = 0
+  for char in rest.chars {
+    add_shape(edit shape, char, is_inside or size > 0)
+    size += char.utf8_size()
+    if shape == wanted {
+      return if is_numeral(part) or is_numeral(rest[..size]) { none } else { start + size }
     }
+
+    if not wanted.starts_with(shape.trim_suffix("i")) { break }  // A "ti" may yet become "th".
   }
 
-  shape.replace("tii", "th")  // "the" is often read as "tlie".
+  none
+}
+
+pub fn starts_with(text: Str, part: Str) -> Bool {
+  end_of_part(part, text, 0, is_inside: false) is not none
+}
+
+pub fn ends_with(text: Str, part: Str) -> Bool {
+  if text.ends_with(part) { return true }
+  if not shape_of(text, is_inside: true).ends_with(shape_of(part, is_inside: true)) { return false }
+  for start in reverse 0..text.size {
+    if end_of_part(part, text, start, is_inside: true) == text.size { return true }
+  }
+
+  false
+}
+
+fn shape_of(lower: Str, is_inside: Bool = false) -> Text {
+  var shape = ""
+  for char in lower.chars {
+    add_shape(edit shape, char, is_inside or not shape.is_empty())
+  }
+
+  shape
+}
+
+// Gives the letters that scanners confuse one form. Some are told apart at the start of a word,
+// where they would join too many real words: he and be, case and ease, dose and close.
+fn add_shape(edit shape: Text, char: Char, is_inside: Bool) {
+  match char {
+    'l' | '1' | '|' => shape.push('i')
+    '0' => shape.push('o')
+    '5' => shape.push('s')
+    'm' => shape.add("rn")
+    'w' => shape.add("vv")
+    'b' if is_inside => shape.push('h')
+    'c' if is_inside => shape.push('e')
+    'd' if is_inside => shape.add("ei")  // This is the shape of "cl".
+    'u' if is_inside => shape.push('n')
+    else => shape.push_char(char)
+  }
+
+  if shape.ends_with("tii") {  // "the" is often read as "tlie".
+    shape.truncate(shape.size - 2)
+    shape.push('h')
+  }
 }

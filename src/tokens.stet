@@ -9,6 +9,8 @@ import ./terms { Kind, Term, is_apostrophe, is_digit, is_hyphen }
 pub type Opening = nothing | sentence | paragraph
 
 // Whether a token goes on with the word of the one before it, and what's written between them.
+// A `citation` is inside an exemption that follows a number. That's a reference in 12(b)(6), so it
+// keeps its tokens, but it's a blackout in 20(b)(6) if that was a year.
 pub table Link | text: Str {
   apart        | ""
   joined       | ""
@@ -16,6 +18,7 @@ pub table Link | text: Str {
   comma        | ","
   point        | "."
   colon        | ":"
+  citation     | ""
 }
 
 // `term` and `spelling` are positions in the Vocabulary. `start` and `end` are offsets in the
@@ -29,6 +32,10 @@ pub data Token {
   opens: Opening,
   link: Link,
 }
+
+pub fn Token.may_hide(self) -> Bool { @kind is :blackout or @link is :citation }
+
+pub fn Token.is_visible_word(self) -> Bool { @kind is not :blackout | :symbol }
 
 // To compare passages, REDACTED's is a word like any other. To find what blackouts hide, it has to
 // be a blackout that's linked to an s. Only `:word_parts` splits such words, and sets links.
@@ -67,6 +74,7 @@ type Scanner {
   detail: Detail,
   opens: Opening = :paragraph,
   has_open_quote: Bool = false,
+  citation_end: Size = 0,
 }
 
 pub fn tokenize(text: Str, edit vocabulary: Vocabulary, detail: Detail = :words) -> List<Token> {
@@ -99,9 +107,11 @@ fn Scanner.step(edit self, edit tokens: List<Token>, edit vocabulary: Vocabulary
 
   // The token that this character is attached to, if any.
   attached = if tokens.last() is some(last) and last.end == start { some(last) } else { none }
-  if blackouts.mark_size(@text[start..]) is some(size) and not @is_reference(char, attached) {
+  is_citation = char == '(' and attached is some(token) and @begins_citation(token)
+  if not is_citation and blackouts.mark_size(@text[start..]) is some(size) {
     @at = start + size
-    @add_mark(edit tokens, start, attached, edit vocabulary)
+    mark = @text[start..@at]
+    @add_token(edit tokens, start, vocabulary.id_of(mark, () => blackouts.term(mark)), vocabulary)
   } else if @symbol(char, attached) is some(shape) {
     id = vocabulary.id_of(shape, () => Term { kind: :symbol, shape })
     @add_token(edit tokens, start, id, vocabulary)
@@ -113,35 +123,13 @@ fn Scanner.step(edit self, edit tokens: List<Token>, edit vocabulary: Vocabulary
   if @opens is :nothing and @ends_sentence(char, attached, tokens) { @opens = :sentence }
 }
 
-// Whether a mark is only the rest of a reference, as in 552(b)(6). That's the law that has the
-// exemptions, but after another number the mark could also hide its last digits.
-fn Scanner.is_reference(self, char: Char, attached: Token?) -> Bool {
-  number = attached else return false
-  char == '('
-    and number.kind is :number
-    and (@detail is :words or @text[number.start..number.end] is "552" | "552a")
-}
-
-fn Scanner.add_mark(
-  edit self,
-  edit tokens: List<Token>,
-  start: Size,
-  attached: Token?,
-  edit vocabulary: Vocabulary,
-) {
-  mark = @text[start..@at]
-  id = if attached is some(number)
-      and number.kind is :number
-      and blackouts.exemption_size(mark) is not none {
-    vocabulary.id_of(@text[number.start..@at], () => Term {
-      ..blackouts.term(mark),
-      kind: :citation,
-    })
-  } else {
-    vocabulary.id_of(mark, () => blackouts.term(mark))
-  }
-
-  @add_token(edit tokens, start, id, vocabulary)
+// Whether the bracket after a token is the rest of a reference. 552(b)(6) is the law that has the
+// exemptions, so that one is never taken for a blackout.
+fn Scanner.begins_citation(edit self, before: Token) -> Bool {
+  if before.kind is not :number { return false }
+  if @detail is :words or @text[before.start..before.end] is "552" | "552a" { return true }
+  @citation_end = before.end + (blackouts.exemption_size(@text[before.end..]) else return false)
+  true
 }
 
 fn Scanner.add_token(
@@ -169,11 +157,20 @@ fn Scanner.add_token(
 
 // A word runs on over hyphens and apostrophes, and over the signs of a number such as $40,000.
 fn Scanner.link(self, previous: Token, start: Size, kind: Kind) -> Link {
+  if start < @citation_end { return :citation }
   if kind is :symbol and not is_number_sign(@char_at(start)) { return :apart }
+  if start == @citation_end { return :joined }
   if previous.kind is :symbol and not is_number_sign(@char_at(previous.start)) { return :apart }
   if previous.end == start { return :joined }
 
-  joiner_at = if previous.kind is :symbol { previous.start } else { previous.end }
+  joiner_at = if previous.link is :citation {
+    @citation_end
+  } else if previous.kind is :symbol {
+    previous.start
+  } else {
+    previous.end
+  }
+
   joiner = @char_at(joiner_at)
   if kind is :symbol or @after_joiner(joiner_at) != start { return :apart }
   if is_hyphen(joiner) { return :joined }

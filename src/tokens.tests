@@ -75,17 +75,13 @@ test "other marks aren't blackouts" {
   expect blackouts_in("[I think that this should be redacted] [redacted") == []
 }
 
-// The parts of each word, joined by +. A blackout is a # and a citation is a §.
+// The parts of each word, joined by +. A blackout is a #, and so is each token of a citation.
 fn word_parts(text: Str) -> Text {
   var vocabulary = Vocabulary.new(), parts = ""
   for token in tokenize(text, edit vocabulary, :word_parts) {
     if token.opens is :sentence { parts.add(" /") }
     parts.add(if token.link is :apart { " " } else { "+{token.link.text}" })
-    parts.add(match token.kind {
-      :blackout => "#"
-      :citation => "§"
-      else => vocabulary.spelling(token)
-    })
+    parts.add(if token.may_hide() { "#" } else { vocabulary.spelling(token) })
   }
 
   copy parts.trim()
@@ -96,7 +92,7 @@ test word_parts {
   "> ex-\n> XXXX, non-\n> ██ or ██-\n> owned"       => "ex+# non+-+# or #+owned"
   "$4█,000 or 1,██0 in (20██—or R██?"               => "$+4+#+,+000 or 1+,#+0 in ( 20+# or R+# ?"
   "It was ██'s. Ask J. Roe"                         => "It was #+'s / Ask J Roe"
-  "UNREDACTED XXXL 552(b)(6) 20(b)(6) 20(redacted)" => "UNREDACTED XXXL 552 b ( 6 20+§ 20+#"
+  "UNREDACTED XXXL 552(b)(6) 20(b)(6) 20(redacted)" => "UNREDACTED XXXL 552 b ( 6 20+#+#+# 20+#"
 }
 
 test "tokens are in order, and no letter or digit is left out" (text: Text, detail: Detail) {

@@ -55,15 +55,16 @@ def run(*arguments):
 # Every message has a blackout. The second delivery is a scan that fills one in each thread.
 for number in range(THREADS):
     thread = []
+    blackout = "Ag████" if number % 2 else "████"
     for turn in range(MESSAGES_PER_THREAD):
         thread.append([
             f"From: (b)(6) Sent: message {number * MESSAGES_PER_THREAD + turn} of the year",
             f"{sentence()} {sentence()} {sentence()}",
-            f"{sentence()} Ask ████ {sentence()}" if turn == 0 else sentence(),
+            f"{sentence()} Ask {blackout} {sentence()}" if turn == 0 else sentence(),
             FOOTER,
         ])
         write(f"first/{number}-{turn}.txt", message(thread, scanned=False))
-    write(f"second/{number}.txt", message(thread, scanned=True).replace("████", f"Agent {number}"))
+    write(f"second/{number}.txt", message(thread, scanned=True).replace(blackout, f"Agent {number}"))
 
 assert "REVEALED" not in run("add", "first")
 
