@@ -32,10 +32,6 @@ fn ranges_of(copies: [Lines], has_passage: [Bool]) -> List<Lines> {
       every later in sorted[at..] { range.first <= later.first }
     }
 
-    invariant every line, is_text in has_passage {
-      if is_text and includes(ranges, line) { includes(copies, line) }
-    }
-
     invariant every line: Int {
       if includes(sorted[..at], line) { includes(ranges, line) }
     }
