@@ -113,3 +113,115 @@ test "two different numbers are never folded together" (left: i32, right: i32, c
   expect repeats("We paid {left}.{cents} for it.", "We paid {right}.{cents} for it.")
     == [left == right]
 }
+
+// The rest puts each of many numbers and negations in one place of a drawn sentence, and damages
+// two copies of it in different ways. The copies have to repeat each other, and nothing else.
+const signs: List<Text> = ["", "-", "−", "+", "(", "<", "~"]
+const currencies: List<Text> = ["", "$", "€"]
+const amounts: List<Text> = ["5", ".5", "15", "51", "1.5", "1,5", "1 5", "150", "1,500", "5%"]
+
+const other_figures = """
+  no|not|not not|never|ever|nor|or|none|one|now|without|with|cannot|can|can't|did|didn't|less
+  not able|notable|a typical|atypical|typical|lawful|unlawful|no one|not one|nine|ninety|nineteen
+  two million|two billion|million two|first|fifth|half|twice|II|III|XI|XL|B1|B5|1O5|105|5-10|5/10
+  """
+
+fn all_figures() -> List<Text> {
+  var figures: List<Text> = [""]  // This stands for a number or a negation that was dropped.
+  for figure in other_figures.replace("\n", "|").split('|') { figures.push(figure) }
+  for sign in signs {
+    for currency in currencies {
+      for amount in amounts { figures.push("{sign}{currency}{amount}") }
+    }
+  }
+
+  figures
+}
+
+table Context | text: Str   | is_ordinary: Bool {
+  committee   | "committee" | true
+  will        | "will"      | true
+  approve     | "approve"   | true
+  the         | "the"       | true
+  article     | "a"         | false
+  negation    | "not"       | false
+  number_word | "seven"     | false
+  year        | "2019"      | false
+  price       | "$1,500"    | false
+}
+
+// A zero never comes first, since `0ne` is spelled as numbers such as `1st` are.
+table Misreading | right: Str | wrong: Str {
+  m_as_rn        | "m"        | "rn"
+  w_as_vv        | "w"        | "vv"
+  o_as_zero      | "no"       | "n0"
+  e_as_c         | "ve"       | "vc"
+  l_as_bar       | "l"        | "|"
+  i_as_l         | "i"        | "l"
+  h_as_b         | "th"       | "tb"
+  h_as_li        | "th"       | "tli"
+}
+
+type Damage = intact | misread(Misreading) | split | hyphenated | speck | in_quotes
+data Noise { damage: Damage, wraps: Bool }
+
+table Margin | text: Str {
+  unquoted   | "\n"
+  quoted     | "\n> "
+  nested     | "\r\n> > "
+  indented   | "\n  >> "
+}
+
+data Scan { margin: Margin, is_quotation: Bool, noise: [Noise; 12] }
+type Contexts = List<Context> where it.size <= 4
+
+// A space or a speck in a number or a negation would change it, so only ordinary words get those.
+// None is split before b, c, d or u, where NOTES.md lets a space make a passage new.
+fn damaged(word: Str, is_ordinary: Bool, damage: Damage, line_break: Str) -> Text {
+  match damage {
+    :misread(error) => word.replace_first(error.right, error.wrong)
+    :split if is_ordinary => "{word[..2]} {word[2..]}"
+    :hyphenated if is_ordinary => "{word[..2]}-{line_break}{word[2..]}"
+    :speck if is_ordinary => "{word},"
+    :in_quotes if is_ordinary => "‘{word}’"
+    else => copy word
+  }
+}
+
+fn Scan.of_sentence(self, before: Contexts, figure: Str, after: Contexts) -> Text {
+  var words = List<(Str, Bool)>()
+  for one in [Context.the, :committee] { words.push((one.text, true)) }
+  for one in before { words.push((one.text, one.is_ordinary)) }
+  for word in figure.words() { words.push((word, false)) }
+  for one in after { words.push((one.text, one.is_ordinary)) }
+  for word in ["report", "later"] { words.push((word, true)) }
+
+  var text = ""
+  for at, (word, is_ordinary) in words {
+    noise = @noise[at % @noise.size]
+    if at > 0 {
+      text.add(if noise.wraps { @margin.text } else { " " })
+    }
+
+    text.add(damaged(word, is_ordinary, noise.damage, @margin.text))
+  }
+
+  @margin.text + if @is_quotation { "“{text}.”" } else { "{text}." }
+}
+
+test "however two copies are damaged, they're repeats just if their numbers and negations agree" (
+  before: Contexts,
+  after: Contexts,
+  scans: [Scan; 2],
+) {
+  var vocabulary = Vocabulary.new(), wordings = Wordings.new(), figure_of = Map<Size, Text>()
+  for figure in all_figures() {
+    copies = scans.map(scan => {
+      text = scan.of_sentence(before, figure, after)
+      passages_of(text, edit vocabulary, edit wordings).map(passage => passage.wording)
+    })
+
+    expect (figure, copies[0].size, copies[0]) == (figure, 1, copies[1])
+    expect figure_of.get_or_insert(copies[0][0], figure) == figure
+  }
+}
