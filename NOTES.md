@@ -21,7 +21,8 @@ SPEC.md is a brief. Where it leaves a choice, the program shows text again rathe
 - A passage is a sentence, so that a quote of half a paragraph is recognized. A document made only of sentences that were read in different places counts as read.
 - A small scanning error is only what a scanner does: look-alike letters, stray punctuation, and words that are split or run together. Any other changed letter makes a new passage, since "hired" and "fired" are one letter apart too.
 - Case, quotation marks, `>` marks, line breaks, hyphens inside words and ordinary punctuation are ignored. Question marks, other symbols, and punctuation that belongs to a number are not.
-- A `>` that starts a line is a quote mark, unless a digit, `$` or `=` follows it directly. So a line `> 50 ppm` reads as `50 ppm`.
+- A `>` that starts a line is a quote mark, unless an amount (`5`, `-.5`, `€5`), `$` or `=` follows it directly. So a line `> 50 ppm` reads as `50 ppm`.
+- A dash, a bracket, `>`, `~` or `^` belongs to an amount in digits that follows it, even past a currency, as in `-US$5` or `(USD 5)`. The currency codes are listed in src/amounts.stet. Before a number that's spelled out, it's ordinary punctuation.
 - The look-alikes are `l i 1 |`, `o 0`, `s 5`, `m rn` and `w vv`. After a word's first letter, so are `h b`, `e c`, `n u`, `d cl` and `th tli`. So a space that's lost or added before b, c, d or u can make a passage new.
 - Some common words that look like others, such as "modem" and "fall", only match themselves. The list is in src/terms.stet, and a pair of real words that it lacks is folded.
 - A number's digits are never corrected, so `1OO` isn't `100`. A word with a stray 0, 1 or 5, such as `appr0ved`, is a word.

@@ -1,4 +1,5 @@
 // Finds a text's paragraphs, and the `>` marks that mail programs put before quoted lines.
+import ./amounts
 
 // A range of a text's bytes.
 pub data Span { start: Size, end: Size }
@@ -59,8 +60,10 @@ fn parse_line(whole: Str) -> Line {
   Line { depth, content }
 }
 
-// The `>` of ">50 ppm" or ">= 3" belongs to the number.
-fn follows_comparison(rest: Str) -> Bool { rest.get(0) is some('0'..='9' | '=' | '$') }
+// The `>` of ">50 ppm", ">-.5", ">€9" or ">= 3" belongs to the number.
+fn follows_comparison(rest: Str) -> Bool {
+  rest.get(0) is some('=' | '$') or amounts.begins_signed(rest)
+}
 
 // Some mail programs wrap a quoted line, and leave the quote marks off the part that overflows.
 fn Line.is_overflow_of(self, previous: Line) -> Bool {

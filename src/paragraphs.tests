@@ -20,7 +20,15 @@ test "the overflow of a quoted line stays in its paragraph" {
   expect paragraphs_of("> {long}.\nGood") == ["{long}.", "Good"]
 }
 
-test "a number keeps its greater-than sign" { expect paragraphs_of("> >50 ppm") == [">50 ppm"] }
+test "a number keeps its greater-than sign" {
+  comparison = each(">50 ppm", ">= 3", ">.5", ">-5", ">€50", ">US$5", ">½")
+  expect paragraphs_of("> {comparison}") == [comparison]
+}
+
+test "a quote mark needs no space after it" {
+  line = each("We paid", "- 5 items", "-----Original Message-----", "...and 5 more", "USD only")
+  expect paragraphs_of(">{line}") == [line]
+}
 
 test "offsets and lines are those of the original" (text: Text) {
   unquoted = unquote(text)

@@ -48,6 +48,13 @@ test "passages that differ in a number or a negation aren't repeats" {
     ("5'", "5\""),
     ("<5", ">5"),
     ("> 5", "5"),
+    ("> -5", "-5"),
+    (">= 5", "= 5"),
+    ("x <> y", "x < y"),
+    ("10^-5", "10-5"),
+    ("2 ^ 3", "2 * 3"),
+    ("-US$5", "US$5"),
+    ("(USD 5)", "USD 5"),
     ("5-10", "5/10"),
     ("1 and 2", "2 and 1"),
     ("100", "1OO"),
@@ -116,8 +123,8 @@ test "two different numbers are never folded together" (left: i32, right: i32, c
 
 // The rest puts each of many numbers and negations in one place of a drawn sentence, and damages
 // two copies of it in different ways. The copies have to repeat each other, and nothing else.
-const signs: List<Text> = ["", "-", "−", "+", "(", "<", "~"]
-const currencies: List<Text> = ["", "$", "€"]
+const signs: List<Text> = ["", "-", "−", "+", "(", "<", "~", ">", ">=", "=", ">-", "~-"]
+const currencies: List<Text> = ["", "$", "€", "US$"]
 const amounts: List<Text> = ["5", ".5", "15", "51", "1.5", "1,5", "1 5", "150", "1,500", "5%"]
 
 const other_figures = """

@@ -1,6 +1,7 @@
 // Splits a text into the words and symbols that carry its meaning, and finds where its sentences
 // begin. Quotation marks, line breaks and most punctuation leave no token.
 import unicode
+import ./amounts { is_currency, is_dash }
 import ./blackouts
 import ./paragraphs
 import ./terms { Kind, Term, is_apostrophe, is_digit, is_hyphen }
@@ -250,23 +251,20 @@ fn Scanner.symbol(self, char: Char, attached: Token?) -> Text? {
 
   is_kept = @starts_number(char)
     or (is_dash(char) and ends_number)
-    or (char == '!' and @char_at(@at) == '=')
+    or (char is '!' | '>' and @char_at(@at) == '=')
+    or @text[..@at].ends_with("<>")
     // "No, charges were filed" isn't "No charges were filed".
     or (attached?.kind == :negation and (char is ',' | ';' | ':' or is_dash(char)))
   if not is_kept { none } else if is_dash(char) { "-" } else { "{char}" }
 }
 
-// True of the punctuation in .5, 1,500, 3:30, ($40), -$5, 5 - 10 and > 50.
+// True of the punctuation in .5, 1,500, 3:30, ($40), -$5, 5 - 10, > 50 and 10^-3.
 fn Scanner.starts_number(self, char: Char) -> Bool {
+  is_comparison = char is '>' | '~' | '^'
   var next = @at
-  if is_dash(char) or char is '>' | '~' | '(' { next = @skip_while(next, c => c.is_space()) }
+  if is_comparison or is_dash(char) or char == '(' { next = @skip_while(next, c => c.is_space()) }
   if is_dash(char) and @char_at(next) == '(' { next += 1 }
-  if is_currency(@char_at(next)) {
-    next = @skip_while(next, c => is_currency(c) or c.is_space())
-  }
-
-  if @char_at(next) == '.' { next += 1 }
-  is_digit(@char_at(next))
+  if is_comparison { amounts.begins_signed(@text[next..]) } else { amounts.begins(@text[next..]) }
 }
 
 // Capitals aren't consulted, since scanners misread them.
@@ -300,13 +298,9 @@ fn is_quote(char: Char) -> Bool {
   is_apostrophe(char) or char is '"' | '“' | '”' | '„' | '«' | '»'
 }
 
-fn is_currency(char: Char) -> Bool { unicode.category(char) is :currency_symbol }
-
 fn is_number_sign(char: Char) -> Bool {
   is_hyphen(char) or is_apostrophe(char) or is_currency(char) or char is ',' | '.' | ':' | '%'
 }
-
-fn is_dash(char: Char) -> Bool { is_hyphen(char) or char is '‒' | '–' | '—' | '―' }
 
 fn is_punctuation(char: Char) -> Bool {
   is_quote(char)

@@ -1,0 +1,42 @@
+// Recognizes where an amount begins, so that the sign before it isn't taken for punctuation.
+import unicode
+import ./terms
+
+const currency_codes = terms.word_set("USD EUR GBP JPY CNY CHF CAD AUD MXN INR")
+
+const capitals = ascii_set_where(c => c is 'A'..='Z')
+
+// True of text that begins as 5, .5, $ 5, US$5 or USD 5 does.
+pub fn begins(text: Str) -> Bool {
+  letters = text[..text.bytes.skip(0, capitals)]
+  has_currency = currency_codes.has(letters) or is_currency(first_char(text[letters.size..]))
+  number = if has_currency {
+    after_any(text[letters.size..], char => is_currency(char) or char.is_space())
+  } else {
+    text
+  }
+
+  terms.is_digit(first_char(number.trim_prefix(".")))
+}
+
+// Also true if a sign comes directly before that, as in -5 or +$5.
+pub fn begins_signed(text: Str) -> Bool { begins(after_any(text, char => is_sign(char))) }
+
+pub fn is_currency(char: Char) -> Bool { unicode.category(char) is :currency_symbol }
+
+pub fn is_dash(char: Char) -> Bool { terms.is_hyphen(char) or char is '‒' | '–' | '—' | '―' }
+
+fn is_sign(char: Char) -> Bool { is_dash(char) or char is '−' | '+' | '±' }
+
+// The end of the text reads as a space.
+fn first_char(text: Str) -> Char { text.bytes.decode_char(0)?.0 else ' ' }
+
+fn after_any(text: Str, is_skipped: fn(Char) -> Bool) -> Str {
+  var at = 0
+  for char in text.chars {
+    if not is_skipped(char) { break }
+    at += char.utf8_size()
+  }
+
+  text[at..]
+}
