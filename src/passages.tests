@@ -82,6 +82,15 @@ test "passages that differ in a number or a negation aren't repeats" {
     == [false]
 }
 
+test "feet and inches count inside a quotation, and its marks don't" {
+  (left, right) =
+    each((`"a 5' gap"`, `"a 5 gap"`), (`“a 5' gap”`, `“a 5" gap”`), (`'a 5" gap'`, "a 5 gap"))
+  expect repeats("It says {left} in the end.", "It says {right} in the end.") == [false]
+
+  amount = each("5", "-5", ".5", "$5", "−€5")
+  expect repeats("It says {amount} in the end.", "It says “{amount}” in the end.") == [true]
+}
+
 test "blackouts repeat each other, but not the words that they hide" {
   hidden = "The money went to ████ on Friday."
   expect repeats(hidden, hidden.replace("████", each("██\n██", "[Redacted]", "XXXXX"))) == [true]
@@ -125,7 +134,7 @@ test "two different numbers are never folded together" (left: i32, right: i32, c
 // two copies of it in different ways. The copies have to repeat each other, and nothing else.
 const signs: List<Text> = ["", "-", "−", "+", "(", "<", "~", ">", ">=", "=", ">-", "~-"]
 const currencies: List<Text> = ["", "$", "€", "US$"]
-const amounts: List<Text> = ["5", ".5", "15", "51", "1.5", "1,5", "1 5", "150", "1,500", "5%"]
+const amounts: List<Text> = ["5", ".5", "15", "51", "1.5", "1,5", "1 5", "150", "1,500", "5%", "5'"]
 
 const other_figures = """
   no|not|not not|never|ever|nor|or|none|one|now|without|with|cannot|can|can't|did|didn't|less

@@ -74,7 +74,7 @@ type Scanner {
   at: Size,
   detail: Detail,
   opens: Opening = :paragraph,
-  has_open_quote: Bool = false,
+  open_quote: Char? = none,
   citation_end: Size = 0,
 }
 
@@ -118,7 +118,8 @@ fn Scanner.step(edit self, edit tokens: List<Token>, edit vocabulary: Vocabulary
     @add_token(edit tokens, start, id, vocabulary)
   } else if is_quote(char) {
     next = @char_at(@at)
-    @has_open_quote = attached is none and (is_word_char(next) or is_currency(next))
+    begins_text = is_word_char(next) or is_currency(next) or amounts.begins_signed(@text[@at..])
+    @open_quote = if attached is none and begins_text { char } else { none }
   }
 
   if @opens is :nothing and @ends_sentence(char, attached, tokens) { @opens = :sentence }
@@ -244,8 +245,9 @@ fn Scanner.symbol(self, char: Char, attached: Token?) -> Text? {
 
   ends_number = attached is some(token) and is_digit(Char(@text[token.end - 1]))
   if is_quote(char) {
-    // These are feet and inches.
-    if not ends_number or @has_open_quote { return none }
+    // These are feet and inches, unless they close a quotation.
+    closes = @open_quote is some(open) and is_apostrophe(open) == is_apostrophe(char)
+    if not ends_number or closes { return none }
     return if is_apostrophe(char) { "'" } else { "\"" }
   }
 
