@@ -26,6 +26,7 @@ SPEC.md is a brief. Where it leaves a choice, the program shows text again rathe
 - A quotation mark after a digit means feet or inches, unless one of its kind, single or double, is open. So `"a 5" gap"` reads as `a 5 gap`.
 - The look-alikes are `l i 1 |`, `o 0`, `s 5`, `m rn` and `w vv`. After a word's first letter, so are `h b`, `e c`, `n u`, `d cl` and `th tli`. So a space that's lost or added before b, c, d or u can make a passage new.
 - Some common words that look like others, such as "modem" and "fall", only match themselves. The list is in src/terms.stet, and a pair of real words that it lacks is folded.
+- So does a Roman numeral that looks like a smaller one, as `xl` looks like `xi`, though a lone `l` is a misread `I`. And `UN` in capitals is never taken for the start of a word such as "unapproved".
 - A number's digits are never corrected, so `1OO` isn't `100`. A word with a stray 0, 1 or 5, such as `appr0ved`, is a word.
 - The lists of negations, number words and abbreviations are English.
 - A run of sentences that have under four words each, such as "Approved. Thanks, Ann", is one passage. It's a repeat only between the same two sentences.

@@ -72,6 +72,8 @@ test "passages that differ in a number or a negation aren't repeats" {
     ("in action", "inaction"),
     ("use less", "useless"),
     ("lawful", "unlawful"),
+    ("UN approved", "unapproved"),
+    ("UN-approved", "unapproved"),
     ("no, money", "no money"),
     ("not A but B", "A but not B"),
     ("x != y", "x = y"),

@@ -27,6 +27,26 @@ const look_alikes = word_set("""
   scam scar sec slit stem tall toll tom wall yam
   """)
 
+// Each of these has the shape of a smaller number, as "xl" has that of "xi". A lone "l" isn't one,
+// since it's far more often a misread "I".
+const look_alike_numerals = roman_look_alikes()
+
+fn roman_look_alikes() -> Set<Text> {
+  var shapes = Set<Text>(), found = Set<Text>()
+  for thousands in ["", "m", "mm", "mmm"] {
+    for hundreds in ["", "c", "cc", "ccc", "cd", "d", "dc", "dcc", "dccc", "cm"] {
+      for tens in ["", "x", "xx", "xxx", "xl", "l", "lx", "lxx", "lxxx", "xc"] {
+        for ones in ["", "i", "ii", "iii", "iv", "v", "vi", "vii", "viii", "ix"] {
+          numeral = "{thousands}{hundreds}{tens}{ones}"
+          if not shapes.add(shape_of(numeral)) and numeral != "l" { _ = found.add(numeral) }
+        }
+      }
+    }
+  }
+
+  found
+}
+
 pub fn word_set(words: Str) -> Set<Text> { Set.of(words.words().map(word => copy word)) }
 
 fn by_shape(words: Str) -> Map<Text, Text> {
@@ -39,13 +59,20 @@ pub fn word_term(spelling: Str) -> Term {
   if is_numeral(joined) { return Term { kind: :number, shape: joined } }
 
   lower = lower_case(joined)
-  if look_alikes.has(lower) { return Term { kind: :distinct_word, shape: lower } }
+  if look_alikes.has(lower) or look_alike_numerals.has(lower) or begins_with_un(spelling) {
+    return Term { kind: :distinct_word, shape: lower }
+  }
 
   shape = shape_of(lower)
   if negations.get(shape) is some(word) { return Term { kind: :negation, shape: word } }
   if number_words.get(shape) is some(word) { return Term { kind: :number, shape: word } }
   if shape.ends_with("n't") { return Term { kind: :negation, shape } }
   Term { kind: if negating_prefixes.has(shape) { :distinct_word } else { :word }, shape }
+}
+
+// "UN approved" and "UN-approved" aren't "unapproved", though "UN-APPROVED" may be.
+fn begins_with_un(spelling: Str) -> Bool {
+  spelling == "UN" or (spelling.starts_with("UN-") and spelling != spelling.upper_ascii())
 }
 
 pub fn lower_case(text: Str) -> Text {

@@ -30,6 +30,24 @@ test "a number is only ever itself" {
   expect pairs.words().filter(pair => are_same(pair)) == []
 }
 
+fn roman(number: Int) -> Text {
+  values = [1000, 900, 500, 400, 100, 90, 50, 40, 10, 9, 5, 4, 1]
+  var numeral = "", left = number
+  for at, letters in "M CM D CD C XC L XL X IX V IV I".words().list() {
+    numeral.add(letters.repeat(left / values[at]))
+    left %= values[at]
+  }
+
+  numeral
+}
+
+test "no two Roman numerals are one term, except that l is a misread I" {
+  numerals = List.filled_by(3999, at => roman(at + 1))
+  expect Set.of(numerals.map(numeral => word_term(numeral))).size == 3999
+  expect Set.of(numerals.map(numeral => word_term(numeral.lower_ascii()))).size == 3998
+  expect are_same(each("l/i", "CC/Cc", "MIX/mix", "CL/cl"))
+}
+
 test "numbers and negations are recognized" {
   for word in "7 2019 3rd Q3 IV ½ ٣ Ten rnillion".words() { expect word_term(word).kind == :number }
   for word in "NOT n0 ncver won’t didn't without".words() {
