@@ -36,6 +36,7 @@ SPEC.md is a brief. Where it leaves a choice, the program shows text again rathe
 - A passage is shown once in a batch, and its later copies are folded as "shown above". Of documents that tie, the earliest comes first.
 - For each file that it names, a fold's note cites just the lines of the copies that it stands for, in ascending order, as in `a.txt:1-3,5`. Ranges are joined where they overlap or touch, or where the lines between them hold no passage, as blank lines and `-----` don't.
 - The command at the end of a batch marks just the lines that were shown. `mark 3` marks all of document 3, including what was folded.
+- To `mark` and `unmark`, `3` and `9:30` always mean a document's number, and its line. A file with such a name is written `./9:30`.
 - After `unmark`, a passage stays read if another copy of it is marked.
 - Control characters other than tab, and marks that change the direction of text, are shown as in `<U+001B>`.
 

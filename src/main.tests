@@ -224,6 +224,18 @@ test "a batch is chosen by what each document adds, and marks nothing" with scen
   })
 }
 
+test "a batch's command marks what was shown, even if a file is named like its argument"
+    with scenarios {
+  with_tool(() => {
+    write_file("1:1-5", lunch)
+    write_file("1:30 call", "Please sign it right now.")
+    _ = output("add one/memo 1:1-5 '1:30 call'")
+    expect output("next -n 1").ends_with("  unread mark 1:1-5\n")
+    expect output("mark 1:1-5") == "Unread: 2 of 5 different passages (12 of 39 words).\n"
+    expect output("mark ./1:1-5 '1:30 call'").starts_with("Unread: 0 of 5")
+  })
+}
+
 test "a draft shows only the sentence whose number changed" with scenarios {
   with_tool(() => {
     write_file("draft", memo.replace("40,000", "90,000"))

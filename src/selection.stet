@@ -26,7 +26,8 @@ pub fn find_document(dump: Dump, name: Str) -> Size {
 }
 
 pub fn find_places(dump: Dump, argument: Str) -> List<Place> {
-  is_a_name = dump.documents.any(document => document.name == argument.trim_prefix("./"))
+  is_a_name = not is_numbered(argument)
+    and dump.documents.any(document => document.name == argument.trim_prefix("./"))
   (name, ranges) = if is_a_name { (argument, none) } else { argument.cut_last(':') }
   document = find_document(dump, name)
   line_count = dump.documents[document].text.lines().size
@@ -37,6 +38,14 @@ pub fn find_places(dump: Dump, argument: Str) -> List<Place> {
       else fail error.other("{argument}: expected lines from 1 to {line_count}, as in 1-4,9")
     Place { document, lines }
   })
+}
+
+const range_chars = ascii_set("0123456789-,")
+
+// The command at the end of a batch has this form, so no file's name may give it another meaning.
+fn is_numbered(argument: Str) -> Bool {
+  (number, some(ranges)) = argument.cut(':') else return false
+  number.parse_digits(10) is not none and ranges.trim_chars(range_chars).is_empty()
 }
 
 fn parse_lines(range: Str, line_count: Size) -> Lines? {
