@@ -5,14 +5,38 @@ import ./passages { Passage, Wordings }
 import ./tokens { Vocabulary }
 
 // This is worked out again in each run, so that it can't be stale.
-pub data Catalog {
-  documents: List<List<Passage>>,
-  wordings: List<List<Size>>,     // for each document, with no repeats
-  word_counts: List<Size>,        // for each wording
-  has_passage: List<List<Bool>>,  // for each document, by line number
+pub type Catalog {
+  pub readonly documents: List<List<Passage>>,
+  pub readonly wordings: List<List<Size>>,     // for each document, with no repeats
+  pub readonly word_counts: List<Size>,        // for each wording
+  pub readonly has_passage: List<List<Bool>>,  // for each document, by line number
+}
+  claim @wordings.size == @documents.size and @has_passage.size == @documents.size
+  claim every document, own in @documents { lists_once(@wordings[document], own) }
+  claim every document, own in @documents { flags_lines(@has_passage[document], own) }
+
+pub spec fn has_wording(own: [Passage], wording: Int) -> Bool {
+  own.any(passage => passage.wording == wording)
+}
+
+// Whether any of a document's passages is on a line. The other lines have only punctuation.
+pub spec fn has_text(own: [Passage], line: Int) -> Bool {
+  own.any(passage => passage.lines.first <= line <= passage.lines.last)
+}
+
+spec fn lists_once(wordings: [Size], own: [Passage]) -> Bool {
+  wordings.all_distinct(wording => wording)
+    and (every wording in wordings { has_wording(own, wording) })
+    and every passage in own { wordings.has(passage.wording) }
+}
+
+spec fn flags_lines(flags: [Bool], own: [Passage]) -> Bool {
+  every line: Int { (flags.get(line) == true) == has_text(own, line) }
 }
 
 pub fn catalog_of(dump: Dump) -> Catalog {
+  claim result.documents.size == dump.documents.size
+
   var vocabulary = Vocabulary.new(), wordings = Wordings.new()
   documents = dump.documents.map(
     document => passages.passages_of(document.text, edit vocabulary, edit wordings)
@@ -24,16 +48,33 @@ pub fn catalog_of(dump: Dump) -> Catalog {
     for passage in reverse document { word_counts[passage.wording] = passage.word_count }
   }
 
-  distinct = documents.map(own => Set.of(own.map(passage => passage.wording)).keys())
+  distinct = documents.map(own => distinct_wordings(own))
   has_passage = documents.map(own => lines_with_passages(own))
   Catalog { documents, wordings: distinct, word_counts, has_passage }
 }
 
+fn distinct_wordings(own: [Passage]) -> List<Size> {
+  claim lists_once(result, own)
+
+  Set.of(own.map(passage => passage.wording)).keys()
+}
+
 fn lines_with_passages(own: [Passage]) -> List<Bool> {
+  claim flags_lines(result, own)
+
   var has_passage = List<Bool>()
-  for passage in own {
+  for at, passage in own {
+    invariant flags_lines(has_passage, own[..at])
+
     has_passage.grow_to(passage.lines.last + 1, false)
-    for line in passage.lines.first..=passage.lines.last { has_passage[line] = true }
+    for line in passage.lines.first..passage.lines.last + 1 {
+      invariant every other: Int {
+        (has_passage.get(other) == true)
+          == (has_text(own[..at], other) or passage.lines.first <= other < line)
+      }
+
+      has_passage[line] = true
+    }
   }
 
   has_passage
