@@ -127,8 +127,18 @@ spec fn Catalog.is_marked_copy(self, sighting: Sighting, wording: Int, marks: Ma
 
 // The words of a document that have no sighting. A passage that it repeats counts once.
 pub fn Catalog.unread_words(self, document: Size, sightings: [Sighting?]) -> Int {
+  claim result == @unsighted_words(document, sightings)
+
   @wordings[document].sum(wording => if sightings[wording] is none {
     @word_counts[wording]
+  } else {
+    0
+  })
+}
+
+pub spec fn Catalog.unsighted_words(self, document: Int, sightings: [Sighting?]) -> Int {
+  (@wordings.get(document) else []).sum(wording => if sightings.get(wording) is some(none) {
+    @word_counts.get(wording) else 0
   } else {
     0
   })
