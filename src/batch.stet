@@ -1,78 +1,156 @@
 // Chooses what to read next.
-import ./layout { Part }
+import ./layout { Part, displays }
+import ./marks { Marks }
 import ./reading { Catalog, Sighting, has_wording }
 
 // `unread_words` leaves out what the batch's earlier documents have shown.
 pub data Pick { document: Size, unread_words: Int, parts: List<Part> }
 
 // Picks up to `limit` documents, each for the unread text that it adds to those before it.
-pub fn choose(catalog: Catalog, take sightings: List<Sighting?>, limit: Int) -> List<Pick> {
+pub fn choose(catalog: Catalog, marks: Marks, limit: Int) -> List<Pick> {
   claim result.size <= max(limit, 0)
-  claim every at, pick in result { is_best(pick, catalog, old sightings, result[..at]) }
+  claim every at, pick in result { is_best(pick, catalog, marks, result[..at]) }
+  claim every at, pick in result { cites_truly(pick, marks, result[..at]) }
+  claim every pick in result { hides_only_repeats(pick, catalog) }
 
   // A batch is short only if no document would add anything to it.
   claim if result.size < limit {
-    every other in 0..catalog.documents.size { gain(other, catalog, old sightings, result) == 0 }
+    every other in 0..catalog.documents.size { gain(other, catalog, marks, result) == 0 }
   }
 
-  spec before = sightings
-  var picks = List<Pick>()
+  var sightings = catalog.sightings(marks), picks = List<Pick>()
   while picks.size < limit {
     invariant picks.size <= max(limit, 0)
-    invariant tracks(sightings, catalog, before, picks)
-    invariant every at, pick in picks { is_best(pick, catalog, before, picks[..at]) }
+    invariant tracks(sightings, catalog, marks, picks)
+    invariant every at, pick in picks { is_best(pick, catalog, marks, picks[..at]) }
+    invariant every at, pick in picks { cites_truly(pick, marks, picks[..at]) }
+    invariant every pick in picks { hides_only_repeats(pick, catalog) }
 
-    proof gain_is_unsighted(sightings, catalog, before, picks)
+    proof gain_is_unsighted(sightings, catalog, marks, picks)
     document = freshest(catalog, sightings) else break
-    unread_words = catalog.unread_words(document, sightings)
-    parts = layout.lay_out(document, catalog.documents[document], edit sightings)
-    picks.push(Pick { document, unread_words, parts })
+    picks.push(pick_of(document, catalog, edit sightings, proof_only(marks), proof_only(picks)))
   }
 
   picks
 }
 
-// Whether a wording had no sighting `before` the batch, and none of the `earlier` picks has it.
-spec fn is_fresh(wording: Int, catalog: Catalog, before: [Sighting?], earlier: [Pick]) -> Bool {
-  before.get(wording) is some(none)
+// One document by itself, whether or not it has anything unread.
+pub fn single(document: Size, catalog: Catalog, marks: Marks) -> Pick {
+  claim result.document == document and result.unread_words == gain(document, catalog, marks, [])
+  claim cites_truly(result, marks, []) and hides_only_repeats(result, catalog)
+
+  var sightings = catalog.sightings(marks)
+  pick_of(document, catalog, edit sightings, proof_only(marks), proof_only([]))
+}
+
+fn pick_of(
+  document: Size,
+  catalog: Catalog,
+  edit sightings: [Sighting?],
+  marks: ProofOnly<Marks>,
+  earlier: ProofOnly<List<Pick>>,
+) -> Pick {
+  proved require tracks(sightings, catalog, marks, earlier)
+  claim tracks(sightings, catalog, marks, earlier + [result])
+  claim result.document == document
+    and result.unread_words == gain(document, catalog, marks, earlier)
+  claim cites_truly(result, marks, earlier)
+  claim hides_only_repeats(result, catalog)
+
+  proof gain_is_unsighted(sightings, catalog, marks, earlier)
+  unread_words = catalog.unread_words(document, sightings)
+  parts = layout.lay_out(document, catalog.documents[document], edit sightings)
+  Pick { document, unread_words, parts }
+}
+
+// Whether a wording is unread, and none of the `earlier` picks has it.
+spec fn is_fresh(wording: Int, catalog: Catalog, marks: Marks, earlier: [Pick]) -> Bool {
+  not catalog.is_read(wording, marks)
     and not earlier.any(
       pick => catalog.documents.get(pick.document) is some(own) and has_wording(own, wording)
     )
 }
 
 // The words that a document would add to the earlier picks.
-spec fn gain(document: Int, catalog: Catalog, before: [Sighting?], earlier: [Pick]) -> Int {
+spec fn gain(document: Int, catalog: Catalog, marks: Marks, earlier: [Pick]) -> Int {
   (catalog.wordings.get(document) else []).sum(wording => {
-    if is_fresh(wording, catalog, before, earlier) {
-      catalog.word_counts.get(wording) else 0
-    } else {
-      0
-    }
+    words = catalog.word_counts.get(wording) else 0
+    if is_fresh(wording, catalog, marks, earlier) { words } else { 0 }
   })
 }
 
 // The pick adds something, says how much, and is the earliest of those that add the most.
-spec fn is_best(pick: Pick, catalog: Catalog, before: [Sighting?], earlier: [Pick]) -> Bool {
+spec fn is_best(pick: Pick, catalog: Catalog, marks: Marks, earlier: [Pick]) -> Bool {
+  most = pick.unread_words
   pick.document < catalog.documents.size
-    and pick.unread_words > 0
-    and pick.unread_words == gain(pick.document, catalog, before, earlier)
-    and (every other in 0..pick.document {
-      gain(other, catalog, before, earlier) < pick.unread_words
+    and 0 < most
+    and most == gain(pick.document, catalog, marks, earlier)
+    and (every other in 0..pick.document { gain(other, catalog, marks, earlier) < most })
+    and every other in 0..catalog.documents.size { gain(other, catalog, marks, earlier) <= most }
+}
+
+// Each line that a "read" fold cites was marked, and each that a "shown above" one cites was shown.
+pub spec fn cites_truly(pick: Pick, marks: Marks, earlier: [Pick]) -> Bool {
+  every at, part in pick.parts {
+    if part is :fold(fold) {
+      every place in fold.copies {
+        every line in place.lines.first..=place.lines.last {
+          match fold.reason {
+            :marked_read => marks.has(place.document, line)
+            :shown_above => shows(earlier, place.document, line)
+              or (place.document == pick.document and displays(pick.parts[..at], line))
+          }
+        }
+      }
+    }
+  }
+}
+
+pub spec fn shows(picks: [Pick], document: Int, line: Int) -> Bool {
+  picks.any(pick => pick.document == document and displays(pick.parts, line))
+}
+
+// Each line of each passage is displayed, or is in a fold that cites a copy of that passage.
+spec fn hides_only_repeats(pick: Pick, catalog: Catalog) -> Bool {
+  catalog.documents.get(pick.document) is some(own) and every passage in own {
+    every line in passage.lines.first..=passage.lines.last {
+      displays(pick.parts, line)
+        or pick.parts.any(
+          part => part is :fold(fold)
+            and fold.lines.first <= line <= fold.lines.last
+            and fold.copies.any(place => catalog.has_copy(place, passage.wording))
+        )
+    }
+  }
+}
+
+// The sightings are those of the marks and the picks so far, and each names a real copy.
+spec fn tracks(sightings: [Sighting?], catalog: Catalog, marks: Marks, picks: [Pick]) -> Bool {
+  sightings.size == catalog.word_counts.size
+    and (every wording, found in sightings {
+      (found is none) == is_fresh(wording, catalog, marks, picks)
     })
-    and every other in 0..catalog.documents.size {
-      gain(other, catalog, before, earlier) <= pick.unread_words
+    and every wording, found in sightings {
+      if found is some(sighting) {
+        catalog.has_copy(sighting.place, wording) and is_true(sighting, marks, picks)
+      }
     }
 }
 
-spec fn tracks(now: [Sighting?], catalog: Catalog, before: [Sighting?], picks: [Pick]) -> Bool {
-  now.size == before.size
-    and every wording, found in now { (found is none) == is_fresh(wording, catalog, before, picks) }
+spec fn is_true(sighting: Sighting, marks: Marks, picks: [Pick]) -> Bool {
+  place = sighting.place
+  every line in place.lines.first..=place.lines.last {
+    match sighting.reason {
+      :marked_read => marks.has(place.document, line)
+      :shown_above => shows(picks, place.document, line)
+    }
+  }
 }
 
-proof fn gain_is_unsighted(now: [Sighting?], catalog: Catalog, before: [Sighting?], picks: [Pick]) {
-  require tracks(now, catalog, before, picks)
+proof fn gain_is_unsighted(sightings: [Sighting?], catalog: Catalog, marks: Marks, picks: [Pick]) {
+  require tracks(sightings, catalog, marks, picks)
   claim every document in 0..catalog.documents.size {
-    gain(document, catalog, before, picks) == catalog.unsighted_words(document, now)
+    gain(document, catalog, marks, picks) == catalog.unsighted_words(document, sightings)
   }
 }
 

@@ -2,10 +2,9 @@
 import cli
 import error
 import system
-import ./batch { Pick }
+import ./batch
 import ./delivery
 import ./dump { Dump }
-import ./layout { Part }
 import ./marks { Marks }
 import ./passages { Lines }
 import ./reading
@@ -75,12 +74,12 @@ fn add(paths: [cli.File]) -> u8 {
 fn next(limit: BatchSize) {
   dump = existing_dump()
   catalog = reading.catalog_of(dump)
-  sightings = catalog.sightings(storage.load_marks())
-  picks = batch.choose(catalog, sightings, limit)
+  marks = storage.load_marks()
+  picks = batch.choose(catalog, marks, limit)
   if picks.is_empty() { return Console.print("Nothing is unread.") }
 
   for pick in picks { Console.print(report.page(dump, catalog, pick)) }
-  Console.print(report.batch_footer(picks, catalog.totals(sightings).unread_words))
+  Console.print(report.batch_footer(picks, catalog.totals(catalog.sightings(marks)).unread_words))
 }
 
 fn list() {
@@ -98,18 +97,13 @@ fn show(name: Str, is_full: Bool) {
   dump = existing_dump()
   document = selection.find_document(dump, name)
   catalog = reading.catalog_of(dump)
-  var sightings = catalog.sightings(storage.load_marks())
-  unread_words = catalog.unread_words(document, sightings)
+  var pick = batch.single(document, catalog, storage.load_marks())
   line_count = dump.documents[document].text.lines().size
-  parts: List<Part> = if is_full and line_count > 0 {
-    [:excerpt(Lines { first: 1, last: line_count })]
-  } else {
-    layout.lay_out(document, catalog.documents[document], edit sightings)
+  if is_full and line_count > 0 {
+    pick.parts = [:excerpt(Lines { first: 1, last: line_count })]
   }
 
-  Console.print(
-    report.page(dump, catalog, Pick { document, unread_words, parts }).trim_suffix("\n")
-  )
+  Console.print(report.page(dump, catalog, pick).trim_suffix("\n"))
 }
 
 fn change_marks(selections: [Text], is_read: Bool) {

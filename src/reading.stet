@@ -102,6 +102,8 @@ pub fn Catalog.sightings(self, marks: Marks) -> List<Sighting?> {
     }
   }
 
+  claim every wording, found in result { (found is not none) == @is_read(wording, marks) }
+
   var sightings = List<Sighting?>.filled(@word_counts.size, none)
   for document, own in @documents {
     for passage in own {
@@ -119,10 +121,21 @@ spec fn Catalog.is_marked_copy(self, sighting: Sighting, wording: Int, marks: Ma
   place = sighting.place
   sighting.reason is :marked_read
     and (every line in place.lines.first..=place.lines.last { marks.has(place.document, line) })
-    and place.document < @documents.size
-    and @documents[place.document].any(
-      passage => passage.wording == wording and passage.lines == place.lines
-    )
+    and @has_copy(place, wording)
+}
+
+pub spec fn Catalog.has_copy(self, place: Place, wording: Int) -> Bool {
+  @documents.get(place.document) is some(own)
+    and own.any(passage => passage.wording == wording and passage.lines == place.lines)
+}
+
+pub spec fn Catalog.is_read(self, wording: Int, marks: Marks) -> Bool {
+  any document, own in @documents {
+    any passage in own {
+      passage.wording == wording
+        and every line in passage.lines.first..=passage.lines.last { marks.has(document, line) }
+    }
+  }
 }
 
 // The words of a document that have no sighting. A passage that it repeats counts once.
