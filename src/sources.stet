@@ -1,17 +1,36 @@
 // Works out the lines that a fold's note cites.
 import ./marks { Place }
 import ./passages { Lines }
-import ./reading { Catalog }
+import ./reading { Catalog, has_text }
 
 // `ranges` are in ascending order.
 pub data Source { document: Size, ranges: List<Lines> }
 
 // One source for each document, in the order in which the copies first name them.
 pub fn of_copies(copies: [Place], catalog: Catalog) -> List<Source> {
+  // A line of text is cited only if it's in one of the copies, and all of their lines are cited.
+  claim every document, own in catalog.documents {
+    every line: Int {
+      if has_text(own, line) and cites(result, document, line) { has_line(copies, document, line) }
+    }
+  }
+
+  claim every document: Size, line: Int {
+    if has_line(copies, document, line) { cites(result, document, line) }
+  }
+
   copies.group_by(place => place.document).map((document, places) => Source {
     document,
     ranges: ranges_of(places.map(place => place.lines), catalog.has_passage[document]),
   })
+}
+
+pub spec fn cites(sources: [Source], document: Int, line: Int) -> Bool {
+  sources.any(source => source.document == document and includes(source.ranges, line))
+}
+
+spec fn has_line(copies: [Place], document: Int, line: Int) -> Bool {
+  copies.any(place => place.document == document and place.lines.first <= line <= place.lines.last)
 }
 
 // Joins the copies that overlap, touch, or have no passage between them.
