@@ -1,12 +1,13 @@
 // Words what the commands print.
 import ./batch { Pick }
-import ./dump { Dump }
-import ./layout { Fold }
+import ./dump { Document, Dump }
+import ./layout { Fold, Part }
 import ./paragraphs { Span }
 import ./passages { Lines }
 import ./reading { Catalog, Totals }
 import ./reveals { Reveal }
 import ./sources
+import ./verbatim { numbered, printable, visible }
 
 // A fold names this many of the documents that it repeats, and counts the rest.
 const named_sources = 2
@@ -21,19 +22,48 @@ pub fn heading(dump: Dump, position: Size, unread_words: Int) -> Text {
 }
 
 pub fn page(dump: Dump, catalog: Catalog, pick: Pick) -> Text {
+  claim result
+    == "== {heading(dump, pick.document, pick.unread_words)}\n"
+      + pick.parts.flat_map(part => match part {
+        :excerpt(lines) => quoted(dump.documents[pick.document], lines)
+        :fold(fold) => "{fold_note(dump, catalog, fold)}\n".bytes
+      })
+
   all_lines = dump.documents[pick.document].text.lines()
   var text = "== {heading(dump, pick.document, pick.unread_words)}\n"
   for part in pick.parts {
     match part {
-      :excerpt(lines) => {
-        text.add("{citation(dump, pick.document, [lines])}\n")
-        text.add(numbered(all_lines[lines.first - 1..lines.last], lines.first))
-      }
+      :excerpt(lines) => text.add(excerpt(dump, pick.document, all_lines, lines))
       :fold(fold) => text.add("{fold_note(dump, catalog, fold)}\n")
     }
   }
 
   text
+}
+
+fn excerpt(dump: Dump, document: Size, all_lines: [Str], lines: Lines) -> Text {
+  proved require document < dump.documents.size
+    and all_lines == dump.documents[document].text.lines()
+  claim result == quoted(dump.documents[document], lines)
+
+  "{citation(dump, document, [lines])}\n{numbered(all_lines[lines.first - 1..lines.last], lines.first)}"
+}
+
+// The file's name and the range, and then each line of that range, beside its number.
+spec fn quoted(document: Document, lines: Lines) -> [u8] {
+  cited(document, [lines])
+    + "\n"
+    + range_list(lines.first, lines.last + 1)
+      .flat_map(number => verbatim.row(number, document.text.lines().get(number - 1) else ""))
+}
+
+spec fn cited(document: Document, ranges: [Lines]) -> [u8] {
+  printable(document.name) + ":" + ranges.map(lines => range_text(lines)).join(",")
+}
+
+spec fn range_text(lines: Lines) -> [u8] {
+  signed_decimal(lines.first)
+    + if lines.last == lines.first { "".bytes } else { "-" + signed_decimal(lines.last) }
 }
 
 // The command names only the lines that were shown. So if the reporter drops a document from it,
@@ -87,18 +117,9 @@ pub fn added(dump: Dump, before: Size, files: Size) -> Text {
 }
 
 fn citation(dump: Dump, document: Size, ranges: [Lines]) -> Text {
+  claim result == cited(dump.documents[document], ranges)
+
   "{visible(dump.documents[document].name)}:{ranges.map(lines => lines.text()).join(",")}"
-}
-
-// The margin keeps a document's text from passing for a heading or a note.
-fn numbered(lines: [Str], first_number: Size) -> Text {
-  var text = ""
-  for index, line in lines {
-    margin = "{first_number + index}".pad_start(5)
-    text.add(if line.is_empty() { "{margin} |\n" } else { "{margin} | {visible(line)}\n" })
-  }
-
-  text
 }
 
 // Widens a span to whole lines, unless they're very long. A whole dump can be one line.
@@ -131,20 +152,6 @@ fn fold_note(dump: Dump, catalog: Catalog, fold: Fold) -> Text {
   others = all.size - named.size
   rest = if others > 0 { " and {count(others, "other document")}" } else { "" }
   "[folded {noun} {fold.lines.text()}: {reason} in {named.join(", ")}{rest}]"
-}
-
-// Spells out the characters with which a document could take over the terminal or hide its text.
-fn visible(text: Str) -> Text {
-  var shown = ""
-  for char in text.chars {
-    if char.is_unsafe_to_print() and char != '\t' {
-      shown.add("<U+{Int(char).hex(4).upper_ascii()}>")
-    } else {
-      shown.push_char(char)
-    }
-  }
-
-  shown
 }
 
 pub fn progress(totals: Totals) -> Text {
