@@ -1,7 +1,8 @@
 // Chooses what to read next.
 import ./layout { Part, displays }
 import ./marks { Marks }
-import ./reading { Catalog, Sighting, has_wording }
+import ./reading { Catalog, Sighting, has_text, has_wording }
+import ./sources
 
 // `unread_words` leaves out what the batch's earlier documents have shown.
 pub data Pick { document: Size, unread_words: Int, parts: List<Part> }
@@ -106,7 +107,32 @@ pub spec fn cites_truly(pick: Pick, marks: Marks, earlier: [Pick]) -> Bool {
   }
 }
 
-pub spec fn shows(picks: [Pick], document: Int, line: Int) -> Bool {
+// The same holds for every line of text in the ranges that a fold's note gives.
+pub proof fn notes_cite_truly(
+  pick: Pick,
+  catalog: Catalog,
+  marks: Marks,
+  earlier: [Pick],
+  at: Size,
+) {
+  require cites_truly(pick, marks, earlier)
+  claim if pick.parts.get(at) is some(:fold(fold))
+      and sources.of_copies(fold.copies, catalog) returns all {
+    every document, own in catalog.documents {
+      every line: Size {
+        if has_text(own, line) and sources.cites(all, document, line) {
+          match fold.reason {
+            :marked_read => marks.has(document, line)
+            :shown_above => shows(earlier, document, line)
+              or (document == pick.document and displays(pick.parts[..at], line))
+          }
+        }
+      }
+    }
+  }
+}
+
+spec fn shows(picks: [Pick], document: Int, line: Int) -> Bool {
   picks.any(pick => pick.document == document and displays(pick.parts, line))
 }
 

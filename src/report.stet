@@ -6,7 +6,7 @@ import ./paragraphs { Span }
 import ./passages { Lines }
 import ./reading { Catalog, Totals }
 import ./reveals { Reveal }
-import ./sources
+import ./sources { Source }
 import ./verbatim { numbered, printable, visible }
 
 // A fold names this many of the documents that it repeats, and counts the rest.
@@ -69,6 +69,8 @@ spec fn range_text(lines: Lines) -> [u8] {
 // The command names only the lines that were shown. So if the reporter drops a document from it,
 // text that was folded as "shown above" stays unread.
 pub fn batch_footer(picks: [Pick], unread_words: Int) -> Text {
+  claim result.ends_with("\n  unread mark " + picks.map(pick => shown_lines(pick)).join(" "))
+
   covered = picks.sum(pick => pick.unread_words)
   selections = picks.map(pick => {
     ranges =
@@ -80,6 +82,12 @@ pub fn batch_footer(picks: [Pick], unread_words: Int) -> Text {
     This batch has {covered.with_commas()} of {count(unread_words, "unread word")}. When you've read it, run:
       unread mark {selections.join(" ")}
     """
+}
+
+spec fn shown_lines(pick: Pick) -> [u8] {
+  ranges =
+    pick.parts.filter_map(part => if part is :excerpt(lines) { range_text(lines) } else { none })
+  signed_decimal(pick.document + 1) + ":" + ranges.join(",")
 }
 
 pub fn alerts(dump: Dump, found: [Reveal]) -> List<Text> {
@@ -140,6 +148,8 @@ fn with_context(text: Str, span: Span) -> Text {
 }
 
 fn fold_note(dump: Dump, catalog: Catalog, fold: Fold) -> Text {
+  claim result == note(dump, fold, sources.of_copies(fold.copies, catalog))
+
   noun = if fold.lines.first == fold.lines.last { "line" } else { "lines" }
   reason = match fold.reason {
     :marked_read => "read"
@@ -152,6 +162,27 @@ fn fold_note(dump: Dump, catalog: Catalog, fold: Fold) -> Text {
   others = all.size - named.size
   rest = if others > 0 { " and {count(others, "other document")}" } else { "" }
   "[folded {noun} {fold.lines.text()}: {reason} in {named.join(", ")}{rest}]"
+}
+
+// The folded lines, why they were folded, the first two sources, and a count of any others.
+spec fn note(dump: Dump, fold: Fold, all: [Source]) -> [u8] {
+  folded = if fold.lines.first != fold.lines.last { "[folded lines " } else { "[folded line " }
+  reason = if fold.reason is :marked_read { ": read in " } else { ": shown above in " }
+  named = all[..min(all.size, 2)].map(
+    source => if dump.documents.get(source.document) is some(document) {
+      cited(document, source.ranges)
+    } else {
+      "".bytes
+    }
+  )
+
+  others = match all.size {
+    0..=2 => "".bytes
+    3 => " and 1 other document".bytes
+    else => " and " + decimal_with_commas(all.size - 2) + " other documents"
+  }
+
+  folded + range_text(fold.lines) + reason + named.join(", ") + others + "]"
 }
 
 pub fn progress(totals: Totals) -> Text {
