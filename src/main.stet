@@ -1,6 +1,7 @@
 // The command line, and what each command loads, saves and prints.
 import cli
 import error
+import io
 import system
 import ./batch
 import ./delivery
@@ -72,13 +73,37 @@ fn add(paths: [cli.File]) -> u8 {
 }
 
 fn next(limit: BatchSize) {
+  // It prints the pages of the batch that the saved documents and marks call for, and its footer.
+  claim if succeeds {
+    any storage.load_dump returned dump {
+      any storage.load_marks returned marks {
+        catalog = reading.catalog_of(dump)
+        picks = batch.choose(catalog, marks, limit)
+        unread_words = catalog.totals(catalog.sightings(marks)).unread_words
+        io.printed()
+          == if picks.size == 0 {
+            "Nothing is unread.\n".bytes
+          } else {
+            picks.flat_map(pick => "{report.page(dump, catalog, pick)}\n".bytes)
+              + "{report.batch_footer(picks, unread_words)}\n"
+          }
+      }
+    }
+  }
+
   dump = existing_dump()
   catalog = reading.catalog_of(dump)
   marks = storage.load_marks()
   picks = batch.choose(catalog, marks, limit)
   if picks.is_empty() { return Console.print("Nothing is unread.") }
 
-  for pick in picks { Console.print(report.page(dump, catalog, pick)) }
+  for at, pick in picks {
+    invariant io.printed()
+      == picks[..at].flat_map(done => "{report.page(dump, catalog, done)}\n".bytes)
+
+    Console.print(report.page(dump, catalog, pick))
+  }
+
   Console.print(report.batch_footer(picks, catalog.totals(catalog.sightings(marks)).unread_words))
 }
 
@@ -94,6 +119,17 @@ fn list() {
 }
 
 fn show(name: Str, is_full: Bool) {
+  // It prints the page of the document that's named, folded by the saved marks.
+  claim if succeeds and not is_full {
+    any storage.load_dump returned dump {
+      any storage.load_marks returned marks {
+        catalog = reading.catalog_of(dump)
+        pick = batch.single(selection.find_document(dump, name), catalog, marks)
+        io.printed() == report.page(dump, catalog, pick).trim_suffix("\n") + "\n"
+      }
+    }
+  }
+
   dump = existing_dump()
   document = selection.find_document(dump, name)
   catalog = reading.catalog_of(dump)
@@ -107,12 +143,32 @@ fn show(name: Str, is_full: Bool) {
 }
 
 fn change_marks(selections: [Text], is_read: Bool) {
+  // The marks that it saves are those that it loaded, with just the named lines changed.
+  claim before storage.save_marks(saved) {
+    last storage.load_marks returned loaded
+      and any selection.find_all(_, arguments) returned places {
+        arguments == selections and every document: Size, line: Size {
+          is_named = places.any(place => place.document == document and place.lines.has(line))
+          saved.has(document, line) == if is_named { is_read } else { loaded.has(document, line) }
+        }
+      }
+  }
+
   dump = existing_dump()
-  places = selections.flat_map(argument => selection.find_places(dump, argument))
+  places = selection.find_all(dump, selections)
 
   lock = storage.lock()
   var marks = storage.load_marks()
-  for place in places { marks.set(place, is_read) }
+  spec loaded = marks
+  for at, place in places {
+    invariant every document: Size, line: Size {
+      is_done = places[..at].any(done => done.document == document and done.lines.has(line))
+      marks.has(document, line) == if is_done { is_read } else { loaded.has(document, line) }
+    }
+
+    marks.set(place, is_read)
+  }
+
   storage.save_marks(marks)
   _ = take lock
 

@@ -25,7 +25,11 @@ pub fn find_document(dump: Dump, name: Str) -> Size {
   }
 }
 
-pub fn find_places(dump: Dump, argument: Str) -> List<Place> {
+pub fn find_all(dump: Dump, arguments: [Text]) -> List<Place> {
+  arguments.flat_map(argument => find_places(dump, argument))
+}
+
+fn find_places(dump: Dump, argument: Str) -> List<Place> {
   is_a_name = not is_numbered(argument)
     and dump.documents.any(document => document.name == argument.trim_prefix("./"))
   (name, ranges) = if is_a_name { (argument, none) } else { argument.cut_last(':') }
