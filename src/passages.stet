@@ -44,10 +44,27 @@ pub fn passages_of(
   edit wordings: Wordings,
 ) -> List<Passage> {
   all = tokens.tokenize(text, edit vocabulary)
+  passages_in(text, all, vocabulary, edit wordings)
+}
+
+fn passages_in(
+  text: Str,
+  all: [Token],
+  vocabulary: Vocabulary,
+  edit wordings: Wordings,
+) -> List<Passage> {
+  // There's a passage for each piece, with that piece's lines, numbers, signs and negations.
+  claim result.size == pieces_of(all).size
+  claim every at, piece in pieces_of(all) { describes(result[at], piece, text, all, wordings) }
+  claim wordings.extends(old wordings)
+
   pieces = pieces_of(all)
   breaks = line_breaks(text)
   var passages = List<Passage>()
   for at, piece in pieces {
+    invariant passages.size == at and wordings.extends(old wordings)
+    invariant every done in 0..at { describes(passages[done], pieces[done], text, all, wordings) }
+
     own = all[piece.start..piece.end]
     neighbors = if piece.is_short { neighbors_of(at, pieces, all, vocabulary) } else { "" }
     passages.push(Passage {
@@ -60,11 +77,33 @@ pub fn passages_of(
   passages
 }
 
+spec fn describes(
+  passage: Passage,
+  piece: Piece,
+  text: Str,
+  all: [Token],
+  wordings: Wordings,
+) -> Bool {
+  piece.start < piece.end <= all.size
+    and passage.lines.first == line_at(text, all[piece.start].start)
+    and passage.lines.last == line_at(text, all[piece.end - 1].end)
+    and passage.wording < wordings.known.size
+    and wordings.known.key_at(passage.wording).figures == figures_in(all[piece.start..piece.end])
+}
+
+spec fn line_at(text: Str, offset: Int) -> Int {
+  text.bytes[..offset.clamp(0, text.size)].count(byte => byte == '\n') + 1
+}
+
+spec fn Wordings.extends(self, earlier: Wordings) -> Bool {
+  @known.size >= earlier.known.size
+    and every id in 0..earlier.known.size { @known.key_at(id) == earlier.known.key_at(id) }
+}
+
 fn Wordings.id_of(edit self, own: [Token], take neighbors: Text, vocabulary: Vocabulary) -> Size {
   // An id stands for one list of numbers, signs and negations, and always will.
   claim result < @known.size and @known.key_at(result).figures == figures_in(own)
-  claim @known.size >= (old @known).size
-  claim every id in 0..(old @known).size { @known.key_at(id) == (old @known).key_at(id) }
+  claim @extends(old self)
 
   figures =
     own.filter(token => token.kind is :number | :symbol | :negation).map(token => token.term)
@@ -79,8 +118,14 @@ spec fn figures_in(own: [Token]) -> [Size] {
 }
 
 fn pieces_of(all: [Token]) -> List<Piece> {
+  // Each token is in just one piece.
+  claim divides(result, all.size)
+
   var pieces = List<Piece>(), start = 0
-  for end in 1..=all.size {
+  for end in 1..all.size + 1 {
+    invariant divides(pieces, start) and start < end
+    invariant if end > all.size { start == all.size }
+
     if end < all.size and all[end].opens is :nothing { continue }
     is_short = word_count(all[start..end]) < min_words
     if is_short and pieces.last()?.is_short == true {
@@ -93,6 +138,12 @@ fn pieces_of(all: [Token]) -> List<Piece> {
   }
 
   pieces
+}
+
+spec fn divides(pieces: [Piece], size: Int) -> Bool {
+  (pieces.last()?.end else 0) == size and every at, piece in pieces {
+    piece.start < piece.end and piece.start == if at == 0 { 0 } else { pieces[at - 1].end }
+  }
 }
 
 fn neighbors_of(at: Int, pieces: [Piece], all: [Token], vocabulary: Vocabulary) -> Text {
@@ -123,19 +174,48 @@ fn word_count(own: [Token]) -> Size {
 
 // The offsets of a text's line feeds.
 pub fn line_breaks(text: Str) -> List<Size> {
+  claim are_breaks(result, text, text.size)
+
   var breaks = List<Size>()
   for at, byte in text.bytes {
+    invariant are_breaks(breaks, text, at)
+
     if byte == '\n' { breaks.push(at) }
   }
 
   breaks
 }
 
+// They're the line feeds before `end`, each of which ends the line that its position implies.
+spec fn are_breaks(breaks: [Size], text: Str, end: Int) -> Bool {
+  breaks.size == line_at(text, end) - 1 and every index, at in breaks {
+    at < end and line_at(text, at) == index + 1 and line_at(text, at + 1) == index + 2
+  }
+}
+
 pub fn lines_of(own: [Token], breaks: [Size]) -> Lines {
   require own.size > 0
 
-  Lines {
-    first: breaks.partition_point(at => at < own[0].start) + 1,
-    last: breaks.partition_point(at => at < own[own.size - 1].end) + 1,
+  Lines { first: line_of(own[0].start, breaks), last: line_of(own[own.size - 1].end, breaks) }
+}
+
+fn line_of(offset: Size, breaks: [Size]) -> Size {
+  claim every text: Text {
+    if are_breaks(breaks, text, text.size) { result == line_at(text, offset) }
   }
+
+  before = breaks.partition_point(at => at < offset)
+  prove every text: Text {
+    if are_breaks(breaks, text, text.size) { before + 1 == line_at(text, offset) }
+  } by {
+    lines_ascend(text, if before == 0 { 0 } else { breaks[before - 1] + 1 }, offset)
+    lines_ascend(text, offset, breaks.get(before) else max(offset, text.size))
+  }
+
+  before + 1
+}
+
+proof fn lines_ascend(text: Str, earlier: Int, later: Int) {
+  require earlier <= later
+  claim line_at(text, earlier) <= line_at(text, later)
 }
