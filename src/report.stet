@@ -104,12 +104,10 @@ pub fn alerts(dump: Dump, found: [Reveal]) -> List<Text> {
       text.add(
         "{label} in document {place.document + 1}, {citation(dump, place.document, [place.lines])}\n"
       )
-      text.add(
-        numbered(
-          with_context(dump.documents[place.document].text, quote.span).lines(),
-          place.lines.first,
-        )
-      )
+
+      // `lines` would drop a byte-order mark from the start, where joined files can have one.
+      context = "\n{with_context(dump.documents[place.document].text, quote.span)}"
+      text.add(numbered(context.lines()[1..], place.lines.first))
     }
 
     "{text}{evidence}\n"
