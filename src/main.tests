@@ -597,6 +597,65 @@ test "a note cites the copies that its fold stands for, and no other text" (draf
   })
 }
 
+// Each step names a document and lines by position, which wraps around if there are fewer.
+type Step = deliver | next | reveals | show(u8) | change(Change)
+data Change { is_read: Bool, is_by_name: Bool, document: u8, ranges: Ranges }
+type Ranges = List<(u8, u8)> where it.size <= 2
+type Steps = List<Step> where it.size <= 10
+
+// The command for a change, and the document's number and the lines that it names.
+fn Change.command(self, delivered: Int) -> (Text, Int, List<Int>) {
+  document = Int(@document) % delivered + 1
+  line_count = (read_file("d/{document}") else panic("it was written")).lines().size
+  ranges = @ranges
+    .map(((from, to)) => {
+      (one, other) = (Int(from) % line_count + 1, Int(to) % line_count + 1)
+      "{min(one, other)}-{max(one, other)}"
+    })
+    .join(",")
+
+  command =
+    "{if @is_read { "mark" } else { "unmark" }} {if @is_by_name { "d/" } else { "" }}{document}"
+  if ranges.is_empty() { return (command, document, lines_in("1-{line_count}")) }
+  ("{command}:{ranges}", document, lines_in(ranges))
+}
+
+test "after any commands, what's read is just what has a wholly marked copy" (
+  drafts: Drafts,
+  steps: Steps,
+) with scenarios {
+  scenarios.run(main, autostart: false, () => {
+    all = write_drafts(drafts)
+    var delivered = 0, marked = Set<(Int, Int)>()
+    for step in [Step.deliver] + steps {
+      match step {
+        :deliver => {
+          delivered = min(delivered + 1, drafts.size)
+          _ = output("add d/1 d/{delivered}")
+        }
+        :next => _ = output("next")
+        :reveals => _ = output("reveals")
+        :show(position) => _ = output("show {Int(position) % delivered + 1}")
+        :change(change) => {
+          (command, document, lines) = change.command(delivered)
+          _ = output(command)
+          marked.retain(((other, line)) => other != document or not lines.has(line))
+          if change.is_read { marked.extend(lines.map(line => (document, line))) }
+        }
+      }
+
+      read = all.filter(one => one.lines.all(line => marked.has((one.document, line))))
+      unread = Sentence.all.filter(sentence => not read.any(one => one.entry.sentence == sentence))
+      headings = List.filled_by(delivered, at => {
+        own = unread.filter(sentence => drafts[at].any(entry => entry.sentence == sentence))
+        "{at + 1}. d/{at + 1} (delivery {at + 1}, {own.sum(one => one.words)} unread words)\n"
+      })
+
+      expect output("list").cut_text("Unread:").0 == headings.join("")
+    }
+  })
+}
+
 // The rest reads what's printed back against the files, which are made of whatever could confuse
 // it.
 table Scrap  | text: Str {
