@@ -41,7 +41,7 @@ SPEC.md is a brief. Where it leaves a choice, the program shows text again rathe
 - Control characters other than tab, and marks that change the direction of text, are shown as in `<U+001B>`.
 
 ### Blackouts
-- A blackout is a bar such as `████`, four or more Xs, `REDACTED`, a short label in brackets with "redacted" or "withheld", or an exemption such as `(b)(6)`. Blank space isn't one.
+- A blackout is a bar such as `████`, four or more Xs, `REDACTED`, a short label in brackets with "redacted" or "withheld" (even misread), or an exemption such as `(b)(6)`. Blank space isn't one.
 - An alert is raised whichever copy came first, the clear one or the one with the blackout.
 - Any blackout may hide the start, the end or the middle of a word or a number. The alert quotes the whole word as the clear copy spells it, with a number's signs, as in “$40,000” for `$4█,000`. `UNREDACTED` and `NON-REDACTED` are ordinary words.
 - The part that's left showing has to agree, by the rules for repeats, so `ex-████` is filled by "extra" too. A copy that hides the same part reveals nothing, and one that hides less reveals the rest.

@@ -6,6 +6,9 @@ import ./terms { Term }
 const max_label_bytes = 60
 const max_label_words = 5
 
+// A label has one of these words, though a scanner may have misread it.
+const label_shapes: List<Text> = [terms.shape_of("redacted"), terms.shape_of("withheld")]
+
 // Returns the size of the mark that `text` starts with, if any.
 pub fn mark_size(text: Str) -> Size? {
   bar_size(text) else exemption_size(text) else label_size(text)
@@ -87,6 +90,7 @@ fn label_size(text: Str) -> Size? {
 
   size = (try text.first_bytes(max_label_bytes).find(closer)) + 1
   words = text[1..size - 1].words().map(word => word.trim_chars(":").lower_ascii())
-  is_label = words.size <= max_label_words and (words.has("redacted") or words.has("withheld"))
+  is_label =
+    words.size <= max_label_words and words.any(word => label_shapes.has(terms.shape_of(word)))
   if is_label { size } else { none }
 }

@@ -299,3 +299,49 @@ test "whatever part of a word is hidden, just a copy that fills it alerts" (
     }
   }
 }
+
+table Misreading | right: Str | wrong: Str {
+  intact         | "e"        | "e"
+  m_as_rn        | "m"        | "rn"
+  w_as_vv        | "w"        | "vv"
+  i_as_l         | "i"        | "l"
+  h_as_b         | "th"       | "tb"
+  o_as_zero      | "bo"       | "b0"
+}
+
+data Scan { is_quoted: Bool, words: [(Misreading, Bool); 14] }
+
+// Returns the words as they're misread, and the text that they're wrapped into.
+fn Scan.of_words(self, words: [Str]) -> (List<Text>, Text) {
+  margin = if @is_quoted { "\r\n> > " } else { "\n" }
+  var misread = List<Text>(), text = copy margin
+  for at, word in words {
+    (error, wraps) = @words[at]
+    misread.push(word.replace(error.right, error.wrong))
+    text.add(misread[at] + if wraps { margin } else { " " })
+  }
+
+  (misread, text)
+}
+
+test "a delivery alerts once to a damaged copy, whichever came first" (
+  from: u8,
+  count: u8,
+  mark: Mark,
+  scans: [Scan; 2],
+  is_clear_first: Bool,
+) {
+  sentence =
+    "The mayor gave Acme Dredging two harbor contracts without any public bidding this spring"
+  words = sentence.words().list()
+  start = Int(from) % words.size
+  end = min(start + 1 + Int(count) % 9, words.size)
+  (_, dark) = scans[0].of_words(words[..start] + [mark.text] + words[end..])
+  (shown, whole) = scans[1].of_words(words)
+
+  (first, second) = if is_clear_first { (whole, dark) } else { (dark, whole) }
+  both = dump_of([first, second])
+  alerts = find_new(dump_of([first]), both)
+  expect alerts.map(one => one.words.join("|")) == [shown[start..end].join(" ")]
+  expect find_new(both, dump_of([first, second, sentence])).is_empty()
+}

@@ -157,7 +157,7 @@ pub fn ends_with(text: Str, part: Str) -> Bool {
   false
 }
 
-fn shape_of(lower: Str, is_inside: Bool = false) -> Text {
+pub fn shape_of(lower: Str, is_inside: Bool = false) -> Text {
   var shape = ""
   for char in lower.chars {
     add_shape(edit shape, char, is_inside or not shape.is_empty())

@@ -63,6 +63,8 @@ test "each kind of blackout is one token" {
     "[REDACTED]",
     "<redacted>",
     "[name\nwithheld]",
+    "[name witbheld]",
+    "(Redactcd)",
     "[Redacted: (b)(6)]",
     "(b)(6)",
     "(b) (7)(C)",
