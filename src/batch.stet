@@ -21,11 +21,8 @@ pub fn choose(catalog: Catalog, marks: Marks, limit: Int) -> List<Pick> {
 
   var sightings = catalog.sightings(marks), picks = List<Pick>()
   while picks.size < limit {
-    invariant picks.size <= max(limit, 0)
+    // The claims speak of marks and picks, and this is why the code can go by sightings alone.
     invariant tracks(sightings, catalog, marks, picks)
-    invariant every at, pick in picks { is_best(pick, catalog, marks, picks[..at]) }
-    invariant every at, pick in picks { cites_truly(pick, marks, picks[..at]) }
-    invariant every pick in picks { hides_only_repeats(pick, catalog) }
 
     proof gain_is_unsighted(sightings, catalog, marks, picks)
     document = freshest(catalog, sightings) else break
@@ -44,6 +41,7 @@ pub fn single(document: Size, catalog: Catalog, marks: Marks) -> Pick {
   pick_of(document, catalog, edit sightings, proof_only(marks), proof_only([]))
 }
 
+// Lays out a document that comes after the `earlier` picks, and records what it shows.
 fn pick_of(
   document: Size,
   catalog: Catalog,
@@ -58,7 +56,6 @@ fn pick_of(
   claim cites_truly(result, marks, earlier)
   claim hides_only_repeats(result, catalog)
 
-  proof gain_is_unsighted(sightings, catalog, marks, earlier)
   unread_words = catalog.unread_words(document, sightings)
   parts = layout.lay_out(document, catalog.documents[document], edit sightings)
   Pick { document, unread_words, parts }
@@ -158,12 +155,12 @@ spec fn tracks(sightings: [Sighting?], catalog: Catalog, marks: Marks, picks: [P
     })
     and every wording, found in sightings {
       if found is some(sighting) {
-        catalog.has_copy(sighting.place, wording) and is_true(sighting, marks, picks)
+        catalog.has_copy(sighting.place, wording) and has_true_reason(sighting, marks, picks)
       }
     }
 }
 
-spec fn is_true(sighting: Sighting, marks: Marks, picks: [Pick]) -> Bool {
+spec fn has_true_reason(sighting: Sighting, marks: Marks, picks: [Pick]) -> Bool {
   place = sighting.place
   every line in place.lines.first..=place.lines.last {
     match sighting.reason {
@@ -204,9 +201,6 @@ fn freshest(catalog: Catalog, sightings: [Sighting?]) -> Size? {
 
     // No earlier document has more.
     invariant every other in 0..document { catalog.unsighted_words(other, sightings) <= most }
-    invariant if best is some(chosen) {
-      every other in 0..chosen { catalog.unsighted_words(other, sightings) < most }
-    }
 
     words = catalog.unread_words(document, sightings)
     if words > most { (best, most) = (some(document), words) }

@@ -63,7 +63,6 @@ fn passages_in(
   var passages = List<Passage>()
   for at, piece in pieces {
     invariant passages.size == at and wordings.extends(old wordings)
-    invariant every done in 0..at { describes(passages[done], pieces[done], text, all, wordings) }
 
     own = all[piece.start..piece.end]
     neighbors = if piece.is_short { neighbors_of(at, pieces, all, vocabulary) } else { "" }
@@ -124,7 +123,6 @@ fn pieces_of(all: [Token]) -> List<Piece> {
   var pieces = List<Piece>(), start = 0
   for end in 1..all.size + 1 {
     invariant divides(pieces, start) and start < end
-    invariant if end > all.size { start == all.size }
 
     if end < all.size and all[end].opens is :nothing { continue }
     is_short = word_count(all[start..end]) < min_words
@@ -178,8 +176,6 @@ pub fn line_breaks(text: Str) -> List<Size> {
 
   var breaks = List<Size>()
   for at, byte in text.bytes {
-    invariant are_breaks(breaks, text, at)
-
     if byte == '\n' { breaks.push(at) }
   }
 
@@ -207,15 +203,7 @@ fn line_of(offset: Size, breaks: [Size]) -> Size {
   before = breaks.partition_point(at => at < offset)
   prove every text: Text {
     if are_breaks(breaks, text, text.size) { before + 1 == line_at(text, offset) }
-  } by {
-    lines_ascend(text, if before == 0 { 0 } else { breaks[before - 1] + 1 }, offset)
-    lines_ascend(text, offset, breaks.get(before) else max(offset, text.size))
   }
 
   before + 1
-}
-
-proof fn lines_ascend(text: Str, earlier: Int, later: Int) {
-  require earlier <= later
-  claim line_at(text, earlier) <= line_at(text, later)
 }

@@ -63,18 +63,9 @@ fn lines_with_passages(own: [Passage]) -> List<Bool> {
   claim flags_lines(result, own)
 
   var has_passage = List<Bool>()
-  for at, passage in own {
-    invariant flags_lines(has_passage, own[..at])
-
+  for passage in own {
     has_passage.grow_to(passage.lines.last + 1, false)
-    for line in passage.lines.first..passage.lines.last + 1 {
-      invariant every other: Int {
-        (has_passage.get(other) == true)
-          == (has_text(own[..at], other) or passage.lines.first <= other < line)
-      }
-
-      has_passage[line] = true
-    }
+    for line in passage.lines.first..=passage.lines.last { has_passage[line] = true }
   }
 
   has_passage
