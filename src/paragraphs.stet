@@ -62,7 +62,11 @@ fn parse_line(whole: Str) -> Line {
 
 // The `>` of ">50 ppm", ">-.5", ">€9" or ">= 3" belongs to the number.
 fn follows_comparison(rest: Str) -> Bool {
-  rest.get(0) is some('=' | '$') or amounts.begins_signed(rest)
+  match rest.get(0) {
+    none | some(' ' | '>') => false  // Nearly all quote marks end here, which is much quicker.
+    some('=' | '$') => true
+    else => amounts.begins_signed(rest)
+  }
 }
 
 // Some mail programs wrap a quoted line, and leave the quote marks off the part that overflows.
