@@ -3,6 +3,7 @@
 ## Open questions
 - **Should `██-year` quote “5-year”?** It quotes “5-”, as `$██,000` quotes “40” and `██'s` quotes “Acme Inc” for `Acme Inc.'s`. Where a blackout stands for just what lies between punctuation, as around a number, those alerts were raised before, and they had to keep their wording. Quoting the whole word there too would read better.
 - **Is `20(b)(6)` a year or a reference?** It alerts if another copy has a longer number there, such as `2019`, and not for `20(c)`. So a reference that's renumbered from `1(b)(2)` to `12(b)(2)` raises a false alert. `552(b)(6)` is always a reference.
+- **Should any of these count as a different number?** They're folded today: `5 mW` and `5 MW`, since case is ignored; `> five` and `five`; and `> 50 ppm` at the start of a line and `50 ppm`. Telling them apart would show again many real repeats, such as every quoted line that begins with a number.
 
 ## Rules that must always hold
 1. Two passages that differ in a number or a negation are never folded together.
@@ -26,7 +27,7 @@ SPEC.md is a brief. Where it leaves a choice, the program shows text again rathe
 - A quotation mark after a digit means feet or inches, unless one of its kind, single or double, is open. So `"a 5" gap"` reads as `a 5 gap`.
 - The look-alikes are `l i 1 |`, `o 0`, `s 5`, `m rn` and `w vv`. After a word's first letter, so are `h b`, `e c`, `n u`, `d cl` and `th tli`. So a space that's lost or added before b, c, d or u can make a passage new.
 - Some common words that look like others, such as "modem" and "fall", only match themselves. The list is in src/terms.stet, and a pair of real words that it lacks is folded.
-- So does a Roman numeral that looks like a smaller one, as `xl` looks like `xi`, though a lone `l` is a misread `I`. And `UN` in capitals is never taken for the start of a word such as "unapproved".
+- A Roman numeral that looks like a smaller one, as `xl` looks like `xi`, only matches itself too, though a lone `l` is a misread `I`. And `UN` in capitals is never taken for the start of a word such as "unapproved".
 - A number's digits are never corrected, so `1OO` isn't `100`. A word with a stray 0, 1 or 5, such as `appr0ved`, is a word.
 - The lists of negations, number words and abbreviations are English.
 - A run of sentences that have under four words each, such as "Approved. Thanks, Ann", is one passage. It's a repeat only between the same two sentences.

@@ -52,17 +52,23 @@ NOTES.md says exactly what counts as a repeat and as a blackout.
 
 ## What's proved
 
-- Two passages are taken for repeats only if the numbers, signs and negations that were found in them are the same, in the same order. Finding them is only tested.
-- A passage counts as read exactly when you've marked every line of one of its copies. Only `mark` and `unmark` save marks, and marking some lines changes no others. Reading the arguments that name those lines is only tested.
-- When a document is laid out, each of its passages was familiar already, or has a copy whose lines are all chosen for display. Printing those lines is only tested.
-- When a fold's copies in one file are joined into ranges, those have every line of the copies, and no other line of text. Collecting the copies, finding which lines have text, and printing the note are only tested.
-- The choice of the next document gives one with the most unread words, and gives none only if every document has none. Counting the words, and putting a batch together from these choices, are only tested.
+The proofs start from the words and symbols that were found in a document, and from the saved documents and marks. They cover the runs that finish, and don't rule out a crash.
+
+- **Numbers and negations.** Each word or symbol that was found is in one passage. Two passages are taken for repeats only if the numbers, signs and negations that were found in them are the same, in the same order. Finding them is only tested.
+- **What counts as read.** A passage counts as read exactly when you've marked every line of one of its copies. Only `mark` and `unmark` save marks, and they change just the lines that are named. Reading the arguments that name those lines is only tested.
+- **A batch.** Each document that `next` prints adds the most unread words to those before it, and is the earliest that does. A passage counts once, however often it's repeated. A batch is short only if no document would add a word. Counting the words of one passage is only tested.
+- **Nothing unread is folded.** In `next` and `show`, each line of each passage is printed, or is in a fold that stands for a copy of that passage. Every line of such a copy was marked if the fold says "read", and was printed earlier in the same output if it says "shown above".
+- **A fold's note.** It names the first two of the fold's files, and counts the rest. Its ranges have every line of the copies in those files, and no other line that has a passage.
+- **Lines are verbatim.** In `next` and `show`, an excerpt is its file's name and a range, and then each of those lines of the saved document, beside its number. Only control characters and the like are changed, by being spelled out. A passage's lines are counted by the line feeds before its first word and its last. Decoding a file, and `show --full`, are only tested.
+- **The command that ends a batch** names just the lines that were printed.
 - A delivery leaves the earlier documents as they were.
 
 ## What's only tested
 
-- Splitting text into passages, and recognizing repeats.
-- That what's printed is verbatim and cites the right lines. Whole batches, and the notes of folds, are compared with slow models.
-- Finding revealed words and parts of words. It's a search that can miss a copy, but the clear passage is then still served as unread.
+- Finding words, numbers, negations and sentences, and recognizing repeats. About 600 numbers and negations are tried in drawn sentences that are misread, quoted and rewrapped, where each has to match its own copy and no other. NOTES.md has the differences that are ignored.
+- That all documents are split with one table of repeats, and that each keeps its own passages.
+- That familiar text is in fact folded, that a note cites only the first copy of each passage, and that its ranges are in order. Whole batches and notes are compared with slow models.
+- The headings and the totals. What `list` prints is compared with a model, after drawn runs of the other commands.
+- Finding revealed words and parts of words, and the lines that an alert quotes. It's a search that can miss a copy, but the clear passage is then still served as unread.
 - That a kill, a power cut, a failing disk or a second command at the same time leaves the old state or the new one.
 - Size. With 5,000 messages (17 MB) that each have blackouts, `add` takes 2 to 3 seconds, `reveals` about one, and the other commands half a second.
