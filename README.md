@@ -61,7 +61,7 @@ The proofs start from the words and symbols that were found in a document, and f
 - **A fold's note.** It names the first two of the fold's files, and counts the rest. Its ranges have every line of the copies in those files, and no other line that has a passage.
 - **Lines are verbatim.** In `next` and `show`, an excerpt is its file's name and a range, and then each of those lines of the saved document, beside its number. Only control characters and the like are changed, by being spelled out. A passage's lines are counted by the line feeds before its first word and its last. Decoding a file, and `show --full`, are only tested.
 - **The command that ends a batch** names just the lines that were printed.
-- A delivery leaves the earlier documents as they were.
+- **A delivery** leaves the earlier documents as they were, and then the dump has each file that was read, with its name and text, and nothing else new. Reading the files and saving the dump are only tested.
 
 ## What's only tested
 

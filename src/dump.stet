@@ -21,14 +21,33 @@ pub fn Dump.add_delivery(edit self, take files: List<DeliveredFile>) {
   claim @documents.size >= (old @documents).size
   claim @documents[..(old @documents).size] == old @documents
 
+  // No file is lost, and each new document is one of the files, with its name and its text.
+  claim every file in old files { @documents.any(document => is_file(document, file)) }
+  claim every document in @documents[(old @documents).size..] {
+    (old files).any(file => is_file(document, file))
+  }
+
   delivery = @delivery_count() + 1
   var by_name = Map<Text, List<Size>>()
   for at, document in @documents { by_name.get_or_insert(document.name, []).push(at) }
 
-  for file in take files {
+  for position, file in take files {
+    invariant every done in (old files)[..position] {
+      @documents.any(document => is_file(document, done))
+    }
+
+    // The index lists only documents that have that name.
+    invariant every name, positions in by_name {
+      every at in positions { at < @documents.size and @documents[at].name == name }
+    }
+
     edit namesakes = by_name.get_or_insert(file.name, [])
     if namesakes.any(at => @documents[at].text == file.text) { continue }
     namesakes.push(@documents.size)
     @documents.push(Document { name: take file.name, delivery, text: take file.text })
   }
+}
+
+spec fn is_file(document: Document, file: DeliveredFile) -> Bool {
+  document.name == file.name and document.text == file.text
 }
