@@ -40,17 +40,9 @@ pub fn lay_out(document: Size, own: [Passage], edit sightings: [Sighting?]) -> L
   shown = lines_to_show(document, own, edit sightings)
   var parts = List<Part>()
   for at, passage in own {
-    invariant every done in own[..at] {
-      displays_wanted(parts, done.lines.first, done.lines.last + 1, shown)
-    }
-
     for line in passage.lines.first..passage.lines.last + 1 {
       invariant cites_only(parts, before, document)
-      invariant every done in own[..at] {
-        accounts_for(parts, done.lines.first, done.lines.last + 1, sightings[done.wording])
-      }
 
-      invariant accounts_for(parts, passage.lines.first, line, sightings[passage.wording])
       invariant every done in own[..at] {
         displays_wanted(parts, done.lines.first, done.lines.last + 1, shown)
       }
