@@ -61,6 +61,13 @@ test "a file is added once, unless it has changed" with scenarios {
   })
 }
 
+test "a delivery may be inside the folder that the dump is kept in" with scenarios {
+  scenarios.run(main, autostart: false, settings: ["UNREAD_DIR=case"], () => {
+    write_file("case/one/memo", memo)
+    expect run_command("add case/one").stdout.starts_with("Delivery 1 adds 1 document")
+  })
+}
+
 test "a file that isn't text is named, and the rest are added" with scenarios {
   with_tool(() => {
     write_file("two/scan.pdf", "%PDF-1.4")
