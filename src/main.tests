@@ -68,6 +68,24 @@ test "a delivery may be inside the folder that the dump is kept in" with scenari
   })
 }
 
+test "wherever the dump is kept, every file is added but those that keep it" with scenarios {
+  names = ["case/memo", "case/one/documents", "case/one/marks", "lunch"]
+  folder = each(".unread", ".", "case", "case/kept")
+  scenarios.run(main, autostart: false, settings: ["UNREAD_DIR={folder}"], () => {
+    for name in names { write_file(name, lunch) }
+    for command in ["add lunch", "mark 1"] { expect run_command(command).exit_code == 0 }
+    write_file(
+      "{folder}/.documents.88c6aea21c5b4185.saving~",
+      "A save was killed before it finished.",
+    )
+    expect run_command("add .").exit_code == 0
+
+    listed = run_command("list").stdout
+    added = listed.lines().filter_map(line => line.cut_text(" (delivery").0.cut_text(". ").1)
+    expect added.sorted() == names[..]
+  })
+}
+
 test "a file that isn't text is named, and the rest are added" with scenarios {
   with_tool(() => {
     write_file("two/scan.pdf", "%PDF-1.4")
