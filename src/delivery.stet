@@ -35,7 +35,7 @@ fn Delivery.read_folder(edit self, folder: Path, folder_name: Str) {
 }
 
 fn Delivery.read_file(edit self, path: Path, given_name: Str) {
-  if io.is_within(path, storage.folder()) { return }
+  if storage.is_own_file(path, given_name) { return }
 
   name = given_name.trim_prefix("./")
   match take decoding.decode(io.read(path)) {

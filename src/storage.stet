@@ -2,6 +2,7 @@
 // one file there, which is what makes it all or nothing.
 import bytes { Anywhere, Bytes }
 import error
+import file_trees
 import io
 import settings
 import ./dump { Dump }
@@ -15,13 +16,25 @@ pub fn create() { io.make_private_folders(folder()) }
 // A command holds this from before it loads a file until it has saved it.
 pub fn lock() -> io.Lock { io.lock("{folder()}/") }
 
-pub fn load_dump() -> Dump { load<Dump>("{folder()}/documents") else Dump.new() }
+fn dump_file() -> Path { "{folder()}/documents" }
 
-pub fn save_dump(dump: Dump) { io.save("{folder()}/documents", bytes.encode(dump)) }
+fn marks_file() -> Path { "{folder()}/marks" }
 
-pub fn load_marks() -> Marks { load<Marks>("{folder()}/marks") else Marks.new() }
+// The folder may have the reporter's files too. `name` is how the path was written.
+pub fn is_own_file(path: Path, name: Str) -> Bool {
+  if not io.is_within(path, folder()) { return false }
+  io.is_same_file(path, dump_file())
+    or io.is_same_file(path, marks_file())
+    or file_trees.is_unfinished(name.cut_last('/').1 else name)
+}
 
-pub fn save_marks(marks: Marks) { io.save("{folder()}/marks", bytes.encode(marks)) }
+pub fn load_dump() -> Dump { load<Dump>(dump_file()) else Dump.new() }
+
+pub fn save_dump(dump: Dump) { io.save(dump_file(), bytes.encode(dump)) }
+
+pub fn load_marks() -> Marks { load<Marks>(marks_file()) else Marks.new() }
+
+pub fn save_marks(marks: Marks) { io.save(marks_file(), bytes.encode(marks)) }
 
 // Returns none if the file has never been saved.
 fn load<T: Bytes<Anywhere> + Owned>(path: Path) -> T? {
