@@ -1,6 +1,7 @@
 // These tests run the real main on a simulated machine.
 import server/scenarios {
-  CommandResult, check_all_or_nothing, check_concurrent, read_file, run_command, write_file,
+  CommandResult, check_all_or_nothing, check_concurrent, read_file, read_file_bytes, run_command,
+  write_file,
 }
 
 const memo = """
@@ -118,6 +119,23 @@ test "a damaged dump is reported and left alone" with scenarios {
     }
 
     expect read_file(".unread/documents") == "?"
+  })
+}
+
+test "a new document doesn't get the marks of one that was lost" with scenarios {
+  with_tool(() => {
+    _ = output("add one/lunch")
+    backup = read_file_bytes(".unread/documents") else panic("it was saved")
+    _ = output("add one/memo")
+    _ = output("mark 2")
+    write_file(".unread/documents", backup)
+    expect run_command("add two") == CommandResult {
+      exit_code: 1,
+      stderr: "unread: \".unread\" has marks for documents that it has lost, so restore its file "
+        + "`documents`, or remove its file `marks`\n",
+    }
+
+    expect read_file_bytes(".unread/documents") == backup
   })
 }
 
