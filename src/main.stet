@@ -53,6 +53,17 @@ type Selections = List<Text> where it.size > 0
 const exit_skipped = 3
 
 fn add(paths: [cli.File]) -> u8 {
+  // No line of a new document is marked when it arrives.
+  claim before storage.save_dump(_) {
+    any storage.load_dump returned earlier {
+      any storage.load_marks returned marked {
+        every document: Size, line: Size {
+          if document >= earlier.documents.size { not marked.has(document, line) }
+        }
+      }
+    }
+  }
+
   delivered = delivery.read_delivery(paths)
   file_count = delivered.files.size
 
