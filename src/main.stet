@@ -71,6 +71,13 @@ fn add(paths: [cli.File]) -> u8 {
   lock = storage.lock()
   before = storage.load_dump()
   marks = storage.load_marks()
+  if not marks.are_within(before.documents.size) {
+    folder = storage.folder().display()
+    fail error.other(
+      "{folder} has marks for documents that it has lost, so restore its file `documents`, or remove its file `marks`"
+    )
+  }
+
   var dump = copy before
   dump.add_delivery(take delivered.files)
   storage.save_dump(dump)

@@ -13,6 +13,15 @@ pub fn Marks.new() -> Marks { Marks {} }
 
 pub fn Marks.has(self, document: Size, line: Size) -> Bool { @marked.has((document, line)) }
 
+// Whether only the first `count` documents have marks.
+pub fn Marks.are_within(self, count: Size) -> Bool {
+  claim result == every document: Size, line: Size {
+    if @has(document, line) { document < count }
+  }
+
+  @marked.all(((document, _)) => document < count)
+}
+
 pub fn Marks.covers(self, place: Place) -> Bool {
   claim result == every line in place.lines.first..=place.lines.last { @has(place.document, line) }
 
