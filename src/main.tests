@@ -62,6 +62,13 @@ test "a file is added once, unless it has changed" with scenarios {
   })
 }
 
+test "a relative path isn't cited as an absolute one" with scenarios {
+  with_tool(() => {
+    _ = output("add .//one/lunch")
+    expect output("show 1").contains("\none/lunch:1\n")
+  })
+}
+
 test "a delivery may be inside the folder that the dump is kept in" with scenarios {
   scenarios.run(main, autostart: false, settings: ["UNREAD_DIR=case"], () => {
     write_file("case/one/memo", memo)
