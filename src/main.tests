@@ -69,6 +69,16 @@ test "a relative path isn't cited as an absolute one" with scenarios {
   })
 }
 
+test "however a path begins, it's one document, and its citation leads to its file" with scenarios {
+  starts = ["", "./", ".//", "././", ".///.//"]
+  (first, second) = (each(starts), each(starts))
+  with_tool(() => {
+    _ = output("add {first}two")
+    expect output("add {second}two/reply").starts_with("The dump has nothing new.")
+    expect output("show {second}two/reply").contains("\ntwo/reply:1-7\n")
+  })
+}
+
 test "a delivery may be inside the folder that the dump is kept in" with scenarios {
   scenarios.run(main, autostart: false, settings: ["UNREAD_DIR=case"], () => {
     write_file("case/one/memo", memo)
