@@ -37,7 +37,7 @@ fn Delivery.read_folder(edit self, folder: Path, folder_name: Str) {
 fn Delivery.read_file(edit self, path: Path, given_name: Str) {
   if storage.is_own_file(path, given_name) { return }
 
-  name = given_name.trim_prefix("./")
+  name = dump.name_of(given_name)
   match take decoding.decode(io.read(path)) {
     some(text) => @files.push(DeliveredFile { name, text })
     none => @skipped.push(Skipped { name, reason: "it isn't plain text" })

@@ -1,7 +1,7 @@
 // The documents that have been delivered so far.
 import bytes { Bytes }
 
-// `name` is the file's path as it was given, and deliveries are numbered from 1.
+// `name` is the `name_of` the file's path, and deliveries are numbered from 1.
 pub data Document { name: Text, delivery: Size, text: Text }
 
 // A document is known by its position, which never changes. People see that position plus one.
@@ -10,6 +10,13 @@ pub type Dump { pub readonly documents: List<Document> = [] }
 pub Dump is Bytes { is_saved = true }
 
 pub data DeliveredFile { name: Text, text: Text }
+
+// The name of the document that has this path, which leaves out any ./ at its start.
+pub fn name_of(path: Str) -> Str {
+  var name = path
+  while name.strip_prefix("./") is some(rest) { name = rest.trim_start_chars("/") }
+  name
+}
 
 pub fn Dump.new() -> Dump { Dump {} }
 

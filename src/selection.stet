@@ -1,6 +1,6 @@
 // Reads the arguments that name a document or some of its lines, such as 3 or memo.txt:1-4,9.
 import error
-import ./dump { Dump }
+import ./dump { Dump, name_of }
 import ./marks { Place }
 import ./passages { Lines }
 
@@ -12,7 +12,7 @@ pub fn find_document(dump: Dump, name: Str) -> Size {
 
   var found = List<Size>()
   for at, document in dump.documents {
-    if document.name == name.trim_prefix("./") { found.push(at) }
+    if document.name == name_of(name) { found.push(at) }
   }
 
   match found {
@@ -30,8 +30,8 @@ pub fn find_all(dump: Dump, arguments: [Text]) -> List<Place> {
 }
 
 fn find_places(dump: Dump, argument: Str) -> List<Place> {
-  is_a_name = not is_numbered(argument)
-    and dump.documents.any(document => document.name == argument.trim_prefix("./"))
+  is_a_name =
+    not is_numbered(argument) and dump.documents.any(document => document.name == name_of(argument))
   (name, ranges) = if is_a_name { (argument, none) } else { argument.cut_last(':') }
   document = find_document(dump, name)
   line_count = dump.documents[document].text.lines().size
