@@ -296,6 +296,19 @@ test "a batch's command marks what was shown, even if a file is named like its a
   })
 }
 
+test "a citation that's also another file's name marks nothing" with scenarios {
+  with_tool(() => {
+    write_file("one/memo:1", lunch)
+    _ = output("add one/memo one/memo:1")
+    expect run_command("mark one/memo:1") == CommandResult {
+      exit_code: 1,
+      stderr: "unread: \"one/memo:1\" names both a file and another's lines, so give a number\n",
+    }
+
+    expect read_file(".unread/marks") is none
+  })
+}
+
 test "a draft shows only the sentence whose number changed" with scenarios {
   with_tool(() => {
     write_file("draft", memo.replace("40,000", "90,000"))
