@@ -34,3 +34,13 @@ test "anything doubtful is refused" {
     )
   ) fails
 }
+
+test "whatever else the dump has, a citation means its own lines or is refused" {
+  names = ["a", "a:1", "a:1:1", "a:1-1", "a:1,1", "a:b", "at 9", "at 9:30"]
+  (own, other, ranges) = (each(names), each(names), each("1", "1-1", "1,1"))
+  var dump = Dump.new()
+  dump.add_delivery([own, other].map(name => DeliveredFile { name, text: "1\n2\n" }))
+  found = find_places(dump, "{own}:{ranges}") catch _ { [] }
+  expect found.all(place => place == Place { document: 0, lines: Lines.only(1) })
+  expect found.is_empty() == (other == "{own}:{ranges}")
+}
