@@ -30,8 +30,11 @@ pub fn find_all(dump: Dump, arguments: [Text]) -> List<Place> {
 }
 
 fn find_places(dump: Dump, argument: Str) -> List<Place> {
-  is_a_name =
-    not is_numbered(argument) and dump.documents.any(document => document.name == name_of(argument))
+  is_a_name = not is_numbered(argument) and has_name(dump, argument)
+  if is_a_name and is_citation(dump, argument) {
+    fail error.other("{argument} names both a file and another's lines, so give a number")
+  }
+
   (name, ranges) = if is_a_name { (argument, none) } else { argument.cut_last(':') }
   document = find_document(dump, name)
   line_count = dump.documents[document].text.lines().size
@@ -44,12 +47,22 @@ fn find_places(dump: Dump, argument: Str) -> List<Place> {
   })
 }
 
+fn has_name(dump: Dump, path: Str) -> Bool {
+  dump.documents.any(document => document.name == name_of(path))
+}
+
+fn is_citation(dump: Dump, argument: Str) -> Bool {
+  argument.cut_last(':') is (path, some(ranges)) and are_ranges(ranges) and has_name(dump, path)
+}
+
 const range_chars = ascii_set("0123456789-,")
+
+fn are_ranges(text: Str) -> Bool { text.trim_chars(range_chars).is_empty() }
 
 // The command at the end of a batch has this form, so no file's name may give it another meaning.
 fn is_numbered(argument: Str) -> Bool {
   (number, some(ranges)) = argument.cut(':') else return false
-  number.parse_digits(10) is not none and ranges.trim_chars(range_chars).is_empty()
+  number.parse_digits(10) is not none and are_ranges(ranges)
 }
 
 fn parse_lines(range: Str, line_count: Size) -> Lines? {
