@@ -364,6 +364,23 @@ test "a fold cites only the lines above that it repeats" with scenarios {
   })
 }
 
+test "a fold says which version of a changed file was read" with scenarios {
+  with_tool(() => {
+    write_file("a.txt", met)
+    _ = output("add a.txt")
+    _ = output("mark a.txt")
+    write_file("a.txt", "{bribe}{met}")
+    _ = output("add a.txt")
+    expect output("show 2") == """
+      == 2. a.txt (delivery 2, 6 unread words)
+      a.txt:1
+          1 | The mayor took a large bribe.
+      [folded line 2: read in a.txt:1 (document 1)]
+
+      """
+  })
+}
+
 test "a later copy that reveals words raises an alert once, and is unread" with scenarios {
   with_tool(() => {
     write_file("early", memo.replace("Acme Dredging", "████████"))
