@@ -162,13 +162,19 @@ fn fold_note(dump: Dump, catalog: Catalog, fold: Fold) -> Text {
   "[folded {noun} {fold.lines.text()}: {reason} in {named.join(", ")}{rest}]"
 }
 
-// The folded lines, why they were folded, the first two sources, and a count of any others.
+// The folded lines, why they were folded, the first two sources, and a count of any others. A
+// source has its number too, unless its name is enough to tell it from every other document.
 spec fn note(dump: Dump, fold: Fold, all: [Source]) -> [u8] {
   folded = if fold.lines.first != fold.lines.last { "[folded lines " } else { "[folded line " }
   reason = if fold.reason is :marked_read { ": read in " } else { ": shown above in " }
   named = all[..min(all.size, 2)].map(
     source => if dump.documents.get(source.document) is some(document) {
-      cited(document, source.ranges)
+      is_unique = every at, other in dump.documents {
+        at == source.document or other.name != document.name
+      }
+
+      number = " (document " + signed_decimal(source.document + 1) + ")"
+      cited(document, source.ranges) + if is_unique { "".bytes } else { number }
     } else {
       "".bytes
     }
