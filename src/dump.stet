@@ -22,6 +22,18 @@ pub fn Dump.new() -> Dump { Dump {} }
 
 pub fn Dump.delivery_count(self) -> Size { @documents.last()?.delivery else 0 }
 
+// Whether another document has this one's name, as when a file has changed between deliveries.
+pub fn Dump.has_namesake(self, position: Size) -> Bool {
+  claim result
+    == any at, other in @documents { at != position and other.name == @documents[position].name }
+
+  for at, other in @documents {
+    if at != position and other.name == @documents[position].name { return true }
+  }
+
+  false
+}
+
 // Adds the files as one delivery, except those that the dump has with the same name and text.
 pub fn Dump.add_delivery(edit self, take files: List<DeliveredFile>) {
   // Marks and citations refer to the earlier documents, so those stay as they are.

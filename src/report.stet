@@ -155,31 +155,17 @@ fn fold_note(dump: Dump, catalog: Catalog, fold: Fold) -> Text {
   }
 
   all = sources.of_copies(fold.copies, catalog)
-  named =
-    all.first_items(named_sources).map(source => citation(dump, source.document, source.ranges))
+  named = all.first_items(named_sources).map(source => source_citation(dump, source))
   others = all.size - named.size
   rest = if others > 0 { " and {count(others, "other document")}" } else { "" }
   "[folded {noun} {fold.lines.text()}: {reason} in {named.join(", ")}{rest}]"
 }
 
-// The folded lines, why they were folded, the first two sources, and a count of any others. A
-// source has its number too, unless its name is enough to tell it from every other document.
+// The folded lines, why they were folded, the first two sources, and a count of any others.
 spec fn note(dump: Dump, fold: Fold, all: [Source]) -> [u8] {
   folded = if fold.lines.first != fold.lines.last { "[folded lines " } else { "[folded line " }
   reason = if fold.reason is :marked_read { ": read in " } else { ": shown above in " }
-  named = all[..min(all.size, 2)].map(
-    source => if dump.documents.get(source.document) is some(document) {
-      is_unique = every at, other in dump.documents {
-        at == source.document or other.name != document.name
-      }
-
-      number = " (document " + signed_decimal(source.document + 1) + ")"
-      cited(document, source.ranges) + if is_unique { "".bytes } else { number }
-    } else {
-      "".bytes
-    }
-  )
-
+  named = all[..min(all.size, 2)].map(source => cited_source(dump, source))
   others = match all.size {
     0..=2 => "".bytes
     3 => " and 1 other document".bytes
@@ -187,6 +173,24 @@ spec fn note(dump: Dump, fold: Fold, all: [Source]) -> [u8] {
   }
 
   folded + range_text(fold.lines) + reason + named.join(", ") + others + "]"
+}
+
+fn source_citation(dump: Dump, source: Source) -> Text {
+  claim result == cited_source(dump, source)
+
+  text = citation(dump, source.document, source.ranges)
+  if dump.has_namesake(source.document) { "{text} (document {source.document + 1})" } else { text }
+}
+
+// A source has its number too, unless its name is enough to tell it from every other document.
+spec fn cited_source(dump: Dump, source: Source) -> [u8] {
+  document = dump.documents.get(source.document) else return "".bytes
+  is_unique = every at, other in dump.documents {
+    at == source.document or other.name != document.name
+  }
+
+  number = " (document " + signed_decimal(source.document + 1) + ")"
+  cited(document, source.ranges) + if is_unique { "".bytes } else { number }
 }
 
 pub fn progress(totals: Totals) -> Text {
