@@ -55,6 +55,15 @@ test "passages that differ in a number or a negation aren't repeats" {
     ("2 ^ 3", "2 * 3"),
     ("-US$5", "US$5"),
     ("(USD 5)", "USD 5"),
+    ("> five", "five"),
+    (">~5", "~5"),
+    ("-$(5)", "$(5)"),
+    ("-**5**", "**5**"),
+    ("-\u{200e}5", "5"),
+    ("5''", "5'"),
+    ("٥-", "٥"),
+    ("[<5 pages withheld]", "[>5 pages withheld]"),
+    ("[pages 1 2 withheld]", "[pages 12 withheld]"),
     ("5-10", "5/10"),
     ("1 and 2", "2 and 1"),
     ("100", "1OO"),
