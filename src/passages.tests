@@ -102,6 +102,36 @@ test "feet and inches count inside a quotation, and its marks don't" {
   expect repeats("It says {amount} in the end.", "It says “{amount}” in the end.") == [true]
 }
 
+fn are_all_different(frame: Str, figures: [Text]) -> Bool {
+  passages = split(figures.map(figure => frame.replace("@", figure)).map(text => text[..]))
+  Set.of(passages.map(own => own.map(passage => passage.wording))).size == figures.size
+}
+
+const frames: List<Text> = ["The report says @ in the end.", "It has [@ pages withheld] in it."]
+
+test "a sign counts, whatever is written around its amount" {
+  amount = each("5", ".5", "$5", "$(5)", "USD 5", "٥")
+  dressed = each("@", " @", "“@”", "**@**", "_@_", "\u{200e}@", "\u{200b}@").replace("@", amount)
+  figures = ["", "-", "<", ">", "~", ">~", "<~", ">-"].map(sign => "{sign}{dressed}")
+  expect are_all_different(each(frames), figures)
+}
+
+test "a comparison counts before a number that's spelled out" {
+  number = each("five", "Twenty-five", "half", "rnillion", "“ten”", "III")
+  expect are_all_different(each(frames), ["", "< ", "> ", "~"].map(sign => "{sign}{number}"))
+}
+
+test "a sign counts after any digit, and never after a letter" {
+  digit = each("5", "½", "²", "٥", "５")
+  figures = ["", "-", "'", "''", "\"", "{digit}", " {digit}"].map(sign => "{digit}{sign}")
+  expect are_all_different(each(frames), figures)
+
+  for code in 0xe0..0xf7 {
+    name = "Mir{Char(u8(code))}"
+    expect repeats("We met {name} at the dock.", "We met {name}’—at the dock.") == [true]
+  }
+}
+
 test "blackouts repeat each other, but not the words that they hide" {
   hidden = "The money went to ████ on Friday."
   expect repeats(hidden, hidden.replace("████", each("██\n██", "[Redacted]", "XXXXX"))) == [true]
