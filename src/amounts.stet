@@ -6,12 +6,12 @@ const currency_codes = terms.word_set("USD EUR GBP JPY CNY CHF CAD AUD MXN INR")
 
 const capitals = ascii_set_where(c => c is 'A'..='Z')
 
-// True of text that begins as 5, .5, $ 5, US$5 or USD 5 does.
+// True of text that begins as 5, .5, $ 5, $(5), US$5 or USD 5 does.
 pub fn begins(text: Str) -> Bool {
   letters = text[..text.bytes.skip(0, capitals)]
   has_currency = currency_codes.has(letters) or is_currency(first_char(text[letters.size..]))
   number = if has_currency {
-    after_any(text[letters.size..], char => is_currency(char) or char.is_space())
+    after_any(text[letters.size..], char => is_currency(char) or char.is_space() or char == '(')
   } else {
     text
   }
@@ -26,7 +26,7 @@ pub fn is_currency(char: Char) -> Bool { unicode.category(char) is :currency_sym
 
 pub fn is_dash(char: Char) -> Bool { terms.is_hyphen(char) or char is '‒' | '–' | '—' | '―' }
 
-fn is_sign(char: Char) -> Bool { is_dash(char) or char is '−' | '+' | '±' }
+pub fn is_sign(char: Char) -> Bool { is_dash(char) or char is '−' | '+' | '±' }
 
 // The end of the text reads as a space.
 fn first_char(text: Str) -> Char { text.bytes.decode_char(0)?.0 else ' ' }

@@ -46,8 +46,10 @@ const x_or_hyphen = ascii_set("X-")
 pub fn term(mark: Str) -> Term {
   var said = ""
   if not is_mark(mark) and bar_size(mark) is none {
-    for char in mark.chars {
-      if not char.is_space() and char is not '[' | ']' | '<' | '>' | '(' | ')' {
+    for char in mark[1..mark.size - 1].chars {
+      if char.is_space() {
+        if terms.ends_with_digit(said) { said.push(' ') }  // 1 2 isn't 12.
+      } else if char is not '[' | ']' | ')' {
         said.push_char(char.lower_ascii())
       }
     }

@@ -117,6 +117,10 @@ pub fn is_digit(char: Char) -> Bool {
   if Int(char) < 0x80 { char.is_digit() } else { unicode.category(char).label.starts_with("N") }
 }
 
+pub fn ends_with_digit(text: Str) -> Bool {
+  not unicode.split_suffix_where(text, char => is_digit(char)).1.is_empty()
+}
+
 // Whether two words that are run together make a third. All three are shapes.
 pub fn is_joined(whole: Str, first: Str, second: Str) -> Bool {
   whole.starts_with(first) and whole == shape_of(first + second)

@@ -1,7 +1,7 @@
 // Splits a text into the words and symbols that carry its meaning, and finds where its sentences
 // begin. Quotation marks, line breaks and most punctuation leave no token.
 import unicode
-import ./amounts { is_currency, is_dash }
+import ./amounts { is_currency, is_dash, is_sign }
 import ./blackouts
 import ./paragraphs
 import ./terms { Kind, Term, is_apostrophe, is_digit, is_hyphen }
@@ -119,7 +119,8 @@ fn Scanner.step(edit self, edit tokens: List<Token>, edit vocabulary: Vocabulary
   } else if is_quote(char) {
     next = @char_at(@at)
     begins_text = is_word_char(next) or is_currency(next) or amounts.begins_signed(@text[@at..])
-    @open_quote = if attached is none and begins_text { char } else { none }
+    follows_word = attached is some(token) and token.kind is not :symbol
+    @open_quote = if begins_text and not follows_word { char } else { none }
   }
 
   if @opens is :nothing and @ends_sentence(char, attached, tokens) { @opens = :sentence }
@@ -243,8 +244,11 @@ fn Scanner.symbol(self, char: Char, attached: Token?) -> Text? {
   if unicode.is_default_ignorable(char) { return none }
   if not is_punctuation(char) { return "{char}" }
 
-  ends_number = attached is some(token) and is_digit(Char(@text[token.end - 1]))
+  before = if attached is some(token) { @text[token.start..token.end] } else { "" }
+  ends_number = terms.ends_with_digit(before)
   if is_quote(char) {
+    if before == "'" and is_apostrophe(char) and @open_quote is none { return "'" }  // As in 5''.
+
     // These are feet and inches, unless they close a quotation.
     closes = @open_quote is some(open) and is_apostrophe(open) == is_apostrophe(char)
     if not ends_number or closes { return none }
@@ -260,13 +264,26 @@ fn Scanner.symbol(self, char: Char, attached: Token?) -> Text? {
   if not is_kept { none } else if is_dash(char) { "-" } else { "{char}" }
 }
 
-// True of the punctuation in .5, 1,500, 3:30, ($40), -$5, 5 - 10, > 50 and 10^-3.
+// True of the punctuation in .5, 1,500, 3:30, ($40), -$5, 5 - 10, > five and 10^-3.
 fn Scanner.starts_number(self, char: Char) -> Bool {
-  is_comparison = char is '>' | '~' | '^'
-  var next = @at
-  if is_comparison or is_dash(char) or char == '(' { next = @skip_while(next, c => c.is_space()) }
-  if is_dash(char) and @char_at(next) == '(' { next += 1 }
-  if is_comparison { amounts.begins_signed(@text[next..]) } else { amounts.begins(@text[next..]) }
+  var next = @skip_while(@at, c => unicode.is_default_ignorable(c))
+  if char is '>' | '~' | '^' {
+    next = @skip_while(next, c => is_padding(c) or is_sign(c) or (char == '>' and c is '~' | '≈'))
+    return amounts.begins(@text[next..]) or (char != '^' and @spells_number(next))
+  }
+
+  if char == '(' { next = @skip_while(next, c => c.is_space()) }
+  if is_dash(char) {
+    next = @skip_while(next, c => is_padding(c))
+    if @char_at(next) == '(' { next += 1 }
+  }
+
+  amounts.begins(@text[next..])
+}
+
+fn Scanner.spells_number(self, start: Size) -> Bool {
+  end = @skip_while(start, char => is_word_char(char))
+  start < end and terms.word_term(@text[start..end]).kind is :number
 }
 
 // Capitals aren't consulted, since scanners misread them.
@@ -298,6 +315,11 @@ fn is_word_char(char: Char) -> Bool {
 
 fn is_quote(char: Char) -> Bool {
   is_apostrophe(char) or char is '"' | '“' | '”' | '„' | '«' | '»'
+}
+
+// These may stand between a sign and its number, as in > "5" or -**5**.
+fn is_padding(char: Char) -> Bool {
+  char.is_space() or is_quote(char) or char is '*' | '_' or unicode.is_default_ignorable(char)
 }
 
 fn is_number_sign(char: Char) -> Bool {
