@@ -70,6 +70,11 @@ test "passages that differ in a number or a negation aren't repeats" {
     ("two million", "two billion"),
     ("twenty-one", "twenty-two"),
     ("Phase II", "Phase III"),
+    ("Phase I-II", "Phase III"),
+    ("Titles II–V", "Titles II, V"),
+    ("(i), (v)", "(iv)"),
+    ("5 mW", "5 MW"),
+    ("5 Mbps", "5 MBps"),
     ("not", ""),
     ("not", "now"),
     ("not not", "not"),
