@@ -137,6 +137,30 @@ test "a sign counts after any digit, and never after a letter" {
   }
 }
 
+test "a number, a list of two and a range are all different" {
+  numbers = each(
+    "I II III IV V VI IX X XI XX",
+    "i ii iii iv v vi ix x xi xx",
+    "one two five ten twenty",
+    "1 2 5 11 12 15",
+  )
+    .words()
+    .map(number => copy number)
+  dash = each("-", "–")
+  pairs =
+    numbers.flat_map(first => numbers.flat_map(last => ["{first}, {last}", "{first}{dash}{last}"]))
+  expect are_all_different(frames[0], numbers + pairs)
+}
+
+test "no two units are taken for each other" {
+  metric =
+    "W Wh V J Hz Pa L g m".words().list().flat_map(unit => ["5 m{unit}", "5 k{unit}", "5 M{unit}"])
+  digital = "k M G T".words()
+    .list()
+    .flat_map(prefix => "b B bps Bps".words().map(unit => "5 {prefix}{unit}"))
+  expect are_all_different(frames[0], metric + digital + ["5 mcg", "5 meg", "5 ppb", "5 pph"])
+}
+
 test "blackouts repeat each other, but not the words that they hide" {
   hidden = "The money went to ████ on Friday."
   expect repeats(hidden, hidden.replace("████", each("██\n██", "[Redacted]", "XXXXX"))) == [true]
