@@ -23,25 +23,45 @@ const negating_prefixes = by_shape("a an in")
 
 // Each of these has the shape of another real word, as "modem" has that of "modern".
 const look_alikes = word_set("""
-  al ail ball baud bum comer dam doc arc fall fed flied hall mall ml modem mouth nell pall red
-  scam scar sec slit stem tall toll tom wall yam
+  al ail ball baud bum comer dam doc arc fall fed flied hall mall meg ml modem mouth nell pall
+  pph red scam scar sec slit stem tall toll tom wall yam
   """)
 
-// Each of these has the shape of a smaller number, as "xl" has that of "xi". A lone "l" isn't one,
-// since it's far more often a misread "I".
-const look_alike_numerals = roman_look_alikes()
+// A change of case would make each of these another unit.
+const cased_units = word_set("""
+  mW MW mWh MWh mV MV mJ MJ mHz MHz mPa MPa mL ML Mg Mm
+  kb kB Kb KB Mb MB Gb GB Tb TB kbps kBps Kbps KBps Mbps MBps Gbps GBps Tbps TBps
+  """)
 
-fn roman_look_alikes() -> Set<Text> {
-  var shapes = Set<Text>(), found = Set<Text>()
+// From 1 to 3,999 in order, and in lower case.
+const roman_numerals = all_roman_numerals()
+
+fn all_roman_numerals() -> Set<Text> {
+  var numerals = Set<Text>()
   for thousands in ["", "m", "mm", "mmm"] {
     for hundreds in ["", "c", "cc", "ccc", "cd", "d", "dc", "dcc", "dccc", "cm"] {
       for tens in ["", "x", "xx", "xxx", "xl", "l", "lx", "lxx", "lxxx", "xc"] {
         for ones in ["", "i", "ii", "iii", "iv", "v", "vi", "vii", "viii", "ix"] {
           numeral = "{thousands}{hundreds}{tens}{ones}"
-          if not shapes.add(shape_of(numeral)) and numeral != "l" { _ = found.add(numeral) }
+          if not numeral.is_empty() { _ = numerals.add(numeral) }
         }
       }
     }
+  }
+
+  numerals
+}
+
+// Each of these has the shape of a smaller number, as "xl" has that of "xi", or of two that are run
+// together, as "iv" does. A lone "l" isn't one, since it's far more often a misread "I".
+const look_alike_numerals = roman_look_alikes()
+
+fn roman_look_alikes() -> Set<Text> {
+  var shapes = Set<Text>(), found = Set<Text>()
+  for numeral in roman_numerals {
+    has_known_shape = not shapes.add(shape_of(numeral))
+    is_small = numeral.chars.all(char => char is 'i' | 'v' | 'x')
+    if numeral.size > 1 and (has_known_shape or is_small) { _ = found.add(numeral) }
   }
 
   found
@@ -55,8 +75,11 @@ fn by_shape(words: Str) -> Map<Text, Text> {
 
 // `spelling` is a run of letters and digits, which may have apostrophes and hyphens inside it.
 pub fn word_term(spelling: Str) -> Term {
+  if roman_range(spelling) is some(range) { return Term { kind: :number, shape: range } }
+
   joined = without_hyphens(spelling)
   if is_numeral(joined) { return Term { kind: :number, shape: joined } }
+  if cased_units.has(joined) { return Term { kind: :distinct_word, shape: joined } }
 
   lower = lower_case(joined)
   if look_alikes.has(lower) or look_alike_numerals.has(lower) or begins_with_un(spelling) {
@@ -69,6 +92,14 @@ pub fn word_term(spelling: Str) -> Term {
   if shape.ends_with("n't") { return Term { kind: :negation, shape } }
   Term { kind: if negating_prefixes.has(shape) { :distinct_word } else { :word }, shape }
 }
+
+// I-II keeps its hyphen, or it would be III.
+fn roman_range(spelling: Str) -> Text? {
+  parts = unicode.split_where(spelling, char => is_hyphen(char)).map(part => unicode.trim(part))
+  if parts.size > 1 and parts.all(part => is_roman(part)) { parts.join("-") } else { none }
+}
+
+pub fn is_roman(spelling: Str) -> Bool { roman_numerals.has(spelling.lower_ascii()) }
 
 // "UN approved" and "UN-approved" aren't "unapproved", though "UN-APPROVED" may be.
 fn begins_with_un(spelling: Str) -> Bool {

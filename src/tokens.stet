@@ -256,7 +256,7 @@ fn Scanner.symbol(self, char: Char, attached: Token?) -> Text? {
   }
 
   is_kept = @starts_number(char)
-    or (is_dash(char) and ends_number)
+    or (is_dash(char) and (ends_number or spells_range(before, @word_at(@at))))
     or (char is '!' | '>' and @char_at(@at) == '=')
     or @text[..@at].ends_with("<>")
     // "No, charges were filed" isn't "No charges were filed".
@@ -269,7 +269,7 @@ fn Scanner.starts_number(self, char: Char) -> Bool {
   var next = @skip_while(@at, c => unicode.is_default_ignorable(c))
   if char is '>' | '~' | '^' {
     next = @skip_while(next, c => is_padding(c) or is_sign(c) or (char == '>' and c is '~' | '≈'))
-    return amounts.begins(@text[next..]) or (char != '^' and @spells_number(next))
+    return amounts.begins(@text[next..]) or (char != '^' and spells_number(@word_at(next)))
   }
 
   if char == '(' { next = @skip_while(next, c => c.is_space()) }
@@ -281,9 +281,17 @@ fn Scanner.starts_number(self, char: Char) -> Bool {
   amounts.begins(@text[next..])
 }
 
-fn Scanner.spells_number(self, start: Size) -> Bool {
-  end = @skip_while(start, char => is_word_char(char))
-  start < end and terms.word_term(@text[start..end]).kind is :number
+fn Scanner.word_at(self, start: Size) -> Str {
+  @text[start..@skip_while(start, char => is_word_char(char))]
+}
+
+fn spells_number(word: Str) -> Bool {
+  not word.is_empty() and terms.word_term(word).kind is :number
+}
+
+// True of the two ends of five–ten and i–v.
+fn spells_range(from: Str, to: Str) -> Bool {
+  [from, to].all(word => spells_number(word) or terms.is_roman(word))
 }
 
 // Capitals aren't consulted, since scanners misread them.
