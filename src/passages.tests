@@ -89,6 +89,8 @@ test "passages that differ in a number or a negation aren't repeats" {
     ("UN approved", "unapproved"),
     ("UN-approved", "unapproved"),
     ("no, money", "no money"),
+    ("no — money", "no money"),
+    ("“no”, money", "“no money”"),
     ("not A but B", "A but not B"),
     ("x != y", "x = y"),
     ("☑", "☐"),
@@ -96,6 +98,10 @@ test "passages that differ in a number or a negation aren't repeats" {
 
   expect repeats("The report says {left} in the end.", "The report says {right} in the end.")
     == [false]
+}
+
+test "a short answer that's a negation doesn't run into the next sentence" {
+  expect repeats("No charges filed.", "No. Charges filed.") == [false]
 }
 
 test "feet and inches count inside a quotation, and its marks don't" {
