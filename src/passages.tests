@@ -104,6 +104,15 @@ test "a short answer that's a negation doesn't run into the next sentence" {
   expect repeats("No charges filed.", "No. Charges filed.") == [false]
 }
 
+test "any pause after a negation counts, in a passage of any length" {
+  negation = each("No", "Never", "It wasn't", "“No”")
+  rest = each("charges filed.", "charges were filed on that day.")
+  pause = each(",", ";", ":", "-", "--", "–", "—", "…", "...", ".", "!", "\n\n")
+  paused = "{negation}{each("", " ", "\n")}{pause} {rest}"
+  expect repeats(paused, "{negation} {rest}") == [false]
+  expect repeats(paused, "> {paused.replace("\n", "\n> ")}").all(is_repeat => is_repeat)
+}
+
 test "feet and inches count inside a quotation, and its marks don't" {
   (left, right) =
     each((`"a 5' gap"`, `"a 5 gap"`), (`“a 5' gap”`, `“a 5" gap”`), (`'a 5" gap'`, "a 5 gap"))
