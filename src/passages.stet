@@ -155,7 +155,9 @@ fn neighbors_of(at: Int, pieces: [Piece], all: [Token], vocabulary: Vocabulary) 
 
 pub fn letters_of(own: [Token], vocabulary: Vocabulary) -> Text {
   var letters = ""
-  for token in own {
+  for at, token in own {
+    // "No. Charges filed" isn't "No charges filed".
+    if token.opens is not :nothing and own.get(at - 1)?.kind == :negation { letters.push('.') }
     shape = vocabulary.term(token.term).shape
     if token.kind is :word { letters.add(shape) } else { letters.add(" {shape} ") }
   }

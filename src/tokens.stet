@@ -113,7 +113,7 @@ fn Scanner.step(edit self, edit tokens: List<Token>, edit vocabulary: Vocabulary
     @at = start + size
     mark = @text[start..@at]
     @add_token(edit tokens, start, vocabulary.id_of(mark, () => blackouts.term(mark)), vocabulary)
-  } else if @symbol(char, attached) is some(shape) {
+  } else if @symbol(char, attached, tokens) is some(shape) {
     id = vocabulary.id_of(shape, () => Term { kind: :symbol, shape })
     @add_token(edit tokens, start, id, vocabulary)
   } else if is_quote(char) {
@@ -240,7 +240,7 @@ fn Scanner.part_end(self, start: Size, word_end: Size) -> Size {
 }
 
 // Returns the shape of the character that was just read, or none if it's mere punctuation.
-fn Scanner.symbol(self, char: Char, attached: Token?) -> Text? {
+fn Scanner.symbol(self, char: Char, attached: Token?, tokens: [Token]) -> Text? {
   if unicode.is_default_ignorable(char) { return none }
   if not is_punctuation(char) { return "{char}" }
 
@@ -255,12 +255,13 @@ fn Scanner.symbol(self, char: Char, attached: Token?) -> Text? {
     return if is_apostrophe(char) { "'" } else { "\"" }
   }
 
+  follows_negation = @opens is :nothing and tokens.last()?.kind == :negation
   is_kept = @starts_number(char)
     or (is_dash(char) and (ends_number or spells_range(before, @word_at(@at))))
     or (char is '!' | '>' and @char_at(@at) == '=')
     or @text[..@at].ends_with("<>")
     // "No, charges were filed" isn't "No charges were filed".
-    or (attached?.kind == :negation and (char is ',' | ';' | ':' or is_dash(char)))
+    or (follows_negation and (char is ',' | ';' | ':' | '…' or is_dash(char)))
   if not is_kept { none } else if is_dash(char) { "-" } else { "{char}" }
 }
 
