@@ -9,6 +9,12 @@ test "blank lines separate paragraphs, even in a quote" {
   expect paragraphs_of(" \n>\n").is_empty()
 }
 
+test "any kind of space may stand around quote marks" {
+  space = each(" ", "\t", "\u{a0}", "\u{202f}", "\u{3000}")
+  quoted = "_>_>_We paid\n_>_>_40 men\n>_>_\n>_>_for\n_>>it".replace("_", space)
+  expect paragraphs_of(quoted) == ["We paid 40 men", "for it"]
+}
+
 test "a change of speaker starts a paragraph" {
   expect paragraphs_of("Ann wrote:\n> Did we pay?\nWe did\n> When")
     == ["Ann wrote:", "Did we pay?", "We did", "When"]
