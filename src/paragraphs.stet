@@ -1,4 +1,5 @@
 // Finds a text's paragraphs, and the `>` marks that mail programs put before quoted lines.
+import unicode
 import ./amounts
 
 // A range of a text's bytes.
@@ -44,21 +45,23 @@ pub fn on_one_line(text: Str) -> Text {
   var parts = List<Str>()
   for index, line in text.lines() {
     content = if index == 0 { line } else { parse_line(line).content }
-    if not content.is_blank() { parts.push(content.trim()) }
+    if not content.is_blank() { parts.push(unicode.trim(content)) }
   }
 
   parts.join(" ")
 }
 
 fn parse_line(whole: Str) -> Line {
-  var depth = 0, content = whole.trim_start()
+  var depth = 0, content = after_spaces(whole)
   while content.strip_prefix(">") is some(rest) and not follows_comparison(rest) {
     depth += 1
-    content = rest.trim_start()
+    content = after_spaces(rest)
   }
 
   Line { depth, content }
 }
+
+fn after_spaces(text: Str) -> Str { unicode.split_prefix_where(text, char => char.is_space()).1 }
 
 // The `>` of ">50 ppm", ">-.5", ">€9" or ">= 3" belongs to the number.
 fn follows_comparison(rest: Str) -> Bool {
@@ -71,7 +74,7 @@ fn follows_comparison(rest: Str) -> Bool {
 
 // Some mail programs wrap a quoted line, and leave the quote marks off the part that overflows.
 fn Line.is_overflow_of(self, previous: Line) -> Bool {
-  before = previous.content.trim_end()
+  before = unicode.trim(previous.content)
   @depth < previous.depth
     and before.size >= full_line_bytes
     and not sentence_ends.has(before[before.size - 1])
