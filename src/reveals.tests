@@ -144,6 +144,10 @@ test "a blackout that stands for whole tokens is filled with just those" {
   expect revealed(dark, shown) == [words]
 }
 
+test "an amount in brackets is revealed" {
+  expect revealed("a fee ($████)", "a fee ($40,000)") == ["40,000"]
+}
+
 test "a word that only resembles what's left showing reveals nothing" {
   (dark, shown) = each(
     ("R██", "Miller"),
