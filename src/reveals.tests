@@ -304,6 +304,17 @@ test "whatever part of a word is hidden, just a copy that fills it alerts" (
   }
 }
 
+test "an amount is revealed, whatever its sign, its currency and its blackout" (mark: Mark) {
+  for sign in ["", "(", "( ", "-", "- ", "—", "-(", "> ", "<", "~", ">-"] {
+    for currency in ["$", "$ ", "€", "US$", "USD "] {
+      amount = "a fee {sign}{currency}"
+      expect (amount, revealed("{amount}{mark.text}", "{amount}40,000")) == (amount, ["40,000"])
+      expect (amount, revealed("{amount}{mark.text},000", "{amount}40,000")) == (amount, ["40"])
+      expect (amount, revealed("{amount}{mark.text}", "{amount}██")) == (amount, [])
+    }
+  }
+}
+
 table Misreading | right: Str | wrong: Str {
   intact         | "e"        | "e"
   m_as_rn        | "m"        | "rn"
