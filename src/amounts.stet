@@ -1,23 +1,24 @@
 // Recognizes where an amount begins, so that the sign before it isn't taken for punctuation.
 import unicode
+import ./blackouts
 import ./terms
 
 const currency_codes = terms.word_set("USD EUR GBP JPY CNY CHF CAD AUD MXN INR")
 
 const capitals = ascii_set_where(c => c is 'A'..='Z')
 
-// True of text that begins as 5, .5, $ 5, $(5), US$5 or USD 5 does.
+// True of text that begins as 5, .5, $ 5, $(5), US$5 or USD 5 does. $███ is an amount too, so that
+// it has the same signs as a clear copy.
 pub fn begins(text: Str) -> Bool {
   letters = text[..text.bytes.skip(0, capitals)]
   has_currency = currency_codes.has(letters) or is_currency(first_char(text[letters.size..]))
-  number = if has_currency {
-    after_any(text[letters.size..], char => is_currency(char) or char.is_space() or char == '(')
-  } else {
-    text
-  }
+  if not has_currency { return begins_number(text) }
 
-  terms.is_digit(first_char(number.trim_prefix(".")))
+  number = after_any(text[letters.size..], char => is_currency(char) or char.is_space())
+  [number, number.trim_prefix("(")].any(rest => begins_number(rest) or blackouts.begins(rest))
 }
+
+fn begins_number(text: Str) -> Bool { terms.is_digit(first_char(text.trim_prefix("."))) }
 
 // Also true if a sign comes directly before that, as in -5 or +$5.
 pub fn begins_signed(text: Str) -> Bool { begins(after_any(text, char => is_sign(char))) }

@@ -14,6 +14,11 @@ pub fn mark_size(text: Str) -> Size? {
   bar_size(text) else exemption_size(text) else label_size(text)
 }
 
+// Whether `text` starts with a mark of any kind.
+pub fn begins(text: Str) -> Bool {
+  mark_size(text) is not none or mark_in(text.first_bytes(max_label_bytes))?.start == 0
+}
+
 // These two are spelled like words.
 pub fn is_mark(word: Str) -> Bool {
   word == "REDACTED"
