@@ -148,6 +148,10 @@ test "an amount in brackets is revealed" {
   expect revealed("a fee ($████)", "a fee ($40,000)") == ["40,000"]
 }
 
+test "exemptions that are run together, and a label with punctuation, are blackouts" {
+  expect revealed(each("(b)(6)(b)(7)(C)", "[Name withheld.]"), "Ann Roe") == ["Ann Roe"]
+}
+
 test "a word that only resembles what's left showing reveals nothing" {
   (dark, shown) = each(
     ("R██", "Miller"),
