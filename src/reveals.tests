@@ -319,6 +319,19 @@ test "an amount is revealed, whatever its sign, its currency and its blackout" (
   }
 }
 
+test "any two exemptions are one blackout, however they're joined" {
+  exemptions = ["(b)(5)", "(b) (6)", "(b)(7)(C)", "(b)(7)(b)", "(b) (7) (E)", "(b)(7)\n(A)"]
+  mark = each(exemptions) + each("", " ", ", ", ";", "/", " / ", "\n") + each(exemptions)
+  expect revealed(mark, "Ann Roe") == ["Ann Roe"]
+}
+
+test "a label in square brackets is a blackout, whatever its punctuation" {
+  word = each("redacted", "REDACTED", "Withheld")
+  joiner = each(" ", "\u{a0}", ", ", ": ", "; ", "-", " - ", "—", "_", "/")
+  label = each("{word}{joiner}PII", "name{joiner}{word}", "{word}(b)(6)", "“{word}”", "*{word}*")
+  expect revealed("[{label}{each("", ".")}]", "Ann Roe") == ["Ann Roe"]
+}
+
 table Misreading | right: Str | wrong: Str {
   intact         | "e"        | "e"
   m_as_rn        | "m"        | "rn"

@@ -74,6 +74,7 @@ test "each kind of blackout is one token" {
 
 test "other marks aren't blackouts" {
   expect blackouts_in("■ Under 552(b)(6) and (b) we redacted XXX [sic] <a@b.gov>") == []
+  expect blackouts_in("[un-redacted] [Non-Redacted] [redacted.pdf] [redacted@b.gov]") == []
   expect blackouts_in("[I think that this should be redacted] [redacted") == []
 }
 
