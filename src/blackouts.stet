@@ -1,4 +1,6 @@
 // Recognizes the marks that stand where words have been blacked out.
+import unicode
+import ./amounts
 import ./paragraphs { Span }
 import ./terms { Term }
 
@@ -54,7 +56,7 @@ pub fn term(mark: Str) -> Term {
     for char in mark[1..mark.size - 1].chars {
       if char.is_space() {
         if terms.ends_with_digit(said) { said.push(' ') }  // 1 2 isn't 12.
-      } else if char is not '[' | ']' | ')' {
+      } else if char is not '[' | ']' {
         said.push_char(char.lower_ascii())
       }
     }
@@ -77,13 +79,29 @@ fn bar_size(text: Str) -> Size? {
   if size == 0 or text[..size] == "■" { none } else { size }  // One square is a bullet.
 }
 
-// An exemption of the Freedom of Information Act, such as (b)(6) or (b) (7)(C).
+// An exemption of the Freedom of Information Act, or several with slashes between them.
 pub fn exemption_size(text: Str) -> Size? {
-  var rest = (try text.strip_prefix("(b)")).trim_start()
-  if rest.bytes is not ['(', '1'..='9', ')', ..] { return none }
-  rest = rest[3..]
-  if rest.bytes is ['(', 'A'..='F' | 'a'..='f', ')', ..] { rest = rest[3..] }
+  var rest = try after_exemption(text)
+  while rest.trim_start().strip_prefix("/") is some(next) {
+    rest = after_exemption(next.trim_start()) else break
+  }
+
   text.size - rest.size
+}
+
+// What follows one such as (b)(6), (b)(7)(C) or (b) (7) (C). Only the seventh has letters that
+// may be set apart.
+fn after_exemption(text: Str) -> Str? {
+  (number, rest) = try numbered_exemption(text)
+  letter = if number == '7' { rest.trim_start() } else { rest }
+  has_letter = letter.bytes is ['(', 'A'..='F' | 'a'..='f', ')', ..]
+  if has_letter and numbered_exemption(letter) is none { letter[3..] } else { rest }
+}
+
+// The digit of (b)(6), and what follows.
+fn numbered_exemption(text: Str) -> (u8, Str)? {
+  rest = (try text.strip_prefix("(b)")).trim_start()
+  if rest.bytes is ['(', '1'..='9', ')', ..] { (rest[1], rest[3..]) } else { none }
 }
 
 // Such as [REDACTED], <redacted> or [name withheld].
@@ -96,8 +114,24 @@ fn label_size(text: Str) -> Size? {
   }
 
   size = (try text.first_bytes(max_label_bytes).find(closer)) + 1
-  words = text[1..size - 1].words().map(word => word.trim_chars(":").lower_ascii())
-  is_label =
-    words.size <= max_label_words and words.any(word => label_shapes.has(terms.shape_of(word)))
+  inside = text[1..size - 1]
+  words = inside.words().list()
+  is_label = words.size <= max_label_words
+    and (words.any(word => is_label_word(word.trim_chars(":")))
+      or (closer == ']' and has_punctuated_label_word(inside)))
   if is_label { size } else { none }
+}
+
+fn is_label_word(word: Str) -> Bool { label_shapes.has(terms.shape_of(word.lower_ascii())) }
+
+// As in [Name withheld.] or [REDACTED-PII]. Other brackets may be the author's: (ex-REDACTED, 45).
+fn has_punctuated_label_word(inside: Str) -> Bool {
+  pieces = unicode.split_where(
+    inside,
+    char => char.is_space() or amounts.is_dash(char) or char is ',' | ';' | '/' | '_' | '(',
+  )
+
+  words = pieces.map(piece => unicode.trim_where(piece, char => not unicode.is_letter(char)))
+  words.any(word => is_label_word(word))
+    and not words.any(word => word.lower_ascii() is "un" | "non")
 }
