@@ -63,6 +63,13 @@ test "whole sentences and paragraphs are revealed" {
     == ["0:5 1:5 Then we all went home"]
 }
 
+test "a blackout may hide the same words as come after it" {
+  expect found([
+    "He told us that ███ to the mayor.",
+    "He told us that he went to the mayor and gave cash to the mayor.",
+  ]) == ["0:1 1:1 he went to the mayor and gave cash?"]
+}
+
 test "a signature is matched by its own message, and not by a stock footer" {
   footer = "This message is confidential and may be privileged."
   expect found([
