@@ -52,3 +52,17 @@ test "finds any run of words that's blacked out" (from: u8, count: u8) {
   clue = "{words[..start].join(" ")} ███ {words[end..].join(" ")}."
   expect filled(clue, "{words.join(" ")}.") == words[start..end].join(" ")
 }
+
+type Word = the | city | paid
+type Words = List<Word> where 1 <= it.size <= 8
+
+fn spelled(words: Words) -> Text { words.map(word => word.name).join(" ") }
+
+test "a clear copy always fills the blackouts, however its words repeat" (parts: [Words; 4]) {
+  [first, between, second, last] = parts.map(words => spelled(words)) else panic("there are four")
+  start = "We all know well that"
+  whole = "{start} {first} {between} {second} {last}."
+  fills = filled("{start} ███ {between} ███ {last}.", whole) else ""
+  (one, other) = fills.cut('|')
+  expect "{start} {one} {between} {other else ""} {last}." == whole
+}
