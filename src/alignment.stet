@@ -24,12 +24,11 @@ pub fn align(clue: [Token], other: [Token], vocabulary: Vocabulary) -> List<Fill
   if is_hidden_paragraph(clue) and other.first()?.opens != :paragraph { return none }
 
   var walk = Walk { clue, other }
-  while walk.at < clue.size {
-    if not (walk.pass_partial_word(vocabulary) or walk.pass_token(vocabulary)) { return none }
+  while not walk.finish(vocabulary) {
+    if not walk.lengthen_guess(vocabulary) { return none }
   }
 
-  is_whole = other.get(walk.other_at)?.opens != :nothing
-  if is_whole and walk.shared_words >= min_shared_words { take walk.fills } else { none }
+  if walk.shared_words >= min_shared_words { take walk.fills } else { none }
 }
 
 // The two texts agree before `at` and `other_at`.
@@ -40,6 +39,45 @@ type Walk {
   other_at: Size = 0,
   shared_words: Int = 0,
   fills: List<Fill> = [],
+  guess: Guess? = none,
+}
+
+// The position of the last whole blackout's fill, and the words that were shared before it.
+data Guess { position: Size, shared_words: Int }
+
+// Returns false if the texts differ, or the copy's sentence goes on past the clue's end.
+fn Walk.finish(edit self, vocabulary: Vocabulary) -> Bool {
+  while @at < @clue.size {
+    if not (@pass_partial_word(vocabulary) or @pass_token(vocabulary)) { return false }
+  }
+
+  @other.get(@other_at)?.opens != :nothing
+}
+
+// The words that seemed to come after a blackout may have been under it, so this goes back to the
+// next place where it could end. It takes in only clear text, or a copy that hides the same words
+// would be filled with its own later lines.
+fn Walk.lengthen_guess(edit self, vocabulary: Vocabulary) -> Bool {
+  guess = @guess else return false
+  fill = @fills[guess.position]
+  shown = @other[fill.start..]
+  tried = Size(fill.end - fill.start)
+  if shown[..tried].any(token => token.may_hide()) { return false }
+  size =
+    hidden_size(@clue[fill.blackout..], shown, vocabulary, longer_than: tried) else return false
+  if shown[tried..size].any(token => token.may_hide()) { return false }
+
+  @fills.truncate(guess.position)
+  (@at, @other_at, @shared_words) = (fill.blackout, fill.start, guess.shared_words)
+  @fill_blackout(size)
+  true
+}
+
+fn Walk.fill_blackout(edit self, size: Size) {
+  is_telling = @other[@other_at..@other_at + size].any(token => tells(token, @clue[@at]))
+  @guess = Guess { position: @fills.size, shared_words: @shared_words }
+  @fills.push(Fill { blackout: @at, start: @other_at, end: @other_at + size, is_telling })
+  @advance(1, size)
 }
 
 // Passes a blackout in either text, or a word that's in both. Returns false if they differ here.
@@ -47,9 +85,7 @@ fn Walk.pass_token(edit self, vocabulary: Vocabulary) -> Bool {
   (clue, other) = (@clue[@at..], @other[@other_at..])
   if other.is_empty() { return false }
   if clue[0].kind is :blackout and hidden_size(clue, other, vocabulary) is some(size) {
-    is_telling = other[..size].any(token => tells(token, clue[0]))
-    @fills.push(Fill { blackout: @at, start: @other_at, end: @other_at + size, is_telling })
-    @advance(1, size)
+    @fill_blackout(size)
   } else if other[0].kind is :blackout {
     @advance(hidden_size(first_sentence(other), clue, vocabulary) else return false, 1)
   } else {
@@ -150,11 +186,19 @@ fn is_hidden_paragraph(text: [Token]) -> Bool {
 
 // `hidden` begins with a blackout. Returns how many of the first tokens of `shown` that stands for.
 // Only a blackout that is a paragraph by itself can stand for more than one.
-fn hidden_size(hidden: [Token], shown: [Token], vocabulary: Vocabulary) -> Size? {
+fn hidden_size(
+  hidden: [Token],
+  shown: [Token],
+  vocabulary: Vocabulary,
+  longer_than: Size = 0,
+) -> Size? {
   is_paragraph = is_hidden_paragraph(hidden)
   limit = if is_paragraph { max_hidden_paragraphs } else { max_hidden_in_paragraph }
-  for size in 1..=min(shown.size, limit) {
-    if resumes(hidden[1..], shown[size..], is_paragraph, vocabulary) { return size }
+  for size in max(longer_than, 1)..=min(shown.size, limit) {
+    if size > longer_than and resumes(hidden[1..], shown[size..], is_paragraph, vocabulary) {
+      return size
+    }
+
     if shown.get(size)?.opens == :paragraph and not is_paragraph { break }
   }
 
