@@ -70,6 +70,17 @@ test "a blackout may hide the same words as come after it" {
   ]) == ["0:1 1:1 he went to the mayor and gave cash?"]
 }
 
+const two_paragraphs =
+  "We met at the dock.\n\nHe took a bribe.\n\nI saw it happen.\n\nThen we all went home."
+
+test "a hidden paragraph is revealed, though an earlier copy has run it into the one before" {
+  expect found([
+    "We met at the dock. ███\n\nThen we all went home.",
+    "We met at the dock.\n\n███\n\nThen we all went home.",
+    two_paragraphs,
+  ]) == ["1:3 2:3-5 He took a bribe. I saw it happen"]
+}
+
 test "a signature is matched by its own message, and not by a stock footer" {
   footer = "This message is confidential and may be privileged."
   expect found([
