@@ -81,6 +81,16 @@ test "a hidden paragraph is revealed, though an earlier copy has run it into the
   ]) == ["1:3 2:3-5 He took a bribe. I saw it happen"]
 }
 
+test "however another blacked-out copy is broken up, it takes no alert away" {
+  breaks = [" ", ". ", ".\n\n", "\n\n"]
+  copies =
+    [0, 1].map(_ => "We met at the dock{each(breaks)}███{each(breaks)}Then we all went home.")
+  both = find(dump_of([copies[0], copies[1], two_paragraphs]))
+  for one in find(dump_of([copies[1], two_paragraphs])) {
+    expect both.any(other => other.words == one.words)
+  }
+}
+
 test "a signature is matched by its own message, and not by a stock footer" {
   footer = "This message is confidential and may be privileged."
   expect found([
