@@ -5,7 +5,7 @@ import ./dump { Dump }
 import ./paragraphs
 import ./partial
 import ./passages
-import ./tokens { Link, Token }
+import ./tokens { Link, Opening, Token }
 
 // How much of the two copies agrees. One sentence could be a stock phrase.
 pub type Evidence = with_neighbors | one_sentence
@@ -59,11 +59,13 @@ fn clues_of(corpus: Corpus) -> List<Clue> {
     if clue.first < clue.last { wide.push(clue) }
   }
 
-  var seen = Set<(Int, List<(Size, Link)>)>()
+  var seen = Set<(Int, List<(Size, Link, Opening)>)>()
   (wide + narrow).filter(clue => {
     text = corpus.tokens_of(clue.first, clue.last)
     has_enough_words(text)
-      and seen.add((clue.sentence - clue.first, text.map(token => (token.term, token.link))))
+      and seen.add(
+        (clue.sentence - clue.first, text.map(token => (token.term, token.link, token.opens)))
+      )
   })
 }
 
