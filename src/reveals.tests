@@ -110,6 +110,11 @@ test "a copy is found among many sentences that resemble it" {
   expect found([hidden, others, clear, others]) == ["0:2 2:2 Acme Dredging"]
 }
 
+test "a misread word doesn't hide a copy that's quoted everywhere" {
+  quotes = "The money went to Acme for the harbor on Friday.\n".repeat(250)
+  expect found(["The money went to ███ for the har bor on Friday.", quotes]) == ["0:1 1:1 Acme?"]
+}
+
 test "a blackout may hide part of a word or a number" {
   story = "The council met on Monday night.\nThe Acme-owned lot was sold to an ex-Acme manager.\n"
     + "The price was kept secret.\n"
