@@ -115,6 +115,23 @@ test "a misread word doesn't hide a copy that's quoted everywhere" {
   expect found(["The money went to ███ for the har bor on Friday.", quotes]) == ["0:1 1:1 Acme?"]
 }
 
+test "whichever word is rare and damaged, a copy is found among many that have the others" {
+  words = "mayor gave every harbor permit away after that meeting".words().list()
+  rare = each(words)
+  common = words.filter(word => word != rare)
+  crowd = List.filled_by(250, at => {
+    others = common.filter(word => word != common[at % common.size])
+    "So {others.join(" ")}.\nAsk them.\n".repeat(2)
+  })
+
+  whole = "{words[..4].join(" ")} * {words[4..].join(" ")}."
+  split = whole.replace(rare, "{rare[..2]} {rare[2..]}")
+  (dark, shown) = each((split, whole), (whole, split), (whole, whole.replace(rare, "████")))
+
+  alerts = found([dark.replace("*", "████"), crowd.join(""), shown.replace("*", "Acme")])
+  expect alerts.has("0:1 2:1 Acme?")
+}
+
 test "a blackout may hide part of a word or a number" {
   story = "The council met on Monday night.\nThe Acme-owned lot was sold to an ex-Acme manager.\n"
     + "The price was kept secret.\n"
