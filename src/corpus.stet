@@ -25,6 +25,11 @@ pub type Corpus {
 // the copy has misread or blacked out that one, until there are this many.
 const enough_candidates = 200
 
+// The copy may lack all of those. So if one sentence has at least this many other terms, the first
+// few that have them all are candidates too.
+const min_common_terms = 4
+const max_common_candidates = 20
+
 pub fn Corpus.new(dump: Dump) -> Corpus {
   var vocabulary = Vocabulary.new()
   documents = dump.documents.map(
@@ -91,20 +96,28 @@ pub fn Corpus.neighbor(self, sentence: Size, offset: Int) -> Size? {
   if other.document == @sentences[sentence].document { Size(sentence + offset) } else { none }
 }
 
-// The sentences that share one of the text's rarest terms, and up to `lookback` before each, from
-// the last to the first.
+// The sentences that share one of the text's rarest terms or all of its common ones, and up to
+// `lookback` before each, from the last to the first.
 pub fn Corpus.candidates(self, text: [Token], lookback: Size) -> List<Size> {
   seeds = Set.of(partial.whole_tokens(text).map(token => token.term))
-  var found = List<Size>()
-  for term in seeds.keys().sorted_by(term => @sentences_by_term[term].size) {
+    .keys()
+    .sorted_by(term => @sentences_by_term[term].size)
+  var found = List<Size>(), rare_count = 0
+  for term in seeds {
     if not found.is_empty() and found.size + @sentences_by_term[term].size > enough_candidates {
       break
     }
 
     found.extend(@sentences_by_term[term])
+    rare_count += 1
   }
 
   found.sort()
+  if lookback == 0 and seeds.size - rare_count >= min_common_terms {
+    found.append(@sentences_with_all(seeds[rare_count..], except: found))
+    found.sort()
+  }
+
   var candidates = List<Size>()
   for sentence in reverse found {
     for back in 0..=lookback {
@@ -114,4 +127,20 @@ pub fn Corpus.candidates(self, text: [Token], lookback: Size) -> List<Size> {
   }
 
   candidates
+}
+
+// The first few that have all the terms, of which the first is the rarest. `except` is sorted.
+fn Corpus.sentences_with_all(self, terms: [Size], except: [Size]) -> List<Size> {
+  var found = List<Size>()
+  for sentence in @sentences_by_term[terms[0]] {
+    if found.size == max_common_candidates { break }
+    has_all = terms[1..].all(term => sorted_has(@sentences_by_term[term], sentence))
+    if has_all and not sorted_has(except, sentence) { found.push(sentence) }
+  }
+
+  found
+}
+
+fn sorted_has(sentences: [Size], sentence: Size) -> Bool {
+  sentences.get(sentences.partition_point(other => other < sentence)) == sentence
 }

@@ -121,10 +121,10 @@ test "whichever word is rare and damaged, a copy is found among many that have t
   common = words.filter(word => word != rare)
   crowd = List.filled_by(250, at => {
     others = common.filter(word => word != common[at % common.size])
-    "So {others.join(" ")}.\nAsk them.\n".repeat(2)
+    "So {others.join(" ")} to ask for it.\n".repeat(2)
   })
 
-  whole = "{words[..4].join(" ")} * {words[4..].join(" ")}."
+  whole = "{words[..4].join(" ")} to * for {words[4..].join(" ")}."
   split = whole.replace(rare, "{rare[..2]} {rare[2..]}")
   (dark, shown) = each((split, whole), (whole, split), (whole, whole.replace(rare, "████")))
 
