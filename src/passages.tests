@@ -61,6 +61,7 @@ test "passages that differ in a number or a negation aren't repeats" {
     ("-**5**", "**5**"),
     ("-\u{200e}5", "5"),
     ("5''", "5'"),
+    ("5’’", "5’"),
     ("٥-", "٥"),
     ("[<5 pages withheld]", "[>5 pages withheld]"),
     ("[pages 1 2 withheld]", "[pages 12 withheld]"),

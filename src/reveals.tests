@@ -369,6 +369,13 @@ test "an amount is revealed, whatever its sign, its currency and its blackout" (
   }
 }
 
+test "a blackout that's spelled like a Roman numeral isn't given a number's signs" (mark: Mark) {
+  for text in ["*—I think", "one—*", "<a@b.gov> *", "~*"] {
+    expect (text, revealed(text.replace("*", mark.text), text.replace("*", "Ann")))
+      == (text, ["Ann"])
+  }
+}
+
 test "any two exemptions are one blackout, however they're joined" {
   exemptions = ["(b)(5)", "(b) (6)", "(b)(7)(C)", "(b)(7)(b)", "(b) (7) (E)", "(b)(7)\n(A)"]
   mark = each(exemptions) + each("", " ", ", ", ";", "/", " / ", "\n") + each(exemptions)
