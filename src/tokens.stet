@@ -244,10 +244,17 @@ fn Scanner.symbol(self, char: Char, attached: Token?, tokens: [Token]) -> Text? 
   if unicode.is_default_ignorable(char) { return none }
   if not is_punctuation(char) { return "{char}" }
 
-  before = if attached is some(token) { @text[token.start..token.end] } else { "" }
+  before = if attached is some(token) and token.is_visible_word() {
+    @text[token.start..token.end]
+  } else {
+    ""
+  }
+
   ends_number = terms.ends_with_digit(before)
   if is_quote(char) {
-    if before == "'" and is_apostrophe(char) and @open_quote is none { return "'" }  // As in 5''.
+    // Inches may be written as two marks: 5''.
+    follows_feet = attached is some(token) and is_apostrophe(@char_at(token.start))
+    if follows_feet and is_apostrophe(char) and @open_quote is none { return "'" }
 
     // These are feet and inches, unless they close a quotation.
     closes = @open_quote is some(open) and is_apostrophe(open) == is_apostrophe(char)
@@ -287,7 +294,7 @@ fn Scanner.word_at(self, start: Size) -> Str {
 }
 
 fn spells_number(word: Str) -> Bool {
-  not word.is_empty() and terms.word_term(word).kind is :number
+  not word.is_empty() and blackouts.mark_in(word) is none and terms.word_term(word).kind is :number
 }
 
 // True of the two ends of five–ten and i–v.
