@@ -3,7 +3,12 @@
 ## Open questions
 - **Should `██-year` quote “5-year”?** It quotes “5-”, as `$██,000` quotes “40” and `██'s` quotes “Acme Inc” for `Acme Inc.'s`. Where a blackout stands for just what lies between punctuation, as around a number, those alerts were raised before, and they had to keep their wording. Quoting the whole word there too would read better.
 - **Is `20(b)(6)` a year or a reference?** It alerts if another copy has a longer number there, such as `2019`, and not for `20(c)`. So a reference that's renumbered from `1(b)(2)` to `12(b)(2)` raises a false alert. `552(b)(6)` is always a reference.
-- **Should any of these count as a different number?** They're folded today: `5 mW` and `5 MW`, since case is ignored; `> five` and `five`; and `> 50 ppm` at the start of a line and `50 ppm`. Telling them apart would show again many real repeats, such as every quoted line that begins with a number.
+- **Is the `>` that starts a line a quote mark or "more than"?** The text can't tell. Today `> 50 ppm` is a quote, and is folded with `50 ppm`, and `>50 men` is a comparison, so a quote that's written without a space can come back as unread, or miss an alert. Taking both for comparisons would do that to every quoted line that begins with a number.
+- **Should any of these count as a different number?** They're folded today: `1, 500` and `1 500`; `2 * 3` and `2, 3`; the columns of `Acme,,500` and `Acme,500,`; `5 m` and `5 M`; `plan5` and `plans`; and `-Rs 5` and `Rs 5`, whose currency isn't listed. Each is also what a scanner, a dash or a change of case does to a real repeat.
+- **Should `Ann ███` and `███ Roe` reveal each other?** They don't, since no word between the blackouts shows that the copies agree. Allowing it would also match `From: ███ Sent: Monday To: Ann` with `From: Bob Sent: Friday To: ███`.
+- **Should more marks count as blackouts?** `b(6)`, `(B)(6)`, `(b)(6), (7)(C)`, `xxxx`, `{redacted}`, `░░░` and `▬▬▬` raise no alert. Most are also ordinary references or rules, which would raise false ones.
+- **Should a lone CR end a line?** It doesn't, so a file from an old Mac is one line, and its paragraphs and quote marks aren't recognized. A change would move the lines that are already marked in such files.
+- **Should `add` wait for its alerts before it saves?** It saves first, so a slow search can be stopped without losing the delivery. But then only `reveals` prints that delivery's alerts.
 
 ## Rules that must always hold
 1. Two passages that differ in a number or a negation are never folded together.
@@ -21,13 +26,14 @@ SPEC.md is a brief. Where it leaves a choice, the program shows text again rathe
 ### Repeats
 - A passage is a sentence, so that a quote of half a paragraph is recognized. A document made only of sentences that were read in different places counts as read.
 - A small scanning error is only what a scanner does: look-alike letters, stray punctuation, and words that are split or run together. Any other changed letter makes a new passage, since "hired" and "fired" are one letter apart too.
-- Case, quotation marks, `>` marks, line breaks, hyphens inside words and ordinary punctuation are ignored. Question marks, other symbols, and punctuation that belongs to a number are not.
+- Case, quotation marks, `>` marks, line breaks, hyphens inside words and ordinary punctuation are ignored. Question marks, other symbols, and punctuation that belongs to a number are not. Nor is a pause after a negation, as in `No — charges were filed`, or the case of a unit such as `mW` or `MB`. Those units are listed in src/terms.stet.
 - A `>` that starts a line is a quote mark, unless an amount (`5`, `-.5`, `€5`), `$` or `=` follows it directly. So a line `> 50 ppm` reads as `50 ppm`.
-- A dash, a bracket, `>`, `~` or `^` belongs to an amount in digits that follows it, even past a currency, as in `-US$5` or `(USD 5)`. The currency codes are listed in src/amounts.stet. Before a number that's spelled out, it's ordinary punctuation.
+- A dash, a bracket, `>`, `~` or `^` belongs to an amount in digits that follows it, even past a currency, as in `-US$5` or `(USD 5)`, or if its digits are blacked out, as in `($███)`. All but the bracket also reach past quotation marks and emphasis. The currency codes are listed in src/amounts.stet.
+- Before a number that's spelled out, only `>` and `~` count, and the dash of a range such as `five–ten` or `I-II`.
 - A quotation mark after a digit means feet or inches, unless one of its kind, single or double, is open. So `"a 5" gap"` reads as `a 5 gap`.
 - The look-alikes are `l i 1 |`, `o 0`, `s 5`, `m rn` and `w vv`. After a word's first letter, so are `h b`, `e c`, `n u`, `d cl` and `th tli`. So a space that's lost or added before b, c, d or u can make a passage new.
 - Some common words that look like others, such as "modem" and "fall", only match themselves. The list is in src/terms.stet, and a pair of real words that it lacks is folded.
-- A Roman numeral that looks like a smaller one, as `xl` looks like `xi`, only matches itself too, though a lone `l` is a misread `I`. And `UN` in capitals is never taken for the start of a word such as "unapproved".
+- A Roman numeral that looks like a smaller one or two, as `xl` looks like `xi` and `iv` like `i v`, only matches itself too, though a lone `l` is a misread `I`. And `UN` in capitals is never taken for the start of a word such as "unapproved".
 - A number's digits are never corrected, so `1OO` isn't `100`. A word with a stray 0, 1 or 5, such as `appr0ved`, is a word.
 - The lists of negations, number words and abbreviations are English.
 - A run of sentences that have under four words each, such as "Approved. Thanks, Ann", is one passage. It's a repeat only between the same two sentences.
@@ -36,13 +42,14 @@ SPEC.md is a brief. Where it leaves a choice, the program shows text again rathe
 - Lines are shown whole, so a line is folded only if all its passages are familiar.
 - A passage is shown once in a batch, and its later copies are folded as "shown above". Of documents that tie, the earliest comes first.
 - For each file that it names, a fold's note cites just the lines of the copies that it stands for, in ascending order, as in `a.txt:1-3,5`. Ranges are joined where they overlap or touch, or where the lines between them hold no passage, as blank lines and `-----` don't.
+- If several documents have one name, a note gives the number too, as in `read in a.txt:1 (document 1)`.
 - The command at the end of a batch marks just the lines that were shown. `mark 3` marks all of document 3, including what was folded.
-- To `mark` and `unmark`, `3` and `9:30` always mean a document's number, and its line. A file with such a name is written `./9:30`.
+- To `mark` and `unmark`, `3` and `9:30` always mean a document's number, and its line. A file with such a name is written `./9:30`. If there are files named `a` and `a:1`, then `a:1` is refused.
 - After `unmark`, a passage stays read if another copy of it is marked.
 - Control characters other than tab, and marks that change the direction of text, are shown as in `<U+001B>`.
 
 ### Blackouts
-- A blackout is a bar such as `████`, four or more Xs, `REDACTED`, a short label in brackets with "redacted" or "withheld" (even misread), or an exemption such as `(b)(6)`. Blank space isn't one.
+- A blackout is a bar such as `████`, four or more Xs, `REDACTED`, a short label in brackets with "redacted" or "withheld" (even misread), or an exemption such as `(b)(6)`. Blank space isn't one. A label in square brackets may have punctuation, as in `[REDACTED-PII]`, and exemptions may be run together or joined by `/`.
 - An alert is raised whichever copy came first, the clear one or the one with the blackout.
 - Any blackout may hide the start, the end or the middle of a word or a number. The alert quotes the whole word as the clear copy spells it, with a number's signs, as in “$40,000” for `$4█,000`. `UNREDACTED` and `NON-REDACTED` are ordinary words.
 - The part that's left showing has to agree, by the rules for repeats, so `ex-████` is filled by "extra" too. A copy that hides the same part reveals nothing, and one that hides less reveals the rest.
@@ -54,5 +61,7 @@ SPEC.md is a brief. Where it leaves a choice, the program shows text again rathe
 ### Deliveries
 - A file with the path and text of an earlier one isn't added again. If its text has changed, it's a new document, and the two are told apart by number.
 - A file that can't be read fails the whole delivery. One that isn't plain text, or a link or special file inside a folder, is named and skipped.
+- The dump's own files are left out of a delivery without a word. Other files in its folder are added.
+- If the saved documents are removed or replaced by older ones, `add` is refused while any of the lost ones has marks, since a new document would get them.
 - Text is read as UTF-8, as UTF-16 if it has a byte-order mark, or else as Windows-1252.
 - Citations refer to a file as it was delivered, even if it's later changed or moved.

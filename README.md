@@ -14,6 +14,8 @@ Build it with `stet release -o out/unread`, and put that folder on your PATH.
 | `unread list` | Lists the documents, with their numbers and unread words |
 | `unread reveals` | Prints every blackout whose words another copy shows |
 
+If `add` is stopped before it prints its alerts, `reveals` has them.
+
 A DOC is a document's number or its file's path. Files have to be plain text, so convert PDFs and encoded mail first. A copy of the dump and your marks are kept in `.unread` in the current folder, or in the folder that `UNREAD_DIR` names.
 
 The exit code is 1 for an error, 2 for a wrong command line, and 3 if `add` skipped some files and added the rest.
@@ -55,10 +57,10 @@ NOTES.md says exactly what counts as a repeat and as a blackout.
 The proofs start from the words and symbols that were found in a document, and from the saved documents and marks. They cover the runs that finish, and don't rule out a crash.
 
 - **Numbers and negations.** Each word or symbol that was found is in one passage. Two passages are taken for repeats only if the numbers, signs and negations that were found in them are the same, in the same order. Finding them is only tested.
-- **What counts as read.** A passage counts as read exactly when you've marked every line of one of its copies. Only `mark` and `unmark` save marks, and they change just the lines that are named. Reading the arguments that name those lines is only tested.
+- **What counts as read.** A passage counts as read exactly when you've marked every line of one of its copies. No line of a new document is marked when it arrives. Only `mark` and `unmark` save marks, and they change just the lines that are named. Reading the arguments that name those lines is only tested.
 - **A batch.** Each document that `next` prints adds the most unread words to those before it, and is the earliest that does. A passage counts once, however often it's repeated. A batch is short only if no document would add a word. Counting the words of one passage is only tested.
 - **Nothing unread is folded.** In `next` and `show`, each line of each passage is printed, or is in a fold that stands for a copy of that passage. Every line of such a copy was marked if the fold says "read", and was printed earlier in the same output if it says "shown above".
-- **A fold's note.** It names the first two of the fold's files, and counts the rest. Its ranges have every line of the copies in those files, and no other line that has a passage.
+- **A fold's note.** It names the first two of the fold's files, and counts the rest. It gives a file's number too if another document has that name. Its ranges have every line of the copies in those files, and no other line that has a passage.
 - **Lines are verbatim.** In `next` and `show`, an excerpt is its file's name and a range, and then each of those lines of the saved document, beside its number. Only control characters and the like are changed, by being spelled out. A passage's lines are counted by the line feeds before its first word and its last. Decoding a file, and `show --full`, are only tested.
 - **The command that ends a batch** names just the lines that were printed.
 - **A delivery** leaves the earlier documents as they were, and then the dump has each file that was read, with its name and text, and nothing else new. Reading the files and saving the dump are only tested.
@@ -69,6 +71,6 @@ The proofs start from the words and symbols that were found in a document, and f
 - That all documents are split with one table of repeats, and that each keeps its own passages.
 - That familiar text is in fact folded, that a note cites only the first copy of each passage, and that its ranges are in order. Whole batches and notes are compared with slow models.
 - The headings and the totals. What `list` prints is compared with a model, after drawn runs of the other commands.
-- Finding revealed words and parts of words, and the lines that an alert quotes. It's a search that can miss a copy, but the clear passage is then still served as unread.
+- Finding revealed words and parts of words, and the lines that an alert quotes. It's a search that can miss a copy, as when that lacks both the sentence's rarest words and one of its common ones, or runs on where the sentence ends. The clear passage is then still served as unread.
 - That a kill, a power cut, a failing disk or a second command at the same time leaves the old state or the new one.
-- Size. With 5,000 messages (17 MB) that each have blackouts, `add` takes 2 to 3 seconds, `reveals` about one, and the other commands half a second.
+- Size. With 5,000 messages (17 MB) that each have blackouts, `add` takes 2 to 3 seconds, `reveals` about one, and the other commands half a second. The search for revealed words grows much faster if thousands of blacked-out sentences have no rare word, as in a log. By hand, 2,000 such rows took 2 seconds and 8,000 took 27, and each later `add` searches them twice.
