@@ -61,7 +61,7 @@ The proofs start from the words and symbols that were found in a document, and f
 - **A batch.** Each document that `next` prints adds the most unread words to those before it, and is the earliest that does. A passage counts once, however often it's repeated. A batch is short only if no document would add a word. Counting the words of one passage is only tested.
 - **Nothing unread is folded.** In `next` and `show`, each line of each passage is printed, or is in a fold that stands for a copy of that passage. Every line of such a copy was marked if the fold says "read", and was printed earlier in the same output if it says "shown above".
 - **A fold's note.** It names the first two of the fold's files, and counts the rest. It gives a file's number too if another document has that name. Its ranges have every line of the copies in those files, and no other line that has a passage.
-- **Lines are verbatim.** In `next` and `show`, an excerpt is its file's name and a range, and then each of those lines of the saved document, beside its number. Only control characters and the like are changed, by being spelled out. A passage's lines are counted by the line feeds before its first word and its last. Decoding a file, and `show --full`, are only tested.
+- **Lines are verbatim.** In `next` and `show`, an excerpt is its file's name and a range, and then each of those lines of the saved document, beside its number. Only control characters and the like are changed, by being spelled out. A passage's lines are counted by the line feeds before its first word and its last. Decoding a file, finding the document that `show` names, and `show --full` are only tested.
 - **The command that ends a batch** names just the lines that were printed.
 - **A delivery** leaves the earlier documents as they were, and then the dump has each file that was read, with its name and text, and nothing else new. Reading the files and saving the dump are only tested.
 
