@@ -132,6 +132,22 @@ test "whichever word is rare and damaged, a copy is found among many that have t
   expect alerts.has("0:1 2:1 Acme?")
 }
 
+test "a copy is found beside 201 lines that have its other words" {
+  lots = List.filled_by(201, at => "The city paid for the land on lot {at + 1}.\n").join("")
+  dark = "The city paid ████ for the Riverside land.\n"
+  expect found([lots, dark, "The city paid Acme for the River side land.\n"]) == ["1:1 2:1 Acme?"]
+  expect found([lots, dark, "The city paid Acme for the ████ land.\n"])
+    == ["1:1 2:1 Acme?", "2:1 1:1 Riverside?"]
+}
+
+test "a copy that hides less takes no words away from one that hides more" {
+  expect found([
+    "He lied to us. ███ sent the money on Friday.",
+    "We met at noon. ███ sent the money on Friday.",
+    "We met at noon. He lied to us. Ann sent the money on Friday.",
+  ]).has("1:1 2:1 He lied to us. Ann")
+}
+
 test "a blackout may hide part of a word or a number" {
   story = "The council met on Monday night.\nThe Acme-owned lot was sold to an ex-Acme manager.\n"
     + "The price was kept secret.\n"
