@@ -148,6 +148,62 @@ test "a copy that hides less takes no words away from one that hides more" {
   ]).has("1:1 2:1 He lied to us. Ann")
 }
 
+const report_words =
+  "We met there. The city paid Acme for the riverside land today. Then we left.".words().list()
+
+// What a copy has in place of a word and the space after it.
+type Change = hidden | start_hidden | end_hidden | split | run_on | stop | paragraph | replaced
+type Changes = List<(u8, Change)> where it.size <= 3
+
+fn Change.of_word(self, word: Str) -> Text {
+  match self {
+    :hidden => if word.ends_with(".") { "██. " } else { "██ " }
+    :start_hidden => "██{word[1..]} "
+    :end_hidden => "{word[..1]}██ "
+    :split => "{word[..1]} {word[1..]} "
+    :run_on => copy word.trim_suffix(".")
+    :stop => "{word}. "
+    :paragraph => "{word}\n\n"
+    :replaced => "other "
+  }
+}
+
+fn changed_report(changes: [(u8, Change)]) -> Text {
+  var words = report_words.map(word => "{word} ")
+  for (place, change) in changes {
+    at = Int(place) % words.size
+    words[at] = change.of_word(report_words[at])
+  }
+
+  words.join("")
+}
+
+// Each has nearly all of the report's words. The * is a different number in each of its lines.
+table Crowd   | line: Str {
+  clear       | "We met. The city paid for the land today on lot * there, then we left."
+  dark        | "We met. The city paid for the ██ land today on lot * there, then we left."
+  dark_start  | "██ met there. ██ city paid * for the land today. Then ██ left."
+  near_copies | "We met there. The city paid * for the ██ today. Then we left."
+}
+
+test "what a copy reveals in a dump of two files, it reveals in a larger one" (
+  hidden_at: u8,
+  changes: [Changes; 3],
+  crowd: Crowd,
+) {
+  dark = changed_report(changes[0] + [(hidden_at, Change.hidden)])
+  (shown, third) = (changed_report(changes[1]), changed_report(changes[2]))
+  lines = List.filled_by(230, at => crowd.line.replace("*", "{at}")).join("\n\n")
+
+  // README.md gives the limit on copies that have blackouts too, if either hides part of a word.
+  hides_part =
+    (changes[0] + changes[1]).any(((_, change)) => change is :start_hidden | :end_hidden | :run_on)
+  larger = find(dump_of([lines, third, dark, shown])).map(one => copy one.gist)
+  for one in find(dump_of([dark, shown])) {
+    expect larger.has(one.gist) or (hides_part and shown.contains("█"))
+  }
+}
+
 test "a blackout may hide part of a word or a number" {
   story = "The council met on Monday night.\nThe Acme-owned lot was sold to an ex-Acme manager.\n"
     + "The price was kept secret.\n"
