@@ -59,3 +59,39 @@ check_limit(
     [f"The report says {word * 40_000} and nothing more.\n" for word in ("a█", "ab")],
     [f"!! REVEALED: “{'ab' * 40_000}”"],
 )
+
+
+def check_growth(name, texts_of, alerts_of):
+    """Four times the text takes about four times as long. Comparing all its pairs would take 16."""
+    seconds = []
+    for size in (5, 20):
+        results = deliver(*texts_of(size))
+        assert len(results[-1][0]) == alerts_of(size), name
+        seconds.append(sum(taken for _, taken in results))
+    print(f"{name}: {seconds[0]:.2f} s, and {seconds[1]:.2f} s for four times as much")
+    assert seconds[1] < 8 * seconds[0] + 0.5, name
+
+
+def check_rows(name, row, dark="████", clear_row=None):
+    check_growth(
+        name,
+        lambda rooms: [log(row, dark, rooms), log(clear_row or row, "Ann Roe", rooms)],
+        lambda rooms: rooms * 400 * (2 if clear_row else 1),
+    )
+
+
+check_rows("one blackout", ROW)
+check_rows("a paragraph for each row", ROW + "\n")
+check_rows("a blackout first", ROW.replace("Visitor ", ""))
+check_rows("a blackout last", ROW.replace("{name} ", "").replace(".", " as {name}."))
+check_rows("two blackouts", ROW.replace("for room", "to see {name} in room"))
+check_rows("part of a word", ROW, dark="A████")
+check_rows("a blackout that stays", ROW.replace(".", " and paid $████."))
+check_rows("another blackout", ROW, clear_row=ROW.replace("desk on", "████ on"))
+
+for dark, clear in [("a█", "ab"), ("a█", "a-7-"), ("7,█,", "7,8,")]:
+    check_growth(
+        f"{dark}{dark}…",
+        lambda size: [f"The report says {part * size * 2000} and no more.\n" for part in (dark, clear)],
+        lambda _: 1,
+    )
