@@ -12,11 +12,12 @@ pub data Fill { blackout: Size, start: Size, end: Size, is_telling: Bool }
 pub const min_shared_words = 5
 
 // This many tokens have to agree where the text is taken to resume after a blackout.
-const resume_tokens = 3
+pub const resume_tokens = 3
 
 // A search for the end of a blackout gives up after this many tokens.
-const max_hidden_in_paragraph = 200
-const max_hidden_paragraphs = 2000
+pub fn max_hidden(is_paragraph: Bool) -> Size {
+  if is_paragraph { 2000 } else { 200 }
+}
 
 // `clue` is some whole sentences. Returns a fill for each of its blackouts that could be placed, if
 // `other` begins with the same sentences.
@@ -193,8 +194,7 @@ fn hidden_size(
   longer_than: Size = 0,
 ) -> Size? {
   is_paragraph = is_hidden_paragraph(hidden)
-  limit = if is_paragraph { max_hidden_paragraphs } else { max_hidden_in_paragraph }
-  for size in max(longer_than, 1)..=min(shown.size, limit) {
+  for size in max(longer_than, 1)..=min(shown.size, max_hidden(is_paragraph)) {
     if size > longer_than and resumes(hidden[1..], shown[size..], is_paragraph, vocabulary) {
       return size
     }
@@ -217,7 +217,7 @@ fn hidden_word_size(
 
   rest = hidden[own_size..]
   has_ending = not hidden[own_size - 1].may_hide()
-  for size in 1..=min(shown.size, max_hidden_in_paragraph) {
+  for size in 1..=min(shown.size, max_hidden(is_paragraph: false)) {
     // Where a blackout comes next, only the word's ending shows where it stops.
     may_stop = resumes(rest, shown[size..], is_paragraph: false, vocabulary: vocabulary)
       or (has_ending and meets_blackout(rest, shown[size..]))

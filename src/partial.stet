@@ -13,7 +13,7 @@ pub fn word_size(text: [Token]) -> Size? {
   }
 }
 
-fn first_word(text: [Token]) -> [Token] {
+pub fn first_word(text: [Token]) -> [Token] {
   text[..(text[1..].find_where(token => token.link is :apart) else text.size - 1) + 1]
 }
 

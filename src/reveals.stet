@@ -5,6 +5,7 @@ import ./dump { Dump }
 import ./paragraphs
 import ./partial
 import ./passages
+import ./search { Stretch }
 import ./tokens { Link, Opening, Token }
 
 // How much of the two copies agrees. One sentence could be a stock phrase.
@@ -20,8 +21,8 @@ data Clue { sentence: Size, first: Size, last: Size, evidence: Evidence }
 // A clue has up to this many sentences on each side, if it needs them for their words.
 const max_neighbors = 5
 
-// A blackout at the edge of a sentence may stand for whole sentences. The search allows for this
-// many before the rare word that leads it to a copy.
+// A blackout at the edge of a sentence may stand for whole sentences. A copy may have this many
+// before the first word that it shares.
 const max_hidden_sentences = 30
 
 // A document's tokens for each blackout of a clue's sentence, and those of them that show more.
@@ -31,9 +32,13 @@ data Match { document: Size, fills: List<[Token]>, telling: List<[Token]> }
 pub fn find(dump: Dump) -> List<Reveal> {
   corpus = Corpus.new(dump)
   var edges_by_subject = Map<Text, Set<(Size, Size)>>(), found = Map<Text, Reveal>()
-  for clue in clues_of(corpus) {
+  clues = clues_of(corpus)
+  candidates =
+    search.candidates(clues.map(clue => Stretch { first: clue.first, last: clue.last }), corpus)
+  for id, clue in clues {
     subject = clue.subject(corpus)
-    copies = clue.copies(corpus, edit edges_by_subject.get_or_insert(subject, Set()))
+    copies =
+      clue.copies(candidates.of(id), corpus, edit edges_by_subject.get_or_insert(subject, Set()))
     for other in reverse copies {
       revealed = reveal_of(clue, other, subject, corpus, dump) else continue
       if not found.has(revealed.gist) { found[revealed.gist] = revealed }
@@ -63,6 +68,7 @@ fn clues_of(corpus: Corpus) -> List<Clue> {
   (wide + narrow).filter(clue => {
     text = corpus.tokens_of(clue.first, clue.last)
     has_enough_words(text)
+      and not partial.whole_tokens(text).is_empty()
       and seen.add(
         (clue.sentence - clue.first, text.map(token => (token.term, token.link, token.opens)))
       )
@@ -96,6 +102,17 @@ fn Clue.subject(self, corpus: Corpus) -> Text {
   "{@offset(corpus)}\n{passages.letters_of(corpus.tokens_of(@first, @last), corpus.vocabulary)}"
 }
 
+// Whether a copy that begins at this sentence soon has one of the clue's words. Otherwise a
+// blackout at the clue's start could be filled with any sentence that comes before the copy.
+fn Clue.may_begin_at(self, start: Size, words: Set<Size>, corpus: Corpus) -> Bool {
+  for offset in 0..=@lookback(corpus) {
+    sentence = corpus.neighbor(start, offset) else break
+    if corpus.tokens_of(sentence, sentence).any(token => words.has(token.term)) { return true }
+  }
+
+  false
+}
+
 // How many sentences before one of the clue's words a copy may begin.
 fn Clue.lookback(self, corpus: Corpus) -> Size {
   if @first == @last { return 0 }
@@ -108,18 +125,20 @@ fn Clue.lookback(self, corpus: Corpus) -> Size {
 // Returns the copies from the last to the first, so that a blackout is filled with as little as
 // fits. `edges` has the documents and offsets at which filled words have begun or ended. A copy
 // that shares one is a worse reading of a place that's been found already.
-fn Clue.copies(self, corpus: Corpus, edit edges: Set<(Size, Size)>) -> List<Match> {
+fn Clue.copies(self, starts: [Size], corpus: Corpus, edit edges: Set<(Size, Size)>) -> List<Match> {
   text = corpus.tokens_of(@first, @last)
   own_start = @offset(corpus)
   own_end = own_start + corpus.tokens_of(@sentence, @sentence).size
   var copies = List<Match>()
-  for start in corpus.candidates(text, @lookback(corpus)) {
+  words = Set.of(partial.whole_tokens(text).map(token => token.term))
+  for start in starts {
     other = corpus.tokens_from(start)
     aligned = alignment.align(text, other, corpus.vocabulary) else continue
     own = aligned.filter(fill => own_start <= fill.blackout < own_end)
     document = corpus.sentences[start].document
     own_edges = own.flat_map(fill => word_edges(fill, other).map(offset => (document, offset)))
     if own_edges.any(edge => edges.has(edge)) { continue }
+    if not @may_begin_at(start, words, corpus) { continue }
     edges.extend(own_edges)
     fills = own.map(fill => other[fill.start..fill.end])
     telling = own.filter(fill => fill.is_telling).map(fill => other[fill.start..fill.end])

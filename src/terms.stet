@@ -157,6 +157,17 @@ pub fn is_joined(whole: Str, first: Str, second: Str) -> Bool {
   whole.starts_with(first) and whole == shape_of(first + second)
 }
 
+// A hash of a shape, such that those of two words add up to that of the word that they make.
+pub fn weight(shape: Str) -> u64 {
+  var sum: u64 = 0
+  for byte in shape_of(shape, is_inside: true).replace("h", "ii").bytes {
+    mixed = u64(byte) *% 0x9e37_79b9_7f4a_7c15
+    sum = sum +% (mixed ^ (mixed >> 29))
+  }
+
+  sum
+}
+
 // If `text` has a part of a word at `start`, returns where that ends. Both are in lower case. Their
 // shapes alone wouldn't do, since that of "miller" begins with an r.
 pub fn end_of_part(part: Str, text: Str, start: Size, is_inside: Bool) -> Size? {

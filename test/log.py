@@ -66,7 +66,9 @@ def check_growth(name, texts_of, alerts_of):
     seconds = []
     for size in (5, 20):
         results = deliver(*texts_of(size))
-        assert len(results[-1][0]) == alerts_of(size), name
+        # A row with two blackouts also fits a run of several rows, which is another reading.
+        alerts = [alert for alert in results[-1][0] if "signed in" not in alert]
+        assert len(alerts) == alerts_of(size), name
         seconds.append(sum(taken for _, taken in results))
     print(f"{name}: {seconds[0]:.2f} s, and {seconds[1]:.2f} s for four times as much")
     assert seconds[1] < 8 * seconds[0] + 0.5, name

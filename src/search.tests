@@ -1,0 +1,81 @@
+import ./dump { DeliveredFile, Dump }
+
+// Few words, so that texts often agree. Some of them can be run together to make others.
+table Piece | text: Str {
+  we        | "we "
+  paid      | "paid "
+  river     | "river "
+  side      | "side "
+  riverside | "riverside "
+  bank      | "bank "
+  riverbank | "riverbank "
+  phrase    | "so the city paid for "
+  amount    | "$1,500 "
+  owned     | "Acme-owned "
+  reference | "12(b)(6) "
+  stop      | ". "
+  blank     | "\n\n"
+}
+
+// What a copy does to a piece. `under_last` leaves it out, as if the blackout before it hid it too.
+type Damage = hidden | under_last | start_hidden | end_hidden | run_on | split | stop
+type Damages = List<(u8, Damage)> where it.size <= 5
+type Story = List<Piece> where 1 <= it.size <= 14
+
+fn damaged(story: Story, damages: Damages) -> Text {
+  var parts = story.map(piece => copy piece.text)
+  for (place, damage) in damages {
+    at = Int(place) % story.size
+    text = story[at].text
+    parts[at] = match damage {
+      :hidden => "██ "
+      :under_last => ""
+      :start_hidden => "██{text[text.size / 2..]}"
+      :end_hidden => "{text[..text.size / 2]}██ "
+      :run_on => copy text.trim_end()
+      :split => "{text[..text.size / 2]} {text[text.size / 2..]}"
+      :stop => "{text}. "
+    }
+  }
+
+  parts.join("")
+}
+
+// Aligns each stretch of up to three sentences with each sentence.
+fn check_against_all_pairs(texts: [Text]) {
+  var dump = Dump.new()
+  dump.add_delivery(texts.map(text => DeliveredFile { name: "", text }))
+  corpus = Corpus.new(dump)
+  var clues = List<Stretch>()
+  for first in 0..corpus.sentences.size {
+    for more in 0..3 {
+      clues.push(Stretch { first, last: corpus.neighbor(first, more) else break })
+    }
+  }
+
+  found = candidates(clues, corpus)
+  for id, clue in clues {
+    text = corpus.tokens_of(clue.first, clue.last)
+    for start in 0..corpus.sentences.size {
+      if alignment.align(text, corpus.tokens_from(start), corpus.vocabulary) is not none {
+        expect (texts, clue, start, found.of(id).has(start)) == (texts, clue, start, true)
+      }
+    }
+  }
+}
+
+test "each sentence that a text can be aligned with is a candidate" (
+  story: Story,
+  damages: [Damages; 3],
+) {
+  lead = each("", "So the city paid for ")
+  check_against_all_pairs(damages.map(some_of => lead + damaged(story, some_of) + "it all."))
+}
+
+test "a blackout's longest fill is within reach" {
+  (blackout, words) = each((" ██ ", 200), (" Ac██ ", 199), (".\n\n██\n\n", 2000))
+  check_against_all_pairs([
+    "So the city paid for it{blackout}and we left",
+    "So the city paid for it{blackout.replace("██", " word".repeat(words))}and we left",
+  ])
+}
