@@ -25,54 +25,92 @@ const max_neighbors = 5
 // before the first word that it shares.
 const max_hidden_sentences = 30
 
+// A sentence with blackouts, and the positions of its clues with and without its neighbors. Each
+// is the earliest clue that has the same text.
+data Site { sentence: Size, wide: Size?, narrow: Size? }
+
 // A document's tokens for each blackout of a clue's sentence, and those of them that show more.
-data Match { document: Size, fills: List<[Token]>, telling: List<[Token]> }
+// Two matches that have an edge in common are readings of one place.
+data Match { document: Size, fills: List<[Token]>, telling: List<[Token]>, edges: List<Edge> }
+
+// A document, and an offset in it at which filled words begin or end.
+type Edge = (Size, Size)
 
 // Returns one reveal for each gist, however often its text has been quoted.
-pub fn find(dump: Dump) -> List<Reveal> {
-  corpus = Corpus.new(dump)
-  var edges_by_subject = Map<Text, Set<(Size, Size)>>(), found = Map<Text, Reveal>()
-  clues = clues_of(corpus)
-  candidates =
-    search.candidates(clues.map(clue => Stretch { first: clue.first, last: clue.last }), corpus)
-  for id, clue in clues {
-    subject = clue.subject(corpus)
-    copies =
-      clue.copies(candidates.of(id), corpus, edit edges_by_subject.get_or_insert(subject, Set()))
-    for other in reverse copies {
-      revealed = reveal_of(clue, other, subject, corpus, dump) else continue
-      if not found.has(revealed.gist) { found[revealed.gist] = revealed }
-    }
-  }
-
-  found.values().sorted_by(one => (one.hidden.place.document, one.hidden.span.start))
-}
+pub fn find(dump: Dump) -> List<Reveal> { first_of_each_gist(all_reveals(dump)) }
 
 // The reveals that a delivery has brought, whichever of the two copies it had.
 pub fn find_new(before: Dump, after: Dump) -> List<Reveal> {
-  known = Set.of(find(before).map(one => copy one.gist))
-  find(after).filter(one => not known.has(one.gist))
-}
-
-// The clues with more evidence come first, and one that has been met before is left out.
-fn clues_of(corpus: Corpus) -> List<Clue> {
-  var wide = List<Clue>(), narrow = List<Clue>()
-  for sentence in 0..corpus.sentences.size {
-    if not corpus.tokens_of(sentence, sentence).any(token => token.may_hide()) { continue }
-    narrow.push(Clue { sentence, first: sentence, last: sentence, evidence: :one_sentence })
-    clue = with_neighbors(sentence, corpus)
-    if clue.first < clue.last { wide.push(clue) }
+  all = all_reveals(after)
+  var known = Set<Text>()
+  for one in all {
+    latest = max(one.hidden.place.document, one.shown.place.document)
+    if latest < before.documents.size { _ = known.add(one.gist) }
   }
 
-  var seen = Set<(Int, List<(Size, Link, Opening)>)>()
-  (wide + narrow).filter(clue => {
-    text = corpus.tokens_of(clue.first, clue.last)
-    has_enough_words(text)
-      and not partial.whole_tokens(text).is_empty()
-      and seen.add(
-        (clue.sentence - clue.first, text.map(token => (token.term, token.link, token.opens)))
-      )
-  })
+  first_of_each_gist(all).filter(one => not known.has(one.gist))
+}
+
+fn first_of_each_gist(all: [Reveal]) -> List<Reveal> {
+  var seen = Set<Text>()
+  all
+    .filter(one => seen.add(one.gist))
+    .sorted_by(one => (one.hidden.place.document, one.hidden.span.start))
+}
+
+// Those with more evidence come first.
+fn all_reveals(dump: Dump) -> List<Reveal> {
+  corpus = Corpus.new(dump)
+  (clues, sites) = clues_of(corpus)
+  candidates =
+    search.candidates(clues.map(clue => Stretch { first: clue.first, last: clue.last }), corpus)
+  var copies = List.filled_by(clues.size, id => clues[id].copies(candidates.of(id), corpus))
+
+  var wide = List<Reveal>(), narrow = List<Reveal>()
+  for site in sites {
+    var edges = Set<Edge>()
+    if site.wide is some(id) {
+      for other in copies[id] { edges.extend(other.edges) }
+      wide.append(clues[id].reveals(copies[id], corpus, dump))
+    }
+
+    // A place that's been read with the neighbors is left for a sentence that has other ones.
+    id = site.narrow else continue
+    fresh = copies[id].filter(other => not other.meets(edges))
+    copies[id].retain(other => other.meets(edges))
+    narrow.append(Clue.alone(site.sentence).reveals(fresh, corpus, dump))
+  }
+
+  wide + narrow
+}
+
+// The different clues, and the sentences that first have each pair of them.
+fn clues_of(corpus: Corpus) -> (List<Clue>, List<Site>) {
+  var clues = Map<ClueText, Clue>(), sites = Map<(Size?, Size?), Site>()
+  for sentence in 0..corpus.sentences.size {
+    if not corpus.tokens_of(sentence, sentence).any(token => token.may_hide()) { continue }
+    around = with_neighbors(sentence, corpus)
+    wide = if around.first < around.last { around.position(edit clues, corpus) } else { none }
+    narrow = Clue.alone(sentence).position(edit clues, corpus)
+    _ = sites.get_or_insert((wide, narrow), Site { sentence, wide, narrow })
+  }
+
+  (clues.values(), sites.values())
+}
+
+// Which of its sentences a clue is for, and all that counts in its tokens.
+type ClueText = (Int, List<(Size, Link, Opening)>)
+
+// Adds the clue if its text is new. Returns none if it shows too little to be looked for.
+fn Clue.position(self, edit clues: Map<ClueText, Clue>, corpus: Corpus) -> Size? {
+  text = corpus.tokens_of(@first, @last)
+  if not has_enough_words(text) or partial.whole_tokens(text).is_empty() { return none }
+  key = (@sentence - @first, text.map(token => (token.term, token.link, token.opens)))
+  clues.position_or_insert(key, self)
+}
+
+fn Clue.alone(sentence: Size) -> Clue {
+  Clue { sentence, first: sentence, last: sentence, evidence: :one_sentence }
 }
 
 fn with_neighbors(sentence: Size, corpus: Corpus) -> Clue {
@@ -122,31 +160,36 @@ fn Clue.lookback(self, corpus: Corpus) -> Size {
   @last - @first + if is_at_edge { max_hidden_sentences } else { 0 }
 }
 
-// Returns the copies from the last to the first, so that a blackout is filled with as little as
-// fits. `edges` has the documents and offsets at which filled words have begun or ended. A copy
-// that shares one is a worse reading of a place that's been found already.
-fn Clue.copies(self, starts: [Size], corpus: Corpus, edit edges: Set<(Size, Size)>) -> List<Match> {
+// `starts` go from the last to the first, so that a blackout is filled with as little as fits, and
+// a longer reading of the same place is left out. Returns the copies in the dump's order.
+fn Clue.copies(self, starts: [Size], corpus: Corpus) -> List<Match> {
   text = corpus.tokens_of(@first, @last)
   own_start = @offset(corpus)
   own_end = own_start + corpus.tokens_of(@sentence, @sentence).size
-  var copies = List<Match>()
   words = Set.of(partial.whole_tokens(text).map(token => token.term))
+  var copies = List<Match>(), taken = Set<Edge>()
   for start in starts {
     other = corpus.tokens_from(start)
     aligned = alignment.align(text, other, corpus.vocabulary) else continue
     own = aligned.filter(fill => own_start <= fill.blackout < own_end)
     document = corpus.sentences[start].document
-    own_edges = own.flat_map(fill => word_edges(fill, other).map(offset => (document, offset)))
-    if own_edges.any(edge => edges.has(edge)) { continue }
-    if not @may_begin_at(start, words, corpus) { continue }
-    edges.extend(own_edges)
-    fills = own.map(fill => other[fill.start..fill.end])
-    telling = own.filter(fill => fill.is_telling).map(fill => other[fill.start..fill.end])
-    copies.push(Match { document, fills, telling })
+    found = Match {
+      document,
+      fills: own.map(fill => other[fill.start..fill.end]),
+      telling: own.filter(fill => fill.is_telling).map(fill => other[fill.start..fill.end]),
+      edges: own.flat_map(fill => word_edges(fill, other).map(offset => (document, offset))),
+    }
+
+    if found.meets(taken) or not @may_begin_at(start, words, corpus) { continue }
+    taken.extend(found.edges)
+    copies.push(found)
   }
 
+  copies.reverse()
   copies
 }
+
+fn Match.meets(self, edges: Set<Edge>) -> Bool { @edges.any(edge => edges.has(edge)) }
 
 // Where the first word that a fill touches begins, and where its last one ends.
 fn word_edges(fill: Fill, other: [Token]) -> [Size; 2] {
@@ -154,6 +197,11 @@ fn word_edges(fill: Fill, other: [Token]) -> [Size; 2] {
   while other[first].link is not :apart { first -= 1 }
   while other.get(last + 1) is some(next) and next.link is not :apart { last += 1 }
   [other[first].start, other[last].end]
+}
+
+fn Clue.reveals(self, copies: [Match], corpus: Corpus, dump: Dump) -> List<Reveal> {
+  subject = @subject(corpus)
+  copies.filter_map(other => reveal_of(self, other, subject, corpus, dump))
 }
 
 // Returns none if the copy has the same words blacked out.
