@@ -177,7 +177,7 @@ fn Clue.copies(self, starts: [Size], corpus: Corpus) -> List<Match> {
       document,
       fills: own.map(fill => other[fill.start..fill.end]),
       telling: own.filter(fill => fill.is_telling).map(fill => other[fill.start..fill.end]),
-      edges: own.flat_map(fill => word_edges(fill, other).map(offset => (document, offset))),
+      edges: word_edges(own, other).map(offset => (document, offset)),
     }
 
     if found.meets(taken) or not @may_begin_at(start, words, corpus) { continue }
@@ -191,12 +191,20 @@ fn Clue.copies(self, starts: [Size], corpus: Corpus) -> List<Match> {
 
 fn Match.meets(self, edges: Set<Edge>) -> Bool { @edges.any(edge => edges.has(edge)) }
 
-// Where the first word that a fill touches begins, and where its last one ends.
-fn word_edges(fill: Fill, other: [Token]) -> [Size; 2] {
-  var first = fill.start, last = fill.end - 1
-  while other[first].link is not :apart { first -= 1 }
-  while other.get(last + 1) is some(next) and next.link is not :apart { last += 1 }
-  [other[first].start, other[last].end]
+// Where the first word that each fill touches begins, and where its last one ends. A word with
+// many fills is only gone over once.
+fn word_edges(fills: [Fill], other: [Token]) -> List<Size> {
+  var edges = List<Size>(), end = 0
+  for fill in fills {
+    if fill.end <= end { continue }
+    var first = fill.start
+    while other[first].link is not :apart { first -= 1 }
+    end = fill.end
+    while other.get(end) is some(next) and next.link is not :apart { end += 1 }
+    edges.extend([other[first].start, other[end - 1].end])
+  }
+
+  edges
 }
 
 fn Clue.reveals(self, copies: [Match], corpus: Corpus, dump: Dump) -> List<Reveal> {

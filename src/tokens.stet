@@ -76,6 +76,7 @@ type Scanner {
   opens: Opening = :paragraph,
   open_quote: Char? = none,
   citation_end: Size = 0,
+  last_word_end: Size = 0,
 }
 
 pub fn tokenize(text: Str, edit vocabulary: Vocabulary, detail: Detail = :words) -> List<Token> {
@@ -93,8 +94,7 @@ fn Scanner.step(edit self, edit tokens: List<Token>, edit vocabulary: Vocabulary
   start = @at
   char = @char_at(start)
   if is_word_char(char) {
-    @at = @word_end(start)
-    if @detail is :word_parts { @at = @part_end(start, @at) }
+    @at = if @detail is :word_parts { @part_end(start) } else { @word_end(start) }
     spelling = @text[start..@at]
     id = vocabulary.id_of(spelling, () => {
       if blackouts.is_mark(spelling) { blackouts.term(spelling) } else { terms.word_term(spelling) }
@@ -226,8 +226,13 @@ fn Scanner.after_joiner(self, at: Size) -> Size {
 }
 
 // The end of the mark that a word begins with, or else of its letters before any mark.
-fn Scanner.part_end(self, start: Size, word_end: Size) -> Size {
-  mark = blackouts.mark_in(@text[start..word_end]) else return word_end
+fn Scanner.part_end(edit self, start: Size) -> Size {
+  // A word with many marks is only measured once.
+  if start >= @last_word_end or blackouts.mark_in(@text[start..@last_word_end]) is none {
+    @last_word_end = @word_end(start)
+  }
+
+  mark = blackouts.mark_in(@text[start..@last_word_end]) else return @last_word_end
   if mark.start == 0 { return start + mark.end }
 
   var end = start, at = start

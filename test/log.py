@@ -91,7 +91,7 @@ check_rows("part of a word", ROW, dark="A████")
 check_rows("a blackout that stays", ROW.replace(".", " and paid $████."))
 check_rows("another blackout", ROW, clear_row=ROW.replace("desk on", "████ on"))
 
-for dark, clear in [("a█", "ab"), ("a█", "a-7-"), ("7,█,", "7,8,")]:
+for dark, clear in [("a█", "ab"), ("a█", "a-7-"), ("7,█,", "7,8,"), ("a-XXXX-", "a-b-")]:
     check_growth(
         f"{dark}{dark}…",
         lambda size: [f"The report says {part * size * 2000} and no more.\n" for part in (dark, clear)],
