@@ -6,16 +6,9 @@ import ./tokens { Opening, Token, Vocabulary }
 
 // A gap is a run of tokens that another copy may spell differently: a blackout, and what's left of
 // the words that it touches. `gap_size` counts the gap's tokens from this one on, and is 0 outside
-// a gap. `gap_words` counts the visible words among them. `joined` is the term of the word that
+// a gap. `joined` is the term of the word that
 // this one and the next would make, if the dump has it.
-pub data Cell {
-  term: u32,
-  joined: u32?,
-  opens: Opening,
-  is_blackout: Bool,
-  gap_size: u32 = 0,
-  gap_words: u32 = 0,
-}
+pub data Cell { term: u32, joined: u32?, opens: Opening, is_blackout: Bool, gap_size: u32 = 0 }
 
 // `starts` has the position of each of the corpus's sentences, and then the end of the last.
 pub data Outline { cells: List<Cell>, starts: List<Size> }
@@ -59,11 +52,9 @@ fn mark_gaps(text: [Token], edit cells: [Cell]) {
 
   for index in reverse 0..text.size {
     if cells[index].gap_size == 0 { continue }
-    cells[index].gap_words = u32(Int(text[index].is_visible_word()))
     next = copy (cells.get(index + 1) else continue)
     if next.is_blackout and next.opens is not :nothing { continue }  // It begins its own gap.
     cells[index].gap_size += next.gap_size
-    cells[index].gap_words += next.gap_words
   }
 }
 

@@ -5,6 +5,7 @@ import ./dump { Dump }
 import ./paragraphs
 import ./partial
 import ./passages
+import ./rare
 import ./search { Stretch }
 import ./tokens { Link, Opening, Token }
 
@@ -64,7 +65,10 @@ fn all_reveals(dump: Dump) -> List<Reveal> {
   (clues, sites) = clues_of(corpus)
   candidates =
     search.candidates(clues.map(clue => Stretch { first: clue.first, last: clue.last }), corpus)
-  var copies = List.filled_by(clues.size, id => clues[id].copies(candidates.of(id), corpus))
+  index = rare.Index.new(corpus)
+  var copies = List.filled_by(clues.size, id => {
+    clues[id].copies(candidates.of(id) + clues[id].starts_by_rare_words(index, corpus), corpus)
+  })
 
   var wide = List<Reveal>(), narrow = List<Reveal>()
   for site in sites {
@@ -160,15 +164,32 @@ fn Clue.lookback(self, corpus: Corpus) -> Size {
   @last - @first + if is_at_edge { max_hidden_sentences } else { 0 }
 }
 
-// `starts` go from the last to the first, so that a blackout is filled with as little as fits, and
-// a longer reading of the same place is left out. Returns the copies in the dump's order.
-fn Clue.copies(self, starts: [Size], corpus: Corpus) -> List<Match> {
+// The terms that a clear copy has too.
+fn Clue.terms(self, corpus: Corpus) -> Set<Size> {
+  Set.of(partial.whole_tokens(corpus.tokens_of(@first, @last)).map(token => token.term))
+}
+
+fn Clue.starts_by_rare_words(self, index: rare.Index, corpus: Corpus) -> List<Size> {
+  lookback = @lookback(corpus)
+  var starts = List<Size>()
+  for sentence in index.sentences_with(@terms(corpus)) {
+    for back in 0..=lookback { starts.push(corpus.neighbor(sentence, -back) else break) }
+  }
+
+  starts
+}
+
+// Tries the last start first, so that a blackout is filled with as little as fits, and a longer
+// reading of the same place is left out. Returns the copies in the dump's order.
+fn Clue.copies(self, take starts: List<Size>, corpus: Corpus) -> List<Match> {
   text = corpus.tokens_of(@first, @last)
   own_start = @offset(corpus)
   own_end = own_start + corpus.tokens_of(@sentence, @sentence).size
-  words = Set.of(partial.whole_tokens(text).map(token => token.term))
+  words = @terms(corpus)
+  starts.sort()
+  starts.dedup()
   var copies = List<Match>(), taken = Set<Edge>()
-  for start in starts {
+  for start in reverse starts {
     other = corpus.tokens_from(start)
     aligned = alignment.align(text, other, corpus.vocabulary) else continue
     own = aligned.filter(fill => own_start <= fill.blackout < own_end)

@@ -195,13 +195,42 @@ test "what a copy reveals in a dump of two files, it reveals in a larger one" (
   (shown, third) = (changed_report(changes[1]), changed_report(changes[2]))
   lines = List.filled_by(230, at => crowd.line.replace("*", "{at}")).join("\n\n")
 
-  // README.md gives the limit on copies that have blackouts too, if either hides part of a word.
-  hides_part =
-    (changes[0] + changes[1]).any(((_, change)) => change is :start_hidden | :end_hidden | :run_on)
+  // README.md gives the limit on copies that have blackouts too. Some of these changes can leave
+  // a blackout in a word, or as a sentence of its own.
+  is_plain = (changes[0] + changes[1]).all(((_, change)) => change is :hidden | :split | :replaced)
+  is_promised = not shown.contains("█")
+    or (is_plain and (dark + shown).count("██") <= 4 and not shown.contains("██ ██ ██"))
   larger = find(dump_of([lines, third, dark, shown])).map(one => copy one.gist)
-  for one in find(dump_of([dark, shown])) {
-    expect larger.has(one.gist) or (hides_part and shown.contains("█"))
-  }
+  for one in find(dump_of([dark, shown])) { expect larger.has(one.gist) or not is_promised }
+}
+
+test "a copy that's beyond those limits is found by a rare word" {
+  crowd = List.filled_by(300, at => "Then ██ paid for lot {at} on Friday.\n\n").join("")
+  (dark, shown, words) = each(
+    (
+      "Then ██'s aide paid for the marina on Friday.",
+      "Then Roe's ██ paid for the marina on Friday.",
+      "Roe's",
+    ),
+    (
+      "██ and ██ and ██ and ██ paid Bo for a marina.",
+      "Al and Cy and Di and Ed paid ██ for a marina.",
+      "Al|Cy|Di|Ed",
+    ),
+    (
+      "It was sold.\n\nThanks, ██. Do see the new marina.",
+      "██\n\nThanks, Ann. Do see the new marina.",
+      "Ann",
+    ),
+  )
+  expect found([crowd, dark, shown]).any(alert => alert.trim_suffix("?").ends_with(" {words}"))
+}
+
+test "a copy's hidden paragraph doesn't make its signature a reading of every other" {
+  signed = "\n\nThanks,\n*\n\nThis message is confidential and may be privileged.\n\n"
+  mail = List.filled_by(300, at => "Permit {at} was denied." + signed.replace("*", "██")).join("")
+  expect found([mail, "████" + signed.replace("*", "Ann")])
+    .all(alert => not alert.ends_with(" Ann"))
 }
 
 test "a blackout may hide part of a word or a number" {

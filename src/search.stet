@@ -4,6 +4,10 @@
 // divided by each next word, so a word that thousands of rows share is only passed once for each.
 // Nothing depends on how rare a word is. The steps are those of src/alignment.stet, except that a
 // gap may end wherever a blackout could, so these have to allow whatever that does.
+//
+// That finds every clear copy. It finds one with blackouts of its own if the two have up to
+// `max_mixed_gaps`, neither hides part of a word, and the copy hides no whole sentence.
+// src/rare.stet looks for the rest.
 import ./alignment
 import ./corpus { Corpus }
 import ./outline { Cell, Outline }
@@ -16,29 +20,36 @@ pub data Stretch { first: Size, last: Size }
 data Cursor { text: u32, from: u32, at: u32, end: u32 }
 
 // Clues, and copies that agree with all of them so far. Both are in order of text and position.
-// They share up to `words` words, and have passed `gaps` gaps.
-data Group { clues: List<Cursor>, copies: List<Cursor>, words: Int = 0, gaps: Int = 0 }
+data Group { clues: List<Cursor>, copies: List<Cursor>, passed: Passed }
+
+// What a group has gone over. It's mixed if any of those gaps were the copies' own.
+data Passed { words: Int = 0, gaps: Int = 0, is_mixed: Bool = false }
+
+// Each gap in either text doubles the ways to line them up, as in two lists of hidden addresses.
+const max_mixed_gaps = 4
 
 type Side = clue | other
 
 // What decides where a gap can end, apart from its size. It's partial unless it's one blackout.
-data GapKind { is_partial: Bool, is_paragraph: Bool, ends_sentence: Bool, words: Int }
+data GapKind { is_partial: Bool, is_paragraph: Bool, is_sentence: Bool, ends_sentence: Bool }
 
-// Where the other side may be once a gap has ended. At a `doubtful` place, only aligning can tell.
-data Landings { likely: List<Cursor> = [], doubtful: List<Cursor> = [] }
-
-// A group's doubtful places are given up if they make more pairs of a clue and a sentence than
-// this. They only arise where both have blackouts and one hides part of a word. See README.md.
-const max_doubtful_pairs = 1000
+// Stands for all of a group's gaps of one kind. The longest has `size` tokens, and `next_terms`
+// has the words that follow them. Nothing shows where ██'s ends if a blackout comes next.
+type Gap {
+  kind: GapKind,
+  side: Side,
+  hides_blackouts: Bool,
+  size: Size = 0,
+  next_terms: Set<u32> = Set(),
+  may_end_anywhere: Bool = false,
+}
 
 // For each clue, lists of sentences. The clues of one group share a list.
 pub type Candidates { by_clue: List<List<Frozen<List<Size>>>> }
 
-// The sentences at which a copy of a clue may begin, from the last to the first.
+// These are in no order, and may be repeated.
 pub fn Candidates.of(self, clue: Size) -> List<Size> {
-  var sentences = @by_clue[clue].flat_map(list => copy list.value).sorted()
-  sentences.dedup()
-  sentences.reversed()
+  @by_clue[clue].flat_map(list => copy list.value)
 }
 
 type Search { cells: [Cell], starts: [Size], pending: List<Group>, found: Candidates }
@@ -55,7 +66,7 @@ pub fn candidates(clues: [Stretch], corpus: Corpus) -> Candidates {
 }
 
 fn first_group(clues: [Stretch], corpus: Corpus, starts: [Size]) -> Group {
-  var group = Group { clues: [], copies: [] }
+  var group = Group { clues: [], copies: [], passed: Passed {} }
   for id, clue in clues {
     (at, end) = (u32(starts[clue.first]), u32(starts[clue.last + 1]))
     group.clues.push(Cursor { text: u32(id), from: u32(clue.first), at, end })
@@ -70,31 +81,27 @@ fn first_group(clues: [Stretch], corpus: Corpus, starts: [Size]) -> Group {
 }
 
 fn Search.divide(edit self, take group: Group) {
-  ended = group.clues.filter(clue => {
-    @has_ended(clue) and group.words + @last_words(clue) >= alignment.min_shared_words
-  })
+  Passed { words, gaps, is_mixed } = group.passed
+  if words >= alignment.min_shared_words or not is_mixed {
+    @report(group.clues.filter(clue => @has_ended(clue)), group.copies)
+  }
 
-  @report(ended, group.copies)
   group.clues.retain(clue => not @has_ended(clue))
   group.copies.retain(other => other.at < other.end)
 
   // Each gap leads to more places. So after many, it's quicker to align a few texts outright.
-  if min(text_count(group.clues), group.copies.size) < max(group.gaps, 1) {
+  if min(text_count(group.clues), group.copies.size) < max(gaps, 1) {
     return @report(group.clues, group.copies)
   }
 
-  @pass_gaps(group, :clue)
-  @pass_gaps(group, :other)
+  if gaps < max_mixed_gaps or not is_mixed { @pass_gaps(group, :clue) }
+  if gaps < max_mixed_gaps { @pass_gaps(group, :other) }
   @pass_word(group)
 }
 
 // A gap at the end of a clue could stand for anything.
 fn Search.has_ended(self, clue: Cursor) -> Bool {
   clue.at == clue.end or clue.at + @cells[clue.at].gap_size >= clue.end
-}
-
-fn Search.last_words(self, clue: Cursor) -> Int {
-  if clue.at == clue.end { 0 } else { @cells[clue.at].gap_words }
 }
 
 fn text_count(cursors: [Cursor]) -> Size {
@@ -108,7 +115,12 @@ fn Cursor.moved(self, size: u32) -> Cursor { Cursor { ..self, at: @at + size } }
 // Makes a group for each word that both sides go on with. A word may be two in either.
 fn Search.pass_word(edit self, group: Group) {
   var next = Map<(u32, Bool), Group>()  // The key says whether the clues have the word as two.
-  empty = Group { clues: [], copies: [], words: group.words + 1, gaps: group.gaps }
+  empty = Group {
+    clues: [],
+    copies: [],
+    passed: Passed { ..group.passed, words: group.passed.words + 1 },
+  }
+
   for clue in group.clues {
     cell = @cells[clue.at]
     if cell.gap_size > 0 { continue }
@@ -120,7 +132,7 @@ fn Search.pass_word(edit self, group: Group) {
 
   for other in group.copies {
     cell = @cells[other.at]
-    if cell.gap_size > 0 { continue }
+    if cell.is_blackout { continue }  // The rest of a gap may be clear text, as in 12(b)(6).
     for is_split in [false, true] {
       if edit next.get((cell.term, is_split)) is some(same) { same.copies.push(other.moved(1)) }
     }
@@ -139,109 +151,93 @@ fn Search.pass_word(edit self, group: Group) {
 fn Search.pass_gaps(edit self, group: Group, side: Side) {
   hiding = if side is :clue { group.clues[..] } else { group.copies[..] }
   showing = if side is :clue { group.copies[..] } else { group.clues[..] }
+  var passed = group.passed
+  passed.gaps += 1
+  if side is :other { passed.is_mixed = true }
+
   at_gaps = hiding.filter(cursor => @cells[cursor.at].gap_size > 0)
   for kind, cursors in at_gaps.group_by(cursor => @gap_kind(cursor.at)) {
-    sizes = cursors.map(cursor => @cells[cursor.at].gap_size)
-    past = cursors.map(cursor => cursor.moved(@cells[cursor.at].gap_size))
-    Landings { likely, doubtful } = @landings(showing, kind, sizes.max() else panic("no gap"), side)
-    if side is :clue { @report_if_few(past, doubtful) } else { @report_if_few(doubtful, past) }
+    // A copy's hidden sentence agrees with any. Beside a stock footer, it would make that copy's
+    // signature a reading of every hidden one.
+    if side is :other and kind.is_sentence { continue }
 
-    (clues, copies) = if side is :clue { (past, likely) } else { (likely, past) }
-    @pending.push(Group { clues, copies, words: group.words + kind.words, gaps: group.gaps + 1 })
+    var gap = Gap { kind, side, hides_blackouts: passed.gaps <= max_mixed_gaps }
+    for cursor in cursors { gap.include(@cells[cursor.at..cursor.end]) }
+    past = cursors.map(cursor => cursor.moved(@cells[cursor.at].gap_size))
+    landed = @landings(showing, gap)
+    (clues, copies) = if side is :clue { (past, landed) } else { (landed, past) }
+    @pending.push(Group { clues, copies, passed })
   }
 }
 
 fn Search.gap_kind(self, at: Size) -> GapKind {
   cell = @cells[at]
+  ends_sentence = @cells.get(at + cell.gap_size)?.opens != :nothing
   GapKind {
     is_partial: cell.gap_size > 1 or not cell.is_blackout,
     is_paragraph: cell.opens is :paragraph and @cells.get(at + 1)?.opens != :nothing,
-    ends_sentence: @cells.get(at + cell.gap_size)?.opens != :nothing,
-    words: min(cell.gap_words, alignment.min_shared_words),
+    is_sentence: cell.opens is not :nothing and ends_sentence,
+    ends_sentence,
   }
 }
 
-// Moves the cursors past each stretch of text that a gap on `side` could stand for. A place that
-// several of them lead to gets one cursor, which stands for them all.
-fn Search.landings(self, cursors: [Cursor], kind: GapKind, size: Size, side: Side) -> Landings {
-  reaches = cursors.map(cursor => @reach(cursor, kind, size))
-  var landings = Landings {}, earliest = 0
+// `text` begins with one of the gaps that this stands for.
+fn Gap.include(edit self, text: [Cell]) {
+  @size = max(@size, text[0].gap_size)
+  next = text.get(text[0].gap_size) else return
+  if next.is_blackout and @kind.is_partial { @may_end_anywhere = true }
+  _ = @next_terms.add(next.term)
+  if next.joined is some(term) { _ = @next_terms.add(term) }
+}
+
+// A word has to show where a gap ends, unless a sentence does.
+fn Gap.may_end_before(self, text: [Cell]) -> Bool {
+  next = text.first() else return @kind.ends_sentence
+  if @may_end_anywhere or (@kind.ends_sentence and next.opens is not :nothing) { return true }
+  not next.is_blackout
+    and (@next_terms.has(next.term) or (next.joined is some(term) and @next_terms.has(term)))
+}
+
+// The most of a text's tokens that the gap could stand for.
+fn Gap.reach(self, text: [Cell]) -> Size {
+  most = text.first_items(@size * alignment.max_hidden(@kind.is_paragraph))
+  is_in_paragraph = not (@kind.is_partial or @kind.is_paragraph)
+  if @hides_blackouts and not is_in_paragraph { return most.size }
+  for at, cell in most {
+    if cell.is_blackout and not @hides_blackouts { return at }
+    if is_in_paragraph and at > 0 and cell.opens is :paragraph { return at }
+  }
+
+  most.size
+}
+
+// Moves the cursors past each stretch of text that the gap could stand for. A place that several
+// of them lead to gets one cursor, which stands for them all.
+fn Search.landings(self, cursors: [Cursor], gap: Gap) -> List<Cursor> {
+  reaches = cursors.map(cursor => cursor.at + gap.reach(@cells[cursor.at..cursor.end]))
+  var landings = List<Cursor>(), earliest = 0
   for index, cursor in cursors {
     var last = reaches[index]
     if cursors.get(index + 1) is some(later) and later.text == cursor.text {
       last = min(last, later.at)
     }
 
-    repeats = @repeats(cursor, last)
     for at in cursor.at + 1..last + 1 {
       // Two gaps that stand for each other are passed as the clue's.
-      if side is :other and at == cursor.at + @cells[cursor.at].gap_size { continue }
+      if gap.side is :other and at == cursor.at + @cells[cursor.at].gap_size { continue }
+      if not gap.may_end_before(@cells[at..cursor.end]) { continue }
       while cursors[earliest].text != cursor.text or reaches[earliest] < at { earliest += 1 }
-
-      landed = Cursor { ..cursors[earliest], at: u32(at) }
-      next = @cells[at..cursor.end].first()
-      is_break = next?.opens != :nothing
-      is_clear = next?.gap_size == 0
-      if (is_break and kind.ends_sentence) or (is_clear and not repeats.has(at)) {
-        landings.likely.push(landed)
-      } else if kind.is_partial or (not is_clear and next?.is_blackout == false) {
-        landings.doubtful.push(landed)
-      }
+      landings.push(Cursor { ..cursors[earliest], at: u32(at) })
     }
   }
 
   landings
 }
 
-// The last position at which a gap of up to `size` tokens could end, if it began at the cursor.
-fn Search.reach(self, cursor: Cursor, kind: GapKind, size: Size) -> Size {
-  last: Size = min(cursor.at + size * alignment.max_hidden(kind.is_paragraph), cursor.end)
-  if kind.is_partial or kind.is_paragraph { return last }
-  rest = @cells[cursor.at + 1..last]
-  cursor.at + 1 + (rest.find_where(cell => cell.opens is :paragraph) else rest.size)
-}
-
-// A fill that has a blackout in it ends at the first place where the text resumes. So these are
-// the places up to `last` that come after a blackout, and go on as an earlier one does. Without
-// this, a list of hidden addresses would be lined up with another in every possible way.
-fn Search.repeats(self, cursor: Cursor, last: Size) -> Set<Size> {
-  var repeats = Set<Size>(), seen = Set<[u32?; 3]>()
-  blackout = @cells[cursor.at..last].find_where(cell => cell.is_blackout) else return repeats
-  for at in cursor.at + 1..last + 1 {
-    words = resuming_words(@cells[at..cursor.end]) else continue
-    if not seen.add(words) and at > cursor.at + blackout { _ = repeats.add(at) }
-  }
-
-  repeats
-}
-
-// The terms that decide whether a text resumes here, unless a split word could bring in more.
-fn resuming_words(cells: [Cell]) -> [u32?; 3]? {
-  var words: [u32?; 3] = [none; 3]
-  for index, cell in cells.first_items(alignment.resume_tokens) {
-    if cell.joined is not none { return none }
-    words[index] = cell.term
-    if cell.is_blackout { break }
-  }
-
-  words
-}
-
-fn Search.report_if_few(edit self, clues: [Cursor], copies: [Cursor]) {
-  if text_count(clues) * @beginnings(copies).size <= max_doubtful_pairs { @report(clues, copies) }
-}
-
 // Makes each sentence that the copies may have begun at a candidate for each of the clues.
 fn Search.report(edit self, clues: [Cursor], copies: [Cursor]) {
   if clues.is_empty() or copies.is_empty() { return }
 
-  sentences = Frozen.of(@beginnings(copies))
-  for index, clue in clues {
-    if clues.get(index - 1)?.text != clue.text { @found.by_clue[clue.text].push(sentences) }
-  }
-}
-
-fn Search.beginnings(self, copies: [Cursor]) -> List<Size> {
   var sentences = List<Size>(), sentence: Size = 0
   for other in copies {
     sentence = max(sentence, other.from)
@@ -251,5 +247,8 @@ fn Search.beginnings(self, copies: [Cursor]) -> List<Size> {
     }
   }
 
-  sentences
+  list = Frozen.of(sentences)
+  for index, clue in clues {
+    if clues.get(index - 1)?.text != clue.text { @found.by_clue[clue.text].push(list) }
+  }
 }

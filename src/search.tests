@@ -1,4 +1,5 @@
 import ./dump { DeliveredFile, Dump }
+import ./tokens { Token }
 
 // Few words, so that texts often agree. Some of them can be run together to make others.
 table Piece | text: Str {
@@ -41,6 +42,23 @@ fn damaged(story: Story, damages: Damages) -> Text {
   parts.join("")
 }
 
+// README.md says which copies are always found. `other` is the rest of the copy's document.
+fn is_promised(clue: [Token], other: [Token]) -> Bool {
+  if not other.any(token => token.may_hide()) { return true }
+  both = clue + other
+  for at, token in both {
+    if not token.may_hide() { continue }
+    next = both.get(at + 1)
+    if token.link is not :apart or (next is some(after) and after.link is not :apart) {
+      return false
+    }
+
+    if at >= clue.size and token.opens is not :nothing and next?.opens != :nothing { return false }
+  }
+
+  both.count(token => token.may_hide()) <= 4
+}
+
 // Aligns each stretch of up to three sentences with each sentence.
 fn check_against_all_pairs(texts: [Text]) {
   var dump = Dump.new()
@@ -57,7 +75,8 @@ fn check_against_all_pairs(texts: [Text]) {
   for id, clue in clues {
     text = corpus.tokens_of(clue.first, clue.last)
     for start in 0..corpus.sentences.size {
-      if alignment.align(text, corpus.tokens_from(start), corpus.vocabulary) is not none {
+      other = corpus.tokens_from(start)
+      if is_promised(text, other) and alignment.align(text, other, corpus.vocabulary) is not none {
         expect (texts, clue, start, found.of(id).has(start)) == (texts, clue, start, true)
       }
     }
@@ -78,4 +97,15 @@ test "a blackout's longest fill is within reach" {
     "So the city paid for it{blackout}and we left",
     "So the city paid for it{blackout.replace("██", " word".repeat(words))}and we left",
   ])
+}
+
+test "a reference that could be a blackout doesn't count against a clear copy" {
+  text = "So " + "* cited 12(b)(6) and ".repeat(6) + "* 12(b)(6) won."
+  var dump = Dump.new()
+  dump.add_delivery(["██", "Ann"].map(name => DeliveredFile {
+    name,
+    text: text.replace("*", name),
+  }))
+
+  expect candidates([Stretch { first: 0, last: 0 }], Corpus.new(dump)).of(0).has(1)
 }

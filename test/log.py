@@ -2,6 +2,7 @@
 """Times `add` on logs, whose rows all have blackouts and share nearly all of their words."""
 import itertools
 import os
+import random
 import resource
 import subprocess
 import tempfile
@@ -97,3 +98,17 @@ for dark, clear in [("a█", "ab"), ("a█", "a-7-"), ("7,█,", "7,8,"), ("a-XX
         lambda size: [f"The report says {part * size * 2000} and no more.\n" for part in (dark, clear)],
         lambda _: 1,
     )
+
+
+def headers(count):
+    """Lists of addresses, in which any name may be hidden, can be lined up in very many ways."""
+    rng = random.Random(1)
+
+    def addresses():
+        names = [rng.choice(["(b)(6)", f"Clerk {rng.randrange(200)}"]) for _ in range(16)]
+        return "; ".join(f"{names[at]} <{names[8 + at]}@city.gov>" for at in range(rng.randint(1, 8)))
+
+    return "".join(f"To: {addresses()}\nCc: {addresses()}\nSubject: case {at}\n\n" for at in range(count))
+
+
+check_growth("lists of addresses", lambda size: [headers(size * 150)], lambda _: 0)
