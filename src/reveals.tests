@@ -272,7 +272,7 @@ test "an alert quotes the whole of each word that a blackout touches" {
     ("20(b)(6)'s", "2019's", "2019's"),
     ("3:3(b)(6)", "3:30", "3:30"),
     ("20██-era", "2019-era", "2019-era"),
-    ("(██19)", "(2019)", "2019"),
+    ("(██19)", "(2019)", "(2019)"),
     ("20██—then", "2019—then", "2019"),
     ("██-\nowned", "Acme-owned", "Acme-owned"),
     ("██'s", "ROE’S", "ROE’S"),
@@ -282,21 +282,25 @@ test "an alert quotes the whole of each word that a blackout touches" {
   expect revealed(dark, shown).join("|") == words
 }
 
-test "a blackout that stands for whole tokens is filled with just those" {
+test "a blackout that stands for whole tokens is quoted with the rest of its word" {
   (dark, shown, words) = each(
-    ("$██,000", "$40,000", "40"),
-    ("██-year", "5-year", "5-"),
-    ("XXX-XX-6789", "123-45-6789", "123-45"),
-    ("12(██)(6)", "12(b)(6)", "b"),
+    ("$██,000", "$40,000", "$40,000"),
+    ("$40,███", "$40,500", "$40,500"),
+    ("$████", "$2,500", "$2,500"),
+    ("██-year", "5-year", "5-year"),
+    ("CR-████", "CR-19-0042", "CR-19-0042"),
+    ("XXX-XX-6789", "123-45-6789", "123-45-6789"),
+    ("12(██)(6)", "12(b)(6)", "12(b)(6)"),
     ("██-owned", "Acme owned", "Acme"),
-    ("██'s", "Acme Inc.'s", "Acme Inc"),
-    ("██'s", "Ann ██'s", "Ann ██"),
+    ("██'s", "Acme Inc.'s", "Acme Inc.'s"),
+    ("██'s", "Ann ██'s", "Ann ██'s"),
   )
   expect revealed(dark, shown) == [words]
 }
 
-test "an amount in brackets is revealed" {
-  expect revealed("a fee ($████)", "a fee ($40,000)") == ["40,000"]
+test "brackets are quoted if they're around just an amount" {
+  expect revealed("a fee ($████)", "a fee ($40,000)") == ["($40,000)"]
+  expect revealed("(████ percent) of (████)", "(34 percent) of (Acme)") == ["34", "Acme"]
 }
 
 test "exemptions that are run together, and a label with punctuation, are blackouts" {
@@ -351,7 +355,7 @@ test "a copy may hide part of another word" {
   expect revealed("██ met Roe's aide", each("Ann met ██'s aide", "Ann met R██ aide")) == ["Ann"]
   expect revealed("██ met Roe's aide", "Ann met ██-owned aide") == []
   expect revealed("██'s aide", "Roe's ██") == ["Roe's"]
-  expect revealed("██ O’██", "12(b)(6) O’██") == ["12(b)(6"]
+  expect revealed("██ O’██", "12(b)(6) O’██") == ["12(b)(6)"]
   expect found([
     "We met. ██ staff were told of the ██ deal.",
     "We met. ██x-Acme staff were told of the dock deal.",
@@ -362,7 +366,8 @@ test "what's left of a word isn't one of the five that a copy shares" {
   expect found(["I spoke to ██'s aide.", "I spoke to Roe's aide."]) == []
   expect found(["I spoke to ██'s aide today.", "I spoke to Roe's aide today."])
     == ["0:1 1:1 Roe's?"]
-  expect found(["The price was $██,000 total.", "The price was $40,000 total."]) == ["0:1 1:1 40?"]
+  expect found(["The price was $██,000 total.", "The price was $40,000 total."])
+    == ["0:1 1:1 $40,000?"]
   note = "The permit was denied.\n\nSo sorry.\n\nFrom Roe's office"
   expect found([note.replace("Roe", "██"), note]) == ["0:5 1:5 Roe's"]
 }
@@ -460,11 +465,14 @@ test "whatever part of a word is hidden, just a copy that fills it alerts" (
 }
 
 test "an amount is revealed, whatever its sign, its currency and its blackout" (mark: Mark) {
-  for sign in ["", "(", "( ", "-", "- ", "—", "-(", "> ", "<", "~", ">-"] {
+  // The second of each pair is what's quoted. A bracket has no partner here.
+  signs = [("(", ""), ("( ", ""), ("- ", ""), ("—", ""), ("-(", "")]
+  for (sign, quoted) in signs + ["", "-", "> ", "<", "~", ">-"].map(sign => (sign, sign)) {
     for currency in ["$", "$ ", "€", "US$", "USD "] {
       amount = "a fee {sign}{currency}"
-      expect (amount, revealed("{amount}{mark.text}", "{amount}40,000")) == (amount, ["40,000"])
-      expect (amount, revealed("{amount}{mark.text},000", "{amount}40,000")) == (amount, ["40"])
+      words: List<Text> = ["{quoted}{currency}40,000"]
+      expect (amount, revealed("{amount}{mark.text}", "{amount}40,000")) == (amount, words)
+      expect (amount, revealed("{amount}{mark.text},000", "{amount}40,000")) == (amount, words)
       expect (amount, revealed("{amount}{mark.text}", "{amount}██")) == (amount, [])
     }
   }
