@@ -478,6 +478,45 @@ test "an amount is revealed, whatever its sign, its currency and its blackout" (
   }
 }
 
+const whole_words = """
+  $40,500.25 -$2,700 ($9,000) -(740) US$35 +4.75% .75 >60 ~30 48€ 3:47 3/14/2019 1,270-2,800 6'3" 27°C
+  5-year CR-19-0042 mid-$400s 2019's 401(k) Inc.'s U.S.-based AT&T ann.roe@city.gov O’Neil-Ruiz
+  """
+
+// The word stands for the *.
+table Setting | text: Str {
+  spaces      | "a * b"
+  commas      | "a,*,b"
+  columns     | "2019\t\t*\t7"
+  colon       | "a:* b"
+  quoted      | "a “*” b"
+  opening     | "a (* b) c"
+  closing     | "a (b *) c"
+  dashes      | "a—*—b"
+  hyphens     | "a -- * -- b"
+  bullet      | "a\n- * b"
+  quote_marks | "a\n> *\n> b"
+  ellipsis    | "a … *… b"
+}
+
+test "whatever is hidden of a word or a number, an alert quotes all of it and no more" (
+  setting: Setting,
+) {
+  for word in whole_words.words() {
+    chars = word.char_list().map(char => "{char}")
+    solid = List
+      .filled_by(chars.size, at => at)
+      .filter(at => chars[at][0].is_letter() or chars[at][0].is_digit())
+    for from in solid {
+      for last in solid.filter(at => at >= from) {
+        dark = setting.text.replace("*", chars[..from].join("") + "██" + chars[last + 1..].join(""))
+        alerts = revealed(dark, setting.text.replace("*", word))
+        expect (dark, alerts.join("|")) == (dark, copy word)
+      }
+    }
+  }
+}
+
 test "a blackout that's spelled like a Roman numeral isn't given a number's signs" (mark: Mark) {
   for text in ["*—I think", "one—*", "<a@b.gov> *", "~*"] {
     expect (text, revealed(text.replace("*", mark.text), text.replace("*", "Ann")))
