@@ -111,7 +111,7 @@ fn Walk.pass_partial_word(edit self, vocabulary: Vocabulary) -> Bool {
 
   if partial.word_size(clue) == size {
     is_telling = partial.shows_more(word, shown, vocabulary)
-    (start, end) = without_outer_signs(shown)
+    (start, end) = differing_part(shown, word)
     @fills.push(Fill { blackout: @at, start: @other_at + start, end: @other_at + end, is_telling })
   }
 
@@ -153,9 +153,16 @@ fn Walk.advance(edit self, size: Size, other_size: Size) {
   @other_at += other_size
 }
 
-// The bracket of (2019) has a token only because a digit follows it, so (██19) has none.
-fn without_outer_signs(text: [Token]) -> (Size, Size) {
+// Leaves out the tokens at each end that the word shows too, such as the other columns of
+// Acme,5██,2019. The bracket of (2019) has a token only because a digit follows it, so (██19) has
+// none.
+fn differing_part(text: [Token], word: [Token]) -> (Size, Size) {
   var start = 0, end = text.size
+  while end - start > 1 and is_same(text[start], word[start]) { start += 1 }
+  while end - start > 1 and is_same(text[end - 1], word[word.size - (text.size - end) - 1]) {
+    end -= 1
+  }
+
   while end - start > 1 and text[start].kind is :symbol and text[start + 1].link is :apart {
     start += 1
   }
@@ -166,6 +173,8 @@ fn without_outer_signs(text: [Token]) -> (Size, Size) {
 
   (start, end)
 }
+
+fn is_same(token: Token, known: Token) -> Bool { token.term == known.term and not known.may_hide() }
 
 pub fn first_sentence(text: [Token]) -> [Token] {
   require text.size > 0

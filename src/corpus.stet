@@ -2,7 +2,7 @@
 import ./dump { Dump }
 import ./marks { Place }
 import ./paragraphs { Span }
-import ./passages
+import ./passages { Lines }
 import ./tokens { Token, Vocabulary }
 
 // Its tokens are those of its document from `start` up to `end`.
@@ -66,12 +66,12 @@ pub fn Corpus.tokens_from(self, first: Size) -> [Token] {
   @documents[@sentences[first].document][@sentences[first].start..]
 }
 
-// From the first of some tokens to the last.
-pub fn Corpus.quote(self, document: Size, text: [Token]) -> Quote {
-  Quote {
-    place: Place { document, lines: passages.lines_of(text, @line_breaks[document]) },
-    span: Span { start: text[0].start, end: text[text.size - 1].end },
-  }
+pub fn Corpus.quote(self, document: Size, span: Span) -> Quote {
+  (first, last) = (
+    passages.line_of(span.start, @line_breaks[document]),
+    passages.line_of(span.end, @line_breaks[document]),
+  )
+  Quote { place: Place { document, lines: Lines { first, last } }, span }
 }
 
 // The sentence that's `offset` after this one, if its document has one.

@@ -191,13 +191,13 @@ spec fn are_breaks(breaks: [Size], text: Str, end: Int) -> Bool {
   }
 }
 
-pub fn lines_of(own: [Token], breaks: [Size]) -> Lines {
+fn lines_of(own: [Token], breaks: [Size]) -> Lines {
   require own.size > 0
 
   Lines { first: line_of(own[0].start, breaks), last: line_of(own[own.size - 1].end, breaks) }
 }
 
-fn line_of(offset: Size, breaks: [Size]) -> Size {
+pub fn line_of(offset: Size, breaks: [Size]) -> Size {
   claim every text: Text {
     if are_breaks(breaks, text, text.size) { result == line_at(text, offset) }
   }

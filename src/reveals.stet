@@ -2,9 +2,10 @@
 import ./alignment { Fill }
 import ./corpus { Corpus, Quote }
 import ./dump { Dump }
-import ./paragraphs
+import ./paragraphs { Span }
 import ./partial
 import ./passages
+import ./quoting
 import ./rare
 import ./search { Stretch }
 import ./tokens { Link, Opening, Token }
@@ -30,9 +31,9 @@ const max_hidden_sentences = 30
 // is the earliest clue that has the same text.
 data Site { sentence: Size, wide: Size?, narrow: Size? }
 
-// A document's tokens for each blackout of a clue's sentence, and those of them that show more.
-// Two matches that have an edge in common are readings of one place.
-data Match { document: Size, fills: List<[Token]>, telling: List<[Token]>, edges: List<Edge> }
+// A document's tokens from where a copy begins, and its fill for each blackout of a clue's
+// sentence. Two matches that have an edge in common are readings of one place.
+data Match { document: Size, text: [Token], fills: List<Fill>, edges: List<Edge> }
 
 // A document, and an offset in it at which filled words begin or end.
 type Edge = (Size, Size)
@@ -194,13 +195,8 @@ fn Clue.copies(self, take starts: List<Size>, corpus: Corpus) -> List<Match> {
     aligned = alignment.align(text, other, corpus.vocabulary) else continue
     own = aligned.filter(fill => own_start <= fill.blackout < own_end)
     document = corpus.sentences[start].document
-    found = Match {
-      document,
-      fills: own.map(fill => other[fill.start..fill.end]),
-      telling: own.filter(fill => fill.is_telling).map(fill => other[fill.start..fill.end]),
-      edges: word_edges(own, other).map(offset => (document, offset)),
-    }
-
+    edges = word_edges(own, other).map(offset => (document, offset))
+    found = Match { document, text: other, fills: own, edges }
     if found.meets(taken) or not @may_begin_at(start, words, corpus) { continue }
     taken.extend(found.edges)
     copies.push(found)
@@ -235,17 +231,19 @@ fn Clue.reveals(self, copies: [Match], corpus: Corpus, dump: Dump) -> List<Revea
 
 // Returns none if the copy has the same words blacked out.
 fn reveal_of(clue: Clue, other: Match, subject: Str, corpus: Corpus, dump: Dump) -> Reveal? {
-  first = try other.telling.first()
-  last = try other.telling.last()
   text = dump.documents[other.document].text
-  letters = other.fills.map(fill => passages.letters_of(fill, corpus.vocabulary))
-  own_document = corpus.sentences[clue.sentence].document
+  telling = other.fills.filter(fill => fill.is_telling)
+  quotes = quoting.Source { text, tokens: other.text }.quotes(telling)
+  shown = Span { start: (try quotes.first()).start, end: (try quotes.last()).end }
+  letters = other.fills.map(
+    fill => passages.letters_of(other.text[fill.start..fill.end], corpus.vocabulary)
+  )
+  own = corpus.tokens_of(clue.sentence, clue.sentence)
+  hidden = Span { start: own[0].start, end: own[own.size - 1].end }
   Reveal {
-    hidden: corpus.quote(own_document, corpus.tokens_of(clue.sentence, clue.sentence)),
-    shown: corpus.quote(other.document, [first[0], last[last.size - 1]]),
-    words: other.telling.map(
-      fill => paragraphs.on_one_line(text[fill[0].start..fill[fill.size - 1].end])
-    ),
+    hidden: corpus.quote(corpus.sentences[clue.sentence].document, hidden),
+    shown: corpus.quote(other.document, shown),
+    words: quotes.map(span => paragraphs.on_one_line(text[span.start..span.end])),
     evidence: clue.evidence,
     gist: "{subject}\n{letters.join("\n")}",
   }
