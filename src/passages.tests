@@ -101,6 +101,14 @@ test "passages that differ in a number or a negation aren't repeats" {
     == [false]
 }
 
+test "a sum that moves to another column isn't a repeat" {
+  expect repeats("Acme,500,", "Acme,,500") == [false]
+  expect repeats(
+    "Acme Paving,road repair,,500\n\nZenith Labs\twater tests\t\t900\tpaid\n\n\t\t40 trucks were sent to the depot.",
+    "Acme Paving,road repair,500,\n\nZenith Labs\twater tests\t900\t\tpaid\n\n40 trucks were sent to the depot.",
+  ) == [false, false, true]
+}
+
 test "a short answer that's a negation doesn't run into the next sentence" {
   expect repeats("No charges filed.", "No. Charges filed.") == [false]
 }
