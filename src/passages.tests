@@ -145,6 +145,27 @@ test "a sign counts, whatever is written around its amount" {
   expect are_all_different(each(frames), figures)
 }
 
+test "each column that an amount can be in is different, and has as many words" {
+  separator = each(",", "\t")
+  before = each("road repair", "in 2019", "to ████", "or not", "50%")
+  amount =
+    each("500", ".5", "-500", "+5", "(500)", "-(5)", "<5", "$5", "USD 5", "$██", `"1,500"`, "٥")
+  rows = List.filled_by(4, at => "{separator.repeat(at + 1)}{amount}{separator.repeat(3 - at)}")
+  frame = "Acme Paving did {before}@{separator}paid"
+  expect are_all_different(frame, rows)
+
+  counts = rows[1..].map(row => split([frame.replace("@", row)])[0][0].word_count)
+  expect counts == List.filled(3, split([frame.replace("@", " {amount} ")])[0][0].word_count)
+}
+
+test "separators don't count at the start of a line, or before a word" {
+  row = "Acme Paving paid for\n40 trucks,and then,five more"
+  (plain, other) =
+    each(("\n", "\n\t\t"), ("\n", "\n\t\t\t "), (",", ",,"), (",", "\t\t"), (" ", "\t"))
+  margin = each("", "> ")
+  expect repeats(row, margin + row.replace(plain, other).replace("\n", "\n{margin}")) == [true]
+}
+
 test "a comparison counts before a number that's spelled out" {
   number = each("five", "Twenty-five", "half", "rnillion", "“ten”", "III")
   expect are_all_different(each(frames), ["", "< ", "> ", "~"].map(sign => "{sign}{number}"))
