@@ -23,6 +23,15 @@ fn begins_number(text: Str) -> Bool { terms.is_digit(first_char(text.trim_prefix
 // Also true if a sign comes directly before that, as in -5 or +$5.
 pub fn begins_signed(text: Str) -> Bool { begins(after_any(text, char => is_sign(char))) }
 
+// True of an amount with whatever a table may put before it, as in "-(5)" or <5. A sign that has a
+// token of its own makes a blackout an amount, so that it's in the same column as in a clear copy.
+pub fn begins_cell(text: Str) -> Bool {
+  rest = after_any(text.trim_prefix("\""), char => is_sign(char) or char is '(' | '<' | '>' | '~')
+  signs = text[..text.size - rest.size]
+  begins(rest)
+    or (blackouts.begins(rest) and signs.chars.any(char => char is '−' | '+' | '±' | '<'))
+}
+
 pub fn is_currency(char: Char) -> Bool { unicode.category(char) is :currency_symbol }
 
 pub fn is_dash(char: Char) -> Bool { terms.is_hyphen(char) or char is '‒' | '–' | '—' | '―' }

@@ -165,10 +165,14 @@ pub fn letters_of(own: [Token], vocabulary: Vocabulary) -> Text {
   letters
 }
 
-// Tokens that touch, such as those of $40,000, are one word.
+// Tokens that touch, such as those of $40,000, are one word, unless a divider parts them.
 fn word_count(own: [Token]) -> Size {
   var count = 0
-  for at, token in own { count += Int(at == 0 or own[at - 1].end < token.start) }
+  for at, token in own {
+    if token.is_divider { continue }
+    count += Int(at == 0 or own[at - 1].is_divider or own[at - 1].end < token.start)
+  }
+
   count
 }
 

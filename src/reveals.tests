@@ -326,6 +326,24 @@ test quoted {
   "██–10", "5–10"                  => "5–10"
 }
 
+test "a blackout is filled in any column, and a row with its sum in another isn't a copy" {
+  columns = each(",,", ",,,", "\t\t")
+  (dark, shown) = each(
+    ("██", "500"),
+    ("██", "Ann"),
+    ("██0", "500"),
+    ("5██", "500"),
+    ("$██", "$500"),
+    ("-██", "-500"),
+    ("+██", "+500"),
+    ("<██", "<500"),
+    ("(██)", "(500)"),
+    ("██,000", "5,000"),
+  )
+  expect revealed("repair{columns}{dark}", "repair{columns}{shown}") == [shown]
+  expect revealed("██ repair{columns}500", "road repair,500") == []
+}
+
 test "an alert cites every line of the word that it quotes" {
   expect found(["The city signed a ██-year lease.", "> The city signed a 5-\n> year lease."])
     == ["0:1 1:1-2 5- year?"]

@@ -23,7 +23,7 @@ pub table Link | text: Str {
 }
 
 // `term` and `spelling` are positions in the Vocabulary. `start` and `end` are offsets in the
-// document's text.
+// document's text. A divider is the commas or tabs that put an amount in a column of its own.
 pub data Token {
   term: Size,
   spelling: u32,
@@ -32,6 +32,7 @@ pub data Token {
   end: Size,
   opens: Opening,
   link: Link,
+  is_divider: Bool = false,
 }
 
 pub fn Token.may_hide(self) -> Bool { @kind is :blackout or @link is :citation }
@@ -104,6 +105,13 @@ fn Scanner.step(edit self, edit tokens: List<Token>, edit vocabulary: Vocabulary
   }
 
   @at += char.utf8_size()
+  if char is ',' | '\t' and @empty_columns(start) is some(shape) {
+    id = vocabulary.id_of(shape, () => Term { kind: :symbol, shape })
+    @add_token(edit tokens, start, id, vocabulary)
+    tokens[tokens.size - 1].is_divider = true
+    return
+  }
+
   if char.is_space() { return }
 
   // The token that this character is attached to, if any.
@@ -124,6 +132,16 @@ fn Scanner.step(edit self, edit tokens: List<Token>, edit vocabulary: Vocabulary
   }
 
   if @opens is :nothing and @ends_sentence(char, attached, tokens) { @opens = :sentence }
+}
+
+// If two or more commas or tabs end at `last` and an amount follows, returns them all. Tabs that
+// begin a line have been made spaces.
+fn Scanner.empty_columns(self, last: Size) -> Str? {
+  separator = @text[last]
+  if @text.get(last - 1) != separator { return none }
+  if not amounts.begins_cell(@text[last + 1..]) { return none }
+  first = @text.bytes[..last].find_last_where(byte => byte != separator) else -1
+  @text[first + 1..last + 1]
 }
 
 // Whether the bracket after a token is the rest of a reference. 552(b)(6) is the law that has the
