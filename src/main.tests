@@ -432,6 +432,21 @@ test "a blacked-out name with 's raises an alert, and its words count as any oth
   })
 }
 
+test "a row whose sum has moved is new, and each of its columns is a word" with scenarios {
+  with_tool(() => {
+    trucks = "40 trucks were sent to the depot.\n"
+    write_file(
+      "a.txt",
+      "Acme Paving,road repair,,500\n\nZenith Labs\twater tests\t\t900\tpaid\n\n\t\t{trucks}",
+    )
+    write_file(
+      "b.txt",
+      "Acme Paving,road repair,500,\n\nZenith Labs\twater tests\t900\t\tpaid\n\n{trucks}",
+    )
+    expect output("add a.txt b.txt").ends_with("5 of 5 different passages (29 of 29 words).\n")
+  })
+}
+
 test "an alert shows only the nearby part of a very long line" with scenarios {
   with_tool(() => {
     filler = "So it is. "

@@ -106,10 +106,7 @@ fn Scanner.step(edit self, edit tokens: List<Token>, edit vocabulary: Vocabulary
 
   @at += char.utf8_size()
   if char is ',' | '\t' and @empty_columns(start) is some(shape) {
-    id = vocabulary.id_of(shape, () => Term { kind: :symbol, shape })
-    @add_token(edit tokens, start, id, vocabulary)
-    tokens[tokens.size - 1].is_divider = true
-    return
+    return @add_symbol(edit tokens, start, shape, edit vocabulary, is_divider: true)
   }
 
   if char.is_space() { return }
@@ -122,8 +119,9 @@ fn Scanner.step(edit self, edit tokens: List<Token>, edit vocabulary: Vocabulary
     mark = @text[start..@at]
     @add_token(edit tokens, start, vocabulary.id_of(mark, () => blackouts.term(mark)), vocabulary)
   } else if @symbol(char, attached, tokens) is some(shape) {
-    id = vocabulary.id_of(shape, () => Term { kind: :symbol, shape })
-    @add_token(edit tokens, start, id, vocabulary)
+    follows_word = attached is some(token) and token.kind is :word | :distinct_word | :negation
+    is_divider = char == ',' and follows_word and amounts.begins(@text[@at..])
+    @add_symbol(edit tokens, start, shape, edit vocabulary, is_divider)
   } else if is_quote(char) {
     next = @char_at(@at)
     begins_text = is_word_char(next) or is_currency(next) or amounts.begins_signed(@text[@at..])
@@ -151,6 +149,19 @@ fn Scanner.begins_citation(edit self, before: Token) -> Bool {
   if @detail is :words or @text[before.start..before.end] is "552" | "552a" { return true }
   @citation_end = before.end + (blackouts.exemption_size(@text[before.end..]) else return false)
   true
+}
+
+fn Scanner.add_symbol(
+  edit self,
+  edit tokens: List<Token>,
+  start: Size,
+  shape: Str,
+  edit vocabulary: Vocabulary,
+  is_divider: Bool,
+) {
+  id = vocabulary.id_of(shape, () => Term { kind: :symbol, shape })
+  @add_token(edit tokens, start, id, vocabulary)
+  tokens[tokens.size - 1].is_divider = is_divider
 }
 
 fn Scanner.add_token(
