@@ -2,11 +2,9 @@
 
 ## Open questions
 - **Should `██-year` quote “5-year”?** It quotes “5-”, as `$██,000` quotes “40” and `██'s` quotes “Acme Inc” for `Acme Inc.'s`. Where a blackout stands for just what lies between punctuation, as around a number, those alerts were raised before, and they had to keep their wording. Quoting the whole word there too would read better.
-- **Is `20(b)(6)` a year or a reference?** It alerts if another copy has a longer number there, such as `2019`, and not for `20(c)`. So a reference that's renumbered from `1(b)(2)` to `12(b)(2)` raises a false alert. `552(b)(6)` is always a reference.
 - **Is the `>` that starts a line a quote mark or "more than"?** The text can't tell. Today `> 50 ppm` is a quote, and is folded with `50 ppm`, and `>50 men` is a comparison, so a quote that's written without a space can come back as unread, or miss an alert. Taking both for comparisons would do that to every quoted line that begins with a number.
 - **Should any of these count as a different number?** They're folded today: `1, 500` and `1 500`; `2 * 3` and `2, 3`; the columns of `Acme,,500` and `Acme,500,`; `5 m` and `5 M`; `plan5` and `plans`; and `-Rs 5` and `Rs 5`, whose currency isn't listed. Each is also what a scanner, a dash or a change of case does to a real repeat.
 - **Should `Ann ███` and `███ Roe` reveal each other?** They don't, since no word between the blackouts shows that the copies agree. Allowing it would also match `From: ███ Sent: Monday To: Ann` with `From: Bob Sent: Friday To: ███`.
-- **Should more marks count as blackouts?** `b(6)`, `(B)(6)`, `(b)(6), (7)(C)`, `xxxx`, `{redacted}`, `░░░` and `▬▬▬` raise no alert. Most are also ordinary references or rules, which would raise false ones.
 - **Should a lone CR end a line?** It doesn't, so a file from an old Mac is one line, and its paragraphs and quote marks aren't recognized. A change would move the lines that are already marked in such files.
 - **Should `add` wait for its alerts before it saves?** It saves first, so a slow search can be stopped without losing the delivery. But then only `reveals` prints that delivery's alerts.
 
@@ -49,7 +47,9 @@ SPEC.md is a brief. Where it leaves a choice, the program shows text again rathe
 - Control characters other than tab, and marks that change the direction of text, are shown as in `<U+001B>`.
 
 ### Blackouts
-- A blackout is a bar such as `████`, four or more Xs, `REDACTED`, a short label in brackets with "redacted" or "withheld" (even misread), or an exemption such as `(b)(6)`. Blank space isn't one. A label in square brackets may have punctuation, as in `[REDACTED-PII]`, and exemptions may be run together or joined by `/`.
+- A blackout is a bar such as `████` or `░░░░`, four or more Xs, `REDACTED`, a short label in brackets or braces with "redacted" or "withheld" (even misread), or an exemption. Each counts as one word. A label in square brackets may have punctuation, as in `[REDACTED-PII]`. Blank space, `b6`, `xxxx` and `▬▬▬` aren't blackouts.
+- An exemption has a number from 1 to 9, and is written as `(b)(6)`, `(b)(7)(C)`, `b(6)`, `b(7)(C)`, `[b6]` or `[b7C]`, in either case. `b(6)` has to be a word of its own. Exemptions may be run together or joined by `/`, and one may go on with `(7)` and a letter from A to F, directly or after a comma, semicolon or slash, as in `(b)(6), (7)(C)`.
+- `552(b)(6)`, `552(B)(6)` and `26(a)(2)(B)(1)` are references. After any other number, as in `20(b)(6)`, an exemption alerts if another copy has a longer number there, such as `2019`, and not for `20(c)`. So a reference that's renumbered from `1(b)(2)` to `12(b)(2)` raises a false alert.
 - An alert is raised whichever copy came first, the clear one or the one with the blackout.
 - Any blackout may hide the start, the end or the middle of a word or a number. The alert quotes the whole word as the clear copy spells it, with a number's signs, as in “$40,000” for `$4█,000`. `UNREDACTED` and `NON-REDACTED` are ordinary words.
 - The part that's left showing has to agree, by the rules for repeats, so `ex-████` is filled by "extra" too. A copy that hides the same part reveals nothing, and one that hides less reveals the rest.
