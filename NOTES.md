@@ -48,7 +48,7 @@ SPEC.md is a brief. Where it leaves a choice, the program shows text again rathe
 
 ### Blackouts
 - A blackout is a bar such as `████` or `░░░░`, four or more Xs, `REDACTED`, a short label in brackets or braces with "redacted" or "withheld" (even misread), or an exemption. Each counts as one word. A label in square brackets may have punctuation, as in `[REDACTED-PII]`. Blank space, `b6`, `xxxx` and `▬▬▬` aren't blackouts.
-- An exemption has a number from 1 to 9, and is written as `(b)(6)`, `(b)(7)(C)`, `b(6)`, `b(7)(C)`, `[b6]` or `[b7C]`, in either case. `b(6)` has to be a word of its own. Exemptions may be run together or joined by `/`, and one may go on with `(7)` and a letter from A to F, directly or after a comma, semicolon or slash, as in `(b)(6), (7)(C)`.
+- An exemption has a number from 1 to 9, and is written as `(b)(6)`, `(B)(6)`, `(b)(7)(C)`, `b(6)`, `b(7)(C)`, `[b6]` or `[b7C]`. `b(6)` has to be a word of its own. Exemptions may be run together or joined by `/`, and one may go on with `(7)` and a letter from A to F, directly or after a comma, semicolon or slash, as in `(b)(6), (7)(C)`.
 - `552(b)(6)`, `552(B)(6)` and `26(a)(2)(B)(1)` are references. After any other number, as in `20(b)(6)`, an exemption alerts if another copy has a longer number there, such as `2019`, and not for `20(c)`. So a reference that's renumbered from `1(b)(2)` to `12(b)(2)` raises a false alert.
 - An alert is raised whichever copy came first, the clear one or the one with the blackout.
 - Any blackout may hide the start, the end or the middle of a word or a number. The alert quotes the whole word as the clear copy spells it, with a number's signs, as in “$40,000” for `$4█,000`. `UNREDACTED` and `NON-REDACTED` are ordinary words.

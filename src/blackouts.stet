@@ -13,7 +13,7 @@ const label_shapes: List<Text> = [terms.shape_of("redacted"), terms.shape_of("wi
 
 // Returns the size of the mark that `text` starts with, if any.
 pub fn mark_size(text: Str) -> Size? {
-  bar_size(text) else exemption_size(text) else label_size(text)
+  bar_size(text) else exemption_size(text) else short_exemption_size(text) else label_size(text)
 }
 
 // Whether `text` starts with a mark of any kind.
@@ -53,7 +53,9 @@ const x_or_hyphen = ascii_set("X-")
 pub fn term(mark: Str) -> Term {
   var said = ""
   if not is_mark(mark) and bar_size(mark) is none {
+    is_exemption = exemption_size(mark) is not none
     for char in mark[1..mark.size - 1].chars {
+      if is_exemption and char is ',' | ';' { continue }
       if char.is_space() {
         if terms.ends_with_digit(said) { said.push(' ') }  // 1 2 isn't 12.
       } else if char is not '[' | ']' {
@@ -66,7 +68,7 @@ pub fn term(mark: Str) -> Term {
 }
 
 pub fn is_bar(char: Char) -> Bool {
-  char is '█' | '▉' | '▊' | '▇' | '▆' | '▓' | '▒' | '▮' | '■' | '⬛'
+  char is '█' | '▉' | '▊' | '▇' | '▆' | '▓' | '▒' | '░' | '▮' | '■' | '⬛'
 }
 
 fn bar_size(text: Str) -> Size? {
@@ -79,37 +81,69 @@ fn bar_size(text: Str) -> Size? {
   if size == 0 or text[..size] == "■" { none } else { size }  // One square is a bullet.
 }
 
-// An exemption of the Freedom of Information Act, or several with slashes between them.
+// An exemption of the Freedom of Information Act, or several with slashes between them. A later
+// one may be as short as the (7)(C) of (b)(6), (7)(C).
 pub fn exemption_size(text: Str) -> Size? {
   var rest = try after_exemption(text)
-  while rest.trim_start().strip_prefix("/") is some(next) {
-    rest = after_exemption(next.trim_start()) else break
+  loop {
+    joiner = rest.trim_start()
+    next = if joiner.get(0) is some(',' | ';' | '/') { joiner[1..].trim_start() } else { rest }
+    after_next = if joiner.starts_with("/") { after_exemption(next) } else { none }
+    rest = after_next else after_seventh(next) else break
   }
 
   text.size - rest.size
 }
 
-// What follows one such as (b)(6), (b)(7)(C) or (b) (7) (C). Only the seventh has letters that
-// may be set apart.
+// What follows one such as (b)(6), (B)(6), (b) (7) (C) or b(6).
 fn after_exemption(text: Str) -> Str? {
   (number, rest) = try numbered_exemption(text)
-  letter = if number == '7' { rest.trim_start() } else { rest }
-  has_letter = letter.bytes is ['(', 'A'..='F' | 'a'..='f', ')', ..]
-  if has_letter and numbered_exemption(letter) is none { letter[3..] } else { rest }
+  after = after_letter(number, rest) else rest
+
+  // Without its brackets, the b could begin a formula or a longer reference.
+  is_in_word = text[0] != '('
+    and after.get(0) is some(next)
+    and (next.is_letter() or next.is_digit())
+    and numbered_exemption(after) is none
+  if is_in_word { none } else { after }
 }
 
-// The digit of (b)(6), and what follows.
+fn after_seventh(text: Str) -> Str? { after_letter('7', try text.strip_prefix("(7)")) }
+
+// Only the seventh has letters that may be set apart.
+fn after_letter(number: u8, text: Str) -> Str? {
+  letter = if number == '7' { text.trim_start() } else { text }
+  has_letter = letter.bytes is ['(', 'A'..='F' | 'a'..='f', ')', ..]
+  if has_letter and numbered_exemption(letter) is none { letter[3..] } else { none }
+}
+
+// The digit of (b)(6) or b(6), and what follows.
 fn numbered_exemption(text: Str) -> (u8, Str)? {
-  rest = (try text.strip_prefix("(b)")).trim_start()
+  rest = match text.bytes {
+    ['(', 'b' | 'B', ')', ..] => text[3..].trim_start()
+    ['b', ..] => text[1..]  // Exhibit B(6) is a reference.
+    else => return none
+  }
+
   if rest.bytes is ['(', '1'..='9', ')', ..] { (rest[1], rest[3..]) } else { none }
 }
 
-// Such as [REDACTED], <redacted> or [name withheld].
+// Such as [b6] or [b7C].
+fn short_exemption_size(text: Str) -> Size? {
+  match text.bytes {
+    ['[', 'b', '1'..='9', ']', ..] => 4
+    ['[', 'b', '1'..='9', 'A'..='F' | 'a'..='f', ']', ..] => 5
+    else => none
+  }
+}
+
+// Such as [REDACTED], <redacted>, {redacted} or [name withheld].
 fn label_size(text: Str) -> Size? {
   closer: u8 = match try text.get(0) {
     '[' => ']'
     '<' => '>'
     '(' => ')'
+    '{' => '}'
     else => return none
   }
 

@@ -447,6 +447,35 @@ test "a row whose sum has moved is new, and each of its columns is a word" with 
   })
 }
 
+test "each common mark is a blackout, and counts as one word" with scenarios {
+  with_tool(() => {
+    write_file(
+      "dark.txt",
+      "On Monday (b)(6), (7)(C) met (B)(6) and then b(6) at the home of [b6] with \{redacted} and ░░░░ present.\n",
+    )
+    write_file(
+      "clear.txt",
+      "On Monday Ann Roe met Bob and then Carl at the home of Dina with Ed and Fay present.\n",
+    )
+    printed = output("add dark.txt clear.txt")
+    expect printed.starts_with("!! REVEALED: “Ann Roe”, “Bob”, “Carl”, “Dina”, “Ed”, “Fay”\n")
+    expect printed.ends_with("2 of 2 different passages (37 of 37 words).\n")
+  })
+}
+
+test "another exemption reveals nothing, and a bare b6 hides nothing" with scenarios {
+  with_tool(() => {
+    text = "The call came from (b)(6), (7)(C) on Friday night.\n\nThe dose of vitamin b6 was raised on Friday.\n"
+    write_file("a.txt", text)
+    write_file("b.txt", text.replace("(C)", "(D)").replace("b6", "D"))
+    expect output("add a.txt b.txt") == """
+      Delivery 1 adds 2 documents to the dump.
+      Unread: 4 of 4 different passages (34 of 34 words).
+
+      """
+  })
+}
+
 test "an alert shows only the nearby part of a very long line" with scenarios {
   with_tool(() => {
     filler = "So it is. "

@@ -211,6 +211,10 @@ test "blackouts repeat each other, but not the words that they hide" {
   expect repeats(hidden, hidden.replace("████", each("██\n██", "[Redacted]", "XXXXX"))) == [true]
   expect repeats(hidden, hidden.replace("████", each("Acme", "", "[not redacted]"))) == [false]
   expect repeats(hidden.replace("████", "(b)(5)"), hidden.replace("████", "(b)(6)")) == [false]
+
+  both = hidden.replace("████", "(b)(6), (7)(C)")
+  expect repeats(both, both.replace(", ", each("", "; ")).replace("b", each("b", "B"))) == [true]
+  expect repeats(both, both.replace("C", "D")) == [false]
 }
 
 test "a short answer is a repeat only between the same sentences" {

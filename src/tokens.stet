@@ -94,7 +94,7 @@ pub fn tokenize(text: Str, edit vocabulary: Vocabulary, detail: Detail = :words)
 fn Scanner.step(edit self, edit tokens: List<Token>, edit vocabulary: Vocabulary) {
   start = @at
   char = @char_at(start)
-  if is_word_char(char) {
+  if is_word_char(char) and not @begins_exemption(start) {
     @at = if @detail is :word_parts { @part_end(start) } else { @word_end(start) }
     spelling = @text[start..@at]
     id = vocabulary.id_of(spelling, () => {
@@ -113,7 +113,7 @@ fn Scanner.step(edit self, edit tokens: List<Token>, edit vocabulary: Vocabulary
 
   // The token that this character is attached to, if any.
   attached = if tokens.last() is some(last) and last.end == start { some(last) } else { none }
-  is_citation = char == '(' and attached is some(token) and @begins_citation(token)
+  is_citation = char == '(' and @begins_citation(start, attached)
   if not is_citation and blackouts.mark_size(@text[start..]) is some(size) {
     @at = start + size
     mark = @text[start..@at]
@@ -142,9 +142,19 @@ fn Scanner.empty_columns(self, last: Size) -> Str? {
   @text[first + 1..last + 1]
 }
 
-// Whether the bracket after a token is the rest of a reference. 552(b)(6) is the law that has the
+// True of b(6) as a word of its own, and not in a reference such as 3.b(6).
+fn Scanner.begins_exemption(self, start: Size) -> Bool {
+  if @text[start] != 'b' or blackouts.exemption_size(@text[start..]) is none { return false }
+
+  before = @text[..start].trim_suffix(".").trim_suffix("-").last_bytes(4).char_list()
+  not is_word_char(before.last() else ' ')
+}
+
+// Whether the bracket at `start` is the rest of a reference. 552(b)(6) is the law that has the
 // exemptions, so that one is never taken for a blackout.
-fn Scanner.begins_citation(edit self, before: Token) -> Bool {
+fn Scanner.begins_citation(edit self, start: Size, attached: Token?) -> Bool {
+  // Laws number their parts as in 26(a)(2)(B)(1).
+  before = attached else return @text[..start].ends_with(")") and @text[start..].starts_with("(B)")
   if before.kind is not :number { return false }
   if @detail is :words or @text[before.start..before.end] is "552" | "552a" { return true }
   @citation_end = before.end + (blackouts.exemption_size(@text[before.end..]) else return false)

@@ -68,6 +68,21 @@ test "each kind of blackout is one token" {
     "[Redacted: (b)(6)]",
     "(b)(6)",
     "(b) (7)(C)",
+    "(b)(6)(7)(C)",
+    "(b)(6), (7)(C)",
+    "(b)(6);(7)(A),\n(7) (F)",
+    "(b)(6) / (7)(c)",
+    "(B)(6)",
+    "(B)(6)(7)(C)",
+    "b(1)",
+    "b(7)(C)",
+    "b(6), (7)(C)",
+    "b(6)/b(7)(C)",
+    "[b9]",
+    "[b7C]",
+    "░░░░",
+    "\{redacted}",
+    "\{name withheld}",
   )
   expect blackouts_in("to {mark}, who") == [mark]
 }
@@ -76,6 +91,16 @@ test "other marks aren't blackouts" {
   expect blackouts_in("■ Under 552(b)(6) and (b) we redacted XXX [sic] <a@b.gov>") == []
   expect blackouts_in("[un-redacted] [Non-Redacted] [redacted.pdf] [redacted@b.gov]") == []
   expect blackouts_in("[I think that this should be redacted] [redacted") == []
+  expect blackouts_in("b6 B(6) [B6] xxxx ▬▬▬ 552(B)(6) 552(b)(6), (7)(C) 26(a)(2)(B)(1) \{sic}")
+    == []
+  expect blackouts_in("club(6) 552b(6) 3.b(6) sub-b(6) b(6)x b (6) b(0) b(10) [b0] [b10] [b7G]")
+    == []
+}
+
+test "a list's numbers aren't part of its exemptions" {
+  expect blackouts_in("(1) (b)(6), (2) (b)(6)") == ["(b)(6)", "(b)(6)"]
+  expect blackouts_in("(6) (b)(6), (7) (b)(5), (7) (B)(4), (7)(G), (b)(3), (8)(C)")
+    == ["(b)(6)", "(b)(5)", "(B)(4)", "(b)(3)"]
 }
 
 // The parts of each word, joined by +. A blackout is a #, and so is each token of a citation.
