@@ -1,12 +1,9 @@
 # Notes
 
 ## Open questions
-- **Should `██-year` quote “5-year”?** It quotes “5-”, as `$██,000` quotes “40” and `██'s` quotes “Acme Inc” for `Acme Inc.'s`. Where a blackout stands for just what lies between punctuation, as around a number, those alerts were raised before, and they had to keep their wording. Quoting the whole word there too would read better.
-- **Is the `>` that starts a line a quote mark or "more than"?** The text can't tell. Today `> 50 ppm` is a quote, and is folded with `50 ppm`, and `>50 men` is a comparison, so a quote that's written without a space can come back as unread, or miss an alert. Taking both for comparisons would do that to every quoted line that begins with a number.
-- **Should any of these count as a different number?** They're folded today: `1, 500` and `1 500`; `2 * 3` and `2, 3`; the columns of `Acme,,500` and `Acme,500,`; `5 m` and `5 M`; `plan5` and `plans`; and `-Rs 5` and `Rs 5`, whose currency isn't listed. Each is also what a scanner, a dash or a change of case does to a real repeat.
-- **Should `Ann ███` and `███ Roe` reveal each other?** They don't, since no word between the blackouts shows that the copies agree. Allowing it would also match `From: ███ Sent: Monday To: Ann` with `From: Bob Sent: Friday To: ███`.
-- **Should a lone CR end a line?** It doesn't, so a file from an old Mac is one line, and its paragraphs and quote marks aren't recognized. A change would move the lines that are already marked in such files.
-- **Should `add` wait for its alerts before it saves?** It saves first, so a slow search can be stopped without losing the delivery. But then only `reveals` prints that delivery's alerts.
+- **Is `repair,500` two words?** It was one, but the ticket's case on columns has 29 words, which only adds up if it's two. So a comma between a word and an amount now parts them. `2019,500` is still one word.
+- **Are `B(6)` and `[B6]` blackouts?** They aren't, since the ticket gives a capital only in `(B)(6)`, and "Exhibit B(6)" would raise false alerts. Nor does `(b)(6) (7)(C)` go on past its space.
+- **Should a row's blackout be filled with several rows?** In a log whose rows have two blackouts, the start of one row and the end of a later one also fit, and alert as a long reading beside the right one. A signature between a hidden paragraph and a stock footer fits every clear signature too. Two files alone raise these alerts, so a large dump has to. Ruling them out needs a stricter rule for what a copy is.
 
 ## Rules that must always hold
 1. Two passages that differ in a number or a negation are never folded together.
@@ -16,7 +13,9 @@
 5. Each document of a batch is the one that adds the most unread text to those before it.
 6. I'm told when another copy shows what was blacked out, even if that was only part of a word.
 7. A note that says "read" cites no line of text that I haven't marked, and one that says "shown above" cites none that wasn't shown above.
-8. A crash or a second command never loses my documents or my marks, or leaves half a delivery.
+8. What a clear copy reveals doesn't depend on what else is in the dump.
+9. An alert quotes whole words and numbers, verbatim.
+10. A crash or a second command never loses my documents or my marks, or leaves half a delivery.
 
 ## Other rules
 SPEC.md is a brief. Where it leaves a choice, the program shows text again rather than risk hiding it.
@@ -25,8 +24,10 @@ SPEC.md is a brief. Where it leaves a choice, the program shows text again rathe
 - A passage is a sentence, so that a quote of half a paragraph is recognized. A document made only of sentences that were read in different places counts as read.
 - A small scanning error is only what a scanner does: look-alike letters, stray punctuation, and words that are split or run together. Any other changed letter makes a new passage, since "hired" and "fired" are one letter apart too.
 - Case, quotation marks, `>` marks, line breaks, hyphens inside words and ordinary punctuation are ignored. Question marks, other symbols, and punctuation that belongs to a number are not. Nor is a pause after a negation, as in `No — charges were filed`, or the case of a unit such as `mW` or `MB`. Those units are listed in src/terms.stet.
-- A `>` that starts a line is a quote mark, unless an amount (`5`, `-.5`, `€5`), `$` or `=` follows it directly. So a line `> 50 ppm` reads as `50 ppm`.
+- A `>` that starts a line is a quote mark, unless an amount (`5`, `-.5`, `€5`), `$` or `=` follows it directly. So a line `> 50 ppm` reads as `50 ppm`, and a quote that's written as `>50 men` can come back as unread, or miss an alert.
 - A dash, a bracket, `>`, `~` or `^` belongs to an amount in digits that follows it, even past a currency, as in `-US$5` or `(USD 5)`, or if its digits are blacked out, as in `($███)`. All but the bracket also reach past quotation marks and emphasis. The currency codes are listed in src/amounts.stet.
+- Two or more commas, or two or more tabs, count if an amount in digits comes right after them, and so does how many there are. The amount may have its signs, a bracket and a `"`. Tabs that begin a line don't count. They add no word, and `,,████` is filled by `,,500`.
+- These are folded together, since each is also what a scanner, a dash or a change of case does to a real repeat: `1, 500` and `1 500`; `2 * 3` and `2, 3`; `5 m` and `5 M`; `plan5` and `plans`; and `-Rs 5` and `Rs 5`, whose currency isn't listed.
 - Before a number that's spelled out, only `>` and `~` count, and the dash of a range such as `five–ten` or `I-II`.
 - A quotation mark after a digit means feet or inches, unless one of its kind, single or double, is open. So `"a 5" gap"` reads as `a 5 gap`.
 - The look-alikes are `l i 1 |`, `o 0`, `s 5`, `m rn` and `w vv`. After a word's first letter, so are `h b`, `e c`, `n u`, `d cl` and `th tli`. So a space that's lost or added before b, c, d or u can make a passage new.
@@ -51,8 +52,11 @@ SPEC.md is a brief. Where it leaves a choice, the program shows text again rathe
 - An exemption has a number from 1 to 9, and is written as `(b)(6)`, `(B)(6)`, `(b)(7)(C)`, `b(6)`, `b(7)(C)`, `[b6]` or `[b7C]`. `b(6)` has to be a word of its own. Exemptions may be run together or joined by `/`, and one may go on with `(7)` and a letter from A to F, directly or after a comma, semicolon or slash, as in `(b)(6), (7)(C)`.
 - `552(b)(6)`, `552(B)(6)` and `26(a)(2)(B)(1)` are references. After any other number, as in `20(b)(6)`, an exemption alerts if another copy has a longer number there, such as `2019`, and not for `20(c)`. So a reference that's renumbered from `1(b)(2)` to `12(b)(2)` raises a false alert.
 - An alert is raised whichever copy came first, the clear one or the one with the blackout.
-- Any blackout may hide the start, the end or the middle of a word or a number. The alert quotes the whole word as the clear copy spells it, with a number's signs, as in “$40,000” for `$4█,000`. `UNREDACTED` and `NON-REDACTED` are ordinary words.
+- Any blackout may hide the start, the end or the middle of a word or a number. `UNREDACTED` and `NON-REDACTED` are ordinary words.
+- An alert quotes each word or number that a blackout touches once and whole, as the clear copy spells it, with its hyphens, separators, currency, signs and `'s`. So `$40,███` gives “$40,500”, and `██'s` gives “Acme Inc.'s”. A date and a mail address are one word each. A comma that can't be inside a number, as in `2019,500`, ends it.
+- No other punctuation is quoted at either end. A dash is a minus only if it's short and touches just the amount. Brackets around just an amount are both quoted, as in “($9,000)”, and a bracket at an end whose partner is outside the quote is left out. One in the middle stays, and gets its partner if that's next to the quote, as in “Ann (the mayor)”.
 - The part that's left showing has to agree, by the rules for repeats, so `ex-████` is filled by "extra" too. A copy that hides the same part reveals nothing, and one that hides less reveals the rest.
+- `Ann ███` and `███ Roe` don't reveal each other, since no word between the blackouts shows that the copies agree.
 - A partly hidden word that begins or ends the matched text is filled from one sentence.
 - A copy has to share at least five words with the blacked-out text, not counting pieces such as `'s`, and agree with all of its sentence that both show. A shorter sentence is matched with its neighbors. An alert says whether the neighbors matched.
 - A blackout is filled with up to 200 words and symbols from one paragraph. One that's a paragraph by itself may be filled with several, and up to 2,000.
@@ -61,7 +65,8 @@ SPEC.md is a brief. Where it leaves a choice, the program shows text again rathe
 ### Deliveries
 - A file with the path and text of an earlier one isn't added again. If its text has changed, it's a new document, and the two are told apart by number.
 - A file that can't be read fails the whole delivery. One that isn't plain text, or a link or special file inside a folder, is named and skipped.
+- `add` saves before it looks for alerts, so it can be stopped without losing the delivery. Then only `reveals` prints that delivery's alerts.
 - The dump's own files are left out of a delivery without a word. Other files in its folder are added.
 - If the saved documents are removed or replaced by older ones, `add` is refused while any of the lost ones has marks, since a new document would get them.
-- Text is read as UTF-8, as UTF-16 if it has a byte-order mark, or else as Windows-1252.
+- Text is read as UTF-8, as UTF-16 if it has a byte-order mark, or else as Windows-1252. A lone CR doesn't end a line.
 - Citations refer to a file as it was delivered, even if it's later changed or moved.
