@@ -496,6 +496,155 @@ test "an alert keeps the byte-order mark of a file that was appended" with scena
   })
 }
 
+// A message from Ann to Bob. `sent` is its second line, and `body` begins on its eighth.
+fn from_ann(sent: Str, subject: Str, body: Str) -> Text {
+  "From: Ann Roe\n{sent}\nTo: Bob Lee\nSubject: {subject}\n\nBob,\n\n{body}\n\n"
+    + "Thanks,\nAnn Roe\nDepartment of Public Works\n"
+}
+
+const withheld_bids = from_ann("Sent: Tuesday, May 7, 2019 1:17 PM", "Paving bids", "(b)(5)")
+
+const about_lunch =
+  from_ann("Sent: Monday, July 1, 2019 8:05 AM", "Lunch", "Lunch is at noon on Friday.")
+
+// `hidden` and `shown` are each a document's number, its name and a line.
+fn paragraph_alert(
+  words: Str,
+  hidden: (Int, Str, Int),
+  shown: (Int, Str, Int),
+  margin: Str = "",
+) -> Text {
+  """
+    !! REVEALED: “{words}”
+    Blacked out in document {hidden.0}, {hidden.1}:{hidden.2}
+    {"{hidden.2}".pad_start(5)} | (b)(5)
+    Shown in document {shown.0}, {shown.1}:{shown.2}
+    {"{shown.2}".pad_start(5)} | {margin}{words}.
+    The sentences around it match too.
+
+
+    """
+}
+
+// What the first `add` prints after its alerts.
+fn first_totals(documents: Int, passages: Int, words: Int) -> Text {
+  "Delivery 1 adds {documents} documents to the dump.\n"
+    + "Unread: {passages} of {passages} different passages ({words} of {words} words).\n"
+}
+
+test "a withheld paragraph isn't filled from a message of another day" with scenarios {
+  with_tool(() => {
+    write_file("bids.txt", withheld_bids)
+    write_file("lunch.txt", about_lunch)
+    expect output("add bids.txt lunch.txt") == first_totals(2, 6, 47)
+  })
+}
+
+test "a withheld paragraph isn't filled from a later message of its day" with scenarios {
+  with_tool(() => {
+    (subject, body) = ("RE: Paving bids", "I will call you after the meeting.")
+    write_file("dark.txt", from_ann("Date: Tue, 7 May 2019 13:17:45 -0400", subject, "(b)(5)"))
+    write_file("later.txt", from_ann("Date: Tue, 7 May 2019 15:42:03 -0400", subject, body))
+    expect output("add dark.txt later.txt") == first_totals(2, 6, 51)
+  })
+}
+
+test "a withheld paragraph is filled from another zone, but not another week" with scenarios {
+  with_tool(() => {
+    (subject, words) = ("Paving bids", "Acme was told the other bids")
+    write_file("dark.txt", from_ann("Sent: Tuesday, April 30, 2019 11:59 PM", subject, "(b)(5)"))
+    write_file("zone.txt", from_ann("Date: Wed, 1 May 2019 04:00:02 +0000", subject, "{words}."))
+    write_file(
+      "week.txt",
+      from_ann("Sent: Tuesday, May 7, 2019 11:59 PM", subject, "The bids are due on Friday."),
+    )
+    expect output("add dark.txt zone.txt week.txt")
+      == paragraph_alert(words, (1, "dark.txt", 8), (2, "zone.txt", 8)) + first_totals(3, 9, 71)
+  })
+}
+
+test "a draft that's sent again reveals a withheld paragraph" with scenarios {
+  with_tool(() => {
+    lead = "The council will vote on the paving contract in June.\n\n"
+    words = "The mayor owns a share of Acme"
+    write_file("dark.txt", from_ann("Sent: Tuesday, May 7, 2019 1:17 PM", "Draft", "{lead}(b)(5)"))
+    write_file(
+      "again.txt",
+      from_ann("Sent: Monday, May 20, 2019 4:50 PM", "Second draft", "{lead}{words}."),
+    )
+    expect output("add dark.txt again.txt")
+      == paragraph_alert(words, (1, "dark.txt", 10), (2, "again.txt", 10)) + first_totals(2, 8, 58)
+  })
+}
+
+test "text outside a message reveals a withheld paragraph" with scenarios {
+  with_tool(() => {
+    words = "Acme was told the other bids"
+    write_file("dark.txt", withheld_bids)
+    write_file("bare.txt", "Bob,\n\n{words}.\n\nThanks,\nAnn Roe\nDepartment of Public Works\n")
+    expect output("add dark.txt bare.txt")
+      == paragraph_alert(words, (1, "dark.txt", 8), (2, "bare.txt", 3)) + first_totals(2, 5, 32)
+  })
+}
+
+test "a quoted message reveals its own withheld paragraph, and no other's" with scenarios {
+  with_tool(() => {
+    write_file("bids.txt", withheld_bids)
+    write_file("lunch.txt", about_lunch)
+    _ = output("add bids.txt lunch.txt")
+
+    (lead, told) = ("The lead level is twice the limit", "Acme was told the other bids")
+    write_file(
+      "water.txt",
+      from_ann("Sent: Friday, June 14, 2019 9:40 AM", "Water tests", "(b)(5)"),
+    )
+    write_file(
+      "reply.txt",
+      """
+        From: Bob Lee
+        Sent: Friday, June 14, 2019 11:02 AM
+        To: Ann Roe
+        Subject: RE: Water tests
+
+        Please keep this out of the weekly report.
+
+        -----Original Message-----
+        {from_ann("Sent: 6/14/2019 9:40 AM", "Water tests", "{lead}.")}
+        """,
+    )
+    lead_alert = paragraph_alert(lead, (3, "water.txt", 8), (4, "reply.txt", 16))
+    expect output("add water.txt reply.txt") == """
+      {lead_alert}Delivery 2 adds 2 documents to the dump.
+      Unread: 13 of 13 different passages (113 of 113 words).
+
+      """
+
+    write_file(
+      "quote.txt",
+      """
+        Who else knows about this?
+
+        On Tue, May 7, 2019 at 10:18 AM Ann Roe <ann@city.example> wrote:
+        > Bob,
+        >
+        > {told}.
+        >
+        > Thanks,
+        > Ann Roe
+        > Department of Public Works
+
+        """,
+    )
+    bids_alert = paragraph_alert(told, (1, "bids.txt", 8), (5, "quote.txt", 6), margin: "> ")
+    expect output("add quote.txt") == """
+      {bids_alert}Delivery 3 adds 1 document to the dump.
+      Unread: 17 of 17 different passages (138 of 138 words).
+
+      """
+    expect output("reveals") == bids_alert + lead_alert
+  })
+}
+
 // Every command that writes, and one that reads both files.
 table Concurrent | arguments: Str {
   add            | "add two"
