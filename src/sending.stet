@@ -1,0 +1,90 @@
+// Reads when a message was sent, and says whether two such times could be one.
+import time
+import unicode
+import ./blackouts
+
+// Mail programs shift hours, so the hour isn't kept. `day` counts from 1970.
+pub data Sent { day: Int, minute: time.MinuteOrSecond }
+
+// Mail programs round minutes too.
+pub fn Sent.differs_from(self, other: Sent) -> Bool {
+  (@day - other.day).abs() > 1 or 1 < (@minute - other.minute).abs() < 59
+}
+
+// `value` is what follows `Sent:` or `Date:`.
+pub fn of_header(value: Str) -> Sent? {
+  words = words_of(value)
+  (sent, rest) = try leading_time(words)
+  if rest.is_empty() or is_zone(rest) { sent } else { none }
+}
+
+// `text` is what follows the `On` of `On … wrote:`. A name, which may be hidden, ends it.
+pub fn of_attribution(text: Str) -> Sent? {
+  words = words_of(text)
+  (try leading_time(words)).0
+}
+
+fn words_of(text: Str) -> List<Str> {
+  unicode.split_where(text, char => char.is_space() or char == ',').filter(word => word != "")
+}
+
+const weekdays: [Str; 7] = [
+  "Monday", "Tuesday", "Wednesday", "Thursday", "Friday", "Saturday", "Sunday",
+]
+
+// Returns the words after the time too.
+fn leading_time(all: [Str]) -> (Sent, [Str])? {
+  words = if name_number(try all.first(), weekdays) is none { all } else { all[1..] }
+  match words {
+    [month, day, year, "at", clock, half, ..] if is_half_of_day(half) =>
+      (try sent_at(year, name_number(month, time.month_names), day, clock, 1, 12), words[6..])
+    [month, day, year, clock, half, ..] if is_half_of_day(half) =>
+      (try sent_at(year, name_number(month, time.month_names), day, clock, 1, 12), words[5..])
+    [date, clock, half, ..] if is_half_of_day(half) => {
+      [month, day, year] = date.split('/').list() else return none
+      (try sent_at(year, number(month, 1, 2), day, clock, 1, 12), words[3..])
+    }
+    [day, month, year, clock, ..] =>
+      (try sent_at(year, name_number(month, time.month_names), day, clock, 0, 23), words[4..])
+    else => none
+  }
+}
+
+fn is_half_of_day(word: Str) -> Bool { word.lower_ascii() is "am" | "pm" }
+
+// Counts from 1. A short name is three letters or more, as in Sep or Sept.
+fn name_number(word: Str, names: [Str]) -> Int? {
+  start = word.trim_suffix(".").lower_ascii()
+  if start.size < 3 { return none }
+  (try names.find_where(name => name.lower_ascii().starts_with(start))) + 1
+}
+
+fn sent_at(year: Str, month: Int?, day: Str, clock: Str, first_hour: Int, last_hour: Int) -> Sent? {
+  date = try time.Date.of(try number(year, 4, 4), try month, try number(day, 1, 2))
+  (hour, some(rest)) = clock.cut(':') else return none
+  (minute, second) = rest.cut(':')
+  of_day = try time.TimeOfDay.of(
+    try number(hour, 1, 2),
+    try number(minute, 2, 2),
+    try number(second else "00", 2, 2),
+  )
+  if not (first_hour <= of_day.hour <= last_hour) { return none }
+  Sent { day: date.day_number(), minute: of_day.minute }
+}
+
+fn number(digits: Str, min_digits: Int, max_digits: Int) -> Int? {
+  if min_digits <= digits.size <= max_digits { digits.parse_digits(10) } else { none }
+}
+
+const zone_code_chars =
+  ascii_set_where(c => c is 'A'..='Z' | '0'..='9' | '+' | '-' | ':' | '(' | ')')
+
+// Such as -0400 (EDT), GMT+2 or Eastern Daylight Time, with no part of it blacked out.
+fn is_zone(words: [Str]) -> Bool {
+  text = words.join(" ")
+  for (at, _) in unicode.char_indices(text) {
+    if blackouts.begins(text[at..]) { return false }
+  }
+
+  words[0].bytes.all(byte => zone_code_chars.has(byte)) or words.has("Time")
+}
