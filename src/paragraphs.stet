@@ -9,11 +9,12 @@ pub data Span { start: Size, end: Size }
 pub data Unquoted { text: Text, paragraphs: List<Span> }
 
 // A line this long may have been broken by a mail program's wrapping.
-const full_line_bytes = 50
+pub const full_line_bytes = 50
 
 const sentence_ends = ascii_set(".?!:")
 
-type Line { depth: Size, content: Str }
+// `depth` counts its quote marks, and `content` is what follows them and their spaces.
+pub data Line { depth: Size, content: Str }
 
 pub fn unquote(text: Str) -> Unquoted {
   var unquoted = Unquoted { text: "", paragraphs: [] }
@@ -51,7 +52,7 @@ pub fn on_one_line(text: Str) -> Text {
   parts.join(" ")
 }
 
-fn parse_line(whole: Str) -> Line {
+pub fn parse_line(whole: Str) -> Line {
   var depth = 0, content = after_spaces(whole)
   while content.strip_prefix(">") is some(rest) and not follows_comparison(rest) {
     depth += 1

@@ -1,0 +1,122 @@
+// Finds the mail messages in a document, to say when each part of its text was sent.
+import unicode
+import ./paragraphs
+import ./sending { Sent }
+import ./terms
+
+// The text from offset `start` up to the next part's. It has no time outside a message.
+data Part { start: Size, sent: Sent? }
+
+pub type Timeline { parts: List<Part> }
+
+// `text` has no quote marks, and no spaces at its ends.
+data Line { start: Size, depth: Size, indent: Size, text: Str }
+
+// The lines that begin a message.
+data Heading { line_count: Size, sent: Sent? }
+
+pub fn Timeline.new(text: Str) -> Timeline {
+  lines = lines_of(text)
+  var parts = List<Part>(), at = 0
+  var depth: Size? = none  // This is that of the message's first line of text.
+  while lines.get(at) is some(line) {
+    if (header_block(lines[at..]) else attribution(lines[at..])) is some(heading) {
+      parts.push(Part { start: line.start, sent: heading.sent })
+      depth = none
+      at += heading.line_count
+      continue
+    }
+
+    at += 1
+    if line.text.is_empty() { continue }
+    if depth is some(own) and own != line.depth {
+      parts.push(Part { start: line.start, sent: none })
+    }
+
+    depth = line.depth
+  }
+
+  Timeline { parts }
+}
+
+pub fn Timeline.sent_at(self, offset: Size) -> Sent? {
+  (try @parts.get(@parts.partition_point(part => part.start <= offset) - 1)).sent
+}
+
+fn lines_of(text: Str) -> List<Line> {
+  var lines = List<Line>(), start = 0
+  for whole in text.split('\n') {
+    line = paragraphs.parse_line(whole)
+    trimmed = unicode.trim_where(line.content, char => char.is_space() or char == '\u{feff}')
+    lines.push(Line {
+      start,
+      depth: line.depth,
+      indent: whole.size - line.content.size,
+      text: trimmed,
+    })
+
+    start += whole.size + 1
+  }
+
+  lines
+}
+
+// `On … wrote:`, on one line or two.
+fn attribution(lines: [Line]) -> Heading? {
+  first = try lines[0].text.strip_prefix("On ")
+  if ends_attribution(first) {
+    return Heading { line_count: 1, sent: sending.of_attribution(first) }
+  }
+
+  second = (try lines.get(1)).text
+  if not ends_attribution(second) or second.starts_with("On ") { return none }
+  Heading { line_count: 2, sent: sending.of_attribution("{first} {second}") }
+}
+
+fn ends_attribution(text: Str) -> Bool { text.ends_with("wrote:") }
+
+// A block begins with one of these, and has each only once.
+type Field = from | sent | date | to | cc | bcc | subject
+
+// A scanner may have misread a field's name.
+const field_shapes: List<Text> = Field.all.map(field => terms.shape_of(field.name))
+
+const name_chars = ascii_set_where(c => c is 'a'..='z' | 'A'..='Z' | '0'..='9' | '-' | '*')
+
+// A header line's field, if it's a common one, and its value. Mail programs write a bold name as
+// *From:*.
+fn Line.header(self) -> (Field?, Str)? {
+  size = @text.bytes.skip(0, name_chars)
+  if size == 0 or @text.get(size) != ':' { return none }
+  shape = terms.shape_of(@text[..size].trim_chars("*").lower_ascii())
+  (field_shapes.find(shape).map(at => Field.all[at]), @text[size + 1..].trim_start_chars("*"))
+}
+
+// The header lines that `lines` begins with, if they have `From:`.
+fn header_block(lines: [Line]) -> Heading? {
+  (some(_), _) = try lines[0].header() else return none
+  var fields = List<Field>(), heading = Heading { line_count: 0, sent: none }
+  for at, line in lines {
+    if line.text.is_empty() or line.depth != lines[0].depth { break }
+    if line.header() is some((known, value)) {
+      if known is some(field) {
+        if fields.has(field) { break }
+        fields.push(field)
+        if field is :sent | :date { heading.sent = heading.sent else sending.of_header(value) }
+      }
+    } else if not line.is_wrapped(lines[at - 1], lines[0]) or attribution(lines[at..]) is not none {
+      break
+    }
+
+    heading.line_count += 1
+  }
+
+  if fields.has(:from) { heading } else { none }
+}
+
+// Whether it goes on with the header on the line before, as a long list of addresses does.
+fn Line.is_wrapped(self, previous: Line, first: Line) -> Bool {
+  @indent > first.indent
+    or previous.text.size >= paragraphs.full_line_bytes
+    or previous.text[previous.text.size - 1] is ',' | ';'
+}
