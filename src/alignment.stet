@@ -8,6 +8,10 @@ import ./tokens { Token, Vocabulary }
 // It's telling if those show something that the clue doesn't.
 pub data Fill { blackout: Size, start: Size, end: Size, is_telling: Bool }
 
+// A fill for each of the clue's blackouts that could be placed, and the positions of the clue's
+// words that the copy shows too.
+pub data Aligned { fills: List<Fill>, shared: List<Size> }
+
 // With fewer words in common, two texts could match by chance.
 pub const min_shared_words = 5
 
@@ -19,9 +23,8 @@ pub fn max_hidden(is_paragraph: Bool) -> Size {
   if is_paragraph { 2000 } else { 200 }
 }
 
-// `clue` is some whole sentences. Returns a fill for each of its blackouts that could be placed, if
-// `other` begins with the same sentences.
-pub fn align(clue: [Token], other: [Token], vocabulary: Vocabulary) -> List<Fill>? {
+// `clue` is some whole sentences. Returns none unless `other` begins with the same ones.
+pub fn align(clue: [Token], other: [Token], vocabulary: Vocabulary) -> Aligned? {
   if is_hidden_paragraph(clue) and other.first()?.opens != :paragraph { return none }
 
   var walk = Walk { clue, other }
@@ -29,7 +32,8 @@ pub fn align(clue: [Token], other: [Token], vocabulary: Vocabulary) -> List<Fill
     if not walk.lengthen_guess(vocabulary) { return none }
   }
 
-  if walk.shared_words >= min_shared_words { take walk.fills } else { none }
+  if walk.shared.size < min_shared_words { return none }
+  Aligned { fills: take walk.fills, shared: take walk.shared }
 }
 
 // The two texts agree before `at` and `other_at`.
@@ -38,13 +42,13 @@ type Walk {
   other: [Token],
   at: Size = 0,
   other_at: Size = 0,
-  shared_words: Int = 0,
+  shared: List<Size> = [],
   fills: List<Fill> = [],
   guess: Guess? = none,
 }
 
 // The position of the last whole blackout's fill, and the words that were shared before it.
-data Guess { position: Size, shared_words: Int }
+data Guess { position: Size, shared_words: Size }
 
 // Returns false if the texts differ, or the copy's sentence goes on past the clue's end.
 fn Walk.finish(edit self, vocabulary: Vocabulary) -> Bool {
@@ -69,14 +73,15 @@ fn Walk.lengthen_guess(edit self, vocabulary: Vocabulary) -> Bool {
   if shown[tried..size].any(token => token.may_hide()) { return false }
 
   @fills.truncate(guess.position)
-  (@at, @other_at, @shared_words) = (fill.blackout, fill.start, guess.shared_words)
+  @shared.truncate(guess.shared_words)
+  (@at, @other_at) = (fill.blackout, fill.start)
   @fill_blackout(size)
   true
 }
 
 fn Walk.fill_blackout(edit self, size: Size) {
   is_telling = @other[@other_at..@other_at + size].any(token => tells(token, @clue[@at]))
-  @guess = Guess { position: @fills.size, shared_words: @shared_words }
+  @guess = Guess { position: @fills.size, shared_words: @shared.size }
   @fills.push(Fill { blackout: @at, start: @other_at, end: @other_at + size, is_telling })
   @advance(1, size)
 }
@@ -91,7 +96,7 @@ fn Walk.pass_token(edit self, vocabulary: Vocabulary) -> Bool {
     @advance(hidden_size(first_sentence(other), clue, vocabulary) else return false, 1)
   } else {
     (size, other_size) = same_word(clue, other, vocabulary) else return false
-    @shared_words += Int(clue[0].is_visible_word())
+    if clue[0].is_visible_word() { @shared.push(@at) }
     @advance(size, other_size)
   }
 

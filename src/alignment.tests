@@ -3,7 +3,7 @@ fn filled(clue: Str, other: Str) -> Text? {
   var vocabulary = Vocabulary.new()
   clue_tokens = tokens.tokenize(clue, edit vocabulary)
   others = tokens.tokenize(other, edit vocabulary)
-  fills = try align(clue_tokens, others, vocabulary)
+  fills = (try align(clue_tokens, others, vocabulary)).fills
   fills.map(fill => other[others[fill.start].start..others[fill.end - 1].end]).join("|")
 }
 
@@ -33,6 +33,13 @@ test "text that differs elsewhere isn't a copy" {
     each(("40", "50"), ("5.", "6."), ("to", "not to"), ("5.", "5 or so."), ("Ann Lee ", ""))
   expect filled(clue, clear.replace(word, other)) is none
   expect filled("I spoke to ███ today.", "I spoke to Ann today.") is none
+}
+
+test "a word is shared only if both copies show it" {
+  var vocabulary = Vocabulary.new()
+  clue = tokens.tokenize("So ███ to the mayor and the old clerk.", edit vocabulary)
+  other = tokens.tokenize("So we go to the mayor to the mayor and ██ clerk.", edit vocabulary)
+  expect align(clue, other, vocabulary) is some(aligned) and aligned.shared == [0, 2, 3, 4, 5, 8]
 }
 
 test "only a paragraph's blackout can hide more than one paragraph" {

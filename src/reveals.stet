@@ -193,7 +193,7 @@ fn Clue.copies(self, take starts: List<Size>, corpus: Corpus) -> List<Match> {
   for start in reverse starts {
     other = corpus.tokens_from(start)
     aligned = alignment.align(text, other, corpus.vocabulary) else continue
-    own = aligned.filter(fill => own_start <= fill.blackout < own_end)
+    own = aligned.fills.filter(fill => own_start <= fill.blackout < own_end)
     document = corpus.sentences[start].document
     edges = word_edges(own, other).map(offset => (document, offset))
     found = Match { document, text: other, fills: own, edges }
