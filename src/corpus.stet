@@ -1,8 +1,10 @@
 // A dump's tokens and sentences.
 import ./dump { Dump }
 import ./marks { Place }
+import ./messages { Timeline }
 import ./paragraphs { Span }
 import ./passages { Lines }
+import ./sending { Sent }
 import ./tokens { Token, Vocabulary }
 
 // Its tokens are those of its document from `start` up to `end`.
@@ -17,6 +19,7 @@ pub type Corpus {
   pub readonly documents: List<List<Token>>,
   pub readonly sentences: List<Sentence>,
   line_breaks: List<List<Size>>,
+  timelines: List<Timeline>,
 }
 
 pub fn Corpus.new(dump: Dump) -> Corpus {
@@ -34,7 +37,8 @@ pub fn Corpus.new(dump: Dump) -> Corpus {
   }
 
   line_breaks = dump.documents.map(document => passages.line_breaks(document.text))
-  Corpus { vocabulary, documents, sentences, line_breaks }
+  timelines = dump.documents.map(document => Timeline.new(document.text))
+  Corpus { vocabulary, documents, sentences, line_breaks, timelines }
 }
 
 // Nothing shows where one blackout's words end and the next one's begin, as in (b)(6), (b)(7)(C) or
@@ -72,6 +76,11 @@ pub fn Corpus.quote(self, document: Size, span: Span) -> Quote {
     passages.line_of(span.end, @line_breaks[document]),
   )
   Quote { place: Place { document, lines: Lines { first, last } }, span }
+}
+
+// The time of the message that has this offset of a document's text.
+pub fn Corpus.sent_at(self, document: Size, offset: Size) -> Sent? {
+  @timelines[document].sent_at(offset)
 }
 
 // The sentence that's `offset` after this one, if its document has one.

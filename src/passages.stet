@@ -166,7 +166,7 @@ pub fn letters_of(own: [Token], vocabulary: Vocabulary) -> Text {
 }
 
 // Tokens that touch, such as those of $40,000, are one word, unless a divider parts them.
-fn word_count(own: [Token]) -> Size {
+pub fn word_count(own: [Token]) -> Size {
   var count = 0
   for at, token in own {
     if token.is_divider { continue }

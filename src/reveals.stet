@@ -1,6 +1,7 @@
 // Finds the blackouts whose words another copy shows.
 import ./alignment { Fill }
-import ./corpus { Corpus, Quote }
+import ./contexts { Context }
+import ./corpus { Corpus, Quote, Sentence }
 import ./dump { Dump }
 import ./paragraphs { Span }
 import ./partial
@@ -8,6 +9,7 @@ import ./passages
 import ./quoting
 import ./rare
 import ./search { Stretch }
+import ./sending { Sent }
 import ./tokens { Link, Opening, Token }
 
 // How much of the two copies agrees. One sentence could be a stock phrase.
@@ -28,12 +30,12 @@ const max_neighbors = 5
 const max_hidden_sentences = 30
 
 // A sentence with blackouts, and the positions of its clues with and without its neighbors. Each
-// is the earliest clue that has the same text.
-data Site { sentence: Size, wide: Size?, narrow: Size? }
+// is the earliest clue that has the same text. A short sentence is matched only by its neighbors.
+data Site { sentence: Size, wide: Size?, narrow: Size?, is_short: Bool, context: Context }
 
 // A document's tokens from where a copy begins, and its fill for each blackout of a clue's
 // sentence. Two matches that have an edge in common are readings of one place.
-data Match { document: Size, text: [Token], fills: List<Fill>, edges: List<Edge> }
+data Match { document: Size, text: [Token], fills: List<Fill>, edges: List<Edge>, context: Context }
 
 // A document, and an offset in it at which filled words begin or end.
 type Edge = (Size, Size)
@@ -63,7 +65,7 @@ fn first_of_each_gist(all: [Reveal]) -> List<Reveal> {
 // Those with more evidence come first.
 fn all_reveals(dump: Dump) -> List<Reveal> {
   corpus = Corpus.new(dump)
-  (clues, sites) = clues_of(corpus)
+  (clues, sites) = clues_of(corpus, dump)
   candidates =
     search.candidates(clues.map(clue => Stretch { first: clue.first, last: clue.last }), corpus)
   index = rare.Index.new(corpus)
@@ -75,8 +77,9 @@ fn all_reveals(dump: Dump) -> List<Reveal> {
   for site in sites {
     var edges = Set<Edge>()
     if site.wide is some(id) {
-      for other in copies[id] { edges.extend(other.edges) }
-      wide.append(clues[id].reveals(copies[id], corpus, dump))
+      allowed = copies[id].filter(other => site.accepts(other))
+      for other in allowed { edges.extend(other.edges) }
+      wide.append(clues[id].moved_to(site.sentence).reveals(allowed, corpus, dump))
     }
 
     // A place that's been read with the neighbors is left for a sentence that has other ones.
@@ -89,15 +92,21 @@ fn all_reveals(dump: Dump) -> List<Reveal> {
   wide + narrow
 }
 
-// The different clues, and the sentences that first have each pair of them.
-fn clues_of(corpus: Corpus) -> (List<Clue>, List<Site>) {
-  var clues = Map<ClueText, Clue>(), sites = Map<(Size?, Size?), Site>()
+// Whether a match of its wide clue counts.
+fn Site.accepts(self, other: Match) -> Bool { not @is_short or @context.allows(other.context) }
+
+// The different clues, and the sentences that first have each pair of them in each context.
+fn clues_of(corpus: Corpus, dump: Dump) -> (List<Clue>, List<Site>) {
+  var clues = Map<ClueText, Clue>(), sites = Map<(Size?, Size?, Context), Site>()
   for sentence in 0..corpus.sentences.size {
     if not corpus.tokens_of(sentence, sentence).any(token => token.may_hide()) { continue }
     around = with_neighbors(sentence, corpus)
     wide = if around.first < around.last { around.position(edit clues, corpus) } else { none }
     narrow = Clue.alone(sentence).position(edit clues, corpus)
-    _ = sites.get_or_insert((wide, narrow), Site { sentence, wide, narrow })
+    text = dump.documents[corpus.sentences[sentence].document].text
+    context = contexts.of_blackout(sentence, corpus, text)
+    site = Site { sentence, wide, narrow, is_short: is_short(sentence, corpus), context }
+    _ = sites.get_or_insert((wide, narrow, context), site)
   }
 
   (clues.values(), sites.values())
@@ -118,6 +127,12 @@ fn Clue.alone(sentence: Size) -> Clue {
   Clue { sentence, first: sentence, last: sentence, evidence: :one_sentence }
 }
 
+// The same clue, where another sentence has its text.
+fn Clue.moved_to(self, sentence: Size) -> Clue {
+  shift = sentence - @sentence
+  Clue { ..self, sentence, first: @first + shift, last: @last + shift }
+}
+
 fn with_neighbors(sentence: Size, corpus: Corpus) -> Clue {
   var clue = Clue { sentence, first: sentence, last: sentence, evidence: :with_neighbors }
   for _ in 0..max_neighbors {
@@ -131,6 +146,10 @@ fn with_neighbors(sentence: Size, corpus: Corpus) -> Clue {
 
 fn has_enough_words(text: [Token]) -> Bool {
   text.count(token => token.is_visible_word()) >= alignment.min_shared_words
+}
+
+fn is_short(sentence: Size, corpus: Corpus) -> Bool {
+  not has_enough_words(partial.whole_tokens(corpus.tokens_of(sentence, sentence)))
 }
 
 // Where the clue's sentence is among its tokens.
@@ -196,7 +215,13 @@ fn Clue.copies(self, take starts: List<Size>, corpus: Corpus) -> List<Match> {
     own = aligned.fills.filter(fill => own_start <= fill.blackout < own_end)
     document = corpus.sentences[start].document
     edges = word_edges(own, other).map(offset => (document, offset))
-    found = Match { document, text: other, fills: own, edges }
+    context = Context {
+      sent: sent_of(own, other, document, corpus),
+      is_anchored_before: @shares(@sentence - 1, aligned.shared, corpus),
+      is_anchored_after: @shares(@sentence + 1, aligned.shared, corpus),
+    }
+
+    found = Match { document, text: other, fills: own, edges, context }
     if found.meets(taken) or not @may_begin_at(start, words, corpus) { continue }
     taken.extend(found.edges)
     copies.push(found)
@@ -204,6 +229,21 @@ fn Clue.copies(self, take starts: List<Size>, corpus: Corpus) -> List<Match> {
 
   copies.reverse()
   copies
+}
+
+// Whether a copy has enough of one of the clue's sentences to match it. It may hide the rest.
+fn Clue.shares(self, sentence: Int, shared: [Size], corpus: Corpus) -> Bool {
+  if not (@first <= sentence <= @last) { return false }
+  Sentence { start, end, .. } = corpus.sentences[sentence]
+  clue_start = corpus.sentences[@first].start
+  shared.count(at => start <= clue_start + at < end) >= alignment.min_shared_words
+}
+
+// The time of the first word that the fills reveal.
+fn sent_of(fills: [Fill], other: [Token], document: Size, corpus: Corpus) -> Sent? {
+  fill = try fills.first_where(fill => fill.is_telling)
+  word = try other[fill.start..fill.end].first_where(token => token.is_visible_word())
+  corpus.sent_at(document, word.start)
 }
 
 fn Match.meets(self, edges: Set<Edge>) -> Bool { @edges.any(edge => edges.has(edge)) }

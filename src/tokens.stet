@@ -373,7 +373,7 @@ fn is_word_char(char: Char) -> Bool {
   unicode.is_letter(char) or is_digit(char) or unicode.category(char).label.starts_with("M")
 }
 
-fn is_quote(char: Char) -> Bool {
+pub fn is_quote(char: Char) -> Bool {
   is_apostrophe(char) or char is '"' | '“' | '”' | '„' | '«' | '»'
 }
 

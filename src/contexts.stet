@@ -1,0 +1,71 @@
+// Says when a blackout may be matched by its neighbors alone. A greeting and a signature are the
+// same in all of a sender's mail, so they don't show that two messages are one.
+import unicode
+import ./corpus { Corpus }
+import ./paragraphs
+import ./passages
+import ./sending { Sent }
+import ./tokens
+
+// When a blackout, or what fills it, was sent. A blackout is anchored on a side if the sentence
+// there is a full one, and its copy is if it matches that sentence.
+pub data Context { sent: Sent?, is_anchored_before: Bool, is_anchored_after: Bool }
+
+// Drafts get sent again, so an anchor counts whatever the times.
+pub fn Context.allows(self, other: Context) -> Bool {
+  not @differs_in_time(other)
+    or (@is_anchored_before and other.is_anchored_before)
+    or (@is_anchored_after and other.is_anchored_after)
+}
+
+fn Context.differs_in_time(self, other: Context) -> Bool {
+  @sent is some(own) and other.sent is some(sent) and own.differs_from(sent)
+}
+
+// That of a sentence's first blackout. `text` is its document's.
+pub fn of_blackout(sentence: Size, corpus: Corpus, text: Str) -> Context {
+  blackout = corpus.tokens_of(sentence, sentence).first_where(token => token.may_hide())
+    else panic("the sentence has a blackout")
+  Context {
+    sent: corpus.sent_at(corpus.sentences[sentence].document, blackout.start),
+    is_anchored_before: corpus.neighbor(sentence, -1) is some(id) and is_full(id, corpus, text),
+    is_anchored_after: corpus.neighbor(sentence, 1) is some(id) and is_full(id, corpus, text),
+  }
+}
+
+const min_full_words = 5
+
+// Whether a sentence is long enough, and is written as prose or as an item of a list.
+fn is_full(id: Size, corpus: Corpus, text: Str) -> Bool {
+  sentence = corpus.sentences[id]
+  all = corpus.documents[sentence.document]
+  if passages.word_count(all[sentence.start..sentence.end]) < min_full_words { return false }
+
+  last = all[sentence.end - 1]
+  all.get(sentence.end)?.opens == :sentence
+    or text[last.start] == '?'
+    or ends_with_stop(text[last.end..].cut('\n').0)
+    or has_bullet(text, all.get(sentence.start - 1)?.end, all[sentence.start].start)
+}
+
+fn ends_with_stop(punctuation: Str) -> Bool {
+  inner = unicode.trim_where(
+    punctuation,
+    char => char.is_space() or tokens.is_quote(char) or char is ')' | ']',
+  )
+
+  inner.bytes.last() is some('.' | '!')
+}
+
+// `start` is the offset of a sentence's first token, and `previous_end` where the one before ends.
+fn has_bullet(text: Str, previous_end: Size?, start: Size) -> Bool {
+  gap = text[previous_end else 0..start]
+  lead = match gap.cut_last('\n') {
+    (_, some(line)) => line
+    _ if previous_end is none => gap
+    else => unicode.split_prefix_where(gap, char => not char.is_space()).1
+  }
+
+  content = paragraphs.parse_line(text[start - lead.size..]).content
+  ["- ", "* ", "•"].any(bullet => content.starts_with(bullet))
+}
