@@ -13,6 +13,8 @@ pub data Sentence { document: Size, start: Size, end: Size }
 // Some of a document's text, and the lines that it's on.
 pub data Quote { place: Place, span: Span }
 
+pub fn Quote.position(self) -> (Size, Size) { (@place.document, @span.start) }
+
 // A sentence is known by its position in `sentences`, which are in the dump's order.
 pub type Corpus {
   pub readonly vocabulary: Vocabulary,

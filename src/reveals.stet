@@ -3,6 +3,7 @@ import ./alignment { Fill }
 import ./contexts { Context }
 import ./corpus { Corpus, Quote, Sentence }
 import ./dump { Dump }
+import ./pairing { Edge, Match, Site }
 import ./paragraphs { Span }
 import ./partial
 import ./passages
@@ -29,17 +30,6 @@ const max_neighbors = 5
 // before the first word that it shares.
 const max_hidden_sentences = 30
 
-// A sentence with blackouts, and the positions of its clues with and without its neighbors. Each
-// is the earliest clue that has the same text. A short sentence is matched only by its neighbors.
-data Site { sentence: Size, wide: Size?, narrow: Size?, is_short: Bool, context: Context }
-
-// A document's tokens from where a copy begins, and its fill for each blackout of a clue's
-// sentence. Two matches that have an edge in common are readings of one place.
-data Match { document: Size, text: [Token], fills: List<Fill>, edges: List<Edge>, context: Context }
-
-// A document, and an offset in it at which filled words begin or end.
-type Edge = (Size, Size)
-
 // Returns one reveal for each gist, however often its text has been quoted.
 pub fn find(dump: Dump) -> List<Reveal> { first_of_each_gist(all_reveals(dump)) }
 
@@ -59,41 +49,26 @@ fn first_of_each_gist(all: [Reveal]) -> List<Reveal> {
   var seen = Set<Text>()
   all
     .filter(one => seen.add(one.gist))
-    .sorted_by(one => (one.hidden.place.document, one.hidden.span.start))
+    .sorted_by(one => (one.hidden.position(), Int(one.evidence), one.shown.position()))
 }
 
-// Those with more evidence come first.
+// Those that are better to cite come first.
 fn all_reveals(dump: Dump) -> List<Reveal> {
   corpus = Corpus.new(dump)
   (clues, sites) = clues_of(corpus, dump)
   candidates =
     search.candidates(clues.map(clue => Stretch { first: clue.first, last: clue.last }), corpus)
   index = rare.Index.new(corpus)
-  var copies = List.filled_by(clues.size, id => {
+  copies = List.filled_by(clues.size, id => {
     clues[id].copies(candidates.of(id) + clues[id].starts_by_rare_words(index, corpus), corpus)
   })
 
-  var wide = List<Reveal>(), narrow = List<Reveal>()
-  for site in sites {
-    var edges = Set<Edge>()
-    if site.wide is some(id) {
-      allowed = copies[id].filter(other => site.accepts(other))
-      for other in allowed { edges.extend(other.edges) }
-      wide.append(clues[id].moved_to(site.sentence).reveals(allowed, corpus, dump))
-    }
-
-    // A place that's been read with the neighbors is left for a sentence that has other ones.
-    id = site.narrow else continue
-    fresh = copies[id].filter(other => not other.meets(edges))
-    copies[id].retain(other => other.meets(edges))
-    narrow.append(Clue.alone(site.sentence).reveals(fresh, corpus, dump))
-  }
-
-  wide + narrow
+  subjects = clues.map(clue => clue.subject(corpus))
+  pairing.pairs(sites, copies).filter_map(pair => {
+    clue = clues[pair.clue].moved_to(pair.sentence)
+    reveal_of(clue, copies[pair.clue][pair.match_at], subjects[pair.clue], corpus, dump)
+  })
 }
-
-// Whether a match of its wide clue counts.
-fn Site.accepts(self, other: Match) -> Bool { not @is_short or @context.allows(other.context) }
 
 // The different clues, and the sentences that first have each pair of them in each context.
 fn clues_of(corpus: Corpus, dump: Dump) -> (List<Clue>, List<Site>) {
@@ -246,8 +221,6 @@ fn sent_of(fills: [Fill], other: [Token], document: Size, corpus: Corpus) -> Sen
   corpus.sent_at(document, word.start)
 }
 
-fn Match.meets(self, edges: Set<Edge>) -> Bool { @edges.any(edge => edges.has(edge)) }
-
 // Where the first word that each fill touches begins, and where its last one ends. A word with
 // many fills is only gone over once.
 fn word_edges(fills: [Fill], other: [Token]) -> List<Size> {
@@ -262,11 +235,6 @@ fn word_edges(fills: [Fill], other: [Token]) -> List<Size> {
   }
 
   edges
-}
-
-fn Clue.reveals(self, copies: [Match], corpus: Corpus, dump: Dump) -> List<Reveal> {
-  subject = @subject(corpus)
-  copies.filter_map(other => reveal_of(self, other, subject, corpus, dump))
 }
 
 // Returns none if the copy has the same words blacked out.

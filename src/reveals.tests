@@ -843,3 +843,36 @@ test "a fill that runs into another message has the time of its first word" {
   expect revealed_on(7, dark, "Bob,\n\nSee this.\n\n{older}").size == 1
   expect revealed_on(7, dark, "Bob,\n\n██\n\n{older}") == []
 }
+
+test "an alert cites the first pair that has one time, or else the first that may be copies" (
+  mailbox: Mailbox,
+  is_draft: Bool,
+) {
+  (dump, places) = filed(mailbox, opening_of(is_draft))
+  all = possible_copies(mailbox, is_draft)
+  best = Body.all.filter_map(body => {
+    pairs = all.filter(((_, shown)) => mailbox[shown].body == body)
+    timed = pairs.filter(((dark, shown)) => mailbox[dark].has_time_of(mailbox[shown]))
+    copy (try (timed.first() else pairs.first()))
+  })
+
+  expect body_alerts(find(dump)) == best.sorted()
+    .map(((dark, shown)) => "{places[dark]} {places[shown]} {mailbox[shown].body.text}")
+}
+
+test "a longer sentence is cited in the message that has its copy's time" {
+  expect found([sent_on(1, hidden), sent_on(7, hidden), clear, sent_on(7, clear)])
+    == ["1:5 3:5 Acme Dredging"]
+  expect found([sent_on(1, hidden), sent_on(7, hidden), sent_on(20, clear)])
+    == ["0:5 2:5 Acme Dredging"]
+
+  // Here the first blackout has the same neighbors as the copy, and the second has its time.
+  alone = hidden.replace("dock", "club")
+  expect found([hidden, sent_on(7, alone), sent_on(7, clear)]) == ["1:5 2:5 Acme Dredging?"]
+}
+
+test "a better pair for a reading doesn't alert again" {
+  (dark, shown) = (sent_on(7, hidden), sent_on(7, clear))
+  expect find_new(dump_of([hidden, shown]), dump_of([hidden, shown, dark])).is_empty()
+  expect find_new(dump_of([dark, clear]), dump_of([dark, clear, shown])).is_empty()
+}

@@ -11,6 +11,16 @@ pub fn Sent.differs_from(self, other: Sent) -> Bool {
   (@day - other.day).abs() > 1 or 1 < (@minute - other.minute).abs() < 59
 }
 
+// All the times that don't differ from this one, which is among them.
+pub fn Sent.neighbors(self) -> List<Sent> {
+  claim every other: Sent { result.has(other) == not @differs_from(other) }
+
+  (earlier, later) = ((@minute + 59) % 60, (@minute + 1) % 60)
+  [@day - 1, @day, @day + 1].flat_map(day => {
+    [earlier, @minute, later].map(minute => Sent { day, minute })
+  })
+}
+
 // `value` is what follows `Sent:` or `Date:`.
 pub fn of_header(value: Str) -> Sent? {
   words = words_of(value)
