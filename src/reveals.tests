@@ -876,3 +876,38 @@ test "a better pair for a reading doesn't alert again" {
   expect find_new(dump_of([hidden, shown]), dump_of([hidden, shown, dark])).is_empty()
   expect find_new(dump_of([dark, clear]), dump_of([dark, clear, shown])).is_empty()
 }
+
+table Greeting | text: Str {
+  bob          | "Bob,\n\n"
+  cy           | "Dear Cy Doe,\n\n"
+  dark         | "██,\n\n"
+  omitted      | ""
+}
+
+table Closing | text: Str {
+  full        | "Thanks,\nAnn Roe\nDepartment of Public Works"
+  spaced      | "Thanks.\n\nAnn Roe\n\nDepartment of Public Works"
+  with_rule   | "Thanks,\nAnn Roe\nDepartment of Public Works\n\n-----Original Message-----"
+  brief       | "Ann"
+}
+
+data Letter { greeting: Greeting, body: Body, closing: Closing, is_new_file: Bool }
+type Letters = List<Letter> where it.size <= 8
+
+test "messages of different times never reveal one another, however they're filed" (
+  letters: Letters,
+) {
+  var texts: List<Text> = [""]
+  for at, letter in letters {
+    if letter.is_new_file { texts.push("") }
+    text = "{letter.greeting.text}{letter.body.text}\n\n{letter.closing.text}\n\n"
+    texts[texts.size - 1].add(sent_on(2 * at + 1, text))
+  }
+
+  expect found(texts.map(text => text[..])) == []
+}
+
+test "a message's signature isn't read as its withheld text, up to the next one's signature" {
+  texts = ["Bob,\n\n██", "Cy,\n\nLunch is at noon"].map(text => "{text}\n\n{signature}\n\n")
+  expect found([sent_on(7, texts[0]) + sent_on(20, texts[1])]) == []
+}
