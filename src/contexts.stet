@@ -7,9 +7,15 @@ import ./passages
 import ./sending { Sent }
 import ./tokens
 
-// When a blackout, or what fills it, was sent. A blackout is anchored on a side if the sentence
-// there is a full one, and its copy is if it matches that sentence.
-pub data Context { sent: Sent?, is_anchored_before: Bool, is_anchored_after: Bool }
+// When a blackout, or the first word that fills it, was sent. If a copy shares no word before that,
+// only what follows makes it a copy, and `resumed` is the time of that. A blackout is anchored on a
+// side if the sentence there is a full one, and its copy is if it matches that sentence.
+pub data Context {
+  sent: Sent?,
+  resumed: Sent? = none,
+  is_anchored_before: Bool,
+  is_anchored_after: Bool,
+}
 
 // Drafts get sent again, so an anchor counts whatever the times.
 pub fn Context.allows(self, other: Context) -> Bool {
@@ -19,7 +25,11 @@ pub fn Context.allows(self, other: Context) -> Bool {
 }
 
 fn Context.differs_in_time(self, other: Context) -> Bool {
-  @sent is some(own) and other.sent is some(sent) and own.differs_from(sent)
+  [@sent, @resumed].any(own => differ(own, other.sent) or differ(own, other.resumed))
+}
+
+fn differ(time: Sent?, other: Sent?) -> Bool {
+  time is some(first) and other is some(second) and first.differs_from(second)
 }
 
 // That of a sentence's first blackout. `text` is its document's.

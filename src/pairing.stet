@@ -39,7 +39,7 @@ fn at_one_time(sites: [Site], copies: [List<Match>]) -> List<Pair> {
   for site in sites {
     sent = site.context.sent else continue
     if site.wide is some(id) {
-      wide.append(site.pairs(id, unpaired.remove(id, sent, _ => true)))
+      wide.append(site.pairs(id, unpaired.remove(id, sent, at => site.accepts(copies[id][at]))))
     }
 
     id = site.narrow else continue

@@ -10,7 +10,6 @@ import ./passages
 import ./quoting
 import ./rare
 import ./search { Stretch }
-import ./sending { Sent }
 import ./tokens { Link, Opening, Token }
 
 // How much of the two copies agrees. One sentence could be a stock phrase.
@@ -190,12 +189,7 @@ fn Clue.copies(self, take starts: List<Size>, corpus: Corpus) -> List<Match> {
     own = aligned.fills.filter(fill => own_start <= fill.blackout < own_end)
     document = corpus.sentences[start].document
     edges = word_edges(own, other).map(offset => (document, offset))
-    context = Context {
-      sent: sent_of(own, other, document, corpus),
-      is_anchored_before: @shares(@sentence - 1, aligned.shared, corpus),
-      is_anchored_after: @shares(@sentence + 1, aligned.shared, corpus),
-    }
-
+    context = @context_of(start, own, aligned.shared, corpus)
     found = Match { document, text: other, fills: own, edges, context }
     if found.meets(taken) or not @may_begin_at(start, words, corpus) { continue }
     taken.extend(found.edges)
@@ -206,19 +200,31 @@ fn Clue.copies(self, take starts: List<Size>, corpus: Corpus) -> List<Match> {
   copies
 }
 
+// That of the copy that begins at sentence `start`. One that reveals nothing has no time.
+fn Clue.context_of(self, start: Size, fills: [Fill], shared: [Size], corpus: Corpus) -> Context {
+  var context = Context {
+    sent: none,
+    is_anchored_before: @shares(@sentence - 1, shared, corpus),
+    is_anchored_after: @shares(@sentence + 1, shared, corpus),
+  }
+
+  (document, other) = (corpus.sentences[start].document, corpus.tokens_from(start))
+  fill = fills.first_where(fill => fill.is_telling) else return context
+  word = other[fill.start..fill.end].first_where(token => token.is_visible_word())
+  context.sent = corpus.sent_at(document, (word else other[fill.start]).start)
+  if shared[0] > fill.blackout {
+    context.resumed = corpus.sent_at(document, other[fill.end].start)
+  }
+
+  context
+}
+
 // Whether a copy has enough of one of the clue's sentences to match it. It may hide the rest.
 fn Clue.shares(self, sentence: Int, shared: [Size], corpus: Corpus) -> Bool {
   if not (@first <= sentence <= @last) { return false }
   Sentence { start, end, .. } = corpus.sentences[sentence]
   clue_start = corpus.sentences[@first].start
   shared.count(at => start <= clue_start + at < end) >= alignment.min_shared_words
-}
-
-// The time of the first word that the fills reveal.
-fn sent_of(fills: [Fill], other: [Token], document: Size, corpus: Corpus) -> Sent? {
-  fill = try fills.first_where(fill => fill.is_telling)
-  word = try other[fill.start..fill.end].first_where(token => token.is_visible_word())
-  corpus.sent_at(document, word.start)
 }
 
 // Where the first word that each fill touches begins, and where its last one ends. A word with
