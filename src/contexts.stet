@@ -24,7 +24,11 @@ pub fn Context.allows(self, other: Context) -> Bool {
     or (@is_anchored_after and other.is_anchored_after)
 }
 
-fn Context.differs_in_time(self, other: Context) -> Bool {
+pub fn Context.agrees_in_time(self, other: Context) -> Bool {
+  @sent is not none and other.sent is not none and not @differs_in_time(other)
+}
+
+pub fn Context.differs_in_time(self, other: Context) -> Bool {
   [@sent, @resumed].any(own => differ(own, other.sent) or differ(own, other.resumed))
 }
 

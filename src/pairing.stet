@@ -9,19 +9,21 @@ import ./tokens { Token }
 pub data Site { sentence: Size, wide: Size?, narrow: Size?, is_short: Bool, context: Context }
 
 // A document's tokens from where a copy begins, and its fill for each blackout of a clue's
-// sentence. Two matches that have an edge in common are readings of one place.
+// sentence. Two matches that have an edge in common are readings of one place. `shorter` has the
+// contexts of such matches that begin later, which are in messages of other times.
 pub data Match {
   document: Size,
   text: [Token],
   fills: List<Fill>,
   edges: List<Edge>,
   context: Context,
+  shorter: List<Context>,
 }
 
 // A document, and an offset in it at which filled words begin or end.
 pub type Edge = (Size, Size)
 
-pub fn Match.meets(self, edges: Set<Edge>) -> Bool { @edges.any(edge => edges.has(edge)) }
+fn Match.meets(self, edges: Set<Edge>) -> Bool { @edges.any(edge => edges.has(edge)) }
 
 // A site's sentence, one of its clues, and a position among that clue's copies.
 pub data Pair { sentence: Size, clue: Size, match_at: Size }
@@ -76,8 +78,12 @@ fn Site.pairs(self, clue: Size, matches: [Size]) -> List<Pair> {
   matches.map(match_at => Pair { sentence: @sentence, clue, match_at })
 }
 
-// Whether a match of its wide clue counts.
-fn Site.accepts(self, other: Match) -> Bool { not @is_short or @context.allows(other.context) }
+// Whether a match of its wide clue counts. A withheld text may quote an older message that has the
+// same greeting, so a longer reading at the site's own time counts if no shorter one does.
+fn Site.accepts(self, other: Match) -> Bool {
+  if other.shorter.is_empty() { return not @is_short or @context.allows(other.context) }
+  @context.agrees_in_time(other.context) and not other.shorter.any(later => @context.allows(later))
+}
 
 fn Site.wide_edges(self, copies: [List<Match>]) -> Set<Edge> {
   var edges = Set<Edge>()

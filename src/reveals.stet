@@ -174,7 +174,8 @@ fn Clue.starts_by_rare_words(self, index: rare.Index, corpus: Corpus) -> List<Si
 }
 
 // Tries the last start first, so that a blackout is filled with as little as fits, and a longer
-// reading of the same place is left out. Returns the copies in the dump's order.
+// reading of the same place is left out, unless the times may rule out the shorter ones. Returns
+// the copies in the dump's order.
 fn Clue.copies(self, take starts: List<Size>, corpus: Corpus) -> List<Match> {
   text = corpus.tokens_of(@first, @last)
   own_start = @offset(corpus)
@@ -182,7 +183,7 @@ fn Clue.copies(self, take starts: List<Size>, corpus: Corpus) -> List<Match> {
   words = @terms(corpus)
   starts.sort()
   starts.dedup()
-  var copies = List<Match>(), taken = Set<Edge>()
+  var copies = List<Match>(), taken = Map<Edge, List<Context>>()
   for start in reverse starts {
     other = corpus.tokens_from(start)
     aligned = alignment.align(text, other, corpus.vocabulary) else continue
@@ -190,14 +191,24 @@ fn Clue.copies(self, take starts: List<Size>, corpus: Corpus) -> List<Match> {
     document = corpus.sentences[start].document
     edges = word_edges(own, other).map(offset => (document, offset))
     context = @context_of(start, own, aligned.shared, corpus)
-    found = Match { document, text: other, fills: own, edges, context }
-    if found.meets(taken) or not @may_begin_at(start, words, corpus) { continue }
-    taken.extend(found.edges)
+    shorter = edges.flat_map(edge => copy (taken.get(edge) else []))
+    found = Match { document, text: other, fills: own, edges, context, shorter }
+    if not (found.shorter.is_empty() or @may_replace_shorter(found, corpus)) { continue }
+    if not @may_begin_at(start, words, corpus) { continue }
+    for edge in found.edges { taken.get_or_insert(edge, []).push(context) }
     copies.push(found)
   }
 
   copies.reverse()
   copies
+}
+
+// A fill that begins with a blackout is withheld too, and has only run on into the older message.
+fn Clue.may_replace_shorter(self, other: Match, corpus: Corpus) -> Bool {
+  @evidence is :with_neighbors
+    and other.shorter.all(context => context.differs_in_time(other.context))
+    and not other.text[other.fills[0].start].may_hide()
+    and is_short(@sentence, corpus)
 }
 
 // That of the copy that begins at sentence `start`. One that reveals nothing has no time.

@@ -911,3 +911,22 @@ test "a message's signature isn't read as its withheld text, up to the next one'
   texts = ["Bob,\n\n██", "Cy,\n\nLunch is at noon"].map(text => "{text}\n\n{signature}\n\n")
   expect found([sent_on(7, texts[0]) + sent_on(20, texts[1])]) == []
 }
+
+test "a withheld text that quotes an older message is revealed whole" {
+  letter = "Bob,\n\n*\n\n{signature}"
+  body = "See this.\n\nOn May 1, 2019 1:17 PM Cy wrote:\n> Bob,\n>\n> Acme won"
+  (dark, shown) = (letter.replace("*", "██"), letter.replace("*", body))
+  expect found([sent_on(7, dark), sent_on(7, shown)])
+    == ["0:6 1:6-11 See this. On May 1, 2019 1:17 PM Cy wrote: Bob, Acme won"]
+
+  // Where the shorter reading counts, it's the only one. With no time, the longer is never taken.
+  expect found([dark, sent_on(7, shown)]) == ["0:3 1:11 Acme won"]
+  expect found([sent_on(1, dark), sent_on(7, shown)]) == ["0:6 1:11 Acme won"]
+  expect found([sent_on(7, dark), shown]) == []
+}
+
+test "a withheld message isn't read on into the older one that it quotes" {
+  dark = sent_on(7, "Bob,\n\n██\n\n{signature}")
+  older = sent_on(1, "Bob,\n\nLunch\n\n{signature}")
+  expect found([dark, sent_on(7, "Bob,\n\n██\n\n-----Original Message-----\n{older}")]) == []
+}
