@@ -45,7 +45,7 @@ fn at_one_time(sites: [Site], copies: [List<Match>]) -> List<Pair> {
     }
 
     id = site.narrow else continue
-    edges = wide_edges.get_or_insert_by(site.wide, () => site.wide_edges(copies))
+    edges = wide_edges.get_or_insert_by(site.wide, () => site.wide_edges(copies, _ => true))
     narrow.append(site.pairs(id, unpaired.remove(id, sent, at => not copies[id][at].meets(edges))))
   }
 
@@ -64,7 +64,7 @@ fn at_any_time(sites: [Site], copies: [List<Match>]) -> List<Pair> {
 
     // A place that's been read with the neighbors is left for a sentence that has other ones.
     id = site.narrow else continue
-    edges = site.wide_edges(copies)
+    edges = site.wide_edges(copies, other => site.accepts(other))
     narrow.append(site.pairs(id, unpaired[id].filter(at => not copies[id][at].meets(edges))))
     unpaired[id].retain(at => copies[id][at].meets(edges))
   }
@@ -85,10 +85,10 @@ fn Site.accepts(self, other: Match) -> Bool {
   @context.agrees_in_time(other.context) and not other.shorter.any(later => @context.allows(later))
 }
 
-fn Site.wide_edges(self, copies: [List<Match>]) -> Set<Edge> {
+fn Site.wide_edges(self, copies: [List<Match>], counts: fn(Match) -> Bool) -> Set<Edge> {
   var edges = Set<Edge>()
   for other in copies[@wide else return edges] {
-    if @accepts(other) { edges.extend(other.edges) }
+    if counts(other) { edges.extend(other.edges) }
   }
 
   edges
