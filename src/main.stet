@@ -197,10 +197,10 @@ fn print_reveals() {
   dump = existing_dump()
   alerts = report.alerts(dump, reveals.find(dump))
   if alerts.is_empty() {
-    Console.print("No blacked-out words have been found in another copy.")
+    return Console.print("No blacked-out words have been found in another copy.")
   }
 
-  for alert in alerts { Console.print(alert) }
+  Console.print(alerts.join("\n").trim_suffix("\n"))
 }
 
 fn print_progress(dump: Dump, marks: Marks) {

@@ -400,7 +400,7 @@ test "a later copy that reveals words raises an alert once, and is unread" with 
 
       """
     expect output("add two").starts_with("{alert}Delivery 2 adds")
-    expect output("reveals") == alert
+    expect output("reveals") == alert.trim_suffix("\n")
     expect output("next").contains("two/reply:1-4\n")
     expect output("add one").starts_with("Delivery 3 adds")
   })
@@ -428,7 +428,7 @@ test "a blacked-out name with 's raises an alert, and its words count as any oth
       Unread: 2 of 2 different passages (20 of 20 words).
 
       """
-    expect output("reveals") == alert
+    expect output("reveals") == alert.trim_suffix("\n")
   })
 }
 
@@ -641,7 +641,7 @@ test "a quoted message reveals its own withheld paragraph, and no other's" with 
       Unread: 17 of 17 different passages (138 of 138 words).
 
       """
-    expect output("reveals") == bids_alert + lead_alert
+    expect output("reveals") == bids_alert + lead_alert.trim_suffix("\n")
   })
 }
 
