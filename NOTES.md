@@ -1,9 +1,8 @@
 # Notes
 
 ## Open questions
-- **Is `repair,500` two words?** It was one, but the ticket's case on columns has 29 words, which only adds up if it's two. So a comma between a word and an amount now parts them. `2019,500` is still one word.
-- **Are `B(6)` and `[B6]` blackouts?** They aren't, since the ticket gives a capital only in `(B)(6)`, and "Exhibit B(6)" would raise false alerts. Nor does `(b)(6) (7)(C)` go on past its space.
-- **Should a row's blackout be filled with several rows?** In a log whose rows have two blackouts, the start of one row and the end of a later one also fit, and alert as a long reading beside the right one. A signature between a hidden paragraph and a stock footer fits every clear signature too. Two files alone raise these alerts, so a large dump has to. Ruling them out needs a stricter rule for what a copy is.
+- **Should a signature that looks like a sentence still match at any time?** Rule 11 says no, but the rule on full sentences lets it, if it has five words and ends in a period (`Ann Roe, Acme Paving Inc.`) or begins with `- `. So does a blackout with no blank line before a signature of five words, since they're one sentence. Nothing tells these from real sentences, so they alert.
+- **Is a time with the wrong weekday impossible?** It's read by its date, and the weekday isn't checked.
 
 ## Rules that must always hold
 1. Two passages that differ in a number or a negation are never folded together.
@@ -11,11 +10,12 @@
 3. A passage that I haven't read is never folded away, unless the same output has already shown it.
 4. Every passage that I'm shown is verbatim, and cites the file and lines that it came from.
 5. Each document of a batch is the one that adds the most unread text to those before it.
-6. I'm told when another copy shows what was blacked out, even if that was only part of a word.
+6. I'm told when another copy shows what was blacked out, even if that was only part of a word, or a whole paragraph of the same message.
 7. A note that says "read" cites no line of text that I haven't marked, and one that says "shown above" cites none that wasn't shown above.
 8. What a clear copy reveals doesn't depend on what else is in the dump.
 9. An alert quotes whole words and numbers, verbatim.
 10. A crash or a second command never loses my documents or my marks, or leaves half a delivery.
+11. A greeting and a signature alone never make messages with different times copies of each other.
 
 ## Other rules
 SPEC.md is a brief. Where it leaves a choice, the program shows text again rather than risk hiding it.
@@ -27,6 +27,7 @@ SPEC.md is a brief. Where it leaves a choice, the program shows text again rathe
 - A `>` that starts a line is a quote mark, unless an amount (`5`, `-.5`, `€5`), `$` or `=` follows it directly. So a line `> 50 ppm` reads as `50 ppm`, and a quote that's written as `>50 men` can come back as unread, or miss an alert.
 - A dash, a bracket, `>`, `~` or `^` belongs to an amount in digits that follows it, even past a currency, as in `-US$5` or `(USD 5)`, or if its digits are blacked out, as in `($███)`. All but the bracket also reach past quotation marks and emphasis. The currency codes are listed in src/amounts.stet.
 - Two or more commas, or two or more tabs, count if an amount in digits comes right after them, and so does how many there are. The amount may have its signs, a bracket and a `"`. Tabs that begin a line don't count. They add no word, and `,,████` is filled by `,,500`.
+- A comma between a word and an amount parts them, so `repair,500` is two words. `2019,500` is one.
 - These are folded together, since each is also what a scanner, a dash or a change of case does to a real repeat: `1, 500` and `1 500`; `2 * 3` and `2, 3`; `5 m` and `5 M`; `plan5` and `plans`; and `-Rs 5` and `Rs 5`, whose currency isn't listed.
 - Before a number that's spelled out, only `>` and `~` count, and the dash of a range such as `five–ten` or `I-II`.
 - A quotation mark after a digit means feet or inches, unless one of its kind, single or double, is open. So `"a 5" gap"` reads as `a 5 gap`.
@@ -49,7 +50,7 @@ SPEC.md is a brief. Where it leaves a choice, the program shows text again rathe
 
 ### Blackouts
 - A blackout is a bar such as `████` or `░░░░`, four or more Xs, `REDACTED`, a short label in brackets or braces with "redacted" or "withheld" (even misread), or an exemption. Each counts as one word. A label in square brackets may have punctuation, as in `[REDACTED-PII]`. Blank space, `b6`, `xxxx` and `▬▬▬` aren't blackouts.
-- An exemption has a number from 1 to 9, and is written as `(b)(6)`, `(B)(6)`, `(b)(7)(C)`, `b(6)`, `b(7)(C)`, `[b6]` or `[b7C]`. `b(6)` has to be a word of its own. Exemptions may be run together or joined by `/`, and one may go on with `(7)` and a letter from A to F, directly or after a comma, semicolon or slash, as in `(b)(6), (7)(C)`.
+- An exemption has a number from 1 to 9, and is written as `(b)(6)`, `(B)(6)`, `(b)(7)(C)`, `b(6)`, `b(7)(C)`, `[b6]` or `[b7C]`. `b(6)` has to be a word of its own. Exemptions may be run together or joined by `/`, and one may go on with `(7)` and a letter from A to F, directly or after a comma, semicolon or slash, as in `(b)(6), (7)(C)`. `B(6)` and `[B6]` are text, and `(b)(6) (7)(C)` ends at its space.
 - `552(b)(6)`, `552(B)(6)` and `26(a)(2)(B)(1)` are references. After any other number, as in `20(b)(6)`, an exemption alerts if another copy has a longer number there, such as `2019`, and not for `20(c)`. So a reference that's renumbered from `1(b)(2)` to `12(b)(2)` raises a false alert.
 - An alert is raised whichever copy came first, the clear one or the one with the blackout.
 - Any blackout may hide the start, the end or the middle of a word or a number. `UNREDACTED` and `NON-REDACTED` are ordinary words.
@@ -60,7 +61,19 @@ SPEC.md is a brief. Where it leaves a choice, the program shows text again rathe
 - A partly hidden word that begins or ends the matched text is filled from one sentence.
 - A copy has to share at least five words with the blacked-out text, not counting pieces such as `'s`, and agree with all of its sentence that both show. A shorter sentence is matched with its neighbors. An alert says whether the neighbors matched.
 - A blackout is filled with up to 200 words and symbols from one paragraph. One that's a paragraph by itself may be filled with several, and up to 2,000.
-- Each different reading alerts once, however often it's quoted. An alert cuts a line 200 bytes from the text that it's about, and marks the cut with `…`.
+- A row with two blackouts also fits the start of one row and the end of a later one, which alerts as a long reading beside the right one.
+- Each different reading alerts once, however often it's quoted. It cites a blackout and a copy whose times are known and don't differ, if there are any, however long the sentence is. Next come those whose neighbors match, and then the earliest blackout and copy.
+- An alert cuts a line 200 bytes from the text that it's about, and marks the cut with `…`.
+
+### Messages and their times
+- A message begins at a block of header lines that has `From:`, or at `On … wrote:`, on one line or two. Either may be quoted. It runs until the next one begins, or until a line has another number of `>` marks than its first line of text. Blank lines don't count for that.
+- A block begins with `From`, `Sent`, `Date`, `To`, `Cc`, `Bcc` or `Subject`, in any case, and even if it's misread or written as `*From:*`. It ends at a blank line, or where one of those comes again. A header goes on to the next line if that's indented, or if its own has 50 bytes or ends in `,` or `;`.
+- A message's time is on its `Sent:` or `Date:` line, or in `On … wrote:`, as `May 7, 2019 1:17 PM`, `May 7, 2019, at 1:17 PM`, `5/7/2019 1:17 PM` (month first) or `7 May 2019 13:17`. Each may have a weekday, seconds and a zone. Commas are ignored, and a name may be cut to three letters or more.
+- Text outside a message has no time. Nor has a message whose time is missing, impossible, even partly blacked out, or in another form, such as `5/7/19 1:17 PM` or `5/7/2019 13:17`. Times rule out no match of such text.
+- Two times differ if their dates are more than a day apart, or their minutes more than one, with 59 next to 00. Hours and zones are ignored.
+- If a blackout's sentence shows under five whole words, a match by its neighbors doesn't count where the blackout's time differs from that of the first word that's revealed. If the copy shares no word before the blackout, the time of the words after it mustn't differ either.
+- It counts anyway if the sentence directly before or after the blackout's is a full one, and the copy shows five of its words. A full sentence has five words or more, and ends in `.`, `?` or `!`, even inside a quotation mark or a bracket, or begins with `- `, `* ` or `•`. Its punctuation is that of the blacked-out copy.
+- Of two readings that end at one place, the shorter is taken. But if the times rule that out, and the longer begins in clear text at the blackout's own time, it's the longer, as when a withheld text quotes an older message.
 
 ### Deliveries
 - A file with the path and text of an earlier one isn't added again. If its text has changed, it's a new document, and the two are told apart by number.

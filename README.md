@@ -55,9 +55,11 @@ This batch has 7 of 7 unread words. When you've read it, run:
 - A line ends with LF or CR LF. A lone CR doesn't end one, so a file from an old Mac is one line, and its paragraphs and quote marks aren't recognized. Convert it first.
 - A line `> 50 ppm` is read as a quote, and is folded with `50 ppm`. Without the space, `>50 ppm` is a comparison.
 - What a clear copy reveals in a dump of two files, it reveals in any larger dump. So does a copy with blackouts of its own, if the two have up to four blackouts between them in the text that's matched, neither hides just part of a word there, and the copy hides no whole sentence. A reference such as `12(b)(6)` counts as part of a word. Beyond that, the copy is looked for by the sentence's rarest words, in up to 100 sentences that have a blackout or are near one, and it can be missed. Its text is then still served as unread.
+- A withheld paragraph is matched by the text around it, and a greeting and a signature aren't enough if the two messages' times differ. Beside a stock sentence, or in mail with no readable time, it can still raise false alerts. So can a signature that ends in a period, or another message that was sent within a day at nearly the same minute of any hour.
+- In a log whose rows have two blackouts, a row also fits a run of several rows. That alerts as a long reading beside the right one.
 - Rows that differ only inside a partly hidden word, as in `XXX-XX-6789`, are each compared with all the others. 2,000 such rows and their clear copy take over a minute.
 
-NOTES.md says exactly what counts as a repeat and as a blackout.
+NOTES.md says exactly what counts as a repeat and as a blackout, and how a message's time is read.
 
 ## What's proved
 
@@ -79,5 +81,6 @@ The proofs start from the words and symbols that were found in a document, and f
 - That familiar text is in fact folded, that a note cites only the first copy of each passage, and that its ranges are in order. Whole batches and notes are compared with slow models.
 - The headings and the totals. What `list` prints is compared with a model, after drawn runs of the other commands.
 - Finding revealed words and parts of words, and the words and lines that an alert quotes. On drawn texts, the search is compared with trying every pair of sentences, and a dump of two files with the same two in a crowd of near copies.
+- Finding messages and their times, and which blackout and copy an alert cites. Drawn mailboxes are compared with trying every pair of messages.
 - That a kill, a power cut, a failing disk or a second command at the same time leaves the old state or the new one.
-- Size. With 5,000 messages (17 MB) that each have blackouts, `add` takes under 2 seconds, `reveals` about one, and the other commands half a second. The clear copy of a log with 8,000 blacked-out rows takes under 2 seconds, and twice the rows take about twice as long.
+- Size. With 5,000 messages (17 MB) that each have blackouts, `add` and `reveals` take under 2 seconds, and the other commands half a second. 20,000 short messages from one sender, half of them withheld, are added in about a second. The clear copy of a log with 8,000 blacked-out rows takes under 2 seconds, and twice the rows take about twice as long.
