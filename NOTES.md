@@ -1,8 +1,8 @@
 # Notes
 
 ## Open questions
-- **Should a signature that looks like a sentence still match at any time?** Rule 11 says no, but the rule on full sentences lets it, if it has five words and ends in a period (`Ann Roe, Acme Paving Inc.`) or begins with `- `. So does a blackout with no blank line before a signature of five words, since they're one sentence. Nothing tells these from real sentences, so they alert.
-- **Is a time with the wrong weekday impossible?** It's read by its date, and the weekday isn't checked.
+- **Does a sentence that crosses pages count as read if I mark its text, but not the stamp and blank lines inside it?** It doesn't: every line from its first to its last has to be marked, as with any blank line inside a passage. The command that ends a batch names them all.
+- **Is the line after a long `Subject:` the rest of the subject, or the message's text?** With no blank line between, nothing says for sure. It's text if it begins a full sentence, as "Messages and their times" says, so a bare greeting there is still read as part of the header.
 
 ## Rules that must always hold
 1. Two passages that differ in a number or a negation are never folded together.
@@ -15,7 +15,10 @@
 8. What a clear copy reveals doesn't depend on what else is in the dump.
 9. An alert quotes whole words and numbers, verbatim.
 10. A crash or a second command never loses my documents or my marks, or leaves half a delivery.
-11. A greeting and a signature alone never make messages with different times copies of each other.
+11. A greeting and a signature alone never make messages with different times copies of each other, unless the signature looks like a full sentence.
+12. Only a whole line that fits a form I declared is left out as a stamp.
+13. Declaring a form and removing it leaves every answer as it was.
+14. A page that's cited is the page that the text is on.
 
 ## Other rules
 SPEC.md is a brief. Where it leaves a choice, the program shows text again rather than risk hiding it.
@@ -37,6 +40,17 @@ SPEC.md is a brief. Where it leaves a choice, the program shows text again rathe
 - A number's digits are never corrected, so `1OO` isn't `100`. A word with a stray 0, 1 or 5, such as `appr0ved`, is a word.
 - The lists of negations, number words and abbreviations are English.
 - A run of sentences that have under four words each, such as "Approved. Thanks, Ann", is one passage. It's a repeat only between the same two sentences.
+- The lines that begin a message are one passage and one sentence, whatever their length and punctuation. They never join the text before or after them, and they're a repeat whatever is around them. A stop after a negation in them still counts as a pause.
+- A line that's just `Original Message` or `Forwarded message` between dashes, in any case, quoted or not, is read as a blank line.
+
+### Stamps and pages
+- A form is for the whole dump, later deliveries included. `#` stands for one or more of the digits 0 to 9, and the rest must match exactly. White space at the ends of a line or a form is ignored, but `>` marks aren't. A form has to have a letter.
+- A stamp holds no passage and no words. It's printed only where a blank line would be, and the words that an alert quotes leave it out.
+- A page break is a run of stamps and blank lines that has a stamp. It's read as a plain line end if the line before it has 50 bytes or more, or the line after begins with a lowercase letter, leaving out `>` marks and white space at their ends. Any other is read as a blank line, except in a header block.
+- In a header block, it's a line end if the block goes on after it to a field that it doesn't have yet. Those are the seven that can begin a block, and `Attachments`, `Importance`, `Sensitivity`, `Categories`, `Reply-To` and `Message-ID`.
+- A line of text is on the page of the first stamp below it whose form has a `#`. It has no page if there's none, or if a form feed lies between the start of its text and that stamp. Any line but a stamp or one that's read as blank is text here, even `-----`.
+- An excerpt's citation and both of an alert's add the first and last page of their lines of text, or one if the two stamps read the same. They add nothing if any of those lines has no page. Fold notes and the command that ends a batch have no pages.
+- `stamp` alerts to the readings that the form brings. It doesn't alert again to the same words for the same blackout, and `unstamp` prints no alerts. Like `add`, it saves first.
 
 ### Reading
 - Lines are shown whole, so a line is folded only if all its passages are familiar.
@@ -68,11 +82,13 @@ SPEC.md is a brief. Where it leaves a choice, the program shows text again rathe
 ### Messages and their times
 - A message begins at a block of header lines that has `From:`, or at `On … wrote:`, on one line or two. Either may be quoted. It runs until the next one begins, or until a line has another number of `>` marks than its first line of text. Blank lines don't count for that.
 - A block begins with `From`, `Sent`, `Date`, `To`, `Cc`, `Bcc` or `Subject`, in any case, and even if it's misread or written as `*From:*`. It ends at a blank line, or where one of those comes again. A header goes on to the next line if that's indented, or if its own has 50 bytes or ends in `,` or `;`.
-- A message's time is on its `Sent:` or `Date:` line, or in `On … wrote:`, as `May 7, 2019 1:17 PM`, `May 7, 2019, at 1:17 PM`, `5/7/2019 1:17 PM` (month first) or `7 May 2019 13:17`. Each may have a weekday, seconds and a zone. Commas are ignored, and a name may be cut to three letters or more.
+- Past a block's last field, 50 bytes aren't enough if a full sentence follows: the next line doesn't begin with a lowercase letter, and it or a later line that would be taken in ends in `.`, `?` or `!` after five words or more.
+- A message's time is on its `Sent:` or `Date:` line, or in `On … wrote:`, as `May 7, 2019 1:17 PM`, `May 7, 2019, at 1:17 PM`, `5/7/2019 1:17 PM` (month first) or `7 May 2019 13:17`. Each may have a weekday, seconds and a zone. A wrong weekday is ignored, and so are commas. A name may be cut to three letters or more.
 - Text outside a message has no time. Nor has a message whose time is missing, impossible, even partly blacked out, or in another form, such as `5/7/19 1:17 PM` or `5/7/2019 13:17`. Times rule out no match of such text.
 - Two times differ if their dates are more than a day apart, or their minutes more than one, with 59 next to 00. Hours and zones are ignored.
 - If a blackout's sentence shows under five whole words, a match by its neighbors doesn't count where the blackout's time differs from that of the first word that's revealed. If the copy shares no word before the blackout, the time of the words after it mustn't differ either.
 - It counts anyway if the sentence directly before or after the blackout's is a full one, and the copy shows five of its words. A full sentence has five words or more, and ends in `.`, `?` or `!`, even inside a quotation mark or a bracket, or begins with `- `, `* ` or `•`. Its punctuation is that of the blacked-out copy.
+- Nothing tells such a sentence from a signature of five words that ends in a period (`Ann Roe, Acme Paving Inc.`) or begins with `- `, so that matches at any time too. So does a blackout with no blank line before a signature of five words, since they're one sentence.
 - Of two readings that end at one place, the shorter is taken. But if the times rule that out, and the longer begins in clear text at the blackout's own time, it's the longer, as when a withheld text quotes an older message.
 
 ### Deliveries
