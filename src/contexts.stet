@@ -36,23 +36,24 @@ fn differ(time: Sent?, other: Sent?) -> Bool {
   time is some(first) and other is some(second) and first.differs_from(second)
 }
 
-// That of a sentence's first blackout. `text` is its document's.
-pub fn of_blackout(sentence: Size, corpus: Corpus, text: Str) -> Context {
+// That of a sentence's first blackout.
+pub fn of_blackout(sentence: Size, corpus: Corpus) -> Context {
   blackout = corpus.tokens_of(sentence, sentence).first_where(token => token.may_hide())
     else panic("the sentence has a blackout")
   Context {
     sent: corpus.sent_at(corpus.sentences[sentence].document, blackout.start),
-    is_anchored_before: corpus.neighbor(sentence, -1) is some(id) and is_full(id, corpus, text),
-    is_anchored_after: corpus.neighbor(sentence, 1) is some(id) and is_full(id, corpus, text),
+    is_anchored_before: corpus.neighbor(sentence, -1) is some(id) and is_full(id, corpus),
+    is_anchored_after: corpus.neighbor(sentence, 1) is some(id) and is_full(id, corpus),
   }
 }
 
 const min_full_words = 5
 
 // Whether a sentence is long enough, and is written as prose or as an item of a list.
-fn is_full(id: Size, corpus: Corpus, text: Str) -> Bool {
+fn is_full(id: Size, corpus: Corpus) -> Bool {
   sentence = corpus.sentences[id]
   all = corpus.documents[sentence.document]
+  text = corpus.texts[sentence.document]
   if passages.word_count(all[sentence.start..sentence.end]) < min_full_words { return false }
 
   last = all[sentence.end - 1]

@@ -1,5 +1,6 @@
 // A dump's tokens and sentences.
 import ./dump { Dump }
+import ./flow
 import ./marks { Place }
 import ./messages { Timeline }
 import ./paragraphs { Span }
@@ -16,8 +17,10 @@ pub data Quote { place: Place, span: Span }
 pub fn Quote.position(self) -> (Size, Size) { (@place.document, @span.start) }
 
 // A sentence is known by its position in `sentences`, which are in the dump's order.
+// `texts` has the flow of each document, which its tokens were found in.
 pub type Corpus {
   pub readonly vocabulary: Vocabulary,
+  pub readonly texts: List<Text>,
   pub readonly documents: List<List<Token>>,
   pub readonly sentences: List<Sentence>,
   line_breaks: List<List<Size>>,
@@ -26,9 +29,9 @@ pub type Corpus {
 
 pub fn Corpus.new(dump: Dump) -> Corpus {
   var vocabulary = Vocabulary.new()
-  documents = dump.documents.map(
-    document => with_blackouts_joined(tokens.tokenize(document.text, edit vocabulary, :word_parts))
-  )
+  texts = dump.documents.map(document => flow.of(document.text))
+  documents =
+    texts.map(text => with_blackouts_joined(tokens.tokenize(text, edit vocabulary, :word_parts)))
 
   var sentences = List<Sentence>()
   for document, all in documents {
@@ -39,8 +42,8 @@ pub fn Corpus.new(dump: Dump) -> Corpus {
   }
 
   line_breaks = dump.documents.map(document => passages.line_breaks(document.text))
-  timelines = dump.documents.map(document => Timeline.new(document.text))
-  Corpus { vocabulary, documents, sentences, line_breaks, timelines }
+  timelines = texts.map(text => Timeline.new(text))
+  Corpus { vocabulary, texts, documents, sentences, line_breaks, timelines }
 }
 
 // Nothing shows where one blackout's words end and the next one's begin, as in (b)(6), (b)(7)(C) or

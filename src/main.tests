@@ -615,7 +615,7 @@ test "a quoted message reveals its own withheld paragraph, and no other's" with 
     lead_alert = paragraph_alert(lead, (3, "water.txt", 8), (4, "reply.txt", 16))
     expect output("add water.txt reply.txt") == """
       {lead_alert}Delivery 2 adds 2 documents to the dump.
-      Unread: 13 of 13 different passages (113 of 113 words).
+      Unread: 13 of 13 different passages (111 of 111 words).
 
       """
 
@@ -638,7 +638,7 @@ test "a quoted message reveals its own withheld paragraph, and no other's" with 
     bids_alert = paragraph_alert(told, (1, "bids.txt", 8), (5, "quote.txt", 6), margin: "> ")
     expect output("add quote.txt") == """
       {bids_alert}Delivery 3 adds 1 document to the dump.
-      Unread: 17 of 17 different passages (138 of 138 words).
+      Unread: 17 of 17 different passages (136 of 136 words).
 
       """
     expect output("reveals") == bids_alert + lead_alert.trim_suffix("\n")

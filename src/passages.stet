@@ -1,4 +1,5 @@
 // Splits a document into passages, and gives repeats the same wording.
+import ./flow
 import ./tokens { Token, Vocabulary }
 
 // Lines are numbered from 1, and both ends are included.
@@ -43,7 +44,7 @@ pub fn passages_of(
   edit vocabulary: Vocabulary,
   edit wordings: Wordings,
 ) -> List<Passage> {
-  all = tokens.tokenize(text, edit vocabulary)
+  all = tokens.tokenize(flow.of(text), edit vocabulary)
   passages_in(text, all, vocabulary, edit wordings)
 }
 

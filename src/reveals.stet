@@ -54,7 +54,7 @@ fn first_of_each_gist(all: [Reveal]) -> List<Reveal> {
 // Those that are better to cite come first.
 fn all_reveals(dump: Dump) -> List<Reveal> {
   corpus = Corpus.new(dump)
-  (clues, sites) = clues_of(corpus, dump)
+  (clues, sites) = clues_of(corpus)
   candidates =
     search.candidates(clues.map(clue => Stretch { first: clue.first, last: clue.last }), corpus)
   index = rare.Index.new(corpus)
@@ -65,20 +65,19 @@ fn all_reveals(dump: Dump) -> List<Reveal> {
   subjects = clues.map(clue => clue.subject(corpus))
   pairing.pairs(sites, copies).filter_map(pair => {
     clue = clues[pair.clue].moved_to(pair.sentence)
-    reveal_of(clue, copies[pair.clue][pair.match_at], subjects[pair.clue], corpus, dump)
+    reveal_of(clue, copies[pair.clue][pair.match_at], subjects[pair.clue], corpus)
   })
 }
 
 // The different clues, and the sentences that first have each pair of them in each context.
-fn clues_of(corpus: Corpus, dump: Dump) -> (List<Clue>, List<Site>) {
+fn clues_of(corpus: Corpus) -> (List<Clue>, List<Site>) {
   var clues = Map<ClueText, Clue>(), sites = Map<(Size?, Size?, Context), Site>()
   for sentence in 0..corpus.sentences.size {
     if not corpus.tokens_of(sentence, sentence).any(token => token.may_hide()) { continue }
     around = with_neighbors(sentence, corpus)
     wide = if around.first < around.last { around.position(edit clues, corpus) } else { none }
     narrow = Clue.alone(sentence).position(edit clues, corpus)
-    text = dump.documents[corpus.sentences[sentence].document].text
-    context = contexts.of_blackout(sentence, corpus, text)
+    context = contexts.of_blackout(sentence, corpus)
     site = Site { sentence, wide, narrow, is_short: is_short(sentence, corpus), context }
     _ = sites.get_or_insert((wide, narrow, context), site)
   }
@@ -255,8 +254,8 @@ fn word_edges(fills: [Fill], other: [Token]) -> List<Size> {
 }
 
 // Returns none if the copy has the same words blacked out.
-fn reveal_of(clue: Clue, other: Match, subject: Str, corpus: Corpus, dump: Dump) -> Reveal? {
-  text = dump.documents[other.document].text
+fn reveal_of(clue: Clue, other: Match, subject: Str, corpus: Corpus) -> Reveal? {
+  text = corpus.texts[other.document]
   telling = other.fills.filter(fill => fill.is_telling)
   quotes = quoting.Source { text, tokens: other.text }.quotes(telling)
   shown = Span { start: (try quotes.first()).start, end: (try quotes.last()).end }

@@ -930,3 +930,9 @@ test "a withheld message isn't read on into the older one that it quotes" {
   older = sent_on(1, "Bob,\n\nLunch\n\n{signature}")
   expect found([dark, sent_on(7, "Bob,\n\n██\n\n-----Original Message-----\n{older}")]) == []
 }
+
+test "an alert doesn't quote a mail program's separator" {
+  story = "We met at the dock.\n\n*\n\nThen we all went home."
+  shown = story.replace("*", "See this\n-----Original Message-----\nHe lied")
+  expect found([story.replace("*", "██"), shown]) == ["0:3 1:3-5 See this He lied"]
+}
