@@ -645,6 +645,59 @@ test "a quoted message reveals its own withheld paragraph, and no other's" with 
   })
 }
 
+test "a quoted header repeats the one atop its own message, and reveals its sender" with scenarios {
+  with_tool(() => {
+    first = "From: Ann Roe\nSent: May 7, 2019 1:17 PM\nTo: Bob Lee\nSubject: Paving bids\n\n"
+      + "Acme was told the other bids.\n"
+    second = "From: Bob Lee\nSent: May 7, 2019 2:40 PM\nTo: Ann Roe\nSubject: RE: Paving bids\n\n"
+      + "Keep this out of the report.\n\n-----Original Message-----\n{first}"
+    third = "From: Ann Roe\nSent: May 8, 2019 9:05 AM\nTo: Bob Lee\nSubject: RE: Paving bids\n\n"
+      + "It is too late for that\n-----Original Message-----\n{second}"
+    write_file("first.txt", first)
+    write_file("second.txt", second.replace_first("Bob Lee", "(b)(6)"))
+    write_file("third.txt", third)
+    hidden_header = """
+      second.txt:1-4
+          1 | From: (b)(6)
+          2 | Sent: May 7, 2019 2:40 PM
+          3 | To: Ann Roe
+          4 | Subject: RE: Paving bids
+      """
+    expect output("add first.txt second.txt third.txt") == """
+      !! REVEALED: “Bob Lee”
+      Blacked out in document 2, {hidden_header}
+      Shown in document 3, third.txt:8
+          8 | From: Bob Lee
+      The sentences around it match too.
+
+      {first_totals(3, 7, 80)}
+      """
+
+    expect output("next") == """
+      == 3. third.txt (delivery 1, 65 unread words)
+      third.txt:1-21
+      {rows(third)}
+      == 2. second.txt (delivery 1, 15 unread words)
+      {hidden_header}
+      [folded lines 6-14: shown above in third.txt:13-21]
+
+      This batch has 80 of 80 unread words. When you've read it, run:
+        unread mark 3:1-21 2:1-4
+
+      """
+  })
+}
+
+// Each line of a text, beside its number.
+fn rows(text: Str) -> Text {
+  var all = ""
+  for at, line in text.lines() {
+    all.add("{"{at + 1}".pad_start(5)} |{if line.is_empty() { "" } else { " " }}{line}\n")
+  }
+
+  all
+}
+
 // Every command that writes, and one that reads both files.
 table Concurrent | arguments: Str {
   add            | "add two"

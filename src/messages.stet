@@ -1,6 +1,6 @@
-// Finds the mail messages in a document, to say when each part of its text was sent.
+// Finds the mail messages in a document, to say where each begins and when it was sent.
 import unicode
-import ./paragraphs
+import ./paragraphs { Role }
 import ./sending { Sent }
 import ./terms
 
@@ -10,7 +10,7 @@ data Part { start: Size, sent: Sent? }
 pub type Timeline { parts: List<Part> }
 
 // `text` has no quote marks, and no spaces at its ends.
-data Line { start: Size, depth: Size, indent: Size, text: Str }
+pub data Line { start: Size, depth: Size, indent: Size, text: Str }
 
 // The lines that begin a message.
 data Heading { line_count: Size, sent: Sent? }
@@ -20,7 +20,7 @@ pub fn Timeline.new(text: Str) -> Timeline {
   var parts = List<Part>(), at = 0
   var depth: Size? = none  // This is that of the message's first line of text.
   while lines.get(at) is some(line) {
-    if (header_block(lines[at..]) else attribution(lines[at..])) is some(heading) {
+    if leading_heading(lines[at..]) is some(heading) {
       parts.push(Part { start: line.start, sent: heading.sent })
       depth = none
       at += heading.line_count
@@ -43,7 +43,24 @@ pub fn Timeline.sent_at(self, offset: Size) -> Sent? {
   (try @parts.get(@parts.partition_point(part => part.start <= offset) - 1)).sent
 }
 
-fn lines_of(text: Str) -> List<Line> {
+// Says for each line whether it begins a heading, goes on with one, or neither.
+pub fn roles(lines: [Line]) -> List<Role> {
+  var all = List<Role>()
+  while all.size < lines.size {
+    if leading_heading(lines[all.size..]) is some(heading) {
+      all.push(:begins_heading)
+      all.grow_by(heading.line_count - 1, :continues_heading)
+    } else {
+      all.push(:text)
+    }
+  }
+
+  all
+}
+
+fn leading_heading(lines: [Line]) -> Heading? { header_block(lines) else attribution(lines) }
+
+pub fn lines_of(text: Str) -> List<Line> {
   var lines = List<Line>(), start = 0
   for whole in text.split('\n') {
     line = paragraphs.parse_line(whole)

@@ -5,8 +5,12 @@ import ./amounts
 // A range of a text's bytes.
 pub data Span { start: Size, end: Size }
 
+// A heading is the lines that begin a message. It's a paragraph by itself.
+pub type Role = text | begins_heading | continues_heading
+pub data Paragraph { start: Size, end: Size, is_heading: Bool }
+
 // `text` is the original with spaces in place of its quote marks, so offsets are the same in both.
-pub data Unquoted { text: Text, paragraphs: List<Span> }
+pub data Unquoted { text: Text, paragraphs: List<Paragraph> }
 
 // A line this long may have been broken by a mail program's wrapping.
 pub const full_line_bytes = 50
@@ -16,9 +20,12 @@ const sentence_ends = ascii_set(".?!:")
 // `depth` counts its quote marks, and `content` is what follows them and their spaces.
 pub data Line { depth: Size, content: Str }
 
-pub fn unquote(text: Str) -> Unquoted {
+const blank_line = Line { depth: 0, content: "" }
+
+// `roles` has one for each line.
+pub fn unquote(text: Str, roles: [Role]) -> Unquoted {
   var unquoted = Unquoted { text: "", paragraphs: [] }
-  var previous = Line { depth: 0, content: "" }
+  var previous = blank_line
   for index, whole in text.split('\n').list() {
     if index > 0 { unquoted.text.push('\n') }
     start = unquoted.text.size
@@ -26,16 +33,20 @@ pub fn unquote(text: Str) -> Unquoted {
     for _ in 0..whole.size - line.content.size { unquoted.text.push(' ') }
     unquoted.text.add(line.content)
 
+    role = roles[index]
     if not line.content.is_blank() {
       if line.is_overflow_of(previous) { line.depth = previous.depth }
-      if previous.content.is_blank() or line.depth != previous.depth {
-        unquoted.paragraphs.push(Span { start, end: unquoted.text.size })
+      is_running_on =
+        role is :text and not previous.content.is_blank() and line.depth == previous.depth
+      end = unquoted.text.size
+      if is_running_on or role is :continues_heading {
+        unquoted.paragraphs[unquoted.paragraphs.size - 1].end = end
       } else {
-        unquoted.paragraphs[unquoted.paragraphs.size - 1].end = unquoted.text.size
+        unquoted.paragraphs.push(Paragraph { start, end, is_heading: role is :begins_heading })
       }
     }
 
-    previous = line
+    previous = if role is :text { line } else { blank_line }
   }
 
   unquoted

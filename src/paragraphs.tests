@@ -1,5 +1,9 @@
+import ./messages
+
+fn unquoted_of(text: Str) -> Unquoted { unquote(text, messages.roles(messages.lines_of(text))) }
+
 fn paragraphs_of(text: Str) -> List<Text> {
-  unquoted = unquote(text)
+  unquoted = unquoted_of(text)
   unquoted.paragraphs.map(span => unquoted.text[span.start..span.end].words().list().join(" "))
 }
 
@@ -26,6 +30,11 @@ test "the overflow of a quoted line stays in its paragraph" {
   expect paragraphs_of("> {long}.\nGood") == ["{long}.", "Good"]
 }
 
+test "the lines that begin a message are a paragraph by themselves" {
+  expect paragraphs_of("a\nFrom: B\nTo: C\nFrom: D\nOn May 7 E\n> wrote:\n> f\n> g")
+    == ["a", "From: B To: C", "From: D", "On May 7 E wrote:", "f g"]
+}
+
 test "a number keeps its greater-than sign" {
   comparison = each(">50 ppm", ">= 3", ">.5", ">-5", ">€50", ">US$5", ">½")
   expect paragraphs_of("> {comparison}") == [comparison]
@@ -37,7 +46,7 @@ test "a quote mark needs no space after it" {
 }
 
 test "offsets and lines are those of the original" (text: Text) {
-  unquoted = unquote(text)
+  unquoted = unquoted_of(text)
   expect unquoted.text.size == text.size
   for at, byte in text.bytes {
     expect unquoted.text[at] == byte or (unquoted.text[at] == ' ' and byte != '\n')

@@ -36,7 +36,7 @@ pub fn Wordings.count(self) -> Size { @known.size }
 // A sentence with fewer words, such as "Approved.", means nothing apart from its neighbors.
 const min_words = 4
 
-// The tokens from `start` up to `end` are one long sentence, or a run of short ones.
+// The tokens from `start` up to `end` are one long sentence, a heading, or a run of short ones.
 data Piece { start: Size, end: Size, is_short: Bool }
 
 pub fn passages_of(
@@ -126,7 +126,7 @@ fn pieces_of(all: [Token]) -> List<Piece> {
     invariant divides(pieces, start) and start < end
 
     if end < all.size and all[end].opens is :nothing { continue }
-    is_short = word_count(all[start..end]) < min_words
+    is_short = not all[start].is_in_heading and word_count(all[start..end]) < min_words
     if is_short and pieces.last()?.is_short == true {
       pieces[pieces.size - 1].end = end
     } else {

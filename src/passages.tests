@@ -29,6 +29,29 @@ test "a repeat is recognized despite quotes, wrapping and scanning errors" {
   ) == [true]
 }
 
+test "the lines that begin a message are one passage, whatever is in them or around them" {
+  heading = each(
+    "From: Ann",
+    "From: Ann Roe.\nSent: May 7, 2019 1:17 PM\nSubject: Who won? Acme did. Call me at home!",
+    "On Monday wrote:",
+    "On May 7, 2019, at 1:17 PM. Ann Roe <\nann@city.example> wrote:",
+  )
+  (before, after) = (each("Thanks", "It is too late for that"), each("Yes", "and so we paid them"))
+  quoted = "{before}\n{heading}{each("\n", "\n\n")}{after}".replace("\n", each("\n", "\n> "))
+  expect repeats(heading, quoted) == [false, true, false]
+}
+
+test "in a heading, a stop after a negation is a pause, unless it ends the heading" {
+  heading = "From: Ann\nSubject: *"
+  (left, right, are_repeats) = each(
+    ("No. Charges were filed", "No charges were filed", false),
+    ("“Never!” was said", "Never was said", false),
+    ("Bid No. 5", "Bid no 5", true),
+    ("I said no.", "I said no", true),
+  )
+  expect repeats(heading.replace("*", left), heading.replace("*", right)) == [are_repeats]
+}
+
 test "passages that differ in a number or a negation aren't repeats" {
   (left, right) = each(
     ("$1,500", "$1,600"),

@@ -936,3 +936,12 @@ test "an alert doesn't quote a mail program's separator" {
   shown = story.replace("*", "See this\n-----Original Message-----\nHe lied")
   expect found([story.replace("*", "██"), shown]) == ["0:3 1:3-5 See this He lied"]
 }
+
+test "a sender that's hidden atop a message or in its quote is revealed by the other" {
+  header = "From: *\nSent: May 7, 2019 1:17 PM\nSubject: Who won? Not us"
+  quote = "Too late\n{header}\nWe lost.".replace("\n", each("\n", "\n> "))
+  expect found([header.replace("*", "(b)(6)"), quote.replace("*", "Ann Roe")])
+    == ["0:1-3 1:2 Ann Roe?"]
+  expect found([quote.replace("*", "(b)(6)"), header.replace("*", "Ann Roe")])
+    == ["0:2-4 1:1 Ann Roe?"]
+}

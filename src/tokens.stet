@@ -3,7 +3,8 @@
 import unicode
 import ./amounts { is_currency, is_dash, is_sign }
 import ./blackouts
-import ./paragraphs
+import ./messages
+import ./paragraphs { Paragraph }
 import ./terms { Kind, Term, is_apostrophe, is_digit, is_hyphen }
 
 // What a token is the first of.
@@ -24,6 +25,7 @@ pub table Link | text: Str {
 
 // `term` and `spelling` are positions in the Vocabulary. `start` and `end` are offsets in the
 // document's text. A divider is the commas or tabs that put an amount in a column of its own.
+// A heading is the lines that begin a message.
 pub data Token {
   term: Size,
   spelling: u32,
@@ -32,6 +34,7 @@ pub data Token {
   end: Size,
   opens: Opening,
   link: Link,
+  is_in_heading: Bool,
   is_divider: Bool = false,
 }
 
@@ -74,6 +77,7 @@ type Scanner {
   text: Str,
   at: Size,
   detail: Detail,
+  is_heading: Bool,
   opens: Opening = :paragraph,
   open_quote: Char? = none,
   citation_end: Size = 0,
@@ -81,11 +85,12 @@ type Scanner {
 }
 
 pub fn tokenize(text: Str, edit vocabulary: Vocabulary, detail: Detail = :words) -> List<Token> {
-  unquoted = paragraphs.unquote(text)
+  unquoted = paragraphs.unquote(text, messages.roles(messages.lines_of(text)))
   var tokens = List<Token>()
   for paragraph in unquoted.paragraphs {
-    var scanner = Scanner { text: unquoted.text[..paragraph.end], at: paragraph.start, detail }
-    while scanner.at < paragraph.end { scanner.step(edit tokens, edit vocabulary) }
+    Paragraph { start, end, is_heading } = paragraph
+    var scanner = Scanner { text: unquoted.text[..end], at: start, detail, is_heading }
+    while scanner.at < end { scanner.step(edit tokens, edit vocabulary) }
   }
 
   tokens
@@ -129,7 +134,9 @@ fn Scanner.step(edit self, edit tokens: List<Token>, edit vocabulary: Vocabulary
     @open_quote = if begins_text and not follows_word { char } else { none }
   }
 
-  if @opens is :nothing and @ends_sentence(char, attached, tokens) { @opens = :sentence }
+  if @opens is :nothing and not @is_heading and @ends_sentence(char, attached, tokens) {
+    @opens = :sentence
+  }
 }
 
 // If two or more commas or tabs end at `last` and an amount follows, returns them all. Tabs that
@@ -193,7 +200,16 @@ fn Scanner.add_token(
       :apart
     }
 
-    tokens.push(Token { term, spelling: u32(spelling), kind, start, end: @at, opens, link })
+    tokens.push(Token {
+      term,
+      spelling: u32(spelling),
+      kind,
+      start,
+      end: @at,
+      opens,
+      link,
+      is_in_heading: @is_heading,
+    })
   }
 }
 
@@ -313,6 +329,11 @@ fn Scanner.symbol(self, char: Char, attached: Token?, tokens: [Token]) -> Text? 
     or @text[..@at].ends_with("<>")
     // "No, charges were filed" isn't "No charges were filed".
     or (follows_negation and (char is ',' | ';' | ':' | '…' or is_dash(char)))
+    // No sentence ends inside a heading, so there a stop is such a pause.
+    or (follows_negation
+      and @is_heading
+      and @ends_sentence(char, attached, tokens)
+      and not @text[@at..].is_blank())
   if not is_kept { none } else if is_dash(char) { "-" } else { "{char}" }
 }
 
