@@ -81,7 +81,7 @@ SPEC.md is a brief. Where it leaves a choice, the program shows text again rathe
 
 ### Messages and their times
 - A message begins at a block of header lines that has `From:`, or at `On … wrote:`, on one line or two. Either may be quoted. It runs until the next one begins, or until a line has another number of `>` marks than its first line of text. Blank lines don't count for that.
-- A block begins with `From`, `Sent`, `Date`, `To`, `Cc`, `Bcc` or `Subject`, in any case, and even if it's misread or written as `*From:*`. It ends at a blank line, or where one of those comes again. A header goes on to the next line if that's indented, or if its own has 50 bytes or ends in `,` or `;`.
+- A block begins with `From`, `Sent`, `Date`, `To`, `Cc`, `Bcc` or `Subject`, in any case, and even if it's misread or written as `*From:*`. It ends at a blank line, or where one of those comes again. A header goes on to the next line if that's indented, or if its own has 50 bytes or ends in `,` or `;`. After 50 bytes, that line may have lost its quote marks.
 - Past a block's last field, 50 bytes aren't enough if a full sentence follows: the next line doesn't begin with a lowercase letter, and it or a later line that would be taken in ends in `.`, `?` or `!` after five words or more.
 - A message's time is on its `Sent:` or `Date:` line, or in `On … wrote:`, as `May 7, 2019 1:17 PM`, `May 7, 2019, at 1:17 PM`, `5/7/2019 1:17 PM` (month first) or `7 May 2019 13:17`. Each may have a weekday, seconds and a zone. A wrong weekday is ignored, and so are commas. A name may be cut to three letters or more.
 - Text outside a message has no time. Nor has a message whose time is missing, impossible, even partly blacked out, or in another form, such as `5/7/19 1:17 PM` or `5/7/2019 13:17`. Times rule out no match of such text.

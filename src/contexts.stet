@@ -5,7 +5,7 @@ import ./corpus { Corpus }
 import ./paragraphs
 import ./passages
 import ./sending { Sent }
-import ./tokens
+import ./terms
 
 // When a blackout, or the first word that fills it, was sent. If a copy shares no word before that,
 // only what follows makes it a copy, and `resumed` is the time of that. A blackout is anchored on a
@@ -66,7 +66,7 @@ fn is_full(id: Size, corpus: Corpus) -> Bool {
 fn ends_with_stop(punctuation: Str) -> Bool {
   inner = unicode.trim_where(
     punctuation,
-    char => char.is_space() or tokens.is_quote(char) or char is ')' | ']',
+    char => char.is_space() or terms.is_quote(char) or char is ')' | ']',
   )
 
   inner.bytes.last() is some('.' | '!')

@@ -112,28 +112,70 @@ fn Line.header(self) -> (Field?, Str)? {
 // The header lines that `lines` begins with, if they have `From:`.
 fn header_block(lines: [Line]) -> Heading? {
   (some(_), _) = try lines[0].header() else return none
-  var fields = List<Field>(), heading = Heading { line_count: 0, sent: none }
+  var fields = List<Field>(), sent: Sent? = none, fields_end = 0, end = 0
   for at, line in lines {
-    if line.text.is_empty() or line.depth != lines[0].depth { break }
+    if line.text.is_empty() { break }
+    if line.depth != lines[0].depth and not line.is_overflow_of(lines[at - 1], lines[0]) { break }
     if line.header() is some((known, value)) {
       if known is some(field) {
         if fields.has(field) { break }
         fields.push(field)
-        if field is :sent | :date { heading.sent = heading.sent else sending.of_header(value) }
+        fields_end = at + 1
+        if field is :sent | :date { sent = sent else sending.of_header(value) }
       }
     } else if not line.is_wrapped(lines[at - 1], lines[0]) or attribution(lines[at..]) is not none {
       break
     }
 
-    heading.line_count += 1
+    end += 1
   }
 
-  if fields.has(:from) { heading } else { none }
+  if not fields.has(:from) { return none }
+  Heading { line_count: start_of_prose(lines[..end], fields_end) else end, sent }
 }
 
 // Whether it goes on with the header on the line before, as a long list of addresses does.
 fn Line.is_wrapped(self, previous: Line, first: Line) -> Bool {
-  @indent > first.indent
-    or previous.text.size >= paragraphs.full_line_bytes
-    or previous.text[previous.text.size - 1] is ',' | ';'
+  @is_plainly_wrapped(previous, first) or previous.text.size >= paragraphs.full_line_bytes
+}
+
+fn Line.is_plainly_wrapped(self, previous: Line, first: Line) -> Bool {
+  @indent > first.indent or previous.text[previous.text.size - 1] is ',' | ';'
+}
+
+// Some mail programs leave the quote marks off the part of a header that they wrap.
+fn Line.is_overflow_of(self, previous: Line, first: Line) -> Bool {
+  before = paragraphs.Line { depth: first.depth, content: previous.text }
+  @header() is none and paragraphs.Line { depth: @depth, content: @text }.is_overflow_of(before)
+}
+
+const min_prose_words = 5
+
+// After a long subject and no blank line, a message's text looks like more of the subject. If the
+// lines past a block's last field have a full sentence, returns where that text begins.
+fn start_of_prose(block: [Line], fields_end: Size) -> Size? {
+  for at in fields_end..block.size {
+    line = block[at]
+    if line.header() is not none or line.is_plainly_wrapped(block[at - 1], block[0]) { continue }
+    if line.begins_in_lowercase() { continue }
+
+    var words = 0
+    for later in block[at..] {
+      words += later.text.words().count()
+      if words >= min_prose_words and later.ends_with_stop() { return at }
+    }
+
+    break
+  }
+
+  none
+}
+
+fn Line.begins_in_lowercase(self) -> Bool {
+  @text.bytes.decode_char(0) is some((char, _)) and unicode.is_lower(char)
+}
+
+fn Line.ends_with_stop(self) -> Bool {
+  inner = unicode.trim_where(@text, char => terms.is_quote(char) or char is ')' | ']')
+  inner.bytes.last() is some('.' | '?' | '!')
 }

@@ -68,3 +68,28 @@ test minutes {
 test "text with no heading has no time" (text: Text, offset: u8) {
   expect Timeline.new(text).sent_at(offset) is none or text.contains(":")
 }
+
+// How many lines the heading has that a text begins with. A # stands for a header of 50 bytes.
+fn heading_size(sketch: Str) -> Int {
+  all = roles(lines_of(sketch.replace("#", "Subject: RE: Paving bids for the roads by the park")))
+  all.count(role => role is not :text)
+}
+
+test heading_size {
+  // These go on with a long header.
+  "From: A\n#\nMain Street"                            => 3
+  "From: A\n#\nAcme Inc."                              => 3
+  "From: A\n#\nand all of the other roads."            => 3
+  "From: A\n#\n  Acme was told the other bids."        => 3
+  "From: A\nTo: B;\nCy Doe, Di Fox, Acme Inc."         => 3
+  "From: A\n#\nAcme was told the other bids.\nTo: B"   => 4
+  "> From: A\n> #\nMain Street\n> To: B"               => 4
+
+  // These are the message's text.
+  "From: A\n#\nAcme was told the other bids."          => 2
+  "From: A\n#\nBob,\nWas Acme told “the other bids?”"  => 2
+  "From: A\n#\nImportance: High\nAcme was told it all" => 3
+  "> From: A\n> #\nAcme was told the other bids."      => 2
+  "> From: A\n> #\nTo: B"                              => 2
+  "> From: A\n> Subject: Bids\nMain Street"            => 2
+}

@@ -85,7 +85,7 @@ fn follows_comparison(rest: Str) -> Bool {
 }
 
 // Some mail programs wrap a quoted line, and leave the quote marks off the part that overflows.
-fn Line.is_overflow_of(self, previous: Line) -> Bool {
+pub fn Line.is_overflow_of(self, previous: Line) -> Bool {
   before = unicode.trim(previous.content)
   @depth < previous.depth
     and before.size >= full_line_bytes

@@ -945,3 +945,20 @@ test "a sender that's hidden atop a message or in its quote is revealed by the o
   expect found([quote.replace("*", "(b)(6)"), header.replace("*", "Ann Roe")])
     == ["0:2-4 1:1 Ann Roe?"]
 }
+
+const long_subject = "Subject: RE: Paving bids for the roads by the park"
+
+test "text that follows a long subject with no blank line is still revealed" {
+  text = "We met at the dock, and talked there for an hour or\nso. The money went to * on Friday."
+  expect found([
+    "From: Ann\n{long_subject}\n{text.replace("*", "██")}",
+    "The money went to Acme on Friday.",
+  ]) == ["0:4 1:1 Acme?"]
+}
+
+test "a quoted header that has lost the quote marks of a wrapped line is still revealed" {
+  expect found([
+    "From: ██\n{long_subject} Lane\nTo: Bob",
+    "> From: Ann\n> {long_subject}\nLane\n> To: Bob",
+  ]) == ["0:1-3 1:1 Ann?"]
+}

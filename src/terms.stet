@@ -126,6 +126,10 @@ pub fn without_hyphens(spelling: Str) -> Text {
 
 pub fn is_apostrophe(char: Char) -> Bool { char is '\'' | '’' | '‘' | '`' | '´' }
 
+pub fn is_quote(char: Char) -> Bool {
+  is_apostrophe(char) or char is '"' | '“' | '”' | '„' | '«' | '»'
+}
+
 pub fn is_hyphen(char: Char) -> Bool { char is '-' | '‐' | '‑' | '\u{ad}' }
 
 // True of "1O5", "B1" and "XL", but not of a word with a misread letter, such as "appr0ved".

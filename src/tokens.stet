@@ -5,7 +5,7 @@ import ./amounts { is_currency, is_dash, is_sign }
 import ./blackouts
 import ./messages
 import ./paragraphs { Paragraph }
-import ./terms { Kind, Term, is_apostrophe, is_digit, is_hyphen }
+import ./terms { Kind, Term, is_apostrophe, is_digit, is_hyphen, is_quote }
 
 // What a token is the first of.
 pub type Opening = nothing | sentence | paragraph
@@ -392,10 +392,6 @@ fn Scanner.ends_sentence(self, char: Char, attached: Token?, tokens: [Token]) ->
 fn is_word_char(char: Char) -> Bool {
   if Int(char) < 0x80 { return char is 'a'..='z' | 'A'..='Z' | '0'..='9' | '|' }
   unicode.is_letter(char) or is_digit(char) or unicode.category(char).label.starts_with("M")
-}
-
-pub fn is_quote(char: Char) -> Bool {
-  is_apostrophe(char) or char is '"' | '“' | '”' | '„' | '«' | '»'
 }
 
 // These may stand between a sign and its number, as in > "5" or -**5**.
