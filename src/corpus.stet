@@ -29,7 +29,7 @@ pub type Corpus {
 
 pub fn Corpus.new(dump: Dump) -> Corpus {
   var vocabulary = Vocabulary.new()
-  texts = dump.documents.map(document => flow.of(document.text))
+  texts = dump.documents.map(document => flow.of(document.text, dump.forms))
   documents =
     texts.map(text => with_blackouts_joined(tokens.tokenize(text, edit vocabulary, :word_parts)))
 

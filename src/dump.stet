@@ -1,11 +1,12 @@
-// The documents that have been delivered so far.
+// The documents that have been delivered so far, and the forms of their stamps.
 import bytes { Bytes }
 
 // `name` is the `name_of` the file's path, and deliveries are numbered from 1.
 pub data Document { name: Text, delivery: Size, text: Text }
 
 // A document is known by its position, which never changes. People see that position plus one.
-pub type Dump { pub readonly documents: List<Document> = [] }
+// `forms` has those that are declared, oldest first.
+pub type Dump { pub readonly documents: List<Document> = [], pub readonly forms: List<Text> = [] }
 
 pub Dump is Bytes { is_saved = true }
 
@@ -39,6 +40,7 @@ pub fn Dump.add_delivery(edit self, take files: List<DeliveredFile>) {
   // Marks and citations refer to the earlier documents, so those stay as they are.
   claim @documents.size >= (old @documents).size
   claim @documents[..(old @documents).size] == old @documents
+  claim @forms == old @forms
 
   // No file is lost, and each new document is one of the files, with its name and its text.
   claim every file in old files { @documents.any(document => is_file(document, file)) }
@@ -69,4 +71,26 @@ pub fn Dump.add_delivery(edit self, take files: List<DeliveredFile>) {
 
 spec fn is_file(document: Document, file: DeliveredFile) -> Bool {
   document.name == file.name and document.text == file.text
+}
+
+pub fn Dump.with_form(take self, form: Str) -> Dump {
+  claim result.documents == old @documents
+  claim result.forms == if (old @forms).has(form) { old @forms } else { old @forms + [form] }
+
+  if not @forms.has(form) { @forms.push(form) }
+  self
+}
+
+pub fn Dump.without_form(take self, form: Str) -> Dump {
+  claim result.documents == old @documents
+  claim result.forms == (old @forms).filter(other => other != form)
+
+  @forms.retain(other => other != form)
+  self
+}
+
+// Every answer is worked out from the dump and the marks, so none is changed either.
+pub proof fn removing_undoes_declaring(dump: Dump, form: Text) {
+  require not dump.forms.has(form)
+  claim dump.with_form(form).without_form(form) == dump
 }

@@ -2,13 +2,18 @@
 import unicode
 import ./amounts { is_dash }
 import ./paragraphs
+import ./stamps
 
 // The text with white space in place of what's left out, so that offsets are the same in both.
-pub fn of(text: Str) -> Text {
+pub fn of(text: Str, forms: [Text]) -> Text {
   var flowed = ""
   for index, line in text.split('\n').list() {
     if index > 0 { flowed.push('\n') }
-    if is_separator(line) { flowed.add(" ".repeat(line.size)) } else { flowed.add(line) }
+    if stamps.is_stamp(line, forms) or is_separator(line) {
+      flowed.add(" ".repeat(line.size))
+    } else {
+      flowed.add(line)
+    }
   }
 
   flowed

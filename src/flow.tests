@@ -2,7 +2,7 @@ test "a mail program's separator is a blank line" {
   title = each("Original Message", "Forwarded message", "ORIGINAL MESSAGE", " forwarded Message ")
   dashes = each("-", "-----", "——", "- - -")
   line = "{each("", "  ", "> ", ">>")}{dashes}{title}{dashes}{each("", " \r")}"
-  expect of("a\n{line}\nb") == "a\n{" ".repeat(line.size)}\nb"
+  expect of("a\n{line}\nb", []) == "a\n{" ".repeat(line.size)}\nb"
 }
 
 test "a line that has more or less than a separator is text" {
@@ -16,5 +16,5 @@ test "a line that has more or less than a separator is text" {
     "-----Original Message----- 2",
     "-----",
   )
-  expect of(line) == line
+  expect of(line, []) == line
 }

@@ -3,6 +3,7 @@ import cli
 import error
 import io
 import system
+import unicode
 import ./batch
 import ./delivery
 import ./dump { Dump }
@@ -34,6 +35,8 @@ type Command =
   | mark(documents: Selections)    // mark documents or their lines as read, as in 3 or 7:1-4,9
   | unmark(documents: Selections)  // take such marks back
   | reveals                        // print every blackout whose words another copy shows
+  | stamp(form: Form?)             // declare a form of page stamp, as in 'CITY-#', or list them
+  | unstamp(form: Form)            // remove such a form
 
 data Next {
   documents: BatchSize = 5,  // the most documents to print
@@ -49,6 +52,7 @@ Next is cli.Cli { documents as "-n --documents N" }
 type BatchSize = Int where it >= 1
 type Paths = List<cli.File> where it.size > 0
 type Selections = List<Text> where it.size > 0
+type Form = Text where it.chars.any(char => unicode.is_letter(char)), "has to have a letter"
 
 const exit_skipped = 3
 
@@ -203,6 +207,48 @@ fn print_reveals() {
   Console.print(alerts.join("\n").trim_suffix("\n"))
 }
 
+fn stamp(form: Str) {
+  claim before storage.save_dump(saved) {
+    last storage.load_dump returned loaded and saved == loaded.with_form(form)
+  }
+
+  _ = existing_dump()
+  lock = storage.lock()
+  dump = storage.load_dump().with_form(form)
+  marks = storage.load_marks()
+
+  // Even if the form isn't new, its last save may not have reached the disk.
+  storage.save_dump(dump)
+  _ = take lock
+
+  Console.print(report.form_fit(dump, form))
+  print_progress(dump, marks)
+}
+
+fn unstamp(form: Str) {
+  claim before storage.save_dump(saved) {
+    last storage.load_dump returned loaded and saved == loaded.without_form(form)
+  }
+
+  _ = existing_dump()
+  lock = storage.lock()
+  before = storage.load_dump()
+  marks = storage.load_marks()
+  if not before.forms.has(form) { fail error.other("the stamp {form} isn't declared") }
+  dump = before.without_form(form)
+  storage.save_dump(dump)
+  _ = take lock
+
+  Console.print(report.form_removed(form))
+  print_progress(dump, marks)
+}
+
+fn list_stamps() {
+  dump = existing_dump()
+  if dump.forms.is_empty() { return Console.print("No stamps are declared.") }
+  for form in dump.forms { Console.print(report.form_fit(dump, form)) }
+}
+
 fn print_progress(dump: Dump, marks: Marks) {
   catalog = reading.catalog_of(dump)
   Console.print(report.progress(catalog.totals(catalog.sightings(marks))))
@@ -229,6 +275,9 @@ fn run(command: Command) -> u8 {
     :mark(selections) => change_marks(selections, is_read: true)
     :unmark(selections) => change_marks(selections, is_read: false)
     :reveals => print_reveals()
+    :stamp(none) => list_stamps()
+    :stamp(some(form)) => stamp(unicode.trim(form))
+    :unstamp(form) => unstamp(unicode.trim(form))
   }
 
   0

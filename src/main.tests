@@ -698,6 +698,67 @@ fn rows(text: Str) -> Text {
   all
 }
 
+test "forms are declared for the whole dump, listed and removed" with scenarios {
+  with_tool(() => {
+    write_file("a", "CONFIDENTIAL\n{met}Page 1 of 2\n\u{c}CONFIDENTIAL\n{bids}  Page 2 of 2\n")
+    write_file("b", "{met}\nPage 1 of 1\n")
+    _ = output("add a one/lunch")
+    _ = output("mark a:2")
+    expect output("stamp") == "No stamps are declared.\n"
+    _ = output("stamp 'Page # of #'")
+
+    totals = "Unread: 2 of 3 different passages (13 of 19 words).\n"
+    confidential = "Stamp CONFIDENTIAL fits 2 lines in 1 document.\n"
+    expect output("stamp CONFIDENTIAL") == confidential + totals
+    expect output(each("stamp 'Page # of #'", "stamp ' Page # of # '"))
+      == "Stamp Page # of # fits 2 lines in 1 document.\n{totals}"
+    expect output("stamp Ü#") == "Stamp Ü# fits 0 lines in 0 documents.\n{totals}"
+    expect output("unstamp Ü#") == "Stamp Ü# is removed.\n{totals}"
+    expect output("add b").ends_with(totals)
+    expect output("stamp") == "Stamp Page # of # fits 3 lines in 2 documents.\n{confidential}"
+  })
+}
+
+test "a form needs a letter and a dump, and has to be declared to be removed" with scenarios {
+  with_tool(() => {
+    for command in ["stamp", "stamp CITY-#", "unstamp CITY-#"] {
+      expect run_command(command) == CommandResult {
+        exit_code: 1,
+        stderr: "unread: \".unread\" has no documents, so begin with `unread add`\n",
+      }
+    }
+
+    _ = output("add one")
+    saved = read_file_bytes(".unread/documents")
+    for command in [
+      "stamp '#'", "stamp ''", "stamp '- # -'", "unstamp 12", "unstamp", "stamp A B",
+    ] {
+      expect run_command(command).exit_code == 2
+    }
+
+    expect run_command("unstamp CITY-#")
+      == CommandResult { exit_code: 1, stderr: "unread: the stamp \"CITY-#\" isn't declared\n" }
+    expect read_file_bytes(".unread/documents") == saved
+  })
+}
+
+test "whatever fails, a form is declared or removed whole, and no document is lost" with scenarios {
+  with_tool(() => {
+    _ = output("add one")
+    _ = output("stamp DRAFT")
+    check_all_or_nothing(each("stamp CITY-#", "unstamp DRAFT"))
+  })
+}
+
+test "a dump that was saved before there were stamps keeps its marks" with scenarios {
+  with_tool(() => {
+    start: List<u8> = [129, 117, 23, 161, 3, 223, 48, 144, 195, 216, 243, 65, 97, 1, 82]
+    write_file(".unread/documents", concat([start, "Lunch is at noon.\n"]))
+    write_file(".unread/marks", [129, 89, 130, 97, 98, 0, 1])
+    expect output("stamp CITY-#").ends_with("\nUnread: 0 of 1 different passage (0 of 4 words).\n")
+  })
+}
+
 // Every command that writes, and one that reads both files.
 table Concurrent | arguments: Str {
   add            | "add two"
@@ -706,6 +767,8 @@ table Concurrent | arguments: Str {
   mark_more      | "mark 2:2-5"
   unmark         | "unmark 1 2"
   next           | "next"
+  stamp          | "stamp CITY-#"
+  unstamp        | "unstamp DRAFT"
 }
 
 test "two commands at once act as if one ran after the other" (
@@ -715,7 +778,8 @@ test "two commands at once act as if one ran after the other" (
   with_tool(() => {
     _ = output("add one")
     _ = output("mark 2:1")
-    check_concurrent(first.arguments, second.arguments, reads: ["list"])
+    _ = output("stamp DRAFT")
+    check_concurrent(first.arguments, second.arguments, reads: ["list", "stamp"])
   })
 }
 

@@ -41,10 +41,11 @@ data Piece { start: Size, end: Size, is_short: Bool }
 
 pub fn passages_of(
   text: Str,
+  forms: [Text],
   edit vocabulary: Vocabulary,
   edit wordings: Wordings,
 ) -> List<Passage> {
-  all = tokens.tokenize(flow.of(text), edit vocabulary)
+  all = tokens.tokenize(flow.of(text, forms), edit vocabulary)
   passages_in(text, all, vocabulary, edit wordings)
 }
 

@@ -1,6 +1,6 @@
 fn split(texts: [Str]) -> List<List<Passage>> {
   var vocabulary = Vocabulary.new(), wordings = Wordings.new()
-  texts.map(text => passages_of(text, edit vocabulary, edit wordings))
+  texts.map(text => passages_of(text, [], edit vocabulary, edit wordings))
 }
 
 // For each passage of `later`, whether it repeats one of `earlier`.
@@ -376,7 +376,7 @@ test "however two copies are damaged, they're repeats just if their numbers and 
   for figure in all_figures() {
     copies = scans.map(scan => {
       text = scan.of_sentence(before, figure, after)
-      passages_of(text, edit vocabulary, edit wordings).map(passage => passage.wording)
+      passages_of(text, [], edit vocabulary, edit wordings).map(passage => passage.wording)
     })
 
     expect (figure, copies[0].size, copies[0]) == (figure, 1, copies[1])

@@ -39,7 +39,7 @@ pub fn catalog_of(dump: Dump) -> Catalog {
 
   var vocabulary = Vocabulary.new(), wordings = Wordings.new()
   documents = dump.documents.map(
-    document => passages.passages_of(document.text, edit vocabulary, edit wordings)
+    document => passages.passages_of(document.text, dump.forms, edit vocabulary, edit wordings)
   )
 
   // Copies can differ by a split word, and the first one decides.

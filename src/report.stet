@@ -7,6 +7,7 @@ import ./passages { Lines }
 import ./reading { Catalog, Totals }
 import ./reveals { Reveal }
 import ./sources { Source }
+import ./stamps
 import ./verbatim { numbered, printable, visible }
 
 // A fold names this many of the documents that it repeats, and counts the rest.
@@ -121,6 +122,14 @@ pub fn added(dump: Dump, before: Size, files: Size) -> Text {
   if new == 0 { return "The dump has nothing new.{repeats}" }
   "Delivery {dump.delivery_count()} adds {count(new, "document")} to the dump.{repeats}"
 }
+
+pub fn form_fit(dump: Dump, form: Str) -> Text {
+  counts = dump.documents.map(document => stamps.count(document.text, form))
+  documents = count(counts.count(lines => lines > 0), "document")
+  "Stamp {visible(form)} fits {count(counts.sum(), "line")} in {documents}."
+}
+
+pub fn form_removed(form: Str) -> Text { "Stamp {visible(form)} is removed." }
 
 fn citation(dump: Dump, document: Size, ranges: [Lines]) -> Text {
   claim result == cited(dump.documents[document], ranges)
