@@ -1,6 +1,7 @@
 // Recognizes the marks that stand where words have been blacked out.
 import unicode
 import ./amounts
+import ./flow
 import ./paragraphs { Span }
 import ./terms { Term }
 
@@ -147,13 +148,25 @@ fn label_size(text: Str) -> Size? {
     else => return none
   }
 
-  size = (try text.first_bytes(max_label_bytes).find(closer)) + 1
+  size = (try find_nearby(closer, text)) + 1
   inside = text[1..size - 1]
   words = inside.words().list()
   is_label = words.size <= max_label_words
     and (words.any(word => is_label_word(word.trim_chars(":")))
       or (closer == ']' and has_punctuated_label_word(inside)))
   if is_label { size } else { none }
+}
+
+// A page break inside a label takes none of its room.
+fn find_nearby(closer: u8, text: Str) -> Size? {
+  var room = max_label_bytes
+  for at, byte in text.bytes {
+    if byte == closer { return at }
+    if byte != flow.filler { room -= 1 }
+    if room == 0 { break }
+  }
+
+  none
 }
 
 fn is_label_word(word: Str) -> Bool { label_shapes.has(terms.shape_of(word.lower_ascii())) }

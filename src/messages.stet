@@ -9,8 +9,9 @@ data Part { start: Size, sent: Sent? }
 
 pub type Timeline { parts: List<Part> }
 
-// `text` has no quote marks, and no spaces at its ends.
-pub data Line { start: Size, depth: Size, indent: Size, text: Str }
+// `text` has no quote marks, and no spaces at its ends. A page break before a line is read as a
+// blank line, unless a header block goes on past it.
+pub data Line { start: Size, depth: Size, indent: Size, text: Str, follows_break: Bool = false }
 
 // The lines that begin a message.
 data Heading { line_count: Size, sent: Sent? }
@@ -65,13 +66,10 @@ pub fn lines_of(text: Str) -> List<Line> {
   for whole in text.split('\n') {
     line = paragraphs.parse_line(whole)
     trimmed = unicode.trim_where(line.content, char => char.is_space() or char == '\u{feff}')
-    lines.push(Line {
-      start,
-      depth: line.depth,
-      indent: whole.size - line.content.size,
-      text: trimmed,
-    })
 
+    // The form feed that begins a page doesn't indent its first line.
+    indent = whole.bytes[..whole.size - line.content.size].count(byte => byte != 0x0c)
+    lines.push(Line { start, depth: line.depth, indent, text: trimmed })
     start += whole.size + 1
   }
 
@@ -85,8 +83,8 @@ fn attribution(lines: [Line]) -> Heading? {
     return Heading { line_count: 1, sent: sending.of_attribution(first) }
   }
 
-  second = (try lines.get(1)).text
-  if not ends_attribution(second) or second.starts_with("On ") { return none }
+  Line { text: second, follows_break, .. } = try lines.get(1)
+  if follows_break or not ends_attribution(second) or second.starts_with("On ") { return none }
   Heading { line_count: 2, sent: sending.of_attribution("{first} {second}") }
 }
 
@@ -97,6 +95,10 @@ type Field = from | sent | date | to | cc | bcc | subject
 
 // A scanner may have misread a field's name.
 const field_shapes: List<Text> = Field.all.map(field => terms.shape_of(field.name))
+
+// Mail programs print these in a block too. Any other name may be the first word of a message.
+const other_fields =
+  terms.word_set("attachments importance sensitivity categories reply-to message-id")
 
 const name_chars = ascii_set_where(c => c is 'a'..='z' | 'A'..='Z' | '0'..='9' | '-' | '*')
 
@@ -122,6 +124,8 @@ fn header_block(lines: [Line]) -> Heading? {
         fields.push(field)
         fields_end = at + 1
         if field is :sent | :date { sent = sent else sending.of_header(value) }
+      } else if other_fields.has(line.text.cut(':').0.trim_chars("*").lower_ascii()) {
+        fields_end = at + 1
       }
     } else if not line.is_wrapped(lines[at - 1], lines[0]) or attribution(lines[at..]) is not none {
       break
@@ -131,6 +135,10 @@ fn header_block(lines: [Line]) -> Heading? {
   }
 
   if not fields.has(:from) { return none }
+  if lines[fields_end..end].find_where(line => line.follows_break) is some(at) {
+    end = fields_end + at
+  }
+
   Heading { line_count: start_of_prose(lines[..end], fields_end) else end, sent }
 }
 
@@ -171,7 +179,7 @@ fn start_of_prose(block: [Line], fields_end: Size) -> Size? {
   none
 }
 
-fn Line.begins_in_lowercase(self) -> Bool {
+pub fn Line.begins_in_lowercase(self) -> Bool {
   @text.bytes.decode_char(0) is some((char, _)) and unicode.is_lower(char)
 }
 

@@ -87,6 +87,7 @@ test heading_size {
 
   // These are the message's text.
   "From: A\n#\nAcme was told the other bids."          => 2
+  "From: A\n#\n\u{c}Acme was told the other bids."     => 2
   "From: A\n#\nBob,\nWas Acme told “the other bids?”"  => 2
   "From: A\n#\nImportance: High\nAcme was told it all" => 3
   "> From: A\n> #\nAcme was told the other bids."      => 2

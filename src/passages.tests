@@ -1,6 +1,6 @@
 fn split(texts: [Str]) -> List<List<Passage>> {
   var vocabulary = Vocabulary.new(), wordings = Wordings.new()
-  texts.map(text => passages_of(text, [], edit vocabulary, edit wordings))
+  texts.map(text => passages_of(text, ["CITY-#"], edit vocabulary, edit wordings))
 }
 
 // For each passage of `later`, whether it repeats one of `earlier`.
@@ -27,6 +27,20 @@ test "a repeat is recognized despite quotes, wrapping and scanning errors" {
       "The com mittee, will not approvethe well-known' contract for $1,500.",
     ),
   ) == [true]
+}
+
+test "a passage that crosses pages repeats its unbroken copy, and has the lines between" {
+  (unbroken, paged) = each(
+    ("The contract went to the mayor's cousin.", "The contract went to the mayor's~cousin."),
+    ("The contract went to his cousin.", "> The con-~> tract went to his cousin."),
+    (
+      "The paving contract for the harbor road was given to Acme.",
+      "The paving contract for the harbor road was given to~Acme.",
+    ),
+    ("From: Ann Roe\nTo: Bob Lee", "From: Ann Roe~To: Bob Lee"),
+  )
+  both = split([unbroken, paged.replace("~", "\n\nCITY-000059\n\u{c}\n") + "\nCITY-000060"])
+  expect both[1] == [Passage { ..both[0][0], lines: Lines { first: 1, last: 5 } }]
 }
 
 test "the lines that begin a message are one passage, whatever is in them or around them" {

@@ -962,3 +962,52 @@ test "a quoted header that has lost the quote marks of a wrapped line is still r
     "> From: Ann\n> {long_subject}\nLane\n> To: Bob",
   ]) == ["0:1-3 1:1 Ann?"]
 }
+
+const page_break = "\n\n{" ".repeat(70)}CITY-000059\r\n\u{c}\n\tDRAFT\n\n"
+
+// The `|`s of a text are where it may be broken, and each line after one begins in lowercase.
+fn broken(text: Str, breaks: [Bool], margin: Str, line_break: Str) -> Text {
+  var whole = copy margin
+  for at, part in text.split('|').list() {
+    space = if whole.ends_with("-") { "" } else { " " }
+    if at > 0 {
+      whole.add(if breaks[at % breaks.size] { line_break + margin } else { space })
+    }
+
+    whole.add(part)
+  }
+
+  whole
+}
+
+test "a sentence that crosses pages alerts like one that only crosses lines" (
+  breaks: [[Bool; 9]; 2],
+  is_quoted: Bool,
+) {
+  story = "We met|at the dock. The money|went|to|*|for|the|harbor. Then we|all went home."
+  (dark, shown) = each(
+    ("a ██|firm", "a big|new|firm"),
+    ("a [name|withheld]", "a Mr.|van Roe"),
+    ("a ██-|owned lot", "a city-|owned lot"),
+    ("a 5-|y██ plan", "a 5-|year plan"),
+  )
+  margin = if is_quoted { "> " } else { "" }
+  alerts = ["\n", page_break].map(line_break => {
+    texts = [(dark, 0), (shown, 1)].map(((words, at)) => {
+      broken(story.replace("*", words), breaks[at], margin, line_break)
+    })
+
+    dump = dump_of([texts[0], texts[1]]).with_form("CITY-#").with_form("DRAFT")
+    find(dump).map(one => (copy one.words, one.evidence, copy one.gist))
+  })
+
+  expect alerts[0].size == 1 and alerts[1] == alerts[0]
+}
+
+test "a header that crosses pages still gives its message's time" {
+  letter = "From: Ann\n\nCITY-1\n\nSent: May #, 2019 1:17 PM\n\nBob,\n\n*\n\n{signature}"
+  (day, count) = each(("7", 1), ("20", 0))
+  dark = letter.replace("#", "7").replace("*", "██")
+  shown = letter.replace("#", day).replace("*", "Acme won")
+  expect find(dump_of([dark, shown]).with_form("CITY-#")).size == count
+}
