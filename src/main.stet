@@ -214,13 +214,15 @@ fn stamp(form: Str) {
 
   _ = existing_dump()
   lock = storage.lock()
-  dump = storage.load_dump().with_form(form)
+  before = storage.load_dump()
   marks = storage.load_marks()
+  dump = before.with_form(form)
 
   // Even if the form isn't new, its last save may not have reached the disk.
   storage.save_dump(dump)
   _ = take lock
 
+  for alert in report.alerts(dump, reveals.find_raised(before, dump)) { Console.print(alert) }
   Console.print(report.form_fit(dump, form))
   print_progress(dump, marks)
 }

@@ -719,6 +719,18 @@ test "forms are declared for the whole dump, listed and removed" with scenarios 
   })
 }
 
+test "a form that brings an alert prints it once" with scenarios {
+  with_tool(() => {
+    write_file("dark", "The harbor contract goes\n\nDRAFT\n\nto ████.\n")
+    expect output("add dark one").starts_with("Delivery 1")
+    totals = "Stamp DRAFT fits 1 line in 1 document.\n"
+      + "Unread: 5 of 5 different passages (40 of 40 words).\n"
+    expect output("stamp DRAFT") == "{output("reveals")}\n{totals}"
+    expect output("reveals").starts_with("!! REVEALED: “Acme Dredging”\n")
+    expect output("stamp DRAFT") == totals
+  })
+}
+
 test "a form needs a letter and a dump, and has to be declared to be removed" with scenarios {
   with_tool(() => {
     for command in ["stamp", "stamp CITY-#", "unstamp CITY-#"] {

@@ -16,8 +16,16 @@ import ./tokens { Link, Opening, Token }
 pub type Evidence = with_neighbors | one_sentence
 
 // `hidden` is a sentence with blackouts, and `shown` is where another copy has `words` for them.
-// Reveals have the same `gist` if they fill in the same text with the same words.
-pub data Reveal { hidden: Quote, shown: Quote, words: List<Text>, evidence: Evidence, gist: Text }
+// `blackout` is the offset of the first that's filled. Reveals have the same `gist` if they fill in
+// the same text with the same words.
+pub data Reveal {
+  hidden: Quote,
+  blackout: Size,
+  shown: Quote,
+  words: List<Text>,
+  evidence: Evidence,
+  gist: Text,
+}
 
 // The sentences from `first` to `last` are looked for, to fill the blackouts of `sentence`.
 data Clue { sentence: Size, first: Size, last: Size, evidence: Evidence }
@@ -43,6 +51,21 @@ pub fn find_new(before: Dump, after: Dump) -> List<Reveal> {
 
   first_of_each_gist(all).filter(one => not known.has(one.gist))
 }
+
+// The reveals that a form of stamp has brought. A stamp may have been part of a reveal's gist, so
+// one that has the same words for the same blackout isn't new either.
+pub fn find_raised(before: Dump, after: Dump) -> List<Reveal> {
+  (earlier, all) = (all_reveals(before), all_reveals(after))
+  readings = Set.of(earlier.map(one => one.reading()))
+  var known = Set.of(earlier.map(one => copy one.gist))
+  for one in all {
+    if readings.has(one.reading()) { _ = known.add(one.gist) }
+  }
+
+  first_of_each_gist(all).filter(one => not known.has(one.gist))
+}
+
+fn Reveal.reading(self) -> (Size, Size, List<Text>) { (@hidden.place.document, @blackout, @words) }
 
 fn first_of_each_gist(all: [Reveal]) -> List<Reveal> {
   var seen = Set<Text>()
@@ -266,6 +289,7 @@ fn reveal_of(clue: Clue, other: Match, subject: Str, corpus: Corpus) -> Reveal? 
   hidden = Span { start: own[0].start, end: own[own.size - 1].end }
   Reveal {
     hidden: corpus.quote(corpus.sentences[clue.sentence].document, hidden),
+    blackout: corpus.tokens_of(clue.first, clue.last)[telling[0].blackout].start,
     shown: corpus.quote(other.document, shown),
     words: quotes.map(span => paragraphs.on_one_line(text[span.start..span.end])),
     evidence: clue.evidence,

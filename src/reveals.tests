@@ -1011,3 +1011,31 @@ test "a header that crosses pages still gives its message's time" {
   shown = letter.replace("#", day).replace("*", "Acme won")
   expect find(dump_of([dark, shown]).with_form("CITY-#")).size == count
 }
+
+// What declaring CITY-# alerts to.
+fn raised(texts: [Str]) -> List<Text> {
+  dump = dump_of(texts)
+  find_raised(dump, dump.with_form("CITY-#")).map(one => one.summary())
+}
+
+test "a form alerts to the readings that it brings, and to no others" {
+  expect raised([hidden, clear.replace(" on ", "\n\nCITY-1\n\non ")]) == ["0:2 1:2 Acme Dredging"]
+  expect raised([hidden, clear + "\nCITY-1"]) == []
+
+  // Here the stamp was read as one of the hidden words.
+  expect raised([hidden, clear.replace(" Dredging", "\nCITY-1\ndredging")])
+    == ["0:2 1:2-4 Acme dredging"]
+}
+
+test "a form doesn't alert again to a reading whose sentence or neighbor had its stamp" {
+  text = each("The money went to * on\nCITY-1\nthat day.", "We met at the dock. Ask *.\n\nCITY-1")
+  (dark, shown) = (text.replace("*", "██"), text.replace("*", "Ann"))
+  expect found([dark, shown]).size == 1 and raised([dark, shown]) == []
+}
+
+test "a form alerts to the same words for another blackout" {
+  other = "The permit was signed by * in the spring."
+  dark = hidden + other.replace("*", "██")
+  expect raised([dark, clear, other.replace("* ", "Acme Dredging\n\nCITY-1\n\n")])
+    == ["0:3 2:1 Acme Dredging?"]
+}
