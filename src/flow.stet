@@ -69,6 +69,10 @@ fn runs_on(before: Line, after: Line) -> Bool {
   before.text.size >= paragraphs.full_line_bytes or after.begins_in_lowercase()
 }
 
+pub fn is_left_out(line: Str, forms: [Text]) -> Bool {
+  stamps.is_stamp(line, forms) or is_separator(line)
+}
+
 // True of -----Original Message-----, which a mail program puts above the headers that it quotes.
 fn is_separator(line: Str) -> Bool {
   (rest, dashes) = unicode.split_suffix_where(unicode.trim(line), char => is_dash(char))
@@ -77,5 +81,6 @@ fn is_separator(line: Str) -> Bool {
   (lead, after) =
     unicode.split_prefix_where(paragraphs.parse_line(rest).content, char => is_dash(char))
   title = unicode.trim_where(after, char => is_dash(char) or char.is_space())
-  not lead.is_empty() and title.lower_ascii() is "original message" | "forwarded message"
+  not lead.is_empty()
+    and ["Original Message", "Forwarded message"].any(known => title.equals_no_case_ascii(known))
 }

@@ -731,6 +731,94 @@ test "a form that brings an alert prints it once" with scenarios {
   })
 }
 
+const stamped_memo = "{met}The paving contract was given to the mayor's\n\nCITY-000059\n\n"
+  + "cousin for $40,000.\nSee CITY-000012 for the other bids.\n"
+
+const stamped_quote = "> The paving contract was given to ████ for $40,000.\n"
+
+test "a release is read across its pages, and cited by them" with scenarios {
+  with_tool(() => {
+    write_file("a.txt", "{stamped_memo}\n      CITY-000060\n\u{c}\n")
+    write_file("b.txt", "{stamped_quote}\nCITY-000061\n")
+    expect output("add a.txt b.txt") == first_totals(2, 7, 35)
+    expect output("stamp 'CITY-#'") == """
+      !! REVEALED: “the mayor's cousin”
+      Blacked out in document 2, b.txt:1 (CITY-000061)
+          1 | > The paving contract was given to ████ for $40,000.
+      Shown in document 1, a.txt:2-6 (CITY-000059 to CITY-000060)
+          2 | The paving contract was given to the mayor's
+          3 |
+          4 | CITY-000059
+          5 |
+          6 | cousin for $40,000.
+      Only this sentence matches, so check that it's a copy.
+
+      Stamp CITY-# fits 3 lines in 2 documents.
+      Unread: 4 of 4 different passages (32 of 32 words).
+
+      """
+
+    expect output("next") == """
+      == 1. a.txt (delivery 1, 23 unread words)
+      a.txt:1-7 (CITY-000059 to CITY-000060)
+      {rows(stamped_memo)}
+      == 2. b.txt (delivery 1, 9 unread words)
+      b.txt:1 (CITY-000061)
+      {rows(stamped_quote)}
+      This batch has 32 of 32 unread words. When you've read it, run:
+        unread mark 1:1-7 2:1
+
+      """
+
+    minutes = "Minutes of the paving committee\n\nCITY-000062\n\u{c}\n"
+      + "The council met on Monday night. The paving contract was given to the\n\n"
+      + "CITY-000063\n\u{c}\nMayor's cousin for $40,000.\n\nCITY-000064 DRAFT\n"
+    write_file("c.txt", minutes)
+    expect output("add c.txt") == """
+      Delivery 2 adds 1 document to the dump.
+      Unread: 6 of 6 different passages (39 of 39 words).
+
+      """
+
+    expect output("show c.txt")
+      == "== 3. c.txt (delivery 2, 24 unread words)\nc.txt:1-11\n"
+        + rows(minutes.replace("\u{c}", "<U+000C>"))
+    expect output("unstamp 'CITY-#'")
+      == "Stamp CITY-# is removed.\nUnread: 13 of 13 different passages (55 of 55 words).\n"
+  })
+}
+
+test "each excerpt has its own pages, and a fold's note has none" with scenarios {
+  with_tool(() => {
+    write_file("a", "{met}P-1\n{vote}P-2\n")
+    write_file("b", "{bids}P-3\n{met}P-4\n{vote}{bribe}\nP-5\n")
+    for command in ["add a b", "stamp P-#", "mark a:1,3"] { _ = output(command) }
+    expect output("show b") == """
+      == 2. b (delivery 1, 12 unread words)
+      b:1 (P-3)
+          1 | {bids.trim()}
+      [folded lines 3-5: read in a:1-3]
+      b:6 (P-5)
+          6 | {bribe}
+      """
+    expect output("show b --full").contains("\nb:1-8 (P-3 to P-5)\n")
+  })
+}
+
+test "declaring a form and removing it leaves every answer as it was" with scenarios {
+  with_tool(() => {
+    write_file("a", "{stamped_memo}\nDRAFT\nCITY-000060\n")
+    write_file("b", "{stamped_quote}\nCITY-000061\n")
+    for command in ["add a b", "stamp DRAFT", "mark a:1-4"] { _ = output(command) }
+    commands = ["next", "list", "reveals", "stamp", "show a", "show b --full"]
+    before = commands.map(command => output(command))
+    _ = output("stamp CITY-#")
+    for at, command in commands { expect output(command) != before[at] }
+    _ = output("unstamp CITY-#")
+    expect commands.map(command => output(command)) == before
+  })
+}
+
 test "a form needs a letter and a dump, and has to be declared to be removed" with scenarios {
   with_tool(() => {
     for command in ["stamp", "stamp CITY-#", "unstamp CITY-#"] {

@@ -2,6 +2,7 @@
 import ./batch { Pick }
 import ./dump { Document, Dump }
 import ./layout { Fold, Part }
+import ./pages { Page }
 import ./paragraphs { Span }
 import ./passages { Lines }
 import ./reading { Catalog, Totals }
@@ -26,15 +27,21 @@ pub fn page(dump: Dump, catalog: Catalog, pick: Pick) -> Text {
   claim result
     == "== {heading(dump, pick.document, pick.unread_words)}\n"
       + pick.parts.flat_map(part => match part {
-        :excerpt(lines) => quoted(dump.documents[pick.document], lines)
+        :excerpt(lines) => quoted(
+          dump.documents[pick.document],
+          page_note(pages.of_document(dump.documents[pick.document].text, dump.forms), lines),
+          lines,
+        )
         :fold(fold) => "{fold_note(dump, catalog, fold)}\n".bytes
       })
 
   all_lines = dump.documents[pick.document].text.lines()
+  all_pages = pages.of_document(dump.documents[pick.document].text, dump.forms)
   var text = "== {heading(dump, pick.document, pick.unread_words)}\n"
   for part in pick.parts {
     match part {
-      :excerpt(lines) => text.add(excerpt(dump, pick.document, all_lines, lines))
+      :excerpt(lines) =>
+        text.add(excerpt(dump, pick.document, all_lines, page_note(all_pages, lines), lines))
       :fold(fold) => text.add("{fold_note(dump, catalog, fold)}\n")
     }
   }
@@ -42,17 +49,18 @@ pub fn page(dump: Dump, catalog: Catalog, pick: Pick) -> Text {
   text
 }
 
-fn excerpt(dump: Dump, document: Size, all_lines: [Str], lines: Lines) -> Text {
+fn excerpt(dump: Dump, document: Size, all_lines: [Str], on_pages: Str, lines: Lines) -> Text {
   proved require document < dump.documents.size
     and all_lines == dump.documents[document].text.lines()
-  claim result == quoted(dump.documents[document], lines)
+  claim result == quoted(dump.documents[document], on_pages, lines)
 
-  "{citation(dump, document, [lines])}\n{numbered(all_lines[lines.first - 1..lines.last], lines.first)}"
+  "{citation(dump, document, [lines])}{on_pages}\n{numbered(all_lines[lines.first - 1..lines.last], lines.first)}"
 }
 
-// The file's name and the range, and then each line of that range, beside its number.
-spec fn quoted(document: Document, lines: Lines) -> [u8] {
+// The file's name, the range and its pages, and then each line of that range, beside its number.
+spec fn quoted(document: Document, on_pages: Str, lines: Lines) -> [u8] {
   cited(document, [lines])
+    + on_pages
     + "\n"
     + range_list(lines.first, lines.last + 1)
       .flat_map(number => verbatim.row(number, document.text.lines().get(number - 1) else ""))
@@ -92,6 +100,7 @@ spec fn shown_lines(pick: Pick) -> [u8] {
 }
 
 pub fn alerts(dump: Dump, found: [Reveal]) -> List<Text> {
+  var by_document = Map<Size, List<Page>>()  // A log may have thousands of alerts.
   found.map(one => {
     words = one.words.map(part => "“{visible(part)}”").join(", ")
     evidence = match one.evidence {
@@ -102,12 +111,18 @@ pub fn alerts(dump: Dump, found: [Reveal]) -> List<Text> {
     var text = "!! REVEALED: {words}\n"
     for (label, quote) in [("Blacked out", one.hidden), ("Shown", one.shown)] {
       place = quote.place
+      original = dump.documents[place.document].text
+      own = by_document.get_or_insert_by(
+        place.document,
+        () => pages.of_document(original, dump.forms),
+      )
+      cited_lines = citation(dump, place.document, [place.lines])
       text.add(
-        "{label} in document {place.document + 1}, {citation(dump, place.document, [place.lines])}\n"
+        "{label} in document {place.document + 1}, {cited_lines}{page_note(own, place.lines)}\n"
       )
 
       // `lines` would drop a byte-order mark from the start, where joined files can have one.
-      context = "\n{with_context(dump.documents[place.document].text, quote.span)}"
+      context = "\n{with_context(original, quote.span)}"
       text.add(numbered(context.lines()[1..], place.lines.first))
     }
 
@@ -135,6 +150,12 @@ fn citation(dump: Dump, document: Size, ranges: [Lines]) -> Text {
   claim result == cited(dump.documents[document], ranges)
 
   "{visible(dump.documents[document].name)}:{ranges.map(lines => lines.text()).join(",")}"
+}
+
+// What follows a citation, if all of its text is on stamped pages.
+fn page_note(all_pages: [Page], lines: Lines) -> Text {
+  (first, last) = pages.ends(all_pages[lines.first - 1..lines.last]) else return ""
+  if first == last { " ({visible(first)})" } else { " ({visible(first)} to {visible(last)})" }
 }
 
 // Widens a span to whole lines, unless they're very long. A whole dump can be one line.

@@ -10,6 +10,15 @@ pub fn is_stamp(line: Str, forms: [Text]) -> Bool {
   forms.any(form => fits(line, form))
 }
 
+// Whether it's a stamp whose form has a #.
+pub fn names_page(line: Str, forms: [Text]) -> Bool {
+  claim if result {
+    forms.any(form => form.has('#') and is_instance(unicode.trim(line).bytes, form.bytes))
+  }
+
+  forms.any(form => fits(line, form) and form.has('#'))
+}
+
 // How many of a text's lines fit a form.
 pub fn count(text: Str, form: Str) -> Int {
   text.split('\n').list().count(line => fits(line, form))
