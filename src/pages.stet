@@ -77,6 +77,16 @@ spec fn is_next_stamp(stamp: Int, from: Int, lines: [Str], forms: [Text]) -> Boo
 
 // The stamps of the first and last page of some lines' text, if it all has a page.
 pub fn ends(pages: [Page]) -> (Str, Str)? {
+  claim (result is none) == (pages.has(:unknown) or pages.all(page => page is :no_text))
+  claim if result is some((first, last)) {
+    any at, page in pages {
+      page is :stamped(name) and name == first and pages[..at].all(other => other is :no_text)
+    }
+      and any at, page in pages {
+        page is :stamped(name) and name == last and pages[at + 1..].all(other => other is :no_text)
+      }
+  }
+
   if pages.has(:unknown) { return none }
   names = pages.filter_map(page => if page is :stamped(name) { name[..] } else { none })
   (try names.first(), try names.last())
