@@ -64,7 +64,14 @@ pub fn on_one_line(text: Str) -> Text {
 }
 
 pub fn parse_line(whole: Str) -> Line {
-  var depth = 0, content = after_spaces(whole)
+  // Nearly all quote marks are "> " or ">>", which are much quicker to pass as bytes.
+  var depth = 0, at = 0
+  while whole.bytes[at..] is [' ', ..] | ['>', ' ' | '>', ..] {
+    depth += Int(whole[at] == '>')
+    at += 1
+  }
+
+  var content = after_spaces(whole[at..])
   while content.strip_prefix(">") is some(rest) and not follows_comparison(rest) {
     depth += 1
     content = after_spaces(rest)
@@ -73,12 +80,15 @@ pub fn parse_line(whole: Str) -> Line {
   Line { depth, content }
 }
 
-fn after_spaces(text: Str) -> Str { unicode.split_prefix_where(text, char => char.is_space()).1 }
+fn after_spaces(text: Str) -> Str {
+  if text.get(0) is none | some('!'..='~') { return text }
+  unicode.split_prefix_where(text, char => char.is_space()).1
+}
 
 // The `>` of ">50 ppm", ">-.5", ">€9" or ">= 3" belongs to the number.
 fn follows_comparison(rest: Str) -> Bool {
   match rest.get(0) {
-    none | some(' ' | '>') => false  // Nearly all quote marks end here, which is much quicker.
+    none | some(' ' | '>') => false
     some('=' | '$') => true
     else => amounts.begins_signed(rest)
   }
