@@ -21,7 +21,7 @@ pub fn Outline.new(corpus: Corpus) -> Outline {
     for at, token in text {
       if token.opens is not :nothing { outline.starts.push(first + at) }
       outline.cells.push(Cell {
-        term: u32(token.term),
+        term: token.term,
         joined: joins.term_of(text[at..], corpus.vocabulary),
         opens: token.opens,
         is_blackout: token.kind is :blackout,

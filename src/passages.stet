@@ -24,7 +24,7 @@ pub data Passage { wording: Size, lines: Lines, word_count: Size }
 // All that counts when passages are compared. `letters` has no spaces between ordinary words,
 // because scanners split and join them. `figures` has the terms of the numbers, their signs and the
 // negations. `neighbors` has the letters of the sentences around a passage of short ones.
-data Wording { letters: Text, figures: List<Size>, neighbors: Text }
+data Wording { letters: Text, figures: List<u32>, neighbors: Text }
 
 // The different wordings of a dump.
 pub type Wordings { known: Map<Wording, Bool> = Map() }
@@ -112,7 +112,7 @@ fn Wordings.id_of(edit self, own: [Token], take neighbors: Text, vocabulary: Voc
   @known.position_or_insert(wording, true)
 }
 
-spec fn figures_in(own: [Token]) -> [Size] {
+spec fn figures_in(own: [Token]) -> [u32] {
   own
     .filter(token => token.kind is :number or token.kind is :symbol or token.kind is :negation)
     .map(token => token.term)

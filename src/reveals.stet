@@ -109,7 +109,7 @@ fn clues_of(corpus: Corpus) -> (List<Clue>, List<Site>) {
 }
 
 // Which of its sentences a clue is for, and all that counts in its tokens.
-type ClueText = (Int, List<(Size, Link, Opening)>)
+type ClueText = (Int, List<(u32, Link, Opening)>)
 
 // Adds the clue if its text is new. Returns none if it shows too little to be looked for.
 fn Clue.position(self, edit clues: Map<ClueText, Clue>, corpus: Corpus) -> Size? {

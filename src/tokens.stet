@@ -27,7 +27,7 @@ pub table Link | text: Str {
 // document's text. A divider is the commas or tabs that put an amount in a column of its own.
 // A heading is the lines that begin a message.
 pub data Token {
-  term: Size,
+  term: u32,
   spelling: u32,
   kind: Kind,
   start: Size,
@@ -201,7 +201,7 @@ fn Scanner.add_token(
     }
 
     tokens.push(Token {
-      term,
+      term: u32(term),
       spelling: u32(spelling),
       kind,
       start,
