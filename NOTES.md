@@ -1,8 +1,8 @@
 # Notes
 
 ## Open questions
-- **Does a sentence that crosses pages count as read if I mark its text, but not the stamp and blank lines inside it?** It doesn't: every line from its first to its last has to be marked, as with any blank line inside a passage. The command that ends a batch names them all.
-- **Is the line after a long `Subject:` the rest of the subject, or the message's text?** With no blank line between, nothing says for sure. It's text if it begins a full sentence, as "Messages and their times" says, so a bare greeting there is still read as part of the header.
+- **Does a sentence that crosses pages count as read if I mark its text, but not the stamp and blank lines inside it?** It doesn't: every line from its first to its last has to be marked, as with any blank line inside a passage. The command that ends a batch names them all. But if `Page 1 of 2` was folded in a batch before its form was declared, the sentence around it is served once more.
+- **Is the line after a long `Subject:` the rest of the subject, or the message's text?** With no blank line between, nothing says for sure. It's text if it begins a full sentence, as "Messages and their times" says, so a bare greeting there, or text that's indented, is still read as part of the header.
 
 ## Rules that must always hold
 1. Two passages that differ in a number or a negation are never folded together.

@@ -805,6 +805,16 @@ test "each excerpt has its own pages, and a fold's note has none" with scenarios
   })
 }
 
+test "a sentence that crosses pages is read once all the lines from its first to its last are marked"
+    with scenarios {
+  with_tool(() => {
+    write_file("a", stamped_memo)
+    for command in ["add a", "stamp CITY-#"] { _ = output(command) }
+    expect output("mark a:1-2,6-7") == "Unread: 1 of 3 different passages (11 of 23 words).\n"
+    expect output("mark a:3-5") == "Unread: 0 of 3 different passages (0 of 23 words).\n"
+  })
+}
+
 test "declaring a form and removing it leaves every answer as it was" with scenarios {
   with_tool(() => {
     write_file("a", "{stamped_memo}\nDRAFT\nCITY-000060\n")
