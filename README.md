@@ -13,8 +13,10 @@ Build it with `stet release -o out/unread`, and put that folder on your PATH.
 | `unread show DOC [--full]` | Prints one document, with familiar lines folded unless you pass `--full` |
 | `unread list` | Lists the documents, with their numbers and unread words |
 | `unread reveals` | Prints every blackout whose words another copy shows |
+| `unread stamp [FORM]` | Declares a form of page stamp, as in `stamp 'CITY-#'`, and alerts you to what that reveals. Alone, it lists the forms |
+| `unread unstamp FORM` | Removes a form |
 
-If `add` is stopped before it prints its alerts, `reveals` has them.
+If `add` or `stamp` is stopped before it prints its alerts, `reveals` has them.
 
 A DOC is a document's number or its file's path. Files have to be plain text, so convert PDFs and encoded mail first. A copy of the dump and your marks are kept in `.unread` in the current folder, or in the folder that `UNREAD_DIR` names.
 
@@ -50,16 +52,44 @@ This batch has 7 of 7 unread words. When you've read it, run:
   unread mark 2:1
 ```
 
+## Stamps and headers
+
+A release often has a stamp on each page, such as `CITY-000059`, `Page 2 of 9` or `CONFIDENTIAL`. Declare each form once for the whole dump, with `#` for one or more digits. A line that's just a stamp then has no words to read, and a sentence that crosses pages repeats its unbroken copy. Excerpts and alerts cite the pages of their text, by the first stamp below each line whose form has a `#`. Put `--` before a form that looks like an option.
+
+```console
+$ printf 'The contract went to the\n\nCITY-000059\n\ncousin of the mayor.\n\nCITY-000060\n' > pages.txt
+$ export UNREAD_DIR=release
+$ unread add pages.txt
+Delivery 1 adds 1 document to the dump.
+Unread: 4 of 4 different passages (11 of 11 words).
+$ unread stamp 'CITY-#'
+Stamp CITY-# fits 2 lines in 1 document.
+Unread: 1 of 1 different passage (9 of 9 words).
+$ unread show pages.txt
+== 1. pages.txt (delivery 1, 9 unread words)
+pages.txt:1-5 (CITY-000059 to CITY-000060)
+    1 | The contract went to the
+    2 |
+    3 | CITY-000059
+    4 |
+    5 | cousin of the mayor.
+```
+
+Mail headers need no declaration. The lines that begin a message are one passage, so a quoted header repeats the one atop its own message, and `-----Original Message-----` is read as a blank line.
+
 ## Limits
 
 - A line ends with LF or CR LF. A lone CR doesn't end one, so a file from an old Mac is one line, and its paragraphs and quote marks aren't recognized. Convert it first.
 - A line `> 50 ppm` is read as a quote, and is folded with `50 ppm`. Without the space, `>50 ppm` is a comparison.
+- Whether a paragraph goes on over a page break is a guess. It does if the line before has 50 bytes or more, if the line after begins with a lowercase letter, or if a header block goes on to another field. So a sentence is cut in two if a short line comes before a name or a number, and can come back as unread or miss an alert. And a paragraph that ends its page with a long line is joined to the next.
+- Stamps are taken to be at the foot of their pages. If they're at the top, or one was misread, and the file has no form feeds, text is cited by the next page's stamp.
+- With no blank line after a header block, an indented line is read as part of the header. After a header of 50 bytes, so is text that doesn't begin a full sentence. Such text is only matched together with its header.
 - What a clear copy reveals in a dump of two files, it reveals in any larger dump. So does a copy with blackouts of its own, if the two have up to four blackouts between them in the text that's matched, neither hides just part of a word there, and the copy hides no whole sentence. A reference such as `12(b)(6)` counts as part of a word. Beyond that, the copy is looked for by the sentence's rarest words, in up to 100 sentences that have a blackout or are near one, and it can be missed. Its text is then still served as unread.
 - A withheld paragraph is matched by the text around it, and a greeting and a signature aren't enough if the two messages' times differ. Beside a stock sentence, or in mail with no readable time, it can still raise false alerts. So can a signature that ends in a period, or another message that was sent within a day at nearly the same minute of any hour.
 - In a log whose rows have two blackouts, a row also fits a run of several rows. That alerts as a long reading beside the right one.
 - Rows that differ only inside a partly hidden word, as in `XXX-XX-6789`, are each compared with all the others. 2,000 such rows and their clear copy take over a minute.
 
-NOTES.md says exactly what counts as a repeat and as a blackout, and how a message's time is read.
+NOTES.md says exactly what counts as a repeat and as a blackout, and how stamps and a message's time are read.
 
 ## What's proved
 
@@ -70,7 +100,9 @@ The proofs start from the words and symbols that were found in a document, and f
 - **A batch.** Each document that `next` prints adds the most unread words to those before it, and is the earliest that does. A passage counts once, however often it's repeated. A batch is short only if no document would add a word. Counting the words of one passage is only tested.
 - **Nothing unread is folded.** In `next` and `show`, each line of each passage is printed, or is in a fold that stands for a copy of that passage. Every line of such a copy was marked if the fold says "read", and was printed earlier in the same output if it says "shown above".
 - **A fold's note.** It names the first two of the fold's files, and counts the rest. It gives a file's number too if another document has that name. Its ranges have every line of the copies in those files, and no other line that has a passage.
-- **Lines are verbatim.** In `next` and `show`, an excerpt is its file's name and a range, and then each of those lines of the saved document, beside its number. Only control characters and the like are changed, by being spelled out. A passage's lines are counted by the line feeds before its first word and its last. Decoding a file, finding the document that `show` names, and `show --full` are only tested.
+- **Lines are verbatim.** In `next` and `show`, an excerpt is its file's name, a range and any pages, and then each of those lines of the saved document, beside its number. Only control characters and the like are changed, by being spelled out. A passage's lines are counted by the line feeds before its first word and its last. Decoding a file, finding the document that `show` names, and `show --full` are only tested.
+- **Stamps.** A line is taken for a stamp only if all of it fits a declared form, apart from white space at its ends. That every such line is found, and that no other text is left out, is only tested. `stamp` and `unstamp` change no document and no mark, and removing a form that was just added gives back the dump as it was.
+- **Pages.** A line of text gets the first stamp below it that was found to name a page, and none if a form feed lies between. An excerpt's pages are those of its first and last lines of text, and it has none if any of its text has none. Telling which lines are text, where in a line a form feed counts, and how pages are worded and put in an alert, are only tested.
 - **The command that ends a batch** names just the lines that were printed.
 - **A delivery** leaves the earlier documents as they were, and then the dump has each file that was read, with its name and text, and nothing else new. Reading the files and saving the dump are only tested.
 
@@ -82,5 +114,6 @@ The proofs start from the words and symbols that were found in a document, and f
 - The headings and the totals. What `list` prints is compared with a model, after drawn runs of the other commands.
 - Finding revealed words and parts of words, and the words and lines that an alert quotes. On drawn texts, the search is compared with trying every pair of sentences, and a dump of two files with the same two in a crowd of near copies.
 - Finding messages and their times, and which blackout and copy an alert cites. Drawn mailboxes are compared with trying every pair of messages.
+- Reading across page breaks, finding headers, and which alerts a form newly raises. Drawn sentences are broken by pages and by plain line ends, and have to alert alike.
 - That a kill, a power cut, a failing disk or a second command at the same time leaves the old state or the new one.
-- Size. With 5,000 messages (17 MB) that each have blackouts, `add` and `reveals` take under 2 seconds, and the other commands half a second. 20,000 short messages from one sender, half of them withheld, are added in about a second. The clear copy of a log with 8,000 blacked-out rows takes under 2 seconds, and twice the rows take about twice as long.
+- Size. With 5,000 messages (17 MB) that each have blackouts, `add` and `reveals` take under 2 seconds, and the other commands half a second. 20,000 short messages from one sender, half of them withheld, are added in about a second. Declaring a stamp looks for alerts with it and without it, and takes about twice as long as `reveals`. The clear copy of a log with 8,000 blacked-out rows takes under 2 seconds, and twice the rows take about twice as long.
