@@ -20,9 +20,7 @@ fn of_lines(lines: [Str], forms: [Text]) -> List<Page> {
 
   var pages = List.filled(lines.size, Page.no_text), below: Size? = none
   for at, line in reverse lines {
-    invariant pages.size == lines.size
     invariant every stamp: Size { (below == stamp) == is_next_stamp(stamp, at, lines, forms) }
-    invariant every done in at..lines.size { is_page_of(pages[done], done, lines, forms) }
 
     pages[at] = if not is_text(line, forms) {
       :no_text

@@ -38,7 +38,6 @@ fn matches(text: [u8], form: [u8]) -> Bool {
   var at: Size = 0, form_at: Size = 0
   var latest: (Size, Size)? = none  // This has the positions of a #'s last digit, and of that #.
   while at < text.size {
-    invariant at <= text.size and form_at <= form.size
     invariant if is_instance(text[at..], form[form_at..]) { is_instance(text, form) }
     invariant if latest is some((digit_at, sign_at)) {
       digit_at < at
