@@ -885,6 +885,7 @@ test "two commands at once act as if one ran after the other" (
   first: Concurrent,
   second: Concurrent,
 ) with scenarios {
+  set_time_limit(120s)
   with_tool(() => {
     _ = output("add one")
     _ = output("mark 2:1")
