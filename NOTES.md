@@ -1,11 +1,10 @@
 # Notes
 
 ## Open questions
-- **Does a sentence that crosses pages count as read if I mark its text, but not the stamp and blank lines inside it?** It doesn't: every line from its first to its last has to be marked, as with any blank line inside a passage. The command that ends a batch names them all. But if `Page 1 of 2` was folded in a batch before its form was declared, the sentence around it is served once more.
-- **Is the line after a long `Subject:` the rest of the subject, or the message's text?** With no blank line between, nothing says for sure. It's text if it begins a full sentence, as "Messages and their times" says, so a bare greeting there, or text that's indented, is still read as part of the header.
+None.
 
 ## Rules that must always hold
-1. Two passages that differ in a number or a negation are never folded together.
+1. Two passages that differ in a number or a negation are never folded together. A header block's time counts as its date, hour and minute, however it's written.
 2. Only text that I marked as read counts as read. Adding or displaying a document marks nothing.
 3. A passage that I haven't read is never folded away, unless the same output has already shown it.
 4. Every passage that I'm shown is verbatim, and cites the file and lines that it came from.
@@ -19,6 +18,8 @@
 12. Only a whole line that fits a form I declared is left out as a stamp.
 13. Declaring a form and removing it leaves every answer as it was.
 14. A page that's cited is the page that the text is on.
+15. Headers that are repeats word for word stay repeats, even if the scanner misread a weekday or a month.
+16. A header that I'm shown has its time just as its file writes it.
 
 ## Other rules
 SPEC.md is a brief. Where it leaves a choice, the program shows text again rather than risk hiding it.
@@ -41,6 +42,9 @@ SPEC.md is a brief. Where it leaves a choice, the program shows text again rathe
 - The lists of negations, number words and abbreviations are English.
 - A run of sentences that have under four words each, such as "Approved. Thanks, Ann", is one passage. It's a repeat only between the same two sentences.
 - The lines that begin a message are one passage and one sentence, whatever their length and punctuation. They never join the text before or after them, and they're a repeat whatever is around them. A stop after a negation in them still counts as a pause.
+- Two header blocks are also repeats if they give the same date, hour and minute, and their other lines repeat, in the same order. The weekday, the seconds and the zone make no difference. `Sent:` and `Date:` are one field, wherever it stands. Two such headers are the same sentence for a short passage beside them.
+- A block with both `Sent:` and `Date:`, or with no readable time, is only compared word for word. So is `On … wrote:`.
+- The first copy of a passage in the dump gives its number of words.
 - A line that's just `Original Message` or `Forwarded message` between dashes, in any case, quoted or not, is read as a blank line.
 
 ### Stamps and pages
@@ -54,6 +58,7 @@ SPEC.md is a brief. Where it leaves a choice, the program shows text again rathe
 
 ### Reading
 - Lines are shown whole, so a line is folded only if all its passages are familiar.
+- A sentence that crosses pages is read only when all its lines are marked, including the stamp and blank lines inside it. The command that ends a batch names them all.
 - A passage is shown once in a batch, and its later copies are folded as "shown above". Of documents that tie, the earliest comes first.
 - For each file that it names, a fold's note cites just the lines of the copies that it stands for, in ascending order, as in `a.txt:1-3,5`. Ranges are joined where they overlap or touch, or where the lines between them hold no passage, as blank lines and `-----` don't.
 - If several documents have one name, a note gives the number too, as in `read in a.txt:1 (document 1)`.
@@ -83,6 +88,7 @@ SPEC.md is a brief. Where it leaves a choice, the program shows text again rathe
 - A message begins at a block of header lines that has `From:`, or at `On … wrote:`, on one line or two. Either may be quoted. It runs until the next one begins, or until a line has another number of `>` marks than its first line of text. Blank lines don't count for that.
 - A block begins with `From`, `Sent`, `Date`, `To`, `Cc`, `Bcc` or `Subject`, in any case, and even if it's misread or written as `*From:*`. It ends at a blank line, or where one of those comes again. A header goes on to the next line if that's indented, or if its own has 50 bytes or ends in `,` or `;`. After 50 bytes, that line may have lost its quote marks.
 - Past a block's last field, 50 bytes aren't enough if a full sentence follows: the next line doesn't begin with a lowercase letter, and it or a later line that would be taken in ends in `.`, `?` or `!` after five words or more.
+- Indented text directly under a header, or a bare greeting under a long subject, is part of that header.
 - A message's time is on its `Sent:` or `Date:` line, or in `On … wrote:`, as `May 7, 2019 1:17 PM`, `May 7, 2019, at 1:17 PM`, `5/7/2019 1:17 PM` (month first) or `7 May 2019 13:17`. Each may have a weekday, seconds and a zone. A wrong weekday is ignored, and so are commas. A name may be cut to three letters or more.
 - Text outside a message has no time. Nor has a message whose time is missing, impossible, even partly blacked out, or in another form, such as `5/7/19 1:17 PM` or `5/7/2019 13:17`. Times rule out no match of such text.
 - Two times differ if their dates are more than a day apart, or their minutes more than one, with 59 next to 00. Hours and zones are ignored.

@@ -56,6 +56,8 @@ This batch has 7 of 7 unread words. When you've read it, run:
 
 A release often has a stamp on each page, such as `CITY-000059`, `Page 2 of 9` or `CONFIDENTIAL`. Declare each form once for the whole dump, with `#` for one or more digits. A line that's just a stamp then has no words to read, and a sentence that crosses pages repeats its unbroken copy. Excerpts and alerts cite the pages of their text, by the first stamp below each line whose form has a `#`. Put `--` before a form that looks like an option.
 
+Declare stamps before you start reading. A sentence that crosses pages is read only when all its lines are marked, so if its stamp was folded in an earlier batch, it's served once more.
+
 ```console
 $ printf 'The contract went to the\n\nCITY-000059\n\ncousin of the mayor.\n\nCITY-000060\n' > pages.txt
 $ export UNREAD_DIR=release
