@@ -18,20 +18,21 @@ pub fn Lines.text(self) -> Text {
   if @first == @last { "{@first}" } else { "{@first}-{@last}" }
 }
 
-// `wording` is a position in Wordings. Two passages are folded together only if theirs are equal.
+// A dump's wordings are numbered from 0. Two passages are folded together only if theirs are equal.
 pub data Passage { wording: Size, lines: Lines, word_count: Size }
 
-// All that counts when passages are compared. `letters` has no spaces between ordinary words,
-// because scanners split and join them. `figures` has the terms of the numbers, their signs and the
-// negations. `neighbors` has the letters of the sentences around a passage of short ones.
-data Wording { letters: Text, figures: List<u32>, neighbors: Text }
+// What a passage says. `letters` has no spaces between ordinary words, because scanners split and
+// join them. `figures` has the terms of the numbers, their signs and the negations.
+data Phrase { letters: Text, figures: List<u32> }
 
-// The different wordings of a dump.
-pub type Wordings { known: Map<Wording, Bool> = Map() }
+// The different phrases of a dump.
+type Phrases { known: Map<Phrase, Bool> = Map() }
 
-pub fn Wordings.new() -> Wordings { Wordings {} }
+// A passage that has no wording yet. `phrase` is a position in Phrases.
+data Draft { phrase: Size, is_short: Bool, lines: Lines, word_count: Size }
 
-pub fn Wordings.count(self) -> Size { @known.size }
+// All that counts when passages are compared: a phrase, and those around a passage of short ones.
+data Wording { phrase: Size, neighbors: (Size?, Size?)? }
 
 // A sentence with fewer words, such as "Approved.", means nothing apart from its neighbors.
 const min_words = 4
@@ -39,77 +40,98 @@ const min_words = 4
 // The tokens from `start` up to `end` are one long sentence, a heading, or a run of short ones.
 data Piece { start: Size, end: Size, is_short: Bool }
 
-pub fn passages_of(
-  text: Str,
-  forms: [Text],
-  edit vocabulary: Vocabulary,
-  edit wordings: Wordings,
-) -> List<Passage> {
-  all = tokens.tokenize(flow.of(text, forms), edit vocabulary)
-  passages_in(text, all, vocabulary, edit wordings)
+// The passages of each of a dump's texts, and how many wordings they have.
+pub fn of_texts(texts: [Str], forms: [Text]) -> (List<List<Passage>>, Size) {
+  var vocabulary = Vocabulary.new(), phrases = Phrases {}
+  drafts = texts.map(text => drafts_of(text, forms, edit vocabulary, edit phrases))
+  with_wordings(drafts)
 }
 
-fn passages_in(
-  text: Str,
-  all: [Token],
-  vocabulary: Vocabulary,
-  edit wordings: Wordings,
-) -> List<Passage> {
-  // There's a passage for each piece, with that piece's lines, numbers, signs and negations.
-  claim result.size == pieces_of(all).size
-  claim every at, piece in pieces_of(all) { describes(result[at], piece, text, all, wordings) }
-  claim wordings.extends(old wordings)
+fn with_wordings(drafts: [List<Draft>]) -> (List<List<Passage>>, Size) {
+  var wordings = Map<Wording, Bool>()
+  documents = drafts.map(own => passages_of(own, edit wordings))
+  (documents, wordings.size)
+}
 
-  pieces = pieces_of(all)
-  breaks = line_breaks(text)
+fn passages_of(drafts: [Draft], edit wordings: Map<Wording, Bool>) -> List<Passage> {
   var passages = List<Passage>()
-  for at, piece in pieces {
-    invariant passages.size == at and wordings.extends(old wordings)
-
-    own = all[piece.start..piece.end]
-    neighbors = if piece.is_short { neighbors_of(at, pieces, all, vocabulary) } else { "" }
+  for at, draft in drafts {
+    sides = (drafts.get(at - 1)?.phrase, drafts.get(at + 1)?.phrase)
+    wording = Wording { phrase: draft.phrase, neighbors: if draft.is_short { sides } else { none } }
     passages.push(Passage {
-      wording: wordings.id_of(own, neighbors, vocabulary),
-      lines: lines_of(own, breaks),
-      word_count: word_count(own),
+      wording: wordings.position_or_insert(wording, true),
+      lines: draft.lines,
+      word_count: draft.word_count,
     })
   }
 
   passages
 }
 
-spec fn describes(
-  passage: Passage,
-  piece: Piece,
+fn drafts_of(
+  text: Str,
+  forms: [Text],
+  edit vocabulary: Vocabulary,
+  edit phrases: Phrases,
+) -> List<Draft> {
+  all = tokens.tokenize(flow.of(text, forms), edit vocabulary)
+  drafts_in(text, all, vocabulary, edit phrases)
+}
+
+fn drafts_in(
   text: Str,
   all: [Token],
-  wordings: Wordings,
-) -> Bool {
+  vocabulary: Vocabulary,
+  edit phrases: Phrases,
+) -> List<Draft> {
+  // There's a passage for each piece, with that piece's lines, numbers, signs and negations.
+  claim result.size == pieces_of(all).size
+  claim every at, piece in pieces_of(all) { describes(result[at], piece, text, all, phrases) }
+  claim phrases.extends(old phrases)
+
+  pieces = pieces_of(all)
+  breaks = line_breaks(text)
+  var drafts = List<Draft>()
+  for at, piece in pieces {
+    invariant drafts.size == at and phrases.extends(old phrases)
+
+    own = all[piece.start..piece.end]
+    drafts.push(Draft {
+      phrase: phrases.id_of(own, vocabulary),
+      is_short: piece.is_short,
+      lines: lines_of(own, breaks),
+      word_count: word_count(own),
+    })
+  }
+
+  drafts
+}
+
+spec fn describes(draft: Draft, piece: Piece, text: Str, all: [Token], phrases: Phrases) -> Bool {
   piece.start < piece.end <= all.size
-    and passage.lines.first == line_at(text, all[piece.start].start)
-    and passage.lines.last == line_at(text, all[piece.end - 1].end)
-    and passage.wording < wordings.known.size
-    and wordings.known.key_at(passage.wording).figures == figures_in(all[piece.start..piece.end])
+    and draft.lines.first == line_at(text, all[piece.start].start)
+    and draft.lines.last == line_at(text, all[piece.end - 1].end)
+    and draft.phrase < phrases.known.size
+    and phrases.known.key_at(draft.phrase).figures == figures_in(all[piece.start..piece.end])
 }
 
 spec fn line_at(text: Str, offset: Int) -> Int {
   text.bytes[..offset.clamp(0, text.size)].count(byte => byte == '\n') + 1
 }
 
-spec fn Wordings.extends(self, earlier: Wordings) -> Bool {
+spec fn Phrases.extends(self, earlier: Phrases) -> Bool {
   @known.size >= earlier.known.size
     and every id in 0..earlier.known.size { @known.key_at(id) == earlier.known.key_at(id) }
 }
 
-fn Wordings.id_of(edit self, own: [Token], take neighbors: Text, vocabulary: Vocabulary) -> Size {
+fn Phrases.id_of(edit self, own: [Token], vocabulary: Vocabulary) -> Size {
   // An id stands for one list of numbers, signs and negations, and always will.
   claim result < @known.size and @known.key_at(result).figures == figures_in(own)
   claim @extends(old self)
 
   figures =
     own.filter(token => token.kind is :number | :symbol | :negation).map(token => token.term)
-  wording = Wording { letters: letters_of(own, vocabulary), figures, neighbors }
-  @known.position_or_insert(wording, true)
+  @known.position_or_insert(Phrase { letters: letters_of(own, vocabulary), figures }, true)
 }
 
 spec fn figures_in(own: [Token]) -> [u32] {
@@ -144,15 +166,6 @@ spec fn divides(pieces: [Piece], size: Int) -> Bool {
   (pieces.last()?.end else 0) == size and every at, piece in pieces {
     piece.start < piece.end and piece.start == if at == 0 { 0 } else { pieces[at - 1].end }
   }
-}
-
-fn neighbors_of(at: Int, pieces: [Piece], all: [Token], vocabulary: Vocabulary) -> Text {
-  sides = [at - 1, at + 1].map(side => match pieces.get(side) {
-    some(piece) => letters_of(all[piece.start..piece.end], vocabulary)
-    none => ""
-  })
-
-  sides.join("\n")
 }
 
 pub fn letters_of(own: [Token], vocabulary: Vocabulary) -> Text {

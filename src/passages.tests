@@ -1,7 +1,4 @@
-fn split(texts: [Str]) -> List<List<Passage>> {
-  var vocabulary = Vocabulary.new(), wordings = Wordings.new()
-  texts.map(text => passages_of(text, ["CITY-#"], edit vocabulary, edit wordings))
-}
+fn split(texts: [Str]) -> List<List<Passage>> { of_texts(texts, ["CITY-#"]).0 }
 
 // For each passage of `later`, whether it repeats one of `earlier`.
 fn repeats(earlier: Str, later: Str) -> List<Bool> {
@@ -386,13 +383,12 @@ test "however two copies are damaged, they're repeats just if their numbers and 
   after: Contexts,
   scans: [Scan; 2],
 ) {
-  var vocabulary = Vocabulary.new(), wordings = Wordings.new(), figure_of = Map<Size, Text>()
-  for figure in all_figures() {
-    copies = scans.map(scan => {
-      text = scan.of_sentence(before, figure, after)
-      passages_of(text, [], edit vocabulary, edit wordings).map(passage => passage.wording)
-    })
-
+  figures = all_figures()
+  texts = figures.flat_map(figure => scans.map(scan => scan.of_sentence(before, figure, after)))
+  all = split(texts.map(text => text[..]))
+  var figure_of = Map<Size, Text>()
+  for at, figure in figures {
+    copies = all[2 * at..2 * at + 2].map(own => own.map(passage => passage.wording))
     expect (figure, copies[0].size, copies[0]) == (figure, 1, copies[1])
     expect figure_of.get_or_insert(copies[0][0], figure) == figure
   }

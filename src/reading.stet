@@ -1,8 +1,7 @@
 // Works out which of a dump's passages are unread.
 import ./dump { Dump }
 import ./marks { Marks, Place }
-import ./passages { Passage, Wordings }
-import ./tokens { Vocabulary }
+import ./passages { Passage }
 
 // This is worked out again in each run, so that it can't be stale.
 pub type Catalog {
@@ -37,13 +36,11 @@ spec fn flags_lines(flags: [Bool], own: [Passage]) -> Bool {
 pub fn catalog_of(dump: Dump) -> Catalog {
   claim result.documents.size == dump.documents.size
 
-  var vocabulary = Vocabulary.new(), wordings = Wordings.new()
-  documents = dump.documents.map(
-    document => passages.passages_of(document.text, dump.forms, edit vocabulary, edit wordings)
-  )
+  (documents, wording_count) =
+    passages.of_texts(dump.documents.map(document => document.text[..]), dump.forms)
 
   // Copies can differ by a split word, and the first one decides.
-  var word_counts = List.filled(wordings.count(), Size(0))
+  var word_counts = List.filled(wording_count, Size(0))
   for document in reverse documents {
     for passage in reverse document { word_counts[passage.wording] = passage.word_count }
   }
