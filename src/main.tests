@@ -615,7 +615,7 @@ test "a quoted message reveals its own withheld paragraph, and no other's" with 
     lead_alert = paragraph_alert(lead, (3, "water.txt", 8), (4, "reply.txt", 16))
     expect output("add water.txt reply.txt") == """
       {lead_alert}Delivery 2 adds 2 documents to the dump.
-      Unread: 13 of 13 different passages (111 of 111 words).
+      Unread: 12 of 12 different passages (98 of 98 words).
 
       """
 
@@ -638,7 +638,7 @@ test "a quoted message reveals its own withheld paragraph, and no other's" with 
     bids_alert = paragraph_alert(told, (1, "bids.txt", 8), (5, "quote.txt", 6), margin: "> ")
     expect output("add quote.txt") == """
       {bids_alert}Delivery 3 adds 1 document to the dump.
-      Unread: 17 of 17 different passages (136 of 136 words).
+      Unread: 16 of 16 different passages (123 of 123 words).
 
       """
     expect output("reveals") == bids_alert + lead_alert.trim_suffix("\n")
@@ -683,6 +683,58 @@ test "a quoted header repeats the one atop its own message, and reveals its send
 
       This batch has 80 of 80 unread words. When you've read it, run:
         unread mark 3:1-21 2:1-4
+
+      """
+  })
+}
+
+test "a message is read once its quote is, though its time is written another way" with scenarios {
+  with_tool(() => {
+    short = "Tue 5/7/2019 1:17 PM"
+    first = "From: Ann Roe\nSent: {short}\nTo: Bob Lee\nSubject: Paving bids\n\n"
+      + "Bob,\n\nAcme was told the other bids.\n"
+    answer = "From: Bob Lee\nSent: Wed 5/8/2019 9:05 AM\nTo: Ann Roe\nSubject: RE: Paving bids\n\n"
+      + "Keep this out of the report.\n\n-----Original Message-----\n"
+      + first.replace(short, "Tuesday, May 07, 2019 1:17 PM")
+    write_file("first.txt", first)
+    write_file("reply.txt", answer)
+    expect output("add first.txt reply.txt") == first_totals(2, 5, 42)
+    expect output("next") == """
+      == 2. reply.txt (delivery 1, 42 unread words)
+      reply.txt:1-16
+      {rows(answer)}
+      This batch has 42 of 42 unread words. When you've read it, run:
+        unread mark 2:1-16
+
+      """
+
+    folded = "[folded lines 1-8: read in reply.txt:9-16]\n"
+    expect output("mark 2:1-16") == "Unread: 0 of 5 different passages (0 of 42 words).\n"
+    expect output("show first.txt") == "== 1. first.txt (delivery 1, 0 unread words)\n{folded}"
+
+    undated = first.replace("Sent: {short}\n", "")
+    write_file("print.txt", undated.replace("Paving bids", "Paving bids\nDate: 7 May 2019 13:17"))
+    write_file("scan.txt", first.replace(short, "Tucsday, May 07, 2019 1:17 PM"))
+    write_file("year.txt", first.replace(short, "5/7/19 1:17 PM"))
+    water = first.replace("Paving bids", "Water tests")
+    write_file("water.txt", water.replace(short, "May 7, 2019, at 1:17 PM"))
+    write_file("june.txt", first.replace(short, "Fri 6/14/2019 9:40 AM"))
+    expect output("add print.txt scan.txt year.txt water.txt june.txt") == """
+      Delivery 2 adds 5 documents to the dump.
+      Unread: 6 of 11 different passages (46 of 88 words).
+
+      """
+    expect output("show print.txt") == "== 3. print.txt (delivery 2, 0 unread words)\n{folded}"
+    expect output("show year.txt") == """
+      == 5. year.txt (delivery 2, 14 unread words)
+      year.txt:1-6
+          1 | From: Ann Roe
+          2 | Sent: 5/7/19 1:17 PM
+          3 | To: Bob Lee
+          4 | Subject: Paving bids
+          5 |
+          6 | Bob,
+      [folded line 8: read in reply.txt:16]
 
       """
   })

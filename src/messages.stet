@@ -1,7 +1,7 @@
 // Finds the mail messages in a document, to say where each begins and when it was sent.
 import unicode
 import ./paragraphs { Role }
-import ./sending { Sent }
+import ./sending { Sent, Written }
 import ./terms
 
 // The text from offset `start` up to the next part's. It has no time outside a message.
@@ -14,7 +14,17 @@ pub type Timeline { parts: List<Part> }
 pub data Line { start: Size, depth: Size, indent: Size, text: Str, follows_break: Bool = false }
 
 // The lines that begin a message.
-data Heading { line_count: Size, sent: Sent? }
+data Heading { line_count: Size, sent: Sent?, dated: DatedBlock? = none }
+
+// A header block that has just one of `Sent:` and `Date:`, with a time that can be read.
+pub data DatedBlock { lines: [Line], time_line: Size, time: Written }
+
+// All that the block says besides its time.
+pub fn DatedBlock.other_text(self) -> Text {
+  var texts = @lines.map(line => line.text)
+  texts[@time_line] = @time.remark
+  texts.join("\n")
+}
 
 pub fn Timeline.new(text: Str) -> Timeline {
   lines = lines_of(text)
@@ -44,20 +54,25 @@ pub fn Timeline.sent_at(self, offset: Size) -> Sent? {
   (try @parts.get(@parts.partition_point(part => part.start <= offset) - 1)).sent
 }
 
-// Says for each line whether it begins a heading, goes on with one, or neither.
-pub fn roles(lines: [Line]) -> List<Role> {
-  var all = List<Role>()
-  while all.size < lines.size {
-    if leading_heading(lines[all.size..]) is some(heading) {
-      all.push(:begins_heading)
-      all.grow_by(heading.line_count - 1, :continues_heading)
+// `roles` says for each line whether it begins a heading, goes on with one, or neither.
+pub data Headings { roles: List<Role>, dated: List<DatedBlock> }
+
+pub fn headings(lines: [Line]) -> Headings {
+  var all = Headings { roles: [], dated: [] }
+  while all.roles.size < lines.size {
+    if leading_heading(lines[all.roles.size..]) is some(heading) {
+      all.roles.push(:begins_heading)
+      all.roles.grow_by(heading.line_count - 1, :continues_heading)
+      if heading.dated is some(block) { all.dated.push(block) }
     } else {
-      all.push(:text)
+      all.roles.push(:text)
     }
   }
 
   all
 }
+
+pub fn roles(lines: [Line]) -> List<Role> { headings(lines).roles }
 
 fn leading_heading(lines: [Line]) -> Heading? { header_block(lines) else attribution(lines) }
 
@@ -114,7 +129,7 @@ fn Line.header(self) -> (Field?, Str)? {
 // The header lines that `lines` begins with, if they have `From:`.
 fn header_block(lines: [Line]) -> Heading? {
   (some(_), _) = try lines[0].header() else return none
-  var fields = List<Field>(), sent: Sent? = none, fields_end = 0, end = 0
+  var fields = List<Field>(), time: Written? = none, time_line = 0, fields_end = 0, end = 0
   for at, line in lines {
     if line.text.is_empty() { break }
     if line.depth != lines[0].depth and not line.is_overflow_of(lines[at - 1], lines[0]) { break }
@@ -123,7 +138,9 @@ fn header_block(lines: [Line]) -> Heading? {
         if fields.has(field) { break }
         fields.push(field)
         fields_end = at + 1
-        if field is :sent | :date { sent = sent else sending.of_header(value) }
+        if field is :sent | :date and time is none {
+          (time, time_line) = (sending.of_header(value), at)
+        }
       } else if other_fields.has(line.text.cut(':').0.trim_chars("*").lower_ascii()) {
         fields_end = at + 1
       }
@@ -139,7 +156,13 @@ fn header_block(lines: [Line]) -> Heading? {
     end = fields_end + at
   }
 
-  Heading { line_count: start_of_prose(lines[..end], fields_end) else end, sent }
+  line_count = start_of_prose(lines[..end], fields_end) else end
+  var heading = Heading { line_count, sent: time?.sent }
+  if time is some(written) and not (fields.has(:sent) and fields.has(:date)) {
+    heading.dated = DatedBlock { lines: lines[..line_count], time_line, time: written }
+  }
+
+  heading
 }
 
 // Whether it goes on with the header on the line before, as a long list of addresses does.

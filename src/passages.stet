@@ -1,5 +1,8 @@
 // Splits a document into passages, and gives repeats the same wording.
+import graph { UnionFind }
 import ./flow
+import ./messages
+import ./sending { Sent, Written }
 import ./tokens { Token, Vocabulary }
 
 // Lines are numbered from 1, and both ends are included.
@@ -28,8 +31,14 @@ data Phrase { letters: Text, figures: List<u32> }
 // The different phrases of a dump.
 type Phrases { known: Map<Phrase, Bool> = Map() }
 
-// A passage that has no wording yet. `phrase` is a position in Phrases.
-data Draft { phrase: Size, is_short: Bool, lines: Lines, word_count: Size }
+// A passage that has no wording yet. `phrase` is a position in Phrases, and `start` an offset.
+data Draft { phrase: Size, is_short: Bool, start: Size, lines: Lines, word_count: Size }
+
+// Header blocks that have the same gist are repeats. `others` is the phrase of their other lines.
+data Gist { sent: Sent, hour: Int, others: Size }
+
+// `phrase` is that of the whole block, with its time as it's written.
+data Header { phrase: Size, gist: Gist }
 
 // All that counts when passages are compared: a phrase, and those around a passage of short ones.
 data Wording { phrase: Size, neighbors: (Size?, Size?)? }
@@ -42,22 +51,38 @@ data Piece { start: Size, end: Size, is_short: Bool }
 
 // The passages of each of a dump's texts, and how many wordings they have.
 pub fn of_texts(texts: [Str], forms: [Text]) -> (List<List<Passage>>, Size) {
-  var vocabulary = Vocabulary.new(), phrases = Phrases {}
-  drafts = texts.map(text => drafts_of(text, forms, edit vocabulary, edit phrases))
-  with_wordings(drafts)
+  var vocabulary = Vocabulary.new(), phrases = Phrases {}, headers = List<Header>()
+  drafts = texts.map(text => drafts_of(text, forms, edit vocabulary, edit phrases, edit headers))
+  with_wordings(drafts, first_repeats(phrases.known.size, headers))
 }
 
-fn with_wordings(drafts: [List<Draft>]) -> (List<List<Passage>>, Size) {
+// For each phrase, the first that it's a repeat of, which may be itself. A header whose time was
+// misread has no gist, but it has the phrase of its clean copy, and so goes wherever that does.
+fn first_repeats(phrase_count: Size, headers: [Header]) -> List<Size> {
+  var repeats = UnionFind.new(), by_gist = Map<Gist, Size>()
+  for header in headers {
+    _ = repeats.union(by_gist.get_or_insert(header.gist, header.phrase), header.phrase)
+  }
+
+  repeats.labels(phrase_count)
+}
+
+fn with_wordings(drafts: [List<Draft>], firsts: [Size]) -> (List<List<Passage>>, Size) {
   var wordings = Map<Wording, Bool>()
-  documents = drafts.map(own => passages_of(own, edit wordings))
+  documents = drafts.map(own => passages_of(own, firsts, edit wordings))
   (documents, wordings.size)
 }
 
-fn passages_of(drafts: [Draft], edit wordings: Map<Wording, Bool>) -> List<Passage> {
+fn passages_of(
+  drafts: [Draft],
+  firsts: [Size],
+  edit wordings: Map<Wording, Bool>,
+) -> List<Passage> {
+  said = drafts.map(draft => firsts[draft.phrase])
   var passages = List<Passage>()
   for at, draft in drafts {
-    sides = (drafts.get(at - 1)?.phrase, drafts.get(at + 1)?.phrase)
-    wording = Wording { phrase: draft.phrase, neighbors: if draft.is_short { sides } else { none } }
+    sides = (said.get(at - 1), said.get(at + 1))
+    wording = Wording { phrase: said[at], neighbors: if draft.is_short { sides } else { none } }
     passages.push(Passage {
       wording: wordings.position_or_insert(wording, true),
       lines: draft.lines,
@@ -68,14 +93,30 @@ fn passages_of(drafts: [Draft], edit wordings: Map<Wording, Bool>) -> List<Passa
   passages
 }
 
+// Also adds the text's dated header blocks to `headers`.
 fn drafts_of(
   text: Str,
   forms: [Text],
   edit vocabulary: Vocabulary,
   edit phrases: Phrases,
+  edit headers: List<Header>,
 ) -> List<Draft> {
-  all = tokens.tokenize(flow.of(text, forms), edit vocabulary)
-  drafts_in(text, all, vocabulary, edit phrases)
+  flowed = flow.of(text, forms)
+  lines = messages.lines_of(flowed)
+  headings = messages.headings(lines)
+  all = tokens.with_roles(flowed, headings.roles, edit vocabulary, :words)
+  drafts = drafts_in(text, all, vocabulary, edit phrases)
+  for block in headings.dated {
+    whole = drafts[drafts.partition_point(draft => draft.start < block.lines[0].start)]
+
+    // These are scanned again, since whether a line's last mark counts depends on what follows it.
+    others = tokens.of_heading(block.other_text(), edit vocabulary)
+    Written { sent, hour, .. } = block.time
+    gist = Gist { sent, hour, others: phrases.id_of(others, vocabulary) }
+    headers.push(Header { phrase: whole.phrase, gist })
+  }
+
+  drafts
 }
 
 fn drafts_in(
@@ -99,6 +140,7 @@ fn drafts_in(
     drafts.push(Draft {
       phrase: phrases.id_of(own, vocabulary),
       is_short: piece.is_short,
+      start: own[0].start,
       lines: lines_of(own, breaks),
       word_count: word_count(own),
     })

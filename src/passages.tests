@@ -63,6 +63,92 @@ test "in a heading, a stop after a negation is a pause, unless it ends the headi
   expect repeats(heading.replace("*", left), heading.replace("*", right)) == [are_repeats]
 }
 
+// A header block and a greeting.
+fn mail(time_lines: Str) -> Text {
+  "From: Ann Roe\n{time_lines}\nTo: Bob Lee\nSubject: Bid 5\n\nBob,"
+}
+
+const short_mail = mail("Sent: Tue 5/7/2019 1:17 PM")
+const long_mail = mail("Sent: Tuesday, May 07, 2019 1:17 PM")
+
+test "a header and its greeting are repeats, however their time is written" {
+  field = each("Sent: ", "DATE:", "*Date:* ", "5ent: ")
+  weekday = each("", "Tuesday, ", "Fri ")
+  form = each(
+    "May 7, 2019 1:17* PM",
+    "May 07, 2019, at 1:17*\u{202f}pm",
+    "05/07/2019 01:17* PM",
+    "7 May 2019 13:17*",
+  )
+  other = "\n" + mail(field + weekday + form.replace("*", each("", ":45")))
+  expect repeats(short_mail, other.replace("\n", each("\n", "\r\n> "))) == [true, true]
+}
+
+test "a header with another time, or other lines, isn't a repeat" {
+  (part, changed) = each(
+    ("07", "08"),
+    ("May", "March"),
+    ("2019", "2018"),
+    ("1:17", "2:17"),
+    ("1:17", "1:18"),
+    ("PM", "AM"),
+    ("Bid 5", "Bid 6"),
+    ("Bid 5", "Not bid 5"),
+    ("Ann Roe", "████"),
+    ("To:", "Cc:"),
+    ("To: Bob Lee\nSubject: Bid 5", "Subject: Bid 5\nTo: Bob Lee"),
+    ("PM", "PM\n  Call me"),
+  )
+  expect repeats(short_mail, long_mail.replace(part, changed)) == [false, false]
+}
+
+test "a header's time may stand anywhere in its block, whatever ends the line before it" {
+  subject = each("Bids", "I said no.", "“Never!”", "Who won?", "Bids\n  and more")
+  var lines: List<Text> = ["From: Ann <ann@city>", "To: Bob -", "Subject: {subject}"]
+  first = "Sent: 5/7/2019 1:17 PM\n{lines.join("\n")}"
+  lines.insert(each(0..=3), "{each("Date", "5ent")}: 7 May 2019 13:17")
+  expect repeats(first, lines.join(each("\n", "\n\nCITY-000059\n\u{c}"))) == [true]
+}
+
+test "a heading with two times, with none or with On … wrote: is compared word for word" {
+  (left, right) = each(
+    (mail("Sent: 5/7/2019 1:17 PM\nDate: 5/7/2019 1:17 PM"), short_mail),
+    (mail("Sent: 5/7/2019 1:17 PM\nDate: today"), mail("Sent: 7 May 2019 13:17\nDate: today")),
+    (mail("Sent: today\nDate: 5/7/2019 1:17 PM"), mail("Sent: today\nDate: 7 May 2019 13:17")),
+    (mail("Sent: 5/7/19 1:17 PM"), mail("Date: 5/7/19 1:17 PM")),
+    (mail("Sent: 5/7/2019 1:17 PM ███"), short_mail),
+    (short_mail.replace("Sent: Tue 5/7/2019 1:17 PM\n", ""), short_mail),
+    (short_mail.replace("From", "Cc"), long_mail.replace("From", "Cc")),
+    ("On 5/7/2019 1:17 PM Ann wrote:\nBob,", "On 7 May 2019 13:17 Ann wrote:\nBob,"),
+  )
+  expect repeats(left, right) == [false, false]
+  expect repeats(left, left.replace("Ann", "Anu")) == [true, true]
+}
+
+// The orders in which three texts can be delivered.
+const orders = [[0, 1, 2], [0, 2, 1], [1, 0, 2], [1, 2, 0], [2, 0, 1], [2, 1, 0]]
+
+test "a header whose time can't be read repeats its clean copy, and all that this repeats" {
+  (right, wrong) = each(
+    ("Tuesday", "Tucsday"),
+    ("May", "rnay"),
+    ("PM", "Prn"),
+    ("Sent:", " Sent;"),
+    ("2019 ", "2019\n  "),
+    ("Roe\n", "Roe "),
+  )
+  texts = [short_mail, long_mail, long_mail.replace(right, wrong)]
+  all = split(each(orders).map(at => texts[at][..]))
+  expect all.map(own => own.map(passage => passage.wording)) == [[0, 1], [0, 1], [0, 1]]
+}
+
+test "a short passage between two headers is a repeat if both of them are" {
+  thread = "{short_mail}\n\n{short_mail}"
+  expect repeats(thread, "{long_mail}\n\n{long_mail}") == [true, true, true, true]
+  expect repeats(thread, "{long_mail}\n\n{long_mail.replace("PM", "AM")}")
+    == [true, false, false, false]
+}
+
 test "passages that differ in a number or a negation aren't repeats" {
   (left, right) = each(
     ("$1,500", "$1,600"),

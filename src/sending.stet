@@ -21,41 +21,55 @@ pub fn Sent.neighbors(self) -> List<Sent> {
   })
 }
 
+// A time as a header gives it. `hour` is from 0 to 23, and `remark` is the rest of its line.
+pub data Written { sent: Sent, hour: Int, remark: Str }
+
 // `value` is what follows `Sent:` or `Date:`.
-pub fn of_header(value: Str) -> Sent? {
+pub fn of_header(value: Str) -> Written? {
   words = words_of(value)
-  (sent, rest) = try leading_time(words)
-  if rest.is_empty() or is_zone(rest) { sent } else { none }
+  ((sent, hour), rest) = try leading_time(words)
+  if not (rest.is_empty() or is_zone(rest)) { return none }
+  Written { sent, hour, remark: after_words(value, words[..words.size - rest.size]) }
 }
 
 // `text` is what follows the `On` of `On … wrote:`. A name, which may be hidden, ends it.
 pub fn of_attribution(text: Str) -> Sent? {
   words = words_of(text)
-  (try leading_time(words)).0
+  ((sent, _), _) = try leading_time(words)
+  sent
 }
 
 fn words_of(text: Str) -> List<Str> {
   unicode.split_where(text, char => char.is_space() or char == ',').filter(word => word != "")
 }
 
+fn after_words(text: Str, first_words: [Str]) -> Str {
+  var rest = text
+  for word in first_words {
+    rest = rest.cut_text(word).1 else panic("the text has these words")
+  }
+
+  rest
+}
+
 const weekdays: [Str; 7] = [
   "Monday", "Tuesday", "Wednesday", "Thursday", "Friday", "Saturday", "Sunday",
 ]
 
-// Returns the words after the time too.
-fn leading_time(all: [Str]) -> (Sent, [Str])? {
+// Returns the time with its hour, and the words after it.
+fn leading_time(all: [Str]) -> ((Sent, Int), [Str])? {
   words = if name_number(try all.first(), weekdays) is none { all } else { all[1..] }
   match words {
     [month, day, year, "at", clock, half, ..] if is_half_of_day(half) =>
-      (try sent_at(year, name_number(month, time.month_names), day, clock, 1, 12), words[6..])
+      (try sent_at(year, name_number(month, time.month_names), day, clock, half), words[6..])
     [month, day, year, clock, half, ..] if is_half_of_day(half) =>
-      (try sent_at(year, name_number(month, time.month_names), day, clock, 1, 12), words[5..])
+      (try sent_at(year, name_number(month, time.month_names), day, clock, half), words[5..])
     [date, clock, half, ..] if is_half_of_day(half) => {
       [month, day, year] = date.split('/').list() else return none
-      (try sent_at(year, number(month, 1, 2), day, clock, 1, 12), words[3..])
+      (try sent_at(year, number(month, 1, 2), day, clock, half), words[3..])
     }
     [day, month, year, clock, ..] =>
-      (try sent_at(year, name_number(month, time.month_names), day, clock, 0, 23), words[4..])
+      (try sent_at(year, name_number(month, time.month_names), day, clock, none), words[4..])
     else => none
   }
 }
@@ -69,7 +83,7 @@ fn name_number(word: Str, names: [Str]) -> Int? {
   (try names.find_where(name => name.lower_ascii().starts_with(start))) + 1
 }
 
-fn sent_at(year: Str, month: Int?, day: Str, clock: Str, first_hour: Int, last_hour: Int) -> Sent? {
+fn sent_at(year: Str, month: Int?, day: Str, clock: Str, half: Str?) -> (Sent, Int)? {
   date = try time.Date.of(try number(year, 4, 4), try month, try number(day, 1, 2))
   (hour, some(rest)) = clock.cut(':') else return none
   (minute, second) = rest.cut(':')
@@ -78,8 +92,13 @@ fn sent_at(year: Str, month: Int?, day: Str, clock: Str, first_hour: Int, last_h
     try number(minute, 2, 2),
     try number(second else "00", 2, 2),
   )
-  if not (first_hour <= of_day.hour <= last_hour) { return none }
-  Sent { day: date.day_number(), minute: of_day.minute }
+  (Sent { day: date.day_number(), minute: of_day.minute }, try hour_of_day(of_day.hour, half))
+}
+
+fn hour_of_day(hour: Int, half: Str?) -> Int? {
+  is_afternoon = (half else return hour).equals_no_case_ascii("pm")
+  if not (1 <= hour <= 12) { return none }
+  hour % 12 + if is_afternoon { 12 } else { 0 }
 }
 
 fn number(digits: Str, min_digits: Int, max_digits: Int) -> Int? {

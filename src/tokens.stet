@@ -4,7 +4,7 @@ import unicode
 import ./amounts { is_currency, is_dash, is_sign }
 import ./blackouts
 import ./messages
-import ./paragraphs { Paragraph }
+import ./paragraphs { Paragraph, Role }
 import ./terms { Kind, Term, is_apostrophe, is_digit, is_hyphen, is_quote }
 
 // What a token is the first of.
@@ -85,7 +85,17 @@ type Scanner {
 }
 
 pub fn tokenize(text: Str, edit vocabulary: Vocabulary, detail: Detail = :words) -> List<Token> {
-  unquoted = paragraphs.unquote(text, messages.roles(messages.lines_of(text)))
+  with_roles(text, messages.roles(messages.lines_of(text)), edit vocabulary, detail)
+}
+
+// The same, for a caller that has already found the role of each line.
+pub fn with_roles(
+  text: Str,
+  roles: [Role],
+  edit vocabulary: Vocabulary,
+  detail: Detail,
+) -> List<Token> {
+  unquoted = paragraphs.unquote(text, roles)
   var tokens = List<Token>()
   for paragraph in unquoted.paragraphs {
     Paragraph { start, end, is_heading } = paragraph
@@ -93,6 +103,13 @@ pub fn tokenize(text: Str, edit vocabulary: Vocabulary, detail: Detail = :words)
     while scanner.at < end { scanner.step(edit tokens, edit vocabulary) }
   }
 
+  tokens
+}
+
+// All of `text` is one heading, and it has no quote marks.
+pub fn of_heading(text: Str, edit vocabulary: Vocabulary) -> List<Token> {
+  var scanner = Scanner { text, at: 0, detail: :words, is_heading: true }, tokens = List<Token>()
+  while scanner.at < text.size { scanner.step(edit tokens, edit vocabulary) }
   tokens
 }
 
