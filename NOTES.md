@@ -43,7 +43,9 @@ SPEC.md is a brief. Where it leaves a choice, the program shows text again rathe
 - A run of sentences that have under four words each, such as "Approved. Thanks, Ann", is one passage. It's a repeat only between the same two sentences.
 - The lines that begin a message are one passage and one sentence, whatever their length and punctuation. They never join the text before or after them, and they're a repeat whatever is around them. A stop after a negation in them still counts as a pause.
 - Two header blocks are also repeats if they give the same date, hour and minute, and their other lines repeat, in the same order. The weekday, the seconds and the zone make no difference. `Sent:` and `Date:` are one field, wherever it stands. Two such headers are the same sentence for a short passage beside them.
+- What follows a header's time is left out only if all of it is a zone: codes listed in src/zones.stet, offsets such as `-0400` or `GMT+2`, and a name of capitalized words that ends in `Time` or follows `(UTC…)` or `(GMT…)`. A name has no number or negation, and may end as in `(US & Canada)`. Anything else, such as `EDT NOT SENT`, is compared with the other lines, where it stands.
 - A block with both `Sent:` and `Date:`, or with no readable time, is only compared word for word. So is `On … wrote:`.
+- A repeat of a repeat is a repeat. So `Tucsday, May 07, 2019` is folded with `Tue 5/7/2019` once the dump has the same header with `Tuesday, May 07, 2019`, and not before.
 - The first copy of a passage in the dump gives its number of words.
 - A line that's just `Original Message` or `Forwarded message` between dashes, in any case, quoted or not, is read as a blank line.
 

@@ -84,6 +84,48 @@ test "a header and its greeting are repeats, however their time is written" {
   expect repeats(short_mail, other.replace("\n", each("\n", "\r\n> "))) == [true, true]
 }
 
+test "a header's zone makes no difference" {
+  zone = each(
+    "EDT",
+    "E5T",
+    "Z",
+    "-0400",
+    "+05:30",
+    "+0000 (UTC)",
+    "-0400(EDT)",
+    "GMT+2",
+    "GMT -5",
+    "Eastern Daylight Time",
+    "Eastem Standard Time (GMT-05:00)",
+    "-0400 (Eastern Daylight Time)",
+    "W. Europe Standard Time",
+    "AUS Central Standard Time",
+    "(UTC-05:00) Eastern Time (US & Canada)",
+    "(UTC+00:00) Dublin, Edinburgh, Lisbon, London",
+  )
+  expect repeats(short_mail, long_mail.replace("PM", "PM {zone}")) == [true, true]
+}
+
+test "nothing else that follows a header's time is lost with its zone" {
+  remarks: List<Text> = [
+    "", "SENT", "NOT SENT", "NO", "Never", "Two", "Twenty-one", "II", "DRAFT", "VOID", "5", "(2)",
+    "500", "-500", "-1500", "-5,000", "-6,000", "$5", "B1", "CITY-000059", "P.M.", "(AM)",
+    "Subject: Bids", "Subject: Tests", "I will pay",
+  ]
+  tail = each("@", "EDT @", "@ -0400", "@ Eastern Time", "Eastern Time @", "(UTC-07:00) Arizona @")
+  expect are_all_different(mail("Date: 7 May 2019 1:17 {tail}"), remarks)
+}
+
+test "a time that has a remark after it may be written another way too" {
+  expect repeats(short_mail.replace("PM", "PM NOT SENT"), long_mail.replace("PM", "PM NOT SENT"))
+    == [true, true]
+}
+
+test "any text can follow a header's time" (tail: Text, has_zone: Bool) {
+  text = mail("Date: 7 May 2019 13:17 {if has_zone { "(UTC) -" } else { "" }}{tail}")
+  expect repeats(text, text).all(is_repeat => is_repeat)
+}
+
 test "a header with another time, or other lines, isn't a repeat" {
   (part, changed) = each(
     ("07", "08"),
@@ -138,6 +180,13 @@ test "a header whose time can't be read repeats its clean copy, and all that thi
     ("Roe\n", "Roe "),
   )
   texts = [short_mail, long_mail, long_mail.replace(right, wrong)]
+  all = split(each(orders).map(at => texts[at][..]))
+  expect all.map(own => own.map(passage => passage.wording)) == [[0, 1], [0, 1], [0, 1]]
+}
+
+test "a header whose zone is wrapped still repeats its unwrapped copy, and all that this repeats" {
+  zoned = long_mail.replace("PM", "PM (UTC-05:00) Eastern Time (US & Canada)")
+  texts = [short_mail, zoned, zoned.replace(" Canada", "\nCanada")]
   all = split(each(orders).map(at => texts[at][..]))
   expect all.map(own => own.map(passage => passage.wording)) == [[0, 1], [0, 1], [0, 1]]
 }

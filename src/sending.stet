@@ -2,6 +2,7 @@
 import time
 import unicode
 import ./blackouts
+import ./zones
 
 // Mail programs shift hours, so the hour isn't kept. `day` counts from 1970.
 pub data Sent { day: Int, minute: time.MinuteOrSecond }
@@ -21,15 +22,22 @@ pub fn Sent.neighbors(self) -> List<Sent> {
   })
 }
 
-// A time as a header gives it. `hour` is from 0 to 23, and `remark` is the rest of its line.
+// A time as a header gives it. `hour` is from 0 to 23, and `remark` is the rest of its line,
+// unless that's only a zone.
 pub data Written { sent: Sent, hour: Int, remark: Str }
 
 // `value` is what follows `Sent:` or `Date:`.
 pub fn of_header(value: Str) -> Written? {
   words = words_of(value)
   ((sent, hour), rest) = try leading_time(words)
-  if not (rest.is_empty() or is_zone(rest)) { return none }
-  Written { sent, hour, remark: after_words(value, words[..words.size - rest.size]) }
+  if not (rest.is_empty() or may_have_zone(rest)) { return none }
+  remark = if zones.is_only_zone(rest) {
+    ""
+  } else {
+    after_words(value, words[..words.size - rest.size])
+  }
+
+  Written { sent, hour, remark }
 }
 
 // `text` is what follows the `On` of `On … wrote:`. A name, which may be hidden, ends it.
@@ -108,8 +116,9 @@ fn number(digits: Str, min_digits: Int, max_digits: Int) -> Int? {
 const zone_code_chars =
   ascii_set_where(c => c is 'A'..='Z' | '0'..='9' | '+' | '-' | ':' | '(' | ')')
 
-// Such as -0400 (EDT), GMT+2 or Eastern Daylight Time, with no part of it blacked out.
-fn is_zone(words: [Str]) -> Bool {
+// Such as -0400 (EDT), GMT+2 or Eastern Daylight Time, with no part of it blacked out. Other text
+// may come with it.
+fn may_have_zone(words: [Str]) -> Bool {
   text = words.join(" ")
   for (at, _) in unicode.char_indices(text) {
     if blackouts.begins(text[at..]) { return false }
