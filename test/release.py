@@ -13,6 +13,14 @@ import textwrap
 MESSAGES_PER_THREAD = 5
 PAGE_LINES = 11
 
+# A message's time is written in any of these ways, each time that it's printed.
+TIME_LINES = [
+    "Sent: %B %d, %Y %I:%M %p",
+    "Sent: %a %m/%d/%Y %I:%M %p",
+    "Sent: %A, %B %d, %Y %I:%M %p",
+    "Date: %a, %d %b %Y %H:%M:%S -0400",
+]
+
 rng = random.Random(1)
 WORDS = ["".join(rng.choices("afgkpstv", k=rng.randint(4, 9))) for _ in range(5000)]
 
@@ -21,19 +29,22 @@ def sentence():
     return " ".join(rng.choices(WORDS, k=rng.randint(8, 20))).capitalize() + "."
 
 
-def message(number):
-    """Its header and its paragraph. The first of a thread has a name, where the * is."""
+def header(number):
     sent = datetime.datetime(2015, 1, 1, 9) + datetime.timedelta(hours=number, minutes=number * 7)
-    header = [f"From: Clerk {number}", f"Sent: {sent:%B %d, %Y %I:%M %p}", "To: Bob", "Subject: Bids?"]
+    return [f"From: Clerk {number}", sent.strftime(rng.choice(TIME_LINES)), "To: Bob", "Subject: Bids?"]
+
+
+def message(number):
+    """Its number and its paragraph. The first of a thread has a name, where the * is."""
     name = " Ask * about" if number % MESSAGES_PER_THREAD == 0 else ""
-    return header, f"{sentence()}{name} {sentence().lower()} {sentence()}"
+    return number, f"{sentence()}{name} {sentence().lower()} {sentence()}"
 
 
 def printed(thread, name, stamps):
     """A thread's last message on stamped pages, which may break a header or a sentence."""
     lines = []
-    for header, paragraph in reversed(thread):
-        lines += ["-----Original Message-----"] * bool(lines) + header + [""]
+    for number, paragraph in reversed(thread):
+        lines += ["-----Original Message-----"] * bool(lines) + header(number) + [""]
         lines += textwrap.wrap(paragraph.replace("*", name), rng.randint(64, 76))
     pages = [lines[at:at + PAGE_LINES] for at in range(0, len(lines), PAGE_LINES)]
     return "".join("\n".join(page) + f"\n\n{'':60}CITY-{next(stamps):06}\n\f" for page in pages)
