@@ -19,7 +19,8 @@ pub fn mark_size(text: Str) -> Size? {
 
 // Whether `text` starts with a mark of any kind.
 pub fn begins(text: Str) -> Bool {
-  mark_size(text) is not none or mark_in(text.first_bytes(max_label_bytes))?.start == 0
+  mark_size(text) is not none
+    or (text.get(0) is some('R' | 'X') and mark_in(text.first_bytes(max_label_bytes))?.start == 0)
 }
 
 // These two are spelled like words.

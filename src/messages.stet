@@ -122,8 +122,14 @@ const name_chars = ascii_set_where(c => c is 'a'..='z' | 'A'..='Z' | '0'..='9' |
 fn Line.header(self) -> (Field?, Str)? {
   size = @text.bytes.skip(0, name_chars)
   if size == 0 or @text.get(size) != ':' { return none }
-  shape = terms.shape_of(@text[..size].trim_chars("*").lower_ascii())
-  (field_shapes.find(shape).map(at => Field.all[at]), @text[size + 1..].trim_start_chars("*"))
+  (field_named(@text[..size].trim_chars("*")), @text[size + 1..].trim_start_chars("*"))
+}
+
+// Few names are misread, and working out a shape is slow.
+fn field_named(name: Str) -> Field? {
+  at = Field.all.find_where(field => name.equals_no_case_ascii(field.name))
+    else field_shapes.find(terms.shape_of(name.lower_ascii()))
+  Field.all[try at]
 }
 
 // The header lines that `lines` begins with, if they have `From:`.

@@ -28,8 +28,8 @@ pub data Passage { wording: Size, lines: Lines, word_count: Size }
 // join them. `figures` has the terms of the numbers, their signs and the negations.
 data Phrase { letters: Text, figures: List<u32> }
 
-// The different phrases of a dump.
-type Phrases { known: Map<Phrase, Bool> = Map() }
+// The different phrases of a dump. `by_heading` saves scanning a header for each copy of it.
+type Phrases { known: Map<Phrase, Bool> = Map(), by_heading: Map<Text, Size> = Map() }
 
 // A passage that has no wording yet. `phrase` is a position in Phrases, and `start` an offset.
 data Draft { phrase: Size, is_short: Bool, start: Size, lines: Lines, word_count: Size }
@@ -110,10 +110,9 @@ fn drafts_of(
     whole = drafts[drafts.partition_point(draft => draft.start < block.lines[0].start)]
 
     // These are scanned again, since whether a line's last mark counts depends on what follows it.
-    others = tokens.of_heading(block.other_text(), edit vocabulary)
+    others = phrases.id_of_heading(block.other_text(), edit vocabulary)
     Written { sent, hour, .. } = block.time
-    gist = Gist { sent, hour, others: phrases.id_of(others, vocabulary) }
-    headers.push(Header { phrase: whole.phrase, gist })
+    headers.push(Header { phrase: whole.phrase, gist: Gist { sent, hour, others } })
   }
 
   drafts
@@ -174,6 +173,13 @@ fn Phrases.id_of(edit self, own: [Token], vocabulary: Vocabulary) -> Size {
   figures =
     own.filter(token => token.kind is :number | :symbol | :negation).map(token => token.term)
   @known.position_or_insert(Phrase { letters: letters_of(own, vocabulary), figures }, true)
+}
+
+fn Phrases.id_of_heading(edit self, text: Str, edit vocabulary: Vocabulary) -> Size {
+  if @by_heading.get(text) is some(known) { return known }
+  id = @id_of(tokens.of_heading(text, edit vocabulary), vocabulary)
+  @by_heading[text] = id
+  id
 }
 
 spec fn figures_in(own: [Token]) -> [u32] {

@@ -86,9 +86,9 @@ fn is_half_of_day(word: Str) -> Bool { word.lower_ascii() is "am" | "pm" }
 
 // Counts from 1. A short name is three letters or more, as in Sep or Sept.
 fn name_number(word: Str, names: [Str]) -> Int? {
-  start = word.trim_suffix(".").lower_ascii()
+  start = word.trim_suffix(".")
   if start.size < 3 { return none }
-  (try names.find_where(name => name.lower_ascii().starts_with(start))) + 1
+  (try names.find_where(name => name.first_bytes(start.size).equals_no_case_ascii(start))) + 1
 }
 
 fn sent_at(year: Str, month: Int?, day: Str, clock: Str, half: Str?) -> (Sent, Int)? {
