@@ -53,24 +53,76 @@ data Piece { start: Size, end: Size, is_short: Bool }
 pub fn of_texts(texts: [Str], forms: [Text]) -> (List<List<Passage>>, Size) {
   var vocabulary = Vocabulary.new(), phrases = Phrases {}, headers = List<Header>()
   drafts = texts.map(text => drafts_of(text, forms, edit vocabulary, edit phrases, edit headers))
-  with_wordings(drafts, first_repeats(phrases.known.size, headers))
+  firsts = first_repeats(phrases.known.size, headers)
+  var wordings = Map<Wording, Bool>()
+  documents = drafts.map(own => passages_of(own, firsts, edit wordings))
+  (documents, wordings.size)
 }
 
 // For each phrase, the first that it's a repeat of, which may be itself. A header whose time was
 // misread has no gist, but it has the phrase of its clean copy, and so goes wherever that does.
 fn first_repeats(phrase_count: Size, headers: [Header]) -> List<Size> {
+  claim result.size == phrase_count
+
+  // Headers that have one gist are repeats.
+  claim every one in headers {
+    every other in headers {
+      if one.gist == other.gist and max(one.phrase, other.phrase) < phrase_count {
+        result[one.phrase] == result[other.phrase]
+      }
+    }
+  }
+
+  // Only a chain of such headers makes two phrases repeats.
+  claim every group: Set<Size> {
+    if is_closed(group, headers) {
+      every phrase, first in result { group.has(first) == group.has(phrase) }
+    }
+  }
+
+  // Any other text is taken for nothing but itself.
+  claim every phrase, first in result {
+    first == phrase or (has_phrase(headers, phrase) and has_phrase(headers, first))
+  }
+
   var repeats = UnionFind.new(), by_gist = Map<Gist, Size>()
-  for header in headers {
+  for at, header in headers {
+    invariant every gist, phrase in by_gist { headers.has(Header { phrase, gist }) }
+    invariant every done in headers[..at] {
+      by_gist.get(done.gist) is some(phrase)
+        and repeats.smallest_in_set(phrase) == repeats.smallest_in_set(done.phrase)
+    }
+
+    invariant every phrase: Size {
+      first = repeats.smallest_in_set(phrase)
+      first == phrase or (has_phrase(headers, phrase) and has_phrase(headers, first))
+    }
+
+    invariant every group: Set<Size> {
+      if is_closed(group, headers) {
+        every phrase: Size, first: Size {
+          if first == repeats.smallest_in_set(phrase) { group.has(first) == group.has(phrase) }
+        }
+      }
+    }
+
     _ = repeats.union(by_gist.get_or_insert(header.gist, header.phrase), header.phrase)
   }
 
   repeats.labels(phrase_count)
 }
 
-fn with_wordings(drafts: [List<Draft>], firsts: [Size]) -> (List<List<Passage>>, Size) {
-  var wordings = Map<Wording, Bool>()
-  documents = drafts.map(own => passages_of(own, firsts, edit wordings))
-  (documents, wordings.size)
+// No header whose phrase is in the group has the gist of one whose phrase isn't.
+spec fn is_closed(group: Set<Size>, headers: [Header]) -> Bool {
+  every one in headers {
+    every other in headers {
+      if one.gist == other.gist { group.has(one.phrase) == group.has(other.phrase) }
+    }
+  }
+}
+
+spec fn has_phrase(headers: [Header], phrase: Int) -> Bool {
+  headers.any(header => header.phrase == phrase)
 }
 
 fn passages_of(
@@ -78,9 +130,17 @@ fn passages_of(
   firsts: [Size],
   edit wordings: Map<Wording, Bool>,
 ) -> List<Passage> {
+  // Each passage keeps its lines. Its wording stands for the first repeat of its phrase, and always
+  // will.
+  claim result.size == drafts.size
+  claim every at, draft in drafts { completes(result[at], draft, firsts, wordings) }
+  claim keeps_positions(wordings, old wordings)
+
   said = drafts.map(draft => firsts[draft.phrase])
   var passages = List<Passage>()
   for at, draft in drafts {
+    invariant passages.size == at and keeps_positions(wordings, old wordings)
+
     sides = (said.get(at - 1), said.get(at + 1))
     wording = Wording { phrase: said[at], neighbors: if draft.is_short { sides } else { none } }
     passages.push(Passage {
@@ -93,6 +153,23 @@ fn passages_of(
   passages
 }
 
+spec fn completes(
+  passage: Passage,
+  draft: Draft,
+  firsts: [Size],
+  wordings: Map<Wording, Bool>,
+) -> Bool {
+  passage.lines == draft.lines
+    and passage.wording < wordings.size
+    and firsts.get(draft.phrase) == wordings.key_at(passage.wording).phrase
+    and (wordings.key_at(passage.wording).neighbors is not none) == draft.is_short
+}
+
+spec fn keeps_positions(wordings: Map<Wording, Bool>, earlier: Map<Wording, Bool>) -> Bool {
+  wordings.size >= earlier.size
+    and every id in 0..earlier.size { wordings.key_at(id) == earlier.key_at(id) }
+}
+
 // Also adds the text's dated header blocks to `headers`.
 fn drafts_of(
   text: Str,
@@ -101,6 +178,8 @@ fn drafts_of(
   edit phrases: Phrases,
   edit headers: List<Header>,
 ) -> List<Draft> {
+  claim phrases.extends(old phrases)
+
   flowed = flow.of(text, forms)
   lines = messages.lines_of(flowed)
   headings = messages.headings(lines)
@@ -176,6 +255,8 @@ fn Phrases.id_of(edit self, own: [Token], vocabulary: Vocabulary) -> Size {
 }
 
 fn Phrases.id_of_heading(edit self, text: Str, edit vocabulary: Vocabulary) -> Size {
+  claim @extends(old self)
+
   if @by_heading.get(text) is some(known) { return known }
   id = @id_of(tokens.of_heading(text, edit vocabulary), vocabulary)
   @by_heading[text] = id
