@@ -100,7 +100,7 @@ pub fn with_roles(
   for paragraph in unquoted.paragraphs {
     Paragraph { start, end, is_heading } = paragraph
     var scanner = Scanner { text: unquoted.text[..end], at: start, detail, is_heading }
-    while scanner.at < end { scanner.step(edit tokens, edit vocabulary) }
+    scanner.scan(edit tokens, edit vocabulary)
   }
 
   tokens
@@ -109,8 +109,12 @@ pub fn with_roles(
 // All of `text` is one heading, and it has no quote marks.
 pub fn of_heading(text: Str, edit vocabulary: Vocabulary) -> List<Token> {
   var scanner = Scanner { text, at: 0, detail: :words, is_heading: true }, tokens = List<Token>()
-  while scanner.at < text.size { scanner.step(edit tokens, edit vocabulary) }
+  scanner.scan(edit tokens, edit vocabulary)
   tokens
+}
+
+fn Scanner.scan(edit self, edit tokens: List<Token>, edit vocabulary: Vocabulary) {
+  while @at < @text.size { @step(edit tokens, edit vocabulary) }
 }
 
 fn Scanner.step(edit self, edit tokens: List<Token>, edit vocabulary: Vocabulary) {
