@@ -1,7 +1,7 @@
 # Notes
 
 ## Open questions
-None.
+- **How much of what follows a header's time is its zone?** For alerts, a time is read even in `1:17 PM NOT SENT` or `1:17 PM EDT 2 of 3`. Ignoring all of that would break rules 1 and 3, so for repeats only what's surely a zone is ignored, as "Repeats" says. A header whose zone isn't recognized is served again.
 
 ## Rules that must always hold
 1. Two passages that differ in a number or a negation are never folded together. A header block's time counts as its date, hour and minute, however it's written.
