@@ -99,17 +99,17 @@ NOTES.md says exactly what counts as a repeat and as a blackout, and how stamps 
 
 ## What's proved
 
-The proofs start from the words and symbols that were found in a document, and from the saved documents and marks. They cover the runs that finish, and don't rule out a crash.
+The proofs start from the words and symbols that were found in a document, and from the saved documents and marks. A "copy" below is a passage that the program takes for a repeat. That it has the same words is only tested. The proofs cover the runs that finish, and don't rule out a crash.
 
-- **Numbers and negations.** Each word or symbol that was found is in one passage. Two passages are taken for repeats only if the numbers, signs and negations that were found in them are the same, in the same order. The one exception is when both are word-for-word repeats of header blocks that have a time. Finding words, numbers and negations is only tested.
-- **Headers with one time.** Header blocks that were found to have the same date, hour and minute and the same other lines are taken to say the same thing, and so are their word-for-word repeats. Only a chain of such blocks joins texts that differ. Reading a time and its zone, comparing the other lines, including their numbers and negations, and folding such headers and their greetings are only tested.
+- **Numbers and negations.** Each word or symbol that was found is in one passage. Two passages are taken for repeats only if they have the same numbers, signs and negations, in the same order, unless both are taken for headers that have a time. Finding words, numbers and negations is only tested, and so is telling which passages are such headers.
+- **Headers with one time.** Headers that were found to have the same date, hour, minute and other lines are matched with each other. This rule matches no others, except that a repeat of a repeat is a repeat. Reading a time and its zone, comparing the other lines (even their numbers and negations), and folding the matched headers and their greetings are only tested.
 - **What counts as read.** A passage counts as read exactly when you've marked every line of one of its copies. No line of a new document is marked when it arrives. Only `mark` and `unmark` save marks, and they change just the lines that are named. Reading the arguments that name those lines is only tested.
 - **A batch.** Each document that `next` prints adds the most unread words to those before it, and is the earliest that does. A passage counts once, however often it's repeated. A batch is short only if no document would add a word. Counting the words of one passage is only tested.
 - **Nothing unread is folded.** In `next` and `show`, each line of each passage is printed, or is in a fold that stands for a copy of that passage. Every line of such a copy was marked if the fold says "read", and was printed earlier in the same output if it says "shown above".
-- **A fold's note.** It names the first two of the fold's files, and counts the rest. It gives a file's number too if another document has that name. Its ranges have every line of the copies in those files, and no other line that has a passage.
+- **A fold's note** cites no passage's line outside the copies that the fold stands for. It gives a file's number too if another document has that name. That it names two different files, gives all of the copies' lines in them, and counts the other files correctly is only tested.
 - **Lines are verbatim.** In `next` and `show`, an excerpt is its file's name, a range and any pages, and then each of those lines of the saved document, beside its number. Only control characters and the like are changed, by being spelled out. A passage's lines are counted by the line feeds before its first word and its last. Decoding a file, finding the document that `show` names, and `show --full` are only tested.
 - **Stamps.** A line is taken for a stamp only if all of it fits a declared form, apart from white space at its ends. That every such line is found, and that no other text is left out, is only tested. `stamp` and `unstamp` change no document and no mark, and removing a form that was just added gives back the dump as it was.
-- **Pages.** A line of text gets the first stamp below it that was found to name a page, and none if a form feed lies between. An excerpt's pages are those of its first and last lines of text, and it has none if any of its text has none. Telling which lines are text, where in a line a form feed counts, and how pages are worded and put in an alert, are only tested.
+- **Pages.** A line of text gets the first stamp below it that was found to name a page, and none if a form feed lies between. A run of lines gets the pages of its first and last lines of text, and none if any of its text has none. That an excerpt or an alert cites the pages of its own lines is only tested. So are telling which lines are text, and where in a line a form feed counts.
 - **The command that ends a batch** names just the lines that were printed.
 - **A delivery** leaves the earlier documents as they were, and then the dump has each file that was read, with its name and text, and nothing else new. Reading the files and saving the dump are only tested.
 
