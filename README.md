@@ -106,7 +106,7 @@ The proofs start from the words and symbols that were found in a document, and f
 - **What counts as read.** A passage counts as read exactly when you've marked every line of one of its copies. No line of a new document is marked when it arrives. Only `mark` and `unmark` save marks, and they change just the lines that are named. Reading the arguments that name those lines is only tested.
 - **A batch.** Each document that `next` prints adds the most unread words to those before it, and is the earliest that does. A passage counts once, however often it's repeated. A batch is short only if no document would add a word. Counting the words of one passage is only tested.
 - **Nothing unread is folded.** In `next` and `show`, each line of each passage is printed, or is in a fold that stands for a copy of that passage. Every line of such a copy was marked if the fold says "read", and was printed earlier in the same output if it says "shown above".
-- **A fold's note** cites no passage's line outside the copies that the fold stands for. It gives a file's number too if another document has that name. That it names two different files, gives all of the copies' lines in them, and counts the other files correctly is only tested.
+- **A fold's note.** Each line of text that it cites is in a copy that the fold stands for. It gives a file's number too if another document has that name. The rest is only tested: that it names the first two files, cites every line of the copies in them, and counts the others.
 - **Lines are verbatim.** In `next` and `show`, an excerpt is its file's name, a range and any pages, and then each of those lines of the saved document, beside its number. Only control characters and the like are changed, by being spelled out. A passage's lines are counted by the line feeds before its first word and its last. Decoding a file, finding the document that `show` names, and `show --full` are only tested.
 - **Stamps.** A line is taken for a stamp only if all of it fits a declared form, apart from white space at its ends. That every such line is found, and that no other text is left out, is only tested. `stamp` and `unstamp` change no document and no mark, and removing a form that was just added gives back the dump as it was.
 - **Pages.** A line of text gets the first stamp below it that was found to name a page, and none if a form feed lies between. A run of lines gets the pages of its first and last lines of text, and none if any of its text has none. That an excerpt or an alert cites the pages of its own lines is only tested. So are telling which lines are text, and where in a line a form feed counts.
