@@ -740,6 +740,35 @@ test "a message is read once its quote is, though its time is written another wa
   })
 }
 
+fn wire_header(time: Str) -> Text {
+  "From: Treasury Alerts\nDate: Tue, 7 May 2019 {time}\nTo: Ann Roe\nSubject: Wire sent\n"
+}
+
+test "notices that differ only in their seconds or their offset are each served" with scenarios {
+  with_tool(() => {
+    headers = ["13:17:05 -0400", "13:17:45 -0400", "13:17:05 -0700"].map(time => wire_header(time))
+    body = "\nA wire of $9,500 was sent to Acme Paving.\n"
+    for at, name in ["one", "two", "west"] { write_file("{name}.txt", headers[at] + body) }
+    expect output("add one.txt two.txt west.txt") == first_totals(3, 4, 57)
+    expect output("next") == """
+      == 1. one.txt (delivery 1, 25 unread words)
+      one.txt:1-6
+      {rows(headers[0] + body)}
+      == 2. two.txt (delivery 1, 16 unread words)
+      two.txt:1-4
+      {rows(headers[1])}[folded line 6: shown above in one.txt:6]
+
+      == 3. west.txt (delivery 1, 16 unread words)
+      west.txt:1-4
+      {rows(headers[2])}[folded line 6: shown above in one.txt:6]
+
+      This batch has 57 of 57 unread words. When you've read it, run:
+        unread mark 1:1-6 2:1-4 3:1-4
+
+      """
+  })
+}
+
 // Each line of a text, beside its number.
 fn rows(text: Str) -> Text {
   var all = ""
