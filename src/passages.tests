@@ -191,6 +191,55 @@ test "a header whose zone is wrapped still repeats its unwrapped copy, and all t
   expect all.map(own => own.map(passage => passage.wording)) == [[0, 1], [0, 1], [0, 1]]
 }
 
+test "no two zones or seconds are folded together, even beside a header that has none" {
+  zones = """
+    Z UTC GMT EST EDT CST CDT MST MDT PST PDT AKST HST AST NST BST IST CET CEST EET ECT EEST JST
+    AWST ACST ACDT AEST AEDT -0400 -0700 +0400 -0430 +05:30 +05:45 GMT+2 GMT+3 GMT-2 -0400(AST)
+    """.words()
+      .map(zone => " {zone}")
+    + [" Eastern Standard Time", " Eastern Daylight Time"]
+  seconds = List.filled_by(60, second => ":{second.zero_pad(2)}")
+  expect are_all_different(mail("Date: 7 May 2019 13:17@"), zones + seconds + [""])
+}
+
+// A number can end a header's other lines, or be its offset. Wrapped, it could be taken for either.
+table Figure | text: Str {
+  omitted    | ""
+  four       | " -4"
+  seven      | " -7"
+}
+
+type TimeLine = Int where 0 <= it <= 2
+data Layout { time_line: TimeLine, is_raw: Bool, wraps_zone: Bool }
+
+fn Layout.header(self, sender: Figure, zone: Figure, subject: Figure) -> Text {
+  var lines: List<Text> = ["From: Desk{sender.text}", "Subject: Balance{subject.text}"]
+  time = if @is_raw { "Date: 7 May 2019 13:17" } else { "Sent: 5/7/2019 1:17 PM" }
+  wrap = if @wraps_zone and zone is not :omitted { "\n" } else { "" }
+  lines.insert(@time_line, "{time}{wrap}{zone.text}")
+  lines.join("\n")
+}
+
+test "headers whose numbers differ stay apart, whatever else is in the dump" (
+  layouts: [Layout; 6],
+) {
+  figures = Figure.all.flat_map(sender => {
+    Figure.all.flat_map(zone => Figure.all.map(subject => (sender, zone, subject)))
+  })
+
+  headers = layouts.flat_map(layout => figures.map(own => (layout, own)))
+  texts = headers.map(((layout, own)) => layout.header(own.0, own.1, own.2))
+  all = split(texts.map(text => text[..]))
+  var by_wording = Map<Size, (Figure, Figure, Figure)>()
+  for at, (layout, own) in headers {
+    if not layout.wraps_zone {
+      expect by_wording.get_or_insert(all[at][0].wording, own) == own
+    }
+  }
+
+  expect by_wording.size == figures.size or layouts.all(layout => layout.wraps_zone)
+}
+
 test "a short passage between two headers is a repeat if both of them are" {
   thread = "{short_mail}\n\n{short_mail}"
   expect repeats(thread, "{long_mail}\n\n{long_mail}") == [true, true, true, true]
