@@ -1,10 +1,10 @@
 # Notes
 
 ## Open questions
-- **How much of what follows a header's time is its zone?** For alerts, a time is read even in `1:17 PM NOT SENT` or `1:17 PM EDT 2 of 3`. Ignoring all of that would break rules 1 and 3, so for repeats only what's surely a zone is ignored, as "Repeats" says. A header whose zone isn't recognized is served again.
+None.
 
 ## Rules that must always hold
-1. Two passages that differ in a number or a negation are never folded together. A header block's time counts as its date, hour and minute, however it's written.
+1. Two passages that differ in a number or a negation are never folded together, whatever else is in the dump. A header block's time counts as its date, hour, minute, seconds and zone, in any form.
 2. Only text that I marked as read counts as read. Adding or displaying a document marks nothing.
 3. A passage that I haven't read is never folded away, unless the same output has already shown it.
 4. Every passage that I'm shown is verbatim, and cites the file and lines that it came from.
@@ -42,10 +42,11 @@ SPEC.md is a brief. Where it leaves a choice, the program shows text again rathe
 - The lists of negations, number words and abbreviations are English.
 - A run of sentences that have under four words each, such as "Approved. Thanks, Ann", is one passage. It's a repeat only between the same two sentences.
 - The lines that begin a message are one passage and one sentence, whatever their length and punctuation. They never join the text before or after them, and they're a repeat whatever is around them. A stop after a negation in them still counts as a pause.
-- Two header blocks are also repeats if they give the same date, hour and minute, and their other lines repeat, in the same order. The weekday, the seconds and the zone make no difference. `Sent:` and `Date:` are one field, wherever it stands. Two such headers are the same sentence for a short passage beside them.
-- What follows a header's time is left out only if all of it is a zone: codes listed in src/zones.stet, offsets such as `-0400` or `GMT+2`, and a name of capitalized words that ends in `Time` or follows `(UTC…)` or `(GMT…)`. A name has no number or negation, and may end as in `(US & Canada)`. Anything else, such as `EDT NOT SENT`, is compared with the other lines, where it stands.
+- Two header blocks are also repeats if they give the same date, hour, minute, seconds and zone, and their other lines repeat, in the same order. The weekday makes no difference. `Sent:` and `Date:` are one field, wherever it stands. Two such headers are the same sentence for a short passage beside them.
+- Headers stay apart if only one gives seconds (even `:00`) or a zone, or if they spell one zone two ways, as `EDT` and `-0400`. A header with none could be a copy of either of two messages.
+- What follows a header's time is its zone only if all of it surely is one: codes listed in src/zones.stet, offsets such as `-0400` or `GMT+2`, and a name of capitalized words that ends in `Time` or follows `(UTC…)` or `(GMT…)`. A name has no number or negation, and may end as in `(US & Canada)`. Anything else, such as `EDT NOT SENT`, is compared with the other lines, where it stands.
 - A block with both `Sent:` and `Date:`, or with no readable time, is only compared word for word. So is `On … wrote:`.
-- A repeat of a repeat is a repeat. So `Tucsday, May 07, 2019` is folded with `Tue 5/7/2019` once the dump has the same header with `Tuesday, May 07, 2019`, and not before.
+- Headers that are repeats word for word are all read like the cleanest of them, which is the first with a readable time and the longest zone. So `Tucsday, May 07, 2019` is folded with `Tue 5/7/2019` once the dump has the same header with `Tuesday, May 07, 2019`, and not before.
 - The first copy of a passage in the dump gives its number of words.
 - A line that's just `Original Message` or `Forwarded message` between dashes, in any case, quoted or not, is read as a blank line.
 

@@ -79,7 +79,7 @@ pages.txt:1-5 (CITY-000059 to CITY-000060)
 
 Mail headers need no declaration. The lines that begin a message are one passage, so a quoted header repeats the one atop its own message, and `-----Original Message-----` is read as a blank line.
 
-Two header blocks are repeats if they give the same date, hour and minute, and their other lines repeat. So `Sent: Tue 5/7/2019 1:17 PM` is `Date: 7 May 2019 13:17:45 -0400`, wherever it stands in its block, and a greeting below it folds too. The weekday, the seconds and the zone make no difference. A header that you're shown has its time as its own file writes it.
+Two header blocks are repeats if they give the same time, and their other lines repeat. So `Sent: Tue 5/7/2019 1:17 PM` is `Date: 7 May 2019 13:17`, wherever it stands in its block, and a greeting below it folds too. The weekday makes no difference, but the seconds and the zone do. A header that you're shown has its time as its own file writes it.
 
 ## Limits
 
@@ -89,7 +89,7 @@ Two header blocks are repeats if they give the same date, hour and minute, and t
 - Stamps are taken to be at the foot of their pages. If they're at the top, or one was misread, and the file has no form feeds, text is cited by the next page's stamp.
 - With no blank line after a header block, an indented line is read as part of the header. After a header of 50 bytes, so is text that doesn't begin a full sentence. Such text is only matched together with its header.
 - A block with both `Sent:` and `Date:`, or with a time that can't be read, such as `5/7/19 1:17 PM`, is compared word for word. So is `On … wrote:`. One with a misread weekday or month repeats other forms of its time only if the dump has a clean copy in its own form.
-- Zones aren't converted, so `1:17 PM EDT` repeats `1:17 PM PDT`, and not `10:17 AM PDT`. Capitalized words after a time that look like a zone's name, such as `Lunch Time`, are ignored as one.
+- Zones aren't converted, and a header that gives seconds or a zone doesn't repeat one that gives none. So after `1:17 PM EDT`, you're still served `1:17 PM`, `1:17 PM -0400` and `10:17 AM PDT`.
 - What a clear copy reveals in a dump of two files, it reveals in any larger dump. So does a copy with blackouts of its own, if the two have up to four blackouts between them in the text that's matched, neither hides just part of a word there, and the copy hides no whole sentence. A reference such as `12(b)(6)` counts as part of a word. Beyond that, the copy is looked for by the sentence's rarest words, in up to 100 sentences that have a blackout or are near one, and it can be missed. Its text is then still served as unread.
 - A withheld paragraph is matched by the text around it, and a greeting and a signature aren't enough if the two messages' times differ. Beside a stock sentence, or in mail with no readable time, it can still raise false alerts. So can a signature that ends in a period, or another message that was sent within a day at nearly the same minute of any hour.
 - In a log whose rows have two blackouts, a row also fits a run of several rows. That alerts as a long reading beside the right one.
@@ -102,7 +102,7 @@ NOTES.md says exactly what counts as a repeat and as a blackout, and how stamps 
 The proofs start from the words and symbols that were found in a document, and from the saved documents and marks. A "copy" below is a passage that the program takes for a repeat. That it has the same words is only tested. The proofs cover the runs that finish, and don't rule out a crash.
 
 - **Numbers and negations.** Each word or symbol that was found is in one passage. Two passages are taken for repeats only if they have the same numbers, signs and negations, in the same order, unless both are taken for headers that have a time. Finding words, numbers and negations is only tested, and so is telling which passages are such headers.
-- **Headers with one time.** Headers that were found to have the same date, hour, minute and other lines are matched with each other. This rule matches no others, except that a repeat of a repeat is a repeat. Reading a time and its zone, comparing the other lines (even their numbers and negations), and folding the matched headers and their greetings are only tested.
+- **Headers with one time.** Whatever else is in the dump, two headers that aren't the same word for word are taken for repeats only if they were found to have one time, to the second, one zone, and the same numbers, signs and negations in their other lines, in the same order. If the words there agree too, they're matched. Of headers that are the same word for word, one is read for all. Choosing that one, reading a time and its zone, telling them from the other lines, and folding the matched headers and their greetings are only tested.
 - **What counts as read.** A passage counts as read exactly when you've marked every line of one of its copies. No line of a new document is marked when it arrives. Only `mark` and `unmark` save marks, and they change just the lines that are named. Reading the arguments that name those lines is only tested.
 - **A batch.** Each document that `next` prints adds the most unread words to those before it, and is the earliest that does. A passage counts once, however often it's repeated. A batch is short only if no document would add a word. Counting the words of one passage is only tested.
 - **Nothing unread is folded.** In `next` and `show`, each line of each passage is printed, or is in a fold that stands for a copy of that passage. Every line of such a copy was marked if the fold says "read", and was printed earlier in the same output if it says "shown above".

@@ -19,7 +19,7 @@ data Heading { line_count: Size, sent: Sent?, dated: DatedBlock? = none }
 // A header block that has just one of `Sent:` and `Date:`, with a time that can be read.
 pub data DatedBlock { lines: [Line], time_line: Size, time: Written }
 
-// All that the block says besides its time.
+// All that the block says besides its time and zone.
 pub fn DatedBlock.other_text(self) -> Text {
   var texts = @lines.map(line => line.text)
   texts[@time_line] = @time.remark
@@ -163,7 +163,7 @@ fn header_block(lines: [Line]) -> Heading? {
   }
 
   line_count = start_of_prose(lines[..end], fields_end) else end
-  var heading = Heading { line_count, sent: time?.sent }
+  var heading = Heading { line_count, sent: time?.instant.sent }
   if time is some(written) and not (fields.has(:sent) and fields.has(:date)) {
     heading.dated = DatedBlock { lines: lines[..line_count], time_line, time: written }
   }

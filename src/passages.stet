@@ -1,8 +1,7 @@
 // Splits a document into passages, and gives repeats the same wording.
-import graph { UnionFind }
 import ./flow
-import ./messages
-import ./sending { Sent, Written }
+import ./messages { DatedBlock }
+import ./sending { Instant }
 import ./tokens { Token, Vocabulary }
 
 // Lines are numbered from 1, and both ends are included.
@@ -28,17 +27,14 @@ pub data Passage { wording: Size, lines: Lines, word_count: Size }
 // join them. `figures` has the terms of the numbers, their signs and the negations.
 data Phrase { letters: Text, figures: List<u32> }
 
-// The different phrases of a dump. `by_heading` saves scanning a header for each copy of it.
-type Phrases { known: Map<Phrase, Bool> = Map(), by_heading: Map<Text, Size> = Map() }
+// The different phrases of a dump.
+type Phrases { known: Map<Phrase, Bool> = Map() }
 
 // A passage that has no wording yet. `phrase` is a position in Phrases, and `start` an offset.
 data Draft { phrase: Size, is_short: Bool, start: Size, lines: Lines, word_count: Size }
 
-// Header blocks that have the same gist are repeats. `others` is the phrase of their other lines.
-data Gist { sent: Sent, hour: Int, others: Size }
-
-// `phrase` is that of the whole block, with its time as it's written.
-data Header { phrase: Size, gist: Gist }
+// Header blocks that have the same gist are repeats. `others` is what their other lines say.
+data Gist { instant: Instant, zone: Phrase, others: Phrase }
 
 // All that counts when passages are compared: a phrase, and those around a passage of short ones.
 data Wording { phrase: Size, neighbors: (Size?, Size?)? }
@@ -51,78 +47,54 @@ data Piece { start: Size, end: Size, is_short: Bool }
 
 // The passages of each of a dump's texts, and how many wordings they have.
 pub fn of_texts(texts: [Str], forms: [Text]) -> (List<List<Passage>>, Size) {
-  var vocabulary = Vocabulary.new(), phrases = Phrases {}, headers = List<Header>()
-  drafts = texts.map(text => drafts_of(text, forms, edit vocabulary, edit phrases, edit headers))
-  firsts = first_repeats(phrases.known.size, headers)
+  var vocabulary = Vocabulary.new(), phrases = Phrases {}, gists = Map<Size, Gist>()
+  drafts = texts.map(text => drafts_of(text, forms, edit vocabulary, edit phrases, edit gists))
+  firsts = first_repeats(phrases.known.size, gists)
   var wordings = Map<Wording, Bool>()
   documents = drafts.map(own => passages_of(own, firsts, edit wordings))
   (documents, wordings.size)
 }
 
-// For each phrase, the first that it's a repeat of, which may be itself. A header whose time was
-// misread has no gist, but it has the phrase of its clean copy, and so goes wherever that does.
-fn first_repeats(phrase_count: Size, headers: [Header]) -> List<Size> {
+// For each phrase, the first that it's a repeat of, which may be itself. A phrase has at most one
+// gist, so no third header can join two that differ. A header whose time was misread has the phrase
+// of its clean copy, and so goes wherever that does.
+fn first_repeats(phrase_count: Size, gists: Map<Size, Gist>) -> List<Size> {
   claim result.size == phrase_count
 
-  // Headers that have one gist are repeats.
-  claim every one in headers {
-    every other in headers {
-      if one.gist == other.gist and max(one.phrase, other.phrase) < phrase_count {
-        result[one.phrase] == result[other.phrase]
+  // Two phrases are repeats just if they're headers that have one gist.
+  claim every one in 0..phrase_count {
+    every other in 0..one {
+      (result[one] == result[other]) == (gists.has(one) and gists.get(one) == gists.get(other))
+    }
+  }
+
+  // Whatever else is in the dump, they then agree in their time and zone, and in the numbers, signs
+  // and negations of their other lines.
+  claim every one in 0..phrase_count {
+    every other in 0..one {
+      if result[one] == result[other] {
+        gists.get(one) is some(own)
+          and gists.get(other) is some(theirs)
+          and (own.instant, own.zone) == (theirs.instant, theirs.zone)
+          and own.others.figures == theirs.others.figures
       }
     }
   }
 
-  // Only a chain of such headers makes two phrases repeats.
-  claim every group: Set<Size> {
-    if is_closed(group, headers) {
-      every phrase, first in result { group.has(first) == group.has(phrase) }
+  var firsts = List<Size>(), by_gist = Map<Gist, Size>()
+  for phrase in 0..phrase_count {
+    invariant firsts.size == phrase
+    invariant every gist, first in by_gist { first < phrase and gists.get(first) == gist }
+    invariant every done, first in firsts {
+      if gists.get(done) is some(gist) { by_gist.get(gist) == first } else { first == done }
     }
+
+    firsts.push(
+      if gists.get(phrase) is some(gist) { by_gist.get_or_insert(gist, phrase) } else { phrase }
+    )
   }
 
-  // Any other text is taken for nothing but itself.
-  claim every phrase, first in result {
-    first == phrase or (has_phrase(headers, phrase) and has_phrase(headers, first))
-  }
-
-  var repeats = UnionFind.new(), by_gist = Map<Gist, Size>()
-  for at, header in headers {
-    invariant every gist, phrase in by_gist { headers.has(Header { phrase, gist }) }
-    invariant every done in headers[..at] {
-      by_gist.get(done.gist) is some(phrase)
-        and repeats.smallest_in_set(phrase) == repeats.smallest_in_set(done.phrase)
-    }
-
-    invariant every phrase: Size {
-      first = repeats.smallest_in_set(phrase)
-      first == phrase or (has_phrase(headers, phrase) and has_phrase(headers, first))
-    }
-
-    invariant every group: Set<Size> {
-      if is_closed(group, headers) {
-        every phrase: Size, first: Size {
-          if first == repeats.smallest_in_set(phrase) { group.has(first) == group.has(phrase) }
-        }
-      }
-    }
-
-    _ = repeats.union(by_gist.get_or_insert(header.gist, header.phrase), header.phrase)
-  }
-
-  repeats.labels(phrase_count)
-}
-
-// No header whose phrase is in the group has the gist of one whose phrase isn't.
-spec fn is_closed(group: Set<Size>, headers: [Header]) -> Bool {
-  every one in headers {
-    every other in headers {
-      if one.gist == other.gist { group.has(one.phrase) == group.has(other.phrase) }
-    }
-  }
-}
-
-spec fn has_phrase(headers: [Header], phrase: Int) -> Bool {
-  headers.any(header => header.phrase == phrase)
+  firsts
 }
 
 fn passages_of(
@@ -170,13 +142,13 @@ spec fn keeps_positions(wordings: Map<Wording, Bool>, earlier: Map<Wording, Bool
     and every id in 0..earlier.size { wordings.key_at(id) == earlier.key_at(id) }
 }
 
-// Also adds the text's dated header blocks to `headers`.
+// Also adds the gists of the text's dated header blocks, by their phrases.
 fn drafts_of(
   text: Str,
   forms: [Text],
   edit vocabulary: Vocabulary,
   edit phrases: Phrases,
-  edit headers: List<Header>,
+  edit gists: Map<Size, Gist>,
 ) -> List<Draft> {
   claim phrases.extends(old phrases)
 
@@ -188,13 +160,28 @@ fn drafts_of(
   for block in headings.dated {
     whole = drafts[drafts.partition_point(draft => draft.start < block.lines[0].start)]
 
-    // These are scanned again, since whether a line's last mark counts depends on what follows it.
-    others = phrases.id_of_heading(block.other_text(), edit vocabulary)
-    Written { sent, hour, .. } = block.time
-    headers.push(Header { phrase: whole.phrase, gist: Gist { sent, hour, others } })
+    // A copy whose zone was wrapped or misread takes less of it for one, so a cleaner copy decides.
+    zone = phrase_of(tokens.of_heading(block.time.zone, edit vocabulary), vocabulary)
+    if gists.get(whole.phrase) is some(known) and known.zone.letters.size >= zone.letters.size {
+      continue
+    }
+
+    gists[whole.phrase] = gist_of(block, zone, edit vocabulary)
   }
 
   drafts
+}
+
+fn gist_of(block: DatedBlock, take zone: Phrase, edit vocabulary: Vocabulary) -> Gist {
+  // It has the block's time, and the numbers, signs and negations of its other text.
+  claim result.instant == block.time.instant
+  claim any tokens.of_heading(text, _) returned found {
+    text == block.other_text() and result.others.figures == figures_in(found)
+  }
+
+  // These are scanned again, since whether a line's last mark counts depends on what follows it.
+  others = tokens.of_heading(block.other_text(), edit vocabulary)
+  Gist { instant: block.time.instant, zone, others: phrase_of(others, vocabulary) }
 }
 
 fn drafts_in(
@@ -249,18 +236,15 @@ fn Phrases.id_of(edit self, own: [Token], vocabulary: Vocabulary) -> Size {
   claim result < @known.size and @known.key_at(result).figures == figures_in(own)
   claim @extends(old self)
 
-  figures =
-    own.filter(token => token.kind is :number | :symbol | :negation).map(token => token.term)
-  @known.position_or_insert(Phrase { letters: letters_of(own, vocabulary), figures }, true)
+  @known.position_or_insert(phrase_of(own, vocabulary), true)
 }
 
-fn Phrases.id_of_heading(edit self, text: Str, edit vocabulary: Vocabulary) -> Size {
-  claim @extends(old self)
+fn phrase_of(own: [Token], vocabulary: Vocabulary) -> Phrase {
+  claim result.figures == figures_in(own)
 
-  if @by_heading.get(text) is some(known) { return known }
-  id = @id_of(tokens.of_heading(text, edit vocabulary), vocabulary)
-  @by_heading[text] = id
-  id
+  figures =
+    own.filter(token => token.kind is :number | :symbol | :negation).map(token => token.term)
+  Phrase { letters: letters_of(own, vocabulary), figures }
 }
 
 spec fn figures_in(own: [Token]) -> [u32] {

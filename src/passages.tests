@@ -80,11 +80,15 @@ test "a header and its greeting are repeats, however their time is written" {
     "05/07/2019 01:17* PM",
     "7 May 2019 13:17*",
   )
-  other = "\n" + mail(field + weekday + form.replace("*", each("", ":45")))
-  expect repeats(short_mail, other.replace("\n", each("\n", "\r\n> "))) == [true, true]
+  seconds = each("", ":45")
+  other = "\n" + mail(field + weekday + form.replace("*", seconds))
+  expect repeats(
+    short_mail.replace(":17", ":17{seconds}"),
+    other.replace("\n", each("\n", "\r\n> ")),
+  ) == [true, true]
 }
 
-test "a header's zone makes no difference" {
+test "headers that have one zone are repeats, wherever their time stands" {
   zone = each(
     "EDT",
     "E5T",
@@ -103,7 +107,10 @@ test "a header's zone makes no difference" {
     "(UTC-05:00) Eastern Time (US & Canada)",
     "(UTC+00:00) Dublin, Edinburgh, Lisbon, London",
   )
-  expect repeats(short_mail, long_mail.replace("PM", "PM {zone}")) == [true, true]
+  zoned = short_mail.replace("PM", "PM {zone}")
+  moved = "Date: 7 May 2019 13:17  {zone}\n" + mail("*").replace("*\n", "")
+  expect repeats(zoned, each(long_mail.replace("PM", "PM {zone}"), moved)) == [true, true]
+  expect repeats(zoned, long_mail) == [false, false]
 }
 
 test "nothing else that follows a header's time is lost with its zone" {
@@ -184,9 +191,16 @@ test "a header whose time can't be read repeats its clean copy, and all that thi
   expect all.map(own => own.map(passage => passage.wording)) == [[0, 1], [0, 1], [0, 1]]
 }
 
-test "a header whose zone is wrapped still repeats its unwrapped copy, and all that this repeats" {
-  zoned = long_mail.replace("PM", "PM (UTC-05:00) Eastern Time (US & Canada)")
-  texts = [short_mail, zoned, zoned.replace(" Canada", "\nCanada")]
+test "a header whose zone is wrapped or misread repeats its clean copy, and all that this repeats" {
+  (right, wrong) = each(
+    (" Canada", "\nCanada"),
+    (" (UTC", "\n (UTC"),
+    ("Eastern", "Eastcrn"),
+    ("Eastern", "East ern"),
+  )
+  zone = "PM (UTC-05:00) Eastern Time (US & Canada)"
+  zoned = long_mail.replace("PM", zone)
+  texts = [short_mail.replace("PM", zone), zoned, zoned.replace(right, wrong)]
   all = split(each(orders).map(at => texts[at][..]))
   expect all.map(own => own.map(passage => passage.wording)) == [[0, 1], [0, 1], [0, 1]]
 }

@@ -22,29 +22,28 @@ pub fn Sent.neighbors(self) -> List<Sent> {
   })
 }
 
-// A time as a header gives it. `hour` is from 0 to 23, and `remark` is the rest of its line,
-// unless that's only a zone.
-pub data Written { sent: Sent, hour: Int, remark: Str }
+// A time as exactly as a header gives it, but with no zone. `hour` is from 0 to 23.
+pub data Instant { sent: Sent, hour: Int, second: Int? }
+
+// The rest of a time's line is its `zone` if all of it surely is one, and otherwise its `remark`.
+pub data Written { instant: Instant, zone: Str = "", remark: Str = "" }
 
 // `value` is what follows `Sent:` or `Date:`.
 pub fn of_header(value: Str) -> Written? {
   words = words_of(value)
-  ((sent, hour), rest) = try leading_time(words)
-  if not (rest.is_empty() or may_have_zone(rest)) { return none }
-  remark = if zones.is_only_zone(rest) {
-    ""
-  } else {
-    after_words(value, words[..words.size - rest.size])
-  }
-
-  Written { sent, hour, remark }
+  (instant, rest) = try leading_time(words)
+  if rest.is_empty() { return Written { instant } }
+  if not may_have_zone(rest) { return none }
+  tail = after_words(value, words[..words.size - rest.size])
+  if zones.is_only_zone(rest) { return Written { instant, zone: tail } }
+  Written { instant, remark: tail }
 }
 
 // `text` is what follows the `On` of `On … wrote:`. A name, which may be hidden, ends it.
 pub fn of_attribution(text: Str) -> Sent? {
   words = words_of(text)
-  ((sent, _), _) = try leading_time(words)
-  sent
+  (instant, _) = try leading_time(words)
+  instant.sent
 }
 
 fn words_of(text: Str) -> List<Str> {
@@ -64,8 +63,8 @@ const weekdays: [Str; 7] = [
   "Monday", "Tuesday", "Wednesday", "Thursday", "Friday", "Saturday", "Sunday",
 ]
 
-// Returns the time with its hour, and the words after it.
-fn leading_time(all: [Str]) -> ((Sent, Int), [Str])? {
+// Returns the time, and the words after it.
+fn leading_time(all: [Str]) -> (Instant, [Str])? {
   words = if name_number(try all.first(), weekdays) is none { all } else { all[1..] }
   match words {
     [month, day, year, "at", clock, half, ..] if is_half_of_day(half) =>
@@ -91,7 +90,7 @@ fn name_number(word: Str, names: [Str]) -> Int? {
   (try names.find_where(name => name.first_bytes(start.size).equals_no_case_ascii(start))) + 1
 }
 
-fn sent_at(year: Str, month: Int?, day: Str, clock: Str, half: Str?) -> (Sent, Int)? {
+fn sent_at(year: Str, month: Int?, day: Str, clock: Str, half: Str?) -> Instant? {
   date = try time.Date.of(try number(year, 4, 4), try month, try number(day, 1, 2))
   (hour, some(rest)) = clock.cut(':') else return none
   (minute, second) = rest.cut(':')
@@ -100,7 +99,11 @@ fn sent_at(year: Str, month: Int?, day: Str, clock: Str, half: Str?) -> (Sent, I
     try number(minute, 2, 2),
     try number(second else "00", 2, 2),
   )
-  (Sent { day: date.day_number(), minute: of_day.minute }, try hour_of_day(of_day.hour, half))
+  Instant {
+    sent: Sent { day: date.day_number(), minute: of_day.minute },
+    hour: try hour_of_day(of_day.hour, half),
+    second: if second is none { none } else { of_day.second },
+  }
 }
 
 fn hour_of_day(hour: Int, half: Str?) -> Int? {

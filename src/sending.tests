@@ -15,7 +15,7 @@ test "each form is read, with or without its weekday, seconds and zone" {
   )
   zone = each("", " -0400", " +0000 (UTC)", " EDT", " GMT+2", " Eastern Daylight Time")
   text = weekday + form.replace("*", each("", ":45")) + zone
-  expect of_header(" {text}\r")?.sent == may(7, 17)
+  expect of_header(" {text}\r")?.instant.sent == may(7, 17)
   expect of_attribution("{text}{each("", ",")} {each("Ann Roe", "(b)(6)")} wrote:") == may(7, 17)
 }
 
@@ -23,8 +23,8 @@ test "each hour of the day is the same on both clocks" {
   hour = each(0..24)
   on_dial = [12, 1, 2, 3, 4, 5, 6, 7, 8, 9, 10, 11][hour % 12]
   half = if hour < 12 { each("AM", "am") } else { each("PM", "pm") }
-  expect of_header("7 May 2019 {hour}:17")?.hour == hour
-  expect of_header("5/7/2019 {on_dial}:17 {half}")?.hour == hour
+  expect of_header("7 May 2019 {hour}:17")?.instant.hour == hour
+  expect of_header("5/7/2019 {on_dial}:17 {half}")?.instant.hour == hour
 }
 
 test "a month's name may be short or long" {
@@ -83,5 +83,5 @@ test "times differ by more than a day, or more than a minute" {
 }
 
 test "any text can be given for a time" (text: Text) {
-  expect of_header(text) is none or of_attribution(text) == of_header(text)?.sent
+  expect of_header(text) is none or of_attribution(text) == of_header(text)?.instant.sent
 }

@@ -23,8 +23,8 @@ const negating_prefixes = by_shape("a an in")
 
 // Each of these has the shape of another real word, as "modem" has that of "modern".
 const look_alikes = word_set("""
-  al ail ball baud bum comer dam doc arc fall fed flied hall mall mcg ml modem mouth nell pall
-  pph red scam scar sec slit stem tall toll tom wall yam
+  acdt acst al ail ball baud bum comer dam doc arc ect fall fed flied hall mall mcg ml modem mouth
+  nell pall pph red scam scar sec slit stem tall toll tom wall yam
   """)
 
 // A change of case would make each of these another unit.

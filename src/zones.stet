@@ -1,5 +1,5 @@
-// Tells a time zone from other text that follows a header's time. A zone is left out when headers
-// are compared, so anything doubtful isn't one.
+// Tells a time zone from other text that follows a header's time. A zone goes with its time,
+// wherever that stands in the block. Anything doubtful isn't one.
 import ./terms
 
 // A scanner may have misread a code.

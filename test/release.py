@@ -18,7 +18,7 @@ TIME_LINES = [
     "Sent: %B %d, %Y %I:%M %p",
     "Sent: %a %m/%d/%Y %I:%M %p",
     "Sent: %A, %B %d, %Y %I:%M %p",
-    "Date: %a, %d %b %Y %H:%M:%S -0400",
+    "Date: %a, %d %b %Y %H:%M",
 ]
 
 rng = random.Random(1)
