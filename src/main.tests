@@ -769,6 +769,45 @@ test "notices that differ only in their seconds or their offset are each served"
   })
 }
 
+fn interview(name: Str, last_answer: Str) -> Text {
+  """
+    Interview of Officer {name}.
+
+    Q. Were you on duty that night?
+    A. Yes, I was.
+    Q. Did you draw your weapon?
+    A. Yes, I did.
+    Q. Did you fire your weapon?
+    A. {last_answer}
+
+    """
+}
+
+test "an answer that was given to another question is shown with its own" with scenarios {
+  with_tool(() => {
+    roe = interview("Ann Roe", "No, I did not.")
+    write_file("roe.txt", roe)
+    write_file("poe.txt", interview("Cy Poe", "Yes, I did."))
+    expect output("add roe.txt poe.txt") == first_totals(2, 10, 52)
+    expect output("next") == """
+      == 1. roe.txt (delivery 1, 37 unread words)
+      roe.txt:1-8
+      {rows(roe)}
+      == 2. poe.txt (delivery 1, 15 unread words)
+      poe.txt:1
+          1 | Interview of Officer Cy Poe.
+      [folded lines 3-6: shown above in roe.txt:3-6]
+      poe.txt:7-8
+          7 | Q. Did you fire your weapon?
+          8 | A. Yes, I did.
+
+      This batch has 52 of 52 unread words. When you've read it, run:
+        unread mark 1:1-8 2:1,7-8
+
+      """
+  })
+}
+
 // Each line of a text, beside its number.
 fn rows(text: Str) -> Text {
   var all = ""
