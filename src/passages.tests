@@ -457,6 +457,69 @@ test "a short answer is a repeat only between the same sentences" {
   expect repeats("Ann?\n\nYes.\n\nBob?\n\nNo.", "Ann?\n\nNo.\n\nBob?\n\nYes.") == [false]
 }
 
+table Question | text: Str {
+  draw         | "Did you draw your weapon?"
+  fire         | "Did you fire your weapon?"
+}
+
+table Answer | text: Str {
+  admits     | "Yes, I did."
+  denies     | "No, I did not do so."
+}
+
+// What begins a line of an interview. The * is Q or A.
+table Label        | text: Str {
+  stop             | "*. "
+  colon            | "*:\t"
+  quoted           | "> *. "
+  numbered         | "12   *. "
+  page_and_line    | "4:12 *: "
+  after_empty_line | "11\n12 *. "
+}
+
+type Interview = List<(Question, Answer)> where it.size <= 5
+
+fn Label.of_interview(self, interview: Interview) -> Text {
+  (asks, says) = (@text.replace("*", "Q"), @text.replace("*", "A"))
+  interview.map(((question, answer)) => "{asks}{question.text}\n{says}{answer.text}\n").join("")
+}
+
+test "a question and its answer are repeats just if they've been together before" (
+  earlier: Interview,
+  later: Interview,
+  label: Label,
+) {
+  expect repeats(label.of_interview(earlier), label.of_interview(later))
+    == later.flat_map(pair => List.filled(2, earlier.has(pair)))
+}
+
+table Turn       | text: Str {
+  question       | "Q. Did you fire your weapon?"
+  other_question | "Q. Did you draw your weapon?"
+  short_question | "Q. Why?"
+  answer         | "A. Yes, I did."
+  short_answer   | "A. Yes."
+  remark         | "The witness left the room."
+}
+
+type Turns = List<Turn> where 1 <= it.size <= 7
+
+test "whatever changes in an interview, neither a question nor its answer is shown alone" (
+  turns: Turns,
+  place: u8,
+  changed: Turn,
+) {
+  var earlier = copy turns
+  earlier[Int(place) % turns.size] = changed
+  texts = [earlier, turns].map(own => own.map(turn => turn.text).join("\n"))
+  are_repeats = repeats(texts[0], texts[1])
+  for at, passage in split([texts[1]])[0] {
+    if at > 0 and turns[passage.lines.first - 1] is :answer | :short_answer {
+      expect are_repeats[at] == are_repeats[at - 1]
+    }
+  }
+}
+
 table Word | text: Str {
   the      | "the"
   council  | "council"
