@@ -20,6 +20,7 @@ None.
 14. A page that's cited is the page that the text is on.
 15. Headers that are repeats word for word stay repeats, even if the scanner misread a weekday or a month.
 16. A header that I'm shown has its time just as its file writes it.
+17. An answer to one question never counts as read for another.
 
 ## Other rules
 SPEC.md is a brief. Where it leaves a choice, the program shows text again rather than risk hiding it.
@@ -41,6 +42,7 @@ SPEC.md is a brief. Where it leaves a choice, the program shows text again rathe
 - A number's digits are never corrected, so `1OO` isn't `100`. A word with a stray 0, 1 or 5, such as `appr0ved`, is a word.
 - The lists of negations, number words and abbreviations are English.
 - A run of sentences that have under four words each, such as "Approved. Thanks, Ann", is one passage. It's a repeat only between the same two sentences.
+- A passage that begins with `A.` or `A:` is an answer, even after digits and symbols such as `12` or `4:12`. `10:30 A.M.` isn't one. An answer and the passage before it repeat only as a pair, unless that's the lines that begin a message. If either is short, the pair needs its neighbors too. Pairs that share a passage repeat all together or not at all.
 - The lines that begin a message are one passage and one sentence, whatever their length and punctuation. They never join the text before or after them, and they're a repeat whatever is around them. A stop after a negation in them still counts as a pause.
 - Two header blocks are also repeats if they give the same date, hour, minute, seconds and zone, and their other lines repeat, in the same order. The weekday makes no difference. `Sent:` and `Date:` are one field, wherever it stands. Two such headers are the same sentence for a short passage beside them.
 - Headers stay apart if only one gives seconds (even `:00`) or a zone, or if they spell one zone two ways, as `EDT` and `-0400`. A header with none could be a copy of either of two messages.

@@ -90,6 +90,7 @@ Two header blocks are repeats if they give the same time, and their other lines 
 - With no blank line after a header block, an indented line is read as part of the header. After a header of 50 bytes, so is text that doesn't begin a full sentence. Such text is only matched together with its header.
 - A block with both `Sent:` and `Date:`, or with a time that can't be read, such as `5/7/19 1:17 PM`, is compared word for word. So is `On … wrote:`. One with a misread weekday or month repeats other forms of its time only if the dump has a clean copy in its own form.
 - Zones aren't converted, and a header that gives seconds or a zone doesn't repeat one that gives none. So after `1:17 PM EDT`, you're still served `1:17 PM`, `1:17 PM -0400` and `10:17 AM PDT`.
+- An answer is tied to its question only if it begins with `A.` or `A:`, even after a line number, and only its first passage is tied to the question's last. In other forms of interview, such as `Answer:`, `THE WITNESS:` or a bare `A`, and in the rest of a long answer, a sentence of four words is folded wherever you've read it.
 - What a clear copy reveals in a dump of two files, it reveals in any larger dump. So does a copy with blackouts of its own, if the two have up to four blackouts between them in the text that's matched, neither hides just part of a word there, and the copy hides no whole sentence. A reference such as `12(b)(6)` counts as part of a word. Beyond that, the copy is looked for by the sentence's rarest words, in up to 100 sentences that have a blackout or are near one, and it can be missed. Its text is then still served as unread.
 - A withheld paragraph is matched by the text around it, and a greeting and a signature aren't enough if the two messages' times differ. Beside a stock sentence, or in mail with no readable time, it can still raise false alerts. So can a signature that ends in a period, or another message that was sent within a day at nearly the same minute of any hour.
 - In a log whose rows have two blackouts, a row also fits a run of several rows. That alerts as a long reading beside the right one.
@@ -103,6 +104,7 @@ The proofs start from the words and symbols that were found in a document, and f
 
 - **Numbers and negations.** Each word or symbol that was found is in one passage. Two passages are taken for repeats only if they have the same numbers, signs and negations, in the same order, unless both are taken for headers that have a time. Finding words, numbers and negations is only tested, and so is telling which passages are such headers.
 - **Headers with one time.** Whatever else is in the dump, two headers that aren't the same word for word are taken for repeats only if they were found to have one time, to the second, one zone, and the same numbers, signs and negations in their other lines, in the same order. If the words there agree too, they're matched. Of headers that are the same word for word, one is read for all. Choosing that one, reading a time and its zone, telling them from the other lines, and folding the matched headers and their greetings are only tested.
+- **Answers.** A passage that was found to be the answer to a question is taken for a repeat only of an answer to a repeat of that question. Finding answers, and showing the question with a new answer, are only tested.
 - **What counts as read.** A passage counts as read exactly when you've marked every line of one of its copies. No line of a new document is marked when it arrives. Only `mark` and `unmark` save marks, and they change just the lines that are named. Reading the arguments that name those lines is only tested.
 - **A batch.** Each document that `next` prints adds the most unread words to those before it, and is the earliest that does. A passage counts once, however often it's repeated. A batch is short only if no document would add a word. Counting the words of one passage is only tested.
 - **Nothing unread is folded.** In `next` and `show`, each line of each passage is printed, or is in a fold that stands for a copy of that passage. Every line of such a copy was marked if the fold says "read", and was printed earlier in the same output if it says "shown above".

@@ -31,13 +31,28 @@ data Phrase { letters: Text, figures: List<u32> }
 type Phrases { known: Map<Phrase, Bool> = Map() }
 
 // A passage that has no wording yet. `phrase` is a position in Phrases, and `start` an offset.
-data Draft { phrase: Size, is_short: Bool, start: Size, lines: Lines, word_count: Size }
+// It has a question if it's an answer, and follows a passage that isn't a heading.
+data Draft {
+  phrase: Size,
+  is_short: Bool,
+  has_question: Bool,
+  start: Size,
+  lines: Lines,
+  word_count: Size,
+}
 
 // Header blocks that have the same gist are repeats. `others` is what their other lines say.
 data Gist { instant: Instant, zone: Phrase, others: Phrase }
 
-// All that counts when passages are compared: a phrase, and those around a passage of short ones.
-data Wording { phrase: Size, neighbors: (Size?, Size?)? }
+// A passage's phrase, and those around it if it's made of short sentences.
+data Statement { phrase: Size, neighbors: (Size?, Size?)? }
+
+// A question and its answer. An answer may be the question of the next, as in "A. No. Q. Why?".
+type Exchange = List<Statement>
+
+// All that counts when passages are compared. `question` is a phrase, and `exchange` a position
+// among a dump's different ones, so the passages of an exchange repeat together or not at all.
+data Wording { statement: Statement, question: Size?, exchange: Size? }
 
 // A sentence with fewer words, such as "Approved.", means nothing apart from its neighbors.
 const min_words = 4
@@ -50,8 +65,8 @@ pub fn of_texts(texts: [Str], forms: [Text]) -> (List<List<Passage>>, Size) {
   var vocabulary = Vocabulary.new(), phrases = Phrases {}, gists = Map<Size, Gist>()
   drafts = texts.map(text => drafts_of(text, forms, edit vocabulary, edit phrases, edit gists))
   firsts = first_repeats(phrases.known.size, gists)
-  var wordings = Map<Wording, Bool>()
-  documents = drafts.map(own => passages_of(own, firsts, edit wordings))
+  var wordings = Map<Wording, Bool>(), exchanges = Map<Exchange, Bool>()
+  documents = drafts.map(own => passages_of(own, firsts, edit exchanges, edit wordings))
   (documents, wordings.size)
 }
 
@@ -100,6 +115,7 @@ fn first_repeats(phrase_count: Size, gists: Map<Size, Gist>) -> List<Size> {
 fn passages_of(
   drafts: [Draft],
   firsts: [Size],
+  edit exchanges: Map<Exchange, Bool>,
   edit wordings: Map<Wording, Bool>,
 ) -> List<Passage> {
   // Each passage keeps its lines. Its wording stands for the first repeat of its phrase, and always
@@ -108,13 +124,24 @@ fn passages_of(
   claim every at, draft in drafts { completes(result[at], draft, firsts, wordings) }
   claim keeps_positions(wordings, old wordings)
 
+  // An answer's wording stands for its question too, so it's never that of an answer to another.
+  claim every at in 0..drafts.size {
+    wordings.key_at(result[at].wording).question == question_of(drafts, at, firsts)
+  }
+
   said = drafts.map(draft => firsts[draft.phrase])
+  statements = List.filled_by(drafts.size, at => {
+    sides = (said.get(at - 1), said.get(at + 1))
+    Statement { phrase: said[at], neighbors: if drafts[at].is_short { sides } else { none } }
+  })
+
+  own_exchanges = exchanges_of(drafts, statements, edit exchanges)
   var passages = List<Passage>()
   for at, draft in drafts {
     invariant passages.size == at and keeps_positions(wordings, old wordings)
 
-    sides = (said.get(at - 1), said.get(at + 1))
-    wording = Wording { phrase: said[at], neighbors: if draft.is_short { sides } else { none } }
+    question = if draft.has_question { said.get(at - 1) } else { none }
+    wording = Wording { statement: statements[at], question, exchange: own_exchanges[at] }
     passages.push(Passage {
       wording: wordings.position_or_insert(wording, true),
       lines: draft.lines,
@@ -125,6 +152,30 @@ fn passages_of(
   passages
 }
 
+// For each passage, the position in `known` of the exchange that it's part of.
+fn exchanges_of(
+  drafts: [Draft],
+  statements: [Statement],
+  edit known: Map<Exchange, Bool>,
+) -> List<Size?> {
+  var all = List<Size?>()
+  for end in 1..=drafts.size {
+    if drafts.get(end)?.has_question == true { continue }
+    own = statements[all.size..end]
+    all.grow_to(end, if own.size > 1 { known.position_or_insert(own, true) } else { none })
+  }
+
+  all
+}
+
+spec fn question_of(drafts: [Draft], at: Int, firsts: [Size]) -> Size? {
+  if drafts.get(at)?.has_question == true and drafts.get(at - 1) is some(before) {
+    firsts.get(before.phrase)
+  } else {
+    none
+  }
+}
+
 spec fn completes(
   passage: Passage,
   draft: Draft,
@@ -133,8 +184,8 @@ spec fn completes(
 ) -> Bool {
   passage.lines == draft.lines
     and passage.wording < wordings.size
-    and firsts.get(draft.phrase) == wordings.key_at(passage.wording).phrase
-    and (wordings.key_at(passage.wording).neighbors is not none) == draft.is_short
+    and firsts.get(draft.phrase) == wordings.key_at(passage.wording).statement.phrase
+    and (wordings.key_at(passage.wording).statement.neighbors is not none) == draft.is_short
 }
 
 spec fn keeps_positions(wordings: Map<Wording, Bool>, earlier: Map<Wording, Bool>) -> Bool {
@@ -205,6 +256,7 @@ fn drafts_in(
     drafts.push(Draft {
       phrase: phrases.id_of(own, vocabulary),
       is_short: piece.is_short,
+      has_question: all.get(piece.start - 1)?.is_in_heading == false and is_answer(own, text),
       start: own[0].start,
       lines: lines_of(own, breaks),
       word_count: word_count(own),
@@ -212,6 +264,17 @@ fn drafts_in(
   }
 
   drafts
+}
+
+// True of "A. Yes" and, with its line's number, "12 A: Yes", but not of "10:30 A.M. We left".
+fn is_answer(own: [Token], text: Str) -> Bool {
+  at = own.find_where(token => {
+    token.kind is not :symbol
+      and not text.bytes[token.start..token.end].all(byte => byte.is_digit())
+  }) else return false
+
+  rest = text[own[at].start..]
+  rest.first_bytes(2) is "A." | "A:" and not (at > 0 and rest.starts_with("A.M."))
 }
 
 spec fn describes(draft: Draft, piece: Piece, text: Str, all: [Token], phrases: Phrases) -> Bool {

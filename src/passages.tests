@@ -457,6 +457,35 @@ test "a short answer is a repeat only between the same sentences" {
   expect repeats("Ann?\n\nYes.\n\nBob?\n\nNo.", "Ann?\n\nNo.\n\nBob?\n\nYes.") == [false]
 }
 
+// Whether a passage is new where it follows another sentence than before.
+fn is_tied_to_question(passage: Str) -> Bool {
+  repeats("Did you draw it?\n{passage}", "Did you fire it?\n{passage}") == [false, false]
+}
+
+test is_tied_to_question {
+  "A.Yes, I did so."         => true
+  "**A:** Yes, I did."       => true
+  "0012. A. Yes, I did."     => true
+  "(12) A. Yes, I did."      => true
+  "A man fired it."          => false
+  "Ann: Yes, I did."         => false
+  "Plan A: we both did."     => false
+  "10:30 A.M. We both left." => false
+}
+
+test "an answer isn't paired with a heading" {
+  heading = each("From: Ann\nSubject: Why?", "On Monday Ann wrote:")
+  earlier = "{heading}\n\nA. Yes, I did."
+  expect repeats(earlier, earlier.replace("Yes", "Well")) == [true, false]
+  expect repeats(earlier, earlier.replace("Ann", "Bob")) == [false, true]
+}
+
+test "a short answer still needs the passage after it, and brings its question back" {
+  earlier = "Q. Did you fire it?\nA. Yes.\nQ. Did you see him?"
+  expect repeats(earlier, earlier.replace("\n", "\n\n> ")) == [true, true, true]
+  expect repeats(earlier, earlier.replace("him", "her")) == [false, false, false]
+}
+
 table Question | text: Str {
   draw         | "Did you draw your weapon?"
   fire         | "Did you fire your weapon?"
