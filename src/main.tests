@@ -808,6 +808,33 @@ test "an answer that was given to another question is shown with its own" with s
   })
 }
 
+test "hidden signatures above a footer alert only once there's a clear copy" with scenarios {
+  with_tool(() => {
+    ending = "\n\n████\n\nThis message is confidential and may be privileged.\n"
+    bill = "Please pay the paving bill this week.{ending}"
+    write_file("mail.txt", "{bill}\nThe picnic has been moved to Friday.{ending}")
+    expect output("add mail.txt") == """
+      Delivery 1 adds 1 document to the dump.
+      Unread: 5 of 5 different passages (24 of 24 words).
+
+      """
+
+    write_file("bill.txt", bill.replace("████", "Ann Roe"))
+    expect output("add bill.txt") == """
+      !! REVEALED: “Ann Roe”
+      Blacked out in document 1, mail.txt:3
+          3 | ████
+      Shown in document 2, bill.txt:3
+          3 | Ann Roe
+      The sentences around it match too.
+
+      Delivery 2 adds 1 document to the dump.
+      Unread: 6 of 6 different passages (26 of 26 words).
+
+      """
+  })
+}
+
 // Each line of a text, beside its number.
 fn rows(text: Str) -> Text {
   var all = ""
