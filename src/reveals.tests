@@ -907,6 +907,55 @@ test "messages of different times never reveal one another, however they're file
   expect found(texts.map(text => text[..])) == []
 }
 
+table Footer | text: Str {
+  legal      | "This message is confidential and may be privileged."
+  green      | "Please think before you print this. Save a tree."
+}
+
+data Memo { has_header: Bool, footer: Footer, is_new_file: Bool }
+type Memos = List<Memo> where 1 <= it.size <= 6
+
+fn Memo.text(self, number: Int, signed: Str) -> Text {
+  header = if @has_header { "From: ██\nSent: May {2 * number + 1}, 2019 1:17 PM\n\n" } else { "" }
+  "{header}Please pay invoice {number} this week.\n\n{signed}\n\n{@footer.text}\n\n"
+}
+
+test "a hidden signature is revealed by a clear copy of its message, and by no other" (
+  memos: Memos,
+  copied: u8,
+) {
+  signed = each("*", "Thanks,\n*", "*\nPublic Works")
+  var texts: List<Text> = [""]
+  for at, memo in memos {
+    if memo.is_new_file { texts.push("") }
+    texts[texts.size - 1].add(memo.text(at, signed.replace("*", "██")))
+  }
+
+  expect found(texts.map(text => text[..])) == []
+
+  at = Int(copied) % memos.size
+  texts.push(memos[at].text(at, signed.replace("*", "Ann Roe")))
+  expect find(dump_of(texts.map(text => text[..]))).map(one => one.words.join("|")) == ["Ann Roe"]
+}
+
+test "a hidden signature isn't read on to a later message's clear one" {
+  memo = Memo { has_header: each(true, false), footer: :legal, is_new_file: false }
+  expect found([memo.text(0, "██") + memo.text(1, "██") + memo.text(2, "Ann Roe")]) == []
+}
+
+test "a copy that hides the sentence before a blackout still reveals it" {
+  (lead, shown, words) = each(
+    ("", "██\n\nThen we all lied.", "Then we all lied"),
+    ("", "See below.\n\n██\n\nHe paid ██.", "He paid ██"),
+    ("", "██\n\nHe lied.\n\n██", "He lied. ██"),
+    ("It was late.\n\n", "It was late.\n\n██\n\nHe lied.\n\n██", "He lied. ██"),
+    ("It was late.\n\nIt rained. ", "It was late.\n\n██\n\nHe lied.\n\n██", "He lied. ██"),
+  )
+  texts =
+    ["{lead}We met at the dock.\n\n██", copy shown].map(text => "{text}\n\nThen we all went home.")
+  expect find(dump_of([texts[0], texts[1]])).any(one => one.words == [words])
+}
+
 test "a message's signature isn't read as its withheld text, up to the next one's signature" {
   texts = ["Bob,\n\n██", "Cy,\n\nLunch is at noon"].map(text => "{text}\n\n{signature}\n\n")
   expect found([sent_on(7, texts[0]) + sent_on(20, texts[1])]) == []
