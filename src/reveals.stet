@@ -217,12 +217,51 @@ fn Clue.copies(self, take starts: List<Size>, corpus: Corpus) -> List<Match> {
     found = Match { document, text: other, fills: own, edges, context, shorter }
     if not (found.shorter.is_empty() or @may_replace_shorter(found, corpus)) { continue }
     if not @may_begin_at(start, words, corpus) { continue }
+    if own.first() is some(fill) and @is_astray(start, fill, aligned.shared, corpus) { continue }
     for edge in found.edges { taken.get_or_insert(edge, []).push(context) }
     copies.push(found)
   }
 
   copies.reverse()
   copies
+}
+
+// A copy's blackout agrees with any text, so it doesn't show where a fill begins. One message's
+// hidden signature would stand for another's text, and all up to the next footer for its signature.
+fn Clue.is_astray(self, start: Size, fill: Fill, shared: [Size], corpus: Corpus) -> Bool {
+  other = corpus.tokens_from(start)
+  follows_blackout = other.get(fill.start - 1)?.kind == :blackout
+  if not fill.is_telling or not (follows_blackout or fill.start == 0) { return false }
+
+  // If the copy goes straight on as the clue does, its blackout is the clue's own.
+  rest = corpus.tokens_of(@first, @last)[fill.blackout + 1..]
+  if follows_blackout
+      and rest.first()?.may_hide() == false
+      and alignment.align(rest, other[fill.start..], corpus.vocabulary) is not none {
+    return true
+  }
+
+  // So is one that ends the fill, unless the text before shows that the fill begins where it does.
+  last = other[fill.end - 1]
+  last.kind is :blackout
+    and last.opens is not :nothing
+    and shared.count(at => at < fill.blackout) < alignment.min_shared_words
+    and not @has_same_lead(start, corpus)
+}
+
+// Whether the clue and the copy both begin their documents, or the sentence before the copy is in
+// the clear text that leads up to the clue.
+fn Clue.has_same_lead(self, start: Size, corpus: Corpus) -> Bool {
+  before = corpus.neighbor(start, -1) else return corpus.neighbor(@first, -1) is none
+  lead = passages.letters_of(corpus.tokens_of(before, before), corpus.vocabulary)
+  for back in 1..=max_hidden_sentences {
+    sentence = corpus.neighbor(@first, -back) else break
+    own = corpus.tokens_of(sentence, sentence)
+    if passages.letters_of(own, corpus.vocabulary) == lead { return true }
+    if own.any(token => token.may_hide()) { break }
+  }
+
+  false
 }
 
 // A fill that begins with a blackout is withheld too, and has only run on into the older message.

@@ -912,12 +912,13 @@ table Footer | text: Str {
   green      | "Please think before you print this. Save a tree."
 }
 
-data Memo { has_header: Bool, footer: Footer, is_new_file: Bool }
+data Memo { has_header: Bool, is_spaced: Bool, footer: Footer, is_new_file: Bool }
 type Memos = List<Memo> where 1 <= it.size <= 6
 
 fn Memo.text(self, number: Int, signed: Str) -> Text {
   header = if @has_header { "From: ██\nSent: May {2 * number + 1}, 2019 1:17 PM\n\n" } else { "" }
-  "{header}Please pay invoice {number} this week.\n\n{signed}\n\n{@footer.text}\n\n"
+  gap = if @is_spaced { "\n\n" } else { "\n" }
+  "{header}Please pay invoice {number} this week.\n\n{signed}{gap}{@footer.text}\n\n"
 }
 
 test "a hidden signature is revealed by a clear copy of its message, and by no other" (
@@ -935,11 +936,15 @@ test "a hidden signature is revealed by a clear copy of its message, and by no o
 
   at = Int(copied) % memos.size
   texts.push(memos[at].text(at, signed.replace("*", "Ann Roe")))
-  expect find(dump_of(texts.map(text => text[..]))).map(one => one.words.join("|")) == ["Ann Roe"]
+
+  // Where a signature and its footer are one sentence, that matches in any message.
+  alerts = find(dump_of(texts.map(text => text[..])))
+  expect alerts.size > 0 and alerts.all(one => one.words == ["Ann Roe"])
+  expect alerts.size == 1 or memos.any(memo => not memo.is_spaced)
 }
 
 test "a hidden signature isn't read on to a later message's clear one" {
-  memo = Memo { has_header: each(true, false), footer: :legal, is_new_file: false }
+  memo = Memo { has_header: each(true, false), is_spaced: true, footer: :legal, is_new_file: false }
   expect found([memo.text(0, "██") + memo.text(1, "██") + memo.text(2, "Ann Roe")]) == []
 }
 
