@@ -835,6 +835,33 @@ test "hidden signatures above a footer alert only once there's a clear copy" wit
   })
 }
 
+test "a reply reveals a withheld message, though it writes the time another way" with scenarios {
+  with_tool(() => {
+    header = "From: Ann Roe\nSent: Tue 5/7/2019 1:17 PM\nTo: ████\nSubject: Paving bids\n"
+    body = "\nHi Bob,\n\n████\n\nThanks, Ann\n"
+    quote = header.replace("Tue 5/7/2019", "Tuesday, May 07, 2019").replace("████", "Bob Lee")
+      + body.replace("████", "Acme was told the other bids.")
+    write_file("dark.txt", header + body)
+    write_file("reply.txt", "Keep this out of the report.\n\n-----Original Message-----\n{quote}")
+    expect output("add dark.txt reply.txt") == """
+      !! REVEALED: “Bob Lee”
+      Blacked out in document 1, dark.txt:1-4
+      {rows(header)}Shown in document 2, reply.txt:6
+          6 | To: Bob Lee
+      The sentences around it match too.
+
+      !! REVEALED: “Acme was told the other bids”
+      Blacked out in document 1, dark.txt:8
+          8 | ████
+      Shown in document 2, reply.txt:11
+         11 | Acme was told the other bids.
+      The sentences around it match too.
+
+      {first_totals(2, 7, 50)}
+      """
+  })
+}
+
 // Each line of a text, beside its number.
 fn rows(text: Str) -> Text {
   var all = ""
