@@ -14,12 +14,14 @@ table Piece | text: Str {
   amount    | "$1,500 "
   owned     | "Acme-owned "
   reference | "12(b)(6) "
+  sent      | "\n\nSent: 5/7/2019 1:17 PM\nFrom: river "
+  dated     | "\n\nDate: 7 May 2019 13:17\nFrom: river "
   stop      | ". "
   blank     | "\n\n"
 }
 
 // What a copy does to a piece. `under_last` leaves it out, as if the blackout before it hid it too.
-type Damage = hidden | under_last | start_hidden | end_hidden | run_on | split | stop
+type Damage = hidden | under_last | start_hidden | end_hidden | run_on | split | stop | retimed
 type Damages = List<(u8, Damage)> where it.size <= 5
 type Story = List<Piece> where 1 <= it.size <= 14
 
@@ -36,6 +38,7 @@ fn damaged(story: Story, damages: Damages) -> Text {
       :run_on => copy text.trim_end()
       :split => "{text[..text.size / 2]} {text[text.size / 2..]}"
       :stop => "{text}. "
+      :retimed => text.replace(Piece.sent.text, Piece.dated.text)
     }
   }
 
