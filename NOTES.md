@@ -97,6 +97,7 @@ SPEC.md is a brief. Where it leaves a choice, the program shows text again rathe
 - Indented text directly under a header, or a bare greeting under a long subject, is part of that header.
 - A message's time is on its `Sent:` or `Date:` line, or in `On … wrote:`, as `May 7, 2019 1:17 PM`, `May 7, 2019, at 1:17 PM`, `5/7/2019 1:17 PM` (month first) or `7 May 2019 13:17`. Each may have a weekday, seconds and a zone. A wrong weekday is ignored, and so are commas. A name may be cut to three letters or more.
 - Text outside a message has no time. Nor has a message whose time is missing, impossible, even partly blacked out, or in another form, such as `5/7/19 1:17 PM` or `5/7/2019 13:17`. Times rule out no match of such text.
+- For alerts, `Sent:` and `Date:` match if their times are one for repeats, or word for word. The field has to stand in the same place in both blocks. A reading alerts once, however its copies write the time.
 - Two times differ if their dates are more than a day apart, or their minutes more than one, with 59 next to 00. Hours and zones are ignored.
 - If a blackout's sentence shows under five whole words, a match by its neighbors doesn't count where the blackout's time differs from that of the first word that's revealed. If the copy shares no word before the blackout, the time of the words after it mustn't differ either.
 - It counts anyway if the sentence directly before or after the blackout's is a full one, and the copy shows five of its words. A full sentence has five words or more, and ends in `.`, `?` or `!`, even inside a quotation mark or a bracket, or begins with `- `, `* ` or `•`. Its punctuation is that of the blacked-out copy.

@@ -79,7 +79,7 @@ pages.txt:1-5 (CITY-000059 to CITY-000060)
 
 Mail headers need no declaration. The lines that begin a message are one passage, so a quoted header repeats the one atop its own message, and `-----Original Message-----` is read as a blank line.
 
-Two header blocks are repeats if they give the same time, and their other lines repeat. So `Sent: Tue 5/7/2019 1:17 PM` is `Date: 7 May 2019 13:17`, wherever it stands in its block, and a greeting below it folds too. The weekday makes no difference, but the seconds and the zone do. A header that you're shown has its time as its own file writes it.
+Two header blocks are repeats if they give the same time, and their other lines repeat. So `Sent: Tue 5/7/2019 1:17 PM` is `Date: 7 May 2019 13:17`, wherever it stands in its block, and a greeting below it folds too. The weekday makes no difference, but the seconds and the zone do. Such times are one for alerts too. A header that you're shown has its time as its own file writes it.
 
 ## Limits
 
@@ -89,6 +89,7 @@ Two header blocks are repeats if they give the same time, and their other lines 
 - Stamps are taken to be at the foot of their pages. If they're at the top, or one was misread, and the file has no form feeds, text is cited by the next page's stamp.
 - With no blank line after a header block, an indented line is read as part of the header. After a header of 50 bytes, so is text that doesn't begin a full sentence. Such text is only matched together with its header.
 - A block with both `Sent:` and `Date:`, or with a time that can't be read, such as `5/7/19 1:17 PM`, is compared word for word. So is `On … wrote:`. One with a misread weekday or month repeats other forms of its time only if the dump has a clean copy in its own form.
+- For alerts, `Sent:` or `Date:` has to stand in the same place in both headers. If it has moved, a blackout in the header isn't revealed, and nor is one that's only matched by the header.
 - Zones aren't converted, and a header that gives seconds or a zone doesn't repeat one that gives none. So after `1:17 PM EDT`, you're still served `1:17 PM`, `1:17 PM -0400` and `10:17 AM PDT`.
 - An answer is tied to its question only if it begins with `A.` or `A:`, even after a line number, and only its first passage is tied to the question's last. In other forms of interview, such as `Answer:`, `THE WITNESS:` or a bare `A`, and in the rest of a long answer, a sentence of four words is folded wherever you've read it.
 - What a clear copy reveals in a dump of two files, it reveals in any larger dump. So does a copy with blackouts of its own, if the two have up to four blackouts between them in the text that's matched, neither hides just part of a word there, and the copy hides no whole sentence. A reference such as `12(b)(6)` counts as part of a word. Beyond that, the copy is looked for by the sentence's rarest words, in up to 100 sentences that have a blackout or are near one, and it can be missed. Its text is then still served as unread.

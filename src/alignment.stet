@@ -86,7 +86,8 @@ fn Walk.fill_blackout(edit self, size: Size) {
   @advance(1, size)
 }
 
-// Passes a blackout in either text, or a word that's in both. Returns false if they differ here.
+// Passes a blackout in either text, or a word or a time that's in both. Returns false if they
+// differ.
 fn Walk.pass_token(edit self, vocabulary: Vocabulary) -> Bool {
   (clue, other) = (@clue[@at..], @other[@other_at..])
   if other.is_empty() { return false }
@@ -94,6 +95,12 @@ fn Walk.pass_token(edit self, vocabulary: Vocabulary) -> Bool {
     @fill_blackout(size)
   } else if other[0].kind is :blackout {
     @advance(hidden_size(first_sentence(other), clue, vocabulary) else return false, 1)
+  } else if same_time(clue[0], other[0]) is some((size, other_size)) {
+    for at in @at..@at + size {
+      if @clue[at].is_visible_word() { @shared.push(at) }
+    }
+
+    @advance(size, other_size)
   } else {
     (size, other_size) = same_word(clue, other, vocabulary) else return false
     if clue[0].is_visible_word() { @shared.push(@at) }
@@ -281,7 +288,9 @@ fn begin_alike(text: [Token], other: [Token], vocabulary: Vocabulary) -> Bool {
       return true
     }
 
-    (size, other_size) = same_word(text[at..], other[other_at..], vocabulary) else return false
+    (size, other_size) = same_time(text[at], other[other_at])
+      else same_word(text[at..], other[other_at..], vocabulary)
+      else return false
     at += size
     other_at += other_size
   }
@@ -296,6 +305,12 @@ fn same_word(text: [Token], other: [Token], vocabulary: Vocabulary) -> (Size, Si
   if is_split(text[0], other, vocabulary) { return (1, 2) }
   if is_split(other[0], text, vocabulary) { return (2, 1) }
   none
+}
+
+// The same, if both begin a header's field with one time.
+fn same_time(token: Token, other: Token) -> (Size, Size)? {
+  (own, theirs) = (try token.time, try other.time)
+  if own.id == theirs.id { (own.size, theirs.size) } else { none }
 }
 
 fn is_split(whole: Token, parts: [Token], vocabulary: Vocabulary) -> Bool {

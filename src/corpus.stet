@@ -5,8 +5,8 @@ import ./marks { Place }
 import ./messages { Timeline }
 import ./paragraphs { Span }
 import ./passages { Lines }
-import ./sending { Sent }
-import ./tokens { Token, Vocabulary }
+import ./sending { Instant, Sent }
+import ./tokens { TimeField, Token, Vocabulary }
 
 // Its tokens are those of its document from `start` up to `end`.
 pub data Sentence { document: Size, start: Size, end: Size }
@@ -28,10 +28,9 @@ pub type Corpus {
 }
 
 pub fn Corpus.new(dump: Dump) -> Corpus {
-  var vocabulary = Vocabulary.new()
+  var vocabulary = Vocabulary.new(), times = Map<Instant, Bool>()
   texts = dump.documents.map(document => flow.of(document.text, dump.forms))
-  documents =
-    texts.map(text => with_blackouts_joined(tokens.tokenize(text, edit vocabulary, :word_parts)))
+  documents = texts.map(text => tokens_in(text, edit vocabulary, edit times))
 
   var sentences = List<Sentence>()
   for document, all in documents {
@@ -44,6 +43,26 @@ pub fn Corpus.new(dump: Dump) -> Corpus {
   line_breaks = dump.documents.map(document => passages.line_breaks(document.text))
   timelines = texts.map(text => Timeline.new(text))
   Corpus { vocabulary, texts, documents, sentences, line_breaks, timelines }
+}
+
+fn tokens_in(
+  text: Str,
+  edit vocabulary: Vocabulary,
+  edit times: Map<Instant, Bool>,
+) -> List<Token> {
+  lines = messages.lines_of(text)
+  headings = messages.headings(lines)
+  var all =
+    with_blackouts_joined(tokens.with_roles(text, headings.roles, edit vocabulary, :word_parts))
+  for block in headings.dated {
+    span = block.time_span(text)
+    first = all.partition_point(token => token.start < span.start)
+    size = all[first..].partition_point(token => token.start < span.end)
+    id = times.position_or_insert(block.time.instant, true)
+    all[first].time = TimeField { id: u32(id), size: u32(size) }
+  }
+
+  all
 }
 
 // Nothing shows where one blackout's words end and the next one's begin, as in (b)(6), (b)(7)(C) or

@@ -1,6 +1,6 @@
 // Finds the mail messages in a document, to say where each begins and when it was sent.
 import unicode
-import ./paragraphs { Role }
+import ./paragraphs { Role, Span }
 import ./sending { Sent, Written }
 import ./terms
 
@@ -24,6 +24,15 @@ pub fn DatedBlock.other_text(self) -> Text {
   var texts = @lines.map(line => line.text)
   texts[@time_line] = @time.remark
   texts.join("\n")
+}
+
+// From the start of the time's line to the end of the time. `text` is what the lines were read
+// from.
+pub fn DatedBlock.time_span(self, text: Str) -> Span {
+  line = @lines[@time_line]
+  margin = text[line.start..].find_bytes(line.text) else panic("the line is in the text")
+  size = line.text.size - @time.zone.size - @time.remark.size
+  Span { start: line.start, end: line.start + margin + size }
 }
 
 pub fn Timeline.new(text: Str) -> Timeline {

@@ -2,29 +2,39 @@
 import ./corpus { Corpus }
 import ./partial
 import ./terms
-import ./tokens { Opening, Token, Vocabulary }
+import ./tokens { Opening, TimeField, Token, Vocabulary }
 
 // A gap is a run of tokens that another copy may spell differently: a blackout, and what's left of
 // the words that it touches. `gap_size` counts the gap's tokens from this one on, and is 0 outside
 // a gap. `joined` is the term of the word that
 // this one and the next would make, if the dump has it.
-pub data Cell { term: u32, joined: u32?, opens: Opening, is_blackout: Bool, gap_size: u32 = 0 }
+pub data Cell {
+  term: u32,
+  joined: u32?,
+  opens: Opening,
+  is_blackout: Bool,
+  begins_time: Bool,
+  gap_size: u32 = 0,
+}
 
 // `starts` has the position of each of the corpus's sentences, and then the end of the last.
-pub data Outline { cells: List<Cell>, starts: List<Size> }
+// `times` has a field for the position of each cell that begins one.
+pub data Outline { cells: List<Cell>, starts: List<Size>, times: Map<Size, TimeField> }
 
 pub fn Outline.new(corpus: Corpus) -> Outline {
   joins = Joins.new(corpus.vocabulary)
-  var outline = Outline { cells: [], starts: [] }
+  var outline = Outline { cells: [], starts: [], times: Map() }
   for text in corpus.documents {
     first = outline.cells.size
     for at, token in text {
       if token.opens is not :nothing { outline.starts.push(first + at) }
+      if token.time is some(field) { outline.times[first + at] = field }
       outline.cells.push(Cell {
         term: token.term,
         joined: joins.term_of(text[at..], corpus.vocabulary),
         opens: token.opens,
         is_blackout: token.kind is :blackout,
+        begins_time: token.time is not none,
       })
     }
 

@@ -85,7 +85,7 @@ fn all_reveals(dump: Dump) -> List<Reveal> {
     clues[id].copies(candidates.of(id) + clues[id].starts_by_rare_words(index, corpus), corpus)
   })
 
-  subjects = clues.map(clue => clue.subject(corpus))
+  subjects = subjects_of(clues, corpus)
   pairing.pairs(sites, copies).filter_map(pair => {
     clue = clues[pair.clue].moved_to(pair.sentence)
     reveal_of(clue, copies[pair.clue][pair.match_at], subjects[pair.clue], corpus)
@@ -109,13 +109,16 @@ fn clues_of(corpus: Corpus) -> (List<Clue>, List<Site>) {
 }
 
 // Which of its sentences a clue is for, and all that counts in its tokens.
-type ClueText = (Int, List<(u32, Link, Opening)>)
+type ClueText = (Int, List<(u32, Link, Opening, Bool)>)
 
 // Adds the clue if its text is new. Returns none if it shows too little to be looked for.
 fn Clue.position(self, edit clues: Map<ClueText, Clue>, corpus: Corpus) -> Size? {
   text = corpus.tokens_of(@first, @last)
   if not has_enough_words(text) or partial.whole_tokens(text).is_empty() { return none }
-  key = (@sentence - @first, text.map(token => (token.term, token.link, token.opens)))
+  key = (
+    @sentence - @first,
+    text.map(token => (token.term, token.link, token.opens, token.time is not none)),
+  )
   clues.position_or_insert(key, self)
 }
 
@@ -153,11 +156,39 @@ fn Clue.offset(self, corpus: Corpus) -> Int {
   corpus.sentences[@sentence].start - corpus.sentences[@first].start
 }
 
-// What the clue's sentence says. A short one, such as "Thanks, ███", is known by its neighbors.
-fn Clue.subject(self, corpus: Corpus) -> Text {
+// What each clue's sentence says. A header says the same however its time is written, and one whose
+// time was misread says what its clean copy does.
+fn subjects_of(clues: [Clue], corpus: Corpus) -> List<Text> {
+  written =
+    clues.map(clue => clue.subject(corpus, text => passages.letters_of(text, corpus.vocabulary)))
+  var timed = Map<Text, Text>()
+  for id, clue in clues {
+    if corpus.tokens_of(clue.first, clue.last).all(token => token.time is none) { continue }
+    subject = clue.subject(corpus, text => letters_and_times(text, corpus))
+    if subject != written[id] { _ = timed.get_or_insert(written[id], subject) }
+  }
+
+  written.map(subject => copy (timed.get(subject) else subject))
+}
+
+// A short sentence, such as "Thanks, ███", is known by its neighbors.
+fn Clue.subject(self, corpus: Corpus, spell: fn([Token]) -> Text) -> Text {
   own = corpus.tokens_of(@sentence, @sentence)
-  if has_enough_words(own) { return passages.letters_of(own, corpus.vocabulary) }
-  "{@offset(corpus)}\n{passages.letters_of(corpus.tokens_of(@first, @last), corpus.vocabulary)}"
+  if has_enough_words(own) { return spell(own) }
+  (text, offset) = (corpus.tokens_of(@first, @last), @offset(corpus))
+  "{spell(text[..offset])}\n{spell(text[offset..])}"
+}
+
+// Has the id of each header's time in place of its words.
+fn letters_and_times(text: [Token], corpus: Corpus) -> Text {
+  var letters = "", start = 0
+  for at, token in text {
+    field = token.time else continue
+    letters.add("{passages.letters_of(text[start..at], corpus.vocabulary)}\t{field.id}\t")
+    start = at + field.size
+  }
+
+  letters + passages.letters_of(text[start..], corpus.vocabulary)
 }
 
 // Whether a copy that begins at this sentence soon has one of the clue's words. Otherwise a

@@ -11,6 +11,7 @@
 import ./alignment
 import ./corpus { Corpus }
 import ./outline { Cell, Outline }
+import ./tokens { TimeField }
 
 // The sentences from `first` to `last` of one document.
 pub data Stretch { first: Size, last: Size }
@@ -41,6 +42,7 @@ type Gap {
   hides_blackouts: Bool,
   size: Size = 0,
   next_terms: Set<u32> = Set(),
+  precedes_time: Bool = false,
   may_end_anywhere: Bool = false,
 }
 
@@ -52,7 +54,13 @@ pub fn Candidates.of(self, clue: Size) -> List<Size> {
   @by_clue[clue].flat_map(list => copy list.value)
 }
 
-type Search { cells: [Cell], starts: [Size], pending: List<Group>, found: Candidates }
+type Search {
+  cells: [Cell],
+  starts: [Size],
+  times: read Map<Size, TimeField>,
+  pending: List<Group>,
+  found: Candidates,
+}
 
 pub fn candidates(clues: [Stretch], corpus: Corpus) -> Candidates {
   found = Candidates { by_clue: List.filled(clues.size, []) }
@@ -60,7 +68,14 @@ pub fn candidates(clues: [Stretch], corpus: Corpus) -> Candidates {
 
   outline = Outline.new(corpus)
   pending: List<Group> = [first_group(clues, corpus, outline.starts)]
-  var search = Search { cells: outline.cells, starts: outline.starts, pending, found }
+  var search = Search {
+    cells: outline.cells,
+    starts: outline.starts,
+    times: outline.times,
+    pending,
+    found,
+  }
+
   while search.pending.pop() is some(group) { search.divide(group) }
   take search.found
 }
@@ -96,6 +111,7 @@ fn Search.divide(edit self, take group: Group) {
 
   if gaps < max_mixed_gaps or not is_mixed { @pass_gaps(group, :clue) }
   if gaps < max_mixed_gaps { @pass_gaps(group, :other) }
+  @pass_time(group)
   @pass_word(group)
 }
 
@@ -147,6 +163,31 @@ fn Search.pass_word(edit self, group: Group) {
   }
 }
 
+// Makes a group for each header's time that both sides go on with. It has enough words to match.
+fn Search.pass_time(edit self, group: Group) {
+  var next = Map<u32, Group>()
+  passed = Passed { ..group.passed, words: group.passed.words + alignment.min_shared_words }
+  for clue in group.clues {
+    field = @time_at(clue.at) else continue
+    next.get_or_insert(field.id, Group { clues: [], copies: [], passed }).clues
+      .push(clue.moved(field.size))
+  }
+
+  if next.is_empty() { return }
+  for other in group.copies {
+    field = @time_at(other.at) else continue
+    if edit next.get(field.id) is some(same) { same.copies.push(other.moved(field.size)) }
+  }
+
+  for (_, part) in take next.into_list() {
+    if not part.copies.is_empty() { @pending.push(part) }
+  }
+}
+
+fn Search.time_at(self, at: Size) -> TimeField? {
+  if @cells[at].begins_time { @times.get(at) } else { none }
+}
+
 // Makes a group for each kind of gap that one side has come to.
 fn Search.pass_gaps(edit self, group: Group, side: Side) {
   hiding = if side is :clue { group.clues[..] } else { group.copies[..] }
@@ -186,6 +227,7 @@ fn Gap.include(edit self, text: [Cell]) {
   @size = max(@size, text[0].gap_size)
   next = text.get(text[0].gap_size) else return
   if next.is_blackout and @kind.is_partial { @may_end_anywhere = true }
+  if next.begins_time { @precedes_time = true }
   _ = @next_terms.add(next.term)
   if next.joined is some(term) { _ = @next_terms.add(term) }
 }
@@ -194,6 +236,7 @@ fn Gap.include(edit self, text: [Cell]) {
 fn Gap.may_end_before(self, text: [Cell]) -> Bool {
   next = text.first() else return @kind.ends_sentence
   if @may_end_anywhere or (@kind.ends_sentence and next.opens is not :nothing) { return true }
+  if @precedes_time and next.begins_time { return true }
   not next.is_blackout
     and (@next_terms.has(next.term) or (next.joined is some(term) and @next_terms.has(term)))
 }

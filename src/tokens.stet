@@ -25,7 +25,7 @@ pub table Link | text: Str {
 
 // `term` and `spelling` are positions in the Vocabulary. `start` and `end` are offsets in the
 // document's text. A divider is the commas or tabs that put an amount in a column of its own.
-// A heading is the lines that begin a message.
+// A heading is the lines that begin a message. Only a Corpus notes the `time` that a token begins.
 pub data Token {
   term: u32,
   spelling: u32,
@@ -36,7 +36,12 @@ pub data Token {
   link: Link,
   is_in_heading: Bool,
   is_divider: Bool = false,
+  time: TimeField? = none,
 }
+
+// A header's `Sent:` or `Date:` and its time, up to any zone, which take `size` tokens. Fields have
+// one `id` if they give one time, in any form.
+pub data TimeField { id: u32, size: u32 }
 
 pub fn Token.may_hide(self) -> Bool { @kind is :blackout or @link is :citation }
 
