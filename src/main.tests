@@ -862,6 +862,23 @@ test "a reply reveals a withheld message, though it writes the time another way"
   })
 }
 
+test "a paragraph's last sentence and the next paragraph are revealed together" with scenarios {
+  with_tool(() => {
+    hidden = "The council met on Tuesday. ████\n\n████\n"
+    clear = "The council met on Tuesday. Roe took a bribe.\n\nAcme paid it in cash.\n"
+    write_file("hidden.txt", "{hidden}\nNobody else was told about it.\n")
+    write_file("clear.txt", "{clear}\nNobody else was told about it.\n")
+    expect output("add hidden.txt clear.txt") == """
+      !! REVEALED: “Roe took a bribe. Acme paid it in cash”
+      Blacked out in document 1, hidden.txt:1-3
+      {rows(hidden)}Shown in document 2, clear.txt:1-3
+      {rows(clear)}The sentences around it match too.
+
+      {first_totals(2, 5, 22)}
+      """
+  })
+}
+
 // Each line of a text, beside its number.
 fn rows(text: Str) -> Text {
   var all = ""

@@ -62,6 +62,16 @@ test "whole sentences and paragraphs are revealed" {
     == ["0:5 1:5 Then we all went home"]
 }
 
+test "the second of two hidden sentences is quoted, though a blackout comes next" {
+  story =
+    "The council met on Tuesday.\n\n* kept the money in a safe.\n\nNobody else was told about it."
+  texts = ["████. ████. ████", "Roe took a bribe. Acme paid it in cash. Ann"].map(
+    words => story.replace("*", words)
+  )
+  expect found([texts[0], texts[1]])
+    == ["0:3 1:3 Roe took a bribe. Acme paid it in cash", "0:3 1:3 Ann"]
+}
+
 test "a blackout may hide the same words as come after it" {
   expect found([
     "He told us that ███ to the mayor.",
