@@ -72,6 +72,47 @@ test "the second of two hidden sentences is quoted, though a blackout comes next
     == ["0:3 1:3 Roe took a bribe. Acme paid it in cash", "0:3 1:3 Ann"]
 }
 
+// How much of a sentence such as "The clerk7 kept the 7th sum in safe7" is hidden.
+type Cover = nothing | everything | start | second_word | end
+data Covered { cover: Cover, ends_paragraph: Bool }
+type CoveredStory = List<Covered> where it.size <= 5
+
+// The sentence with its blackout, and those of its numbered words that this hides.
+fn Cover.of_sentence(self, number: Int) -> (Text, List<Text>) {
+  (who, place) = ("clerk{number}", "safe{number}")
+  match self {
+    :nothing => ("The {who} kept the {number}th sum in {place}", [])
+    :everything => ("██", [who, place])
+    :start => ("██ kept the {number}th sum in {place}", [who])
+    :second_word => ("The ██ kept the {number}th sum in {place}", [who])
+    :end => ("The {who} kept the {number}th sum in ██", [place])
+  }
+}
+
+test "however sentences and paragraphs are hidden, a clear copy's alerts quote just what was" (
+  story: CoveredStory,
+  begins_paragraph: Bool,
+) {
+  opening = "The council met on Tuesday.{if begins_paragraph { "\n\n" } else { " " }}"
+  var dark = copy opening, shown = copy opening, secrets = List<Text>()
+  for at, sentence in story {
+    stop = if sentence.ends_paragraph { ".\n\n" } else { ". " }
+    (text, words) = sentence.cover.of_sentence(20 + at)
+    dark.add(text + stop)
+    shown.add(Cover.nothing.of_sentence(20 + at).0 + stop)
+    secrets.append(words)
+  }
+
+  ending = "Nobody else was told about it."
+  quotes = find(dump_of([dark + ending, shown + ending])).flat_map(one => copy one.words)
+  expect numbered_words(quotes) == secrets
+}
+
+fn numbered_words(quotes: [Text]) -> List<Text> {
+  words = quotes.flat_map(quote => quote.words().map(word => copy word.trim_suffix(".")))
+  words.filter(word => word[word.size - 1].is_digit())
+}
+
 test "a blackout may hide the same words as come after it" {
   expect found([
     "He told us that ███ to the mayor.",
