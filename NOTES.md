@@ -86,6 +86,7 @@ SPEC.md is a brief. Where it leaves a choice, the program shows text again rathe
 - A partly hidden word that begins or ends the matched text is filled from one sentence.
 - A copy has to share at least five words with the blacked-out text, not counting pieces such as `'s`, and agree with all of its sentence that both show. A shorter sentence is matched with its neighbors. An alert says whether the neighbors matched.
 - A blackout is filled with up to 200 words and symbols from one paragraph. One that's a paragraph by itself may be filled with several, and up to 2,000.
+- Hidden sentences in a row are one blackout. If a paragraph ends between them, it too may be filled with several. A whole sentence that could be under them or under the next sentence's blackout is quoted for them.
 - A row with two blackouts also fits the start of one row and the end of a later one, which alerts as a long reading beside the right one.
 - Each different reading alerts once, however often it's quoted. It cites a blackout and a copy whose times are known and don't differ, if there are any, however long the sentence is. Next come those whose neighbors match, and then the earliest blackout and copy.
 - An alert cuts a line 200 bytes from the text that it's about, and marks the cut with `…`.

@@ -19,8 +19,8 @@ pub const min_shared_words = 5
 pub const resume_tokens = 3
 
 // A search for the end of a blackout gives up after this many tokens.
-pub fn max_hidden(is_paragraph: Bool) -> Size {
-  if is_paragraph { 2000 } else { 200 }
+pub fn max_hidden(may_span_paragraphs: Bool) -> Size {
+  if may_span_paragraphs { 2000 } else { 200 }
 }
 
 // `clue` is some whole sentences. Returns none unless `other` begins with the same ones.
@@ -32,6 +32,7 @@ pub fn align(clue: [Token], other: [Token], vocabulary: Vocabulary) -> Aligned? 
     if not walk.lengthen_guess(vocabulary) { return none }
   }
 
+  walk.lengthen_hidden_sentences(vocabulary)
   if walk.shared.size < min_shared_words { return none }
   Aligned { fills: take walk.fills, shared: take walk.shared }
 }
@@ -72,11 +73,45 @@ fn Walk.lengthen_guess(edit self, vocabulary: Vocabulary) -> Bool {
     hidden_size(@clue[fill.blackout..], shown, vocabulary, longer_than: tried) else return false
   if shown[tried..size].any(token => token.may_hide()) { return false }
 
+  @refill(guess, size)
+  true
+}
+
+fn Walk.refill(edit self, guess: Guess, size: Size) {
+  (@at, @other_at) = (@fills[guess.position].blackout, @fills[guess.position].start)
   @fills.truncate(guess.position)
   @shared.truncate(guess.shared_words)
-  (@at, @other_at) = (fill.blackout, fill.start)
   @fill_blackout(size)
-  true
+}
+
+// A hidden sentence may stand for several, and then the next blackout has taken in the rest. That
+// one's own alert has as little as fits, so they're given back, or no alert would quote them.
+fn Walk.lengthen_hidden_sentences(edit self, vocabulary: Vocabulary) {
+  var position = 0
+  while position + 1 < @fills.size {
+    @take_sentences_from_next(position, vocabulary)
+    position += 1
+  }
+}
+
+// Takes as many as it can for the fill at `position`, so long as the same text matches.
+fn Walk.take_sentences_from_next(edit self, position: Size, vocabulary: Vocabulary) {
+  (fill, next) = (@fills[position], @fills[position + 1])
+  hidden = @clue[fill.blackout..]
+  if hidden[0].opens is :nothing or hidden[1].opens is :nothing or is_hidden_paragraph(hidden) {
+    return
+  }
+
+  for end in reverse next.start + 1..next.end {
+    if @other[end].opens is :nothing { continue }
+    var trial = copy self
+    shared_words = @shared.count(at => at < fill.blackout)
+    trial.refill(Guess { position, shared_words }, end - fill.start)
+    if trial.finish(vocabulary) and trial.other_at == @other_at and trial.shared == @shared {
+      @fills = take trial.fills
+      return
+    }
+  }
 }
 
 fn Walk.fill_blackout(edit self, size: Size) {
@@ -207,7 +242,7 @@ fn is_hidden_paragraph(text: [Token]) -> Bool {
 }
 
 // `hidden` begins with a blackout. Returns how many of the first tokens of `shown` that stands for.
-// Only a blackout that is a paragraph by itself can stand for more than one.
+// Only a blackout that is a paragraph by itself, or spans several, can stand for more than one.
 fn hidden_size(
   hidden: [Token],
   shown: [Token],
@@ -215,12 +250,13 @@ fn hidden_size(
   longer_than: Size = 0,
 ) -> Size? {
   is_paragraph = is_hidden_paragraph(hidden)
-  for size in max(longer_than, 1)..=min(shown.size, max_hidden(is_paragraph)) {
+  may_span = is_paragraph or hidden[0].spans_paragraphs
+  for size in max(longer_than, 1)..=min(shown.size, max_hidden(may_span)) {
     if size > longer_than and resumes(hidden[1..], shown[size..], is_paragraph, vocabulary) {
       return size
     }
 
-    if shown.get(size)?.opens == :paragraph and not is_paragraph { break }
+    if shown.get(size)?.opens == :paragraph and not may_span { break }
   }
 
   none
@@ -238,7 +274,7 @@ fn hidden_word_size(
 
   rest = hidden[own_size..]
   has_ending = not hidden[own_size - 1].may_hide()
-  for size in 1..=min(shown.size, max_hidden(is_paragraph: false)) {
+  for size in 1..=min(shown.size, max_hidden(may_span_paragraphs: false)) {
     // Where a blackout comes next, only the word's ending shows where it stops.
     may_stop = resumes(rest, shown[size..], is_paragraph: false, vocabulary: vocabulary)
       or (has_ending and meets_blackout(rest, shown[size..]))

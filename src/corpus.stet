@@ -74,6 +74,7 @@ fn with_blackouts_joined(all: [Token]) -> List<Token> {
       are_sentences = last.opens is not :nothing and all.get(at + 1)?.opens != :nothing
       if token.opens is :nothing or are_sentences {
         last.end = token.end
+        if token.opens is :paragraph { last.spans_paragraphs = true }
         continue
       }
     }

@@ -13,6 +13,7 @@ pub data Cell {
   joined: u32?,
   opens: Opening,
   is_blackout: Bool,
+  spans_paragraphs: Bool,
   begins_time: Bool,
   gap_size: u32 = 0,
 }
@@ -34,6 +35,7 @@ pub fn Outline.new(corpus: Corpus) -> Outline {
         joined: joins.term_of(text[at..], corpus.vocabulary),
         opens: token.opens,
         is_blackout: token.kind is :blackout,
+        spans_paragraphs: token.spans_paragraphs,
         begins_time: token.time is not none,
       })
     }

@@ -32,7 +32,7 @@ const max_mixed_gaps = 4
 type Side = clue | other
 
 // What decides where a gap can end, apart from its size. It's partial unless it's one blackout.
-data GapKind { is_partial: Bool, is_paragraph: Bool, is_sentence: Bool, ends_sentence: Bool }
+data GapKind { is_partial: Bool, may_span_paragraphs: Bool, is_sentence: Bool, ends_sentence: Bool }
 
 // Stands for all of a group's gaps of one kind. The longest has `size` tokens, and `next_terms`
 // has the words that follow them. Nothing shows where ██'s ends if a blackout comes next.
@@ -216,7 +216,8 @@ fn Search.gap_kind(self, at: Size) -> GapKind {
   ends_sentence = @cells.get(at + cell.gap_size)?.opens != :nothing
   GapKind {
     is_partial: cell.gap_size > 1 or not cell.is_blackout,
-    is_paragraph: cell.opens is :paragraph and @cells.get(at + 1)?.opens != :nothing,
+    may_span_paragraphs: cell.spans_paragraphs
+      or (cell.opens is :paragraph and @cells.get(at + 1)?.opens != :nothing),
     is_sentence: cell.opens is not :nothing and ends_sentence,
     ends_sentence,
   }
@@ -243,8 +244,8 @@ fn Gap.may_end_before(self, text: [Cell]) -> Bool {
 
 // The most of a text's tokens that the gap could stand for.
 fn Gap.reach(self, text: [Cell]) -> Size {
-  most = text.first_items(@size * alignment.max_hidden(@kind.is_paragraph))
-  is_in_paragraph = not (@kind.is_partial or @kind.is_paragraph)
+  most = text.first_items(@size * alignment.max_hidden(@kind.may_span_paragraphs))
+  is_in_paragraph = not (@kind.is_partial or @kind.may_span_paragraphs)
   if @hides_blackouts and not is_in_paragraph { return most.size }
   for at, cell in most {
     if cell.is_blackout and not @hides_blackouts { return at }

@@ -95,7 +95,8 @@ test "each sentence that a text can be aligned with is a candidate" (
 }
 
 test "a blackout's longest fill is within reach" {
-  (blackout, words) = each((" ██ ", 200), (" Ac██ ", 199), (".\n\n██\n\n", 2000))
+  (blackout, words) =
+    each((" ██ ", 200), (" Ac██ ", 199), (".\n\n██\n\n", 2000), (". ██\n\n██. ", 1000))
   check_against_all_pairs([
     "So the city paid for it{blackout}and we left",
     "So the city paid for it{blackout.replace("██", " word".repeat(words))}and we left",

@@ -25,7 +25,8 @@ pub table Link | text: Str {
 
 // `term` and `spelling` are positions in the Vocabulary. `start` and `end` are offsets in the
 // document's text. A divider is the commas or tabs that put an amount in a column of its own.
-// A heading is the lines that begin a message. Only a Corpus notes the `time` that a token begins.
+// A heading is the lines that begin a message. Only a Corpus notes the `time` that a token begins,
+// and joins blackouts so that one spans paragraphs.
 pub data Token {
   term: u32,
   spelling: u32,
@@ -36,6 +37,7 @@ pub data Token {
   link: Link,
   is_in_heading: Bool,
   is_divider: Bool = false,
+  spans_paragraphs: Bool = false,
   time: TimeField? = none,
 }
 
