@@ -113,6 +113,24 @@ fn numbered_words(quotes: [Text]) -> List<Text> {
   words.filter(word => word[word.size - 1].is_digit())
 }
 
+test "numbered items that end in a blackout are each revealed" {
+  list =
+    "1. The paving contract goes to *\n2. The sewer contract goes to @\n3. The bridge is put off."
+  (dark, shown) = (
+    list.replace("*", "████").replace("@", "████"),
+    list.replace("*", "Acme.").replace("@", "Beta."),
+  )
+  expect found([dark, shown]) == ["0:1-2 1:1 Acme", "0:2-3 1:2 Beta"]
+}
+
+test "five items that are withheld whole are each revealed" {
+  list = "The council met on Tuesday.\n1. *\n2. *\n3. *\n4. *\n5. *\n6. The bridge is put off."
+  items: List<Text> = ["Buy 2 trucks", "Fire Roe", "Pay Acme", "Sell the dock", "Close the pool"]
+  var shown = copy list
+  for item in items { shown = shown.replace_first("*", "{item}.") }
+  expect find(dump_of([list.replace("*", "████"), shown])).flat_map(one => copy one.words) == items
+}
+
 test "a blackout may hide the same words as come after it" {
   expect found([
     "He told us that ███ to the mayor.",
