@@ -131,6 +131,54 @@ test "five items that are withheld whole are each revealed" {
   expect find(dump_of([list.replace("*", "████"), shown])).flat_map(one => copy one.words) == items
 }
 
+// Either copy may lack the period that ends an item.
+data Item { cover: Cover, stops: [Bool; 2] }
+type Items = List<Item> where it.size <= 12
+
+fn numbered_list(items: [Text], gap: Str) -> Text {
+  var text = "The council met on Tuesday.{gap}"
+  for at, item in items { text.add("{at + 1}. {item}{gap}") }
+  "{text}{items.size + 1}. The bridge is put off."
+}
+
+test "however a list's items are hidden, a clear copy's alerts quote just what was" (items: Items) {
+  gap = each("\n", "\r\n  ", "\n\n")
+  var darks = List<Text>(), clears = List<Text>(), secrets = List<Text>()
+  for at, item in items {
+    stops = item.stops.map(has_stop => if has_stop { "." } else { "" })
+    (text, words) = item.cover.of_sentence(20 + at)
+    darks.push(text + stops[0])
+    clears.push(Cover.nothing.of_sentence(20 + at).0 + stops[1])
+    secrets.append(words)
+  }
+
+  alerts = find(dump_of([numbered_list(darks, gap), numbered_list(clears, gap)]))
+  expect numbered_words(alerts.flat_map(one => copy one.words)) == secrets
+}
+
+test "a withheld list of any length is revealed by its copy, and not by its numbers alone" {
+  (count, gap) = (each(1, 2, 5, 12, 40), each("\n", " "))
+  dark = numbered_list(List.filled(count, "██"), gap)
+  shown = numbered_list(List.filled_by(count, at => "Pay firm{20 + at}. Be quick."), "\n")
+  expect find(dump_of([dark, shown])).flat_map(one => copy one.words)
+    == List.filled_by(count, at => "Pay firm{20 + at}. Be quick")
+  expect found([dark, shown.replace("council", "club").replace("bridge", "picnic")]) == []
+}
+
+test "an item is revealed by a quote of just that item" {
+  dark = "1. The paving contract goes to ██\n2. The sewer contract goes to ██\n3. That is all."
+  expect found([dark, "> 1. The paving contract goes to Acme."]) == ["0:1-2 1:1 Acme?"]
+  expect found([dark, "> 2. The sewer contract goes to Beta."]) == ["0:2-3 1:1 Beta?"]
+}
+
+test "a number that doesn't begin an item has to match" {
+  expect found([
+    "The mayor will sign it on ██\n12. So he says.",
+    "The mayor will sign it on May 13.",
+  ]) == []
+  expect found(["Men were paid by ██ on Friday.", "50 men were paid by Acme on Friday."]) == []
+}
+
 test "a blackout may hide the same words as come after it" {
   expect found([
     "He told us that ███ to the mayor.",

@@ -16,6 +16,8 @@ table Piece | text: Str {
   reference | "12(b)(6) "
   sent      | "\n\nSent: 5/7/2019 1:17 PM\nFrom: river "
   dated     | "\n\nDate: 7 May 2019 13:17\nFrom: river "
+  item_one  | "\n1. "
+  item_two  | "\n2. "
   stop      | ". "
   blank     | "\n\n"
 }
@@ -90,7 +92,7 @@ test "each sentence that a text can be aligned with is a candidate" (
   story: Story,
   damages: [Damages; 3],
 ) {
-  lead = each("", "So the city paid for ")
+  lead = each("", "So the city paid for ", "1. So the city paid for ")
   check_against_all_pairs(damages.map(some_of => lead + damaged(story, some_of) + "it all."))
 }
 
