@@ -9,8 +9,8 @@ import ./tokens { Token, Vocabulary }
 pub data Fill { blackout: Size, start: Size, end: Size, is_telling: Bool }
 
 // A fill for each of the clue's blackouts that could be placed, and the positions of the clue's
-// words that the copy shows too.
-pub data Aligned { fills: List<Fill>, shared: List<Size> }
+// words that the copy shows too. It's exact unless an item's number at either end is set aside.
+pub data Aligned { fills: List<Fill>, shared: List<Size>, is_exact: Bool }
 
 // With fewer words in common, two texts could match by chance.
 pub const min_shared_words = 5
@@ -23,18 +23,47 @@ pub fn max_hidden(may_span_paragraphs: Bool) -> Size {
   if may_span_paragraphs { 2000 } else { 200 }
 }
 
-// `clue` is some whole sentences. Returns none unless `other` begins with the same ones.
+// `clue` is some whole sentences. Returns none unless `other` begins with the same ones, apart from
+// an item's number at either end.
 pub fn align(clue: [Token], other: [Token], vocabulary: Vocabulary) -> Aligned? {
   if is_hidden_paragraph(clue) and other.first()?.opens != :paragraph { return none }
 
-  var walk = Walk { clue, other }
+  var walk = try (walk_over(clue, other, vocabulary)
+    else walk_over(try without_next_number(clue), other, vocabulary))
+
+  // All lists have the same numbers, so those don't count unless the sentences are the same too.
+  is_exact = starts_of(clue, other) == (0, 0) and walk.at == clue.size and walk.ends_sentence()
+  if walk.shared.count(at => is_exact or not clue[at].is_item_number) < min_shared_words {
+    return none
+  }
+
+  walk.lengthen_hidden_sentences(vocabulary)
+  Aligned { fills: take walk.fills, shared: take walk.shared, is_exact }
+}
+
+fn walk_over(clue: [Token], other: [Token], vocabulary: Vocabulary) -> Walk? {
+  (at, other_at) = starts_of(clue, other)
+  var walk = Walk { clue, other, at, other_at }
   while not walk.finish(vocabulary) {
     if not walk.lengthen_guess(vocabulary) { return none }
   }
 
-  walk.lengthen_hidden_sentences(vocabulary)
-  if walk.shared.size < min_shared_words { return none }
-  Aligned { fills: take walk.fills, shared: take walk.shared }
+  walk
+}
+
+// Passes an item's number that only one text begins with, unless the other may hide it.
+fn starts_of(clue: [Token], other: [Token]) -> (Size, Size) {
+  (own, theirs) = (clue[0], other.first() else return (0, 0))
+  if own.term == theirs.term or own.may_hide() or theirs.may_hide() { return (0, 0) }
+  match (own.is_item_number, theirs.is_item_number) {
+    (true, false) => (1, 0)
+    (false, true) => (0, 1)
+    else => (0, 0)
+  }
+}
+
+fn without_next_number(clue: [Token]) -> [Token]? {
+  if clue[clue.size - 1].is_item_number { clue[..clue.size - 1] } else { none }
 }
 
 // The two texts agree before `at` and `other_at`.
@@ -57,8 +86,10 @@ fn Walk.finish(edit self, vocabulary: Vocabulary) -> Bool {
     if not (@pass_partial_word(vocabulary) or @pass_token(vocabulary)) { return false }
   }
 
-  @other.get(@other_at)?.opens != :nothing
+  @ends_sentence() or @other[@other_at - 1].is_item_number or @other[@other_at].is_item_number
 }
+
+fn Walk.ends_sentence(self) -> Bool { @other.get(@other_at)?.opens != :nothing }
 
 // The words that seemed to come after a blackout may have been under it, so this goes back to the
 // next place where it could end. It takes in only clear text, or a copy that hides the same words
@@ -251,15 +282,19 @@ fn hidden_size(
 ) -> Size? {
   is_paragraph = is_hidden_paragraph(hidden)
   may_span = is_paragraph or hidden[0].spans_paragraphs
+  is_in_list = hidden.get(1)?.is_item_number == true
+  var first: Size? = none
   for size in max(longer_than, 1)..=min(shown.size, max_hidden(may_span)) {
     if size > longer_than and resumes(hidden[1..], shown[size..], is_paragraph, vocabulary) {
-      return size
+      // The 2 of "1. Buy 2 trucks" isn't the next item's number, if the copy has that too.
+      if not is_in_list or shown[size].is_item_number { return size }
+      first = first else size
     }
 
     if shown.get(size)?.opens == :paragraph and not may_span { break }
   }
 
-  none
+  first
 }
 
 // The same, where the first `own_size` tokens of `hidden` are a word that's partly blacked out.
@@ -292,7 +327,8 @@ fn hidden_word_size(
 fn resumes(rest: [Token], shown: [Token], is_paragraph: Bool, vocabulary: Vocabulary) -> Bool {
   if rest.size > 0 and rest[0].kind is not :blackout { return begin_alike(rest, shown, vocabulary) }
   opens = shown.first()?.opens else :paragraph
-  opens is :paragraph or (opens is :sentence and not is_paragraph)
+  if opens is :paragraph { return true }
+  not is_paragraph and (opens is :sentence or (rest.is_empty() and shown[0].is_item_number))
 }
 
 // Whether both go on with their sentence, and either does so with a word that has a blackout.

@@ -1,6 +1,7 @@
 // A dump's tokens and sentences.
 import ./dump { Dump }
 import ./flow
+import ./lists
 import ./marks { Place }
 import ./messages { Timeline }
 import ./paragraphs { Span }
@@ -54,6 +55,7 @@ fn tokens_in(
   headings = messages.headings(lines)
   var all =
     with_blackouts_joined(tokens.with_roles(text, headings.roles, edit vocabulary, :word_parts))
+  lists.mark_item_numbers(edit all, text)
   for block in headings.dated {
     span = block.time_span(text)
     first = all.partition_point(token => token.start < span.start)
@@ -106,6 +108,14 @@ pub fn Corpus.quote(self, document: Size, span: Span) -> Quote {
 // The time of the message that has this offset of a document's text.
 pub fn Corpus.sent_at(self, document: Size, offset: Size) -> Sent? {
   @timelines[document].sent_at(offset)
+}
+
+// The number that a sentence begins with or directly follows, if it may be the first of an item.
+pub fn Corpus.leading_number(self, sentence: Size) -> Token? {
+  Sentence { document, start, .. } = @sentences[sentence]
+  all = @documents[document]
+  token = try all.get(if all[start].is_item_number { start } else { start - 1 })
+  if token.kind is :number { token } else { none }
 }
 
 // The sentence that's `offset` after this one, if its document has one.

@@ -27,8 +27,9 @@ pub data Reveal {
   gist: Text,
 }
 
-// The sentences from `first` to `last` are looked for, to fill the blackouts of `sentence`.
-data Clue { sentence: Size, first: Size, last: Size, evidence: Evidence }
+// The sentences from `first` to `last` are looked for, to fill the blackouts of `count` of them,
+// from `sentence` on. That's just one, except for a run of withheld items.
+data Clue { sentence: Size, count: Size = 1, first: Size, last: Size, evidence: Evidence }
 
 // A clue has up to this many sentences on each side, if it needs them for their words.
 const max_neighbors = 5
@@ -85,10 +86,10 @@ fn all_reveals(dump: Dump) -> List<Reveal> {
     clues[id].copies(candidates.of(id) + clues[id].starts_by_rare_words(index, corpus), corpus)
   })
 
-  subjects = subjects_of(clues, corpus)
-  pairing.pairs(sites, copies).filter_map(pair => {
+  subjects = Subjects.new(clues, corpus)
+  pairing.pairs(sites, copies).flat_map(pair => {
     clue = clues[pair.clue].moved_to(pair.sentence)
-    reveal_of(clue, copies[pair.clue][pair.match_at], subjects[pair.clue], corpus)
+    reveals_of(clue, copies[pair.clue][pair.match_at], subjects, corpus)
   })
 }
 
@@ -105,20 +106,49 @@ fn clues_of(corpus: Corpus) -> (List<Clue>, List<Site>) {
     _ = sites.get_or_insert((wide, narrow, context), site)
   }
 
+  for run in withheld_items(corpus) {
+    wide = around_items(run, corpus).position(edit clues, corpus)
+    var context = contexts.of_blackout(run.first, corpus)
+    context.is_anchored_after = contexts.of_blackout(run.last, corpus).is_anchored_after
+    site = Site { sentence: run.first, wide, narrow: none, is_short: true, context }
+    _ = sites.get_or_insert((wide, none, context), site)
+  }
+
   (clues.values(), sites.values())
 }
 
+// The runs of numbered items that show too little to be matched. One in the middle of a long run
+// has only numbers for neighbors, so it takes the text around the run to tell which list is a copy.
+fn withheld_items(corpus: Corpus) -> List<Stretch> {
+  var runs = List<Stretch>()
+  for sentence in 0..corpus.sentences.size {
+    own = corpus.tokens_of(sentence, sentence)
+    begins_item = corpus.leading_number(sentence)?.is_item_number == true
+    if not (begins_item or own[own.size - 1].is_item_number) { continue }
+    if not (own.any(token => token.may_hide()) and is_short(sentence, corpus)) { continue }
+    if edit runs.last() is some(run) and corpus.neighbor(sentence, -1) == run.last {
+      run.last = sentence
+    } else {
+      runs.push(Stretch { first: sentence, last: sentence })
+    }
+  }
+
+  runs
+}
+
 // Which of its sentences a clue is for, and all that counts in its tokens.
-type ClueText = (Int, List<(u32, Link, Opening, Bool)>)
+type ClueText = (Int, Size, List<(u32, Link, Opening, [Bool; 3])>)
 
 // Adds the clue if its text is new. Returns none if it shows too little to be looked for.
 fn Clue.position(self, edit clues: Map<ClueText, Clue>, corpus: Corpus) -> Size? {
   text = corpus.tokens_of(@first, @last)
   if not has_enough_words(text) or partial.whole_tokens(text).is_empty() { return none }
-  key = (
-    @sentence - @first,
-    text.map(token => (token.term, token.link, token.opens, token.time is not none)),
-  )
+  all = text.map(token => {
+    notes = [token.spans_paragraphs, token.is_item_number, token.time is not none]
+    (token.term, token.link, token.opens, notes)
+  })
+
+  key = (@sentence - @first, @count, all)
   clues.position_or_insert(key, self)
 }
 
@@ -133,11 +163,27 @@ fn Clue.moved_to(self, sentence: Size) -> Clue {
 }
 
 fn with_neighbors(sentence: Size, corpus: Corpus) -> Clue {
-  var clue = Clue { sentence, first: sentence, last: sentence, evidence: :with_neighbors }
+  widened(Stretch { first: sentence, last: sentence }, corpus, text => has_enough_words(text))
+}
+
+fn around_items(run: Stretch, corpus: Corpus) -> Clue {
+  widened(run, corpus, text => has_enough_words(text.filter(token => not token.is_item_number)))
+}
+
+fn widened(own: Stretch, corpus: Corpus, is_enough: fn([Token]) -> Bool) -> Clue {
+  Stretch { first, last } = own
+  var clue = Clue {
+    sentence: first,
+    count: last - first + 1,
+    first,
+    last,
+    evidence: :with_neighbors,
+  }
+
   for _ in 0..max_neighbors {
     clue.first = corpus.neighbor(clue.first, -1) else clue.first
     clue.last = corpus.neighbor(clue.last, 1) else clue.last
-    if has_enough_words(partial.whole_tokens(corpus.tokens_of(clue.first, clue.last))) { break }
+    if is_enough(partial.whole_tokens(corpus.tokens_of(clue.first, clue.last))) { break }
   }
 
   clue
@@ -156,19 +202,29 @@ fn Clue.offset(self, corpus: Corpus) -> Int {
   corpus.sentences[@sentence].start - corpus.sentences[@first].start
 }
 
-// What each clue's sentence says. A header says the same however its time is written, and one whose
-// time was misread says what its clean copy does.
-fn subjects_of(clues: [Clue], corpus: Corpus) -> List<Text> {
-  written =
-    clues.map(clue => clue.subject(corpus, text => passages.letters_of(text, corpus.vocabulary)))
-  var timed = Map<Text, Text>()
-  for id, clue in clues {
+// What each sentence with blackouts says. A header says the same however its time is written, and
+// one whose time was misread says what its clean copy does, so `timed` goes by what's written.
+type Subjects { timed: Map<Text, Text> = Map() }
+
+fn Subjects.new(clues: [Clue], corpus: Corpus) -> Subjects {
+  var subjects = Subjects {}
+  for clue in clues {
     if corpus.tokens_of(clue.first, clue.last).all(token => token.time is none) { continue }
-    subject = clue.subject(corpus, text => letters_and_times(text, corpus))
-    if subject != written[id] { _ = timed.get_or_insert(written[id], subject) }
+    written = clue.written_subject(corpus)
+    timed = clue.subject(corpus, text => letters_and_times(text, corpus))
+    if timed != written { _ = subjects.timed.get_or_insert(written, timed) }
   }
 
-  written.map(subject => copy (timed.get(subject) else subject))
+  subjects
+}
+
+fn Subjects.of(self, sentence: Size, corpus: Corpus) -> Text {
+  written = with_neighbors(sentence, corpus).written_subject(corpus)
+  copy (@timed.get(written) else written)
+}
+
+fn Clue.written_subject(self, corpus: Corpus) -> Text {
+  @subject(corpus, text => passages.letters_of(text, corpus.vocabulary))
 }
 
 // A short sentence, such as "Thanks, ███", is known by its neighbors.
@@ -232,7 +288,7 @@ fn Clue.starts_by_rare_words(self, index: rare.Index, corpus: Corpus) -> List<Si
 fn Clue.copies(self, take starts: List<Size>, corpus: Corpus) -> List<Match> {
   text = corpus.tokens_of(@first, @last)
   own_start = @offset(corpus)
-  own_end = own_start + corpus.tokens_of(@sentence, @sentence).size
+  own_end = own_start + corpus.tokens_of(@sentence, @sentence + @count - 1).size
   words = @terms(corpus)
   starts.sort()
   starts.dedup()
@@ -240,6 +296,7 @@ fn Clue.copies(self, take starts: List<Size>, corpus: Corpus) -> List<Match> {
   for start in reverse starts {
     other = corpus.tokens_from(start)
     aligned = alignment.align(text, other, corpus.vocabulary) else continue
+    if not aligned.is_exact and are_different_items(@first, start, corpus) { continue }
     own = aligned.fills.filter(fill => own_start <= fill.blackout < own_end)
     document = corpus.sentences[start].document
     edges = word_edges(own, other).map(offset => (document, offset))
@@ -255,6 +312,12 @@ fn Clue.copies(self, take starts: List<Size>, corpus: Corpus) -> List<Match> {
 
   copies.reverse()
   copies
+}
+
+// Whether either sentence begins an item, and the other doesn't have its number.
+fn are_different_items(sentence: Size, other: Size, corpus: Corpus) -> Bool {
+  (own, theirs) = (corpus.leading_number(sentence), corpus.leading_number(other))
+  own?.term != theirs?.term and [own, theirs].any(number => number?.is_item_number == true)
 }
 
 // A copy's blackout agrees with any text, so it doesn't show where a fill begins. One message's
@@ -308,7 +371,7 @@ fn Clue.context_of(self, start: Size, fills: [Fill], shared: [Size], corpus: Cor
   var context = Context {
     sent: none,
     is_anchored_before: @shares(@sentence - 1, shared, corpus),
-    is_anchored_after: @shares(@sentence + 1, shared, corpus),
+    is_anchored_after: @shares(@sentence + @count, shared, corpus),
   }
 
   (document, other) = (corpus.sentences[start].document, corpus.tokens_from(start))
@@ -346,23 +409,48 @@ fn word_edges(fills: [Fill], other: [Token]) -> List<Size> {
   edges
 }
 
-// Returns none if the copy has the same words blacked out.
-fn reveal_of(clue: Clue, other: Match, subject: Str, corpus: Corpus) -> Reveal? {
+// One for each of the clue's sentences that the copy shows more of.
+fn reveals_of(clue: Clue, other: Match, subjects: Subjects, corpus: Corpus) -> List<Reveal> {
+  clue_start = corpus.sentences[clue.first].start
+  var found = List<Reveal>(), rest = other.fills[..]
+  for sentence in clue.sentence..clue.sentence + clue.count {
+    Sentence { start, end, .. } = corpus.sentences[sentence]
+    count = rest.partition_point(fill => clue_start + fill.blackout < end)
+    own = rest[..count].map(fill => Fill { ..fill, blackout: clue_start + fill.blackout - start })
+    if reveal_of(sentence, own, other, clue.evidence, subjects, corpus) is some(one) {
+      found.push(one)
+    }
+
+    rest = rest[count..]
+  }
+
+  found
+}
+
+// `fills` count their blackouts from the sentence's start. Returns none if the copy has the same
+// words blacked out.
+fn reveal_of(
+  sentence: Size,
+  fills: [Fill],
+  other: Match,
+  evidence: Evidence,
+  subjects: Subjects,
+  corpus: Corpus,
+) -> Reveal? {
   text = corpus.texts[other.document]
-  telling = other.fills.filter(fill => fill.is_telling)
+  telling = fills.filter(fill => fill.is_telling)
   quotes = quoting.Source { text, tokens: other.text }.quotes(telling)
   shown = Span { start: (try quotes.first()).start, end: (try quotes.last()).end }
-  letters = other.fills.map(
-    fill => passages.letters_of(other.text[fill.start..fill.end], corpus.vocabulary)
-  )
-  own = corpus.tokens_of(clue.sentence, clue.sentence)
+  letters =
+    fills.map(fill => passages.letters_of(other.text[fill.start..fill.end], corpus.vocabulary))
+  own = corpus.tokens_of(sentence, sentence)
   hidden = Span { start: own[0].start, end: own[own.size - 1].end }
   Reveal {
-    hidden: corpus.quote(corpus.sentences[clue.sentence].document, hidden),
-    blackout: corpus.tokens_of(clue.first, clue.last)[telling[0].blackout].start,
+    hidden: corpus.quote(corpus.sentences[sentence].document, hidden),
+    blackout: own[telling[0].blackout].start,
     shown: corpus.quote(other.document, shown),
     words: quotes.map(span => paragraphs.on_one_line(text[span.start..span.end])),
-    evidence: clue.evidence,
-    gist: "{subject}\n{letters.join("\n")}",
+    evidence,
+    gist: "{subjects.of(sentence, corpus)}\n{letters.join("\n")}",
   }
 }

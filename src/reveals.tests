@@ -165,6 +165,14 @@ test "a withheld list of any length is revealed by its copy, and not by its numb
   expect found([dark, shown.replace("council", "club").replace("bridge", "picnic")]) == []
 }
 
+test "items that have the same words are told apart by their numbers" {
+  dark = numbered_list(List.filled(4, "The money was paid to ██"), "\n")
+  stop = each("", ".")
+  shown = numbered_list(List.filled_by(4, at => "The money was paid to firm{20 + at}{stop}"), "\n")
+  expect find(dump_of([dark, shown])).flat_map(one => copy one.words)
+    == List.filled_by(4, at => "firm{20 + at}")
+}
+
 test "an item is revealed by a quote of just that item" {
   dark = "1. The paving contract goes to ██\n2. The sewer contract goes to ██\n3. That is all."
   expect found([dark, "> 1. The paving contract goes to Acme."]) == ["0:1-2 1:1 Acme?"]

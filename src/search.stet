@@ -67,7 +67,7 @@ pub fn candidates(clues: [Stretch], corpus: Corpus) -> Candidates {
   if clues.is_empty() { return found }
 
   outline = Outline.new(corpus)
-  pending: List<Group> = [first_group(clues, corpus, outline.starts)]
+  pending: List<Group> = [first_group(clues, corpus, outline)]
   var search = Search {
     cells: outline.cells,
     starts: outline.starts,
@@ -80,25 +80,33 @@ pub fn candidates(clues: [Stretch], corpus: Corpus) -> Candidates {
   take search.found
 }
 
-fn first_group(clues: [Stretch], corpus: Corpus, starts: [Size]) -> Group {
+fn first_group(clues: [Stretch], corpus: Corpus, outline: Outline) -> Group {
+  starts = outline.starts
   var group = Group { clues: [], copies: [], passed: Passed {} }
   for id, clue in clues {
     (at, end) = (u32(starts[clue.first]), u32(starts[clue.last + 1]))
-    group.clues.push(Cursor { text: u32(id), from: u32(clue.first), at, end })
+    add_start(edit group.clues, Cursor { text: u32(id), from: u32(clue.first), at, end }, outline)
   }
 
   for id, sentence in corpus.sentences {
     (at, end) = (u32(starts[id]), u32(starts[id] + corpus.tokens_from(id).size))
-    group.copies.push(Cursor { text: u32(sentence.document), from: u32(id), at, end })
+    start = Cursor { text: u32(sentence.document), from: u32(id), at, end }
+    add_start(edit group.copies, start, outline)
   }
 
   group
 }
 
+// A text may also be read from after its item's number.
+fn add_start(edit cursors: List<Cursor>, start: Cursor, outline: Outline) {
+  cursors.push(start)
+  if outline.cells[start.at].is_item_number { cursors.push(start.moved(1)) }
+}
+
 fn Search.divide(edit self, take group: Group) {
   Passed { words, gaps, is_mixed } = group.passed
   if words >= alignment.min_shared_words or not is_mixed {
-    @report(group.clues.filter(clue => @has_ended(clue)), group.copies)
+    @report(group.clues.filter(clue => @may_end(clue)), group.copies)
   }
 
   group.clues.retain(clue => not @has_ended(clue))
@@ -118,6 +126,12 @@ fn Search.divide(edit self, take group: Group) {
 // A gap at the end of a clue could stand for anything.
 fn Search.has_ended(self, clue: Cursor) -> Bool {
   clue.at == clue.end or clue.at + @cells[clue.at].gap_size >= clue.end
+}
+
+// The next item's number may be left off.
+fn Search.may_end(self, clue: Cursor) -> Bool {
+  @has_ended(clue)
+    or (@cells[clue.end - 1].is_item_number and @has_ended(Cursor { ..clue, end: clue.end - 1 }))
 }
 
 fn text_count(cursors: [Cursor]) -> Size {

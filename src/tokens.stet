@@ -25,8 +25,7 @@ pub table Link | text: Str {
 
 // `term` and `spelling` are positions in the Vocabulary. `start` and `end` are offsets in the
 // document's text. A divider is the commas or tabs that put an amount in a column of its own.
-// A heading is the lines that begin a message. Only a Corpus notes the `time` that a token begins,
-// and joins blackouts so that one spans paragraphs.
+// A heading is the lines that begin a message.
 pub data Token {
   term: u32,
   spelling: u32,
@@ -37,8 +36,11 @@ pub data Token {
   link: Link,
   is_in_heading: Bool,
   is_divider: Bool = false,
-  spans_paragraphs: Bool = false,
-  time: TimeField? = none,
+
+  // Only a Corpus sets these.
+  spans_paragraphs: Bool = false,  // It's several blackouts, and a paragraph ends between them.
+  is_item_number: Bool = false,
+  time: TimeField? = none,  // The field that it begins.
 }
 
 // A header's `Sent:` or `Date:` and its time, up to any zone, which take `size` tokens. Fields have
