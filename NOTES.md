@@ -82,7 +82,7 @@ SPEC.md is a brief. Where it leaves a choice, the program shows text again rathe
 - No other punctuation is quoted at either end. A dash is a minus only if it's short and touches just the amount. Brackets around just an amount are both quoted, as in “($9,000)”, and a bracket at an end whose partner is outside the quote is left out. One in the middle stays, and gets its partner if that's next to the quote, as in “Ann (the mayor)”.
 - The part that's left showing has to agree, by the rules for repeats, so `ex-████` is filled by "extra" too. A copy that hides the same part reveals nothing, and one that hides less reveals the rest.
 - `Ann ███` and `███ Roe` don't reveal each other, since no word between the blackouts shows that the copies agree.
-- A copy's blackout doesn't show where a fill begins. If the copy goes straight on from it with the text that follows the other's, it reveals nothing. Nor does a fill that follows such a blackout or begins the match, and ends in a hidden sentence, unless the copies share five words before it, both begin their files, or follow the same sentence.
+- A copy's blackout doesn't show where a fill begins. If the copy goes straight on from it with the text that follows the other's, it reveals nothing. Nor does a fill that follows such a blackout or begins the match, and ends in a hidden sentence, unless the copies share a word before it, both begin their files, or follow the same sentence.
 - A partly hidden word that begins or ends the matched text is filled from one sentence.
 - A copy has to share at least five words with the blacked-out text, not counting pieces such as `'s`, and agree with all of its sentence that both show. A shorter sentence is matched with its neighbors. An alert says whether the neighbors matched.
 - A blackout is filled with up to 200 words and symbols from one paragraph. One that's a paragraph by itself may be filled with several, and up to 2,000.

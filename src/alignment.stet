@@ -133,13 +133,18 @@ fn Walk.take_sentences_from_next(edit self, position: Size, vocabulary: Vocabula
     return
   }
 
+  // Nothing holds the clue's start in place, so there each whole sentence is a reading of its own.
+  is_whole = @other[fill.end].opens is not :nothing
+  if is_whole and fill.blackout == 0 { return }
+
   for end in reverse next.start + 1..next.end {
     if @other[end].opens is :nothing { continue }
     var trial = copy self
     shared_words = @shared.count(at => at < fill.blackout)
     trial.refill(Guess { position, shared_words }, end - fill.start)
     if trial.finish(vocabulary) and trial.other_at == @other_at and trial.shared == @shared {
-      @fills = take trial.fills
+      // The next fill keeps them too, since the hidden sentence's own clue may end too soon.
+      if is_whole { @fills[position] = trial.fills[position] } else { @fills = take trial.fills }
       return
     }
   }

@@ -331,7 +331,7 @@ fn Clue.is_astray(self, start: Size, fill: Fill, shared: [Size], corpus: Corpus)
   rest = corpus.tokens_of(@first, @last)[fill.blackout + 1..]
   if follows_blackout
       and rest.first()?.may_hide() == false
-      and alignment.align(rest, other[fill.start..], corpus.vocabulary) is not none {
+      and alignment.align(rest, other[fill.start..fill.end], corpus.vocabulary) is not none {
     return true
   }
 
@@ -339,7 +339,7 @@ fn Clue.is_astray(self, start: Size, fill: Fill, shared: [Size], corpus: Corpus)
   last = other[fill.end - 1]
   last.kind is :blackout
     and last.opens is not :nothing
-    and shared.count(at => at < fill.blackout) < alignment.min_shared_words
+    and shared[0] > fill.blackout
     and not @has_same_lead(start, corpus)
 }
 
@@ -347,11 +347,13 @@ fn Clue.is_astray(self, start: Size, fill: Fill, shared: [Size], corpus: Corpus)
 // the clear text that leads up to the clue.
 fn Clue.has_same_lead(self, start: Size, corpus: Corpus) -> Bool {
   before = corpus.neighbor(start, -1) else return corpus.neighbor(@first, -1) is none
-  lead = passages.letters_of(corpus.tokens_of(before, before), corpus.vocabulary)
+  lead = corpus.tokens_of(before, before)
+  letters = passages.letters_of(lead, corpus.vocabulary)
   for back in 1..=max_hidden_sentences {
     sentence = corpus.neighbor(@first, -back) else break
     own = corpus.tokens_of(sentence, sentence)
-    if passages.letters_of(own, corpus.vocabulary) == lead { return true }
+    if passages.letters_of(own, corpus.vocabulary) == letters { return true }
+    if alignment.align(own, lead, corpus.vocabulary) is not none { return true }
     if own.any(token => token.may_hide()) { break }
   }
 

@@ -72,6 +72,13 @@ test "the second of two hidden sentences is quoted, though a blackout comes next
     == ["0:3 1:3 Roe took a bribe. Acme paid it in cash", "0:3 1:3 Ann"]
 }
 
+test "hidden sentences that begin a file are each revealed, if a blackout comes next" {
+  expect found([
+    "██. ██. ██ kept the money in a safe.",
+    "Roe lied. Acme paid. Ann kept the money in a safe.",
+  ]) == ["0:1 1:1 Roe lied", "0:1 1:1 Acme paid", "0:1 1:1 Ann"]
+}
+
 // How much of a sentence such as "The clerk7 kept the 7th sum in safe7" is hidden.
 type Cover = nothing | everything | start | second_word | end
 data Covered { cover: Cover, ends_paragraph: Bool }
@@ -1084,6 +1091,20 @@ test "a copy that hides the sentence before a blackout still reveals it" {
   texts =
     ["{lead}We met at the dock.\n\n██", copy shown].map(text => "{text}\n\nThen we all went home.")
   expect find(dump_of([texts[0], texts[1]])).any(one => one.words == [words])
+}
+
+test "a fill that follows a copy's blackout may begin like the text after it" {
+  expect found([
+    "We met at the dock.\n\n██. The ██ kept the money in a safe.",
+    "██\n\nThe firm paid in cash. The mayor kept the money in a safe.",
+  ]).has("0:3 1:3 The firm paid in cash")
+}
+
+test "one shared word shows where a fill begins" {
+  expect found([
+    "It was late. We met Bob.\n\n██\n\nThen we all went home.",
+    "See below. We met ██\n\nHe lied. ██\n\nThen we all went home.",
+  ]).has("0:3 1:3 He lied. ██")
 }
 
 test "a message's signature isn't read as its withheld text, up to the next one's signature" {
