@@ -87,7 +87,7 @@ SPEC.md is a brief. Where it leaves a choice, the program shows text again rathe
 - A copy has to share at least five words with the blacked-out text, not counting pieces such as `'s`, and agree with all of its sentence that both show. A shorter sentence is matched with its neighbors. An alert says whether the neighbors matched.
 - A blackout is filled with up to 200 words and symbols from one paragraph. One that's a paragraph by itself may be filled with several, and up to 2,000.
 - Hidden sentences in a row are one blackout. If a paragraph ends between them, it too may be filled with several. A whole sentence that could be under them or under the next sentence's blackout is quoted for them.
-- An item's number is a number and a period that begin a sentence. So is one that begins a line or follows a blackout, if it counts on from the last such number, and a `1.` that begins a line. For alerts, it makes no difference whether a copy has it at the end of one sentence or the start of the next, or lacks the one that follows the match. Where two copies differ so, they have to begin at the same item, and item numbers aren't among their five words.
+- An item's number is a number and a period that begin a sentence. So is one that begins a line or follows a blackout, if it counts on from the last such number, and a `1.` that begins a line. For alerts, it makes no difference whether a copy has it at the end of one sentence or the start of the next, or lacks the one that follows a match of whole items. Where two copies differ so, they have to begin at the same item, and item numbers aren't among their five words.
 - A run of numbered items that each show under five words is also matched as a whole, by the text on both sides. Each item gets its own alert. If it has no period, the lines that are cited for it end with the next item's number.
 - A row with two blackouts also fits the start of one row and the end of a later one, which alerts as a long reading beside the right one.
 - Each different reading alerts once, however often it's quoted. It cites a blackout and a copy whose times are known and don't differ, if there are any, however long the sentence is. Next come those whose neighbors match, and then the earliest blackout and copy.

@@ -1,5 +1,6 @@
 // Lines up text that has blackouts with another copy of it, to find what they hide. The other copy
 // may have blackouts of its own.
+import ./lists { Fit }
 import ./partial
 import ./terms
 import ./tokens { Token, Vocabulary }
@@ -9,8 +10,8 @@ import ./tokens { Token, Vocabulary }
 pub data Fill { blackout: Size, start: Size, end: Size, is_telling: Bool }
 
 // A fill for each of the clue's blackouts that could be placed, and the positions of the clue's
-// words that the copy shows too. It's exact unless an item's number at either end is set aside.
-pub data Aligned { fills: List<Fill>, shared: List<Size>, is_exact: Bool }
+// words that the copy shows too.
+pub data Aligned { fills: List<Fill>, shared: List<Size>, fit: Fit }
 
 // With fewer words in common, two texts could match by chance.
 pub const min_shared_words = 5
@@ -31,14 +32,21 @@ pub fn align(clue: [Token], other: [Token], vocabulary: Vocabulary) -> Aligned? 
   var walk = try (walk_over(clue, other, vocabulary)
     else walk_over(try without_next_number(clue), other, vocabulary))
 
+  fit: Fit = if walk.at < clue.size {
+    :number_missing
+  } else if starts_of(clue, other) == (0, 0) and walk.ends_sentence() {
+    :exact
+  } else {
+    :number_moved
+  }
+
   // All lists have the same numbers, so those don't count unless the sentences are the same too.
-  is_exact = starts_of(clue, other) == (0, 0) and walk.at == clue.size and walk.ends_sentence()
-  if walk.shared.count(at => is_exact or not clue[at].is_item_number) < min_shared_words {
+  if walk.shared.count(at => fit is :exact or not clue[at].is_item_number) < min_shared_words {
     return none
   }
 
   walk.lengthen_hidden_sentences(vocabulary)
-  Aligned { fills: take walk.fills, shared: take walk.shared, is_exact }
+  Aligned { fills: take walk.fills, shared: take walk.shared, fit }
 }
 
 fn walk_over(clue: [Token], other: [Token], vocabulary: Vocabulary) -> Walk? {

@@ -28,3 +28,18 @@ fn has_period(token: Token, text: Str) -> Bool {
     and text.bytes.decode_char(token.end + 1) is some((next, _))
     and next.is_space()
 }
+
+// How a copy's ends agree with a text's. It may have an item's number in another sentence, or lack
+// the next item's, which the text ends with.
+pub type Fit = exact | number_moved | number_missing
+
+// Whether it counts for two texts that begin with these numbers, or directly follow them. Items
+// often have the same words, and then only their numbers tell them apart.
+pub fn Fit.counts(self, own: Token?, other: Token?) -> Bool {
+  begins_item = [own, other].any(number => number?.is_item_number == true)
+  match self {
+    :exact => true
+    :number_moved => not begins_item or own?.term == other?.term
+    :number_missing => begins_item and own?.term == other?.term
+  }
+}

@@ -14,7 +14,6 @@ pub data Cell {
   opens: Opening,
   is_blackout: Bool,
   spans_paragraphs: Bool,
-  is_item_number: Bool,
   begins_time: Bool,
   gap_size: u32 = 0,
 }
@@ -37,7 +36,6 @@ pub fn Outline.new(corpus: Corpus) -> Outline {
         opens: token.opens,
         is_blackout: token.kind is :blackout,
         spans_paragraphs: token.spans_paragraphs,
-        is_item_number: token.is_item_number,
         begins_time: token.time is not none,
       })
     }

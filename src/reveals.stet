@@ -296,7 +296,10 @@ fn Clue.copies(self, take starts: List<Size>, corpus: Corpus) -> List<Match> {
   for start in reverse starts {
     other = corpus.tokens_from(start)
     aligned = alignment.align(text, other, corpus.vocabulary) else continue
-    if not aligned.is_exact and are_different_items(@first, start, corpus) { continue }
+    if not aligned.fit.counts(corpus.leading_number(@first), corpus.leading_number(start)) {
+      continue
+    }
+
     own = aligned.fills.filter(fill => own_start <= fill.blackout < own_end)
     document = corpus.sentences[start].document
     edges = word_edges(own, other).map(offset => (document, offset))
@@ -312,12 +315,6 @@ fn Clue.copies(self, take starts: List<Size>, corpus: Corpus) -> List<Match> {
 
   copies.reverse()
   copies
-}
-
-// Whether either sentence begins an item, and the other doesn't have its number.
-fn are_different_items(sentence: Size, other: Size, corpus: Corpus) -> Bool {
-  (own, theirs) = (corpus.leading_number(sentence), corpus.leading_number(other))
-  own?.term != theirs?.term and [own, theirs].any(number => number?.is_item_number == true)
 }
 
 // A copy's blackout agrees with any text, so it doesn't show where a fill begins. One message's

@@ -67,7 +67,8 @@ pub fn candidates(clues: [Stretch], corpus: Corpus) -> Candidates {
   if clues.is_empty() { return found }
 
   outline = Outline.new(corpus)
-  pending: List<Group> = [first_group(clues, corpus, outline)]
+  first = first_group(clues, corpus, outline.starts)
+  pending: List<Group> = [first.as_items(clues, corpus), first]
   var search = Search {
     cells: outline.cells,
     starts: outline.starts,
@@ -80,33 +81,46 @@ pub fn candidates(clues: [Stretch], corpus: Corpus) -> Candidates {
   take search.found
 }
 
-fn first_group(clues: [Stretch], corpus: Corpus, outline: Outline) -> Group {
-  starts = outline.starts
+fn first_group(clues: [Stretch], corpus: Corpus, starts: [Size]) -> Group {
   var group = Group { clues: [], copies: [], passed: Passed {} }
   for id, clue in clues {
     (at, end) = (u32(starts[clue.first]), u32(starts[clue.last + 1]))
-    add_start(edit group.clues, Cursor { text: u32(id), from: u32(clue.first), at, end }, outline)
+    group.clues.push(Cursor { text: u32(id), from: u32(clue.first), at, end })
   }
 
   for id, sentence in corpus.sentences {
     (at, end) = (u32(starts[id]), u32(starts[id] + corpus.tokens_from(id).size))
-    start = Cursor { text: u32(sentence.document), from: u32(id), at, end }
-    add_start(edit group.copies, start, outline)
+    group.copies.push(Cursor { text: u32(sentence.document), from: u32(id), at, end })
   }
 
   group
 }
 
-// A text may also be read from after its item's number.
-fn add_start(edit cursors: List<Cursor>, start: Cursor, outline: Outline) {
-  cursors.push(start)
-  if outline.cells[start.at].is_item_number { cursors.push(start.moved(1)) }
+// The texts that may begin an item, each with its own number and without the next item's.
+fn Group.as_items(self, clues: [Stretch], corpus: Corpus) -> Group {
+  var items = @clues.filter_map(clue => clue.at_number(corpus))
+  for edit item in items {
+    last = clues[item.text].last
+    if corpus.tokens_of(last, last).last()?.is_item_number == true { item.end -= 1 }
+  }
+
+  Group {
+    clues: items,
+    copies: @copies.filter_map(other => other.at_number(corpus)),
+    passed: @passed,
+  }
+}
+
+// It's at the start of a sentence, and its number may have ended the one before.
+fn Cursor.at_number(self, corpus: Corpus) -> Cursor? {
+  number = try corpus.leading_number(@from)
+  if number == corpus.tokens_from(@from)[0] { self } else { Cursor { ..self, at: @at - 1 } }
 }
 
 fn Search.divide(edit self, take group: Group) {
   Passed { words, gaps, is_mixed } = group.passed
   if words >= alignment.min_shared_words or not is_mixed {
-    @report(group.clues.filter(clue => @may_end(clue)), group.copies)
+    @report(group.clues.filter(clue => @has_ended(clue)), group.copies)
   }
 
   group.clues.retain(clue => not @has_ended(clue))
@@ -126,12 +140,6 @@ fn Search.divide(edit self, take group: Group) {
 // A gap at the end of a clue could stand for anything.
 fn Search.has_ended(self, clue: Cursor) -> Bool {
   clue.at == clue.end or clue.at + @cells[clue.at].gap_size >= clue.end
-}
-
-// The next item's number may be left off.
-fn Search.may_end(self, clue: Cursor) -> Bool {
-  @has_ended(clue)
-    or (@cells[clue.end - 1].is_item_number and @has_ended(Cursor { ..clue, end: clue.end - 1 }))
 }
 
 fn text_count(cursors: [Cursor]) -> Size {

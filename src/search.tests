@@ -81,7 +81,9 @@ fn check_against_all_pairs(texts: [Text]) {
     text = corpus.tokens_of(clue.first, clue.last)
     for start in 0..corpus.sentences.size {
       other = corpus.tokens_from(start)
-      if is_promised(text, other) and alignment.align(text, other, corpus.vocabulary) is not none {
+      if not is_promised(text, other) { continue }
+      aligned = alignment.align(text, other, corpus.vocabulary) else continue
+      if aligned.fit.counts(corpus.leading_number(clue.first), corpus.leading_number(start)) {
         expect (texts, clue, start, found.of(id).has(start)) == (texts, clue, start, true)
       }
     }

@@ -100,6 +100,19 @@ for dark, clear in [("a█", "ab"), ("a█", "a-7-"), ("7,█,", "7,8,"), ("a-XX
     )
 
 
+def items(count, item):
+    rows = "".join(f"{at}. {item.format(at)}\n" for at in range(1, count + 1))
+    return f"The council met on Tuesday.\n{rows}{count + 1}. The bridge is put off.\n"
+
+
+for lead, stop in itertools.product(["", "The money was paid to "], ["", "."]):
+    check_growth(
+        f"1. {lead}████{stop}",
+        lambda size: [items(size * 100, f"{lead}████{stop}"), items(size * 100, lead + "firm {}x.")],
+        lambda size: size * 100,
+    )
+
+
 def headers(count):
     """Lists of addresses, in which any name may be hidden, can be lined up in very many ways."""
     rng = random.Random(1)
