@@ -49,7 +49,7 @@ pub fn align(clue: [Token], other: [Token], vocabulary: Vocabulary) -> Aligned? 
   Aligned { fills: take walk.fills, shared: take walk.shared, fit }
 }
 
-fn walk_over(clue: [Token], other: [Token], vocabulary: Vocabulary) -> Walk? {
+inline fn walk_over(clue: [Token], other: [Token], vocabulary: Vocabulary) -> Walk? {
   (at, other_at) = starts_of(clue, other)
   var walk = Walk { clue, other, at, other_at }
   while not walk.finish(vocabulary) {

@@ -3,7 +3,7 @@ import ./dump { Dump }
 import ./flow
 import ./lists
 import ./marks { Place }
-import ./messages { Timeline }
+import ./messages { Headings, Timeline }
 import ./paragraphs { Span }
 import ./passages { Lines }
 import ./sending { Instant, Sent }
@@ -31,7 +31,12 @@ pub type Corpus {
 pub fn Corpus.new(dump: Dump) -> Corpus {
   var vocabulary = Vocabulary.new(), times = Map<Instant, Bool>()
   texts = dump.documents.map(document => flow.of(document.text, dump.forms))
-  documents = texts.map(text => tokens_in(text, edit vocabulary, edit times))
+  var documents = List<List<Token>>(), timelines = List<Timeline>()
+  for text in texts {
+    lines = messages.lines_of(text)
+    documents.push(tokens_in(text, messages.headings(lines), edit vocabulary, edit times))
+    timelines.push(Timeline.new(lines))
+  }
 
   var sentences = List<Sentence>()
   for document, all in documents {
@@ -42,17 +47,15 @@ pub fn Corpus.new(dump: Dump) -> Corpus {
   }
 
   line_breaks = dump.documents.map(document => passages.line_breaks(document.text))
-  timelines = texts.map(text => Timeline.new(text))
   Corpus { vocabulary, texts, documents, sentences, line_breaks, timelines }
 }
 
 fn tokens_in(
   text: Str,
+  headings: Headings,
   edit vocabulary: Vocabulary,
   edit times: Map<Instant, Bool>,
 ) -> List<Token> {
-  lines = messages.lines_of(text)
-  headings = messages.headings(lines)
   var all =
     with_blackouts_joined(tokens.with_roles(text, headings.roles, edit vocabulary, :word_parts))
   lists.mark_item_numbers(edit all, text)
@@ -71,6 +74,7 @@ fn tokens_in(
 // a page of bars.
 fn with_blackouts_joined(all: [Token]) -> List<Token> {
   var joined = List<Token>()
+  joined.reserve(all.size)
   for at, token in all {
     if edit joined.last() is some(last) and last.kind is :blackout and token.kind is :blackout {
       are_sentences = last.opens is not :nothing and all.get(at + 1)?.opens != :nothing

@@ -35,8 +35,7 @@ pub fn DatedBlock.time_span(self, text: Str) -> Span {
   Span { start: line.start, end: line.start + margin + size }
 }
 
-pub fn Timeline.new(text: Str) -> Timeline {
-  lines = lines_of(text)
+pub fn Timeline.new(lines: [Line]) -> Timeline {
   var parts = List<Part>(), at = 0
   var depth: Size? = none  // This is that of the message's first line of text.
   while lines.get(at) is some(line) {

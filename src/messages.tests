@@ -6,7 +6,7 @@ fn minutes(sketch: Str) -> Text {
     text = text.replace("#{minute}", "May 7, 2019 1:0{minute} PM")
   }
 
-  timeline = Timeline.new(text)
+  timeline = Timeline.new(lines_of(text))
   var found = ""
   for at, byte in text.bytes {
     if byte == '?' {
@@ -66,7 +66,7 @@ test minutes {
 }
 
 test "text with no heading has no time" (text: Text, offset: u8) {
-  expect Timeline.new(text).sent_at(offset) is none or text.contains(":")
+  expect Timeline.new(lines_of(text)).sent_at(offset) is none or text.contains(":")
 }
 
 // How many lines the heading has that a text begins with. A # stands for a header of 50 bytes.

@@ -86,8 +86,12 @@ fn all_reveals(dump: Dump) -> List<Reveal> {
     clues[id].copies(candidates.of(id) + clues[id].starts_by_rare_words(index, corpus), corpus)
   })
 
-  subjects = Subjects.new(clues, corpus)
-  pairing.pairs(sites, copies).flat_map(pair => {
+  pairs = pairing.pairs(sites, copies).filter(pair => {
+    copies[pair.clue][pair.match_at].fills.any(fill => fill.is_telling)
+  })
+
+  subjects = Subjects.new(Set.of(pairs.map(pair => pair.clue)).map(id => clues[id]), corpus)
+  pairs.flat_map(pair => {
     clue = clues[pair.clue].moved_to(pair.sentence)
     reveals_of(clue, copies[pair.clue][pair.match_at], subjects, corpus)
   })
