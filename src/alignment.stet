@@ -141,8 +141,10 @@ fn Walk.take_sentences_from_next(edit self, position: Size, vocabulary: Vocabula
     return
   }
 
+  // The copy's blackout may hide a period.
+  is_whole = @other[fill.end].opens is not :nothing or @other[fill.end - 1].may_hide()
+
   // Nothing holds the clue's start in place, so there each whole sentence is a reading of its own.
-  is_whole = @other[fill.end].opens is not :nothing
   if is_whole and fill.blackout == 0 { return }
 
   for end in reverse next.start + 1..next.end {

@@ -79,6 +79,13 @@ test "hidden sentences that begin a file are each revealed, if a blackout comes 
   ]) == ["0:1 1:1 Roe lied", "0:1 1:1 Acme paid", "0:1 1:1 Ann"]
 }
 
+test "a hidden sentence is quoted, though the copy hides the one before it and its period" {
+  expect found([
+    "We met. ██. The ██ kept the money in a safe. We left.",
+    "██ The firm paid. The mayor kept the money in a safe. We left.",
+  ]).has("0:1 1:1 firm paid. The mayor")
+}
+
 // How much of a sentence such as "The clerk7 kept the 7th sum in safe7" is hidden.
 type Cover = nothing | everything | start | second_word | end
 data Covered { cover: Cover, ends_paragraph: Bool }
