@@ -1,7 +1,7 @@
 # Notes
 
 ## Open questions
-None.
+- **Should all of a long question or answer be in its pair?** The ticket pairs only the passage that begins with `A.` and the one before it, and so does the program. So two questions that end in the same full sentence are one for rule 17, and an answer's later sentences repeat anywhere.
 
 ## Rules that must always hold
 1. Two passages that differ in a number or a negation are never folded together, whatever else is in the dump. A header block's time counts as its date, hour, minute, seconds and zone, in any form.

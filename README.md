@@ -94,6 +94,8 @@ Two header blocks are repeats if they give the same time, and their other lines 
 - An answer is tied to its question only if it begins with `A.` or `A:`, even after a line number, and only its first passage is tied to the question's last. In other forms of interview, such as `Answer:`, `THE WITNESS:` or a bare `A`, and in the rest of a long answer, a sentence of four words is folded wherever you've read it.
 - What a clear copy reveals in a dump of two files, it reveals in any larger dump. So does a copy with blackouts of its own, if the two have up to four blackouts between them in the text that's matched, neither hides just part of a word there, and the copy hides no whole sentence. A reference such as `12(b)(6)` counts as part of a word. Beyond that, the copy is looked for by the sentence's rarest words, in up to 100 sentences that have a blackout or are near one, and it can be missed. Its text is then still served as unread.
 - A withheld paragraph is matched by the text around it, and a greeting and a signature aren't enough if the two messages' times differ. Beside a stock sentence, or in mail with no readable time, it can still raise false alerts. So can a signature that ends in a period, or another message that was sent within a day at nearly the same minute of any hour.
+- A blackout at the start or the end of a file may reveal only the nearest sentence or paragraph that it hides. And a hidden sentence can be left out of an alert if it begins with all that its neighbor shows, as beside `The ████.`
+- A long run of numbered items that are withheld whole needs the text on both sides to match. But if its items end in periods or blank lines, or the copy's have no periods, five of its numbers are enough, so another list can raise false alerts.
 - In a log whose rows have two blackouts, a row also fits a run of several rows. That alerts as a long reading beside the right one.
 - Rows that differ only inside a partly hidden word, as in `XXX-XX-6789`, are each compared with all the others. 2,000 such rows and their clear copy take over a minute.
 
@@ -123,6 +125,7 @@ The proofs start from the words and symbols that were found in a document, and f
 - That familiar text is in fact folded, that a note cites only the first copy of each passage, and that its ranges are in order. Whole batches and notes are compared with slow models.
 - The headings and the totals. What `list` prints is compared with a model, after drawn runs of the other commands.
 - Finding revealed words and parts of words, and the words and lines that an alert quotes. On drawn texts, the search is compared with trying every pair of sentences, and a dump of two files with the same two in a crowd of near copies.
+- Which alerts there are for hidden signatures, runs of hidden sentences, numbered lists and times in two forms. In drawn ones, a clear copy's alerts have to quote just what was hidden.
 - Finding messages and their times, and which blackout and copy an alert cites. Drawn mailboxes are compared with trying every pair of messages.
 - Reading across page breaks, finding headers, and which alerts a form newly raises. Drawn sentences are broken by pages and by plain line ends, and have to alert alike.
 - That a kill, a power cut, a failing disk or a second command at the same time leaves the old state or the new one.
