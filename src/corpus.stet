@@ -63,6 +63,7 @@ fn tokens_in(
     span = block.time_span(text)
     first = all.partition_point(token => token.start < span.start)
     size = all[first..].partition_point(token => token.start < span.end)
+    if size == 0 { continue }  // It's inside a label in brackets.
     id = times.position_or_insert(block.time.instant, true)
     all[first].time = TimeField { id: u32(id), size: u32(size) }
   }

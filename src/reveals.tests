@@ -1209,6 +1209,11 @@ test "a time that's misread or hidden still matches its own form, and alerts onc
   expect found([dark.replace("07", "██"), shown]) == ["0:1-2 1:1-2 Ann|07?"]
 }
 
+test "a time may be inside a blackout's label" {
+  dark = "From: [redacted\nSent:5/7/2019 1:17 PM\n ]{each("", "\nTo: Bob Lee and Cy Doe")}"
+  expect found([dark, dark]) == []
+}
+
 const long_subject = "Subject: RE: Paving bids for the roads by the park"
 
 test "text that follows a long subject with no blank line is still revealed" {
