@@ -27,6 +27,7 @@ pub fn max_hidden(may_span_paragraphs: Bool) -> Size {
 // `clue` is some whole sentences. Returns none unless `other` begins with the same ones, apart from
 // an item's number at either end.
 pub fn align(clue: [Token], other: [Token], vocabulary: Vocabulary) -> Aligned? {
+  if clue.size < min_shared_words { return none }
   if is_hidden_paragraph(clue) and other.first()?.opens != :paragraph { return none }
 
   var walk = try (walk_over(clue, other, vocabulary)

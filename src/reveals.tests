@@ -187,6 +187,16 @@ test "items that have the same words are told apart by their numbers" {
     == List.filled_by(4, at => "firm{20 + at}")
 }
 
+test "a blackout may be followed by nothing but an item's number" {
+  paid = "the city paid for it"
+  texts = [
+    "{paid}\n\n██. > \n2. \n\n\n██\n1. ",
+    "II.\n\n██. > ██ {paid}\n██\n1. ",
+    "{paid}\n\n██. > ██ {paid}\n██\n1. ",
+  ]
+  expect found([texts[0], texts[1], texts[2]]).all(alert => alert.contains(paid))
+}
+
 test "an item is revealed by a quote of just that item" {
   dark = "1. The paving contract goes to ██\n2. The sewer contract goes to ██\n3. That is all."
   expect found([dark, "> 1. The paving contract goes to Acme."]) == ["0:1-2 1:1 Acme?"]
