@@ -1,13 +1,10 @@
 # Notes
 
-## Open questions
-- **Should all of a long question or answer be in its pair?** The ticket pairs only the passage that begins with `A.` and the one before it, and so does the program. So two questions that end in the same full sentence are one for rule 17, and an answer's later sentences repeat anywhere.
-
 ## Rules that must always hold
-1. Two passages that differ in a number or a negation are never folded together, whatever else is in the dump. A header block's time counts as its date, hour, minute, seconds and zone, in any form.
+1. Two passages that differ in a number or a negation are never folded together, whatever else is in the dump. A header block's time counts as rule 15 says.
 2. Only text that I marked as read counts as read. Adding or displaying a document marks nothing.
 3. A passage that I haven't read is never folded away, unless the same output has already shown it.
-4. Every passage that I'm shown is verbatim, and cites the file and lines that it came from.
+4. Every passage that I'm shown is verbatim, even in how a header writes its time, and cites the file and lines that it came from.
 5. Each document of a batch is the one that adds the most unread text to those before it.
 6. I'm told when another copy shows what was blacked out, even if that was only part of a word, or a whole paragraph of the same message.
 7. A note that says "read" cites no line of text that I haven't marked, and one that says "shown above" cites none that wasn't shown above.
@@ -18,9 +15,8 @@
 12. Only a whole line that fits a form I declared is left out as a stamp.
 13. Declaring a form and removing it leaves every answer as it was.
 14. A page that's cited is the page that the text is on.
-15. Headers that are repeats word for word stay repeats, even if the scanner misread a weekday or a month.
-16. A header that I'm shown has its time just as its file writes it.
-17. An answer to one question never counts as read for another.
+15. Two header blocks are repeats if they give the same date, hour, minute, seconds and zone, in any form, and their other lines repeat in the same order. So are two that repeat word for word, even if the scanner misread a weekday or a month.
+16. An answer to one question never counts as read for another. An answer is a passage that begins with `A.` or `A:`, even after digits and symbols such as `12` or `4:12`, but not as in `10:30 A.M.` Its question is the one passage before it, unless that's the lines that begin a message.
 
 ## Other rules
 SPEC.md is a brief. Where it leaves a choice, the program shows text again rather than risk hiding it.
@@ -28,7 +24,7 @@ SPEC.md is a brief. Where it leaves a choice, the program shows text again rathe
 ### Repeats
 - A passage is a sentence, so that a quote of half a paragraph is recognized. A document made only of sentences that were read in different places counts as read.
 - A small scanning error is only what a scanner does: look-alike letters, stray punctuation, and words that are split or run together. Any other changed letter makes a new passage, since "hired" and "fired" are one letter apart too.
-- Case, quotation marks, `>` marks, line breaks, hyphens inside words and ordinary punctuation are ignored. Question marks, other symbols, and punctuation that belongs to a number are not. Nor is a pause after a negation, as in `No — charges were filed`, or the case of a unit such as `mW` or `MB`. Those units are listed in src/terms.stet.
+- Case, quotation marks, `>` marks, line breaks, hyphens inside words and ordinary punctuation are ignored. Question marks, other symbols, and punctuation that belongs to a number are not. Nor is a pause after a negation, as in `No — charges were filed` or `No. Charges were filed`, or the case of a unit such as `mW` or `MB`. Those units are listed in src/terms.stet.
 - A `>` that starts a line is a quote mark, unless an amount (`5`, `-.5`, `€5`), `$` or `=` follows it directly. So a line `> 50 ppm` reads as `50 ppm`, and a quote that's written as `>50 men` can come back as unread, or miss an alert.
 - A dash, a bracket, `>`, `~` or `^` belongs to an amount in digits that follows it, even past a currency, as in `-US$5` or `(USD 5)`, or if its digits are blacked out, as in `($███)`. All but the bracket also reach past quotation marks and emphasis. The currency codes are listed in src/amounts.stet.
 - Two or more commas, or two or more tabs, count if an amount in digits comes right after them, and so does how many there are. The amount may have its signs, a bracket and a `"`. Tabs that begin a line don't count. They add no word, and `,,████` is filled by `,,500`.
@@ -42,13 +38,8 @@ SPEC.md is a brief. Where it leaves a choice, the program shows text again rathe
 - A number's digits are never corrected, so `1OO` isn't `100`. A word with a stray 0, 1 or 5, such as `appr0ved`, is a word.
 - The lists of negations, number words and abbreviations are English.
 - A run of sentences that have under four words each, such as "Approved. Thanks, Ann", is one passage. It's a repeat only between the same two sentences.
-- A passage that begins with `A.` or `A:` is an answer, even after digits and symbols such as `12` or `4:12`. `10:30 A.M.` isn't one. An answer and the passage before it repeat only as a pair, unless that's the lines that begin a message. If either is short, the pair needs its neighbors too. Pairs that share a passage repeat all together or not at all.
-- The lines that begin a message are one passage and one sentence, whatever their length and punctuation. They never join the text before or after them, and they're a repeat whatever is around them. A stop after a negation in them still counts as a pause.
-- Two header blocks are also repeats if they give the same date, hour, minute, seconds and zone, and their other lines repeat, in the same order. The weekday makes no difference. `Sent:` and `Date:` are one field, wherever it stands. Two such headers are the same sentence for a short passage beside them.
-- Headers stay apart if only one gives seconds (even `:00`) or a zone, or if they spell one zone two ways, as `EDT` and `-0400`. A header with none could be a copy of either of two messages.
-- What follows a header's time is its zone only if all of it surely is one: codes listed in src/zones.stet, offsets such as `-0400` or `GMT+2`, and a name of capitalized words that ends in `Time` or follows `(UTC…)` or `(GMT…)`. A name has no number or negation, and may end as in `(US & Canada)`. Anything else, such as `EDT NOT SENT`, is compared with the other lines, where it stands.
-- A block with both `Sent:` and `Date:`, or with no readable time, is only compared word for word. So is `On … wrote:`.
-- Headers that are repeats word for word are all read like the cleanest of them, which is the first with a readable time and the longest zone. So `Tucsday, May 07, 2019` is folded with `Tue 5/7/2019` once the dump has the same header with `Tuesday, May 07, 2019`, and not before.
+- A question and its answer repeat only as a pair. If either is short, the pair needs its neighbors too. Pairs that share a passage repeat all together or not at all.
+- The lines that begin a message are one passage and one sentence, whatever their length and punctuation. They never join the text before or after them, and they're a repeat whatever is around them.
 - The first copy of a passage in the dump gives its number of words.
 - A line that's just `Original Message` or `Forwarded message` between dashes, in any case, quoted or not, is read as a blank line.
 
@@ -58,7 +49,7 @@ SPEC.md is a brief. Where it leaves a choice, the program shows text again rathe
 - A page break is a run of stamps and blank lines that has a stamp. It's read as a plain line end if the line before it has 50 bytes or more, or the line after begins with a lowercase letter, leaving out `>` marks and white space at their ends. Any other is read as a blank line, except in a header block.
 - In a header block, it's a line end if the block goes on after it to a field that it doesn't have yet. Those are the seven that can begin a block, and `Attachments`, `Importance`, `Sensitivity`, `Categories`, `Reply-To` and `Message-ID`.
 - A line of text is on the page of the first stamp below it whose form has a `#`. It has no page if there's none, or if a form feed lies between the start of its text and that stamp. Any line but a stamp or one that's read as blank is text here, even `-----`.
-- An excerpt's citation and both of an alert's add the first and last page of their lines of text, or one if the two stamps read the same. They add nothing if any of those lines has no page. Fold notes and the command that ends a batch have no pages.
+- Only an excerpt's citation and both of an alert's have pages. They add the first and last page of their lines of text, or one if the two stamps read the same. They add nothing if any of those lines has no page.
 - `stamp` alerts to the readings that the form brings. It doesn't alert again to the same words for the same blackout, and `unstamp` prints no alerts. Like `add`, it saves first.
 
 ### Reading
@@ -76,7 +67,6 @@ SPEC.md is a brief. Where it leaves a choice, the program shows text again rathe
 - A blackout is a bar such as `████` or `░░░░`, four or more Xs, `REDACTED`, a short label in brackets or braces with "redacted" or "withheld" (even misread), or an exemption. Each counts as one word. A label in square brackets may have punctuation, as in `[REDACTED-PII]`. Blank space, `b6`, `xxxx` and `▬▬▬` aren't blackouts.
 - An exemption has a number from 1 to 9, and is written as `(b)(6)`, `(B)(6)`, `(b)(7)(C)`, `b(6)`, `b(7)(C)`, `[b6]` or `[b7C]`. `b(6)` has to be a word of its own. Exemptions may be run together or joined by `/`, and one may go on with `(7)` and a letter from A to F, directly or after a comma, semicolon or slash, as in `(b)(6), (7)(C)`. `B(6)` and `[B6]` are text, and `(b)(6) (7)(C)` ends at its space.
 - `552(b)(6)`, `552(B)(6)` and `26(a)(2)(B)(1)` are references. After any other number, as in `20(b)(6)`, an exemption alerts if another copy has a longer number there, such as `2019`, and not for `20(c)`. So a reference that's renumbered from `1(b)(2)` to `12(b)(2)` raises a false alert.
-- An alert is raised whichever copy came first, the clear one or the one with the blackout.
 - Any blackout may hide the start, the end or the middle of a word or a number. `UNREDACTED` and `NON-REDACTED` are ordinary words.
 - An alert quotes each word or number that a blackout touches once and whole, as the clear copy spells it, with its hyphens, separators, currency, signs and `'s`. So `$40,███` gives “$40,500”, and `██'s` gives “Acme Inc.'s”. A date and a mail address are one word each. A comma that can't be inside a number, as in `2019,500`, ends it.
 - No other punctuation is quoted at either end. A dash is a minus only if it's short and touches just the amount. Brackets around just an amount are both quoted, as in “($9,000)”, and a bracket at an end whose partner is outside the quote is left out. One in the middle stays, and gets its partner if that's next to the quote, as in “Ann (the mayor)”.
@@ -85,12 +75,11 @@ SPEC.md is a brief. Where it leaves a choice, the program shows text again rathe
 - A copy's blackout doesn't show where a fill begins. If the copy goes straight on from it with the text that follows the other's, it reveals nothing. Nor does a fill that follows such a blackout or begins the match, and ends in a hidden sentence, unless the copies share a word before it, both begin their files, or follow the same sentence.
 - A partly hidden word that begins or ends the matched text is filled from one sentence.
 - A copy has to share at least five words with the blacked-out text, not counting pieces such as `'s`, and agree with all of its sentence that both show. A shorter sentence is matched with its neighbors. An alert says whether the neighbors matched.
-- A blackout is filled with up to 200 words and symbols from one paragraph. One that's a paragraph by itself may be filled with several, and up to 2,000.
-- Hidden sentences in a row are one blackout. If a paragraph ends between them, it too may be filled with several. A whole sentence that could be under them or under the next sentence's blackout is quoted for them.
+- Hidden sentences in a row are one blackout. A blackout is filled with up to 200 words and symbols from one paragraph. If it's a paragraph by itself, or one ends inside it, it may be filled with several, and up to 2,000. A whole sentence that could be under hidden sentences or under the next sentence's blackout is quoted for the former.
 - An item's number is a number and a period that begin a sentence. So is one that begins a line or follows a blackout, if it counts on from the last such number, and a `1.` that begins a line. For alerts, it makes no difference whether a copy has it at the end of one sentence or the start of the next, or lacks the one that follows a match of whole items. Where two copies differ so, they have to begin at the same item, and item numbers aren't among their five words.
 - A run of numbered items that each show under five words is also matched as a whole, by the text on both sides. Each item gets its own alert. If it has no period, the lines that are cited for it end with the next item's number.
 - A row with two blackouts also fits the start of one row and the end of a later one, which alerts as a long reading beside the right one.
-- Each different reading alerts once, however often it's quoted. It cites a blackout and a copy whose times are known and don't differ, if there are any, however long the sentence is. Next come those whose neighbors match, and then the earliest blackout and copy.
+- Each different reading alerts once, whichever copy came first, however often it's quoted and however its copies write a time. It cites a blackout and a copy whose times are known and don't differ, if there are any, however long the sentence is. Next come those whose neighbors match, and then the earliest blackout and copy.
 - An alert cuts a line 200 bytes from the text that it's about, and marks the cut with `…`.
 
 ### Messages and their times
@@ -98,13 +87,12 @@ SPEC.md is a brief. Where it leaves a choice, the program shows text again rathe
 - A block begins with `From`, `Sent`, `Date`, `To`, `Cc`, `Bcc` or `Subject`, in any case, and even if it's misread or written as `*From:*`. It ends at a blank line, or where one of those comes again. A header goes on to the next line if that's indented, or if its own has 50 bytes or ends in `,` or `;`. After 50 bytes, that line may have lost its quote marks.
 - Past a block's last field, 50 bytes aren't enough if a full sentence follows: the next line doesn't begin with a lowercase letter, and it or a later line that would be taken in ends in `.`, `?` or `!` after five words or more.
 - Indented text directly under a header, or a bare greeting under a long subject, is part of that header.
-- A message's time is on its `Sent:` or `Date:` line, or in `On … wrote:`, as `May 7, 2019 1:17 PM`, `May 7, 2019, at 1:17 PM`, `5/7/2019 1:17 PM` (month first) or `7 May 2019 13:17`. Each may have a weekday, seconds and a zone. A wrong weekday is ignored, and so are commas. A name may be cut to three letters or more.
-- Text outside a message has no time. Nor has a message whose time is missing, impossible, even partly blacked out, or in another form, such as `5/7/19 1:17 PM` or `5/7/2019 13:17`. Times rule out no match of such text.
-- For alerts, `Sent:` and `Date:` match if their times are one for repeats, or word for word. The field has to stand in the same place in both blocks. A reading alerts once, however its copies write the time.
-- Two times differ if their dates are more than a day apart, or their minutes more than one, with 59 next to 00. Hours and zones are ignored.
-- If a blackout's sentence shows under five whole words, a match by its neighbors doesn't count where the blackout's time differs from that of the first word that's revealed. If the copy shares no word before the blackout, the time of the words after it mustn't differ either.
-- It counts anyway if the sentence directly before or after the blackout's is a full one, and the copy shows five of its words. A full sentence has five words or more, and ends in `.`, `?` or `!`, even inside a quotation mark or a bracket, or begins with `- `, `* ` or `•`. Its punctuation is that of the blacked-out copy.
-- Nothing tells such a sentence from a signature of five words that ends in a period (`Ann Roe, Acme Paving Inc.`) or begins with `- `, so that matches at any time too. So does a blackout with no blank line before a signature of five words, since they're one sentence.
+- A message's time is on its `Sent:` or `Date:` line, or in `On … wrote:`, as `May 7, 2019 1:17 PM`, `May 7, 2019, at 1:17 PM`, `5/7/2019 1:17 PM` (month first) or `7 May 2019 13:17`. Each may have a weekday, seconds and a zone. The weekday and commas are ignored, and a name may be cut to three letters or more. There's no time outside a message, or where it's missing, impossible, even partly blacked out, or in another form, such as `5/7/19 1:17 PM` or `5/7/2019 13:17`.
+- What follows a header's time is its zone only if all of it surely is one: codes listed in src/zones.stet, offsets such as `-0400` or `GMT+2`, and a name of capitalized words that ends in `Time` or follows `(UTC…)` or `(GMT…)`. A name has no number or negation, and may end as in `(US & Canada)`. Other text that begins like a code or has the word `Time`, such as `EDT NOT SENT`, is compared with the other lines, where it stands. After anything else, such as `or so`, the time isn't read.
+- When headers are compared, for repeats or for alerts, `Sent:` and `Date:` are one field. Their times don't match if only one gives seconds (even `:00`) or a zone, or if they spell one zone two ways, as `EDT` and `-0400`. Headers that repeat word for word all get the time of the cleanest of them, which is the first with a readable time and the longest zone.
+- To tell messages apart, two times differ if their dates are more than a day apart, or their minutes more than one, with 59 next to 00. Hours and zones are ignored, and text with no time differs from none.
+- If a blackout's sentence shows under five whole words, a match by its neighbors doesn't count where the blackout's time differs from that of the first word that's revealed. If the copy shares no word before the blackout, the time of the words after it mustn't differ either. It counts anyway if the sentence directly before or after the blackout's is a full one in the blacked-out copy, and the other shows five of its words.
+- Such a full sentence has five words or more, and ends in `.`, `?` or `!`, even inside a quotation mark or a bracket, or begins with `- `, `* ` or `•`. A signature such as `Ann Roe, Acme Paving Inc.` is one too. And a blackout with no blank line before a signature of five words matches at any time, since they're one sentence.
 - Of two readings that end at one place, the shorter is taken. But if the times rule that out, and the longer begins in clear text at the blackout's own time, it's the longer, as when a withheld text quotes an older message.
 
 ### Deliveries
