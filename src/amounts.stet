@@ -1,7 +1,7 @@
 // Recognizes where an amount begins, so that the sign before it isn't taken for punctuation.
 import unicode
 import ./blackouts
-import ./terms
+import ./terms { char_at }
 
 const currency_codes = terms.word_set("USD EUR GBP JPY CNY CHF CAD AUD MXN INR")
 
@@ -11,14 +11,14 @@ const capitals = ascii_set_where(c => c is 'A'..='Z')
 // it has the same signs as a clear copy.
 pub fn begins(text: Str) -> Bool {
   letters = text[..text.bytes.skip(0, capitals)]
-  has_currency = currency_codes.has(letters) or is_currency(first_char(text[letters.size..]))
+  has_currency = currency_codes.has(letters) or is_currency(char_at(text, letters.size))
   if not has_currency { return begins_number(text) }
 
   number = after_any(text[letters.size..], char => is_currency(char) or char.is_space())
   [number, number.trim_prefix("(")].any(rest => begins_number(rest) or blackouts.begins(rest))
 }
 
-fn begins_number(text: Str) -> Bool { terms.is_digit(first_char(text.trim_prefix("."))) }
+fn begins_number(text: Str) -> Bool { terms.is_digit(char_at(text.trim_prefix("."), 0)) }
 
 // Also true if a sign comes directly before that, as in -5 or +$5.
 pub fn begins_signed(text: Str) -> Bool { begins(after_any(text, char => is_sign(char))) }
@@ -37,9 +37,6 @@ pub fn is_currency(char: Char) -> Bool { unicode.category(char) is :currency_sym
 pub fn is_dash(char: Char) -> Bool { terms.is_hyphen(char) or char is '‒' | '–' | '—' | '―' }
 
 pub fn is_sign(char: Char) -> Bool { is_dash(char) or char is '−' | '+' | '±' }
-
-// The end of the text reads as a space.
-fn first_char(text: Str) -> Char { text.bytes.decode_char(0)?.0 else ' ' }
 
 fn after_any(text: Str, is_skipped: fn(Char) -> Bool) -> Str {
   var at = 0

@@ -4,8 +4,8 @@ import unicode
 import ./corpus { Corpus }
 import ./paragraphs
 import ./passages
+import ./prose
 import ./sending { Sent }
-import ./terms
 
 // When a blackout, or the first word that fills it, was sent. If a copy shares no word before that,
 // only what follows makes it a copy, and `resumed` is the time of that. A blackout is anchored on a
@@ -47,29 +47,19 @@ pub fn of_blackout(sentence: Size, corpus: Corpus) -> Context {
   }
 }
 
-const min_full_words = 5
-
 // Whether a sentence is long enough, and is written as prose or as an item of a list.
 fn is_full(id: Size, corpus: Corpus) -> Bool {
   sentence = corpus.sentences[id]
   all = corpus.documents[sentence.document]
   text = corpus.texts[sentence.document]
-  if passages.word_count(all[sentence.start..sentence.end]) < min_full_words { return false }
+  if passages.word_count(all[sentence.start..sentence.end]) < prose.min_full_words { return false }
 
+  // A question mark is a token. Any other stop is in the rest of the line, which isn't trimmed.
   last = all[sentence.end - 1]
   all.get(sentence.end)?.opens == :sentence
     or text[last.start] == '?'
-    or ends_with_stop(text[last.end..].cut('\n').0)
+    or prose.ends_with_stop(text[last.end..].cut('\n').0, skips_spaces: true)
     or has_bullet(text, all.get(sentence.start - 1)?.end, all[sentence.start].start)
-}
-
-fn ends_with_stop(punctuation: Str) -> Bool {
-  inner = unicode.trim_where(
-    punctuation,
-    char => char.is_space() or terms.is_quote(char) or char is ')' | ']',
-  )
-
-  inner.bytes.last() is some('.' | '!')
 }
 
 // `start` is the offset of a sentence's first token, and `previous_end` where the one before ends.

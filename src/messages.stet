@@ -1,6 +1,7 @@
 // Finds the mail messages in a document, to say where each begins and when it was sent.
 import unicode
 import ./paragraphs { Role, Span }
+import ./prose
 import ./sending { Sent, Written }
 import ./terms
 
@@ -194,8 +195,6 @@ fn Line.is_overflow_of(self, previous: Line, first: Line) -> Bool {
   @header() is none and paragraphs.Line { depth: @depth, content: @text }.is_overflow_of(before)
 }
 
-const min_prose_words = 5
-
 // After a long subject and no blank line, a message's text looks like more of the subject. If the
 // lines past a block's last field have a full sentence, returns where that text begins.
 fn start_of_prose(block: [Line], fields_end: Size) -> Size? {
@@ -204,10 +203,11 @@ fn start_of_prose(block: [Line], fields_end: Size) -> Size? {
     if line.header() is not none or line.is_plainly_wrapped(block[at - 1], block[0]) { continue }
     if line.begins_in_lowercase() { continue }
 
-    var words = 0
+    var words = 0  // Tokens depend on the headings, so here words are counted by their spaces.
     for later in block[at..] {
       words += later.text.words().count()
-      if words >= min_prose_words and later.ends_with_stop() { return at }
+      if words < prose.min_full_words { continue }
+      if prose.ends_with_stop(later.text, skips_spaces: false) { return at }
     }
 
     break
@@ -218,9 +218,4 @@ fn start_of_prose(block: [Line], fields_end: Size) -> Size? {
 
 pub fn Line.begins_in_lowercase(self) -> Bool {
   @text.bytes.decode_char(0) is some((char, _)) and unicode.is_lower(char)
-}
-
-fn Line.ends_with_stop(self) -> Bool {
-  inner = unicode.trim_where(@text, char => terms.is_quote(char) or char is ')' | ']')
-  inner.bytes.last() is some('.' | '?' | '!')
 }

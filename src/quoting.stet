@@ -2,7 +2,7 @@
 import ./alignment { Fill }
 import ./amounts { is_currency, is_dash }
 import ./paragraphs { Span }
-import ./terms { is_apostrophe, is_hyphen }
+import ./terms { char_at, is_apostrophe, is_hyphen }
 import ./tokens { Token }
 
 // A document's text, and its tokens from the start of a sentence on.
@@ -31,9 +31,7 @@ pub fn Source.quotes(self, fills: [Fill]) -> List<Span> {
 
 fn Source.spelling(self, at: Size) -> Str { @text[@tokens[at].start..@tokens[at].end] }
 
-// The text's ends read as spaces.
-fn Source.char_at(self, offset: Size) -> Char { @text.bytes.decode_char(offset)?.0 else ' ' }
-
+// The start of the text reads as a space.
 fn Source.char_before(self, offset: Size) -> Char {
   @text[..offset].last_bytes(4).char_list().last() else ' '
 }
@@ -48,8 +46,8 @@ fn Source.trimmed(self, take run: Run) -> Run {
 fn Source.is_punctuation(self, at: Size) -> Bool {
   token = @tokens[at]
   if token.kind is not :symbol { return false }
-  char = @char_at(token.start)
-  if char is '!' | '<' { return @char_at(token.end) != '=' }
+  char = char_at(@text, token.start)
+  if char is '!' | '<' { return char_at(@text, token.end) != '=' }
   is_dash(char) or char is ',' | '.' | ':' | ';' | '?' | '…' | '(' | '{' | '}' | '/' | '\t'
 }
 
@@ -71,7 +69,7 @@ fn Source.are_joined(self, left: Size, right: Size) -> Bool {
   if between is "" | "." | "_" | "@" | "&" | "°" { return true }
 
   // These are as in US$5, Inc.'s, mid-$400s and 5%-owned. A hyphen may end a line.
-  unwrapped = if between.has('\n') and is_hyphen(@char_at(@tokens[left].end)) {
+  unwrapped = if between.has('\n') and is_hyphen(char_at(@text, @tokens[left].end)) {
     paragraphs.on_one_line(between)
   } else {
     copy between
@@ -85,7 +83,7 @@ fn Source.are_joined(self, left: Size, right: Size) -> Bool {
 
   // These are references, such as 401(k) and 12(b)(6).
   if between == ")(" or (between == "(" and @is_figure(left)) {
-    return @char_at(@tokens[right].end) == ')'
+    return char_at(@text, @tokens[right].end) == ')'
   }
 
   if not (@is_figure(left) and @is_figure(right)) { return false }
@@ -126,7 +124,7 @@ fn Source.with_signs(self, word: Run) -> Span {
   }
 
   start = @tokens[run.first].start
-  match (@char_before(start), @char_before(end), @char_at(end)) {
+  match (@char_before(start), @char_before(end), char_at(@text, end)) {
     ('[', _, ']') if @is_amount(run) => Span { start: start - 1, end: end + 1 }
     // The last mark of “>60” was taken for inches.
     ('“' | '"', '”' | '"', _) | ('‘' | '\'', '’' | '\'', _) => Span {
@@ -143,8 +141,8 @@ fn Source.has_sign_after(self, at: Size) -> Bool {
     return false
   }
 
-  char = @char_at(sign.start)
-  if is_hyphen(char) or char is '−' | '+' { return not is_dash(@char_at(sign.end)) }
+  char = char_at(@text, sign.start)
+  if is_hyphen(char) or char is '−' | '+' { return not is_dash(char_at(@text, sign.end)) }
   is_currency(char) or is_apostrophe(char) or char is '%' | '‰' | '°' | '"' | '”'
 }
 
@@ -157,7 +155,7 @@ fn Source.has_sign_before(self, at: Size) -> Bool {
     return sign.kind is :word and amounts.begins(@text[sign.start..])
   }
 
-  (earlier, char) = (@char_before(sign.start), @char_at(sign.start))
+  (earlier, char) = (@char_before(sign.start), char_at(@text, sign.start))
   if is_currency(char) { return not terms.is_digit(earlier) }
   if @tokens.get(at - 2) is some(word) and word.kind is not :symbol and word.end == sign.start {
     return false
@@ -168,7 +166,7 @@ fn Source.has_sign_before(self, at: Size) -> Bool {
   match char {
     '<' | '>' | '≤' | '≥' | '≠' | '~' | '≈' | '±' => true
     '=' => earlier is '<' | '>' | '!'
-    '!' => @char_at(sign.end) == '='
+    '!' => char_at(@text, sign.end) == '='
     '.' => between.is_empty() and earlier != '.'
     else => between.is_empty()
       and amounts.is_sign(char)
@@ -185,7 +183,7 @@ fn Source.is_amount(self, run: Run) -> Bool {
   for at, token in own {
     is_part = match token.kind {
       :number | :blackout => true
-      :symbol => not (first < at < last) or @char_at(token.start) is ',' | '.'
+      :symbol => not (first < at < last) or char_at(@text, token.start) is ',' | '.'
       else => amounts.begins(@text[token.start..])
     }
 

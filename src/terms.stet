@@ -124,6 +124,9 @@ pub fn without_hyphens(spelling: Str) -> Text {
   joined
 }
 
+// The end of the text reads as a space.
+pub fn char_at(text: Str, offset: Int) -> Char { text.bytes.decode_char(offset)?.0 else ' ' }
+
 pub fn is_apostrophe(char: Char) -> Bool { char is '\'' | '’' | '‘' | '`' | '´' }
 
 pub fn is_quote(char: Char) -> Bool {

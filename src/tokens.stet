@@ -5,7 +5,8 @@ import ./amounts { is_currency, is_dash, is_sign }
 import ./blackouts
 import ./messages
 import ./paragraphs { Paragraph, Role }
-import ./terms { Kind, Term, is_apostrophe, is_digit, is_hyphen, is_quote }
+import ./prose
+import ./terms { Kind, Term, char_at, is_apostrophe, is_digit, is_hyphen, is_quote }
 
 // What a token is the first of.
 pub type Opening = nothing | sentence | paragraph
@@ -128,7 +129,7 @@ fn Scanner.scan(edit self, edit tokens: List<Token>, edit vocabulary: Vocabulary
 
 fn Scanner.step(edit self, edit tokens: List<Token>, edit vocabulary: Vocabulary) {
   start = @at
-  char = @char_at(start)
+  char = char_at(@text, start)
   if is_word_char(char) and not @begins_exemption(start) {
     @at = if @detail is :word_parts { @part_end(start) } else { @word_end(start) }
     spelling = @text[start..@at]
@@ -158,7 +159,7 @@ fn Scanner.step(edit self, edit tokens: List<Token>, edit vocabulary: Vocabulary
     is_divider = char == ',' and follows_word and amounts.begins(@text[@at..])
     @add_symbol(edit tokens, start, shape, edit vocabulary, is_divider)
   } else if is_quote(char) {
-    next = @char_at(@at)
+    next = char_at(@text, @at)
     begins_text = is_word_char(next) or is_currency(next) or amounts.begins_signed(@text[@at..])
     follows_word = attached is some(token) and token.kind is not :symbol
     @open_quote = if begins_text and not follows_word { char } else { none }
@@ -246,9 +247,12 @@ fn Scanner.add_token(
 // A word runs on over hyphens and apostrophes, and over the signs of a number such as $40,000.
 fn Scanner.link(self, previous: Token, start: Size, kind: Kind) -> Link {
   if start < @citation_end { return :citation }
-  if kind is :symbol and not is_number_sign(@char_at(start)) { return :apart }
+  if kind is :symbol and not is_number_sign(char_at(@text, start)) { return :apart }
   if start == @citation_end { return :joined }
-  if previous.kind is :symbol and not is_number_sign(@char_at(previous.start)) { return :apart }
+  if previous.kind is :symbol and not is_number_sign(char_at(@text, previous.start)) {
+    return :apart
+  }
+
   if previous.end == start { return :joined }
 
   joiner_at = if previous.link is :citation {
@@ -259,7 +263,7 @@ fn Scanner.link(self, previous: Token, start: Size, kind: Kind) -> Link {
     previous.end
   }
 
-  joiner = @char_at(joiner_at)
+  joiner = char_at(@text, joiner_at)
   if kind is :symbol or @after_joiner(joiner_at) != start { return :apart }
   if is_hyphen(joiner) { return :joined }
   if is_apostrophe(joiner) { return :apostrophe }
@@ -274,14 +278,9 @@ fn Scanner.link(self, previous: Token, start: Size, kind: Kind) -> Link {
   }
 }
 
-// The end of the paragraph reads as a space.
-fn Scanner.char_at(self, at: Int) -> Char {
-  if @text.bytes.decode_char(at) is some((char, _)) { char } else { ' ' }
-}
-
 fn Scanner.skip_while(self, from: Size, is_skipped: fn(Char) -> Bool) -> Size {
   var at = from
-  while at < @text.size and is_skipped(@char_at(at)) { at += @char_at(at).utf8_size() }
+  while at < @text.size and is_skipped(char_at(@text, at)) { at += char_at(@text, at).utf8_size() }
   at
 }
 
@@ -291,19 +290,19 @@ fn Scanner.word_end(self, start: Size) -> Size {
   loop {
     part_start = end
     end = @skip_while(@text.bytes.skip(end, ascii_word_chars), char => is_word_char(char))
-    joiner = @char_at(end)
+    joiner = char_at(@text, end)
     if not (is_apostrophe(joiner) or is_hyphen(joiner)) { return end }
     if @text[end - 1].is_digit() and terms.is_numeral(@text[part_start..end]) { return end }
 
     next = @after_joiner(end)
-    if not is_word_char(@char_at(next)) or is_digit(@char_at(next)) { return end }
+    if not is_word_char(char_at(@text, next)) or is_digit(char_at(@text, next)) { return end }
     end = next
   }
 }
 
 // Where a word would go on after the character at `at`. A hyphen may end a line.
 fn Scanner.after_joiner(self, at: Size) -> Size {
-  joiner = @char_at(at)
+  joiner = char_at(@text, at)
   next: Size = at + joiner.utf8_size()
   if not is_hyphen(joiner) { return next }
   after_spaces = @skip_while(next, char => char.is_space())
@@ -343,7 +342,7 @@ fn Scanner.symbol(self, char: Char, attached: Token?, tokens: [Token]) -> Text? 
   ends_number = terms.ends_with_digit(before)
   if is_quote(char) {
     // Inches may be written as two marks: 5''.
-    follows_feet = attached is some(token) and is_apostrophe(@char_at(token.start))
+    follows_feet = attached is some(token) and is_apostrophe(char_at(@text, token.start))
     if follows_feet and is_apostrophe(char) and @open_quote is none { return "'" }
 
     // These are feet and inches, unless they close a quotation.
@@ -355,7 +354,7 @@ fn Scanner.symbol(self, char: Char, attached: Token?, tokens: [Token]) -> Text? 
   follows_negation = @opens is :nothing and tokens.last()?.kind == :negation
   is_kept = @starts_number(char)
     or (is_dash(char) and (ends_number or spells_range(before, @word_at(@at))))
-    or (char is '!' | '>' and @char_at(@at) == '=')
+    or (char is '!' | '>' and char_at(@text, @at) == '=')
     or @text[..@at].ends_with("<>")
     // "No, charges were filed" isn't "No charges were filed".
     or (follows_negation and (char is ',' | ';' | ':' | '…' or is_dash(char)))
@@ -378,7 +377,7 @@ fn Scanner.starts_number(self, char: Char) -> Bool {
   if char == '(' { next = @skip_while(next, c => c.is_space()) }
   if is_dash(char) {
     next = @skip_while(next, c => is_padding(c))
-    if @char_at(next) == '(' { next += 1 }
+    if char_at(@text, next) == '(' { next += 1 }
   }
 
   amounts.begins(@text[next..])
@@ -400,7 +399,7 @@ fn spells_range(from: Str, to: Str) -> Bool {
 // Capitals aren't consulted, since scanners misread them.
 fn Scanner.ends_sentence(self, char: Char, attached: Token?, tokens: [Token]) -> Bool {
   if char is not '.' | '?' | '!' { return false }
-  if not @char_at(@skip_while(@at, c => is_quote(c) or c is ')' | ']')).is_space() { return false }
+  if not char_at(@text, @skip_while(@at, c => prose.is_closer(c))).is_space() { return false }
   if char != '.' { return true }
 
   token = attached else return true
@@ -411,7 +410,7 @@ fn Scanner.ends_sentence(self, char: Char, attached: Token?, tokens: [Token]) ->
   spelling = @text[token.start..token.end]
   if token.kind is :number { return token.opens is :nothing }  // Else it numbers a list's item.
   if token.kind is :negation {  // "No. 5" goes on, and "No. We didn't" ends.
-    return not is_digit(@char_at(@skip_while(@at, c => c.is_space())))
+    return not is_digit(char_at(@text, @skip_while(@at, c => c.is_space())))
   }
 
   is_initial = spelling.size == 1 and token.kind is not :symbol
