@@ -740,6 +740,49 @@ test "a message is read once its quote is, though its time is written another wa
   })
 }
 
+test "a header with a zone repeats only those with that zone and no remark" with scenarios {
+  with_tool(() => {
+    bare = "From: Ann Roe\nSent: 5/7/2019 1:17 PM\nTo: Bob Lee\n"
+    (unsent, body) = (bare.replace("PM", "PM EDT NOT SENT"), "\nAcme was told the other bids.\n")
+    moved = "From: Ann Roe\nTo: Bob Lee\nDate: 7 May 2019 13:17 EDT\n{body}"
+    write_file("edt.txt", bare.replace("PM", "PM EDT") + body)
+    write_file("moved.txt", moved)
+    write_file("bare.txt", bare + body)
+    write_file("unsent.txt", unsent + body)
+    write_file("scan.pdf", "%PDF-1.4\n")
+    expect run_command("add edt.txt moved.txt bare.txt unsent.txt scan.pdf") == CommandResult {
+      exit_code: 3,
+      stdout: first_totals(4, 4, 40),
+      stderr: "unread: skipped scan.pdf: it isn't plain text\n",
+    }
+
+    expect output("mark edt.txt bare.txt")
+      == "Unread: 1 of 4 different passages (13 of 40 words).\n"
+    totals = "Unread: 2 of 4 different passages (23 of 40 words).\n"
+    expect output("unmark bare.txt:2,5") == totals
+    expect output("list") == """
+      1. edt.txt (delivery 1, 0 unread words)
+      2. moved.txt (delivery 1, 0 unread words)
+      3. bare.txt (delivery 1, 10 unread words)
+      4. unsent.txt (delivery 1, 13 unread words)
+      {totals}
+      """
+
+    expect output("next -n 1") == """
+      == 4. unsent.txt (delivery 1, 13 unread words)
+      unsent.txt:1-3
+      {rows(unsent)}[folded line 5: read in edt.txt:5]
+
+      This batch has 13 of 23 unread words. When you've read it, run:
+        unread mark 4:1-3
+
+      """
+
+    expect output("show moved.txt --full")
+      == "== 2. moved.txt (delivery 1, 0 unread words)\nmoved.txt:1-5\n{rows(moved)}"
+  })
+}
+
 fn wire_header(time: Str) -> Text {
   "From: Treasury Alerts\nDate: Tue, 7 May 2019 {time}\nTo: Ann Roe\nSubject: Wire sent\n"
 }
@@ -804,6 +847,44 @@ test "an answer that was given to another question is shown with its own" with s
       This batch has 52 of 52 unread words. When you've read it, run:
         unread mark 1:1-8 2:1,7-8
 
+      """
+  })
+}
+
+test "an answer is tied to its question past its line's number" with scenarios {
+  with_tool(() => {
+    for verb in ["draw", "fire"] {
+      write_file("{verb}.txt", "12 Q: Did you {verb} your weapon?\n13 A: Yes, I did.\n")
+    }
+
+    expect output("add draw.txt fire.txt") == first_totals(2, 4, 24)
+  })
+}
+
+test "a hidden item with no period is cited up to the next item's number" with scenarios {
+  with_tool(() => {
+    items = "1. The paving contract goes to *\n2. The sewer contract goes to @\n"
+      + "3. The bridge is put off.\n"
+    write_file("hidden.txt", items.replace("*", "████").replace("@", "████"))
+    write_file("clear.txt", items.replace("*", "Acme.").replace("@", "Beta."))
+    expect output("add hidden.txt clear.txt") == """
+      !! REVEALED: “Acme”
+      Blacked out in document 1, hidden.txt:1-2
+          1 | 1. The paving contract goes to ████
+          2 | 2. The sewer contract goes to ████
+      Shown in document 2, clear.txt:1
+          1 | 1. The paving contract goes to Acme.
+      The sentences around it match too.
+
+      !! REVEALED: “Beta”
+      Blacked out in document 1, hidden.txt:2-3
+          2 | 2. The sewer contract goes to ████
+          3 | 3. The bridge is put off.
+      Shown in document 2, clear.txt:2
+          2 | 2. The sewer contract goes to Beta.
+      The sentences around it match too.
+
+      {first_totals(2, 6, 40)}
       """
   })
 }
