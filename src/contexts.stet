@@ -71,6 +71,6 @@ fn has_bullet(text: Str, previous_end: Size?, start: Size) -> Bool {
     else => unicode.split_prefix_where(gap, char => not char.is_space()).1
   }
 
-  content = paragraphs.parse_line(text[start - lead.size..]).content
+  content = paragraphs.unquote_line(text[start - lead.size..]).content
   ["- ", "* ", "•"].any(bullet => content.starts_with(bullet))
 }

@@ -79,7 +79,7 @@ fn is_separator(line: Str) -> Bool {
   if dashes.is_empty() { return false }
 
   (lead, after) =
-    unicode.split_prefix_where(paragraphs.parse_line(rest).content, char => is_dash(char))
+    unicode.split_prefix_where(paragraphs.unquote_line(rest).content, char => is_dash(char))
   title = unicode.trim_where(after, char => is_dash(char) or char.is_space())
   not lead.is_empty()
     and ["Original Message", "Forwarded message"].any(known => title.equals_no_case_ascii(known))

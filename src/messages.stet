@@ -88,7 +88,7 @@ fn leading_heading(lines: [Line]) -> Heading? { header_block(lines) else attribu
 pub fn lines_of(text: Str) -> List<Line> {
   var lines = List<Line>(), start = 0
   for whole in text.split('\n') {
-    line = paragraphs.parse_line(whole)
+    line = paragraphs.unquote_line(whole)
     trimmed = unicode.trim_where(line.content, char => char.is_space() or char == '\u{feff}')
 
     // The form feed that begins a page doesn't indent its first line.
@@ -147,7 +147,10 @@ fn header_block(lines: [Line]) -> Heading? {
   var fields = List<Field>(), time: Written? = none, time_line = 0, fields_end = 0, end = 0
   for at, line in lines {
     if line.text.is_empty() { break }
-    if line.depth != lines[0].depth and not line.is_overflow_of(lines[at - 1], lines[0]) { break }
+    if line.depth != lines[0].depth and not line.has_lost_quote_marks(lines[at - 1], lines[0]) {
+      break
+    }
+
     if line.header() is some((known, value)) {
       if known is some(field) {
         if fields.has(field) { break }
@@ -189,10 +192,9 @@ fn Line.is_plainly_wrapped(self, previous: Line, first: Line) -> Bool {
   @indent > first.indent or previous.text[previous.text.size - 1] is ',' | ';'
 }
 
-// Some mail programs leave the quote marks off the part of a header that they wrap.
-fn Line.is_overflow_of(self, previous: Line, first: Line) -> Bool {
-  before = paragraphs.Line { depth: first.depth, content: previous.text }
-  @header() is none and paragraphs.Line { depth: @depth, content: @text }.is_overflow_of(before)
+// The line before may have lost its marks too, so the block's first line says how many are due.
+fn Line.has_lost_quote_marks(self, previous: Line, first: Line) -> Bool {
+  @header() is none and paragraphs.is_overflow(@depth, first.depth, previous.text)
 }
 
 // After a long subject and no blank line, a message's text looks like more of the subject. If the

@@ -41,7 +41,7 @@ fn of_lines(lines: [Str], forms: [Text]) -> List<Page> {
 }
 
 fn is_text(line: Str, forms: [Text]) -> Bool {
-  not (paragraphs.parse_line(line).content.is_empty() or flow.is_left_out(line, forms))
+  not (paragraphs.unquote_line(line).content.is_empty() or flow.is_left_out(line, forms))
 }
 
 // A form feed before a line's text puts it on a new page, and a later one leaves some on the old.
@@ -49,7 +49,7 @@ fn begins_page(line: Str) -> Bool {
   unicode.split_prefix_where(line, char => char.is_space()).0.has(form_feed)
 }
 
-fn ends_page(line: Str) -> Bool { paragraphs.parse_line(line).content.has(form_feed) }
+fn ends_page(line: Str) -> Bool { paragraphs.unquote_line(line).content.has(form_feed) }
 
 // Text is on the page of the first stamp below it that names one, unless a form feed is between.
 spec fn is_page_of(page: Page, at: Int, lines: [Str], forms: [Text]) -> Bool {

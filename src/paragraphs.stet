@@ -18,9 +18,9 @@ pub const full_line_bytes = 50
 const sentence_ends = ascii_set(".?!:")
 
 // `depth` counts its quote marks, and `content` is what follows them and their spaces.
-pub data Line { depth: Size, content: Str }
+pub data UnquotedLine { depth: Size, content: Str }
 
-const blank_line = Line { depth: 0, content: "" }
+const blank_line = UnquotedLine { depth: 0, content: "" }
 
 // `roles` has one for each line.
 pub fn unquote(text: Str, roles: [Role]) -> Unquoted {
@@ -29,13 +29,13 @@ pub fn unquote(text: Str, roles: [Role]) -> Unquoted {
   for index, whole in text.split('\n').list() {
     if index > 0 { unquoted.text.push('\n') }
     start = unquoted.text.size
-    var line = parse_line(whole)
+    var line = unquote_line(whole)
     for _ in 0..whole.size - line.content.size { unquoted.text.push(' ') }
     unquoted.text.add(line.content)
 
     role = roles[index]
     if not line.content.is_blank() {
-      if line.is_overflow_of(previous) { line.depth = previous.depth }
+      if is_overflow(line.depth, previous.depth, previous.content) { line.depth = previous.depth }
       is_running_on =
         role is :text and not previous.content.is_blank() and line.depth == previous.depth
       end = unquoted.text.size
@@ -56,14 +56,14 @@ pub fn unquote(text: Str, roles: [Role]) -> Unquoted {
 pub fn on_one_line(text: Str) -> Text {
   var parts = List<Str>()
   for index, line in text.lines() {
-    content = if index == 0 { line } else { parse_line(line).content }
+    content = if index == 0 { line } else { unquote_line(line).content }
     if not content.is_blank() { parts.push(unicode.trim(content)) }
   }
 
   parts.join(" ")
 }
 
-pub fn parse_line(whole: Str) -> Line {
+pub fn unquote_line(whole: Str) -> UnquotedLine {
   // Nearly all quote marks are "> " or ">>", which are much quicker to pass as bytes.
   var depth = 0, at = 0
   while whole.bytes[at..] is [' ', ..] | ['>', ' ' | '>', ..] {
@@ -77,7 +77,7 @@ pub fn parse_line(whole: Str) -> Line {
     content = after_spaces(rest)
   }
 
-  Line { depth, content }
+  UnquotedLine { depth, content }
 }
 
 fn after_spaces(text: Str) -> Str {
@@ -95,9 +95,9 @@ fn follows_comparison(rest: Str) -> Bool {
 }
 
 // Some mail programs wrap a quoted line, and leave the quote marks off the part that overflows.
-pub fn Line.is_overflow_of(self, previous: Line) -> Bool {
-  before = unicode.trim(previous.content)
-  @depth < previous.depth
-    and before.size >= full_line_bytes
-    and not sentence_ends.has(before[before.size - 1])
+// Says whether a line with `depth` marks is such a part of the line before it.
+pub fn is_overflow(depth: Size, previous_depth: Size, previous_text: Str) -> Bool {
+  if depth >= previous_depth { return false }
+  before = unicode.trim(previous_text)
+  before.size >= full_line_bytes and not sentence_ends.has(before[before.size - 1])
 }
