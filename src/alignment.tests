@@ -1,8 +1,10 @@
+import ./tokens { tokens_of_text }
+
 // What `other` has in place of each blackout, joined by |, or none if it isn't a copy.
 fn filled(clue: Str, other: Str) -> Text? {
   var vocabulary = Vocabulary.new()
-  clue_tokens = tokens.tokenize(clue, edit vocabulary)
-  others = tokens.tokenize(other, edit vocabulary)
+  clue_tokens = tokens_of_text(clue, edit vocabulary)
+  others = tokens_of_text(other, edit vocabulary)
   fills = (try align(clue_tokens, others, vocabulary)).fills
   fills.map(fill => other[others[fill.start].start..others[fill.end - 1].end]).join("|")
 }
@@ -37,8 +39,8 @@ test "text that differs elsewhere isn't a copy" {
 
 test "a word is shared only if both copies show it" {
   var vocabulary = Vocabulary.new()
-  clue = tokens.tokenize("So ███ to the mayor and the old clerk.", edit vocabulary)
-  other = tokens.tokenize("So we go to the mayor to the mayor and ██ clerk.", edit vocabulary)
+  clue = tokens_of_text("So ███ to the mayor and the old clerk.", edit vocabulary)
+  other = tokens_of_text("So we go to the mayor to the mayor and ██ clerk.", edit vocabulary)
   expect align(clue, other, vocabulary) is some(aligned) and aligned.shared == [0, 2, 3, 4, 5, 8]
 }
 

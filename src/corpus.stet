@@ -57,7 +57,7 @@ fn tokens_in(
   edit times: Map<Instant, Bool>,
 ) -> List<Token> {
   var all =
-    with_blackouts_joined(tokens.with_roles(text, headings.roles, edit vocabulary, :word_parts))
+    with_blackouts_joined(tokens.tokenize(text, headings.roles, edit vocabulary, :word_parts))
   lists.mark_item_numbers(edit all, text)
   for block in headings.dated {
     span = block.time_span(text)

@@ -206,7 +206,7 @@ fn drafts_of(
   flowed = flow.of(text, forms)
   lines = messages.lines_of(flowed)
   headings = messages.headings(lines)
-  all = tokens.with_roles(flowed, headings.roles, edit vocabulary, :words)
+  all = tokens.tokenize(flowed, headings.roles, edit vocabulary, :words)
   drafts = drafts_in(text, all, vocabulary, edit phrases)
   for block in headings.dated {
     whole = drafts[drafts.partition_point(draft => draft.start < block.lines[0].start)]

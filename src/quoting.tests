@@ -1,4 +1,4 @@
-import ./tokens { Vocabulary }
+import ./tokens { Vocabulary, tokens_of_text }
 
 const scraps =
   "Ann|5|2019|██|USD|no|s| |,|,,|.|-|—|–|'|\"|“|”|(|)|[|]|<|>|=|!|$|€|%|/|\t\t|\n> ".split('|')
@@ -10,7 +10,7 @@ test "a quote has every word that was filled in, and never ends inside one" (
 ) {
   text = picks.map(pick => scraps[Int(pick) % scraps.size]).join("")
   var vocabulary = Vocabulary.new()
-  all = tokens.tokenize(text, edit vocabulary, :word_parts)
+  all = tokens_of_text(text, edit vocabulary, :word_parts)
   if all.is_empty() { return }
 
   (one, other) = (Int(ends.0) % all.size, Int(ends.1) % all.size)

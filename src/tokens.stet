@@ -3,7 +3,6 @@
 import unicode
 import ./amounts { is_currency, is_dash, is_sign }
 import ./blackouts
-import ./messages
 import ./paragraphs { Paragraph, Role }
 import ./prose
 import ./terms { Kind, Term, char_at, is_apostrophe, is_digit, is_hyphen, is_quote }
@@ -94,12 +93,8 @@ type Scanner {
   last_word_end: Size = 0,
 }
 
-pub fn tokenize(text: Str, edit vocabulary: Vocabulary, detail: Detail = :words) -> List<Token> {
-  with_roles(text, messages.roles(messages.lines_of(text)), edit vocabulary, detail)
-}
-
-// The same, for a caller that has already found the role of each line.
-pub fn with_roles(
+// `roles` has one for each line, and comes from src/messages.stet.
+pub fn tokenize(
   text: Str,
   roles: [Role],
   edit vocabulary: Vocabulary,

@@ -1,7 +1,17 @@
+import ./messages
+
+pub fn tokens_of_text(
+  text: Str,
+  edit vocabulary: Vocabulary,
+  detail: Detail = :words,
+) -> List<Token> {
+  tokenize(text, messages.roles(messages.lines_of(text)), edit vocabulary, detail)
+}
+
 // The text's tokens as they're spelled, with / between sentences and // between paragraphs.
 fn spelled(text: Str) -> Text {
   var vocabulary = Vocabulary.new()
-  parts = tokenize(text, edit vocabulary).map(token => {
+  parts = tokens_of_text(text, edit vocabulary).map(token => {
     mark = match token.opens {
       :nothing => ""
       :sentence => "/ "
@@ -47,7 +57,7 @@ test "sentences end at a stop, but not at an abbreviation" {
 
 fn blackouts_in(text: Str) -> List<Text> {
   var vocabulary = Vocabulary.new()
-  tokenize(text, edit vocabulary)
+  tokens_of_text(text, edit vocabulary)
     .filter(token => token.kind is :blackout)
     .map(token => copy text[token.start..token.end])
 }
@@ -106,7 +116,7 @@ test "a list's numbers aren't part of its exemptions" {
 // The parts of each word, joined by +. A blackout is a #, and so is each token of a citation.
 fn word_parts(text: Str) -> Text {
   var vocabulary = Vocabulary.new(), parts = ""
-  for token in tokenize(text, edit vocabulary, :word_parts) {
+  for token in tokens_of_text(text, edit vocabulary, :word_parts) {
     if token.opens is :sentence { parts.add(" /") }
     parts.add(if token.link is :apart { " " } else { "+{token.link.text}" })
     parts.add(if token.may_hide() { "#" } else { vocabulary.spelling(token) })
@@ -125,7 +135,7 @@ test word_parts {
 
 test "tokens are in order, and no letter or digit is left out" (text: Text, detail: Detail) {
   var vocabulary = Vocabulary.new(), at = 0
-  for token in tokenize(text, edit vocabulary, detail) {
+  for token in tokens_of_text(text, edit vocabulary, detail) {
     expect at <= token.start < token.end
     expect not text[at..token.start].chars.any(char => is_word_char(char))
     at = token.end
