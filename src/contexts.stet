@@ -5,14 +5,14 @@ import ./corpus { Corpus }
 import ./paragraphs
 import ./passages
 import ./prose
-import ./sending { Sent }
+import ./sending { RoughTime }
 
 // When a blackout, or the first word that fills it, was sent. If a copy shares no word before that,
 // only what follows makes it a copy, and `resumed` is the time of that. A blackout is anchored on a
 // side if the sentence there is a full one, and its copy is if it matches that sentence.
 pub data Context {
-  sent: Sent?,
-  resumed: Sent? = none,
+  sent: RoughTime?,
+  resumed: RoughTime? = none,
   is_anchored_before: Bool,
   is_anchored_after: Bool,
 }
@@ -32,7 +32,7 @@ pub fn Context.differs_in_time(self, other: Context) -> Bool {
   [@sent, @resumed].any(own => differ(own, other.sent) or differ(own, other.resumed))
 }
 
-fn differ(time: Sent?, other: Sent?) -> Bool {
+fn differ(time: RoughTime?, other: RoughTime?) -> Bool {
   time is some(first) and other is some(second) and first.differs_from(second)
 }
 

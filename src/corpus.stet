@@ -6,8 +6,8 @@ import ./marks { Place }
 import ./messages { Headings, Timeline }
 import ./paragraphs { Span }
 import ./passages { Lines }
-import ./sending { Instant, Sent }
-import ./tokens { TimeField, Token, Vocabulary }
+import ./sending { ExactTime, RoughTime }
+import ./tokens { TimeTokens, Token, Vocabulary }
 
 // Its tokens are those of its document from `start` up to `end`.
 pub data Sentence { document: Size, start: Size, end: Size }
@@ -29,7 +29,7 @@ pub type Corpus {
 }
 
 pub fn Corpus.new(dump: Dump) -> Corpus {
-  var vocabulary = Vocabulary.new(), times = Map<Instant, Bool>()
+  var vocabulary = Vocabulary.new(), times = Map<ExactTime, Bool>()
   texts = dump.documents.map(document => flow.of(document.text, dump.forms))
   var documents = List<List<Token>>(), timelines = List<Timeline>()
   for text in texts {
@@ -54,7 +54,7 @@ fn tokens_in(
   text: Str,
   headings: Headings,
   edit vocabulary: Vocabulary,
-  edit times: Map<Instant, Bool>,
+  edit times: Map<ExactTime, Bool>,
 ) -> List<Token> {
   var all =
     with_blackouts_joined(tokens.tokenize(text, headings.roles, edit vocabulary, :word_parts))
@@ -64,8 +64,8 @@ fn tokens_in(
     first = all.partition_point(token => token.start < span.start)
     size = all[first..].partition_point(token => token.start < span.end)
     if size == 0 { continue }  // It's inside a label in brackets.
-    id = times.position_or_insert(block.time.instant, true)
-    all[first].time = TimeField { id: u32(id), size: u32(size) }
+    id = times.position_or_insert(block.time.exact, true)
+    all[first].time = TimeTokens { id: u32(id), size: u32(size) }
   }
 
   all
@@ -111,7 +111,7 @@ pub fn Corpus.quote(self, document: Size, span: Span) -> Quote {
 }
 
 // The time of the message that has this offset of a document's text.
-pub fn Corpus.sent_at(self, document: Size, offset: Size) -> Sent? {
+pub fn Corpus.sent_at(self, document: Size, offset: Size) -> RoughTime? {
   @timelines[document].sent_at(offset)
 }
 

@@ -2,11 +2,11 @@
 import unicode
 import ./paragraphs { Role, Span }
 import ./prose
-import ./sending { Sent, Written }
+import ./sending { RoughTime, HeaderTime }
 import ./terms
 
 // The text from offset `start` up to the next part's. It has no time outside a message.
-data Part { start: Size, sent: Sent? }
+data Part { start: Size, sent: RoughTime? }
 
 pub type Timeline { parts: List<Part> }
 
@@ -15,10 +15,10 @@ pub type Timeline { parts: List<Part> }
 pub data Line { start: Size, depth: Size, indent: Size, text: Str, follows_break: Bool = false }
 
 // The lines that begin a message.
-data Heading { line_count: Size, sent: Sent?, dated: DatedBlock? = none }
+data Heading { line_count: Size, sent: RoughTime?, dated: DatedBlock? = none }
 
 // A header block that has just one of `Sent:` and `Date:`, with a time that can be read.
-pub data DatedBlock { lines: [Line], time_line: Size, time: Written }
+pub data DatedBlock { lines: [Line], time_line: Size, time: HeaderTime }
 
 // All that the block says besides its time and zone.
 pub fn DatedBlock.other_text(self) -> Text {
@@ -59,7 +59,7 @@ pub fn Timeline.new(lines: [Line]) -> Timeline {
   Timeline { parts }
 }
 
-pub fn Timeline.sent_at(self, offset: Size) -> Sent? {
+pub fn Timeline.sent_at(self, offset: Size) -> RoughTime? {
   (try @parts.get(@parts.partition_point(part => part.start <= offset) - 1)).sent
 }
 
@@ -144,7 +144,7 @@ fn field_named(name: Str) -> Field? {
 // The header lines that `lines` begins with, if they have `From:`.
 fn header_block(lines: [Line]) -> Heading? {
   (some(_), _) = try lines[0].header() else return none
-  var fields = List<Field>(), time: Written? = none, time_line = 0, fields_end = 0, end = 0
+  var fields = List<Field>(), time: HeaderTime? = none, time_line = 0, fields_end = 0, end = 0
   for at, line in lines {
     if line.text.is_empty() { break }
     if line.depth != lines[0].depth and not line.has_lost_quote_marks(lines[at - 1], lines[0]) {
@@ -175,7 +175,7 @@ fn header_block(lines: [Line]) -> Heading? {
   }
 
   line_count = start_of_prose(lines[..end], fields_end) else end
-  var heading = Heading { line_count, sent: time?.instant.sent }
+  var heading = Heading { line_count, sent: time?.exact.rough }
   if time is some(written) and not (fields.has(:sent) and fields.has(:date)) {
     heading.dated = DatedBlock { lines: lines[..line_count], time_line, time: written }
   }

@@ -2,7 +2,7 @@
 import ./corpus { Corpus }
 import ./partial
 import ./terms
-import ./tokens { Opening, TimeField, Token, Vocabulary }
+import ./tokens { Opening, TimeTokens, Token, Vocabulary }
 
 // A gap is a run of tokens that another copy may spell differently: a blackout, and what's left of
 // the words that it touches. `gap_size` counts the gap's tokens from this one on, and is 0 outside
@@ -20,7 +20,7 @@ pub data Cell {
 
 // `starts` has the position of each of the corpus's sentences, and then the end of the last.
 // `times` has a field for the position of each cell that begins one.
-pub data Outline { cells: List<Cell>, starts: List<Size>, times: Map<Size, TimeField> }
+pub data Outline { cells: List<Cell>, starts: List<Size>, times: Map<Size, TimeTokens> }
 
 pub fn Outline.new(corpus: Corpus) -> Outline {
   joins = Joins.new(corpus.vocabulary)

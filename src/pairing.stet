@@ -1,7 +1,7 @@
 // Chooses which sentence with blackouts each copy is cited with, among those that have one text.
 import ./alignment { Fill }
 import ./contexts { Context }
-import ./sending { Sent }
+import ./sending { RoughTime }
 import ./tokens { Token }
 
 // A sentence with blackouts, and the positions of its clues with and without its neighbors. Each
@@ -105,7 +105,7 @@ fn Site.kind(self) -> SiteKind {
 
 // The positions of the copies that have each clue and time. Thousands of messages may have one
 // greeting and signature, so no site goes over them all.
-type ByTime { positions: Map<(Size, Sent), List<Size>> }
+type ByTime { positions: Map<(Size, RoughTime), List<Size>> }
 
 fn ByTime.new(copies: [List<Match>]) -> ByTime {
   var index = ByTime { positions: Map() }
@@ -119,7 +119,12 @@ fn ByTime.new(copies: [List<Match>]) -> ByTime {
 }
 
 // Removes the wanted copies whose times don't differ from `sent`, and returns them in order.
-fn ByTime.remove(edit self, clue: Size, sent: Sent, is_wanted: fn(Size) -> Bool) -> List<Size> {
+fn ByTime.remove(
+  edit self,
+  clue: Size,
+  sent: RoughTime,
+  is_wanted: fn(Size) -> Bool,
+) -> List<Size> {
   var removed = List<Size>()
   for near in sent.neighbors() {
     edit waiting = @positions.get((clue, near)) else continue

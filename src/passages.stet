@@ -1,7 +1,7 @@
 // Splits a document into passages, and gives repeats the same wording.
 import ./flow
 import ./messages { DatedBlock }
-import ./sending { Instant }
+import ./sending { ExactTime }
 import ./tokens { Token, Vocabulary }
 
 // Lines are numbered from 1, and both ends are included.
@@ -42,7 +42,7 @@ data Draft {
 }
 
 // Header blocks that have the same gist are repeats. `others` is what their other lines say.
-data Gist { instant: Instant, zone: Phrase, others: Phrase }
+data Gist { instant: ExactTime, zone: Phrase, others: Phrase }
 
 // A passage's phrase, and those around it if it's made of short sentences.
 data Statement { phrase: Size, neighbors: (Size?, Size?)? }
@@ -225,14 +225,14 @@ fn drafts_of(
 
 fn gist_of(block: DatedBlock, take zone: Phrase, edit vocabulary: Vocabulary) -> Gist {
   // It has the block's time, and the numbers, signs and negations of its other text.
-  claim result.instant == block.time.instant
+  claim result.instant == block.time.exact
   claim any tokens.of_heading(text, _) returned found {
     text == block.other_text() and result.others.figures == figures_in(found)
   }
 
   // These are scanned again, since whether a line's last mark counts depends on what follows it.
   others = tokens.of_heading(block.other_text(), edit vocabulary)
-  Gist { instant: block.time.instant, zone, others: phrase_of(others, vocabulary) }
+  Gist { instant: block.time.exact, zone, others: phrase_of(others, vocabulary) }
 }
 
 fn drafts_in(

@@ -11,7 +11,7 @@
 import ./alignment
 import ./corpus { Corpus }
 import ./outline { Cell, Outline }
-import ./tokens { TimeField }
+import ./tokens { TimeTokens }
 
 // The sentences from `first` to `last` of one document.
 pub data Stretch { first: Size, last: Size }
@@ -57,7 +57,7 @@ pub fn Candidates.of(self, clue: Size) -> List<Size> {
 type Search {
   cells: [Cell],
   starts: [Size],
-  times: read Map<Size, TimeField>,
+  times: read Map<Size, TimeTokens>,
   pending: List<Group>,
   found: Candidates,
 }
@@ -206,7 +206,7 @@ fn Search.pass_time(edit self, group: Group) {
   }
 }
 
-fn Search.time_at(self, at: Size) -> TimeField? {
+fn Search.time_at(self, at: Size) -> TimeTokens? {
   if @cells[at].begins_time { @times.get(at) } else { none }
 }
 

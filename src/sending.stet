@@ -4,46 +4,48 @@ import unicode
 import ./blackouts
 import ./zones
 
-// Mail programs shift hours, so the hour isn't kept. `day` counts from 1970.
-pub data Sent { day: Int, minute: time.MinuteOrSecond }
+// Enough of a time to tell that two messages aren't one. Mail programs shift hours, so the hour
+// isn't kept. `day` counts from 1970.
+pub data RoughTime { day: Int, minute: time.MinuteOrSecond }
 
 // Mail programs round minutes too.
-pub fn Sent.differs_from(self, other: Sent) -> Bool {
+pub fn RoughTime.differs_from(self, other: RoughTime) -> Bool {
   (@day - other.day).abs() > 1 or 1 < (@minute - other.minute).abs() < 59
 }
 
 // All the times that don't differ from this one, which is among them.
-pub fn Sent.neighbors(self) -> List<Sent> {
-  claim every other: Sent { result.has(other) == not @differs_from(other) }
+pub fn RoughTime.neighbors(self) -> List<RoughTime> {
+  claim every other: RoughTime { result.has(other) == not @differs_from(other) }
 
   (earlier, later) = ((@minute + 59) % 60, (@minute + 1) % 60)
   [@day - 1, @day, @day + 1].flat_map(day => {
-    [earlier, @minute, later].map(minute => Sent { day, minute })
+    [earlier, @minute, later].map(minute => RoughTime { day, minute })
   })
 }
 
-// A time as exactly as a header gives it, but with no zone. `hour` is from 0 to 23.
-pub data Instant { sent: Sent, hour: Int, second: Int? }
+// All of a time that has to agree for two headers to match, apart from its zone. `hour` is from 0
+// to 23.
+pub data ExactTime { rough: RoughTime, hour: Int, second: Int? }
 
-// The rest of a time's line is its `zone` if all of it surely is one, and otherwise its `remark`.
-pub data Written { instant: Instant, zone: Str = "", remark: Str = "" }
+// What a `Sent:` or `Date:` line says. Any text after the time is its `zone` or its `remark`.
+pub data HeaderTime { exact: ExactTime, zone: Str = "", remark: Str = "" }
 
 // `value` is what follows `Sent:` or `Date:`.
-pub fn of_header(value: Str) -> Written? {
+pub fn of_header(value: Str) -> HeaderTime? {
   words = words_of(value)
   (instant, rest) = try leading_time(words)
-  if rest.is_empty() { return Written { instant } }
+  if rest.is_empty() { return HeaderTime { exact: instant } }
   if not may_have_zone(rest) { return none }
   tail = after_words(value, words[..words.size - rest.size])
-  if zones.is_only_zone(rest) { return Written { instant, zone: tail } }
-  Written { instant, remark: tail }
+  if zones.is_only_zone(rest) { return HeaderTime { exact: instant, zone: tail } }
+  HeaderTime { exact: instant, remark: tail }
 }
 
 // `text` is what follows the `On` of `On … wrote:`. A name, which may be hidden, ends it.
-pub fn of_attribution(text: Str) -> Sent? {
+pub fn of_attribution(text: Str) -> RoughTime? {
   words = words_of(text)
   (instant, _) = try leading_time(words)
-  instant.sent
+  instant.rough
 }
 
 fn words_of(text: Str) -> List<Str> {
@@ -64,19 +66,19 @@ const weekdays: [Str; 7] = [
 ]
 
 // Returns the time, and the words after it.
-fn leading_time(all: [Str]) -> (Instant, [Str])? {
+fn leading_time(all: [Str]) -> (ExactTime, [Str])? {
   words = if name_number(try all.first(), weekdays) is none { all } else { all[1..] }
   match words {
     [month, day, year, "at", clock, half, ..] if is_half_of_day(half) =>
-      (try sent_at(year, name_number(month, time.month_names), day, clock, half), words[6..])
+      (try parse_time(year, name_number(month, time.month_names), day, clock, half), words[6..])
     [month, day, year, clock, half, ..] if is_half_of_day(half) =>
-      (try sent_at(year, name_number(month, time.month_names), day, clock, half), words[5..])
+      (try parse_time(year, name_number(month, time.month_names), day, clock, half), words[5..])
     [date, clock, half, ..] if is_half_of_day(half) => {
       [month, day, year] = date.split('/').list() else return none
-      (try sent_at(year, number(month, 1, 2), day, clock, half), words[3..])
+      (try parse_time(year, number(month, 1, 2), day, clock, half), words[3..])
     }
     [day, month, year, clock, ..] =>
-      (try sent_at(year, name_number(month, time.month_names), day, clock, none), words[4..])
+      (try parse_time(year, name_number(month, time.month_names), day, clock, none), words[4..])
     else => none
   }
 }
@@ -90,7 +92,7 @@ fn name_number(word: Str, names: [Str]) -> Int? {
   (try names.find_where(name => name.first_bytes(start.size).equals_no_case_ascii(start))) + 1
 }
 
-fn sent_at(year: Str, month: Int?, day: Str, clock: Str, half: Str?) -> Instant? {
+fn parse_time(year: Str, month: Int?, day: Str, clock: Str, half: Str?) -> ExactTime? {
   date = try time.Date.of(try number(year, 4, 4), try month, try number(day, 1, 2))
   (hour, some(rest)) = clock.cut(':') else return none
   (minute, second) = rest.cut(':')
@@ -99,8 +101,8 @@ fn sent_at(year: Str, month: Int?, day: Str, clock: Str, half: Str?) -> Instant?
     try number(minute, 2, 2),
     try number(second else "00", 2, 2),
   )
-  Instant {
-    sent: Sent { day: date.day_number(), minute: of_day.minute },
+  ExactTime {
+    rough: RoughTime { day: date.day_number(), minute: of_day.minute },
     hour: try hour_of_day(of_day.hour, half),
     second: if second is none { none } else { of_day.second },
   }

@@ -1,5 +1,8 @@
-fn may(day: Int, minute: time.MinuteOrSecond) -> Sent {
-  Sent { day: (time.Date.of(2019, 5, day) else panic("May has that day")).day_number(), minute }
+fn may(day: Int, minute: time.MinuteOrSecond) -> RoughTime {
+  RoughTime {
+    day: (time.Date.of(2019, 5, day) else panic("May has that day")).day_number(),
+    minute,
+  }
 }
 
 test "each form is read, with or without its weekday, seconds and zone" {
@@ -15,7 +18,7 @@ test "each form is read, with or without its weekday, seconds and zone" {
   )
   zone = each("", " -0400", " +0000 (UTC)", " EDT", " GMT+2", " Eastern Daylight Time")
   text = weekday + form.replace("*", each("", ":45")) + zone
-  expect of_header(" {text}\r")?.instant.sent == may(7, 17)
+  expect of_header(" {text}\r")?.exact.rough == may(7, 17)
   expect of_attribution("{text}{each("", ",")} {each("Ann Roe", "(b)(6)")} wrote:") == may(7, 17)
 }
 
@@ -23,8 +26,8 @@ test "each hour of the day is the same on both clocks" {
   hour = each(0..24)
   on_dial = [12, 1, 2, 3, 4, 5, 6, 7, 8, 9, 10, 11][hour % 12]
   half = if hour < 12 { each("AM", "am") } else { each("PM", "pm") }
-  expect of_header("7 May 2019 {hour}:17")?.instant.hour == hour
-  expect of_header("5/7/2019 {on_dial}:17 {half}")?.instant.hour == hour
+  expect of_header("7 May 2019 {hour}:17")?.exact.hour == hour
+  expect of_header("5/7/2019 {on_dial}:17 {half}")?.exact.hour == hour
 }
 
 test "a month's name may be short or long" {
@@ -83,5 +86,5 @@ test "times differ by more than a day, or more than a minute" {
 }
 
 test "any text can be given for a time" (text: Text) {
-  expect of_header(text) is none or of_attribution(text) == of_header(text)?.instant.sent
+  expect of_header(text) is none or of_attribution(text) == of_header(text)?.exact.rough
 }

@@ -40,12 +40,12 @@ pub data Token {
   // Only a Corpus sets these.
   spans_paragraphs: Bool = false,  // It's several blackouts, and a paragraph ends between them.
   is_item_number: Bool = false,
-  time: TimeField? = none,  // The field that it begins.
+  time: TimeTokens? = none,  // The field that it begins.
 }
 
 // A header's `Sent:` or `Date:` and its time, up to any zone, which take `size` tokens. Fields have
 // one `id` if they give one time, in any form.
-pub data TimeField { id: u32, size: u32 }
+pub data TimeTokens { id: u32, size: u32 }
 
 pub fn Token.may_hide(self) -> Bool { @kind is :blackout or @link is :citation }
 
