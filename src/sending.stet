@@ -1,7 +1,6 @@
 // Reads when a message was sent, and says whether two such times could be one.
 import time
 import unicode
-import ./blackouts
 import ./zones
 
 // Enough of a time to tell that two messages aren't one. Mail programs shift hours, so the hour
@@ -33,19 +32,21 @@ pub data HeaderTime { exact: ExactTime, zone: Str = "", remark: Str = "" }
 // `value` is what follows `Sent:` or `Date:`.
 pub fn of_header(value: Str) -> HeaderTime? {
   words = words_of(value)
-  (instant, rest) = try leading_time(words)
-  if rest.is_empty() { return HeaderTime { exact: instant } }
-  if not may_have_zone(rest) { return none }
+  (exact, rest) = try leading_time(words)
+  if rest.is_empty() { return HeaderTime { exact } }
   tail = after_words(value, words[..words.size - rest.size])
-  if zones.is_only_zone(rest) { return HeaderTime { exact: instant, zone: tail } }
-  HeaderTime { exact: instant, remark: tail }
+  match zones.classify(rest) {
+    :zone => HeaderTime { exact, zone: tail }
+    :remark => HeaderTime { exact, remark: tail }
+    :unreadable => none
+  }
 }
 
 // `text` is what follows the `On` of `On … wrote:`. A name, which may be hidden, ends it.
 pub fn of_attribution(text: Str) -> RoughTime? {
   words = words_of(text)
-  (instant, _) = try leading_time(words)
-  instant.rough
+  (exact, _) = try leading_time(words)
+  exact.rough
 }
 
 fn words_of(text: Str) -> List<Str> {
@@ -116,18 +117,4 @@ fn hour_of_day(hour: Int, half: Str?) -> Int? {
 
 fn number(digits: Str, min_digits: Int, max_digits: Int) -> Int? {
   if min_digits <= digits.size <= max_digits { digits.parse_digits(10) } else { none }
-}
-
-const zone_code_chars =
-  ascii_set_where(c => c is 'A'..='Z' | '0'..='9' | '+' | '-' | ':' | '(' | ')')
-
-// Such as -0400 (EDT), GMT+2 or Eastern Daylight Time, with no part of it blacked out. Other text
-// may come with it.
-fn may_have_zone(words: [Str]) -> Bool {
-  text = words.join(" ")
-  for (at, _) in unicode.char_indices(text) {
-    if blackouts.begins(text[at..]) { return false }
-  }
-
-  words[0].bytes.all(byte => zone_code_chars.has(byte)) or words.has("Time")
 }

@@ -62,7 +62,10 @@ test "a time that's missing, impossible or in another form isn't read" {
   expect of_header(text) is none and of_attribution("{text} Ann wrote:") is none
 }
 
-test "a header's time is followed by nothing but a zone" {
+test "a header's time is read before a zone or a remark in capitals, but not before other words" {
+  expect of_header("May 7, 2019 1:17 PM EDT") is some(HeaderTime { zone: " EDT", remark: "", .. })
+  expect of_header("May 7, 2019 1:17 PM EDT NOT SENT")
+    is some(HeaderTime { zone: "", remark: " EDT NOT SENT", .. })
   expect of_header("May 7, 2019 1:17 PM or so") is none
 }
 

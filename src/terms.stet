@@ -23,9 +23,13 @@ const negating_prefixes = by_shape("a an in")
 
 // Each of these has the shape of another real word, as "modem" has that of "modern".
 const look_alikes = word_set("""
-  acdt acst al ail ball baud bum comer dam doc arc ect fall fed flied hall mall mcg ml modem mouth
-  nell pall pph red scam scar sec slit stem tall toll tom wall yam
+  al ail ball baud bum comer dam doc arc fall fed flied hall mall mcg ml modem mouth nell pall pph
+  red scam scar sec slit stem tall toll tom wall yam
   """)
+  .union(look_alike_zones)
+
+// These time zones have the shapes of AEDT, AEST and EET, whose headers they'd be folded with.
+const look_alike_zones = word_set("acdt acst ect")
 
 // A change of case would make each of these another unit.
 const cased_units = word_set("""

@@ -1,8 +1,17 @@
 // Tells a time zone from other text that follows a header's time. A zone goes with its time,
 // wherever that stands in the block. Anything doubtful isn't one.
+import unicode
+import ./blackouts
 import ./terms
 
-// A scanner may have misread a code.
+// What the text after a header's time is.
+pub type Tail =
+  | zone        // All of it surely is one.
+  | remark      // It may have a zone among other words, as EDT NOT SENT does.
+  | unreadable  // It leaves the time itself in doubt, as "or so" and a blackout do.
+
+// A scanner may have misread a code. If a new one has another's shape, add it to
+// `look_alike_zones` in src/terms.stet.
 const code_shapes = shapes_of("""
   z ut utc gmt et est edt ct cst cdt mt mst mdt pt pst pdt akst akdt hst hdt hast hadt ast adt
   nst ndt sst chst art bot brt brst clt clst cot ect pet pyt uyt vet bst ist wet west cet cest
@@ -17,11 +26,24 @@ const region_words = terms.word_set("US & and Canada Mexico")
 
 const punctuation = ascii_set("().")
 const signs = ascii_set("+-")
+const code_chars = ascii_set_where(c => c is 'A'..='Z' | '0'..='9' | '+' | '-' | ':' | '(' | ')')
 
 fn shapes_of(words: Str) -> Set<Text> { Set.of(words.words().map(word => terms.shape_of(word))) }
 
+pub fn classify(words: [Str]) -> Tail {
+  require words.size > 0
+
+  looks_like_zone = words[0].bytes.all(byte => code_chars.has(byte)) or words.has("Time")
+  if not looks_like_zone or has_blackout(words.join(" ")) { return :unreadable }
+  if is_only_zone(words) { :zone } else { :remark }
+}
+
+fn has_blackout(text: Str) -> Bool {
+  unicode.char_indices(text).any(((at, _)) => blackouts.begins(text[at..]))
+}
+
 // True of -0400 (EDT), Eastern Daylight Time and (UTC-07:00) Arizona, but not of EDT NOT SENT.
-pub fn is_only_zone(words: [Str]) -> Bool {
+fn is_only_zone(words: [Str]) -> Bool {
   code_count = words.find_where(word => not is_code(word)) else return true
   name = words[code_count..]
   if name.find_where(word => word.trim_chars(punctuation) == "Time") is some(end) {
