@@ -41,7 +41,7 @@ pub fn of_blackout(sentence: Size, corpus: Corpus) -> Context {
   blackout = corpus.tokens_of(sentence, sentence).first_where(token => token.may_hide())
     else panic("the sentence has a blackout")
   Context {
-    sent: corpus.sent_at(corpus.sentences[sentence].document, blackout.start),
+    sent: corpus.timelines[corpus.sentences[sentence].document].sent_at(blackout.start),
     is_anchored_before: corpus.neighbor(sentence, -1) is some(id) and is_full(id, corpus),
     is_anchored_after: corpus.neighbor(sentence, 1) is some(id) and is_full(id, corpus),
   }

@@ -6,7 +6,7 @@ import ./marks { Place }
 import ./messages { Headings, Timeline }
 import ./paragraphs { Span }
 import ./passages { Lines }
-import ./sending { ExactTime, RoughTime }
+import ./sending { ExactTime }
 import ./tokens { TimeTokens, Token, Vocabulary }
 
 // Its tokens are those of its document from `start` up to `end`.
@@ -24,8 +24,8 @@ pub type Corpus {
   pub readonly texts: List<Text>,
   pub readonly documents: List<List<Token>>,
   pub readonly sentences: List<Sentence>,
+  pub readonly timelines: List<Timeline>,
   line_breaks: List<List<Size>>,
-  timelines: List<Timeline>,
 }
 
 pub fn Corpus.new(dump: Dump) -> Corpus {
@@ -34,8 +34,9 @@ pub fn Corpus.new(dump: Dump) -> Corpus {
   var documents = List<List<Token>>(), timelines = List<Timeline>()
   for text in texts {
     lines = messages.lines_of(text)
-    documents.push(tokens_in(text, messages.headings(lines), edit vocabulary, edit times))
-    timelines.push(Timeline.new(lines))
+    headings = Headings.new(lines)
+    documents.push(tokens_in(text, headings, edit vocabulary, edit times))
+    timelines.push(headings.timeline())
   }
 
   var sentences = List<Sentence>()
@@ -57,9 +58,9 @@ fn tokens_in(
   edit times: Map<ExactTime, Bool>,
 ) -> List<Token> {
   var all =
-    with_blackouts_joined(tokens.tokenize(text, headings.roles, edit vocabulary, :word_parts))
+    with_blackouts_joined(tokens.tokenize(text, headings.roles(), edit vocabulary, :word_parts))
   lists.mark_item_numbers(edit all, text)
-  for block in headings.dated {
+  for block in headings.dated_blocks() {
     span = block.time_span(text)
     first = all.partition_point(token => token.start < span.start)
     size = all[first..].partition_point(token => token.start < span.end)
@@ -108,11 +109,6 @@ pub fn Corpus.quote(self, document: Size, span: Span) -> Quote {
     passages.line_of(span.end, @line_breaks[document]),
   )
   Quote { place: Place { document, lines: Lines { first, last } }, span }
-}
-
-// The time of the message that has this offset of a document's text.
-pub fn Corpus.sent_at(self, document: Size, offset: Size) -> RoughTime? {
-  @timelines[document].sent_at(offset)
 }
 
 // The number that a sentence begins with or directly follows, if it may be the first of an item.

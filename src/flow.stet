@@ -1,7 +1,7 @@
 // Works out how a document reads, apart from the lines that only lay it out.
 import unicode
 import ./amounts { is_dash }
-import ./messages { Line }
+import ./messages { Headings, Line }
 import ./paragraphs { Span }
 import ./stamps
 
@@ -54,7 +54,7 @@ fn line_ends(all: [Line], stamp_starts: [Size]) -> List<Span> {
     previous = at
   }
 
-  roles = messages.roles(lines)
+  roles = Headings.new(lines).roles()
   ends
     + doubtful.filter_map(((at, gap)) => if roles[at] is :continues_heading { gap } else { none })
 }

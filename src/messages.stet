@@ -5,17 +5,26 @@ import ./prose
 import ./sending { RoughTime, HeaderTime }
 import ./terms
 
-// The text from offset `start` up to the next part's. It has no time outside a message.
-data Part { start: Size, sent: RoughTime? }
-
-pub type Timeline { parts: List<Part> }
-
 // `text` has no quote marks, and no spaces at its ends. A page break before a line is read as a
 // blank line, unless a header block goes on past it.
 pub data Line { start: Size, depth: Size, indent: Size, text: Str, follows_break: Bool = false }
 
-// The lines that begin a message.
-data Heading { line_count: Size, sent: RoughTime?, dated: DatedBlock? = none }
+// The lines that begin a message. `first_line` is a position among the document's.
+data Heading { first_line: Size, line_count: Size, dating: Dating }
+
+// A time is only `rough` in `On … wrote:`, or in a block that has both `Sent:` and `Date:`. That
+// tells messages apart, but such headings are compared word for word.
+type Dating = undated | rough(RoughTime) | exact(DatedBlock)
+
+fn Dating.of(time: RoughTime?) -> Dating { :rough(time else return :undated) }
+
+fn Dating.sent(self) -> RoughTime? {
+  match self {
+    :undated => none
+    :rough(time) => time
+    :exact(block) => block.time.exact.rough
+  }
+}
 
 // A header block that has just one of `Sent:` and `Date:`, with a time that can be read.
 pub data DatedBlock { lines: [Line], time_line: Size, time: HeaderTime }
@@ -36,54 +45,67 @@ pub fn DatedBlock.time_span(self, text: Str) -> Span {
   Span { start: line.start, end: line.start + margin + size }
 }
 
-pub fn Timeline.new(lines: [Line]) -> Timeline {
-  var parts = List<Part>(), at = 0
-  var depth: Size? = none  // This is that of the message's first line of text.
-  while lines.get(at) is some(line) {
-    if leading_heading(lines[at..]) is some(heading) {
-      parts.push(Part { start: line.start, sent: heading.sent })
-      depth = none
-      at += heading.line_count
-      continue
-    }
+// A document's lines, and the headings among them, in order.
+pub type Headings { lines: [Line], all: List<Heading> }
 
-    at += 1
-    if line.text.is_empty() { continue }
-    if depth is some(own) and own != line.depth {
-      parts.push(Part { start: line.start, sent: none })
+pub fn Headings.new(lines: [Line]) -> Headings {
+  var all = List<Heading>(), at = 0
+  while at < lines.size {
+    if (header_block(lines[at..]) else attribution(lines[at..])) is some((line_count, dating)) {
+      all.push(Heading { first_line: at, line_count, dating })
+      at += line_count
+    } else {
+      at += 1
     }
+  }
 
-    depth = line.depth
+  Headings { lines, all }
+}
+
+// Says for each line whether it begins a heading, goes on with one, or neither.
+pub fn Headings.roles(self) -> List<Role> {
+  var roles = List.filled(@lines.size, Role.text)
+  for heading in @all {
+    roles[heading.first_line..heading.first_line + heading.line_count].fill(:continues_heading)
+    roles[heading.first_line] = :begins_heading
+  }
+
+  roles
+}
+
+pub fn Headings.dated_blocks(self) -> List<DatedBlock> {
+  @all.filter_map(heading => if heading.dating is :exact(block) { block } else { none })
+}
+
+// Says when any part of a document was sent.
+pub type Timeline { parts: List<Part> }
+
+// The text from offset `start` up to the next part's. It has no time outside a message.
+data Part { start: Size, sent: RoughTime? }
+
+pub fn Headings.timeline(self) -> Timeline {
+  var parts = List<Part>()
+  for index, heading in @all {
+    parts.push(Part { start: @lines[heading.first_line].start, sent: heading.dating.sent() })
+    end = @all.get(index + 1)?.first_line else @lines.size
+    if early_end(@lines[heading.first_line + heading.line_count..end]) is some(start) {
+      parts.push(Part { start, sent: none })
+    }
   }
 
   Timeline { parts }
 }
 
+// A message ends before the next heading if a line has other quote marks than its first line of
+// text. Returns that line's offset.
+fn early_end(body: [Line]) -> Size? {
+  first = try body.first_where(line => not line.text.is_empty())
+  body.first_where(line => not line.text.is_empty() and line.depth != first.depth)?.start
+}
+
 pub fn Timeline.sent_at(self, offset: Size) -> RoughTime? {
   (try @parts.get(@parts.partition_point(part => part.start <= offset) - 1)).sent
 }
-
-// `roles` says for each line whether it begins a heading, goes on with one, or neither.
-pub data Headings { roles: List<Role>, dated: List<DatedBlock> }
-
-pub fn headings(lines: [Line]) -> Headings {
-  var all = Headings { roles: [], dated: [] }
-  while all.roles.size < lines.size {
-    if leading_heading(lines[all.roles.size..]) is some(heading) {
-      all.roles.push(:begins_heading)
-      all.roles.grow_by(heading.line_count - 1, :continues_heading)
-      if heading.dated is some(block) { all.dated.push(block) }
-    } else {
-      all.roles.push(:text)
-    }
-  }
-
-  all
-}
-
-pub fn roles(lines: [Line]) -> List<Role> { headings(lines).roles }
-
-fn leading_heading(lines: [Line]) -> Heading? { header_block(lines) else attribution(lines) }
 
 pub fn lines_of(text: Str) -> List<Line> {
   var lines = List<Line>(), start = 0
@@ -100,16 +122,14 @@ pub fn lines_of(text: Str) -> List<Line> {
   lines
 }
 
-// `On … wrote:`, on one line or two.
-fn attribution(lines: [Line]) -> Heading? {
+// `On … wrote:`, on one line or two. Returns the count of lines, and their time.
+fn attribution(lines: [Line]) -> (Size, Dating)? {
   first = try lines[0].text.strip_prefix("On ")
-  if ends_attribution(first) {
-    return Heading { line_count: 1, sent: sending.of_attribution(first) }
-  }
+  if ends_attribution(first) { return (1, Dating.of(sending.of_attribution(first))) }
 
   Line { text: second, follows_break, .. } = try lines.get(1)
   if follows_break or not ends_attribution(second) or second.starts_with("On ") { return none }
-  Heading { line_count: 2, sent: sending.of_attribution("{first} {second}") }
+  (2, Dating.of(sending.of_attribution("{first} {second}")))
 }
 
 fn ends_attribution(text: Str) -> Bool { text.ends_with("wrote:") }
@@ -141,8 +161,8 @@ fn field_named(name: Str) -> Field? {
   Field.all[try at]
 }
 
-// The header lines that `lines` begins with, if they have `From:`.
-fn header_block(lines: [Line]) -> Heading? {
+// The same for the header lines that `lines` begins with, if they have `From:`.
+fn header_block(lines: [Line]) -> (Size, Dating)? {
   (some(_), _) = try lines[0].header() else return none
   var fields = List<Field>(), time: HeaderTime? = none, time_line = 0, fields_end = 0, end = 0
   for at, line in lines {
@@ -175,12 +195,9 @@ fn header_block(lines: [Line]) -> Heading? {
   }
 
   line_count = start_of_prose(lines[..end], fields_end) else end
-  var heading = Heading { line_count, sent: time?.exact.rough }
-  if time is some(written) and not (fields.has(:sent) and fields.has(:date)) {
-    heading.dated = DatedBlock { lines: lines[..line_count], time_line, time: written }
-  }
-
-  heading
+  known = time else return (line_count, :undated)
+  if fields.has(:sent) and fields.has(:date) { return (line_count, :rough(known.exact.rough)) }
+  (line_count, :exact(DatedBlock { lines: lines[..line_count], time_line, time: known }))
 }
 
 // Whether it goes on with the header on the line before, as a long list of addresses does.

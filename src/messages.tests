@@ -6,7 +6,7 @@ fn minutes(sketch: Str) -> Text {
     text = text.replace("#{minute}", "May 7, 2019 1:0{minute} PM")
   }
 
-  timeline = Timeline.new(lines_of(text))
+  timeline = Headings.new(lines_of(text)).timeline()
   var found = ""
   for at, byte in text.bytes {
     if byte == '?' {
@@ -66,13 +66,13 @@ test minutes {
 }
 
 test "text with no heading has no time" (text: Text, offset: u8) {
-  expect Timeline.new(lines_of(text)).sent_at(offset) is none or text.contains(":")
+  expect Headings.new(lines_of(text)).timeline().sent_at(offset) is none or text.contains(":")
 }
 
 // How many lines the heading has that a text begins with. A # stands for a header of 50 bytes.
 fn heading_size(sketch: Str) -> Int {
-  all = roles(lines_of(sketch.replace("#", "Subject: RE: Paving bids for the roads by the park")))
-  all.count(role => role is not :text)
+  text = sketch.replace("#", "Subject: RE: Paving bids for the roads by the park")
+  Headings.new(lines_of(text)).roles().count(role => role is not :text)
 }
 
 test heading_size {

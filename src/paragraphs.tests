@@ -1,6 +1,8 @@
-import ./messages
+import ./messages { Headings }
 
-fn unquoted_of(text: Str) -> Unquoted { unquote(text, messages.roles(messages.lines_of(text))) }
+fn unquoted_of(text: Str) -> Unquoted {
+  unquote(text, Headings.new(messages.lines_of(text)).roles())
+}
 
 fn paragraphs_of(text: Str) -> List<Text> {
   unquoted = unquoted_of(text)

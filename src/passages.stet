@@ -1,6 +1,6 @@
 // Splits a document into passages, and gives repeats the same wording.
 import ./flow
-import ./messages { DatedBlock }
+import ./messages { DatedBlock, Headings }
 import ./sending { ExactTime }
 import ./tokens { Token, Vocabulary }
 
@@ -205,10 +205,10 @@ fn drafts_of(
 
   flowed = flow.of(text, forms)
   lines = messages.lines_of(flowed)
-  headings = messages.headings(lines)
-  all = tokens.tokenize(flowed, headings.roles, edit vocabulary, :words)
+  headings = Headings.new(lines)
+  all = tokens.tokenize(flowed, headings.roles(), edit vocabulary, :words)
   drafts = drafts_in(text, all, vocabulary, edit phrases)
-  for block in headings.dated {
+  for block in headings.dated_blocks() {
     whole = drafts[drafts.partition_point(draft => draft.start < block.lines[0].start)]
 
     // A copy whose zone was wrapped or misread takes less of it for one, so a cleaner copy decides.

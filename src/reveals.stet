@@ -380,9 +380,9 @@ fn Clue.context_of(self, start: Size, fills: [Fill], shared: [Size], corpus: Cor
   (document, other) = (corpus.sentences[start].document, corpus.tokens_from(start))
   fill = fills.first_where(fill => fill.is_telling) else return context
   word = other[fill.start..fill.end].first_where(token => token.is_visible_word())
-  context.sent = corpus.sent_at(document, (word else other[fill.start]).start)
+  context.sent = corpus.timelines[document].sent_at((word else other[fill.start]).start)
   if shared[0] > fill.blackout {
-    context.resumed = corpus.sent_at(document, other[fill.end].start)
+    context.resumed = corpus.timelines[document].sent_at(other[fill.end].start)
   }
 
   context

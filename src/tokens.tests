@@ -1,11 +1,11 @@
-import ./messages
+import ./messages { Headings }
 
 pub fn tokens_of_text(
   text: Str,
   edit vocabulary: Vocabulary,
   detail: Detail = :words,
 ) -> List<Token> {
-  tokenize(text, messages.roles(messages.lines_of(text)), edit vocabulary, detail)
+  tokenize(text, Headings.new(messages.lines_of(text)).roles(), edit vocabulary, detail)
 }
 
 // The text's tokens as they're spelled, with / between sentences and // between paragraphs.
