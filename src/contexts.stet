@@ -3,9 +3,9 @@
 import unicode
 import ./corpus { Corpus }
 import ./paragraphs
-import ./passages
 import ./prose
 import ./sending { RoughTime }
+import ./tokens
 
 // When a blackout, or the first word that fills it, was sent. If a copy shares no word before that,
 // only what follows makes it a copy, and `resumed` is the time of that. A blackout is anchored on a
@@ -52,7 +52,7 @@ fn is_full(id: Size, corpus: Corpus) -> Bool {
   sentence = corpus.sentences[id]
   all = corpus.documents[sentence.document]
   text = corpus.texts[sentence.document]
-  if passages.word_count(all[sentence.start..sentence.end]) < prose.min_full_words { return false }
+  if tokens.word_count(all[sentence.start..sentence.end]) < prose.min_full_words { return false }
 
   // A question mark is a token. Any other stop is in the rest of the line, which isn't trimmed.
   last = all[sentence.end - 1]

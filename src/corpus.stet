@@ -1,11 +1,11 @@
 // A dump's tokens and sentences.
 import ./dump { Dump }
 import ./flow
+import ./line_numbers { Lines }
 import ./lists
 import ./marks { Place }
 import ./messages { Headings, Timeline }
 import ./paragraphs { Span }
-import ./passages { Lines }
 import ./sending { ExactTime }
 import ./tokens { TimeTokens, Token, Vocabulary }
 
@@ -47,7 +47,7 @@ pub fn Corpus.new(dump: Dump) -> Corpus {
     }
   }
 
-  line_breaks = dump.documents.map(document => passages.line_breaks(document.text))
+  line_breaks = dump.documents.map(document => line_numbers.line_breaks(document.text))
   Corpus { vocabulary, texts, documents, sentences, line_breaks, timelines }
 }
 
@@ -104,11 +104,7 @@ pub fn Corpus.tokens_from(self, first: Size) -> [Token] {
 }
 
 pub fn Corpus.quote(self, document: Size, span: Span) -> Quote {
-  (first, last) = (
-    passages.line_of(span.start, @line_breaks[document]),
-    passages.line_of(span.end, @line_breaks[document]),
-  )
-  Quote { place: Place { document, lines: Lines { first, last } }, span }
+  Quote { place: Place { document, lines: Lines.of_span(span, @line_breaks[document]) }, span }
 }
 
 // The number that a sentence begins with or directly follows, if it may be the first of an item.

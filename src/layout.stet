@@ -1,6 +1,7 @@
 // Decides which of a document's lines are shown and which are folded away.
+import ./line_numbers { Lines }
 import ./marks { Place }
-import ./passages { Lines, Passage }
+import ./passages { Passage }
 import ./reading { Reason, Sighting }
 
 pub type Part = excerpt(Lines) | fold(Fold)

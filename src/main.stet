@@ -7,8 +7,8 @@ import unicode
 import ./batch
 import ./delivery
 import ./dump { Dump }
+import ./line_numbers { Lines }
 import ./marks { Marks }
-import ./passages { Lines }
 import ./reading
 import ./report
 import ./reveals

@@ -1,6 +1,6 @@
 // The lines that the reporter has marked as read. Nothing else about reading is saved.
 import bytes { Bytes }
-import ./passages { Lines }
+import ./line_numbers { Lines }
 
 // Some lines of the document at a position in the dump.
 pub data Place { document: Size, lines: Lines }

@@ -1,24 +1,11 @@
 // Splits a document into passages, and gives repeats the same wording.
 import ./flow
+import ./line_numbers { Lines, line_at }
 import ./messages { DatedBlock, Headings }
+import ./paragraphs { Span }
 import ./sending { ExactTime }
+import ./splitting { Piece, pieces_of }
 import ./tokens { Token, Vocabulary }
-
-// Lines are numbered from 1, and both ends are included.
-pub data Lines { first: Size, last: Size }
-
-pub fn Lines.only(line: Size) -> Lines { Lines { first: line, last: line } }
-
-pub fn Lines.has(self, line: Int) -> Bool { @first <= line <= @last }
-
-// Includes the lines between the two.
-pub fn Lines.joined(self, other: Lines) -> Lines {
-  Lines { first: min(@first, other.first), last: max(@last, other.last) }
-}
-
-pub fn Lines.text(self) -> Text {
-  if @first == @last { "{@first}" } else { "{@first}-{@last}" }
-}
 
 // A dump's wordings are numbered from 0. Two passages are folded together only if theirs are equal.
 pub data Passage { wording: Size, lines: Lines, word_count: Size }
@@ -34,7 +21,7 @@ type Phrases { known: Map<Phrase, Bool> = Map() }
 // It has a question if it's an answer, and follows a passage that isn't a heading.
 data Draft {
   phrase: Size,
-  is_short: Bool,
+  needs_neighbors: Bool,
   has_question: Bool,
   start: Size,
   lines: Lines,
@@ -53,12 +40,6 @@ type Exchange = List<Statement>
 // All that counts when passages are compared. `question` is a phrase, and `exchange` a position
 // among a dump's different ones, so the passages of an exchange repeat together or not at all.
 data Wording { statement: Statement, question: Size?, exchange: Size? }
-
-// A sentence with fewer words, such as "Approved.", means nothing apart from its neighbors.
-const min_words = 4
-
-// The tokens from `start` up to `end` are one long sentence, a heading, or a run of short ones.
-data Piece { start: Size, end: Size, is_short: Bool }
 
 // The passages of each of a dump's texts, and how many wordings they have.
 pub fn of_texts(texts: [Str], forms: [Text]) -> (List<List<Passage>>, Size) {
@@ -132,7 +113,7 @@ fn passages_of(
   said = drafts.map(draft => firsts[draft.phrase])
   statements = List.filled_by(drafts.size, at => {
     sides = (said.get(at - 1), said.get(at + 1))
-    Statement { phrase: said[at], neighbors: if drafts[at].is_short { sides } else { none } }
+    Statement { phrase: said[at], neighbors: if drafts[at].needs_neighbors { sides } else { none } }
   })
 
   own_exchanges = exchanges_of(drafts, statements, edit exchanges)
@@ -185,7 +166,7 @@ spec fn completes(
   passage.lines == draft.lines
     and passage.wording < wordings.size
     and firsts.get(draft.phrase) == wordings.key_at(passage.wording).statement.phrase
-    and (wordings.key_at(passage.wording).statement.neighbors is not none) == draft.is_short
+    and (wordings.key_at(passage.wording).statement.neighbors is not none) == draft.needs_neighbors
 }
 
 spec fn keeps_positions(wordings: Map<Wording, Bool>, earlier: Map<Wording, Bool>) -> Bool {
@@ -247,7 +228,7 @@ fn drafts_in(
   claim phrases.extends(old phrases)
 
   pieces = pieces_of(all)
-  breaks = line_breaks(text)
+  breaks = line_numbers.line_breaks(text)
   var drafts = List<Draft>()
   for at, piece in pieces {
     invariant drafts.size == at and phrases.extends(old phrases)
@@ -255,11 +236,11 @@ fn drafts_in(
     own = all[piece.start..piece.end]
     drafts.push(Draft {
       phrase: phrases.id_of(own, vocabulary),
-      is_short: piece.is_short,
+      needs_neighbors: piece.needs_neighbors,
       has_question: all.get(piece.start - 1)?.is_in_heading == false and is_answer(own, text),
       start: own[0].start,
-      lines: lines_of(own, breaks),
-      word_count: word_count(own),
+      lines: Lines.of_span(Span { start: own[0].start, end: own[own.size - 1].end }, breaks),
+      word_count: tokens.word_count(own),
     })
   }
 
@@ -283,10 +264,6 @@ spec fn describes(draft: Draft, piece: Piece, text: Str, all: [Token], phrases: 
     and draft.lines.last == line_at(text, all[piece.end - 1].end)
     and draft.phrase < phrases.known.size
     and phrases.known.key_at(draft.phrase).figures == figures_in(all[piece.start..piece.end])
-}
-
-spec fn line_at(text: Str, offset: Int) -> Int {
-  text.bytes[..offset.clamp(0, text.size)].count(byte => byte == '\n') + 1
 }
 
 spec fn Phrases.extends(self, earlier: Phrases) -> Bool {
@@ -316,34 +293,6 @@ spec fn figures_in(own: [Token]) -> [u32] {
     .map(token => token.term)
 }
 
-fn pieces_of(all: [Token]) -> List<Piece> {
-  // Each token is in just one piece.
-  claim divides(result, all.size)
-
-  var pieces = List<Piece>(), start = 0
-  for end in 1..all.size + 1 {
-    invariant divides(pieces, start) and start < end
-
-    if end < all.size and all[end].opens is :nothing { continue }
-    is_short = not all[start].is_in_heading and word_count(all[start..end]) < min_words
-    if is_short and pieces.last()?.is_short == true {
-      pieces[pieces.size - 1].end = end
-    } else {
-      pieces.push(Piece { start, end, is_short })
-    }
-
-    start = end
-  }
-
-  pieces
-}
-
-spec fn divides(pieces: [Piece], size: Int) -> Bool {
-  (pieces.last()?.end else 0) == size and every at, piece in pieces {
-    piece.start < piece.end and piece.start == if at == 0 { 0 } else { pieces[at - 1].end }
-  }
-}
-
 pub fn letters_of(own: [Token], vocabulary: Vocabulary) -> Text {
   var letters = ""
   for at, token in own {
@@ -354,53 +303,4 @@ pub fn letters_of(own: [Token], vocabulary: Vocabulary) -> Text {
   }
 
   letters
-}
-
-// Tokens that touch, such as those of $40,000, are one word, unless a divider parts them.
-pub fn word_count(own: [Token]) -> Size {
-  var count = 0
-  for at, token in own {
-    if token.is_divider { continue }
-    count += Int(at == 0 or own[at - 1].is_divider or own[at - 1].end < token.start)
-  }
-
-  count
-}
-
-// The offsets of a text's line feeds.
-pub fn line_breaks(text: Str) -> List<Size> {
-  claim are_breaks(result, text, text.size)
-
-  var breaks = List<Size>()
-  for at, byte in text.bytes {
-    if byte == '\n' { breaks.push(at) }
-  }
-
-  breaks
-}
-
-// They're the line feeds before `end`, each of which ends the line that its position implies.
-spec fn are_breaks(breaks: [Size], text: Str, end: Int) -> Bool {
-  breaks.size == line_at(text, end) - 1 and every index, at in breaks {
-    at < end and line_at(text, at) == index + 1 and line_at(text, at + 1) == index + 2
-  }
-}
-
-fn lines_of(own: [Token], breaks: [Size]) -> Lines {
-  require own.size > 0
-
-  Lines { first: line_of(own[0].start, breaks), last: line_of(own[own.size - 1].end, breaks) }
-}
-
-pub fn line_of(offset: Size, breaks: [Size]) -> Size {
-  claim every text: Text {
-    if are_breaks(breaks, text, text.size) { result == line_at(text, offset) }
-  }
-
-  before = breaks.partition_point(at => at < offset)
-  prove every text: Text {
-    if are_breaks(breaks, text, text.size) { before + 1 == line_at(text, offset) }
-  }
-
-  before + 1
 }

@@ -2,9 +2,9 @@
 import ./batch { Pick }
 import ./dump { Document, Dump }
 import ./layout { Fold, Part }
+import ./line_numbers { Lines }
 import ./pages { Page }
 import ./paragraphs { Span }
-import ./passages { Lines }
 import ./reading { Catalog, Totals }
 import ./reveals { Reveal }
 import ./sources { Source }

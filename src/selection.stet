@@ -1,8 +1,8 @@
 // Reads the arguments that name a document or some of its lines, such as 3 or memo.txt:1-4,9.
 import error
 import ./dump { Dump, name_of }
+import ./line_numbers { Lines }
 import ./marks { Place }
-import ./passages { Lines }
 
 pub fn find_document(dump: Dump, name: Str) -> Size {
   if name.parse_digits(10) is some(number) {

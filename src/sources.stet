@@ -1,6 +1,6 @@
 // Works out the lines that a fold's note cites.
+import ./line_numbers { Lines }
 import ./marks { Place }
-import ./passages { Lines }
 import ./reading { Catalog, has_text }
 
 // `ranges` are in ascending order.

@@ -51,6 +51,17 @@ pub fn Token.may_hide(self) -> Bool { @kind is :blackout or @link is :citation }
 
 pub fn Token.is_visible_word(self) -> Bool { @kind is not :blackout | :symbol }
 
+// Tokens that touch, such as those of $40,000, are one word, unless a divider parts them.
+pub fn word_count(own: [Token]) -> Size {
+  var count = 0
+  for at, token in own {
+    if token.is_divider { continue }
+    count += Int(at == 0 or own[at - 1].is_divider or own[at - 1].end < token.start)
+  }
+
+  count
+}
+
 // To compare passages, REDACTED's is a word like any other. To find what blackouts hide, it has to
 // be a blackout that's linked to an s. Only `:word_parts` splits such words, and sets links.
 pub type Detail = words | word_parts
