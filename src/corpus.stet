@@ -5,6 +5,7 @@ import ./line_numbers { Lines }
 import ./lists
 import ./marks { Place }
 import ./messages { Headings, Timeline }
+import ./numbering { Numbering }
 import ./paragraphs { Span }
 import ./sending { ExactTime }
 import ./tokens { TimeTokens, Token, Vocabulary }
@@ -29,7 +30,7 @@ pub type Corpus {
 }
 
 pub fn Corpus.new(dump: Dump) -> Corpus {
-  var vocabulary = Vocabulary.new(), times = Map<ExactTime, Bool>()
+  var vocabulary = Vocabulary.new(), times = Numbering<ExactTime>()
   texts = dump.documents.map(document => flow.of(document.text, dump.forms))
   var documents = List<List<Token>>(), timelines = List<Timeline>()
   for text in texts {
@@ -55,7 +56,7 @@ fn tokens_in(
   text: Str,
   headings: Headings,
   edit vocabulary: Vocabulary,
-  edit times: Map<ExactTime, Bool>,
+  edit times: Numbering<ExactTime>,
 ) -> List<Token> {
   var all =
     with_blackouts_joined(tokens.tokenize(text, headings.roles(), edit vocabulary, :word_parts))
@@ -65,7 +66,7 @@ fn tokens_in(
     first = all.partition_point(token => token.start < span.start)
     size = all[first..].partition_point(token => token.start < span.end)
     if size == 0 { continue }  // It's inside a label in brackets.
-    id = times.position_or_insert(block.time.exact, true)
+    id = times.id_of(block.time.exact)
     all[first].time = TimeTokens { id: u32(id), size: u32(size) }
   }
 

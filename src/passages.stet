@@ -2,6 +2,7 @@
 import ./flow
 import ./line_numbers { Lines, line_at }
 import ./messages { DatedBlock, Headings }
+import ./numbering { Numbering }
 import ./paragraphs { Span }
 import ./sending { ExactTime }
 import ./splitting { Piece, pieces_of }
@@ -14,10 +15,7 @@ pub data Passage { wording: Size, lines: Lines, word_count: Size }
 // join them. `figures` has the terms of the numbers, their signs and the negations.
 data Phrase { letters: Text, figures: List<u32> }
 
-// The different phrases of a dump.
-type Phrases { known: Map<Phrase, Bool> = Map() }
-
-// A passage that has no wording yet. `phrase` is a position in Phrases, and `start` an offset.
+// A passage that has no wording yet. `phrase` is its phrase's id, and `start` an offset.
 // It has a question if it's an answer, and follows a passage that isn't a heading.
 data Draft {
   phrase: Size,
@@ -43,12 +41,12 @@ data Wording { statement: Statement, question: Size?, exchange: Size? }
 
 // The passages of each of a dump's texts, and how many wordings they have.
 pub fn of_texts(texts: [Str], forms: [Text]) -> (List<List<Passage>>, Size) {
-  var vocabulary = Vocabulary.new(), phrases = Phrases {}, gists = Map<Size, Gist>()
+  var vocabulary = Vocabulary.new(), phrases = Numbering<Phrase>(), gists = Map<Size, Gist>()
   drafts = texts.map(text => drafts_of(text, forms, edit vocabulary, edit phrases, edit gists))
-  firsts = first_repeats(phrases.known.size, gists)
-  var wordings = Map<Wording, Bool>(), exchanges = Map<Exchange, Bool>()
+  firsts = first_repeats(phrases.count(), gists)
+  var wordings = Numbering<Wording>(), exchanges = Numbering<Exchange>()
   documents = drafts.map(own => passages_of(own, firsts, edit exchanges, edit wordings))
-  (documents, wordings.size)
+  (documents, wordings.count())
 }
 
 // For each phrase, the first that it's a repeat of, which may be itself. A phrase has at most one
@@ -96,18 +94,18 @@ fn first_repeats(phrase_count: Size, gists: Map<Size, Gist>) -> List<Size> {
 fn passages_of(
   drafts: [Draft],
   firsts: [Size],
-  edit exchanges: Map<Exchange, Bool>,
-  edit wordings: Map<Wording, Bool>,
+  edit exchanges: Numbering<Exchange>,
+  edit wordings: Numbering<Wording>,
 ) -> List<Passage> {
   // Each passage keeps its lines. Its wording stands for the first repeat of its phrase, and always
   // will.
   claim result.size == drafts.size
   claim every at, draft in drafts { completes(result[at], draft, firsts, wordings) }
-  claim keeps_positions(wordings, old wordings)
+  claim wordings.extends(old wordings)
 
   // An answer's wording stands for its question too, so it's never that of an answer to another.
   claim every at in 0..drafts.size {
-    wordings.key_at(result[at].wording).question == question_of(drafts, at, firsts)
+    wordings.value_of(result[at].wording).question == question_of(drafts, at, firsts)
   }
 
   said = drafts.map(draft => firsts[draft.phrase])
@@ -119,12 +117,12 @@ fn passages_of(
   own_exchanges = exchanges_of(drafts, statements, edit exchanges)
   var passages = List<Passage>()
   for at, draft in drafts {
-    invariant passages.size == at and keeps_positions(wordings, old wordings)
+    invariant passages.size == at and wordings.extends(old wordings)
 
     question = if draft.has_question { said.get(at - 1) } else { none }
     wording = Wording { statement: statements[at], question, exchange: own_exchanges[at] }
     passages.push(Passage {
-      wording: wordings.position_or_insert(wording, true),
+      wording: wordings.id_of(wording),
       lines: draft.lines,
       word_count: draft.word_count,
     })
@@ -137,13 +135,13 @@ fn passages_of(
 fn exchanges_of(
   drafts: [Draft],
   statements: [Statement],
-  edit known: Map<Exchange, Bool>,
+  edit known: Numbering<Exchange>,
 ) -> List<Size?> {
   var all = List<Size?>()
   for end in 1..=drafts.size {
     if drafts.get(end)?.has_question == true { continue }
     own = statements[all.size..end]
-    all.grow_to(end, if own.size > 1 { known.position_or_insert(own, true) } else { none })
+    all.grow_to(end, if own.size > 1 { known.id_of(copy own) } else { none })
   }
 
   all
@@ -161,17 +159,13 @@ spec fn completes(
   passage: Passage,
   draft: Draft,
   firsts: [Size],
-  wordings: Map<Wording, Bool>,
+  wordings: Numbering<Wording>,
 ) -> Bool {
   passage.lines == draft.lines
-    and passage.wording < wordings.size
-    and firsts.get(draft.phrase) == wordings.key_at(passage.wording).statement.phrase
-    and (wordings.key_at(passage.wording).statement.neighbors is not none) == draft.needs_neighbors
-}
-
-spec fn keeps_positions(wordings: Map<Wording, Bool>, earlier: Map<Wording, Bool>) -> Bool {
-  wordings.size >= earlier.size
-    and every id in 0..earlier.size { wordings.key_at(id) == earlier.key_at(id) }
+    and passage.wording < wordings.count()
+    and firsts.get(draft.phrase) == wordings.value_of(passage.wording).statement.phrase
+    and (wordings.value_of(passage.wording).statement.neighbors is not none)
+      == draft.needs_neighbors
 }
 
 // Also adds the gists of the text's dated header blocks, by their phrases.
@@ -179,7 +173,7 @@ fn drafts_of(
   text: Str,
   forms: [Text],
   edit vocabulary: Vocabulary,
-  edit phrases: Phrases,
+  edit phrases: Numbering<Phrase>,
   edit gists: Map<Size, Gist>,
 ) -> List<Draft> {
   claim phrases.extends(old phrases)
@@ -220,7 +214,7 @@ fn drafts_in(
   text: Str,
   all: [Token],
   vocabulary: Vocabulary,
-  edit phrases: Phrases,
+  edit phrases: Numbering<Phrase>,
 ) -> List<Draft> {
   // There's a passage for each piece, with that piece's lines, numbers, signs and negations.
   claim result.size == pieces_of(all).size
@@ -235,7 +229,7 @@ fn drafts_in(
 
     own = all[piece.start..piece.end]
     drafts.push(Draft {
-      phrase: phrases.id_of(own, vocabulary),
+      phrase: phrases.id_of(phrase_of(own, vocabulary)),
       needs_neighbors: piece.needs_neighbors,
       has_question: all.get(piece.start - 1)?.is_in_heading == false and is_answer(own, text),
       start: own[0].start,
@@ -258,25 +252,18 @@ fn is_answer(own: [Token], text: Str) -> Bool {
   rest.first_bytes(2) is "A." | "A:" and not (at > 0 and rest.starts_with("A.M."))
 }
 
-spec fn describes(draft: Draft, piece: Piece, text: Str, all: [Token], phrases: Phrases) -> Bool {
+spec fn describes(
+  draft: Draft,
+  piece: Piece,
+  text: Str,
+  all: [Token],
+  phrases: Numbering<Phrase>,
+) -> Bool {
   piece.start < piece.end <= all.size
     and draft.lines.first == line_at(text, all[piece.start].start)
     and draft.lines.last == line_at(text, all[piece.end - 1].end)
-    and draft.phrase < phrases.known.size
-    and phrases.known.key_at(draft.phrase).figures == figures_in(all[piece.start..piece.end])
-}
-
-spec fn Phrases.extends(self, earlier: Phrases) -> Bool {
-  @known.size >= earlier.known.size
-    and every id in 0..earlier.known.size { @known.key_at(id) == earlier.known.key_at(id) }
-}
-
-fn Phrases.id_of(edit self, own: [Token], vocabulary: Vocabulary) -> Size {
-  // An id stands for one list of numbers, signs and negations, and always will.
-  claim result < @known.size and @known.key_at(result).figures == figures_in(own)
-  claim @extends(old self)
-
-  @known.position_or_insert(phrase_of(own, vocabulary), true)
+    and draft.phrase < phrases.count()
+    and phrases.value_of(draft.phrase).figures == figures_in(all[piece.start..piece.end])
 }
 
 fn phrase_of(own: [Token], vocabulary: Vocabulary) -> Phrase {
