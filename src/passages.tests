@@ -486,6 +486,11 @@ test "a short answer still needs the passage after it, and brings its question b
   expect repeats(earlier, earlier.replace("him", "her")) == [false, false, false]
 }
 
+test "one exchange may give the same answer to two questions" {
+  own = split(["Q. Did you fire it?\nA. Yes, I did.\nA. Yes, I did."])[0]
+  expect own.map(passage => passage.wording) == [0, 1, 2]
+}
+
 table Question | text: Str {
   draw         | "Did you draw your weapon?"
   fire         | "Did you fire your weapon?"

@@ -6,7 +6,7 @@ import ./dump { Dump }
 import ./pairing { Edge, Match, Site }
 import ./paragraphs { Span }
 import ./partial
-import ./passages
+import ./phrases
 import ./quoting
 import ./rare
 import ./search { Stretch }
@@ -228,7 +228,7 @@ fn Subjects.of(self, sentence: Size, corpus: Corpus) -> Text {
 }
 
 fn Clue.written_subject(self, corpus: Corpus) -> Text {
-  @subject(corpus, text => passages.letters_of(text, corpus.vocabulary))
+  @subject(corpus, text => phrases.letters_of(text, corpus.vocabulary))
 }
 
 // A short sentence, such as "Thanks, ███", is known by its neighbors.
@@ -244,11 +244,11 @@ fn letters_and_times(text: [Token], corpus: Corpus) -> Text {
   var letters = "", start = 0
   for at, token in text {
     field = token.time else continue
-    letters.add("{passages.letters_of(text[start..at], corpus.vocabulary)}\t{field.id}\t")
+    letters.add("{phrases.letters_of(text[start..at], corpus.vocabulary)}\t{field.id}\t")
     start = at + field.size
   }
 
-  letters + passages.letters_of(text[start..], corpus.vocabulary)
+  letters + phrases.letters_of(text[start..], corpus.vocabulary)
 }
 
 // Whether a copy that begins at this sentence soon has one of the clue's words. Otherwise a
@@ -349,11 +349,11 @@ fn Clue.is_astray(self, start: Size, fill: Fill, shared: [Size], corpus: Corpus)
 fn Clue.has_same_lead(self, start: Size, corpus: Corpus) -> Bool {
   before = corpus.neighbor(start, -1) else return corpus.neighbor(@first, -1) is none
   lead = corpus.tokens_of(before, before)
-  letters = passages.letters_of(lead, corpus.vocabulary)
+  letters = phrases.letters_of(lead, corpus.vocabulary)
   for back in 1..=max_hidden_sentences {
     sentence = corpus.neighbor(@first, -back) else break
     own = corpus.tokens_of(sentence, sentence)
-    if passages.letters_of(own, corpus.vocabulary) == letters { return true }
+    if phrases.letters_of(own, corpus.vocabulary) == letters { return true }
     if alignment.align(own, lead, corpus.vocabulary) is not none { return true }
     if own.any(token => token.may_hide()) { break }
   }
@@ -445,7 +445,7 @@ fn reveal_of(
   quotes = quoting.Source { text, tokens: other.text }.quotes(telling)
   shown = Span { start: (try quotes.first()).start, end: (try quotes.last()).end }
   letters =
-    fills.map(fill => passages.letters_of(other.text[fill.start..fill.end], corpus.vocabulary))
+    fills.map(fill => phrases.letters_of(other.text[fill.start..fill.end], corpus.vocabulary))
   own = corpus.tokens_of(sentence, sentence)
   hidden = Span { start: own[0].start, end: own[own.size - 1].end }
   Reveal {

@@ -1,4 +1,5 @@
 import ./dump { DeliveredFile }
+import ./passages
 
 fn dump_of(texts: [Str]) -> Dump {
   var dump = Dump.new()
