@@ -1,6 +1,6 @@
 // Lines up text that has blackouts with another copy of it, to find what they hide. The other copy
-// may have blackouts of its own.
-import ./lists { Fit }
+// may have blackouts of its own. src/matching.stet decides whether that makes them a match.
+import ./lists
 import ./partial
 import ./terms
 import ./tokens { Token, Vocabulary }
@@ -8,13 +8,6 @@ import ./tokens { Token, Vocabulary }
 // The clue's blackout at `blackout` stands where the copy has the tokens from `start` up to `end`.
 // It's telling if those show something that the clue doesn't.
 pub data Fill { blackout: Size, start: Size, end: Size, is_telling: Bool }
-
-// A fill for each of the clue's blackouts that could be placed, and the positions of the clue's
-// words that the copy shows too.
-pub data Aligned { fills: List<Fill>, shared: List<Size>, fit: Fit }
-
-// With fewer words in common, two texts could match by chance.
-pub const min_shared_words = 5
 
 // This many tokens have to agree where the text is taken to resume after a blackout.
 pub const resume_tokens = 3
@@ -24,81 +17,46 @@ pub fn max_hidden(may_span_paragraphs: Bool) -> Size {
   if may_span_paragraphs { 2000 } else { 200 }
 }
 
-// `clue` is some whole sentences. Returns none unless `other` begins with the same ones, apart from
-// an item's number at either end.
-pub fn align(clue: [Token], other: [Token], vocabulary: Vocabulary) -> Aligned? {
-  if clue.size < min_shared_words { return none }
-  if is_hidden_paragraph(clue) and other.first()?.opens != :paragraph { return none }
-
-  var walk = try (walk_over(clue, other, vocabulary)
-    else walk_over(try without_next_number(clue), other, vocabulary))
-
-  fit: Fit = if walk.at < clue.size {
-    :number_missing
-  } else if starts_of(clue, other) == (0, 0) and walk.ends_sentence() {
-    :exact
-  } else {
-    :number_moved
-  }
-
-  // All lists have the same numbers, so those don't count unless the sentences are the same too.
-  if walk.shared.count(at => fit is :exact or not clue[at].is_item_number) < min_shared_words {
-    return none
-  }
-
-  walk.lengthen_hidden_sentences(vocabulary)
-  Aligned { fills: take walk.fills, shared: take walk.shared, fit }
-}
-
-inline fn walk_over(clue: [Token], other: [Token], vocabulary: Vocabulary) -> Walk? {
-  (at, other_at) = starts_of(clue, other)
-  var walk = Walk { clue, other, at, other_at }
-  while not walk.finish(vocabulary) {
-    if not walk.lengthen_guess(vocabulary) { return none }
-  }
-
-  walk
-}
-
-// Passes an item's number that only one text begins with, unless the other may hide it.
-fn starts_of(clue: [Token], other: [Token]) -> (Size, Size) {
-  (own, theirs) = (clue[0], other.first() else return (0, 0))
-  if own.term == theirs.term or own.may_hide() or theirs.may_hide() { return (0, 0) }
-  match (own.is_item_number, theirs.is_item_number) {
-    (true, false) => (1, 0)
-    (false, true) => (0, 1)
-    else => (0, 0)
-  }
-}
-
-fn without_next_number(clue: [Token]) -> [Token]? {
-  if clue[clue.size - 1].is_item_number { clue[..clue.size - 1] } else { none }
-}
-
-// The two texts agree before `at` and `other_at`.
-type Walk {
+// The two texts agree before `at` and `other_at`. There's a fill for each of the clue's blackouts
+// that could be placed, and `shared` has the positions of the clue's words that the copy shows too.
+pub type Walk {
   clue: [Token],
   other: [Token],
-  at: Size = 0,
-  other_at: Size = 0,
-  shared: List<Size> = [],
-  fills: List<Fill> = [],
+  pub at: Size = 0,
+  pub other_at: Size = 0,
+  pub shared: List<Size> = [],
+  pub fills: List<Fill> = [],
   guess: Guess? = none,
 }
 
 // The position of the last whole blackout's fill, and the words that were shared before it.
 data Guess { position: Size, shared_words: Size }
 
-// Returns false if the texts differ, or the copy's sentence goes on past the clue's end.
+// Goes over both texts from `starts` to the clue's end. Returns none unless they agree, up to a
+// position in `other` at which a match may end.
+pub inline fn Walk.over(
+  clue: [Token],
+  other: [Token],
+  starts: (Size, Size),
+  vocabulary: Vocabulary,
+  may_end_at: fn(Size) -> Bool,
+) -> Walk? {
+  var walk = Walk { clue, other, at: starts.0, other_at: starts.1 }
+  while not (walk.finish(vocabulary) and may_end_at(walk.other_at)) {
+    if not walk.lengthen_guess(vocabulary) { return none }
+  }
+
+  walk
+}
+
+// Returns false if the texts differ.
 fn Walk.finish(edit self, vocabulary: Vocabulary) -> Bool {
   while @at < @clue.size {
     if not (@pass_partial_word(vocabulary) or @pass_token(vocabulary)) { return false }
   }
 
-  @ends_sentence() or @other[@other_at - 1].is_item_number or @other[@other_at].is_item_number
+  true
 }
-
-fn Walk.ends_sentence(self) -> Bool { @other.get(@other_at)?.opens != :nothing }
 
 // The words that seemed to come after a blackout may have been under it, so this goes back to the
 // next place where it could end. It takes in only clear text, or a copy that hides the same words
@@ -126,7 +84,7 @@ fn Walk.refill(edit self, guess: Guess, size: Size) {
 
 // A hidden sentence may stand for several, and then the next blackout has taken in the rest. That
 // one's own alert has as little as fits, so they're given back, or no alert would quote them.
-fn Walk.lengthen_hidden_sentences(edit self, vocabulary: Vocabulary) {
+pub fn Walk.lengthen_hidden_sentences(edit self, vocabulary: Vocabulary) {
   var position = 0
   while position + 1 < @fills.size {
     @take_sentences_from_next(position, vocabulary)
@@ -282,7 +240,7 @@ pub fn first_sentence(text: [Token]) -> [Token] {
 
 fn is_one_sentence(text: [Token]) -> Bool { first_sentence(text).size == text.size }
 
-fn is_hidden_paragraph(text: [Token]) -> Bool {
+pub fn is_hidden_paragraph(text: [Token]) -> Bool {
   text[0].kind is :blackout
     and text[0].opens is :paragraph
     and (text.size == 1 or text[1].opens is :paragraph)
@@ -298,12 +256,10 @@ fn hidden_size(
 ) -> Size? {
   is_paragraph = is_hidden_paragraph(hidden)
   may_span = is_paragraph or hidden[0].spans_paragraphs
-  is_in_list = hidden.get(1)?.is_item_number == true
   var first: Size? = none
   for size in max(longer_than, 1)..=min(shown.size, max_hidden(may_span)) {
     if size > longer_than and resumes(hidden[1..], shown[size..], is_paragraph, vocabulary) {
-      // The 2 of "1. Buy 2 trucks" isn't the next item's number, if the copy has that too.
-      if not is_in_list or shown[size].is_item_number { return size }
+      if not lists.is_false_number(hidden[1..], shown[size..]) { return size }
       first = first else size
     }
 
@@ -344,7 +300,7 @@ fn resumes(rest: [Token], shown: [Token], is_paragraph: Bool, vocabulary: Vocabu
   if rest.size > 0 and rest[0].kind is not :blackout { return begin_alike(rest, shown, vocabulary) }
   opens = shown.first()?.opens else :paragraph
   if opens is :paragraph { return true }
-  not is_paragraph and (opens is :sentence or (rest.is_empty() and shown[0].is_item_number))
+  not is_paragraph and (opens is :sentence or (rest.is_empty() and lists.begins_item(shown)))
 }
 
 // Whether both go on with their sentence, and either does so with a word that has a blackout.

@@ -13,6 +13,9 @@ import ./tokens { TimeTokens, Token, Vocabulary }
 // Its tokens are those of its document from `start` up to `end`.
 pub data Sentence { document: Size, start: Size, end: Size }
 
+// The sentences from `first` to `last` of one document.
+pub data Stretch { first: Size, last: Size }
+
 // Some of a document's text, and the lines that it's on.
 pub data Quote { place: Place, span: Span }
 
@@ -106,14 +109,6 @@ pub fn Corpus.tokens_from(self, first: Size) -> [Token] {
 
 pub fn Corpus.quote(self, document: Size, span: Span) -> Quote {
   Quote { place: Place { document, lines: Lines.of_span(span, @line_breaks[document]) }, span }
-}
-
-// The number that a sentence begins with or directly follows, if it may be the first of an item.
-pub fn Corpus.leading_number(self, sentence: Size) -> Token? {
-  Sentence { document, start, .. } = @sentences[sentence]
-  all = @documents[document]
-  token = try all.get(if all[start].is_item_number { start } else { start - 1 })
-  if token.kind is :number { token } else { none }
 }
 
 // The sentence that's `offset` after this one, if its document has one.

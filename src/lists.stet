@@ -1,5 +1,13 @@
-// Finds the numbers of a list's items. After an item with no period, as when a blackout hides it,
-// the next number ends that item's sentence. So two copies of a list may be split differently.
+// The rule for alerts in numbered lists.
+//
+// An item's number usually begins a sentence. But after an item with no period, as when a blackout
+// hides it, the number ends that item's sentence. So two copies of a list may be split differently,
+// and the rule is that this makes no difference:
+// - A match may begin or end on either side of a number, and the copy may lack the last one.
+// - If it takes that to match, both have to begin at the same item, and numbers aren't evidence.
+// - A blackout that ends an item is filled up to the copy's next item.
+// - A run of items that show too little is matched as a whole, by the text around it.
+import ./corpus { Corpus, Sentence, Stretch }
 import ./tokens { Token }
 
 // A number and a period begin an item if they begin a sentence. So they do at the start of a line
@@ -29,17 +37,88 @@ fn has_period(token: Token, text: Str) -> Bool {
     and next.is_space()
 }
 
-// How a copy's ends agree with a text's. It may have an item's number in another sentence, or lack
-// the next item's, which the text ends with.
+// The number that a sentence begins with or directly follows, if it may be the first of an item.
+fn leading_number(sentence: Size, corpus: Corpus) -> Token? {
+  Sentence { document, start, .. } = corpus.sentences[sentence]
+  corpus.documents[document][start - try distance_to_number(sentence, corpus)]
+}
+
+// How many tokens before the sentence's start that number is.
+pub fn distance_to_number(sentence: Size, corpus: Corpus) -> u32? {
+  Sentence { document, start, .. } = corpus.sentences[sentence]
+  all = corpus.documents[document]
+  distance: u32 = if all[start].is_item_number { 0 } else { 1 }
+  if all.get(start - distance)?.kind == :number { distance } else { none }
+}
+
+// Where to start comparing two texts. That's past an item's number that only one of them begins
+// with, unless the other may hide it.
+pub fn starts_of(clue: [Token], other: [Token]) -> (Size, Size) {
+  (own, theirs) = (clue[0], other.first() else return (0, 0))
+  if own.term == theirs.term or own.may_hide() or theirs.may_hide() { return (0, 0) }
+  match (own.is_item_number, theirs.is_item_number) {
+    (true, false) => (1, 0)
+    (false, true) => (0, 1)
+    else => (0, 0)
+  }
+}
+
+// Returns none unless the text ends with the next item's number.
+pub fn without_next_number(text: [Token]) -> [Token]? {
+  if text[text.size - 1].is_item_number { text[..text.size - 1] } else { none }
+}
+
+pub fn without_numbers(text: [Token]) -> List<Token> {
+  text.filter(token => not token.is_item_number)
+}
+
+// Whether a match may end before the token at `at`, though its sentence goes on.
+pub fn is_beside_number(text: [Token], at: Size) -> Bool {
+  text[at - 1].is_item_number or text[at].is_item_number
+}
+
+// Whether an item begins here. If so, the one before it has ended, even with no period.
+pub fn begins_item(text: [Token]) -> Bool { text.first()?.is_item_number == true }
+
+// Whether `rest` goes on with an item, and `shown` only with the same number. The 2 of
+// "1. Buy 2 trucks" isn't the next item's number, if the copy has that too.
+pub fn is_false_number(rest: [Token], shown: [Token]) -> Bool {
+  begins_item(rest) and not begins_item(shown)
+}
+
+// How a copy's ends agree with a clue's. It may have an item's number in another sentence, or lack
+// the next item's, which the clue ends with.
 pub type Fit = exact | number_moved | number_missing
 
-// Whether it counts for two texts that begin with these numbers, or directly follow them. Items
-// often have the same words, and then only their numbers tell them apart.
-pub fn Fit.counts(self, own: Token?, other: Token?) -> Bool {
-  begins_item = [own, other].any(number => number?.is_item_number == true)
+// All lists have the same numbers, so those don't count unless the sentences are the same too.
+pub fn Fit.is_evidence(self, shared: Token) -> Bool { self is :exact or not shared.is_item_number }
+
+// Whether texts that begin at these two sentences may be copies. Items often have the same words,
+// and then only their numbers tell them apart.
+pub fn Fit.allows(self, sentence: Size, other_sentence: Size, corpus: Corpus) -> Bool {
+  (own, other) = (leading_number(sentence, corpus), leading_number(other_sentence, corpus))
+  is_item = [own, other].any(number => number?.is_item_number == true)
   match self {
     :exact => true
-    :number_moved => not begins_item or own?.term == other?.term
-    :number_missing => begins_item and own?.term == other?.term
+    :number_moved => not is_item or own?.term == other?.term
+    :number_missing => is_item and own?.term == other?.term
   }
+}
+
+// The runs of items whose sentences are withheld. One in the middle of a long run has only numbers
+// for neighbors, so it takes the text around the run to tell which list is a copy.
+pub fn withheld_runs(corpus: Corpus, is_withheld: fn(Size) -> Bool) -> List<Stretch> {
+  var runs = List<Stretch>()
+  for sentence in 0..corpus.sentences.size {
+    is_item = leading_number(sentence, corpus)?.is_item_number == true
+      or without_next_number(corpus.tokens_of(sentence, sentence)) is not none
+    if not (is_item and is_withheld(sentence)) { continue }
+    if edit runs.last() is some(run) and corpus.neighbor(sentence, -1) == run.last {
+      run.last = sentence
+    } else {
+      runs.push(Stretch { first: sentence, last: sentence })
+    }
+  }
+
+  runs
 }

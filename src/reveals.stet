@@ -1,15 +1,17 @@
 // Finds the blackouts whose words another copy shows.
 import ./alignment { Fill }
 import ./contexts { Context }
-import ./corpus { Corpus, Quote, Sentence }
+import ./corpus { Corpus, Quote, Sentence, Stretch }
 import ./dump { Dump }
+import ./lists
+import ./matching
 import ./pairing { Edge, Match, Site }
 import ./paragraphs { Span }
 import ./partial
 import ./phrases
 import ./quoting
 import ./rare
-import ./search { Stretch }
+import ./search
 import ./tokens { Link, Opening, Token }
 
 // How much of the two copies agrees. One sentence could be a stock phrase.
@@ -110,7 +112,12 @@ fn clues_of(corpus: Corpus) -> (List<Clue>, List<Site>) {
     _ = sites.get_or_insert((wide, narrow, context), site)
   }
 
-  for run in withheld_items(corpus) {
+  runs = lists.withheld_runs(corpus, sentence => {
+    corpus.tokens_of(sentence, sentence).any(token => token.may_hide())
+      and is_short(sentence, corpus)
+  })
+
+  for run in runs {
     wide = around_items(run, corpus).position(edit clues, corpus)
     var context = contexts.of_blackout(run.first, corpus)
     context.is_anchored_after = contexts.of_blackout(run.last, corpus).is_anchored_after
@@ -119,25 +126,6 @@ fn clues_of(corpus: Corpus) -> (List<Clue>, List<Site>) {
   }
 
   (clues.values(), sites.values())
-}
-
-// The runs of numbered items that show too little to be matched. One in the middle of a long run
-// has only numbers for neighbors, so it takes the text around the run to tell which list is a copy.
-fn withheld_items(corpus: Corpus) -> List<Stretch> {
-  var runs = List<Stretch>()
-  for sentence in 0..corpus.sentences.size {
-    own = corpus.tokens_of(sentence, sentence)
-    begins_item = corpus.leading_number(sentence)?.is_item_number == true
-    if not (begins_item or own[own.size - 1].is_item_number) { continue }
-    if not (own.any(token => token.may_hide()) and is_short(sentence, corpus)) { continue }
-    if edit runs.last() is some(run) and corpus.neighbor(sentence, -1) == run.last {
-      run.last = sentence
-    } else {
-      runs.push(Stretch { first: sentence, last: sentence })
-    }
-  }
-
-  runs
 }
 
 // Which of its sentences a clue is for, and all that counts in its tokens.
@@ -171,7 +159,7 @@ fn with_neighbors(sentence: Size, corpus: Corpus) -> Clue {
 }
 
 fn around_items(run: Stretch, corpus: Corpus) -> Clue {
-  widened(run, corpus, text => has_enough_words(text.filter(token => not token.is_item_number)))
+  widened(run, corpus, text => has_enough_words(lists.without_numbers(text)))
 }
 
 fn widened(own: Stretch, corpus: Corpus, is_enough: fn([Token]) -> Bool) -> Clue {
@@ -194,7 +182,7 @@ fn widened(own: Stretch, corpus: Corpus, is_enough: fn([Token]) -> Bool) -> Clue
 }
 
 fn has_enough_words(text: [Token]) -> Bool {
-  text.count(token => token.is_visible_word()) >= alignment.min_shared_words
+  text.count(token => token.is_visible_word()) >= matching.min_shared_words
 }
 
 fn is_short(sentence: Size, corpus: Corpus) -> Bool {
@@ -290,7 +278,6 @@ fn Clue.starts_by_rare_words(self, index: rare.Index, corpus: Corpus) -> List<Si
 // reading of the same place is left out, unless the times may rule out the shorter ones. Returns
 // the copies in the dump's order.
 fn Clue.copies(self, take starts: List<Size>, corpus: Corpus) -> List<Match> {
-  text = corpus.tokens_of(@first, @last)
   own_start = @offset(corpus)
   own_end = own_start + corpus.tokens_of(@sentence, @sentence + @count - 1).size
   words = @terms(corpus)
@@ -299,11 +286,7 @@ fn Clue.copies(self, take starts: List<Size>, corpus: Corpus) -> List<Match> {
   var copies = List<Match>(), taken = Map<Edge, List<Context>>()
   for start in reverse starts {
     other = corpus.tokens_from(start)
-    aligned = alignment.align(text, other, corpus.vocabulary) else continue
-    if not aligned.fit.counts(corpus.leading_number(@first), corpus.leading_number(start)) {
-      continue
-    }
-
+    aligned = matching.align(Stretch { first: @first, last: @last }, start, corpus) else continue
     own = aligned.fills.filter(fill => own_start <= fill.blackout < own_end)
     document = corpus.sentences[start].document
     edges = word_edges(own, other).map(offset => (document, offset))
@@ -332,7 +315,7 @@ fn Clue.is_astray(self, start: Size, fill: Fill, shared: [Size], corpus: Corpus)
   rest = corpus.tokens_of(@first, @last)[fill.blackout + 1..]
   if follows_blackout
       and rest.first()?.may_hide() == false
-      and alignment.align(rest, other[fill.start..fill.end], corpus.vocabulary) is not none {
+      and matching.has_same_words(rest, other[fill.start..fill.end], corpus.vocabulary) {
     return true
   }
 
@@ -354,7 +337,7 @@ fn Clue.has_same_lead(self, start: Size, corpus: Corpus) -> Bool {
     sentence = corpus.neighbor(@first, -back) else break
     own = corpus.tokens_of(sentence, sentence)
     if phrases.letters_of(own, corpus.vocabulary) == letters { return true }
-    if alignment.align(own, lead, corpus.vocabulary) is not none { return true }
+    if matching.has_same_words(own, lead, corpus.vocabulary) { return true }
     if own.any(token => token.may_hide()) { break }
   }
 
@@ -393,7 +376,7 @@ fn Clue.shares(self, sentence: Int, shared: [Size], corpus: Corpus) -> Bool {
   if not (@first <= sentence <= @last) { return false }
   Sentence { start, end, .. } = corpus.sentences[sentence]
   clue_start = corpus.sentences[@first].start
-  shared.count(at => start <= clue_start + at < end) >= alignment.min_shared_words
+  shared.count(at => start <= clue_start + at < end) >= matching.min_shared_words
 }
 
 // Where the first word that each fill touches begins, and where its last one ends. A word with

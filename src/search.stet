@@ -3,18 +3,17 @@
 // All the clues are compared with all the sentences at once. They start as one group, which is
 // divided by each next word, so a word that thousands of rows share is only passed once for each.
 // Nothing depends on how rare a word is. The steps are those of src/alignment.stet, except that a
-// gap may end wherever a blackout could, so these have to allow whatever that does.
+// gap may end wherever a blackout could. They have to allow whatever src/matching.stet does.
 //
 // That finds every clear copy. It finds one with blackouts of its own if the two have up to
 // `max_mixed_gaps`, neither hides part of a word, and the copy hides no whole sentence.
 // src/rare.stet looks for the rest.
 import ./alignment
-import ./corpus { Corpus }
+import ./corpus { Corpus, Stretch }
+import ./lists
+import ./matching
 import ./outline { Cell, Outline }
 import ./tokens { TimeTokens }
-
-// The sentences from `first` to `last` of one document.
-pub data Stretch { first: Size, last: Size }
 
 // How far a clue or a document has been read. `text` is its number, and `at` and `end` are
 // positions in the outline. The reading began at sentence `from`, or at a later one.
@@ -101,7 +100,7 @@ fn Group.as_items(self, clues: [Stretch], corpus: Corpus) -> Group {
   var items = @clues.filter_map(clue => clue.at_number(corpus))
   for edit item in items {
     last = clues[item.text].last
-    if corpus.tokens_of(last, last).last()?.is_item_number == true { item.end -= 1 }
+    if lists.without_next_number(corpus.tokens_of(last, last)) is not none { item.end -= 1 }
   }
 
   Group {
@@ -113,13 +112,12 @@ fn Group.as_items(self, clues: [Stretch], corpus: Corpus) -> Group {
 
 // It's at the start of a sentence, and its number may have ended the one before.
 fn Cursor.at_number(self, corpus: Corpus) -> Cursor? {
-  number = try corpus.leading_number(@from)
-  if number == corpus.tokens_from(@from)[0] { self } else { Cursor { ..self, at: @at - 1 } }
+  Cursor { ..self, at: @at - try lists.distance_to_number(@from, corpus) }
 }
 
 fn Search.divide(edit self, take group: Group) {
   Passed { words, gaps, is_mixed } = group.passed
-  if words >= alignment.min_shared_words or not is_mixed {
+  if words >= matching.min_shared_words or not is_mixed {
     @report(group.clues.filter(clue => @has_ended(clue)), group.copies)
   }
 
@@ -188,7 +186,7 @@ fn Search.pass_word(edit self, group: Group) {
 // Makes a group for each header's time that both sides go on with. It has enough words to match.
 fn Search.pass_time(edit self, group: Group) {
   var next = Map<u32, Group>()
-  passed = Passed { ..group.passed, words: group.passed.words + alignment.min_shared_words }
+  passed = Passed { ..group.passed, words: group.passed.words + matching.min_shared_words }
   for clue in group.clues {
     field = @time_at(clue.at) else continue
     next.get_or_insert(field.id, Group { clues: [], copies: [], passed }).clues

@@ -82,8 +82,7 @@ fn check_against_all_pairs(texts: [Text]) {
     for start in 0..corpus.sentences.size {
       other = corpus.tokens_from(start)
       if not is_promised(text, other) { continue }
-      aligned = alignment.align(text, other, corpus.vocabulary) else continue
-      if aligned.fit.counts(corpus.leading_number(clue.first), corpus.leading_number(start)) {
+      if matching.align(clue, start, corpus) is not none {
         expect (texts, clue, start, found.of(id).has(start)) == (texts, clue, start, true)
       }
     }

@@ -39,8 +39,8 @@ pub data Token {
 
   // Only a Corpus sets these.
   spans_paragraphs: Bool = false,  // It's several blackouts, and a paragraph ends between them.
-  is_item_number: Bool = false,
-  time: TimeTokens? = none,  // The field that it begins.
+  is_item_number: Bool = false,    // See src/lists.stet.
+  time: TimeTokens? = none,        // The field that it begins.
 }
 
 // A header's `Sent:` or `Date:` and its time, up to any zone, which take `size` tokens. Fields have

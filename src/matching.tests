@@ -1,11 +1,20 @@
-import ./tokens { tokens_of_text }
+import ./dump { DeliveredFile, Dump }
+
+// Aligns all of `clue` with the start of `other`, and also returns the tokens of that.
+fn align_texts(clue: Str, other: Str) -> (Aligned, List<Token>)? {
+  var dump = Dump.new()
+  dump.add_delivery([
+    DeliveredFile { name: "a", text: clue },
+    DeliveredFile { name: "b", text: other },
+  ])
+  corpus = Corpus.new(dump)
+  start = corpus.sentences.count(sentence => sentence.document == 0)
+  (try align(Stretch { first: 0, last: start - 1 }, start, corpus), corpus.documents[1])
+}
 
 // What `other` has in place of each blackout, joined by |, or none if it isn't a copy.
 fn filled(clue: Str, other: Str) -> Text? {
-  var vocabulary = Vocabulary.new()
-  clue_tokens = tokens_of_text(clue, edit vocabulary)
-  others = tokens_of_text(other, edit vocabulary)
-  fills = (try align(clue_tokens, others, vocabulary)).fills
+  (Aligned { fills, .. }, others) = try align_texts(clue, other)
   fills.map(fill => other[others[fill.start].start..others[fill.end - 1].end]).join("|")
 }
 
@@ -38,10 +47,9 @@ test "text that differs elsewhere isn't a copy" {
 }
 
 test "a word is shared only if both copies show it" {
-  var vocabulary = Vocabulary.new()
-  clue = tokens_of_text("So ███ to the mayor and the old clerk.", edit vocabulary)
-  other = tokens_of_text("So we go to the mayor to the mayor and ██ clerk.", edit vocabulary)
-  expect align(clue, other, vocabulary) is some(aligned) and aligned.shared == [0, 2, 3, 4, 5, 8]
+  clue = "So ███ to the mayor and the old clerk."
+  other = "So we go to the mayor to the mayor and ██ clerk."
+  expect align_texts(clue, other) is some((aligned, _)) and aligned.shared == [0, 2, 3, 4, 5, 8]
 }
 
 test "only a paragraph's blackout can hide more than one paragraph" {
