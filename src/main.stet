@@ -87,7 +87,10 @@ fn add(paths: [cli.File]) -> u8 {
   storage.save_dump(dump)
   _ = take lock
 
-  for alert in report.alerts(dump, reveals.find_new(before, dump)) { Console.print(alert) }
+  for alert in report.alerts(dump, reveals.brought_by_delivery(before, dump)) {
+    Console.print(alert)
+  }
+
   Console.print(report.added(dump, before.documents.size, file_count))
   print_progress(dump, marks)
   for file in delivered.skipped { warn("skipped {file.name}: {file.reason}") }
@@ -222,7 +225,7 @@ fn stamp(form: Str) {
   storage.save_dump(dump)
   _ = take lock
 
-  for alert in report.alerts(dump, reveals.find_raised(before, dump)) { Console.print(alert) }
+  for alert in report.alerts(dump, reveals.brought_by_stamp(before, dump)) { Console.print(alert) }
   Console.print(report.form_fit(dump, form))
   print_progress(dump, marks)
 }

@@ -41,39 +41,41 @@ const max_neighbors = 5
 const max_hidden_sentences = 30
 
 // Returns one reveal for each gist, however often its text has been quoted.
-pub fn find(dump: Dump) -> List<Reveal> { first_of_each_gist(all_reveals(dump)) }
+pub fn find(dump: Dump) -> List<Reveal> { first_of_each_gist(all_reveals(dump), except: Set()) }
 
 // The reveals that a delivery has brought, whichever of the two copies it had.
-pub fn find_new(before: Dump, after: Dump) -> List<Reveal> {
+pub fn brought_by_delivery(before: Dump, after: Dump) -> List<Reveal> {
   all = all_reveals(after)
-  var known = Set<Text>()
-  for one in all {
-    latest = max(one.hidden.place.document, one.shown.place.document)
-    if latest < before.documents.size { _ = known.add(one.gist) }
-  }
-
-  first_of_each_gist(all).filter(one => not known.has(one.gist))
+  known = gists_where(all, one => one.latest_document() < before.documents.size)
+  first_of_each_gist(all, except: known)
 }
 
 // The reveals that a form of stamp has brought. A stamp may have been part of a reveal's gist, so
 // one that has the same words for the same blackout isn't new either.
-pub fn find_raised(before: Dump, after: Dump) -> List<Reveal> {
+pub fn brought_by_stamp(before: Dump, after: Dump) -> List<Reveal> {
   (earlier, all) = (all_reveals(before), all_reveals(after))
   readings = Set.of(earlier.map(one => one.reading()))
-  var known = Set.of(earlier.map(one => copy one.gist))
-  for one in all {
-    if readings.has(one.reading()) { _ = known.add(one.gist) }
-  }
-
-  first_of_each_gist(all).filter(one => not known.has(one.gist))
+  reworded = gists_where(all, one => readings.has(one.reading()))
+  first_of_each_gist(all, except: gists_where(earlier, _ => true).union(reworded))
 }
+
+fn Reveal.latest_document(self) -> Size { max(@hidden.place.document, @shown.place.document) }
 
 fn Reveal.reading(self) -> (Size, Size, List<Text>) { (@hidden.place.document, @blackout, @words) }
 
-fn first_of_each_gist(all: [Reveal]) -> List<Reveal> {
+fn gists_where(all: [Reveal], is_wanted: fn(Reveal) -> Bool) -> Set<Text> {
+  var found = Set<Text>()
+  for one in all {
+    if is_wanted(one) { _ = found.add(one.gist) }
+  }
+
+  found
+}
+
+fn first_of_each_gist(all: [Reveal], except: Set<Text>) -> List<Reveal> {
   var seen = Set<Text>()
   all
-    .filter(one => seen.add(one.gist))
+    .filter(one => not except.has(one.gist) and seen.add(one.gist))
     .sorted_by(one => (one.hidden.position(), Int(one.evidence), one.shown.position()))
 }
 

@@ -47,8 +47,9 @@ test "each reading is reported once, however often it's quoted" {
 }
 
 test "a delivery alerts only to what it adds" {
-  expect find_new(dump_of([hidden]), dump_of([hidden, clear])).size == 1
-  expect find_new(dump_of([hidden, clear]), dump_of([hidden, clear, clear, hidden])).is_empty()
+  expect brought_by_delivery(dump_of([hidden]), dump_of([hidden, clear])).size == 1
+  expect brought_by_delivery(dump_of([hidden, clear]), dump_of([hidden, clear, clear, hidden]))
+    .is_empty()
 }
 
 test "whole sentences and paragraphs are revealed" {
@@ -788,9 +789,9 @@ test "a delivery alerts once to a damaged copy, whichever came first" (
 
   (first, second) = if is_clear_first { (whole, dark) } else { (dark, whole) }
   both = dump_of([first, second])
-  alerts = find_new(dump_of([first]), both)
+  alerts = brought_by_delivery(dump_of([first]), both)
   expect alerts.map(one => one.words.join("|")) == [shown[start..end].join(" ")]
-  expect find_new(both, dump_of([first, second, sentence])).is_empty()
+  expect brought_by_delivery(both, dump_of([first, second, sentence])).is_empty()
 }
 
 // How a message's time is written, and what's before each line of its text. # is the day of May,
@@ -895,7 +896,7 @@ test "each delivery of mail alerts to just the readings that it adds" (mailbox: 
   for document in filed(mailbox, "Bob,").0.documents {
     var after = copy before
     after.add_delivery([DeliveredFile { name: document.name, text: document.text }])
-    told.extend(find_new(before, after).map(one => copy one.gist))
+    told.extend(brought_by_delivery(before, after).map(one => copy one.gist))
     expect told.sorted() == find(after).map(one => copy one.gist).sorted()
     before = after
   }
@@ -1023,8 +1024,8 @@ test "a longer sentence is cited in the message that has its copy's time" {
 
 test "a better pair for a reading doesn't alert again" {
   (dark, shown) = (sent_on(7, hidden), sent_on(7, clear))
-  expect find_new(dump_of([hidden, shown]), dump_of([hidden, shown, dark])).is_empty()
-  expect find_new(dump_of([dark, clear]), dump_of([dark, clear, shown])).is_empty()
+  expect brought_by_delivery(dump_of([hidden, shown]), dump_of([hidden, shown, dark])).is_empty()
+  expect brought_by_delivery(dump_of([dark, clear]), dump_of([dark, clear, shown])).is_empty()
 }
 
 table Greeting | text: Str {
@@ -1294,7 +1295,7 @@ test "a header that crosses pages still gives its message's time" {
 // What declaring CITY-# alerts to.
 fn raised(texts: [Str]) -> List<Text> {
   dump = dump_of(texts)
-  find_raised(dump, dump.with_form("CITY-#")).map(one => one.summary())
+  brought_by_stamp(dump, dump.with_form("CITY-#")).map(one => one.summary())
 }
 
 test "a form alerts to the readings that it brings, and to no others" {
