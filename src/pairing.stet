@@ -1,29 +1,11 @@
 // Chooses which sentence with blackouts each copy is cited with, among those that have one text.
-import ./alignment { Fill }
 import ./contexts { Context }
+import ./copies { Edge, Match }
 import ./sending { RoughTime }
-import ./tokens { Token }
 
 // A sentence with blackouts, and the positions of its clues with and without its neighbors. Each
 // is the earliest clue that has the same text. A short sentence is matched only by its neighbors.
 pub data Site { sentence: Size, wide: Size?, narrow: Size?, is_short: Bool, context: Context }
-
-// A document's tokens from where a copy begins, and its fill for each blackout of a clue's
-// sentence. Two matches that have an edge in common are readings of one place. `shorter` has the
-// contexts of such matches that begin later, which are in messages of other times.
-pub data Match {
-  document: Size,
-  text: [Token],
-  fills: List<Fill>,
-  edges: List<Edge>,
-  context: Context,
-  shorter: List<Context>,
-}
-
-// A document, and an offset in it at which filled words begin or end.
-pub type Edge = (Size, Size)
-
-fn Match.meets(self, edges: Set<Edge>) -> Bool { @edges.any(edge => edges.has(edge)) }
 
 // A site's sentence, one of its clues, and a position among that clue's copies.
 pub data Pair { sentence: Size, clue: Size, match_at: Size }

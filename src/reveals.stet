@@ -1,17 +1,16 @@
 // Finds the blackouts whose words another copy shows.
 import ./alignment { Fill }
 import ./contexts { Context }
+import ./copies { Match, copies_of }
 import ./corpus { Corpus, Quote, Sentence, Stretch }
 import ./dump { Dump }
 import ./lists
 import ./matching
-import ./pairing { Edge, Match, Site }
+import ./pairing { Site }
 import ./paragraphs { Span }
 import ./partial
 import ./phrases
 import ./quoting
-import ./rare
-import ./search
 import ./tokens { Link, Opening, Token }
 
 // How much of the two copies agrees. One sentence could be a stock phrase.
@@ -31,14 +30,10 @@ pub data Reveal {
 
 // The sentences from `first` to `last` are looked for, to fill the blackouts of `count` of them,
 // from `sentence` on. That's just one, except for a run of withheld items.
-data Clue { sentence: Size, count: Size = 1, first: Size, last: Size, evidence: Evidence }
+pub data Clue { sentence: Size, count: Size = 1, first: Size, last: Size, evidence: Evidence }
 
 // A clue has up to this many sentences on each side, if it needs them for their words.
 const max_neighbors = 5
-
-// A blackout at the edge of a sentence may stand for whole sentences. A copy may have this many
-// before the first word that it shares.
-const max_hidden_sentences = 30
 
 // Returns one reveal for each gist, however often its text has been quoted.
 pub fn find(dump: Dump) -> List<Reveal> { first_of_each_gist(all_reveals(dump), except: Set()) }
@@ -83,13 +78,7 @@ fn first_of_each_gist(all: [Reveal], except: Set<Text>) -> List<Reveal> {
 fn all_reveals(dump: Dump) -> List<Reveal> {
   corpus = Corpus.new(dump)
   (clues, sites) = clues_of(corpus)
-  candidates =
-    search.candidates(clues.map(clue => Stretch { first: clue.first, last: clue.last }), corpus)
-  index = rare.Index.new(corpus)
-  copies = List.filled_by(clues.size, id => {
-    clues[id].copies(candidates.of(id) + clues[id].starts_by_rare_words(index, corpus), corpus)
-  })
-
+  copies = copies_of(clues, corpus)
   pairs = pairing.pairs(sites, copies).filter(pair => {
     copies[pair.clue][pair.match_at].fills.any(fill => fill.is_telling)
   })
@@ -187,12 +176,14 @@ fn has_enough_words(text: [Token]) -> Bool {
   text.count(token => token.is_visible_word()) >= matching.min_shared_words
 }
 
-fn is_short(sentence: Size, corpus: Corpus) -> Bool {
+pub fn is_short(sentence: Size, corpus: Corpus) -> Bool {
   not has_enough_words(partial.whole_tokens(corpus.tokens_of(sentence, sentence)))
 }
 
+pub fn Clue.stretch(self) -> Stretch { Stretch { first: @first, last: @last } }
+
 // Where the clue's sentence is among its tokens.
-fn Clue.offset(self, corpus: Corpus) -> Int {
+pub fn Clue.offset(self, corpus: Corpus) -> Int {
   corpus.sentences[@sentence].start - corpus.sentences[@first].start
 }
 
@@ -239,162 +230,6 @@ fn letters_and_times(text: [Token], corpus: Corpus) -> Text {
   }
 
   letters + phrases.letters_of(text[start..], corpus.vocabulary)
-}
-
-// Whether a copy that begins at this sentence soon has one of the clue's words. Otherwise a
-// blackout at the clue's start could be filled with any sentence that comes before the copy.
-fn Clue.may_begin_at(self, start: Size, words: Set<Size>, corpus: Corpus) -> Bool {
-  for offset in 0..=@lookback(corpus) {
-    sentence = corpus.neighbor(start, offset) else break
-    if corpus.tokens_of(sentence, sentence).any(token => words.has(token.term)) { return true }
-  }
-
-  false
-}
-
-// How many sentences before one of the clue's words a copy may begin.
-fn Clue.lookback(self, corpus: Corpus) -> Size {
-  if @first == @last { return 0 }
-  own = corpus.tokens_of(@sentence, @sentence)
-  whole = partial.whole_tokens(own)
-  is_at_edge = whole.first() != own.first() or whole.last() != own.last()
-  @last - @first + if is_at_edge { max_hidden_sentences } else { 0 }
-}
-
-// The terms that a clear copy has too.
-fn Clue.terms(self, corpus: Corpus) -> Set<Size> {
-  Set.of(partial.whole_tokens(corpus.tokens_of(@first, @last)).map(token => token.term))
-}
-
-fn Clue.starts_by_rare_words(self, index: rare.Index, corpus: Corpus) -> List<Size> {
-  lookback = @lookback(corpus)
-  var starts = List<Size>()
-  for sentence in index.sentences_with(@terms(corpus)) {
-    for back in 0..=lookback { starts.push(corpus.neighbor(sentence, -back) else break) }
-  }
-
-  starts
-}
-
-// Tries the last start first, so that a blackout is filled with as little as fits, and a longer
-// reading of the same place is left out, unless the times may rule out the shorter ones. Returns
-// the copies in the dump's order.
-fn Clue.copies(self, take starts: List<Size>, corpus: Corpus) -> List<Match> {
-  own_start = @offset(corpus)
-  own_end = own_start + corpus.tokens_of(@sentence, @sentence + @count - 1).size
-  words = @terms(corpus)
-  starts.sort()
-  starts.dedup()
-  var copies = List<Match>(), taken = Map<Edge, List<Context>>()
-  for start in reverse starts {
-    other = corpus.tokens_from(start)
-    aligned = matching.align(Stretch { first: @first, last: @last }, start, corpus) else continue
-    own = aligned.fills.filter(fill => own_start <= fill.blackout < own_end)
-    document = corpus.sentences[start].document
-    edges = word_edges(own, other).map(offset => (document, offset))
-    context = @context_of(start, own, aligned.shared, corpus)
-    shorter = edges.flat_map(edge => copy (taken.get(edge) else []))
-    found = Match { document, text: other, fills: own, edges, context, shorter }
-    if not (found.shorter.is_empty() or @may_replace_shorter(found, corpus)) { continue }
-    if not @may_begin_at(start, words, corpus) { continue }
-    if own.first() is some(fill) and @is_astray(start, fill, aligned.shared, corpus) { continue }
-    for edge in found.edges { taken.get_or_insert(edge, []).push(context) }
-    copies.push(found)
-  }
-
-  copies.reverse()
-  copies
-}
-
-// A copy's blackout agrees with any text, so it doesn't show where a fill begins. One message's
-// hidden signature would stand for another's text, and all up to the next footer for its signature.
-fn Clue.is_astray(self, start: Size, fill: Fill, shared: [Size], corpus: Corpus) -> Bool {
-  other = corpus.tokens_from(start)
-  follows_blackout = other.get(fill.start - 1)?.kind == :blackout
-  if not fill.is_telling or not (follows_blackout or fill.start == 0) { return false }
-
-  // If the copy goes straight on as the clue does, its blackout is the clue's own.
-  rest = corpus.tokens_of(@first, @last)[fill.blackout + 1..]
-  if follows_blackout
-      and rest.first()?.may_hide() == false
-      and matching.has_same_words(rest, other[fill.start..fill.end], corpus.vocabulary) {
-    return true
-  }
-
-  // So is one that ends the fill, unless the text before shows that the fill begins where it does.
-  last = other[fill.end - 1]
-  last.kind is :blackout
-    and last.opens is not :nothing
-    and shared[0] > fill.blackout
-    and not @has_same_lead(start, corpus)
-}
-
-// Whether the clue and the copy both begin their documents, or the sentence before the copy is in
-// the clear text that leads up to the clue.
-fn Clue.has_same_lead(self, start: Size, corpus: Corpus) -> Bool {
-  before = corpus.neighbor(start, -1) else return corpus.neighbor(@first, -1) is none
-  lead = corpus.tokens_of(before, before)
-  letters = phrases.letters_of(lead, corpus.vocabulary)
-  for back in 1..=max_hidden_sentences {
-    sentence = corpus.neighbor(@first, -back) else break
-    own = corpus.tokens_of(sentence, sentence)
-    if phrases.letters_of(own, corpus.vocabulary) == letters { return true }
-    if matching.has_same_words(own, lead, corpus.vocabulary) { return true }
-    if own.any(token => token.may_hide()) { break }
-  }
-
-  false
-}
-
-// A fill that begins with a blackout is withheld too, and has only run on into the older message.
-fn Clue.may_replace_shorter(self, other: Match, corpus: Corpus) -> Bool {
-  @evidence is :with_neighbors
-    and other.shorter.all(context => context.differs_in_time(other.context))
-    and not other.text[other.fills[0].start].may_hide()
-    and is_short(@sentence, corpus)
-}
-
-// That of the copy that begins at sentence `start`. One that reveals nothing has no time.
-fn Clue.context_of(self, start: Size, fills: [Fill], shared: [Size], corpus: Corpus) -> Context {
-  var context = Context {
-    sent: none,
-    is_anchored_before: @shares(@sentence - 1, shared, corpus),
-    is_anchored_after: @shares(@sentence + @count, shared, corpus),
-  }
-
-  (document, other) = (corpus.sentences[start].document, corpus.tokens_from(start))
-  fill = fills.first_where(fill => fill.is_telling) else return context
-  word = other[fill.start..fill.end].first_where(token => token.is_visible_word())
-  context.sent = corpus.timelines[document].sent_at((word else other[fill.start]).start)
-  if shared[0] > fill.blackout {
-    context.resumed = corpus.timelines[document].sent_at(other[fill.end].start)
-  }
-
-  context
-}
-
-// Whether a copy has enough of one of the clue's sentences to match it. It may hide the rest.
-fn Clue.shares(self, sentence: Int, shared: [Size], corpus: Corpus) -> Bool {
-  if not (@first <= sentence <= @last) { return false }
-  Sentence { start, end, .. } = corpus.sentences[sentence]
-  clue_start = corpus.sentences[@first].start
-  shared.count(at => start <= clue_start + at < end) >= matching.min_shared_words
-}
-
-// Where the first word that each fill touches begins, and where its last one ends. A word with
-// many fills is only gone over once.
-fn word_edges(fills: [Fill], other: [Token]) -> List<Size> {
-  var edges = List<Size>(), end = 0
-  for fill in fills {
-    if fill.end <= end { continue }
-    var first = fill.start
-    while other[first].link is not :apart { first -= 1 }
-    end = fill.end
-    while other.get(end) is some(next) and next.link is not :apart { end += 1 }
-    edges.extend([other[first].start, other[end - 1].end])
-  }
-
-  edges
 }
 
 // One for each of the clue's sentences that the copy shows more of.
