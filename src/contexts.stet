@@ -1,7 +1,7 @@
 // Says when a blackout may be matched by its neighbors alone. A greeting and a signature are the
 // same in all of a sender's mail, so they don't show that two messages are one.
 import unicode
-import ./corpus { Corpus }
+import ./corpus { Corpus, Stretch }
 import ./paragraphs
 import ./prose
 import ./sending { RoughTime }
@@ -36,14 +36,14 @@ fn differ(time: RoughTime?, other: RoughTime?) -> Bool {
   time is some(first) and other is some(second) and first.differs_from(second)
 }
 
-// That of a sentence's first blackout.
-pub fn of_blackout(sentence: Size, corpus: Corpus) -> Context {
-  blackout = corpus.tokens_of(sentence, sentence).first_where(token => token.may_hide())
-    else panic("the sentence has a blackout")
+// That of some sentences, from the time of their first blackout and the sentences around them.
+pub fn of_blackouts(own: Stretch, corpus: Corpus) -> Context {
+  blackout = corpus.tokens_of(own.first, own.last).first_where(token => token.may_hide())
+    else panic("the sentences have a blackout")
   Context {
-    sent: corpus.timelines[corpus.sentences[sentence].document].sent_at(blackout.start),
-    is_anchored_before: corpus.neighbor(sentence, -1) is some(id) and is_full(id, corpus),
-    is_anchored_after: corpus.neighbor(sentence, 1) is some(id) and is_full(id, corpus),
+    sent: corpus.timelines[corpus.sentences[own.first].document].sent_at(blackout.start),
+    is_anchored_before: corpus.neighbor(own.first, -1) is some(id) and is_full(id, corpus),
+    is_anchored_after: corpus.neighbor(own.last, 1) is some(id) and is_full(id, corpus),
   }
 }
 

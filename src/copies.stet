@@ -1,12 +1,12 @@
 // Finds each clue's copies, and leaves out the texts that only seem to match it.
 import ./alignment { Fill }
+import ./clues { Clue, shows_too_little }
 import ./contexts { Context }
 import ./corpus { Corpus, Sentence }
 import ./matching
 import ./partial
 import ./phrases
 import ./rare
-import ./reveals { Clue, is_short }
 import ./search
 import ./tokens { Token }
 
@@ -164,7 +164,7 @@ fn Match.yields_to_shorter(self, clue: Clue, corpus: Corpus) -> Bool {
   may_replace_them = clue.evidence is :with_neighbors
     and @shorter.all(context => context.differs_in_time(@context))
     and not @text[@fills[0].start].may_hide()
-    and is_short(clue.sentence, corpus)
+    and shows_too_little(clue.sentence, corpus)
   not may_replace_them
 }
 

@@ -107,6 +107,10 @@ pub fn Corpus.tokens_from(self, first: Size) -> [Token] {
   @documents[@sentences[first].document][@sentences[first].start..]
 }
 
+pub fn Corpus.has_blackout(self, sentence: Size) -> Bool {
+  @tokens_of(sentence, sentence).any(token => token.may_hide())
+}
+
 pub fn Corpus.quote(self, document: Size, span: Span) -> Quote {
   Quote { place: Place { document, lines: Lines.of_span(span, @line_breaks[document]) }, span }
 }

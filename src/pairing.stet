@@ -4,8 +4,15 @@ import ./copies { Edge, Match }
 import ./sending { RoughTime }
 
 // A sentence with blackouts, and the positions of its clues with and without its neighbors. Each
-// is the earliest clue that has the same text. A short sentence is matched only by its neighbors.
-pub data Site { sentence: Size, wide: Size?, narrow: Size?, is_short: Bool, context: Context }
+// is the earliest clue that has the same text. If it shows too little, it's matched only by its
+// neighbors.
+pub data Site {
+  sentence: Size,
+  wide: Size?,
+  narrow: Size?,
+  shows_too_little: Bool,
+  context: Context,
+}
 
 // A site's sentence, one of its clues, and a position among that clue's copies.
 pub data Pair { sentence: Size, clue: Size, match_at: Size }
@@ -63,7 +70,10 @@ fn Site.pairs(self, clue: Size, matches: [Size]) -> List<Pair> {
 // Whether a match of its wide clue counts. A withheld text may quote an older message that has the
 // same greeting, so a longer reading at the site's own time counts if no shorter one does.
 fn Site.accepts(self, other: Match) -> Bool {
-  if other.shorter.is_empty() { return not @is_short or @context.allows(other.context) }
+  if other.shorter.is_empty() {
+    return not @shows_too_little or @context.allows(other.context)
+  }
+
   @context.agrees_in_time(other.context) and not other.shorter.any(later => @context.allows(later))
 }
 
@@ -81,7 +91,7 @@ fn Site.wide_edges(self, copies: [List<Match>], counts: fn(Match) -> Bool) -> Se
 type SiteKind = (Size?, Size?, (Bool, Bool)?)
 
 fn Site.kind(self) -> SiteKind {
-  if not @is_short or @context.sent is none { return (@wide, @narrow, none) }
+  if not @shows_too_little or @context.sent is none { return (@wide, @narrow, none) }
   (@wide, @narrow, (@context.is_anchored_before, @context.is_anchored_after))
 }
 

@@ -13,11 +13,7 @@ const max_sentences = 100
 
 pub fn Index.new(corpus: Corpus) -> Index {
   var by_term = List.filled(corpus.vocabulary.term_count(), List<Size>())
-  is_dark = List.filled_by(
-    corpus.sentences.size,
-    sentence => corpus.tokens_of(sentence, sentence).any(token => token.may_hide()),
-  )
-
+  is_dark = List.filled_by(corpus.sentences.size, sentence => corpus.has_blackout(sentence))
   for sentence in 0..corpus.sentences.size {
     if not is_dark[max(sentence - nearby, 0)..].first_items(2 * nearby + 1).has(true) { continue }
     for token in corpus.tokens_of(sentence, sentence) {

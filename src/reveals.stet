@@ -1,20 +1,14 @@
 // Finds the blackouts whose words another copy shows.
 import ./alignment { Fill }
-import ./contexts { Context }
+import ./clues { Clue, Evidence, clues_of, has_enough_words }
 import ./copies { Match, copies_of }
-import ./corpus { Corpus, Quote, Sentence, Stretch }
+import ./corpus { Corpus, Quote, Sentence }
 import ./dump { Dump }
-import ./lists
-import ./matching
-import ./pairing { Site }
+import ./pairing
 import ./paragraphs { Span }
-import ./partial
 import ./phrases
 import ./quoting
-import ./tokens { Link, Opening, Token }
-
-// How much of the two copies agrees. One sentence could be a stock phrase.
-pub type Evidence = with_neighbors | one_sentence
+import ./tokens { Token }
 
 // `hidden` is a sentence with blackouts, and `shown` is where another copy has `words` for them.
 // `blackout` is the offset of the first that's filled. Reveals have the same `gist` if they fill in
@@ -27,13 +21,6 @@ pub data Reveal {
   evidence: Evidence,
   gist: Text,
 }
-
-// The sentences from `first` to `last` are looked for, to fill the blackouts of `count` of them,
-// from `sentence` on. That's just one, except for a run of withheld items.
-pub data Clue { sentence: Size, count: Size = 1, first: Size, last: Size, evidence: Evidence }
-
-// A clue has up to this many sentences on each side, if it needs them for their words.
-const max_neighbors = 5
 
 // Returns one reveal for each gist, however often its text has been quoted.
 pub fn find(dump: Dump) -> List<Reveal> { first_of_each_gist(all_reveals(dump), except: Set()) }
@@ -90,103 +77,6 @@ fn all_reveals(dump: Dump) -> List<Reveal> {
   })
 }
 
-// The different clues, and the sentences that first have each pair of them in each context.
-fn clues_of(corpus: Corpus) -> (List<Clue>, List<Site>) {
-  var clues = Map<ClueText, Clue>(), sites = Map<(Size?, Size?, Context), Site>()
-  for sentence in 0..corpus.sentences.size {
-    if not corpus.tokens_of(sentence, sentence).any(token => token.may_hide()) { continue }
-    around = with_neighbors(sentence, corpus)
-    wide = if around.first < around.last { around.position(edit clues, corpus) } else { none }
-    narrow = Clue.alone(sentence).position(edit clues, corpus)
-    context = contexts.of_blackout(sentence, corpus)
-    site = Site { sentence, wide, narrow, is_short: is_short(sentence, corpus), context }
-    _ = sites.get_or_insert((wide, narrow, context), site)
-  }
-
-  runs = lists.withheld_runs(corpus, sentence => {
-    corpus.tokens_of(sentence, sentence).any(token => token.may_hide())
-      and is_short(sentence, corpus)
-  })
-
-  for run in runs {
-    wide = around_items(run, corpus).position(edit clues, corpus)
-    var context = contexts.of_blackout(run.first, corpus)
-    context.is_anchored_after = contexts.of_blackout(run.last, corpus).is_anchored_after
-    site = Site { sentence: run.first, wide, narrow: none, is_short: true, context }
-    _ = sites.get_or_insert((wide, none, context), site)
-  }
-
-  (clues.values(), sites.values())
-}
-
-// Which of its sentences a clue is for, and all that counts in its tokens.
-type ClueText = (Int, Size, List<(u32, Link, Opening, [Bool; 3])>)
-
-// Adds the clue if its text is new. Returns none if it shows too little to be looked for.
-fn Clue.position(self, edit clues: Map<ClueText, Clue>, corpus: Corpus) -> Size? {
-  text = corpus.tokens_of(@first, @last)
-  if not has_enough_words(text) or partial.whole_tokens(text).is_empty() { return none }
-  all = text.map(token => {
-    notes = [token.spans_paragraphs, token.is_item_number, token.time is not none]
-    (token.term, token.link, token.opens, notes)
-  })
-
-  key = (@sentence - @first, @count, all)
-  clues.position_or_insert(key, self)
-}
-
-fn Clue.alone(sentence: Size) -> Clue {
-  Clue { sentence, first: sentence, last: sentence, evidence: :one_sentence }
-}
-
-// The same clue, where another sentence has its text.
-fn Clue.moved_to(self, sentence: Size) -> Clue {
-  shift = sentence - @sentence
-  Clue { ..self, sentence, first: @first + shift, last: @last + shift }
-}
-
-fn with_neighbors(sentence: Size, corpus: Corpus) -> Clue {
-  widened(Stretch { first: sentence, last: sentence }, corpus, text => has_enough_words(text))
-}
-
-fn around_items(run: Stretch, corpus: Corpus) -> Clue {
-  widened(run, corpus, text => has_enough_words(lists.without_numbers(text)))
-}
-
-fn widened(own: Stretch, corpus: Corpus, is_enough: fn([Token]) -> Bool) -> Clue {
-  Stretch { first, last } = own
-  var clue = Clue {
-    sentence: first,
-    count: last - first + 1,
-    first,
-    last,
-    evidence: :with_neighbors,
-  }
-
-  for _ in 0..max_neighbors {
-    clue.first = corpus.neighbor(clue.first, -1) else clue.first
-    clue.last = corpus.neighbor(clue.last, 1) else clue.last
-    if is_enough(partial.whole_tokens(corpus.tokens_of(clue.first, clue.last))) { break }
-  }
-
-  clue
-}
-
-fn has_enough_words(text: [Token]) -> Bool {
-  text.count(token => token.is_visible_word()) >= matching.min_shared_words
-}
-
-pub fn is_short(sentence: Size, corpus: Corpus) -> Bool {
-  not has_enough_words(partial.whole_tokens(corpus.tokens_of(sentence, sentence)))
-}
-
-pub fn Clue.stretch(self) -> Stretch { Stretch { first: @first, last: @last } }
-
-// Where the clue's sentence is among its tokens.
-pub fn Clue.offset(self, corpus: Corpus) -> Int {
-  corpus.sentences[@sentence].start - corpus.sentences[@first].start
-}
-
 // What each sentence with blackouts says. A header says the same however its time is written, and
 // one whose time was misread says what its clean copy does, so `timed` goes by what's written.
 type Subjects { timed: Map<Text, Text> = Map() }
@@ -195,8 +85,8 @@ fn Subjects.new(clues: [Clue], corpus: Corpus) -> Subjects {
   var subjects = Subjects {}
   for clue in clues {
     if corpus.tokens_of(clue.first, clue.last).all(token => token.time is none) { continue }
-    written = clue.written_subject(corpus)
-    timed = clue.subject(corpus, text => letters_and_times(text, corpus))
+    written = written_subject(clue, corpus)
+    timed = subject(clue, corpus, text => letters_and_times(text, corpus))
     if timed != written { _ = subjects.timed.get_or_insert(written, timed) }
   }
 
@@ -204,19 +94,19 @@ fn Subjects.new(clues: [Clue], corpus: Corpus) -> Subjects {
 }
 
 fn Subjects.of(self, sentence: Size, corpus: Corpus) -> Text {
-  written = with_neighbors(sentence, corpus).written_subject(corpus)
+  written = written_subject(Clue.with_neighbors(sentence, corpus), corpus)
   copy (@timed.get(written) else written)
 }
 
-fn Clue.written_subject(self, corpus: Corpus) -> Text {
-  @subject(corpus, text => phrases.letters_of(text, corpus.vocabulary))
+fn written_subject(clue: Clue, corpus: Corpus) -> Text {
+  subject(clue, corpus, text => phrases.letters_of(text, corpus.vocabulary))
 }
 
 // A short sentence, such as "Thanks, ███", is known by its neighbors.
-fn Clue.subject(self, corpus: Corpus, spell: fn([Token]) -> Text) -> Text {
-  own = corpus.tokens_of(@sentence, @sentence)
+fn subject(clue: Clue, corpus: Corpus, spell: fn([Token]) -> Text) -> Text {
+  own = corpus.tokens_of(clue.sentence, clue.sentence)
   if has_enough_words(own) { return spell(own) }
-  (text, offset) = (corpus.tokens_of(@first, @last), @offset(corpus))
+  (text, offset) = (corpus.tokens_of(clue.first, clue.last), clue.offset(corpus))
   "{spell(text[..offset])}\n{spell(text[offset..])}"
 }
 
