@@ -1,14 +1,15 @@
-// Finds the blackouts whose words another copy shows.
+// Finds the blackouts whose words another copy shows. It chooses clues, finds their copies, pairs
+// each copy with the sentence to cite, and keeps the best reveal of each gist. Each of those steps
+// has a module of its own.
 import ./alignment { Fill }
-import ./clues { Clue, Evidence, clues_of, has_enough_words }
+import ./clues { Clue, Evidence, clues_of }
 import ./copies { Match, copies_of }
 import ./corpus { Corpus, Quote, Sentence }
 import ./dump { Dump }
+import ./gists { Subjects }
 import ./pairing
 import ./paragraphs { Span }
-import ./phrases
 import ./quoting
-import ./tokens { Token }
 
 // `hidden` is a sentence with blackouts, and `shown` is where another copy has `words` for them.
 // `blackout` is the offset of the first that's filled. Reveals have the same `gist` if they fill in
@@ -77,51 +78,6 @@ fn all_reveals(dump: Dump) -> List<Reveal> {
   })
 }
 
-// What each sentence with blackouts says. A header says the same however its time is written, and
-// one whose time was misread says what its clean copy does, so `timed` goes by what's written.
-type Subjects { timed: Map<Text, Text> = Map() }
-
-fn Subjects.new(clues: [Clue], corpus: Corpus) -> Subjects {
-  var subjects = Subjects {}
-  for clue in clues {
-    if corpus.tokens_of(clue.first, clue.last).all(token => token.time is none) { continue }
-    written = written_subject(clue, corpus)
-    timed = subject(clue, corpus, text => letters_and_times(text, corpus))
-    if timed != written { _ = subjects.timed.get_or_insert(written, timed) }
-  }
-
-  subjects
-}
-
-fn Subjects.of(self, sentence: Size, corpus: Corpus) -> Text {
-  written = written_subject(Clue.with_neighbors(sentence, corpus), corpus)
-  copy (@timed.get(written) else written)
-}
-
-fn written_subject(clue: Clue, corpus: Corpus) -> Text {
-  subject(clue, corpus, text => phrases.letters_of(text, corpus.vocabulary))
-}
-
-// A short sentence, such as "Thanks, ███", is known by its neighbors.
-fn subject(clue: Clue, corpus: Corpus, spell: fn([Token]) -> Text) -> Text {
-  own = corpus.tokens_of(clue.sentence, clue.sentence)
-  if has_enough_words(own) { return spell(own) }
-  (text, offset) = (corpus.tokens_of(clue.first, clue.last), clue.offset(corpus))
-  "{spell(text[..offset])}\n{spell(text[offset..])}"
-}
-
-// Has the id of each header's time in place of its words.
-fn letters_and_times(text: [Token], corpus: Corpus) -> Text {
-  var letters = "", start = 0
-  for at, token in text {
-    field = token.time else continue
-    letters.add("{phrases.letters_of(text[start..at], corpus.vocabulary)}\t{field.id}\t")
-    start = at + field.size
-  }
-
-  letters + phrases.letters_of(text[start..], corpus.vocabulary)
-}
-
 // One for each of the clue's sentences that the copy shows more of.
 fn reveals_of(clue: Clue, other: Match, subjects: Subjects, corpus: Corpus) -> List<Reveal> {
   clue_start = corpus.sentences[clue.first].start
@@ -154,8 +110,6 @@ fn reveal_of(
   telling = fills.filter(fill => fill.is_telling)
   quotes = quoting.Source { text, tokens: other.text }.quotes(telling)
   shown = Span { start: (try quotes.first()).start, end: (try quotes.last()).end }
-  letters =
-    fills.map(fill => phrases.letters_of(other.text[fill.start..fill.end], corpus.vocabulary))
   own = corpus.tokens_of(sentence, sentence)
   hidden = Span { start: own[0].start, end: own[own.size - 1].end }
   Reveal {
@@ -164,6 +118,6 @@ fn reveal_of(
     shown: corpus.quote(other.document, shown),
     words: quotes.map(span => paragraphs.on_one_line(text[span.start..span.end])),
     evidence,
-    gist: "{subjects.of(sentence, corpus)}\n{letters.join("\n")}",
+    gist: subjects.gist(sentence, fills, other.text, corpus),
   }
 }
