@@ -259,7 +259,7 @@ fn hidden_size(
   var first: Size? = none
   for size in max(longer_than, 1)..=min(shown.size, max_hidden(may_span)) {
     if size > longer_than and resumes(hidden[1..], shown[size..], is_paragraph, vocabulary) {
-      if not lists.is_false_number(hidden[1..], shown[size..]) { return size }
+      if not lists.stops_inside_item(hidden, shown, size) { return size }
       first = first else size
     }
 
@@ -300,7 +300,7 @@ fn resumes(rest: [Token], shown: [Token], is_paragraph: Bool, vocabulary: Vocabu
   if rest.size > 0 and rest[0].kind is not :blackout { return begin_alike(rest, shown, vocabulary) }
   opens = shown.first()?.opens else :paragraph
   if opens is :paragraph { return true }
-  not is_paragraph and (opens is :sentence or (rest.is_empty() and lists.begins_item(shown)))
+  not is_paragraph and (opens is :sentence or lists.ends_last_item(rest, shown))
 }
 
 // Whether both go on with their sentence, and either does so with a word that has a blackout.

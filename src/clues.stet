@@ -21,14 +21,17 @@ const max_neighbors = 5
 // sentences a clue is for.
 data ClueText { sentences_before: Int, count: Size, tokens: List<ClueToken> }
 
-// All that counts in a token when it's matched.
-data ClueToken {
-  term: u32,
-  link: Link,
-  opens: Opening,
-  spans_paragraphs: Bool,
-  is_item_number: Bool,
-  begins_time: Bool,
+// A token's term, and all else that counts when it's matched. As records, these took 20 times as
+// long to hash.
+type ClueToken = (u32, Link, Opening, Special)
+
+// No token is two of these, since they're a blackout, a number with a period and part of a time.
+type Special = ordinary | spans_paragraphs | item_number | begins_time
+
+fn Special.of(token: Token) -> Special {
+  if token.spans_paragraphs { return :spans_paragraphs }
+  if token.is_item_number { return :item_number }
+  if token.time is none { :ordinary } else { :begins_time }
 }
 
 // The different clues, and the sentences that first have each pair of them in each context.
@@ -61,15 +64,7 @@ type Chosen {
 fn Chosen.add_clue(edit self, clue: Clue, corpus: Corpus) -> Size? {
   text = corpus.tokens_of(clue.first, clue.last)
   if not has_enough_words(text) or partial.whole_tokens(text).is_empty() { return none }
-  all = text.map(token => ClueToken {
-    term: token.term,
-    link: token.link,
-    opens: token.opens,
-    spans_paragraphs: token.spans_paragraphs,
-    is_item_number: token.is_item_number,
-    begins_time: token.time is not none,
-  })
-
+  all = text.map(token => (token.term, token.link, token.opens, Special.of(token)))
   key = ClueText { sentences_before: clue.sentence - clue.first, count: clue.count, tokens: all }
   @clues.position_or_insert(key, clue)
 }

@@ -40,39 +40,38 @@ pub fn copies_of(all: [Clue], corpus: Corpus) -> List<List<Match>> {
   searched = search.candidates(all.map(clue => clue.stretch()), corpus)
   index = rare.Index.new(corpus)
   List.filled_by(all.size, id => {
-    words = terms_of(all[id], corpus)
-    starts = searched.of(id) + starts_near(index.sentences_with(words), all[id], corpus)
-    copies_at(starts, all[id], words, corpus)
+    reach = Reach.of(all[id], corpus)
+    starts = searched.of(id) + reach.starts_by_rare_words(index, corpus)
+    copies_at(starts, all[id], reach, corpus)
   })
 }
 
-// The terms that a clear copy has too.
-fn terms_of(clue: Clue, corpus: Corpus) -> Set<Size> {
-  Set.of(partial.whole_tokens(corpus.tokens_of(clue.first, clue.last)).map(token => token.term))
+// A copy has one of a clue's `terms` at most `lookback` sentences after it begins.
+data Reach { terms: Set<Size>, lookback: Size }
+
+fn Reach.of(clue: Clue, corpus: Corpus) -> Reach {
+  text = corpus.tokens_of(clue.first, clue.last)
+  terms: Set<Size> = Set.of(partial.whole_tokens(text).map(token => token.term))
+  if clue.first == clue.last { return Reach { terms, lookback: 0 } }
+
+  own = corpus.tokens_of(clue.sentence, clue.sentence)
+  whole = partial.whole_tokens(own)
+  is_at_edge = whole.first() != own.first() or whole.last() != own.last()
+  hidden = if is_at_edge { max_hidden_sentences } else { 0 }
+  Reach { terms, lookback: clue.last - clue.first + hidden }
 }
 
-// Where a copy may begin, if it has one of the clue's words in one of these sentences.
-fn starts_near(sentences: Set<Size>, clue: Clue, corpus: Corpus) -> List<Size> {
-  most = lookback(clue, corpus)
+fn Reach.starts_by_rare_words(self, index: rare.Index, corpus: Corpus) -> List<Size> {
   var starts = List<Size>()
-  for sentence in sentences {
-    for back in 0..=most { starts.push(corpus.neighbor(sentence, -back) else break) }
+  for sentence in index.sentences_with(@terms) {
+    for back in 0..=@lookback { starts.push(corpus.neighbor(sentence, -back) else break) }
   }
 
   starts
 }
 
-// How many sentences before one of the clue's words a copy may begin.
-fn lookback(clue: Clue, corpus: Corpus) -> Size {
-  if clue.first == clue.last { return 0 }
-  own = corpus.tokens_of(clue.sentence, clue.sentence)
-  whole = partial.whole_tokens(own)
-  is_at_edge = whole.first() != own.first() or whole.last() != own.last()
-  clue.last - clue.first + if is_at_edge { max_hidden_sentences } else { 0 }
-}
-
 // Tries the last start first, so that a blackout is filled with as little as fits.
-fn copies_at(take starts: List<Size>, clue: Clue, words: Set<Size>, corpus: Corpus) -> List<Match> {
+fn copies_at(take starts: List<Size>, clue: Clue, reach: Reach, corpus: Corpus) -> List<Match> {
   from corpus
 
   starts.sort()
@@ -82,7 +81,7 @@ fn copies_at(take starts: List<Size>, clue: Clue, words: Set<Size>, corpus: Corp
     candidate = Candidate.at(start, clue, corpus) else continue
     found = candidate.as_match(taken, corpus)
     if found.yields_to_shorter(clue, corpus)
-        or candidate.begins_too_early(words, corpus)
+        or candidate.begins_too_early(reach, corpus)
         or candidate.hides_the_same(corpus) {
       continue
     }
@@ -170,10 +169,12 @@ fn Match.yields_to_shorter(self, clue: Clue, corpus: Corpus) -> Bool {
 
 // A copy has to come to one of the clue's words soon. Otherwise a blackout at the clue's start
 // could be filled with any sentence that comes before the copy.
-fn Candidate.begins_too_early(self, words: Set<Size>, corpus: Corpus) -> Bool {
-  for offset in 0..=lookback(@clue, corpus) {
+fn Candidate.begins_too_early(self, reach: Reach, corpus: Corpus) -> Bool {
+  for offset in 0..=reach.lookback {
     sentence = corpus.neighbor(@start, offset) else break
-    if corpus.tokens_of(sentence, sentence).any(token => words.has(token.term)) { return false }
+    if corpus.tokens_of(sentence, sentence).any(token => reach.terms.has(token.term)) {
+      return false
+    }
   }
 
   true

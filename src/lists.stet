@@ -77,13 +77,17 @@ pub fn is_beside_number(text: [Token], at: Size) -> Bool {
   text[at - 1].is_item_number or text[at].is_item_number
 }
 
-// Whether an item begins here. If so, the one before it has ended, even with no period.
-pub fn begins_item(text: [Token]) -> Bool { text.first()?.is_item_number == true }
+// Whether a blackout may stop before `shown`, though no sentence does. It may if it ends the clue,
+// so that nothing is left in `rest`, and the copy goes on to its next item.
+pub fn ends_last_item(rest: [Token], shown: [Token]) -> Bool {
+  rest.is_empty() and shown[0].is_item_number
+}
 
-// Whether `rest` goes on with an item, and `shown` only with the same number. The 2 of
-// "1. Buy 2 trucks" isn't the next item's number, if the copy has that too.
-pub fn is_false_number(rest: [Token], shown: [Token]) -> Bool {
-  begins_item(rest) and not begins_item(shown)
+// `hidden` begins with a blackout, which could stand for `size` tokens of `shown`. Says whether an
+// item follows it, and only the same number follows those. The 2 of "1. Buy 2 trucks" isn't the
+// next item's number, if the copy has that too.
+pub fn stops_inside_item(hidden: [Token], shown: [Token], size: Size) -> Bool {
+  hidden.get(1)?.is_item_number == true and not shown[size].is_item_number
 }
 
 // How a copy's ends agree with a clue's. It may have an item's number in another sentence, or lack
