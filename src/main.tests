@@ -3,6 +3,7 @@ import server/scenarios {
   CommandResult, check_all_or_nothing, check_concurrent, read_file, read_file_bytes, run_command,
   write_file,
 }
+import ./tests/sample_mail { header_block, signed_letter }
 
 const memo = """
   The harbor contract goes to Acme Dredging.
@@ -498,8 +499,7 @@ test "an alert keeps the byte-order mark of a file that was appended" with scena
 
 // A message from Ann to Bob. `sent` is its second line, and `body` begins on its eighth.
 fn from_ann(sent: Str, subject: Str, body: Str) -> Text {
-  "From: Ann Roe\n{sent}\nTo: Bob Lee\nSubject: {subject}\n\nBob,\n\n{body}\n\n"
-    + "Thanks,\nAnn Roe\nDepartment of Public Works\n"
+  "{header_block("Ann Roe", sent, "Bob Lee", subject)}\n{signed_letter("Bob,", body)}\n"
 }
 
 const withheld_bids = from_ann("Sent: Tuesday, May 7, 2019 1:17 PM", "Paving bids", "(b)(5)")
@@ -517,10 +517,8 @@ fn paragraph_alert(
   """
     !! REVEALED: “{words}”
     Blacked out in document {hidden.0}, {hidden.1}:{hidden.2}
-    {"{hidden.2}".pad_start(5)} | (b)(5)
-    Shown in document {shown.0}, {shown.1}:{shown.2}
-    {"{shown.2}".pad_start(5)} | {margin}{words}.
-    The sentences around it match too.
+    {rows("(b)(5)", first: hidden.2)}Shown in document {shown.0}, {shown.1}:{shown.2}
+    {rows("{margin}{words}.", first: shown.2)}The sentences around it match too.
 
 
     """
@@ -783,13 +781,12 @@ test "a header with a zone repeats only those with that zone and no remark" with
   })
 }
 
-fn wire_header(time: Str) -> Text {
-  "From: Treasury Alerts\nDate: Tue, 7 May 2019 {time}\nTo: Ann Roe\nSubject: Wire sent\n"
-}
-
 test "notices that differ only in their seconds or their offset are each served" with scenarios {
   with_tool(() => {
-    headers = ["13:17:05 -0400", "13:17:45 -0400", "13:17:05 -0700"].map(time => wire_header(time))
+    headers = ["13:17:05 -0400", "13:17:45 -0400", "13:17:05 -0700"].map(time => {
+      header_block("Treasury Alerts", "Date: Tue, 7 May 2019 {time}", "Ann Roe", "Wire sent")
+    })
+
     body = "\nA wire of $9,500 was sent to Acme Paving.\n"
     for at, name in ["one", "two", "west"] { write_file("{name}.txt", headers[at] + body) }
     expect output("add one.txt two.txt west.txt") == first_totals(3, 4, 57)
@@ -961,10 +958,10 @@ test "a paragraph's last sentence and the next paragraph are revealed together" 
 }
 
 // Each line of a text, beside its number.
-fn rows(text: Str) -> Text {
+fn rows(text: Str, first: Int = 1) -> Text {
   var all = ""
   for at, line in text.lines() {
-    all.add("{"{at + 1}".pad_start(5)} |{if line.is_empty() { "" } else { " " }}{line}\n")
+    all.add("{"{first + at}".pad_start(5)} |{if line.is_empty() { "" } else { " " }}{line}\n")
   }
 
   all

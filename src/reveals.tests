@@ -1,5 +1,6 @@
 import ./dump { DeliveredFile }
 import ./passages
+import ./tests/sample_mail { sent_on, signature, signed_letter }
 
 fn dump_of(texts: [Str]) -> Dump {
   var dump = Dump.new()
@@ -9,6 +10,16 @@ fn dump_of(texts: [Str]) -> Dump {
 
   dump
 }
+
+// Texts that are put one after another, in one file or several.
+data Files { texts: List<Text> = [""] }
+
+fn Files.add(edit self, text: Str, is_new_file: Bool) {
+  if is_new_file { @texts.push("") }
+  @texts[@texts.size - 1].add(text)
+}
+
+fn Files.dump(self) -> Dump { dump_of(@texts.map(text => text[..])) }
 
 // As "DOCUMENT:LINES DOCUMENT:LINES WORDS", with a ? if only one sentence agrees.
 fn Reveal.summary(self) -> Text {
@@ -817,12 +828,10 @@ type MinutesAfter57 = Int where 0 <= it <= 5
 data Mail { heading: Heading, day: Day, minute: MinutesAfter57, body: Body, is_new_file: Bool }
 type Mailbox = List<Mail> where it.size <= 10
 
-const signature = "Thanks,\nAnn Roe\nDepartment of Public Works"
-
-// `opening` is the paragraph before the body, which is the fifth line from the end.
+// `opening` is the paragraph before the body.
 fn Mail.text(self, opening: Str) -> Text {
   minute = ((57 + @minute) % 60).zero_pad(2)
-  lines = "{opening}\n\n{@body.text}\n\n{signature}".lines()
+  lines = signed_letter(opening, @body.text).lines()
   @heading.text.replace("#", "{@day}").replace("*", minute)
     + lines.map(line => "\n{@heading.margin}{line}").join("")
 }
@@ -836,16 +845,14 @@ fn Mail.has_time_of(self, other: Mail) -> Bool {
 
 // Returns the files, and where each message has its body, as "DOCUMENT:LINE".
 fn filed(mailbox: [Mail], opening: Str) -> (Dump, List<Text>) {
-  var texts = List<Text>(), places = List<Text>()
+  var files = Files {}, places = List<Text>()
   for mail in mailbox {
-    if mail.is_new_file or texts.is_empty() { texts.push("") }
-    edit text = texts[texts.size - 1]
-    text.add(mail.text(opening))
-    places.push("{texts.size - 1}:{text.lines().size - 4}")
-    text.add("\n\n")
+    files.add("{mail.text(opening)}\n\n", mail.is_new_file)
+    document = files.texts.size - 1
+    places.push("{document}:{files.texts[document].lines().size - 5}")
   }
 
-  (dump_of(texts.map(text => text[..])), places)
+  (files.dump(), places)
 }
 
 // The positions of each withheld message and each clear one that may be a copy of it.
@@ -901,8 +908,6 @@ test "each delivery of mail alerts to just the readings that it adds" (mailbox: 
     before = after
   }
 }
-
-fn sent_on(day: Int, text: Str) -> Text { "From: Ann\nSent: May {day}, 2019 1:17 PM\n\n{text}" }
 
 // What's quoted for the blackouts of a message of May 7, by a copy that was sent on `day`.
 fn revealed_on(day: Int, dark: Str, shown: Str) -> List<Text> {
@@ -1048,14 +1053,13 @@ type Letters = List<Letter> where it.size <= 8
 test "messages of different times never reveal one another, however they're filed" (
   letters: Letters,
 ) {
-  var texts: List<Text> = [""]
+  var files = Files {}
   for at, letter in letters {
-    if letter.is_new_file { texts.push("") }
     text = "{letter.greeting.text}{letter.body.text}\n\n{letter.closing.text}\n\n"
-    texts[texts.size - 1].add(sent_on(2 * at + 1, text))
+    files.add(sent_on(2 * at + 1, text), letter.is_new_file)
   }
 
-  expect found(texts.map(text => text[..])) == []
+  expect find(files.dump()) == []
 }
 
 table Footer | text: Str {
@@ -1067,9 +1071,9 @@ data Memo { has_header: Bool, is_spaced: Bool, footer: Footer, is_new_file: Bool
 type Memos = List<Memo> where 1 <= it.size <= 6
 
 fn Memo.text(self, number: Int, signed: Str) -> Text {
-  header = if @has_header { "From: ██\nSent: May {2 * number + 1}, 2019 1:17 PM\n\n" } else { "" }
   gap = if @is_spaced { "\n\n" } else { "\n" }
-  "{header}Please pay invoice {number} this week.\n\n{signed}{gap}{@footer.text}\n\n"
+  body = "Please pay invoice {number} this week.\n\n{signed}{gap}{@footer.text}\n\n"
+  if @has_header { sent_on(2 * number + 1, body, sender: "██") } else { body }
 }
 
 test "a hidden signature is revealed by a clear copy of its message, and by no other" (
@@ -1077,19 +1081,18 @@ test "a hidden signature is revealed by a clear copy of its message, and by no o
   copied: u8,
 ) {
   signed = each("*", "Thanks,\n*", "*\nPublic Works")
-  var texts: List<Text> = [""]
+  var files = Files {}
   for at, memo in memos {
-    if memo.is_new_file { texts.push("") }
-    texts[texts.size - 1].add(memo.text(at, signed.replace("*", "██")))
+    files.add(memo.text(at, signed.replace("*", "██")), memo.is_new_file)
   }
 
-  expect found(texts.map(text => text[..])) == []
+  expect find(files.dump()) == []
 
   at = Int(copied) % memos.size
-  texts.push(memos[at].text(at, signed.replace("*", "Ann Roe")))
+  files.add(memos[at].text(at, signed.replace("*", "Ann Roe")), is_new_file: true)
 
   // Where a signature and its footer are one sentence, that matches in any message.
-  alerts = find(dump_of(texts.map(text => text[..])))
+  alerts = find(files.dump())
   expect alerts.size > 0 and alerts.all(one => one.words == ["Ann Roe"])
   expect alerts.size == 1 or memos.any(memo => not memo.is_spaced)
 }
