@@ -3,9 +3,10 @@
 import itertools
 import os
 import random
-import resource
 import subprocess
 import tempfile
+
+from timing import processor_seconds
 
 LIMIT_SECONDS = 5
 DESKS = "north south east west".split()
@@ -19,12 +20,6 @@ def log(row, name, rooms):
         row.format(name=name, desk=desk, floor=floor, room=room, month=month)
         for desk, floor, room, month in places
     )
-
-
-def processor_seconds():
-    """Unlike the clock, this leaves out the time that other scripts take."""
-    usage = resource.getrusage(resource.RUSAGE_CHILDREN)
-    return usage.ru_utime + usage.ru_stime
 
 
 def deliver(*texts):

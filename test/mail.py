@@ -3,9 +3,10 @@
 import datetime
 import os
 import re
-import resource
 import subprocess
 import tempfile
+
+from timing import processor_seconds
 
 LETTER = "Bob,\n\n{}\n\nThanks,\nAnn Roe\nDepartment of Public Works\n"
 
@@ -23,11 +24,6 @@ def original(number):
 def reply(number):
     quoted = LETTER.format(f"Bid {number} was leaked.").replace("\n", "\n> ")
     return f"Who knows?\n\nOn {sent(number):%a, %b %d, %Y at %I:%M %p} Ann Roe wrote:\n> {quoted}"
-
-
-def processor_seconds():
-    usage = resource.getrusage(resource.RUSAGE_CHILDREN)
-    return usage.ru_utime + usage.ru_stime
 
 
 def deliver(folder, name, texts):

@@ -5,10 +5,11 @@ import itertools
 import os
 import random
 import re
-import resource
 import subprocess
 import tempfile
 import textwrap
+
+from timing import processor_seconds
 
 MESSAGES_PER_THREAD = 5
 PAGE_LINES = 11
@@ -48,11 +49,6 @@ def printed(thread, name, stamps):
         lines += textwrap.wrap(paragraph.replace("*", name), rng.randint(64, 76))
     pages = [lines[at:at + PAGE_LINES] for at in range(0, len(lines), PAGE_LINES)]
     return "".join("\n".join(page) + f"\n\n{'':60}CITY-{next(stamps):06}\n\f" for page in pages)
-
-
-def processor_seconds():
-    usage = resource.getrusage(resource.RUSAGE_CHILDREN)
-    return usage.ru_utime + usage.ru_stime
 
 
 def check_pages(output, folder):
