@@ -1,36 +1,295 @@
+// Which alerts a dump and a delivery raise. tests/alerts has a file for each other subject.
 import ./dump { DeliveredFile }
 import ./passages
 import ./tests/sample_mail { sent_on, signature, signed_letter }
+import ./tests/alerts/helpers { Files, Mark, clear, dump_of, found, hidden, revealed, summary }
 
-fn dump_of(texts: [Str]) -> Dump {
-  var dump = Dump.new()
-  for text in texts {
-    dump.add_delivery([DeliveredFile { name: "{dump.documents.size}", text }])
+const report_words =
+  "We met there. The city paid Acme for the riverside land today. Then we left.".words().list()
+
+// What a copy has in place of a word and the space after it.
+type Change = hidden | start_hidden | end_hidden | split | run_on | stop | paragraph | replaced
+type Changes = List<(u8, Change)> where it.size <= 3
+
+fn Change.of_word(self, word: Str) -> Text {
+  match self {
+    :hidden => if word.ends_with(".") { "██. " } else { "██ " }
+    :start_hidden => "██{word[1..]} "
+    :end_hidden => "{word[..1]}██ "
+    :split => "{word[..1]} {word[1..]} "
+    :run_on => copy word.trim_suffix(".")
+    :stop => "{word}. "
+    :paragraph => "{word}\n\n"
+    :replaced => "other "
+  }
+}
+
+fn changed_report(changes: [(u8, Change)]) -> Text {
+  var words = report_words.map(word => "{word} ")
+  for (place, change) in changes {
+    at = Int(place) % words.size
+    words[at] = change.of_word(report_words[at])
   }
 
-  dump
+  words.join("")
 }
 
-// Texts that are put one after another, in one file or several.
-data Files { texts: List<Text> = [""] }
-
-fn Files.add(edit self, text: Str, is_new_file: Bool) {
-  if is_new_file { @texts.push("") }
-  @texts[@texts.size - 1].add(text)
+// Each has nearly all of the report's words. The * is a different number in each of its lines.
+table Crowd   | line: Str {
+  clear       | "We met. The city paid for the land today on lot * there, then we left."
+  dark        | "We met. The city paid for the ██ land today on lot * there, then we left."
+  dark_start  | "██ met there. ██ city paid * for the land today. Then ██ left."
+  near_copies | "We met there. The city paid * for the ██ today. Then we left."
 }
 
-fn Files.dump(self) -> Dump { dump_of(@texts.map(text => text[..])) }
+// What's quoted, with | between the quotes.
+fn quoted(dark: Str, shown: Str) -> Text { revealed(dark, shown).join("|") }
 
-// As "DOCUMENT:LINES DOCUMENT:LINES WORDS", with a ? if only one sentence agrees.
-fn Reveal.summary(self) -> Text {
-  places = [@hidden.place, @shown.place].map(place => "{place.document}:{place.lines.text()}")
-  "{places.join(" ")} {@words.join("|")}{if @evidence is :one_sentence { "?" } else { "" }}"
+table Piece | text: Str {
+  words     | "the city paid for it "
+  name      | "Ann "
+  bar       | "██ "
+  exemption | "(b)(6) "
+  prefix    | "A██ "
+  suffix    | "██n "
+  stop      | ". "
+  sign      | "$ "
+  blank     | "\n\n"
 }
 
-fn found(texts: [Str]) -> List<Text> { find(dump_of(texts)).map(one => one.summary()) }
+// `other` has none of this word's beginnings or endings.
+table Secret | text: Str    | other: Str {
+  name       | "Roe"        | "Mack"
+  possessive | "Tillman's"  | "Oxford"
+  curly      | "O’Neil’s"   | "Parker"
+  compound   | "Acme-owned" | "city-built"
+  former     | "ex-Acme"    | "former"
+  negated    | "non-Acme"   | "rival"
+  accented   | "Ibáñez"     | "Gomes"
+  year       | "2019"       | "1987"
+  badge      | "A4736"      | "B2958"
+}
 
-const hidden = "We met at the dock.\nThe money went to ████ on Friday.\n"
-const clear = "We met at the dock.\nThe money went to Acme Dredging on Friday.\n"
+// The word stands for the *.
+table Frame | text: Str {
+  start     | "* got the harbor contract then."
+  middle    | "We think that * is the best one."
+  end       | "The harbor contract went to *."
+}
+
+// Hides one or more of a word's characters, but no hyphen or apostrophe at either end of them.
+fn partly_hidden(word: Str, from: Int, to: Int, mark: Mark) -> Text? {
+  chars = word.char_list().map(char => "{char}")
+  if not (from < to <= chars.size) or to - from == chars.size { return none }
+  if [from, to - 1].any(at => "-'’".contains(chars[at])) { return none }
+  chars[..from].join("") + mark.text + chars[to..].join("")
+}
+
+const whole_words = """
+  $40,500.25 -$2,700 ($9,000) -(740) US$35 +4.75% .75 >60 ~30 48€ 3:47 3/14/2019 1,270-2,800 6'3 12' 27°C
+  5-year CR-19-0042 mid-$400s 2019's 401(k) Inc.'s U.S.-based AT&T ann.roe@city.gov O’Neil-Ruiz
+  """
+
+// The word stands for the *.
+table Setting | text: Str {
+  spaces      | "a * b"
+  commas      | "a,*,b"
+  columns     | "2019\t\t*\t7"
+  colon       | "a:* b"
+  quoted      | "a “*” b"
+  opening     | "a (* b) c"
+  closing     | "a (b *) c"
+  dashes      | "a—*—b"
+  hyphens     | "a -- * -- b"
+  bullet      | "a\n- * b"
+  quote_marks | "a\n> *\n> b"
+  ellipsis    | "a … *… b"
+}
+
+table Misreading | right: Str | wrong: Str {
+  intact         | "e"        | "e"
+  m_as_rn        | "m"        | "rn"
+  w_as_vv        | "w"        | "vv"
+  i_as_l         | "i"        | "l"
+  h_as_b         | "th"       | "tb"
+  o_as_zero      | "bo"       | "b0"
+}
+
+data Scan { is_quoted: Bool, words: [(Misreading, Bool); 14] }
+
+// Returns the words as they're misread, and the text that they're wrapped into.
+fn Scan.of_words(self, words: [Str]) -> (List<Text>, Text) {
+  margin = if @is_quoted { "\r\n> > " } else { "\n" }
+  var misread = List<Text>(), text = copy margin
+  for at, word in words {
+    (error, wraps) = @words[at]
+    misread.push(word.replace(error.right, error.wrong))
+    text.add(misread[at] + if wraps { margin } else { " " })
+  }
+
+  (misread, text)
+}
+
+// How a message's time is written, and what's before each line of its text. # is the day of May,
+// and * the minute.
+table Heading | text: Str                                         | margin: Str | has_time: Bool {
+  printed     | "From: Ann\nSent: May #, 2019 1:* PM\nTo: Bob\n"  | ""          | true
+  raw         | "Date: # May 2019 17:*:45 +0000\nFrom: Ann\n"     | ""          | true
+  forwarded   | "> From: Ann\n> Sent: 5/#/2019 10:* AM\n>"        | "> "        | true
+  quoted      | "On May #, 2019, at 1:* PM, Ann\nRoe wrote:"      | "> "        | true
+  dark_time   | "From: Ann\nSent: May ██, 2019 1:* PM\nTo: Bob\n" | ""          | false
+  other_form  | "On 2019-05-0# 13:*, Ann wrote:"                  | "> "        | false
+}
+
+table Body | text: Str {
+  withheld | "(b)(5)"
+  bids     | "Acme was told the other bids"
+  water    | "The lead level is twice the limit"
+  lunch    | "Lunch is at noon on Friday"
+}
+
+type Day = Int where 1 <= it <= 4
+type MinutesAfter57 = Int where 0 <= it <= 5
+data Mail { heading: Heading, day: Day, minute: MinutesAfter57, body: Body, is_new_file: Bool }
+type Mailbox = List<Mail> where it.size <= 10
+
+// `opening` is the paragraph before the body.
+fn Mail.text(self, opening: Str) -> Text {
+  minute = ((57 + @minute) % 60).zero_pad(2)
+  lines = signed_letter(opening, @body.text).lines()
+  @heading.text.replace("#", "{@day}").replace("*", minute)
+    + lines.map(line => "\n{@heading.margin}{line}").join("")
+}
+
+fn Mail.has_time_of(self, other: Mail) -> Bool {
+  @heading.has_time
+    and other.heading.has_time
+    and (@day - other.day).abs() <= 1
+    and (@minute - other.minute).abs() <= 1
+}
+
+// Returns the files, and where each message has its body, as "DOCUMENT:LINE".
+fn filed(mailbox: [Mail], opening: Str) -> (Dump, List<Text>) {
+  var files = Files {}, places = List<Text>()
+  for mail in mailbox {
+    files.add("{mail.text(opening)}\n\n", mail.is_new_file)
+    document = files.texts.size - 1
+    places.push("{document}:{files.texts[document].lines().size - 5}")
+  }
+
+  (files.dump(), places)
+}
+
+// The positions of each withheld message and each clear one that may be a copy of it.
+fn possible_copies(mailbox: [Mail], is_draft: Bool) -> List<(Size, Size)> {
+  var pairs = List<(Size, Size)>()
+  for dark_at, dark in mailbox {
+    for shown_at, shown in mailbox {
+      if dark.body is not :withheld or shown.body is :withheld { continue }
+      is_untimed = not (dark.heading.has_time and shown.heading.has_time)
+      if is_draft or is_untimed or dark.has_time_of(shown) { pairs.push((dark_at, shown_at)) }
+    }
+  }
+
+  pairs
+}
+
+const draft_opening = "The council will vote in June."
+
+fn opening_of(is_draft: Bool) -> Str {
+  if is_draft { draft_opening } else { "Bob," }
+}
+
+// Those for the messages' bodies, as `found` gives them. A heading may have a blackout too.
+fn body_alerts(alerts: [Reveal]) -> List<Text> {
+  alerts
+    .filter(one => Body.all.any(body => one.words.any(words => words.contains(body.text))))
+    .map(one => summary(one))
+}
+
+// What's quoted for the blackouts of a message of May 7, by a copy that was sent on `day`.
+fn revealed_on(day: Int, dark: Str, shown: Str) -> List<Text> {
+  find(dump_of([sent_on(7, dark), sent_on(day, shown)]))
+    .filter(one => one.hidden.place.document == 0)
+    .flat_map(one => copy one.words)
+}
+
+// The neighbor is before or after the *, and the greeting or the signature on its other side.
+fn letter_with(neighbor: Str, is_before: Bool) -> Text {
+  if is_before { "{neighbor}\n\n*\n\n{signature}" } else { "Dear Bob Lee,\n\n*\n\n{neighbor}" }
+}
+
+table Greeting | text: Str {
+  bob          | "Bob,\n\n"
+  cy           | "Dear Cy Doe,\n\n"
+  dark         | "██,\n\n"
+  omitted      | ""
+}
+
+table Closing | text: Str {
+  full        | "Thanks,\nAnn Roe\nDepartment of Public Works"
+  spaced      | "Thanks.\n\nAnn Roe\n\nDepartment of Public Works"
+  with_rule   | "Thanks,\nAnn Roe\nDepartment of Public Works\n\n-----Original Message-----"
+  brief       | "Ann"
+}
+
+data Letter { greeting: Greeting, body: Body, closing: Closing, is_new_file: Bool }
+type Letters = List<Letter> where it.size <= 8
+
+// # is the day of May, and % the minute with any seconds.
+table TimeForm | text: Str {
+  short        | "Sent: Tue 5/#/2019 1:% PM"
+  long         | "Sent: Tuesday, May 0#, 2019 1:% PM"
+  raw          | "Date: # May 2019 13:%"
+  bold         | "*Date:* May #, 2019, at 1:% pm"
+}
+
+table Time    | day: Str | minute: Str | zone: Str {
+  first       | "7"      | "17"        | ""
+  next_day    | "8"      | "17"        | ""
+  next_minute | "7"      | "18"        | ""
+  exact       | "7"      | "17:05"     | " -0400"
+  later       | "7"      | "17:45"     | " -0400"
+  western     | "7"      | "17:05"     | " -0700"
+}
+
+fn Time.line(self, form: TimeForm) -> Text {
+  form.text.replace("#", @day).replace("%", @minute) + @zone
+}
+
+// The @ stands for the line with the time.
+table Withheld | text: Str {
+  sender       | "From: *\n@\nTo: Bob\n\nHi Bob,"
+  recipient    | "From: Ann\n@\nTo: *"
+  time_first   | "@\nFrom: *"
+  body         | "From: Ann\n@\n\nHi Bob,\n\n*\n\nThanks, Ann"
+  above_quote  | "See this.\n\n*\n\n@\nFrom: Ann"
+}
+
+const long_subject = "Subject: RE: Paving bids for the roads by the park"
+
+const page_break = "\n\n{" ".repeat(70)}CITY-000059\r\n\u{c}\n\tDRAFT\n\n"
+
+// The `|`s of a text are where it may be broken, and each line after one begins in lowercase.
+fn broken(text: Str, breaks: [Bool], margin: Str, line_break: Str) -> Text {
+  var whole = copy margin
+  for at, part in text.split('|').list() {
+    space = if whole.ends_with("-") { "" } else { " " }
+    if at > 0 {
+      whole.add(if breaks[at % breaks.size] { line_break + margin } else { space })
+    }
+
+    whole.add(part)
+  }
+
+  whole
+}
+
+// What declaring CITY-# alerts to.
+fn raised(texts: [Str]) -> List<Text> {
+  dump = dump_of(texts)
+  brought_by_stamp(dump, dump.with_form("CITY-#")).map(one => summary(one))
+}
 
 test "a copy reveals words, whichever came first" {
   expect found([hidden, clear]) == ["0:2 1:2 Acme Dredging"]
@@ -63,202 +322,11 @@ test "a delivery alerts only to what it adds" {
     .is_empty()
 }
 
-test "whole sentences and paragraphs are revealed" {
-  story = "We met at the dock.\n\nHe took a bribe. I saw it.\n\nThen we all went home."
-  expect found([
-    story.replace("He took a bribe. I saw it.", each("██\n██", "██.\n\n██.", "(b)(5), (b)(6)")),
-    story,
-  ]).map(one => copy one.cut(' ').1 else "") == ["1:3 He took a bribe. I saw it"]
-  expect found([story.replace("We met at the dock.", "███"), story])
-    == ["0:1 1:1 We met at the dock"]
-  expect found([story.replace("Then we all went home.", "███"), story])
-    == ["0:5 1:5 Then we all went home"]
-}
-
-test "the second of two hidden sentences is quoted, though a blackout comes next" {
-  story =
-    "The council met on Tuesday.\n\n* kept the money in a safe.\n\nNobody else was told about it."
-  texts = ["████. ████. ████", "Roe took a bribe. Acme paid it in cash. Ann"].map(
-    words => story.replace("*", words)
-  )
-  expect found([texts[0], texts[1]])
-    == ["0:3 1:3 Roe took a bribe. Acme paid it in cash", "0:3 1:3 Ann"]
-}
-
-test "hidden sentences that begin a file are each revealed, if a blackout comes next" {
-  expect found([
-    "██. ██. ██ kept the money in a safe.",
-    "Roe lied. Acme paid. Ann kept the money in a safe.",
-  ]) == ["0:1 1:1 Roe lied", "0:1 1:1 Acme paid", "0:1 1:1 Ann"]
-}
-
-test "a hidden sentence is quoted, though the copy hides the one before it and its period" {
-  expect found([
-    "We met. ██. The ██ kept the money in a safe. We left.",
-    "██ The firm paid. The mayor kept the money in a safe. We left.",
-  ]).has("0:1 1:1 firm paid. The mayor")
-}
-
-// How much of a sentence such as "The clerk7 kept the 7th sum in safe7" is hidden.
-type Cover = nothing | everything | start | second_word | end
-data Covered { cover: Cover, ends_paragraph: Bool }
-type CoveredStory = List<Covered> where it.size <= 5
-
-// The sentence with its blackout, and those of its numbered words that this hides.
-fn Cover.of_sentence(self, number: Int) -> (Text, List<Text>) {
-  (who, place) = ("clerk{number}", "safe{number}")
-  match self {
-    :nothing => ("The {who} kept the {number}th sum in {place}", [])
-    :everything => ("██", [who, place])
-    :start => ("██ kept the {number}th sum in {place}", [who])
-    :second_word => ("The ██ kept the {number}th sum in {place}", [who])
-    :end => ("The {who} kept the {number}th sum in ██", [place])
-  }
-}
-
-test "however sentences and paragraphs are hidden, a clear copy's alerts quote just what was" (
-  story: CoveredStory,
-  begins_paragraph: Bool,
-) {
-  opening = "The council met on Tuesday.{if begins_paragraph { "\n\n" } else { " " }}"
-  var dark = copy opening, shown = copy opening, secrets = List<Text>()
-  for at, sentence in story {
-    stop = if sentence.ends_paragraph { ".\n\n" } else { ". " }
-    (text, words) = sentence.cover.of_sentence(20 + at)
-    dark.add(text + stop)
-    shown.add(Cover.nothing.of_sentence(20 + at).0 + stop)
-    secrets.append(words)
-  }
-
-  ending = "Nobody else was told about it."
-  quotes = find(dump_of([dark + ending, shown + ending])).flat_map(one => copy one.words)
-  expect numbered_words(quotes) == secrets
-}
-
-fn numbered_words(quotes: [Text]) -> List<Text> {
-  words = quotes.flat_map(quote => quote.words().map(word => copy word.trim_suffix(".")))
-  words.filter(word => word[word.size - 1].is_digit())
-}
-
-test "numbered items that end in a blackout are each revealed" {
-  list =
-    "1. The paving contract goes to *\n2. The sewer contract goes to @\n3. The bridge is put off."
-  (dark, shown) = (
-    list.replace("*", "████").replace("@", "████"),
-    list.replace("*", "Acme.").replace("@", "Beta."),
-  )
-  expect found([dark, shown]) == ["0:1-2 1:1 Acme", "0:2-3 1:2 Beta"]
-}
-
-test "five items that are withheld whole are each revealed" {
-  list = "The council met on Tuesday.\n1. *\n2. *\n3. *\n4. *\n5. *\n6. The bridge is put off."
-  items: List<Text> = ["Buy 2 trucks", "Fire Roe", "Pay Acme", "Sell the dock", "Close the pool"]
-  var shown = copy list
-  for item in items { shown = shown.replace_first("*", "{item}.") }
-  expect find(dump_of([list.replace("*", "████"), shown])).flat_map(one => copy one.words) == items
-}
-
-// Either copy may lack the period that ends an item.
-data Item { cover: Cover, stops: [Bool; 2] }
-type Items = List<Item> where it.size <= 12
-
-fn numbered_list(items: [Text], gap: Str) -> Text {
-  var text = "The council met on Tuesday.{gap}"
-  for at, item in items { text.add("{at + 1}. {item}{gap}") }
-  "{text}{items.size + 1}. The bridge is put off."
-}
-
-test "however a list's items are hidden, a clear copy's alerts quote just what was" (items: Items) {
-  gap = each("\n", "\r\n  ", "\n\n")
-  var darks = List<Text>(), clears = List<Text>(), secrets = List<Text>()
-  for at, item in items {
-    stops = item.stops.map(has_stop => if has_stop { "." } else { "" })
-    (text, words) = item.cover.of_sentence(20 + at)
-    darks.push(text + stops[0])
-    clears.push(Cover.nothing.of_sentence(20 + at).0 + stops[1])
-    secrets.append(words)
-  }
-
-  alerts = find(dump_of([numbered_list(darks, gap), numbered_list(clears, gap)]))
-  expect numbered_words(alerts.flat_map(one => copy one.words)) == secrets
-}
-
-test "a withheld list of any length is revealed by its copy, and not by its numbers alone" {
-  (count, gap) = (each(1, 2, 5, 12, 40), each("\n", " "))
-  dark = numbered_list(List.filled(count, "██"), gap)
-  shown = numbered_list(List.filled_by(count, at => "Pay firm{20 + at}. Be quick."), "\n")
-  expect find(dump_of([dark, shown])).flat_map(one => copy one.words)
-    == List.filled_by(count, at => "Pay firm{20 + at}. Be quick")
-  expect found([dark, shown.replace("council", "club").replace("bridge", "picnic")]) == []
-}
-
-test "items that have the same words are told apart by their numbers" {
-  dark = numbered_list(List.filled(4, "The money was paid to ██"), "\n")
-  stop = each("", ".")
-  shown = numbered_list(List.filled_by(4, at => "The money was paid to firm{20 + at}{stop}"), "\n")
-  expect find(dump_of([dark, shown])).flat_map(one => copy one.words)
-    == List.filled_by(4, at => "firm{20 + at}")
-}
-
-test "a blackout may be followed by nothing but an item's number" {
-  paid = "the city paid for it"
-  texts = [
-    "{paid}\n\n██. > \n2. \n\n\n██\n1. ",
-    "II.\n\n██. > ██ {paid}\n██\n1. ",
-    "{paid}\n\n██. > ██ {paid}\n██\n1. ",
-  ]
-  expect found([texts[0], texts[1], texts[2]]).all(alert => alert.contains(paid))
-}
-
-test "an item is revealed by a quote of just that item" {
-  dark = "1. The paving contract goes to ██\n2. The sewer contract goes to ██\n3. That is all."
-  expect found([dark, "> 1. The paving contract goes to Acme."]) == ["0:1-2 1:1 Acme?"]
-  expect found([dark, "> 2. The sewer contract goes to Beta."]) == ["0:2-3 1:1 Beta?"]
-}
-
-test "a number that doesn't begin an item has to match" {
-  expect found([
-    "The mayor will sign it on ██\n12. So he says.",
-    "The mayor will sign it on May 13.",
-  ]) == []
-  expect found(["Men were paid by ██ on Friday.", "50 men were paid by Acme on Friday."]) == []
-}
-
 test "a blackout may hide the same words as come after it" {
   expect found([
     "He told us that ███ to the mayor.",
     "He told us that he went to the mayor and gave cash to the mayor.",
   ]) == ["0:1 1:1 he went to the mayor and gave cash?"]
-}
-
-const two_paragraphs =
-  "We met at the dock.\n\nHe took a bribe.\n\nI saw it happen.\n\nThen we all went home."
-
-test "a hidden paragraph is revealed, though an earlier copy has run it into the one before" {
-  expect found([
-    "We met at the dock. ███\n\nThen we all went home.",
-    "We met at the dock.\n\n███\n\nThen we all went home.",
-    two_paragraphs,
-  ]) == ["1:3 2:3-5 He took a bribe. I saw it happen"]
-}
-
-test "however another blacked-out copy is broken up, it takes no alert away" {
-  breaks = [" ", ". ", ".\n\n", "\n\n"]
-  copies =
-    [0, 1].map(_ => "We met at the dock{each(breaks)}███{each(breaks)}Then we all went home.")
-  both = find(dump_of([copies[0], copies[1], two_paragraphs]))
-  for one in find(dump_of([copies[1], two_paragraphs])) {
-    expect both.any(other => other.words == one.words)
-  }
-}
-
-test "a signature is matched by its own message, and not by a stock footer" {
-  footer = "This message is confidential and may be privileged."
-  expect found([
-    "The dock permit has been denied.\n\nThanks,\n███\n\n{footer}",
-    "Lunch is in the east room.\n\nThanks,\nBob\n\n{footer}",
-    "The dock permit has been denied.\n\nThanks,\nAnn\n\n{footer}",
-  ]) == ["0:3-4 2:4 Ann"]
 }
 
 test "two copies that hide different words each reveal the other's" {
@@ -309,44 +377,6 @@ test "a copy that hides less takes no words away from one that hides more" {
   ]).has("1:1 2:1 He lied to us. Ann")
 }
 
-const report_words =
-  "We met there. The city paid Acme for the riverside land today. Then we left.".words().list()
-
-// What a copy has in place of a word and the space after it.
-type Change = hidden | start_hidden | end_hidden | split | run_on | stop | paragraph | replaced
-type Changes = List<(u8, Change)> where it.size <= 3
-
-fn Change.of_word(self, word: Str) -> Text {
-  match self {
-    :hidden => if word.ends_with(".") { "██. " } else { "██ " }
-    :start_hidden => "██{word[1..]} "
-    :end_hidden => "{word[..1]}██ "
-    :split => "{word[..1]} {word[1..]} "
-    :run_on => copy word.trim_suffix(".")
-    :stop => "{word}. "
-    :paragraph => "{word}\n\n"
-    :replaced => "other "
-  }
-}
-
-fn changed_report(changes: [(u8, Change)]) -> Text {
-  var words = report_words.map(word => "{word} ")
-  for (place, change) in changes {
-    at = Int(place) % words.size
-    words[at] = change.of_word(report_words[at])
-  }
-
-  words.join("")
-}
-
-// Each has nearly all of the report's words. The * is a different number in each of its lines.
-table Crowd   | line: Str {
-  clear       | "We met. The city paid for the land today on lot * there, then we left."
-  dark        | "We met. The city paid for the ██ land today on lot * there, then we left."
-  dark_start  | "██ met there. ██ city paid * for the land today. Then ██ left."
-  near_copies | "We met there. The city paid * for the ██ today. Then we left."
-}
-
 test "what a copy reveals in a dump of two files, it reveals in a larger one" (
   hidden_at: u8,
   changes: [Changes; 3],
@@ -387,13 +417,6 @@ test "a copy that's beyond those limits is found by a rare word" {
   expect found([crowd, dark, shown]).any(alert => alert.trim_suffix("?").ends_with(" {words}"))
 }
 
-test "a copy's hidden paragraph doesn't make its signature a reading of every other" {
-  signed = "\n\nThanks,\n*\n\nThis message is confidential and may be privileged.\n\n"
-  mail = List.filled_by(300, at => "Permit {at} was denied." + signed.replace("*", "██")).join("")
-  expect found([mail, "████" + signed.replace("*", "Ann")])
-    .all(alert => not alert.ends_with(" Ann"))
-}
-
 test "a blackout may hide part of a word or a number" {
   story = "The council met on Monday night.\nThe Acme-owned lot was sold to an ex-Acme manager.\n"
     + "The price was kept secret.\n"
@@ -410,14 +433,6 @@ test "the part of a word that's left showing has to agree" {
     "The Acme-leased lot was sold to the city.\n\nHe left the force in 1999 after the audit.\n",
     "> The ████-owned lot was sold to the city.\n",
   ]) == []
-}
-
-// The words that a copy reveals, if the two differ only in these.
-fn revealed(dark: Str, shown: Str) -> List<Text> {
-  texts = [dark, shown].map(words => "The report says {words} and nothing more.")
-  find(dump_of([texts[0], texts[1]]))
-    .filter(one => one.hidden.place.document == 0)
-    .flat_map(one => copy one.words)
 }
 
 test "an alert quotes the whole of each word that a blackout touches" {
@@ -463,9 +478,6 @@ test "brackets are quoted if they're around just an amount" {
   expect revealed("a fee ($████)", "a fee ($40,000)") == ["($40,000)"]
   expect revealed("(████ percent) of (████)", "(34 percent) of (Acme)") == ["34", "Acme"]
 }
-
-// What's quoted, with | between the quotes.
-fn quoted(dark: Str, shown: Str) -> Text { revealed(dark, shown).join("|") }
 
 test quoted {
   "$██,██ ██", "$40,500 each"      => "$40,500 each"
@@ -591,18 +603,6 @@ test "a partly hidden word alerts once, whatever marks its copies have" {
   expect found([texts[0], texts[1], texts[2], texts[3], texts[4]]) == ["0:1 3:1 Roe's?"]
 }
 
-table Piece | text: Str {
-  words     | "the city paid for it "
-  name      | "Ann "
-  bar       | "██ "
-  exemption | "(b)(6) "
-  prefix    | "A██ "
-  suffix    | "██n "
-  stop      | ". "
-  sign      | "$ "
-  blank     | "\n\n"
-}
-
 test "revealed words are really in the cited lines" (left: List<Piece>, right: List<Piece>) {
   texts = [left, right].map(pieces => pieces.map(piece => piece.text).join(""))
   for one in find(dump_of([texts[0], texts[1]])) {
@@ -611,43 +611,6 @@ test "revealed words are really in the cited lines" (left: List<Piece>, right: L
     cited = lines.join(" ").words().list().join(" ")
     expect one.words.size > 0 and one.words.all(words => cited.contains(words))
   }
-}
-
-// `other` has none of this word's beginnings or endings.
-table Secret | text: Str    | other: Str {
-  name       | "Roe"        | "Mack"
-  possessive | "Tillman's"  | "Oxford"
-  curly      | "O’Neil’s"   | "Parker"
-  compound   | "Acme-owned" | "city-built"
-  former     | "ex-Acme"    | "former"
-  negated    | "non-Acme"   | "rival"
-  accented   | "Ibáñez"     | "Gomes"
-  year       | "2019"       | "1987"
-  badge      | "A4736"      | "B2958"
-}
-
-table Mark  | text: Str {
-  bar       | "████"
-  xs        | "XXXX"
-  word      | "REDACTED"
-  label     | "[name withheld]"
-  remark    | "(redacted)"
-  exemption | "(b)(6)"
-}
-
-// The word stands for the *.
-table Frame | text: Str {
-  start     | "* got the harbor contract then."
-  middle    | "We think that * is the best one."
-  end       | "The harbor contract went to *."
-}
-
-// Hides one or more of a word's characters, but no hyphen or apostrophe at either end of them.
-fn partly_hidden(word: Str, from: Int, to: Int, mark: Mark) -> Text? {
-  chars = word.char_list().map(char => "{char}")
-  if not (from < to <= chars.size) or to - from == chars.size { return none }
-  if [from, to - 1].any(at => "-'’".contains(chars[at])) { return none }
-  chars[..from].join("") + mark.text + chars[to..].join("")
 }
 
 test "whatever part of a word is hidden, just a copy that fills it alerts" (
@@ -683,27 +646,6 @@ test "an amount is revealed, whatever its sign, its currency and its blackout" (
       expect (amount, revealed("{amount}{mark.text}", "{amount}██")) == (amount, [])
     }
   }
-}
-
-const whole_words = """
-  $40,500.25 -$2,700 ($9,000) -(740) US$35 +4.75% .75 >60 ~30 48€ 3:47 3/14/2019 1,270-2,800 6'3 12' 27°C
-  5-year CR-19-0042 mid-$400s 2019's 401(k) Inc.'s U.S.-based AT&T ann.roe@city.gov O’Neil-Ruiz
-  """
-
-// The word stands for the *.
-table Setting | text: Str {
-  spaces      | "a * b"
-  commas      | "a,*,b"
-  columns     | "2019\t\t*\t7"
-  colon       | "a:* b"
-  quoted      | "a “*” b"
-  opening     | "a (* b) c"
-  closing     | "a (b *) c"
-  dashes      | "a—*—b"
-  hyphens     | "a -- * -- b"
-  bullet      | "a\n- * b"
-  quote_marks | "a\n> *\n> b"
-  ellipsis    | "a … *… b"
 }
 
 test "whatever is hidden of a word or a number, an alert quotes all of it and no more" (
@@ -759,30 +701,6 @@ test "a label in square brackets is a blackout, whatever its punctuation" {
   expect revealed("[{label}{each("", ".")}]", "Ann Roe") == ["Ann Roe"]
 }
 
-table Misreading | right: Str | wrong: Str {
-  intact         | "e"        | "e"
-  m_as_rn        | "m"        | "rn"
-  w_as_vv        | "w"        | "vv"
-  i_as_l         | "i"        | "l"
-  h_as_b         | "th"       | "tb"
-  o_as_zero      | "bo"       | "b0"
-}
-
-data Scan { is_quoted: Bool, words: [(Misreading, Bool); 14] }
-
-// Returns the words as they're misread, and the text that they're wrapped into.
-fn Scan.of_words(self, words: [Str]) -> (List<Text>, Text) {
-  margin = if @is_quoted { "\r\n> > " } else { "\n" }
-  var misread = List<Text>(), text = copy margin
-  for at, word in words {
-    (error, wraps) = @words[at]
-    misread.push(word.replace(error.right, error.wrong))
-    text.add(misread[at] + if wraps { margin } else { " " })
-  }
-
-  (misread, text)
-}
-
 test "a delivery alerts once to a damaged copy, whichever came first" (
   from: u8,
   count: u8,
@@ -803,83 +721,6 @@ test "a delivery alerts once to a damaged copy, whichever came first" (
   alerts = brought_by_delivery(dump_of([first]), both)
   expect alerts.map(one => one.words.join("|")) == [shown[start..end].join(" ")]
   expect brought_by_delivery(both, dump_of([first, second, sentence])).is_empty()
-}
-
-// How a message's time is written, and what's before each line of its text. # is the day of May,
-// and * the minute.
-table Heading | text: Str                                         | margin: Str | has_time: Bool {
-  printed     | "From: Ann\nSent: May #, 2019 1:* PM\nTo: Bob\n"  | ""          | true
-  raw         | "Date: # May 2019 17:*:45 +0000\nFrom: Ann\n"     | ""          | true
-  forwarded   | "> From: Ann\n> Sent: 5/#/2019 10:* AM\n>"        | "> "        | true
-  quoted      | "On May #, 2019, at 1:* PM, Ann\nRoe wrote:"      | "> "        | true
-  dark_time   | "From: Ann\nSent: May ██, 2019 1:* PM\nTo: Bob\n" | ""          | false
-  other_form  | "On 2019-05-0# 13:*, Ann wrote:"                  | "> "        | false
-}
-
-table Body | text: Str {
-  withheld | "(b)(5)"
-  bids     | "Acme was told the other bids"
-  water    | "The lead level is twice the limit"
-  lunch    | "Lunch is at noon on Friday"
-}
-
-type Day = Int where 1 <= it <= 4
-type MinutesAfter57 = Int where 0 <= it <= 5
-data Mail { heading: Heading, day: Day, minute: MinutesAfter57, body: Body, is_new_file: Bool }
-type Mailbox = List<Mail> where it.size <= 10
-
-// `opening` is the paragraph before the body.
-fn Mail.text(self, opening: Str) -> Text {
-  minute = ((57 + @minute) % 60).zero_pad(2)
-  lines = signed_letter(opening, @body.text).lines()
-  @heading.text.replace("#", "{@day}").replace("*", minute)
-    + lines.map(line => "\n{@heading.margin}{line}").join("")
-}
-
-fn Mail.has_time_of(self, other: Mail) -> Bool {
-  @heading.has_time
-    and other.heading.has_time
-    and (@day - other.day).abs() <= 1
-    and (@minute - other.minute).abs() <= 1
-}
-
-// Returns the files, and where each message has its body, as "DOCUMENT:LINE".
-fn filed(mailbox: [Mail], opening: Str) -> (Dump, List<Text>) {
-  var files = Files {}, places = List<Text>()
-  for mail in mailbox {
-    files.add("{mail.text(opening)}\n\n", mail.is_new_file)
-    document = files.texts.size - 1
-    places.push("{document}:{files.texts[document].lines().size - 5}")
-  }
-
-  (files.dump(), places)
-}
-
-// The positions of each withheld message and each clear one that may be a copy of it.
-fn possible_copies(mailbox: [Mail], is_draft: Bool) -> List<(Size, Size)> {
-  var pairs = List<(Size, Size)>()
-  for dark_at, dark in mailbox {
-    for shown_at, shown in mailbox {
-      if dark.body is not :withheld or shown.body is :withheld { continue }
-      is_untimed = not (dark.heading.has_time and shown.heading.has_time)
-      if is_draft or is_untimed or dark.has_time_of(shown) { pairs.push((dark_at, shown_at)) }
-    }
-  }
-
-  pairs
-}
-
-const draft_opening = "The council will vote in June."
-
-fn opening_of(is_draft: Bool) -> Str {
-  if is_draft { draft_opening } else { "Bob," }
-}
-
-// Those for the messages' bodies, as `found` gives them. A heading may have a blackout too.
-fn body_alerts(alerts: [Reveal]) -> List<Text> {
-  alerts
-    .filter(one => Body.all.any(body => one.words.any(words => words.contains(body.text))))
-    .map(one => one.summary())
 }
 
 test "a withheld message is revealed by just those that may be its copies" (
@@ -907,18 +748,6 @@ test "each delivery of mail alerts to just the readings that it adds" (mailbox: 
     expect told.sorted() == find(after).map(one => copy one.gist).sorted()
     before = after
   }
-}
-
-// What's quoted for the blackouts of a message of May 7, by a copy that was sent on `day`.
-fn revealed_on(day: Int, dark: Str, shown: Str) -> List<Text> {
-  find(dump_of([sent_on(7, dark), sent_on(day, shown)]))
-    .filter(one => one.hidden.place.document == 0)
-    .flat_map(one => copy one.words)
-}
-
-// The neighbor is before or after the *, and the greeting or the signature on its other side.
-fn letter_with(neighbor: Str, is_before: Bool) -> Text {
-  if is_before { "{neighbor}\n\n*\n\n{signature}" } else { "Dear Bob Lee,\n\n*\n\n{neighbor}" }
 }
 
 test "a full sentence beside a blackout matches it at any time" {
@@ -1033,23 +862,6 @@ test "a better pair for a reading doesn't alert again" {
   expect brought_by_delivery(dump_of([dark, clear]), dump_of([dark, clear, shown])).is_empty()
 }
 
-table Greeting | text: Str {
-  bob          | "Bob,\n\n"
-  cy           | "Dear Cy Doe,\n\n"
-  dark         | "██,\n\n"
-  omitted      | ""
-}
-
-table Closing | text: Str {
-  full        | "Thanks,\nAnn Roe\nDepartment of Public Works"
-  spaced      | "Thanks.\n\nAnn Roe\n\nDepartment of Public Works"
-  with_rule   | "Thanks,\nAnn Roe\nDepartment of Public Works\n\n-----Original Message-----"
-  brief       | "Ann"
-}
-
-data Letter { greeting: Greeting, body: Body, closing: Closing, is_new_file: Bool }
-type Letters = List<Letter> where it.size <= 8
-
 test "messages of different times never reveal one another, however they're filed" (
   letters: Letters,
 ) {
@@ -1060,78 +872,6 @@ test "messages of different times never reveal one another, however they're file
   }
 
   expect find(files.dump()) == []
-}
-
-table Footer | text: Str {
-  legal      | "This message is confidential and may be privileged."
-  green      | "Please think before you print this. Save a tree."
-}
-
-data Memo { has_header: Bool, is_spaced: Bool, footer: Footer, is_new_file: Bool }
-type Memos = List<Memo> where 1 <= it.size <= 6
-
-fn Memo.text(self, number: Int, signed: Str) -> Text {
-  gap = if @is_spaced { "\n\n" } else { "\n" }
-  body = "Please pay invoice {number} this week.\n\n{signed}{gap}{@footer.text}\n\n"
-  if @has_header { sent_on(2 * number + 1, body, sender: "██") } else { body }
-}
-
-test "a hidden signature is revealed by a clear copy of its message, and by no other" (
-  memos: Memos,
-  copied: u8,
-) {
-  signed = each("*", "Thanks,\n*", "*\nPublic Works")
-  var files = Files {}
-  for at, memo in memos {
-    files.add(memo.text(at, signed.replace("*", "██")), memo.is_new_file)
-  }
-
-  expect find(files.dump()) == []
-
-  at = Int(copied) % memos.size
-  files.add(memos[at].text(at, signed.replace("*", "Ann Roe")), is_new_file: true)
-
-  // Where a signature and its footer are one sentence, that matches in any message.
-  alerts = find(files.dump())
-  expect alerts.size > 0 and alerts.all(one => one.words == ["Ann Roe"])
-  expect alerts.size == 1 or memos.any(memo => not memo.is_spaced)
-}
-
-test "a hidden signature isn't read on to a later message's clear one" {
-  memo = Memo { has_header: each(true, false), is_spaced: true, footer: :legal, is_new_file: false }
-  expect found([memo.text(0, "██") + memo.text(1, "██") + memo.text(2, "Ann Roe")]) == []
-}
-
-test "a copy that hides the sentence before a blackout still reveals it" {
-  (lead, shown, words) = each(
-    ("", "██\n\nThen we all lied.", "Then we all lied"),
-    ("", "See below.\n\n██\n\nHe paid ██.", "He paid ██"),
-    ("", "██\n\nHe lied.\n\n██", "He lied. ██"),
-    ("It was late.\n\n", "It was late.\n\n██\n\nHe lied.\n\n██", "He lied. ██"),
-    ("It was late.\n\nIt rained. ", "It was late.\n\n██\n\nHe lied.\n\n██", "He lied. ██"),
-  )
-  texts =
-    ["{lead}We met at the dock.\n\n██", copy shown].map(text => "{text}\n\nThen we all went home.")
-  expect find(dump_of([texts[0], texts[1]])).any(one => one.words == [words])
-}
-
-test "a fill that follows a copy's blackout may begin like the text after it" {
-  expect found([
-    "We met at the dock.\n\n██. The ██ kept the money in a safe.",
-    "██\n\nThe firm paid in cash. The mayor kept the money in a safe.",
-  ]).has("0:3 1:3 The firm paid in cash")
-}
-
-test "one shared word shows where a fill begins" {
-  expect found([
-    "It was late. We met Bob.\n\n██\n\nThen we all went home.",
-    "See below. We met ██\n\nHe lied. ██\n\nThen we all went home.",
-  ]).has("0:3 1:3 He lied. ██")
-}
-
-test "a message's signature isn't read as its withheld text, up to the next one's signature" {
-  texts = ["Bob,\n\n██", "Cy,\n\nLunch is at noon"].map(text => "{text}\n\n{signature}\n\n")
-  expect found([sent_on(7, texts[0]) + sent_on(20, texts[1])]) == []
 }
 
 test "a withheld text that quotes an older message is revealed whole" {
@@ -1168,36 +908,6 @@ test "a sender that's hidden atop a message or in its quote is revealed by the o
     == ["0:2-4 1:1 Ann Roe?"]
 }
 
-// # is the day of May, and % the minute with any seconds.
-table TimeForm | text: Str {
-  short        | "Sent: Tue 5/#/2019 1:% PM"
-  long         | "Sent: Tuesday, May 0#, 2019 1:% PM"
-  raw          | "Date: # May 2019 13:%"
-  bold         | "*Date:* May #, 2019, at 1:% pm"
-}
-
-table Time    | day: Str | minute: Str | zone: Str {
-  first       | "7"      | "17"        | ""
-  next_day    | "8"      | "17"        | ""
-  next_minute | "7"      | "18"        | ""
-  exact       | "7"      | "17:05"     | " -0400"
-  later       | "7"      | "17:45"     | " -0400"
-  western     | "7"      | "17:05"     | " -0700"
-}
-
-fn Time.line(self, form: TimeForm) -> Text {
-  form.text.replace("#", @day).replace("%", @minute) + @zone
-}
-
-// The @ stands for the line with the time.
-table Withheld | text: Str {
-  sender       | "From: *\n@\nTo: Bob\n\nHi Bob,"
-  recipient    | "From: Ann\n@\nTo: *"
-  time_first   | "@\nFrom: *"
-  body         | "From: Ann\n@\n\nHi Bob,\n\n*\n\nThanks, Ann"
-  above_quote  | "See this.\n\n*\n\n@\nFrom: Ann"
-}
-
 test "times are one for alerts just if they're one for repeats" (
   withheld: Withheld,
   time: Time,
@@ -1229,8 +939,6 @@ test "a time may be inside a blackout's label" {
   expect found([dark, dark]) == []
 }
 
-const long_subject = "Subject: RE: Paving bids for the roads by the park"
-
 test "text that follows a long subject with no blank line is still revealed" {
   text = "We met at the dock, and talked there for an hour or\nso. The money went to * on Friday."
   expect found([
@@ -1244,23 +952,6 @@ test "a quoted header that has lost the quote marks of a wrapped line is still r
     "From: ██\n{long_subject} Lane\nTo: Bob",
     "> From: Ann\n> {long_subject}\nLane\n> To: Bob",
   ]) == ["0:1-3 1:1 Ann?"]
-}
-
-const page_break = "\n\n{" ".repeat(70)}CITY-000059\r\n\u{c}\n\tDRAFT\n\n"
-
-// The `|`s of a text are where it may be broken, and each line after one begins in lowercase.
-fn broken(text: Str, breaks: [Bool], margin: Str, line_break: Str) -> Text {
-  var whole = copy margin
-  for at, part in text.split('|').list() {
-    space = if whole.ends_with("-") { "" } else { " " }
-    if at > 0 {
-      whole.add(if breaks[at % breaks.size] { line_break + margin } else { space })
-    }
-
-    whole.add(part)
-  }
-
-  whole
 }
 
 test "a sentence that crosses pages alerts like one that only crosses lines" (
@@ -1293,12 +984,6 @@ test "a header that crosses pages still gives its message's time" {
   dark = letter.replace("#", "7").replace("*", "██")
   shown = letter.replace("#", day).replace("*", "Acme won")
   expect find(dump_of([dark, shown]).with_form("CITY-#")).size == count
-}
-
-// What declaring CITY-# alerts to.
-fn raised(texts: [Str]) -> List<Text> {
-  dump = dump_of(texts)
-  brought_by_stamp(dump, dump.with_form("CITY-#")).map(one => one.summary())
 }
 
 test "a form alerts to the readings that it brings, and to no others" {
