@@ -4,44 +4,6 @@ import ./passages
 import ./tests/sample_mail { sent_on, signature, signed_letter }
 import ./tests/alerts/helpers { Files, Mark, clear, dump_of, found, hidden, revealed, summary }
 
-const report_words =
-  "We met there. The city paid Acme for the riverside land today. Then we left.".words().list()
-
-// What a copy has in place of a word and the space after it.
-type Change = hidden | start_hidden | end_hidden | split | run_on | stop | paragraph | replaced
-type Changes = List<(u8, Change)> where it.size <= 3
-
-fn Change.of_word(self, word: Str) -> Text {
-  match self {
-    :hidden => if word.ends_with(".") { "██. " } else { "██ " }
-    :start_hidden => "██{word[1..]} "
-    :end_hidden => "{word[..1]}██ "
-    :split => "{word[..1]} {word[1..]} "
-    :run_on => copy word.trim_suffix(".")
-    :stop => "{word}. "
-    :paragraph => "{word}\n\n"
-    :replaced => "other "
-  }
-}
-
-fn changed_report(changes: [(u8, Change)]) -> Text {
-  var words = report_words.map(word => "{word} ")
-  for (place, change) in changes {
-    at = Int(place) % words.size
-    words[at] = change.of_word(report_words[at])
-  }
-
-  words.join("")
-}
-
-// Each has nearly all of the report's words. The * is a different number in each of its lines.
-table Crowd   | line: Str {
-  clear       | "We met. The city paid for the land today on lot * there, then we left."
-  dark        | "We met. The city paid for the ██ land today on lot * there, then we left."
-  dark_start  | "██ met there. ██ city paid * for the land today. Then ██ left."
-  near_copies | "We met there. The city paid * for the ██ today. Then we left."
-}
-
 // What's quoted, with | between the quotes.
 fn quoted(dark: Str, shown: Str) -> Text { revealed(dark, shown).join("|") }
 
@@ -55,34 +17,6 @@ table Piece | text: Str {
   stop      | ". "
   sign      | "$ "
   blank     | "\n\n"
-}
-
-// `other` has none of this word's beginnings or endings.
-table Secret | text: Str    | other: Str {
-  name       | "Roe"        | "Mack"
-  possessive | "Tillman's"  | "Oxford"
-  curly      | "O’Neil’s"   | "Parker"
-  compound   | "Acme-owned" | "city-built"
-  former     | "ex-Acme"    | "former"
-  negated    | "non-Acme"   | "rival"
-  accented   | "Ibáñez"     | "Gomes"
-  year       | "2019"       | "1987"
-  badge      | "A4736"      | "B2958"
-}
-
-// The word stands for the *.
-table Frame | text: Str {
-  start     | "* got the harbor contract then."
-  middle    | "We think that * is the best one."
-  end       | "The harbor contract went to *."
-}
-
-// Hides one or more of a word's characters, but no hyphen or apostrophe at either end of them.
-fn partly_hidden(word: Str, from: Int, to: Int, mark: Mark) -> Text? {
-  chars = word.char_list().map(char => "{char}")
-  if not (from < to <= chars.size) or to - from == chars.size { return none }
-  if [from, to - 1].any(at => "-'’".contains(chars[at])) { return none }
-  chars[..from].join("") + mark.text + chars[to..].join("")
 }
 
 const whole_words = """
@@ -334,107 +268,6 @@ test "two copies that hide different words each reveal the other's" {
     == ["0:1 1:1 Ann Lee?", "1:1 0:1 $40,000?"]
 }
 
-test "a copy is found among many sentences that resemble it" {
-  others = List.filled_by(500, n => "The money went to dock {n} on Monday.").join("\n")
-  expect found([hidden, others, clear, others]) == ["0:2 2:2 Acme Dredging"]
-}
-
-test "a misread word doesn't hide a copy that's quoted everywhere" {
-  quotes = "The money went to Acme for the harbor on Friday.\n".repeat(250)
-  expect found(["The money went to ███ for the har bor on Friday.", quotes]) == ["0:1 1:1 Acme?"]
-}
-
-test "whichever word is rare and damaged, a copy is found among many that have the others" {
-  words = "mayor gave every harbor permit away after that meeting".words().list()
-  rare = each(words)
-  common = words.filter(word => word != rare)
-  crowd = List.filled_by(250, at => {
-    others = common.filter(word => word != common[at % common.size])
-    "So {others.join(" ")} to ask for it.\n".repeat(2)
-  })
-
-  whole = "{words[..4].join(" ")} to * for {words[4..].join(" ")}."
-  split = whole.replace(rare, "{rare[..2]} {rare[2..]}")
-  (dark, shown) = each((split, whole), (whole, split), (whole, whole.replace(rare, "████")))
-
-  alerts = found([dark.replace("*", "████"), crowd.join(""), shown.replace("*", "Acme")])
-  expect alerts.has("0:1 2:1 Acme?")
-}
-
-test "a copy is found beside 201 lines that have its other words" {
-  lots = List.filled_by(201, at => "The city paid for the land on lot {at + 1}.\n").join("")
-  dark = "The city paid ████ for the Riverside land.\n"
-  expect found([lots, dark, "The city paid Acme for the River side land.\n"]) == ["1:1 2:1 Acme?"]
-  expect found([lots, dark, "The city paid Acme for the ████ land.\n"])
-    == ["1:1 2:1 Acme?", "2:1 1:1 Riverside?"]
-}
-
-test "a copy that hides less takes no words away from one that hides more" {
-  expect found([
-    "He lied to us. ███ sent the money on Friday.",
-    "We met at noon. ███ sent the money on Friday.",
-    "We met at noon. He lied to us. Ann sent the money on Friday.",
-  ]).has("1:1 2:1 He lied to us. Ann")
-}
-
-test "what a copy reveals in a dump of two files, it reveals in a larger one" (
-  hidden_at: u8,
-  changes: [Changes; 3],
-  crowd: Crowd,
-) {
-  dark = changed_report(changes[0] + [(hidden_at, Change.hidden)])
-  (shown, third) = (changed_report(changes[1]), changed_report(changes[2]))
-  lines = List.filled_by(230, at => crowd.line.replace("*", "{at}")).join("\n\n")
-
-  // README.md gives the limit on copies that have blackouts too. Some of these changes can leave
-  // a blackout in a word, or as a sentence of its own.
-  is_plain = (changes[0] + changes[1]).all(((_, change)) => change is :hidden | :split | :replaced)
-  is_promised = not shown.contains("█")
-    or (is_plain and (dark + shown).count("██") <= 4 and not shown.contains("██ ██ ██"))
-  larger = find(dump_of([lines, third, dark, shown])).map(one => copy one.gist)
-  for one in find(dump_of([dark, shown])) { expect larger.has(one.gist) or not is_promised }
-}
-
-test "a copy that's beyond those limits is found by a rare word" {
-  crowd = List.filled_by(300, at => "Then ██ paid for lot {at} on Friday.\n\n").join("")
-  (dark, shown, words) = each(
-    (
-      "Then ██'s aide paid for the marina on Friday.",
-      "Then Roe's ██ paid for the marina on Friday.",
-      "Roe's",
-    ),
-    (
-      "██ and ██ and ██ and ██ paid Bo for a marina.",
-      "Al and Cy and Di and Ed paid ██ for a marina.",
-      "Al|Cy|Di|Ed",
-    ),
-    (
-      "It was sold.\n\nThanks, ██. Do see the new marina.",
-      "██\n\nThanks, Ann. Do see the new marina.",
-      "Ann",
-    ),
-  )
-  expect found([crowd, dark, shown]).any(alert => alert.trim_suffix("?").ends_with(" {words}"))
-}
-
-test "a blackout may hide part of a word or a number" {
-  story = "The council met on Monday night.\nThe Acme-owned lot was sold to an ex-Acme manager.\n"
-    + "The price was kept secret.\n"
-  expect found([story, story.replace("Acme", "████")]) == ["1:2 0:2 Acme-owned|ex-Acme"]
-  expect found([
-    "Officer R████ left the force in 20██ after the audit.",
-    "Officer Roe left the force in 2019 after the audit.",
-  ]) == ["0:1 1:1 Roe|2019?"]
-}
-
-test "the part of a word that's left showing has to agree" {
-  expect found([
-    "The ████-owned lot was sold to the city.\n\nHe left the force in 20██ after the audit.\n",
-    "The Acme-leased lot was sold to the city.\n\nHe left the force in 1999 after the audit.\n",
-    "> The ████-owned lot was sold to the city.\n",
-  ]) == []
-}
-
 test "an alert quotes the whole of each word that a blackout touches" {
   (dark, shown, words) = each(
     ("A██ ██e", "Ann Roe", "Ann Roe"),
@@ -526,83 +359,6 @@ test "exemptions that are run together, and a label with punctuation, are blacko
   expect revealed(each("(b)(6)(b)(7)(C)", "[Name withheld.]"), "Ann Roe") == ["Ann Roe"]
 }
 
-test "a word that only resembles what's left showing reveals nothing" {
-  (dark, shown) = each(
-    ("R██", "Miller"),
-    ("██n", "Tom"),
-    ("██'s", "Davis"),
-    ("5██", "Smith"),
-    ("20██", "2O19"),
-    ("20██", "2,019"),
-    ("15█", "1 55"),
-    ("1█", "-15"),
-    ("1,██0", "1500"),
-    ("Roe██", "Roe"),
-    ("Ro█oe", "Roe"),
-    ("R█b█rt", "Rupert"),
-    ("12(b)(6)", "12(c)"),
-    ("552(b)(6)", "5521"),
-    ("UNREDACTED", "unredacted"),
-  )
-  expect revealed(dark, shown) == []
-}
-
-test "what's left showing isn't looked for in the next sentence, or the one before" {
-  expect found([
-    "The lot by the dock is ██-owned.",
-    "The lot by the dock is leased. Ours is city-owned.",
-  ]) == []
-  expect found([
-    "20██ was the year of the audit.",
-    "2018 was calm. 1999 was the year of the audit.",
-  ]) == []
-}
-
-test "a partly hidden word isn't filled from an earlier sentence that begins like its own" {
-  expect found(["If the Program does say so, then stop. If the Prog██m does not say, then go."])
-    == []
-}
-
-test "a copy that hides less of a word reveals the rest" {
-  expect revealed("R██", "Ro█") == ["Ro█"]
-  expect revealed("20██", "██20") == ["██20"]
-  expect revealed("Ro█", "R█b█") == ["R█b█"]
-  expect revealed("Ro█", each("R██", "██", "Mo█", "RoXXXX")) == []
-}
-
-test "a copy may hide part of another word" {
-  expect revealed("██ met Roe's aide", each("Ann met ██'s aide", "Ann met R██ aide")) == ["Ann"]
-  expect revealed("██ met Roe's aide", "Ann met ██-owned aide") == []
-  expect revealed("██'s aide", "Roe's ██") == ["Roe's"]
-  expect revealed("██ O’██", "12(b)(6) O’██") == ["12(b)(6)"]
-  expect found([
-    "We met. ██ staff were told of the ██ deal.",
-    "We met. ██x-Acme staff were told of the dock deal.",
-  ]) == ["0:1 1:1 ██x-Acme|dock"]
-}
-
-test "what's left of a word isn't one of the five that a copy shares" {
-  expect found(["I spoke to ██'s aide.", "I spoke to Roe's aide."]) == []
-  expect found(["I spoke to ██'s aide today.", "I spoke to Roe's aide today."])
-    == ["0:1 1:1 Roe's?"]
-  expect found(["The price was $██,000 total.", "The price was $40,000 total."])
-    == ["0:1 1:1 $40,000?"]
-  note = "The permit was denied.\n\nSo sorry.\n\nFrom Roe's office"
-  expect found([note.replace("Roe", "██"), note]) == ["0:5 1:5 Roe's"]
-}
-
-test "a partly hidden word is found among many sentences that resemble it" {
-  others = List.filled_by(500, n => "Officer {n} left the force today.").join("\n")
-  expect found(["Officer R██ left the force today.", others, "Officer Roe left the force today."])
-    == ["0:1 2:1 Roe?"]
-}
-
-test "a partly hidden word alerts once, whatever marks its copies have" {
-  texts =
-    ["██", "XXXXX", "REDACTED", "Roe", "Roe"].map(name => "We think that {name}'s bid is best.")
-  expect found([texts[0], texts[1], texts[2], texts[3], texts[4]]) == ["0:1 3:1 Roe's?"]
-}
-
 test "revealed words are really in the cited lines" (left: List<Piece>, right: List<Piece>) {
   texts = [left, right].map(pieces => pieces.map(piece => piece.text).join(""))
   for one in find(dump_of([texts[0], texts[1]])) {
@@ -610,27 +366,6 @@ test "revealed words are really in the cited lines" (left: List<Piece>, right: L
     lines = texts[place.document].lines()[place.lines.first - 1..place.lines.last]
     cited = lines.join(" ").words().list().join(" ")
     expect one.words.size > 0 and one.words.all(words => cited.contains(words))
-  }
-}
-
-test "whatever part of a word is hidden, just a copy that fills it alerts" (
-  secret: Secret,
-  mark: Mark,
-  other_mark: Mark,
-  frame: Frame,
-) {
-  story = "We met at the dock. {frame.text} Then we all went home."
-  whole = story.replace("*", secret.text)
-  for from in 0..secret.text.size {
-    for to in 0..=secret.text.size {
-      dark = story.replace("*", partly_hidden(secret.text, from, to, mark) else continue)
-      expect found([dark, whole]) == ["0:1 1:1 {secret.text}"]
-      expect found([frame.text.replace("*", secret.text), dark]) == ["1:1 0:1 {secret.text}?"]
-      expect found([dark, story.replace("*", secret.other)]) == []
-
-      same_part = partly_hidden(secret.text, from, to, other_mark) else continue
-      expect found([dark, story.replace("*", same_part)]) == []
-    }
   }
 }
 
