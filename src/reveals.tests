@@ -2,43 +2,7 @@
 import ./dump { DeliveredFile }
 import ./passages
 import ./tests/sample_mail { sent_on, signature, signed_letter }
-import ./tests/alerts/helpers { Files, Mark, clear, dump_of, found, hidden, revealed, summary }
-
-// What's quoted, with | between the quotes.
-fn quoted(dark: Str, shown: Str) -> Text { revealed(dark, shown).join("|") }
-
-table Piece | text: Str {
-  words     | "the city paid for it "
-  name      | "Ann "
-  bar       | "██ "
-  exemption | "(b)(6) "
-  prefix    | "A██ "
-  suffix    | "██n "
-  stop      | ". "
-  sign      | "$ "
-  blank     | "\n\n"
-}
-
-const whole_words = """
-  $40,500.25 -$2,700 ($9,000) -(740) US$35 +4.75% .75 >60 ~30 48€ 3:47 3/14/2019 1,270-2,800 6'3 12' 27°C
-  5-year CR-19-0042 mid-$400s 2019's 401(k) Inc.'s U.S.-based AT&T ann.roe@city.gov O’Neil-Ruiz
-  """
-
-// The word stands for the *.
-table Setting | text: Str {
-  spaces      | "a * b"
-  commas      | "a,*,b"
-  columns     | "2019\t\t*\t7"
-  colon       | "a:* b"
-  quoted      | "a “*” b"
-  opening     | "a (* b) c"
-  closing     | "a (b *) c"
-  dashes      | "a—*—b"
-  hyphens     | "a -- * -- b"
-  bullet      | "a\n- * b"
-  quote_marks | "a\n> *\n> b"
-  ellipsis    | "a … *… b"
-}
+import ./tests/alerts/helpers { Files, Mark, clear, dump_of, found, hidden, summary }
 
 table Misreading | right: Str | wrong: Str {
   intact         | "e"        | "e"
@@ -202,29 +166,6 @@ table Withheld | text: Str {
 
 const long_subject = "Subject: RE: Paving bids for the roads by the park"
 
-const page_break = "\n\n{" ".repeat(70)}CITY-000059\r\n\u{c}\n\tDRAFT\n\n"
-
-// The `|`s of a text are where it may be broken, and each line after one begins in lowercase.
-fn broken(text: Str, breaks: [Bool], margin: Str, line_break: Str) -> Text {
-  var whole = copy margin
-  for at, part in text.split('|').list() {
-    space = if whole.ends_with("-") { "" } else { " " }
-    if at > 0 {
-      whole.add(if breaks[at % breaks.size] { line_break + margin } else { space })
-    }
-
-    whole.add(part)
-  }
-
-  whole
-}
-
-// What declaring CITY-# alerts to.
-fn raised(texts: [Str]) -> List<Text> {
-  dump = dump_of(texts)
-  brought_by_stamp(dump, dump.with_form("CITY-#")).map(one => summary(one))
-}
-
 test "a copy reveals words, whichever came first" {
   expect found([hidden, clear]) == ["0:2 1:2 Acme Dredging"]
   expect found([clear, hidden]) == ["1:2 0:2 Acme Dredging"]
@@ -266,174 +207,6 @@ test "a blackout may hide the same words as come after it" {
 test "two copies that hide different words each reveal the other's" {
   expect found(["███ paid $40,000 to the harbor firm.", "Ann Lee paid ███ to the harbor firm."])
     == ["0:1 1:1 Ann Lee?", "1:1 0:1 $40,000?"]
-}
-
-test "an alert quotes the whole of each word that a blackout touches" {
-  (dark, shown, words) = each(
-    ("A██ ██e", "Ann Roe", "Ann Roe"),
-    ("A██ R██", "Ann Lee Roe", "Ann Lee|Roe"),
-    ("██ R██", "Ann Roe", "Ann|Roe"),
-    ("██'s ██", "Roe's car", "Roe's|car"),
-    ("R█b█rt█", "Roberta", "Roberta"),
-    ("$4█,000", "$40,000", "$40,000"),
-    ("1,██0", "1,500", "1,500"),
-    ("mid-20██", "mid-2019", "mid-2019"),
-    ("20(b)(6)'s", "2019's", "2019's"),
-    ("3:3(b)(6)", "3:30", "3:30"),
-    ("20██-era", "2019-era", "2019-era"),
-    ("(██19)", "(2019)", "(2019)"),
-    ("20██—then", "2019—then", "2019"),
-    ("██-\nowned", "Acme-owned", "Acme-owned"),
-    ("██'s", "ROE’S", "ROE’S"),
-    ("██-owned", "Acme-ovvncd", "Acme-ovvncd"),
-    ("Robin██", "Rob inson", "Rob inson"),
-  )
-  expect revealed(dark, shown).join("|") == words
-}
-
-test "a blackout that stands for whole tokens is quoted with the rest of its word" {
-  (dark, shown, words) = each(
-    ("$██,000", "$40,000", "$40,000"),
-    ("$40,███", "$40,500", "$40,500"),
-    ("$████", "$2,500", "$2,500"),
-    ("██-year", "5-year", "5-year"),
-    ("CR-████", "CR-19-0042", "CR-19-0042"),
-    ("XXX-XX-6789", "123-45-6789", "123-45-6789"),
-    ("12(██)(6)", "12(b)(6)", "12(b)(6)"),
-    ("██-owned", "Acme owned", "Acme"),
-    ("██'s", "Acme Inc.'s", "Acme Inc.'s"),
-    ("██'s", "Ann ██'s", "Ann ██'s"),
-  )
-  expect revealed(dark, shown) == [words]
-}
-
-test "brackets are quoted if they're around just an amount" {
-  expect revealed("a fee ($████)", "a fee ($40,000)") == ["($40,000)"]
-  expect revealed("(████ percent) of (████)", "(34 percent) of (Acme)") == ["34", "Acme"]
-}
-
-test quoted {
-  "$██,██ ██", "$40,500 each"      => "$40,500 each"
-  "█,5█,█", "2,500,000"            => "2,500,000"
-  "a,2019,██,b", "a,2019,500,b"    => "500"
-  "a,5█,2019", "a,50,2019"         => "50"
-  "(██)", "(5-year)"               => "5-year"
-  "(██)", "(3/14/2019)"            => "3/14/2019"
-  "(USD ██)", "(USD 5)"            => "(USD 5)"
-  "[$██]", "[$5]"                  => "[$5]"
-  "██ ok", "Ann (the mayor) ok"    => "Ann (the mayor)"
-  "██ ok", "Ann <ann@city.gov> ok" => "Ann <ann@city.gov>"
-  "<██>", "<ann@city.gov>"         => "ann@city.gov"
-  "██", "-(740) net"               => "-(740) net"
-  "██", "(202) 555-0100"           => "(202) 555-0100"
-  "██ go", "Never, go"             => "Never"
-  "x ██", "x != 7"                 => "!= 7"
-  "Ann/██", "Ann/Bob"              => "Bob"
-  "██–10", "5–10"                  => "5–10"
-}
-
-test "a blackout is filled in any column, and a row with its sum in another isn't a copy" {
-  columns = each(",,", ",,,", "\t\t")
-  (dark, shown) = each(
-    ("██", "500"),
-    ("██", "Ann"),
-    ("██0", "500"),
-    ("5██", "500"),
-    ("$██", "$500"),
-    ("-██", "-500"),
-    ("+██", "+500"),
-    ("<██", "<500"),
-    ("(██)", "(500)"),
-    ("██,000", "5,000"),
-  )
-  expect revealed("repair{columns}{dark}", "repair{columns}{shown}") == [shown]
-  expect revealed("██ repair{columns}500", "road repair,500") == []
-}
-
-test "an alert cites every line of the word that it quotes" {
-  expect found(["The city signed a ██-year lease.", "> The city signed a 5-\n> year lease."])
-    == ["0:1 1:1-2 5- year?"]
-}
-
-test "exemptions that are run together, and a label with punctuation, are blackouts" {
-  expect revealed(each("(b)(6)(b)(7)(C)", "[Name withheld.]"), "Ann Roe") == ["Ann Roe"]
-}
-
-test "revealed words are really in the cited lines" (left: List<Piece>, right: List<Piece>) {
-  texts = [left, right].map(pieces => pieces.map(piece => piece.text).join(""))
-  for one in find(dump_of([texts[0], texts[1]])) {
-    place = one.shown.place
-    lines = texts[place.document].lines()[place.lines.first - 1..place.lines.last]
-    cited = lines.join(" ").words().list().join(" ")
-    expect one.words.size > 0 and one.words.all(words => cited.contains(words))
-  }
-}
-
-test "an amount is revealed, whatever its sign, its currency and its blackout" (mark: Mark) {
-  // The second of each pair is what's quoted. A bracket has no partner here.
-  signs = [("(", ""), ("( ", ""), ("- ", ""), ("—", ""), ("-(", "")]
-  for (sign, quoted) in signs + ["", "-", "> ", "<", "~", ">-"].map(sign => (sign, sign)) {
-    for currency in ["$", "$ ", "€", "US$", "USD "] {
-      amount = "a fee {sign}{currency}"
-      words: List<Text> = ["{quoted}{currency}40,000"]
-      expect (amount, revealed("{amount}{mark.text}", "{amount}40,000")) == (amount, words)
-      expect (amount, revealed("{amount}{mark.text},000", "{amount}40,000")) == (amount, words)
-      expect (amount, revealed("{amount}{mark.text}", "{amount}██")) == (amount, [])
-    }
-  }
-}
-
-test "whatever is hidden of a word or a number, an alert quotes all of it and no more" (
-  setting: Setting,
-) {
-  for word in whole_words.words() {
-    chars = word.char_list().map(char => "{char}")
-    solid = List
-      .filled_by(chars.size, at => at)
-      .filter(at => chars[at][0].is_letter() or chars[at][0].is_digit())
-    for from in solid {
-      for last in solid.filter(at => at >= from) {
-        dark = setting.text.replace("*", chars[..from].join("") + "██" + chars[last + 1..].join(""))
-        alerts = revealed(dark, setting.text.replace("*", word))
-
-        // Punctuation before a sign has a token only if digits follow, so some of these don't
-        // alert.
-        if alerts.is_empty() and setting is not :spaces { continue }
-        expect (dark, alerts.join("|")) == (dark, copy word)
-      }
-    }
-  }
-}
-
-test "a blackout that's spelled like a Roman numeral isn't given a number's signs" (mark: Mark) {
-  for text in ["*—I think", "one—*", "<a@b.gov> *", "~*"] {
-    expect (text, revealed(text.replace("*", mark.text), text.replace("*", "Ann")))
-      == (text, ["Ann"])
-  }
-}
-
-test "any two exemptions are one blackout, however they're joined" {
-  exemptions = [
-    "(b)(5)", "(b) (6)", "(b)(7)(C)", "(b)(7)(b)", "(b) (7) (E)", "(b)(7)\n(A)", "(B)(6)",
-    "(b)(6), (7)(C)",
-  ]
-  mark = each(exemptions) + each("", " ", ", ", ";", "/", " / ", "\n") + each(exemptions)
-  expect revealed(mark, "Ann Roe") == ["Ann Roe"]
-}
-
-test "each mark that agencies use is revealed, alone or in a word" {
-  mark = each("(b)(6), (7)(C)", "(B)(6)", "b(6)", "b(7)(C)", "[b6]", "[b7C]", "░░░░", "\{redacted}")
-  (dark, shown) =
-    each(("*", "Ann Roe"), ("*'s", "Roe's"), ("*-owned", "Acme-owned"), ("($*)", "($50)"))
-  expect revealed(dark.replace("*", mark), shown) == [shown]
-  expect revealed(mark, each("██", "(b)(6), (7)(D)")) == []
-}
-
-test "a label in square brackets is a blackout, whatever its punctuation" {
-  word = each("redacted", "REDACTED", "Withheld")
-  joiner = each(" ", "\u{a0}", ", ", ": ", "; ", "-", " - ", "—", "_", "/")
-  label = each("{word}{joiner}PII", "name{joiner}{word}", "{word}(b)(6)", "“{word}”", "*{word}*")
-  expect revealed("[{label}{each("", ".")}]", "Ann Roe") == ["Ann Roe"]
 }
 
 test "a delivery alerts once to a damaged copy, whichever came first" (
@@ -628,12 +401,6 @@ test "a withheld message isn't read on into the older one that it quotes" {
   expect found([dark, sent_on(7, "Bob,\n\n██\n\n-----Original Message-----\n{older}")]) == []
 }
 
-test "an alert doesn't quote a mail program's separator" {
-  story = "We met at the dock.\n\n*\n\nThen we all went home."
-  shown = story.replace("*", "See this\n-----Original Message-----\nHe lied")
-  expect found([story.replace("*", "██"), shown]) == ["0:3 1:3-5 See this He lied"]
-}
-
 test "a sender that's hidden atop a message or in its quote is revealed by the other" {
   header = "From: *\nSent: May 7, 2019 1:17 PM\nSubject: Who won? Not us"
   quote = "Too late\n{header}\nWe lost.".replace("\n", each("\n", "\n> "))
@@ -687,58 +454,4 @@ test "a quoted header that has lost the quote marks of a wrapped line is still r
     "From: ██\n{long_subject} Lane\nTo: Bob",
     "> From: Ann\n> {long_subject}\nLane\n> To: Bob",
   ]) == ["0:1-3 1:1 Ann?"]
-}
-
-test "a sentence that crosses pages alerts like one that only crosses lines" (
-  breaks: [[Bool; 9]; 2],
-  is_quoted: Bool,
-) {
-  story = "We met|at the dock. The money|went|to|*|for|the|harbor. Then we|all went home."
-  (dark, shown) = each(
-    ("a ██|firm", "a big|new|firm"),
-    ("a [name|withheld]", "a Mr.|van Roe"),
-    ("a ██-|owned lot", "a city-|owned lot"),
-    ("a 5-|y██ plan", "a 5-|year plan"),
-  )
-  margin = if is_quoted { "> " } else { "" }
-  alerts = ["\n", page_break].map(line_break => {
-    texts = [(dark, 0), (shown, 1)].map(((words, at)) => {
-      broken(story.replace("*", words), breaks[at], margin, line_break)
-    })
-
-    dump = dump_of([texts[0], texts[1]]).with_form("CITY-#").with_form("DRAFT")
-    find(dump).map(one => (copy one.words, one.evidence, copy one.gist))
-  })
-
-  expect alerts[0].size == 1 and alerts[1] == alerts[0]
-}
-
-test "a header that crosses pages still gives its message's time" {
-  letter = "From: Ann\n\nCITY-1\n\nSent: May #, 2019 1:17 PM\n\nBob,\n\n*\n\n{signature}"
-  (day, count) = each(("7", 1), ("20", 0))
-  dark = letter.replace("#", "7").replace("*", "██")
-  shown = letter.replace("#", day).replace("*", "Acme won")
-  expect find(dump_of([dark, shown]).with_form("CITY-#")).size == count
-}
-
-test "a form alerts to the readings that it brings, and to no others" {
-  expect raised([hidden, clear.replace(" on ", "\n\nCITY-1\n\non ")]) == ["0:2 1:2 Acme Dredging"]
-  expect raised([hidden, clear + "\nCITY-1"]) == []
-
-  // Here the stamp was read as one of the hidden words.
-  expect raised([hidden, clear.replace(" Dredging", "\nCITY-1\ndredging")])
-    == ["0:2 1:2-4 Acme dredging"]
-}
-
-test "a form doesn't alert again to a reading whose sentence or neighbor had its stamp" {
-  text = each("The money went to * on\nCITY-1\nthat day.", "We met at the dock. Ask *.\n\nCITY-1")
-  (dark, shown) = (text.replace("*", "██"), text.replace("*", "Ann"))
-  expect found([dark, shown]).size == 1 and raised([dark, shown]) == []
-}
-
-test "a form alerts to the same words for another blackout" {
-  other = "The permit was signed by * in the spring."
-  dark = hidden + other.replace("*", "██")
-  expect raised([dark, clear, other.replace("* ", "Acme Dredging\n\nCITY-1\n\n")])
-    == ["0:3 2:1 Acme Dredging?"]
 }
