@@ -1,11 +1,12 @@
-// These tests run the real main on a simulated machine.
+// These tests run the real main on a simulated machine. They're about deliveries and what's saved.
+// tests/commands has a file for each other subject, and those use the helpers here.
 import server/scenarios {
   CommandResult, check_all_or_nothing, check_concurrent, read_file, read_file_bytes, run_command,
   write_file,
 }
 import ./tests/sample_mail { header_block, signed_letter }
 
-const memo = """
+pub const memo = """
   The harbor contract goes to Acme Dredging.
   The city will pay $40,000 for the first
   phase of the work.
@@ -14,7 +15,7 @@ const memo = """
 
   """
 
-const reply = """
+pub const reply = """
   Please keep this between the two of us.
 
   > The harbor contract goes to Acme
@@ -25,18 +26,109 @@ const reply = """
 
   """
 
-const lunch = "Lunch is in the east room today.\n"
+pub const lunch = "Lunch is in the east room today.\n"
 
-fn with_tool(scene: fn()) {
+pub fn with_tool(scene: fn()) {
   files: [(Str, [u8])] = [("one/lunch", lunch), ("one/memo", memo), ("two/reply", reply)]
   scenarios.run(main, autostart: false, files: files, scene)
 }
 
+pub fn with_empty_disk(scene: fn()) { scenarios.run(main, autostart: false, scene) }
+
 // Runs a command that has to succeed, and returns what it printed.
-fn output(arguments: Str) -> Text {
+pub fn output(arguments: Str) -> Text {
   result = run_command(arguments)
   expect (result.exit_code, result.stderr) == (0, "")
   result.stdout
+}
+
+pub fn number_in(text: Str) -> Int { text.trim().to_int() else panic("{text} isn't a number") }
+
+// Every line of a list such as 1-3,5.
+pub fn lines_in(ranges: Str) -> List<Int> {
+  ranges.split(',').list().flat_map(range => {
+    (from, to) = range.cut('-')
+    List.filled_by(number_in(to else from) - number_in(from) + 1, at => number_in(from) + at)
+  })
+}
+
+pub const met = "The council met on Monday night.\n"
+pub const bids = "The bids were opened at nine.\n"
+pub const bribe = "The mayor took a large bribe.\n"
+pub const vote = "The vote was put off until May.\n"
+
+// What the first `add` prints after its alerts.
+pub fn first_totals(documents: Int, passages: Int, words: Int) -> Text {
+  "Delivery 1 adds {documents} documents to the dump.\n"
+    + "Unread: {passages} of {passages} different passages ({words} of {words} words).\n"
+}
+
+// Each line of a text, beside its number.
+pub fn rows(text: Str, first: Int = 1) -> Text {
+  var all = ""
+  for at, line in text.lines() {
+    all.add("{"{first + at}".pad_start(5)} |{if line.is_empty() { "" } else { " " }}{line}\n")
+  }
+
+  all
+}
+
+// A message from Ann to Bob. `sent` is its second line, and `body` begins on its eighth.
+fn from_ann(sent: Str, subject: Str, body: Str) -> Text {
+  "{header_block("Ann Roe", sent, "Bob Lee", subject)}\n{signed_letter("Bob,", body)}\n"
+}
+
+const withheld_bids = from_ann("Sent: Tuesday, May 7, 2019 1:17 PM", "Paving bids", "(b)(5)")
+
+const about_lunch =
+  from_ann("Sent: Monday, July 1, 2019 8:05 AM", "Lunch", "Lunch is at noon on Friday.")
+
+// `hidden` and `shown` are each a document's number, its name and a line.
+fn paragraph_alert(
+  words: Str,
+  hidden: (Int, Str, Int),
+  shown: (Int, Str, Int),
+  margin: Str = "",
+) -> Text {
+  """
+    !! REVEALED: “{words}”
+    Blacked out in document {hidden.0}, {hidden.1}:{hidden.2}
+    {rows("(b)(5)", first: hidden.2)}Shown in document {shown.0}, {shown.1}:{shown.2}
+    {rows("{margin}{words}.", first: shown.2)}The sentences around it match too.
+
+
+    """
+}
+
+fn interview(name: Str, last_answer: Str) -> Text {
+  """
+    Interview of Officer {name}.
+
+    Q. Were you on duty that night?
+    A. Yes, I was.
+    Q. Did you draw your weapon?
+    A. Yes, I did.
+    Q. Did you fire your weapon?
+    A. {last_answer}
+
+    """
+}
+
+const stamped_memo = "{met}The paving contract was given to the mayor's\n\nCITY-000059\n\n"
+  + "cousin for $40,000.\nSee CITY-000012 for the other bids.\n"
+
+const stamped_quote = "> The paving contract was given to ████ for $40,000.\n"
+
+// Every command that writes, and one that reads both files.
+table Concurrent | arguments: Str {
+  add            | "add two"
+  add_again      | "add two/reply one"
+  mark           | "mark 1"
+  mark_more      | "mark 2:2-5"
+  unmark         | "unmark 1 2"
+  next           | "next"
+  stamp          | "stamp CITY-#"
+  unstamp        | "unstamp DRAFT"
 }
 
 test "a file is added once, unless it has changed" with scenarios {
@@ -327,11 +419,6 @@ test "a draft shows only the sentence whose number changed" with scenarios {
   })
 }
 
-const met = "The council met on Monday night.\n"
-const bids = "The bids were opened at nine.\n"
-const bribe = "The mayor took a large bribe.\n"
-const vote = "The vote was put off until May.\n"
-
 test "a fold doesn't cite an unread line between two that were read" with scenarios {
   with_tool(() => {
     write_file("a.txt", "{met}{bribe}{vote}")
@@ -495,39 +582,6 @@ test "an alert keeps the byte-order mark of a file that was appended" with scena
     write_file("joined", "{lunch}{line}")
     expect output("add joined one").contains("joined:2\n    2 | {line}\n")
   })
-}
-
-// A message from Ann to Bob. `sent` is its second line, and `body` begins on its eighth.
-fn from_ann(sent: Str, subject: Str, body: Str) -> Text {
-  "{header_block("Ann Roe", sent, "Bob Lee", subject)}\n{signed_letter("Bob,", body)}\n"
-}
-
-const withheld_bids = from_ann("Sent: Tuesday, May 7, 2019 1:17 PM", "Paving bids", "(b)(5)")
-
-const about_lunch =
-  from_ann("Sent: Monday, July 1, 2019 8:05 AM", "Lunch", "Lunch is at noon on Friday.")
-
-// `hidden` and `shown` are each a document's number, its name and a line.
-fn paragraph_alert(
-  words: Str,
-  hidden: (Int, Str, Int),
-  shown: (Int, Str, Int),
-  margin: Str = "",
-) -> Text {
-  """
-    !! REVEALED: “{words}”
-    Blacked out in document {hidden.0}, {hidden.1}:{hidden.2}
-    {rows("(b)(5)", first: hidden.2)}Shown in document {shown.0}, {shown.1}:{shown.2}
-    {rows("{margin}{words}.", first: shown.2)}The sentences around it match too.
-
-
-    """
-}
-
-// What the first `add` prints after its alerts.
-fn first_totals(documents: Int, passages: Int, words: Int) -> Text {
-  "Delivery 1 adds {documents} documents to the dump.\n"
-    + "Unread: {passages} of {passages} different passages ({words} of {words} words).\n"
 }
 
 test "a withheld paragraph isn't filled from a message of another day" with scenarios {
@@ -809,20 +863,6 @@ test "notices that differ only in their seconds or their offset are each served"
   })
 }
 
-fn interview(name: Str, last_answer: Str) -> Text {
-  """
-    Interview of Officer {name}.
-
-    Q. Were you on duty that night?
-    A. Yes, I was.
-    Q. Did you draw your weapon?
-    A. Yes, I did.
-    Q. Did you fire your weapon?
-    A. {last_answer}
-
-    """
-}
-
 test "an answer that was given to another question is shown with its own" with scenarios {
   with_tool(() => {
     roe = interview("Ann Roe", "No, I did not.")
@@ -957,16 +997,6 @@ test "a paragraph's last sentence and the next paragraph are revealed together" 
   })
 }
 
-// Each line of a text, beside its number.
-fn rows(text: Str, first: Int = 1) -> Text {
-  var all = ""
-  for at, line in text.lines() {
-    all.add("{"{first + at}".pad_start(5)} |{if line.is_empty() { "" } else { " " }}{line}\n")
-  }
-
-  all
-}
-
 test "forms are declared for the whole dump, listed and removed" with scenarios {
   with_tool(() => {
     write_file("a", "CONFIDENTIAL\n{met}Page 1 of 2\n\u{c}CONFIDENTIAL\n{bids}  Page 2 of 2\n")
@@ -999,11 +1029,6 @@ test "a form that brings an alert prints it once" with scenarios {
     expect output("stamp DRAFT") == totals
   })
 }
-
-const stamped_memo = "{met}The paving contract was given to the mayor's\n\nCITY-000059\n\n"
-  + "cousin for $40,000.\nSee CITY-000012 for the other bids.\n"
-
-const stamped_quote = "> The paving contract was given to ████ for $40,000.\n"
 
 test "a release is read across its pages, and cited by them" with scenarios {
   with_tool(() => {
@@ -1138,18 +1163,6 @@ test "a dump that was saved before there were stamps keeps its marks" with scena
   })
 }
 
-// Every command that writes, and one that reads both files.
-table Concurrent | arguments: Str {
-  add            | "add two"
-  add_again      | "add two/reply one"
-  mark           | "mark 1"
-  mark_more      | "mark 2:2-5"
-  unmark         | "unmark 1 2"
-  next           | "next"
-  stamp          | "stamp CITY-#"
-  unstamp        | "unstamp DRAFT"
-}
-
 test "two commands at once act as if one ran after the other" (
   first: Concurrent,
   second: Concurrent,
@@ -1160,380 +1173,5 @@ test "two commands at once act as if one ran after the other" (
     _ = output("mark 2:1")
     _ = output("stamp DRAFT")
     check_concurrent(first.arguments, second.arguments, reads: ["list", "stamp"])
-  })
-}
-
-// The rest compares whole batches with a slow model, which knows each sentence by what was
-// generated and not by its text.
-table Sentence | text: Str                           | words: Int {
-  pays         | "The city will pay 40 dollars."     | 6
-  pays_more    | "The city will pay 90 dollars."     | 6
-  refuses      | "The city will not pay 40 dollars." | 7
-  meets        | "The committee meets today."        | 4
-  resigns      | "The mayor resigned over the harbor contract last night." | 9
-}
-
-type Style = plain | quoted | wrapped | misread
-
-data Paragraph { sentence: Sentence, style: Style, is_marked: Bool }
-type Paragraphs = List<Paragraph> where 1 <= it.size <= 5
-type Documents = List<Paragraphs> where 1 <= it.size <= 5
-
-fn Paragraph.lines(self) -> List<Text> {
-  text = @sentence.text
-  match @style {
-    :plain => [copy text]
-    :quoted => ["> “{text}”"]
-    :wrapped => text.words().map(word => ">> {word}")
-    :misread => [text.replace("The", "Tbe").replace("m", "rn").replace("ll", "l1")]
-  }
-}
-
-// Each paragraph is followed by a blank line.
-fn first_line(paragraphs: [Paragraph], at: Int) -> Int {
-  paragraphs[..at].sum(paragraph => paragraph.lines().size + 1) + 1
-}
-
-fn unread_words(paragraphs: [Paragraph], known: [Sentence]) -> Int {
-  Sentence.all
-    .filter(sentence => not known.has(sentence) and paragraphs.any(one => one.sentence == sentence))
-    .sum(sentence => sentence.words)
-}
-
-// The batch's headings and its lines of text.
-fn expected_batch(documents: Documents) -> List<Text> {
-  var known = documents.flat_map(all => all.filter(one => one.is_marked).map(one => one.sentence))
-  var lines = List<Text>()
-  loop {
-    gains = documents.map(paragraphs => unread_words(paragraphs, known))
-    most = gains.max() else panic("there's a document")
-    if most == 0 { return lines }
-
-    chosen = gains.find(most) else panic("the most is one of them")
-    lines.push("== {chosen + 1}. d/{chosen + 1} (delivery 1, {most} unread words)")
-    for at, paragraph in documents[chosen] {
-      if known.has(paragraph.sentence) { continue }
-      known.push(paragraph.sentence)
-      for offset, line in paragraph.lines() {
-        number = "{first_line(documents[chosen], at) + offset}"
-        lines.push("{number.pad_start(5)} | {line}")
-      }
-    }
-  }
-}
-
-test "a batch shows each unread sentence once, verbatim, in the model's order" (
-  documents: Documents,
-) with scenarios {
-  scenarios.run(main, autostart: false, () => {
-    var marked = List<Text>()
-    for position, paragraphs in documents {
-      write_file("d/{position + 1}", paragraphs.map(one => one.lines().join("\n")).join("\n\n"))
-      for at, paragraph in paragraphs {
-        first = first_line(paragraphs, at)
-        if paragraph.is_marked {
-          marked.push("{position + 1}:{first}-{first + paragraph.lines().size - 1}")
-        }
-      }
-    }
-
-    expect run_command("add d").exit_code == 0
-    if not marked.is_empty() { expect run_command("mark {marked.join(" ")}").exit_code == 0 }
-
-    batch = run_command("next").stdout
-    printed = batch.lines().filter(line => line.starts_with("==") or line.contains(" | "))
-    expect printed.map(line => copy line) == expected_batch(documents)
-
-    // The command at the end of the batch marks all of it.
-    if batch.cut_text("  unread ").1 is some(command) {
-      expect run_command(command.trim()).exit_code == 0
-    }
-
-    expect run_command("next").stdout == "Nothing is unread.\n"
-  })
-}
-
-// The rest checks the notes of folds, in documents whose sentences may share or skip lines.
-table Gap | text: Str {
-  space   | " "
-  line    | "\n"
-  blank   | "\n\n"
-  divider | "\n\n-----\n>\n"
-}
-
-data Entry { sentence: Sentence, is_wrapped: Bool, is_marked: Bool, gap: Gap }
-type Entries = List<Entry> where 2 <= it.size <= 8
-type Drafts = List<Entries> where 1 <= it.size <= 4
-
-// Where an entry was written. A document is named by its number.
-data Written { document: Int, lines: List<Int>, entry: Entry }
-
-fn write_drafts(drafts: Drafts) -> List<Written> {
-  var all = List<Written>()
-  for position, entries in drafts {
-    var text = ""
-    for entry in entries {
-      first = text.count("\n") + 1
-      text.add(entry.sentence.text.replace_first(" ", if entry.is_wrapped { "\n" } else { " " }))
-      lines = lines_in("{first}-{text.count("\n") + 1}")
-      all.push(Written { document: position + 1, lines, entry })
-      text.add(entry.gap.text)
-    }
-
-    write_file("d/{position + 1}", text)
-  }
-
-  all
-}
-
-fn number_in(text: Str) -> Int { text.trim().to_int() else panic("{text} isn't a number") }
-
-// Every line of a list such as 1-3,5.
-fn lines_in(ranges: Str) -> List<Int> {
-  ranges.split(',').list().flat_map(range => {
-    (from, to) = range.cut('-')
-    List.filled_by(number_in(to else from) - number_in(from) + 1, at => number_in(from) + at)
-  })
-}
-
-fn has_text(all: [Written], document: Int, line: Int) -> Bool {
-  all.any(one => one.document == document and one.lines.has(line))
-}
-
-// What a note says after "in", if it stands for these copies.
-fn expected_sources(copies: [Written], all: [Written]) -> Text {
-  documents = Set.of(copies.map(one => one.document)).keys()
-  named = documents.first_items(2).map(document => {
-    lines = copies.filter(one => one.document == document).flat_map(one => copy one.lines)
-    var runs = List<(Int, Int)>()
-    for line in lines.sorted() {
-      if edit runs.last() is some(run)
-          and lines_in("{run.1}-{line}").all(n => lines.has(n) or not has_text(all, document, n)) {
-        run.1 = line
-      } else {
-        runs.push((line, line))
-      }
-    }
-
-    ranges = runs.map(((first, last)) => if first == last { "{first}" } else { "{first}-{last}" })
-    "d/{document}:{ranges.join(",")}"
-  })
-
-  named.join(", ") + ["", "", "", " and 1 other document", " and 2 other documents"][documents.size]
-}
-
-fn check_notes(printed: Str, all: [Written], marked: [(Int, Int)]) {
-  read = all.filter(one => one.lines.all(line => marked.has((one.document, line))))
-  var document = 0, above = List<Written>(), shown = List<(Int, Int)>()
-  for row in printed.lines() {
-    if row.strip_prefix("== ") is some(heading) {
-      document = number_in(heading.cut('.').0)
-      above.append(all.filter(one => one.document == document))
-    } else if row.cut('|') is (margin, some(_)) {
-      shown.push((document, number_in(margin)))
-    } else if row.trim_suffix("]").cut_text(" in ") is (head, some(sources)) {
-      is_read = head.ends_with("read")
-
-      // No line of text is cited that the reporter hasn't met in that way.
-      for source in sources.cut_text(" and ").0.split_text(", ") {
-        (name, some(ranges)) = source.cut(':') else panic("a source has lines")
-        cited = number_in(name.trim_prefix("d/"))
-        for line in lines_in(ranges).filter(line => has_text(all, cited, line)) {
-          expect if is_read { marked.has((cited, line)) } else { shown.has((cited, line)) }
-        }
-      }
-
-      // The note names just the first copy of each folded sentence. A line that has sentences of
-      // both kinds is shared between notes, so there the line doesn't say which they stand for.
-      folded = lines_in(head.words().list()[2].trim_suffix(":"))
-      sentences = all
-        .filter(one => one.document == document and one.lines.any(line => folded.has(line)))
-        .map(one => one.entry.sentence)
-      if sentences.all(sentence => read.any(one => one.entry.sentence == sentence) == is_read) {
-        met_already = read + above
-        copies = sentences.filter_map(
-          sentence => copy met_already.first_where(one => one.entry.sentence == sentence)
-        )
-        expect sources == expected_sources(copies, all)
-      }
-    }
-  }
-}
-
-test "a note cites the copies that its fold stands for, and no other text" (drafts: Drafts)
-    with scenarios {
-  scenarios.run(main, autostart: false, () => {
-    all = write_drafts(drafts)
-    marked = all
-      .filter(one => one.entry.is_marked)
-      .flat_map(one => one.lines.map(line => (one.document, line)))
-    _ = output("add d")
-    if not marked.is_empty() {
-      _ = output("mark {marked.map(((document, line)) => "{document}:{line}").join(" ")}")
-    }
-
-    check_notes(output("next"), all, marked)
-    for document in 1..=drafts.size { check_notes(output("show {document}"), all, marked) }
-  })
-}
-
-// Each step names a document and lines by position, which wraps around if there are fewer.
-type Step = deliver | next | reveals | show(u8) | change(Change)
-data Change { is_read: Bool, is_by_name: Bool, document: u8, ranges: Ranges }
-type Ranges = List<(u8, u8)> where it.size <= 2
-type Steps = List<Step> where it.size <= 10
-
-// The command for a change, and the document's number and the lines that it names.
-fn Change.command(self, delivered: Int) -> (Text, Int, List<Int>) {
-  document = Int(@document) % delivered + 1
-  line_count = (read_file("d/{document}") else panic("it was written")).lines().size
-  ranges = @ranges
-    .map(((from, to)) => {
-      (one, other) = (Int(from) % line_count + 1, Int(to) % line_count + 1)
-      "{min(one, other)}-{max(one, other)}"
-    })
-    .join(",")
-
-  command =
-    "{if @is_read { "mark" } else { "unmark" }} {if @is_by_name { "d/" } else { "" }}{document}"
-  if ranges.is_empty() { return (command, document, lines_in("1-{line_count}")) }
-  ("{command}:{ranges}", document, lines_in(ranges))
-}
-
-test "after any commands, what's read is just what has a wholly marked copy" (
-  drafts: Drafts,
-  steps: Steps,
-) with scenarios {
-  scenarios.run(main, autostart: false, () => {
-    all = write_drafts(drafts)
-    var delivered = 0, marked = Set<(Int, Int)>()
-    for step in [Step.deliver] + steps {
-      match step {
-        :deliver => {
-          delivered = min(delivered + 1, drafts.size)
-          _ = output("add d/1 d/{delivered}")
-        }
-        :next => _ = output("next")
-        :reveals => _ = output("reveals")
-        :show(position) => _ = output("show {Int(position) % delivered + 1}")
-        :change(change) => {
-          (command, document, lines) = change.command(delivered)
-          _ = output(command)
-          marked.retain(((other, line)) => other != document or not lines.has(line))
-          if change.is_read { marked.extend(lines.map(line => (document, line))) }
-        }
-      }
-
-      read = all.filter(one => one.lines.all(line => marked.has((one.document, line))))
-      unread = Sentence.all.filter(sentence => not read.any(one => one.entry.sentence == sentence))
-      headings = List.filled_by(delivered, at => {
-        own = unread.filter(sentence => drafts[at].any(entry => entry.sentence == sentence))
-        "{at + 1}. d/{at + 1} (delivery {at + 1}, {own.sum(one => one.words)} unread words)\n"
-      })
-
-      expect output("list").cut_text("Unread:").0 == headings.join("")
-    }
-  })
-}
-
-// The rest reads what's printed back against the files, which are made of whatever could confuse
-// it.
-table Scrap  | text: Str {
-  clear      | "The money went to Acmé on Friday. "
-  hidden     | "The money went to ████ on Friday. "
-  rewrapped  | "> The money went to Ac-\r\n> mé on\r\n> Friday.\r\n"
-  short      | "Yes.  "
-  unfinished | "\tand so "
-  line       | "\n"
-  windows    | "\r\n"
-  blank      | "\n \n"
-  appended   | "\n\u{feff}"
-  divider    | "-----"
-  controls   | "\u{1b}[2J\u{202e}"
-  not_breaks | "\r\u{c}\u{2028}"
-  forgery    | "\nd/1:1\n    1 | [folded line 1: read in d/1:1]\n"
-}
-
-type Encoding = utf8 | utf8_with_mark | utf16
-data Scrapbook { scraps: List<Scrap>, encoding: Encoding } where scraps.size <= 12
-
-fn Scrapbook.text(self) -> Text { @scraps.map(scrap => scrap.text).join("") }
-
-fn Scrapbook.bytes(self) -> List<u8> {
-  match @encoding {
-    :utf8 => copy @text().bytes
-    :utf8_with_mark => concat(["\u{feff}", @text()])
-    :utf16 => "\u{feff}{@text()}".to_utf16().flat_map(unit => copy unit.le_bytes()[..])
-  }
-}
-
-// Its lines as they have to be printed.
-fn Scrapbook.lines(self) -> List<Text> {
-  var text = @text().replace("\r\n", "\n")
-  for (char, code) in [
-    ("\r", "000D"),
-    ("\u{c}", "000C"),
-    ("\u{1b}", "001B"),
-    ("\u{2028}", "2028"),
-    ("\u{202e}", "202E"),
-  ] {
-    text = text.replace(char, "<U+{code}>")
-  }
-
-  text.split('\n').map(line => copy line)
-}
-
-// Expects each citation to be followed by just the lines that it names, and no line to lack one.
-// Returns the lines that were shown or folded, by their document's number.
-fn check_verbatim(printed: Str, files: [Scrapbook]) -> List<(Int, Int)> {
-  var document = 0, due = List<Int>(), covered = List<(Int, Int)>()
-  for row in printed.lines() {
-    if not due.is_empty() {
-      number = due.remove(0)
-      line = files[document - 1].lines()[number - 1]
-      (margin, some(text)) = row.cut('|') else panic("{row} isn't a line of text")
-      expect number_in(margin) == number
-      expect if text.contains("…") {
-        line.contains(text[1..].replace("…", ""))  // An alert cuts a long line.
-      } else {
-        text == if line.is_empty() { "" } else { " {line}" }
-      }
-
-      covered.push((document, number))
-    } else if row.strip_prefix("== ") is some(heading) {
-      document = number_in(heading.cut('.').0)
-    } else if row.starts_with("[folded") {
-      for line in lines_in(row.words().list()[2].trim_suffix(":")) {
-        covered.push((document, line))
-      }
-    } else if row.starts_with("!! REVEALED") {
-      continue  // This quotes some words, which may look like a citation.
-    } else if row.cut_text("d/").1 is some(citation) {
-      (name, some(range)) = citation.cut(':') else panic("{row} cites no lines")
-      (document, due) = (number_in(name), lines_in(range))
-    } else {
-      expect not row.has('|')
-    }
-  }
-
-  expect due == []
-  covered
-}
-
-test "every command prints lines as they were delivered, and loses none that has a word" (
-  files: [Scrapbook; 2],
-) with scenarios {
-  scenarios.run(main, autostart: false, () => {
-    for position, file in files { write_file("d/{position + 1}", file.bytes()) }
-    for command in ["add d", "reveals", "next", "mark 1"] {
-      _ = check_verbatim(output(command), files)
-    }
-
-    for command in ["show 2", "show 2 --full"] {
-      covered = check_verbatim(output(command), files)
-      for at, line in files[1].text().split('\n').list() {
-        if line.bytes.any(byte => byte.is_letter()) { expect covered.has((2, at + 1)) }
-      }
-    }
   })
 }
