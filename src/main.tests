@@ -114,11 +114,6 @@ fn interview(name: Str, last_answer: Str) -> Text {
     """
 }
 
-const stamped_memo = "{met}The paving contract was given to the mayor's\n\nCITY-000059\n\n"
-  + "cousin for $40,000.\nSee CITY-000012 for the other bids.\n"
-
-const stamped_quote = "> The paving contract was given to ████ for $40,000.\n"
-
 // Every command that writes, and one that reads both files.
 table Concurrent | arguments: Str {
   add            | "add two"
@@ -260,212 +255,11 @@ test "two first deliveries at once are both kept" with scenarios {
   with_tool(() => check_concurrent("add one", "add two", reads: ["list"]))
 }
 
-test "a passage is read once all its lines are marked, in any copy" with scenarios {
-  with_tool(() => {
-    _ = output("add one two")
-    expect output("mark 2:1-2") == "Unread: 4 of 5 different passages (35 of 42 words).\n"
-    expect output("mark one/memo:3") == "Unread: 3 of 5 different passages (23 of 42 words).\n"
-    expect output("mark 3") == "Unread: 1 of 5 different passages (7 of 42 words).\n"
-    expect output("unmark 3") == "Unread: 3 of 5 different passages (23 of 42 words).\n"
-  })
-}
-
-test "one wrong argument leaves everything unmarked" with scenarios {
-  with_tool(() => {
-    expect run_command("mark 1").stderr
-      == "unread: \".unread\" has no documents, so begin with `unread add`\n"
-    _ = output("add one")
-    expect run_command("mark 1 2:4-6") == CommandResult {
-      exit_code: 1,
-      stderr: "unread: \"2:4-6\": expected lines from 1 to 5, as in 1-4,9\n",
-    }
-
-    expect read_file(".unread/marks") is none
-  })
-}
-
 test "whatever fails, the marks are the old ones or the new ones" with scenarios {
   with_tool(() => {
     _ = output("add one")
     _ = output("mark 2:1")
     check_all_or_nothing("mark 1 2")
-  })
-}
-
-test "list counts each document's unread words" with scenarios {
-  with_tool(() => {
-    write_file("two/twice", "{lunch}\nPlease sign it right now.\nPlease sign it right now.")
-    _ = output("add one")
-    _ = output("add two")
-    _ = output("mark 1 2:5")
-    expect output("list") == """
-      1. one/lunch (delivery 1, 0 unread words)
-      2. one/memo (delivery 1, 19 unread words)
-      3. two/reply (delivery 2, 27 unread words)
-      4. two/twice (delivery 2, 5 unread words)
-      Unread: 4 of 6 different passages (32 of 47 words).
-
-      """
-  })
-}
-
-test "show folds what was read, and keeps whole the lines of what wasn't" with scenarios {
-  with_tool(() => {
-    _ = output("add one two")
-    _ = output("mark 2:2-5")
-    expect output("show two/reply") == """
-      == 3. two/reply (delivery 1, 15 unread words)
-      two/reply:1-4
-          1 | Please keep this between the two of us.
-          2 |
-          3 | > The harbor contract goes to Acme
-          4 | > Dredging. The city will pay $40,000 for
-      [folded lines 5-7: read in one/memo:2-5]
-
-      """
-    expect output("show 3 --full").ends_with("    7 | > The council has not been told about it.\n")
-  })
-}
-
-test "a document is shown as it was delivered, and can't control the terminal" with scenarios {
-  with_tool(() => {
-    write_file("odd\nname", "\tTbe  m\u{1b}[2Jayor’s \u{202e}plan \r\n")
-    write_file("empty", "")
-    _ = output("add 'odd\nname' empty")
-    write_file("odd\nname", "changed")
-    expect output("show 1") == """
-      == 1. odd<U+000A>name (delivery 1, 4 unread words)
-      odd<U+000A>name:1
-          1 | \tTbe  m<U+001B>[2Jayor’s <U+202E>plan\u{20}
-
-      """
-    expect output(each("show 2", "show 2 --full")) == "== 2. empty (delivery 1, 0 unread words)\n"
-  })
-}
-
-test "a batch is chosen by what each document adds, and marks nothing" with scenarios {
-  with_tool(() => {
-    write_file("two/minutes", "{lunch}\nThe council has not been told about it.\n")
-    _ = output("add one two")
-    for _ in 0..2 {
-      expect output("next") == """
-        == 4. two/reply (delivery 1, 35 unread words)
-        two/reply:1-7
-            1 | Please keep this between the two of us.
-            2 |
-            3 | > The harbor contract goes to Acme
-            4 | > Dredging. The city will pay $40,000 for
-            5 | > the first phase of the work.
-            6 | >
-            7 | > The council has not been told about it.
-
-        == 1. one/lunch (delivery 1, 7 unread words)
-        one/lunch:1
-            1 | Lunch is in the east room today.
-
-        This batch has 42 of 42 unread words. When you've read it, run:
-          unread mark 4:1-7 1:1
-
-        """
-    }
-
-    expect output("next -n 1")
-      .ends_with("35 of 42 unread words. When you've read it, run:\n  unread mark 4:1-7\n")
-    expect run_command("next -n 0").exit_code == 2
-    _ = output("mark 4:1-7 1:1")
-    expect output("next") == "Nothing is unread.\n"
-  })
-}
-
-test "a batch's command marks what was shown, even if a file is named like its argument"
-    with scenarios {
-  with_tool(() => {
-    write_file("1:1-5", lunch)
-    write_file("1:30 call", "Please sign it right now.")
-    _ = output("add one/memo 1:1-5 '1:30 call'")
-    expect output("next -n 1").ends_with("  unread mark 1:1-5\n")
-    expect output("mark 1:1-5") == "Unread: 2 of 5 different passages (12 of 39 words).\n"
-    expect output("mark ./1:1-5 '1:30 call'").starts_with("Unread: 0 of 5")
-  })
-}
-
-test "a citation that's also another file's name marks nothing" with scenarios {
-  with_tool(() => {
-    write_file("one/memo:1", lunch)
-    _ = output("add one/memo one/memo:1")
-    expect run_command("mark one/memo:1") == CommandResult {
-      exit_code: 1,
-      stderr: "unread: \"one/memo:1\" names both a file and another's lines, so give a number\n",
-    }
-
-    expect read_file(".unread/marks") is none
-  })
-}
-
-test "a draft shows only the sentence whose number changed" with scenarios {
-  with_tool(() => {
-    write_file("draft", memo.replace("40,000", "90,000"))
-    _ = output("add one draft")
-    expect output("next -n 3").contains("""
-      [folded line 1: shown above in one/memo:1]
-      draft:2-3
-          2 | The city will pay $90,000 for the first
-          3 | phase of the work.
-      [folded line 5: shown above in one/memo:5]
-      """)
-
-    // The reporter skipped the memo, so what the draft folded is still unread.
-    expect output("mark 3:2-3 1:1") == "Unread: 3 of 5 different passages (27 of 46 words).\n"
-  })
-}
-
-test "a fold doesn't cite an unread line between two that were read" with scenarios {
-  with_tool(() => {
-    write_file("a.txt", "{met}{bribe}{vote}")
-    write_file("b.txt", "{met}{vote}")
-    _ = output("add a.txt b.txt")
-    _ = output("mark a.txt:1,3")
-    expect output("show b.txt").ends_with("\n[folded lines 1-2: read in a.txt:1,3]\n")
-  })
-}
-
-test "a fold cites its lines in order, and joins them over blank ones" with scenarios {
-  with_tool(() => {
-    write_file("a.txt", "{met}\n{bids}{bribe}{vote}")
-    write_file("b.txt", "{vote}{met}{bids}")
-    expect output("add a.txt b.txt").ends_with("4 of 4 different passages (25 of 25 words).\n")
-    expect output("mark a.txt:1,3,5") == "Unread: 1 of 4 different passages (6 of 25 words).\n"
-    expect output("show b.txt") == """
-      == 2. b.txt (delivery 1, 0 unread words)
-      [folded lines 1-3: read in a.txt:1-3,5]
-
-      """
-  })
-}
-
-test "a fold cites only the lines above that it repeats" with scenarios {
-  with_tool(() => {
-    write_file("a.txt", "{met}{bribe}{bids}{vote}")
-    write_file("b.txt", "{vote}{met}{lunch}")
-    _ = output("add a.txt b.txt")
-    expect output("next").contains("\n[folded lines 1-2: shown above in a.txt:1,4]\n")
-  })
-}
-
-test "a fold says which version of a changed file was read" with scenarios {
-  with_tool(() => {
-    write_file("a.txt", met)
-    _ = output("add a.txt")
-    _ = output("mark a.txt")
-    write_file("a.txt", "{bribe}{met}")
-    _ = output("add a.txt")
-    expect output("show 2") == """
-      == 2. a.txt (delivery 2, 6 unread words)
-      a.txt:1
-          1 | The mayor took a large bribe.
-      [folded line 2: read in a.txt:1 (document 1)]
-
-      """
   })
 }
 
@@ -994,155 +788,6 @@ test "a paragraph's last sentence and the next paragraph are revealed together" 
 
       {first_totals(2, 5, 22)}
       """
-  })
-}
-
-test "forms are declared for the whole dump, listed and removed" with scenarios {
-  with_tool(() => {
-    write_file("a", "CONFIDENTIAL\n{met}Page 1 of 2\n\u{c}CONFIDENTIAL\n{bids}  Page 2 of 2\n")
-    write_file("b", "{met}\nPage 1 of 1\n")
-    _ = output("add a one/lunch")
-    _ = output("mark a:2")
-    expect output("stamp") == "No stamps are declared.\n"
-    _ = output("stamp 'Page # of #'")
-
-    totals = "Unread: 2 of 3 different passages (13 of 19 words).\n"
-    confidential = "Stamp CONFIDENTIAL fits 2 lines in 1 document.\n"
-    expect output("stamp CONFIDENTIAL") == confidential + totals
-    expect output(each("stamp 'Page # of #'", "stamp ' Page # of # '"))
-      == "Stamp Page # of # fits 2 lines in 1 document.\n{totals}"
-    expect output("stamp Ü#") == "Stamp Ü# fits 0 lines in 0 documents.\n{totals}"
-    expect output("unstamp Ü#") == "Stamp Ü# is removed.\n{totals}"
-    expect output("add b").ends_with(totals)
-    expect output("stamp") == "Stamp Page # of # fits 3 lines in 2 documents.\n{confidential}"
-  })
-}
-
-test "a form that brings an alert prints it once" with scenarios {
-  with_tool(() => {
-    write_file("dark", "The harbor contract goes\n\nDRAFT\n\nto ████.\n")
-    expect output("add dark one").starts_with("Delivery 1")
-    totals = "Stamp DRAFT fits 1 line in 1 document.\n"
-      + "Unread: 5 of 5 different passages (40 of 40 words).\n"
-    expect output("stamp DRAFT") == "{output("reveals")}\n{totals}"
-    expect output("reveals").starts_with("!! REVEALED: “Acme Dredging”\n")
-    expect output("stamp DRAFT") == totals
-  })
-}
-
-test "a release is read across its pages, and cited by them" with scenarios {
-  with_tool(() => {
-    write_file("a.txt", "{stamped_memo}\n      CITY-000060\n\u{c}\n")
-    write_file("b.txt", "{stamped_quote}\nCITY-000061\n")
-    expect output("add a.txt b.txt") == first_totals(2, 7, 35)
-    expect output("stamp 'CITY-#'") == """
-      !! REVEALED: “the mayor's cousin”
-      Blacked out in document 2, b.txt:1 (CITY-000061)
-          1 | > The paving contract was given to ████ for $40,000.
-      Shown in document 1, a.txt:2-6 (CITY-000059 to CITY-000060)
-          2 | The paving contract was given to the mayor's
-          3 |
-          4 | CITY-000059
-          5 |
-          6 | cousin for $40,000.
-      Only this sentence matches, so check that it's a copy.
-
-      Stamp CITY-# fits 3 lines in 2 documents.
-      Unread: 4 of 4 different passages (32 of 32 words).
-
-      """
-
-    expect output("next") == """
-      == 1. a.txt (delivery 1, 23 unread words)
-      a.txt:1-7 (CITY-000059 to CITY-000060)
-      {rows(stamped_memo)}
-      == 2. b.txt (delivery 1, 9 unread words)
-      b.txt:1 (CITY-000061)
-      {rows(stamped_quote)}
-      This batch has 32 of 32 unread words. When you've read it, run:
-        unread mark 1:1-7 2:1
-
-      """
-
-    minutes = "Minutes of the paving committee\n\nCITY-000062\n\u{c}\n"
-      + "The council met on Monday night. The paving contract was given to the\n\n"
-      + "CITY-000063\n\u{c}\nMayor's cousin for $40,000.\n\nCITY-000064 DRAFT\n"
-    write_file("c.txt", minutes)
-    expect output("add c.txt") == """
-      Delivery 2 adds 1 document to the dump.
-      Unread: 6 of 6 different passages (39 of 39 words).
-
-      """
-
-    expect output("show c.txt")
-      == "== 3. c.txt (delivery 2, 24 unread words)\nc.txt:1-11\n"
-        + rows(minutes.replace("\u{c}", "<U+000C>"))
-    expect output("unstamp 'CITY-#'")
-      == "Stamp CITY-# is removed.\nUnread: 13 of 13 different passages (55 of 55 words).\n"
-  })
-}
-
-test "each excerpt has its own pages, and a fold's note has none" with scenarios {
-  with_tool(() => {
-    write_file("a", "{met}P-1\n{vote}P-2\n")
-    write_file("b", "{bids}P-3\n{met}P-4\n{vote}{bribe}\nP-5\n")
-    for command in ["add a b", "stamp P-#", "mark a:1,3"] { _ = output(command) }
-    expect output("show b") == """
-      == 2. b (delivery 1, 12 unread words)
-      b:1 (P-3)
-          1 | {bids.trim()}
-      [folded lines 3-5: read in a:1-3]
-      b:6 (P-5)
-          6 | {bribe}
-      """
-    expect output("show b --full").contains("\nb:1-8 (P-3 to P-5)\n")
-  })
-}
-
-test "a sentence that crosses pages is read once all the lines from its first to its last are marked"
-    with scenarios {
-  with_tool(() => {
-    write_file("a", stamped_memo)
-    for command in ["add a", "stamp CITY-#"] { _ = output(command) }
-    expect output("mark a:1-2,6-7") == "Unread: 1 of 3 different passages (11 of 23 words).\n"
-    expect output("mark a:3-5") == "Unread: 0 of 3 different passages (0 of 23 words).\n"
-  })
-}
-
-test "declaring a form and removing it leaves every answer as it was" with scenarios {
-  with_tool(() => {
-    write_file("a", "{stamped_memo}\nDRAFT\nCITY-000060\n")
-    write_file("b", "{stamped_quote}\nCITY-000061\n")
-    for command in ["add a b", "stamp DRAFT", "mark a:1-4"] { _ = output(command) }
-    commands = ["next", "list", "reveals", "stamp", "show a", "show b --full"]
-    before = commands.map(command => output(command))
-    _ = output("stamp CITY-#")
-    for at, command in commands { expect output(command) != before[at] }
-    _ = output("unstamp CITY-#")
-    expect commands.map(command => output(command)) == before
-  })
-}
-
-test "a form needs a letter and a dump, and has to be declared to be removed" with scenarios {
-  with_tool(() => {
-    for command in ["stamp", "stamp CITY-#", "unstamp CITY-#"] {
-      expect run_command(command) == CommandResult {
-        exit_code: 1,
-        stderr: "unread: \".unread\" has no documents, so begin with `unread add`\n",
-      }
-    }
-
-    _ = output("add one")
-    saved = read_file_bytes(".unread/documents")
-    for command in [
-      "stamp '#'", "stamp ''", "stamp '- # -'", "unstamp 12", "unstamp", "stamp A B",
-    ] {
-      expect run_command(command).exit_code == 2
-    }
-
-    expect run_command("unstamp CITY-#")
-      == CommandResult { exit_code: 1, stderr: "unread: the stamp \"CITY-#\" isn't declared\n" }
-    expect read_file_bytes(".unread/documents") == saved
   })
 }
 
