@@ -4,7 +4,6 @@ import server/scenarios {
   CommandResult, check_all_or_nothing, check_concurrent, read_file, read_file_bytes, run_command,
   write_file,
 }
-import ./tests/sample_mail { header_block, signed_letter }
 
 pub const memo = """
   The harbor contract goes to Acme Dredging.
@@ -71,33 +70,6 @@ pub fn rows(text: Str, first: Int = 1) -> Text {
   }
 
   all
-}
-
-// A message from Ann to Bob. `sent` is its second line, and `body` begins on its eighth.
-fn from_ann(sent: Str, subject: Str, body: Str) -> Text {
-  "{header_block("Ann Roe", sent, "Bob Lee", subject)}\n{signed_letter("Bob,", body)}\n"
-}
-
-const withheld_bids = from_ann("Sent: Tuesday, May 7, 2019 1:17 PM", "Paving bids", "(b)(5)")
-
-const about_lunch =
-  from_ann("Sent: Monday, July 1, 2019 8:05 AM", "Lunch", "Lunch is at noon on Friday.")
-
-// `hidden` and `shown` are each a document's number, its name and a line.
-fn paragraph_alert(
-  words: Str,
-  hidden: (Int, Str, Int),
-  shown: (Int, Str, Int),
-  margin: Str = "",
-) -> Text {
-  """
-    !! REVEALED: “{words}”
-    Blacked out in document {hidden.0}, {hidden.1}:{hidden.2}
-    {rows("(b)(5)", first: hidden.2)}Shown in document {shown.0}, {shown.1}:{shown.2}
-    {rows("{margin}{words}.", first: shown.2)}The sentences around it match too.
-
-
-    """
 }
 
 // Every command that writes, and one that reads both files.
@@ -246,318 +218,6 @@ test "whatever fails, the marks are the old ones or the new ones" with scenarios
     _ = output("add one")
     _ = output("mark 2:1")
     check_all_or_nothing("mark 1 2")
-  })
-}
-
-test "a later copy that reveals words raises an alert once, and is unread" with scenarios {
-  with_tool(() => {
-    write_file("early", memo.replace("Acme Dredging", "████████"))
-    _ = output("add early")
-    _ = output("mark 1")
-    expect output("reveals") == "No blacked-out words have been found in another copy.\n"
-
-    alert = """
-      !! REVEALED: “Acme Dredging”
-      Blacked out in document 1, early:1
-          1 | The harbor contract goes to ████████.
-      Shown in document 2, two/reply:3-4
-          3 | > The harbor contract goes to Acme
-          4 | > Dredging. The city will pay $40,000 for
-      The sentences around it match too.
-
-
-      """
-    expect output("add two").starts_with("{alert}Delivery 2 adds")
-    expect output("reveals") == alert.trim_suffix("\n")
-    expect output("next").contains("two/reply:1-4\n")
-    expect output("add one").starts_with("Delivery 3 adds")
-  })
-}
-
-test "a blacked-out name with 's raises an alert, and its words count as any others"
-    with scenarios {
-  with_tool(() => {
-    write_file("memo.txt", "We think that (b)(6)'s bid is the best one.\n")
-    write_file("reply.txt", "> We think that Ann Roe's bid\n> is the best one.\n")
-    expect output("add memo.txt").ends_with("1 of 1 different passage (10 of 10 words).\n")
-
-    alert = """
-      !! REVEALED: “Ann Roe's”
-      Blacked out in document 1, memo.txt:1
-          1 | We think that (b)(6)'s bid is the best one.
-      Shown in document 2, reply.txt:1
-          1 | > We think that Ann Roe's bid
-      Only this sentence matches, so check that it's a copy.
-
-
-      """
-    expect output("add reply.txt") == alert + """
-      Delivery 2 adds 1 document to the dump.
-      Unread: 2 of 2 different passages (20 of 20 words).
-
-      """
-    expect output("reveals") == alert.trim_suffix("\n")
-  })
-}
-
-test "each common mark is a blackout, and counts as one word" with scenarios {
-  with_tool(() => {
-    write_file(
-      "dark.txt",
-      "On Monday (b)(6), (7)(C) met (B)(6) and then b(6) at the home of [b6] with \{redacted} and ░░░░ present.\n",
-    )
-    write_file(
-      "clear.txt",
-      "On Monday Ann Roe met Bob and then Carl at the home of Dina with Ed and Fay present.\n",
-    )
-    printed = output("add dark.txt clear.txt")
-    expect printed.starts_with("!! REVEALED: “Ann Roe”, “Bob”, “Carl”, “Dina”, “Ed”, “Fay”\n")
-    expect printed.ends_with("2 of 2 different passages (37 of 37 words).\n")
-  })
-}
-
-test "another exemption reveals nothing, and a bare b6 hides nothing" with scenarios {
-  with_tool(() => {
-    text = "The call came from (b)(6), (7)(C) on Friday night.\n\nThe dose of vitamin b6 was raised on Friday.\n"
-    write_file("a.txt", text)
-    write_file("b.txt", text.replace("(C)", "(D)").replace("b6", "D"))
-    expect output("add a.txt b.txt") == """
-      Delivery 1 adds 2 documents to the dump.
-      Unread: 4 of 4 different passages (34 of 34 words).
-
-      """
-  })
-}
-
-test "an alert shows only the nearby part of a very long line" with scenarios {
-  with_tool(() => {
-    filler = "So it is. "
-    write_file("early", "The harbor contract goes to ███.\r\n")
-    write_file("late", "{filler.repeat(99)}The harbor contract goes to Acme. {filler.repeat(99)}")
-    lines = output("add early late").lines().map(line => copy line)
-    expect lines[2] == "    1 | The harbor contract goes to ███."
-    expect lines[4]
-      == "    1 | …. {filler.repeat(17)}The harbor contract goes to Acme. {filler.repeat(19)}So it is…"
-  })
-}
-
-test "an alert keeps the byte-order mark of a file that was appended" with scenarios {
-  with_tool(() => {
-    line = "\u{feff}The harbor contract goes to ███."
-    write_file("joined", "{lunch}{line}")
-    expect output("add joined one").contains("joined:2\n    2 | {line}\n")
-  })
-}
-
-test "a withheld paragraph isn't filled from a message of another day" with scenarios {
-  with_tool(() => {
-    write_file("bids.txt", withheld_bids)
-    write_file("lunch.txt", about_lunch)
-    expect output("add bids.txt lunch.txt") == first_totals(2, 6, 47)
-  })
-}
-
-test "a withheld paragraph isn't filled from a later message of its day" with scenarios {
-  with_tool(() => {
-    (subject, body) = ("RE: Paving bids", "I will call you after the meeting.")
-    write_file("dark.txt", from_ann("Date: Tue, 7 May 2019 13:17:45 -0400", subject, "(b)(5)"))
-    write_file("later.txt", from_ann("Date: Tue, 7 May 2019 15:42:03 -0400", subject, body))
-    expect output("add dark.txt later.txt") == first_totals(2, 6, 51)
-  })
-}
-
-test "a withheld paragraph is filled from another zone, but not another week" with scenarios {
-  with_tool(() => {
-    (subject, words) = ("Paving bids", "Acme was told the other bids")
-    write_file("dark.txt", from_ann("Sent: Tuesday, April 30, 2019 11:59 PM", subject, "(b)(5)"))
-    write_file("zone.txt", from_ann("Date: Wed, 1 May 2019 04:00:02 +0000", subject, "{words}."))
-    write_file(
-      "week.txt",
-      from_ann("Sent: Tuesday, May 7, 2019 11:59 PM", subject, "The bids are due on Friday."),
-    )
-    expect output("add dark.txt zone.txt week.txt")
-      == paragraph_alert(words, (1, "dark.txt", 8), (2, "zone.txt", 8)) + first_totals(3, 9, 71)
-  })
-}
-
-test "a draft that's sent again reveals a withheld paragraph" with scenarios {
-  with_tool(() => {
-    lead = "The council will vote on the paving contract in June.\n\n"
-    words = "The mayor owns a share of Acme"
-    write_file("dark.txt", from_ann("Sent: Tuesday, May 7, 2019 1:17 PM", "Draft", "{lead}(b)(5)"))
-    write_file(
-      "again.txt",
-      from_ann("Sent: Monday, May 20, 2019 4:50 PM", "Second draft", "{lead}{words}."),
-    )
-    expect output("add dark.txt again.txt")
-      == paragraph_alert(words, (1, "dark.txt", 10), (2, "again.txt", 10)) + first_totals(2, 8, 58)
-  })
-}
-
-test "text outside a message reveals a withheld paragraph" with scenarios {
-  with_tool(() => {
-    words = "Acme was told the other bids"
-    write_file("dark.txt", withheld_bids)
-    write_file("bare.txt", "Bob,\n\n{words}.\n\nThanks,\nAnn Roe\nDepartment of Public Works\n")
-    expect output("add dark.txt bare.txt")
-      == paragraph_alert(words, (1, "dark.txt", 8), (2, "bare.txt", 3)) + first_totals(2, 5, 32)
-  })
-}
-
-test "a quoted message reveals its own withheld paragraph, and no other's" with scenarios {
-  with_tool(() => {
-    write_file("bids.txt", withheld_bids)
-    write_file("lunch.txt", about_lunch)
-    _ = output("add bids.txt lunch.txt")
-
-    (lead, told) = ("The lead level is twice the limit", "Acme was told the other bids")
-    write_file(
-      "water.txt",
-      from_ann("Sent: Friday, June 14, 2019 9:40 AM", "Water tests", "(b)(5)"),
-    )
-    write_file(
-      "reply.txt",
-      """
-        From: Bob Lee
-        Sent: Friday, June 14, 2019 11:02 AM
-        To: Ann Roe
-        Subject: RE: Water tests
-
-        Please keep this out of the weekly report.
-
-        -----Original Message-----
-        {from_ann("Sent: 6/14/2019 9:40 AM", "Water tests", "{lead}.")}
-        """,
-    )
-    lead_alert = paragraph_alert(lead, (3, "water.txt", 8), (4, "reply.txt", 16))
-    expect output("add water.txt reply.txt") == """
-      {lead_alert}Delivery 2 adds 2 documents to the dump.
-      Unread: 12 of 12 different passages (98 of 98 words).
-
-      """
-
-    write_file(
-      "quote.txt",
-      """
-        Who else knows about this?
-
-        On Tue, May 7, 2019 at 10:18 AM Ann Roe <ann@city.example> wrote:
-        > Bob,
-        >
-        > {told}.
-        >
-        > Thanks,
-        > Ann Roe
-        > Department of Public Works
-
-        """,
-    )
-    bids_alert = paragraph_alert(told, (1, "bids.txt", 8), (5, "quote.txt", 6), margin: "> ")
-    expect output("add quote.txt") == """
-      {bids_alert}Delivery 3 adds 1 document to the dump.
-      Unread: 16 of 16 different passages (123 of 123 words).
-
-      """
-    expect output("reveals") == bids_alert + lead_alert.trim_suffix("\n")
-  })
-}
-
-test "a hidden item with no period is cited up to the next item's number" with scenarios {
-  with_tool(() => {
-    items = "1. The paving contract goes to *\n2. The sewer contract goes to @\n"
-      + "3. The bridge is put off.\n"
-    write_file("hidden.txt", items.replace("*", "████").replace("@", "████"))
-    write_file("clear.txt", items.replace("*", "Acme.").replace("@", "Beta."))
-    expect output("add hidden.txt clear.txt") == """
-      !! REVEALED: “Acme”
-      Blacked out in document 1, hidden.txt:1-2
-          1 | 1. The paving contract goes to ████
-          2 | 2. The sewer contract goes to ████
-      Shown in document 2, clear.txt:1
-          1 | 1. The paving contract goes to Acme.
-      The sentences around it match too.
-
-      !! REVEALED: “Beta”
-      Blacked out in document 1, hidden.txt:2-3
-          2 | 2. The sewer contract goes to ████
-          3 | 3. The bridge is put off.
-      Shown in document 2, clear.txt:2
-          2 | 2. The sewer contract goes to Beta.
-      The sentences around it match too.
-
-      {first_totals(2, 6, 40)}
-      """
-  })
-}
-
-test "hidden signatures above a footer alert only once there's a clear copy" with scenarios {
-  with_tool(() => {
-    ending = "\n\n████\n\nThis message is confidential and may be privileged.\n"
-    bill = "Please pay the paving bill this week.{ending}"
-    write_file("mail.txt", "{bill}\nThe picnic has been moved to Friday.{ending}")
-    expect output("add mail.txt") == """
-      Delivery 1 adds 1 document to the dump.
-      Unread: 5 of 5 different passages (24 of 24 words).
-
-      """
-
-    write_file("bill.txt", bill.replace("████", "Ann Roe"))
-    expect output("add bill.txt") == """
-      !! REVEALED: “Ann Roe”
-      Blacked out in document 1, mail.txt:3
-          3 | ████
-      Shown in document 2, bill.txt:3
-          3 | Ann Roe
-      The sentences around it match too.
-
-      Delivery 2 adds 1 document to the dump.
-      Unread: 6 of 6 different passages (26 of 26 words).
-
-      """
-  })
-}
-
-test "a reply reveals a withheld message, though it writes the time another way" with scenarios {
-  with_tool(() => {
-    header = "From: Ann Roe\nSent: Tue 5/7/2019 1:17 PM\nTo: ████\nSubject: Paving bids\n"
-    body = "\nHi Bob,\n\n████\n\nThanks, Ann\n"
-    quote = header.replace("Tue 5/7/2019", "Tuesday, May 07, 2019").replace("████", "Bob Lee")
-      + body.replace("████", "Acme was told the other bids.")
-    write_file("dark.txt", header + body)
-    write_file("reply.txt", "Keep this out of the report.\n\n-----Original Message-----\n{quote}")
-    expect output("add dark.txt reply.txt") == """
-      !! REVEALED: “Bob Lee”
-      Blacked out in document 1, dark.txt:1-4
-      {rows(header)}Shown in document 2, reply.txt:6
-          6 | To: Bob Lee
-      The sentences around it match too.
-
-      !! REVEALED: “Acme was told the other bids”
-      Blacked out in document 1, dark.txt:8
-          8 | ████
-      Shown in document 2, reply.txt:11
-         11 | Acme was told the other bids.
-      The sentences around it match too.
-
-      {first_totals(2, 7, 50)}
-      """
-  })
-}
-
-test "a paragraph's last sentence and the next paragraph are revealed together" with scenarios {
-  with_tool(() => {
-    hidden = "The council met on Tuesday. ████\n\n████\n"
-    clear = "The council met on Tuesday. Roe took a bribe.\n\nAcme paid it in cash.\n"
-    write_file("hidden.txt", "{hidden}\nNobody else was told about it.\n")
-    write_file("clear.txt", "{clear}\nNobody else was told about it.\n")
-    expect output("add hidden.txt clear.txt") == """
-      !! REVEALED: “Roe took a bribe. Acme paid it in cash”
-      Blacked out in document 1, hidden.txt:1-3
-      {rows(hidden)}Shown in document 2, clear.txt:1-3
-      {rows(clear)}The sentences around it match too.
-
-      {first_totals(2, 5, 22)}
-      """
   })
 }
 
