@@ -25,11 +25,10 @@ SPEC.md is a brief. Where it leaves a choice, the program shows text again rathe
 - A passage is a sentence, so that a quote of half a paragraph is recognized. A document made only of sentences that were read in different places counts as read.
 - A small scanning error is only what a scanner does: look-alike letters, stray punctuation, and words that are split or run together. Any other changed letter makes a new passage, since "hired" and "fired" are one letter apart too.
 - Case, quotation marks, `>` marks, line breaks, hyphens inside words and ordinary punctuation are ignored. Question marks, other symbols, and punctuation that belongs to a number are not. Nor is a pause after a negation, as in `No — charges were filed` or `No. Charges were filed`, or the case of a unit such as `mW` or `MB`. Those units are listed in src/terms.stet.
-- A `>` that starts a line is a quote mark, unless an amount (`5`, `-.5`, `€5`), `$` or `=` follows it directly. So a line `> 50 ppm` reads as `50 ppm`, and a quote that's written as `>50 men` can come back as unread, or miss an alert.
+- A `>` that starts a line is a quote mark, unless an amount (`5`, `-.5`, `€5`), `$` or `=` follows it directly.
 - A dash, a bracket, `>`, `~` or `^` belongs to an amount in digits that follows it, even past a currency, as in `-US$5` or `(USD 5)`, or if its digits are blacked out, as in `($███)`. All but the bracket also reach past quotation marks and emphasis. The currency codes are listed in src/amounts.stet.
 - Two or more commas, or two or more tabs, count if an amount in digits comes right after them, and so does how many there are. The amount may have its signs, a bracket and a `"`. Tabs that begin a line don't count. They add no word, and `,,████` is filled by `,,500`.
 - A comma between a word and an amount parts them, so `repair,500` is two words. `2019,500` is one.
-- These are folded together, since each is also what a scanner, a dash or a change of case does to a real repeat: `1, 500` and `1 500`; `2 * 3` and `2, 3`; `5 m` and `5 M`; `plan5` and `plans`; and `-Rs 5` and `Rs 5`, whose currency isn't listed.
 - Before a number that's spelled out, only `>` and `~` count, and the dash of a range such as `five–ten` or `I-II`.
 - A quotation mark after a digit means feet or inches, unless one of its kind, single or double, is open. So `"a 5" gap"` reads as `a 5 gap`.
 - The look-alikes are `l i 1 |`, `o 0`, `s 5`, `m rn` and `w vv`. After a word's first letter, so are `h b`, `e c`, `n u`, `d cl` and `th tli`. So a space that's lost or added before b, c, d or u can make a passage new.
@@ -44,21 +43,18 @@ SPEC.md is a brief. Where it leaves a choice, the program shows text again rathe
 - A line that's just `Original Message` or `Forwarded message` between dashes, in any case, quoted or not, is read as a blank line.
 
 ### Stamps and pages
-- A form is for the whole dump, later deliveries included. `#` stands for one or more of the digits 0 to 9, and the rest must match exactly. White space at the ends of a line or a form is ignored, but `>` marks aren't. A form has to have a letter.
+- A form is for later deliveries too. Its `#` takes only the digits 0 to 9, and the rest must match exactly. White space at the ends of a line or a form is ignored, but `>` marks aren't. A form has to have a letter.
 - A stamp holds no passage and no words. It's printed only where a blank line would be, and the words that an alert quotes leave it out.
 - A page break is a run of stamps and blank lines that has a stamp. It's read as a plain line end if the line before it has 50 bytes or more, or the line after begins with a lowercase letter, leaving out `>` marks and white space at their ends. Any other is read as a blank line, except in a header block.
 - In a header block, it's a line end if the block goes on after it to a field that it doesn't have yet. Those are the seven that can begin a block, and `Attachments`, `Importance`, `Sensitivity`, `Categories`, `Reply-To` and `Message-ID`.
 - A line of text is on the page of the first stamp below it whose form has a `#`. It has no page if there's none, or if a form feed lies between the start of its text and that stamp. Any line but a stamp or one that's read as blank is text here, even `-----`.
 - Only an excerpt's citation and both of an alert's have pages. They add the first and last page of their lines of text, or one if the two stamps read the same. They add nothing if any of those lines has no page.
-- `stamp` alerts to the readings that the form brings. It doesn't alert again to the same words for the same blackout, and `unstamp` prints no alerts. Like `add`, it saves first.
+- `stamp` doesn't alert again to the same words for the same blackout, and `unstamp` prints no alerts.
 
 ### Reading
 - Lines are shown whole, so a line is folded only if all its passages are familiar.
-- A sentence that crosses pages is read only when all its lines are marked, including the stamp and blank lines inside it. The command that ends a batch names them all.
-- A passage is shown once in a batch, and its later copies are folded as "shown above". Of documents that tie, the earliest comes first.
 - For each file that it names, a fold's note cites just the lines of the copies that it stands for, in ascending order, as in `a.txt:1-3,5`. Ranges are joined where they overlap or touch, or where the lines between them hold no passage, as blank lines and `-----` don't.
 - If several documents have one name, a note gives the number too, as in `read in a.txt:1 (document 1)`.
-- The command at the end of a batch marks just the lines that were shown. `mark 3` marks all of document 3, including what was folded.
 - To `mark` and `unmark`, `3` and `9:30` always mean a document's number, and its line. A file with such a name is written `./9:30`. If there are files named `a` and `a:1`, then `a:1` is refused.
 - After `unmark`, a passage stays read if another copy of it is marked.
 - Control characters other than tab, and marks that change the direction of text, are shown as in `<U+001B>`.
@@ -78,7 +74,6 @@ SPEC.md is a brief. Where it leaves a choice, the program shows text again rathe
 - Hidden sentences in a row are one blackout. A blackout is filled with up to 200 words and symbols from one paragraph. If it's a paragraph by itself, or one ends inside it, it may be filled with several, and up to 2,000. A whole sentence that could be under hidden sentences or under the next sentence's blackout is quoted for the former.
 - An item's number is a number and a period that begin a sentence. So is one that begins a line or follows a blackout, if it counts on from the last such number, and a `1.` that begins a line. For alerts, it makes no difference whether a copy has it at the end of one sentence or the start of the next, or lacks the one that follows a match of whole items. Where two copies differ so, they have to begin at the same item, and item numbers aren't among their five words.
 - A run of numbered items that each show under five words is also matched as a whole, by the text on both sides. Each item gets its own alert. If it has no period, the lines that are cited for it end with the next item's number.
-- A row with two blackouts also fits the start of one row and the end of a later one, which alerts as a long reading beside the right one.
 - Each different reading alerts once, whichever copy came first, however often it's quoted and however its copies write a time. It cites a blackout and a copy whose times are known and don't differ, if there are any, however long the sentence is. Next come those whose neighbors match, and then the earliest blackout and copy.
 - An alert cuts a line 200 bytes from the text that it's about, and marks the cut with `…`.
 
@@ -86,10 +81,9 @@ SPEC.md is a brief. Where it leaves a choice, the program shows text again rathe
 - A message begins at a block of header lines that has `From:`, or at `On … wrote:`, on one line or two. Either may be quoted. It runs until the next one begins, or until a line has another number of `>` marks than its first line of text. Blank lines don't count for that.
 - A block begins with `From`, `Sent`, `Date`, `To`, `Cc`, `Bcc` or `Subject`, in any case, and even if it's misread or written as `*From:*`. It ends at a blank line, or where one of those comes again. A header goes on to the next line if that's indented, or if its own has 50 bytes or ends in `,` or `;`. After 50 bytes, that line may have lost its quote marks.
 - Past a block's last field, 50 bytes aren't enough if a full sentence follows: the next line doesn't begin with a lowercase letter, and it or a later line that would be taken in ends in `.`, `?` or `!` after five words or more.
-- Indented text directly under a header, or a bare greeting under a long subject, is part of that header.
 - A message's time is on its `Sent:` or `Date:` line, or in `On … wrote:`, as `May 7, 2019 1:17 PM`, `May 7, 2019, at 1:17 PM`, `5/7/2019 1:17 PM` (month first) or `7 May 2019 13:17`. Each may have a weekday, seconds and a zone. The weekday and commas are ignored, and a name may be cut to three letters or more. There's no time outside a message, or where it's missing, impossible, even partly blacked out, or in another form, such as `5/7/19 1:17 PM` or `5/7/2019 13:17`.
 - What follows a header's time is its zone only if all of it surely is one: codes listed in src/zones.stet, offsets such as `-0400` or `GMT+2`, and a name of capitalized words that ends in `Time` or follows `(UTC…)` or `(GMT…)`. A name has no number or negation, and may end as in `(US & Canada)`. Other text that begins like a code or has the word `Time`, such as `EDT NOT SENT`, is compared with the other lines, where it stands. After anything else, such as `or so`, the time isn't read.
-- When headers are compared, for repeats or for alerts, `Sent:` and `Date:` are one field. Their times don't match if only one gives seconds (even `:00`) or a zone, or if they spell one zone two ways, as `EDT` and `-0400`. Headers that repeat word for word all get the time of the cleanest of them, which is the first with a readable time and the longest zone.
+- Headers that repeat word for word all get the time of the cleanest of them, which is the first with a readable time and the longest zone.
 - To tell messages apart, two times differ if their dates are more than a day apart, or their minutes more than one, with 59 next to 00. Hours and zones are ignored, and text with no time differs from none.
 - If a blackout's sentence shows under five whole words, a match by its neighbors doesn't count where the blackout's time differs from that of the first word that's revealed. If the copy shares no word before the blackout, the time of the words after it mustn't differ either. It counts anyway if the sentence directly before or after the blackout's is a full one in the blacked-out copy, and the other shows five of its words.
 - Such a full sentence has five words or more, and ends in `.`, `?` or `!`, even inside a quotation mark or a bracket, or begins with `- `, `* ` or `•`. A signature such as `Ann Roe, Acme Paving Inc.` is one too. And a blackout with no blank line before a signature of five words matches at any time, since they're one sentence.
@@ -98,8 +92,7 @@ SPEC.md is a brief. Where it leaves a choice, the program shows text again rathe
 ### Deliveries
 - A file with the path and text of an earlier one isn't added again. If its text has changed, it's a new document, and the two are told apart by number.
 - A file that can't be read fails the whole delivery. One that isn't plain text, or a link or special file inside a folder, is named and skipped.
-- `add` saves before it looks for alerts, so it can be stopped without losing the delivery. Then only `reveals` prints that delivery's alerts.
 - The dump's own files are left out of a delivery without a word. Other files in its folder are added.
 - If the saved documents are removed or replaced by older ones, `add` is refused while any of the lost ones has marks, since a new document would get them.
-- Text is read as UTF-8, as UTF-16 if it has a byte-order mark, or else as Windows-1252. A lone CR doesn't end a line.
+- Text is read as UTF-8, as UTF-16 if it has a byte-order mark, or else as Windows-1252.
 - Citations refer to a file as it was delivered, even if it's later changed or moved.
