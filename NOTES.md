@@ -15,7 +15,7 @@
 12. Only a whole line that fits a form I declared is left out as a stamp.
 13. Declaring a form and removing it leaves every answer as it was.
 14. A page that's cited is the page that the text is on.
-15. Two header blocks are repeats if they give the same date, hour, minute, seconds and zone, in any form, and their other lines repeat in the same order. So are two that repeat word for word, even if the scanner misread a weekday or a month.
+15. Two header blocks are repeats if they give the same date, hour, minute, seconds and zone, in any form, and their other lines repeat in the same order. So are two that repeat word for word, even if the scanner misread a weekday or a month. Those whose times differ in any of those five parts are never folded together.
 16. An answer to one question never counts as read for another. An answer is a passage that begins with `A.` or `A:`, even after digits and symbols such as `12` or `4:12`, but not as in `10:30 A.M.` Its question is the one passage before it, unless that's the lines that begin a message.
 
 ## Other rules
